@@ -1,0 +1,94 @@
+// A wavelet matrix: a list of labels that takes only as many bits for each as the labels need, and
+// can say where any of them would go if the list were stably sorted.
+//
+// It's the record of a radix sort, one bit at a time, lowest bit first. Level k holds bit k of each
+// label, in the order that sorting by the lower bits leaves them. So a position is followed into
+// sorted order by one rank for each level, and back out by one select.
+import parallel
+import ./bits { Bits }
+
+// The positions from `start` up to, but not including, `end`.
+pub data Span { start: Size, end: Size } where start <= end
+
+pub fn Span.size(self) -> Size { @end - @start }
+
+// A label, and its position in either the original order or the sorted one.
+pub data Placed { label: u32, at: Size }
+
+pub type Wavelet { pub readonly levels: List<Bits>, zeros: List<Size> }
+
+// How many levels it takes to tell `label_count` labels apart.
+pub fn level_count(label_count: Size) -> Size { u64(max(label_count - 1, 0)).bit_width() }
+
+pub fn Wavelet.new(take levels: List<Bits>) -> Wavelet {
+  zeros: List<Size> = levels.map(level => level.size - level.rank(level.size))
+  Wavelet { levels, zeros }
+}
+
+// Every label has to be below `label_count`.
+pub fn Wavelet.of(labels: [u32], label_count: Size) -> Wavelet {
+  var counts = List.filled(label_count, 0)
+  for label in labels { counts[label] += 1 }
+  Wavelet(parallel.filled_by(level_count(label_count), level => make_level(labels, counts, level)))
+}
+
+// The counts say where each group of equal low bits begins, so no level waits for the one before.
+fn make_level(labels: [u32], counts: [Int], level: Int) -> Bits {
+  require 0 <= level < 32
+
+  low_bits = (1 << level) - 1
+  var next = List.filled(low_bits + 1, 0), total = 0
+  for label, count in counts { next[label & low_bits] += count }
+  for edit start in next { total += replace(edit start, total) }
+
+  var bytes = bits.blank(labels.size)
+  for label in labels {
+    edit at = next[Int(label) & low_bits]
+    bits.put(edit bytes, at, (label >> level) & 1 == 1)
+    at += 1
+  }
+
+  Bits(bytes, labels.size)
+}
+
+// Returns where sorting puts the copies of `label` that are in `span`. They end up side by side.
+pub simd fn Wavelet.sorted_span(self, label: u32, span: Span) -> Span {
+  var start = span.start, end = span.end
+  for level in 0..@levels.size {
+    bit = (label >> level) & 1 == 1
+    start = @step_down(level, bit, start)
+    end = @step_down(level, bit, end)
+  }
+
+  Span { start, end }
+}
+
+// Returns the label at `at`, and where sorting puts it.
+pub simd fn Wavelet.to_sorted(self, at: Size) -> Placed {
+  var label = u32(0), position = at
+  for level, row in @levels {
+    bit = row.get(position)
+    label |= u32(bit) << level
+    position = @step_down(level, bit, position)
+  }
+
+  Placed { label, at: position }
+}
+
+// Returns the label that sorting puts at `at`, and where it came from.
+pub simd fn Wavelet.from_sorted(self, at: Size) -> Placed {
+  var label = u32(0), position = at
+  for level, row in reverse @levels {
+    bit = position >= @zeros[level]
+    label |= u32(bit) << level
+    position = row.select(bit, if bit { position - @zeros[level] } else { position })
+  }
+
+  Placed { label, at: position }
+}
+
+// One pass of the sort, which moves a level's zeros in front of its ones.
+inline fn Wavelet.step_down(self, level: Size, bit: Bool, at: Size) -> Size {
+  ones = @levels[level].rank(at)
+  if bit { @zeros[level] + ones } else { at - ones }
+}
