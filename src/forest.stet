@@ -1,0 +1,129 @@
+// Reads request trees, one on each line:
+//
+//   gateway(auth cart(db!) pay)
+//
+// A service's calls follow it in parentheses, in order, with spaces or commas between them. A `!`
+// straight after a name marks a call that failed.
+//
+// Requests are much alike, so each distinct path from a root is kept once, and a call is only the
+// number of its path.
+
+// The number of the empty path, which is above every root.
+pub const top: u32 = 0
+
+// A path is a shorter path and one more service, whose label is its position in `Forest.names`.
+pub data CallPath { above: u32, label: u32 }
+
+pub type Forest {
+  pub readonly names: List<Text> = [],
+  labels: Map<List<u8>, u32> = Map(),
+
+  // How many calls have each path. A path's number is one more than its position here.
+  pub readonly paths: Map<CallPath, Size> = Map(),
+
+  // Each call's path and whether it failed, tree by tree, with callers before their calls.
+  pub readonly calls: List<u32> = [],
+  pub readonly failed: List<Bool> = [],
+  pub readonly tree_count: Size = 0,
+}
+
+pub table Problem | message: Str {
+  no_name         | "expected a service's name"
+  bad_name        | "a name has to be UTF-8, with no control characters"
+  no_separator    | "expected a space or a comma between calls"
+  unopened        | "this ) has no ("
+  unclosed        | "the line ends before its last )"
+  second_root     | "a line holds one tree, and this is after its end"
+}
+
+// Both count from 1, and the column is in bytes.
+pub data BadLine { line: Size, column: Size, problem: Problem }
+
+const separators = ascii_set(" \t\r,")
+const name_ends = ascii_set(" \t\r,()!")
+
+// Blank lines are skipped.
+pub fn parse(text: [u8]) -> Forest {
+  var forest = Forest {}, callers = List<u32>(), number = 0
+  for line in text.split('\n') {
+    number += 1
+    forest.add_tree(line, number, edit callers)
+  }
+
+  forest
+}
+
+// `callers` is scratch space for the calls that are still open, so that depth takes no stack.
+fn Forest.add_tree(edit self, line: [u8], number: Size, edit callers: List<u32>) {
+  var at = line.skip(0, separators), above = top
+  if at == line.size { return }
+  loop {
+    name = line[at..][..line[at..].find_in_or_end(name_ends)]
+    if name.is_empty() { fail bad_line(number, at, :no_name) }
+    label = @label_for(name) else fail bad_line(number, at, :bad_name)
+    at += name.size
+
+    has_failed = line.get(at) == '!'
+    at += Int(has_failed)
+    path = @count_path(CallPath { above, label }, 1)
+    @calls.push(path)
+    @failed.push(has_failed)
+
+    var end = at
+    at = line.skip(end, separators)
+    if line.get(at) == '(' {
+      callers.push(above)
+      above = path
+      at = line.skip(at + 1, separators)
+      if line.get(at) != ')' { continue }
+    }
+
+    while line.get(at) == ')' {
+      above = callers.pop() else fail bad_line(number, at, :unopened)
+      end = at + 1
+      at = line.skip(end, separators)
+    }
+
+    if above == top { break }
+    if at == line.size { fail bad_line(number, at, :unclosed) }
+    if at == end { fail bad_line(number, at, :no_separator) }
+  }
+
+  if at < line.size { fail bad_line(number, at, :second_root) }
+  @tree_count += 1
+}
+
+fn bad_line(line: Size, at: Size, problem: Problem) -> BadLine {
+  BadLine { line, column: at + 1, problem }
+}
+
+// Gives a new name the next label. Returns none if it can't be a name.
+fn Forest.label_for(edit self, name: [u8]) -> u32? {
+  if @labels.get(name) is some(known) { return known }
+  label = u32(@names.size)
+  @names.push(try as_name(name))
+  @labels[name] = label
+  label
+}
+
+// Returns the bytes as text if they're a service's name. Names are printed as they are, so one can
+// hold nothing that would upset a terminal, or change the shape of a tree.
+pub fn as_name(bytes: [u8]) -> Str? {
+  name = try bytes.utf8()
+  if name.is_empty() or bytes.find_in(name_ends) is not none { return none }
+  for char in name.chars {
+    if char.is_unsafe_to_print() { return none }
+  }
+
+  name
+}
+
+// Counts more calls with this path, and returns its number.
+fn Forest.count_path(edit self, path: CallPath, calls: Size) -> u32 {
+  position = @paths.position_or_insert(path, 0)
+  @paths.value_at(position) += calls
+  u32(position + 1)
+}
+
+// Returns the path that has this number, which can't be `top`.
+pub fn Forest.path(self, number: u32) -> CallPath { @paths.key_at(Int(number) - 1) }
