@@ -127,3 +127,6 @@ fn Forest.count_path(edit self, path: CallPath, calls: Size) -> u32 {
 
 // Returns the path that has this number, which can't be `top`.
 pub fn Forest.path(self, number: u32) -> CallPath { @paths.key_at(Int(number) - 1) }
+
+// Returns how many calls have the path with this number, which can't be `top`.
+pub fn Forest.call_count_of(self, number: u32) -> Size { @paths.value_at(Int(number) - 1) }

@@ -1,0 +1,83 @@
+// A slow and obvious model of the spec, on ordinary trees. It calls none of the program's code.
+import random
+
+pub data Tree { name: Text, failed: Bool, calls: List<Tree> }
+
+// With so few names, chains repeat and overlap. One name is the start of another.
+pub table Service | word: Str {
+  web             | "web"
+  db              | "db"
+  db2             | "db2"
+}
+
+// A generated call, which closes some of the open calls and goes under the next. If that closes
+// them all, it starts a new tree.
+pub data Step { service: Service, failed: Bool, closes: Closes }
+pub type Closes = Int where 0 <= it <= 3
+
+pub fn grow(steps: [Step]) -> List<Tree> {
+  var trees = List<Tree>(), open = 0
+  for step in steps {
+    open = max(open - step.closes, 0)
+    add_at_depth(edit trees, open, Tree { name: step.service.word, failed: step.failed, calls: [] })
+    open += 1
+  }
+
+  trees
+}
+
+fn add_at_depth(edit trees: List<Tree>, depth: Int, take call: Tree) {
+  last = trees.size - 1
+  if depth == 0 { trees.push(call) } else { add_at_depth(edit trees[last].calls, depth - 1, call) }
+}
+
+// More and deeper trees than generated lists give.
+pub fn random_trees(seed: Int, call_count: Size) -> List<Tree> {
+  var rng = random.new(seed)
+  grow(List.filled_by(call_count, _ => Step {
+    service: Service.all[rng.below(3)],
+    failed: rng.below(4) == 0,
+    closes: [0, 0, 0, 1, 1, 2, 2, 3][rng.below(8)],
+  }))
+}
+
+pub fn Tree.written(self) -> Text {
+  calls = @calls.map(call => call.written()).join(" ")
+  mark = if @failed { "!" } else { "" }
+  if calls.is_empty() { "{@name}{mark}" } else { "{@name}{mark}({calls})" }
+}
+
+pub fn written(trees: [Tree]) -> Text { trees.map(tree => tree.written() + "\n").join("") }
+
+// Every chain of up to `longest` services.
+pub fn all_chains(longest: Int) -> List<List<Text>> {
+  if longest == 0 { return [] }
+  var chains: List<List<Text>> = Service.all.map(service => [Text(service.word)])
+  for chain in all_chains(longest - 1) {
+    for service in Service.all { chains.push(chain + [Text(service.word)]) }
+  }
+
+  chains
+}
+
+// A place where a chain ends. `callers` are those above its first service, from the root down.
+pub data Occurrence { tree: Size, callers: List<Text>, failed: Bool }
+
+pub fn occurrences(trees: [Tree], chain: [Text]) -> List<Occurrence> {
+  var found = List<Occurrence>()
+  for number, tree in trees { walk(tree, number, [], chain, edit found) }
+  found
+}
+
+fn walk(call: Tree, tree: Size, above: List<Text>, chain: [Text], edit found: List<Occurrence>) {
+  path = above + [call.name]
+  if path.ends_with(chain) {
+    found.push(Occurrence {
+      tree,
+      callers: copy path[..path.size - chain.size],
+      failed: call.failed,
+    })
+  }
+
+  for child in call.calls { walk(child, tree, path, chain, edit found) }
+}
