@@ -39,7 +39,7 @@ pub table Problem | message: Str {
 // Both count from 1, and the column is in bytes.
 pub data BadLine { line: Size, column: Size, problem: Problem }
 
-const separators = ascii_set(" \t\r,")
+pub const separators = ascii_set(" \t\r,")
 const name_ends = ascii_set(" \t\r,()!")
 
 // Blank lines are skipped.

@@ -1,6 +1,6 @@
 // The index as a file. Numbers are little-endian.
 //
-//   8 bytes  "CALLXBW", and then the format's version, which is 1
+//   8 bytes  a zero byte, "XBWIDX", and then the format's version, which is 1
 //   8 bytes  the number of trees
 //   8 bytes  the number of calls
 //   8 bytes  the number of names
@@ -15,7 +15,8 @@ import ./forest
 import ./wavelet { Wavelet }
 import ./xbw { Index }
 
-const magic = "CALLXBW"
+// No file of trees can begin with a zero byte.
+pub const magic = "\0XBWIDX"
 const version: u8 = 1
 const header_size = 40
 const checksum_size = 4

@@ -31,7 +31,7 @@ fn forged(at: Size, byte: u8) -> List<u8> {
 
 // If this has to change, so does `version`.
 test "the format, worked by hand" {
-  var expected = concat(["CALLXBW", [u8(1)]])
+  var expected = concat([[u8(0)], "XBWIDX", [u8(1)]])
   for number in [2, 7, 3, 6] { expected.put_le_i64(number) }
   expected.extend("a\nb\nc\n")
 

@@ -1,0 +1,48 @@
+// A chain of calls as the user writes it: services' names, with each caller before what it calls.
+import ./forest
+import ./wavelet { Span }
+import ./xbw { Index }
+
+pub type Chain { pub readonly names: List<Text> } where not names.is_empty()
+
+pub table BadChain | message: Str {
+  empty            | "a chain needs at least one service"
+  bad_name         | "a chain is just services' names, with spaces between them"
+}
+
+pub fn parse(text: [u8]) -> Chain {
+  var names = List<Text>()
+  for word in text.split_in(forest.separators) {
+    if not word.is_empty() { names.push(forest.as_name(word) else fail BadChain.bad_name) }
+  }
+
+  if names.is_empty() { fail BadChain.empty }
+  Chain { names }
+}
+
+pub fn Chain.written(self) -> Text { @names.join(" ") }
+
+// Returns the first name that no tree has, which is likely to be a slip.
+pub fn Chain.unknown_name(self, index: Index) -> read Text? {
+  from self
+
+  @names.first_where(name => index.label_of(name) is none)
+}
+
+// Returns none if any name is unknown.
+pub fn Chain.labels(self, index: Index) -> List<u32>? {
+  var labels = List<u32>()
+  for name in @names { labels.push(try index.label_of(name)) }
+  labels
+}
+
+// Returns the nodes at which the chain ends.
+pub fn Chain.find(self, index: Index) -> Span {
+  labels = @labels(index) else return Span { start: 0, end: 0 }
+  index.find(labels)
+}
+
+expect parse(" a,b\t c ").names == ["a", "b", "c"]
+expect parse(" , ") fails BadChain.empty
+expect parse("a b!") fails BadChain.bad_name
+expect parse("a(b)") fails BadChain.bad_name
