@@ -1,13 +1,20 @@
 // The command line, and all that touches files and streams. The other modules use no ports.
 import cli
 import io
+import parallel
 import system
 import ./chains { Chain }
 import ./forest
 import ./index_file
+import ./rebuild
 import ./reports
 import ./transform
+import ./wavelet { Span }
 import ./xbw { Index }
+
+// Trees are rebuilt in runs, one to a core, and printed after each batch of runs.
+const trees_per_run = 1024
+const runs_per_batch = 32
 
 // Indexes request trees, and counts any chain of service calls in them.
 data Options { command: Command }
@@ -17,6 +24,8 @@ type Command =
   | build(trees: cli.FileOrDash, Build)
   // count a chain and its failures, or with no services, each chain on standard input
   | count(index: cli.File, services: List<Text>)
+  // print the trees with these numbers, or all of them. The first is 1
+  | trees(index: cli.File, numbers: List<Int>)
 
 data Build {
   out: cli.File,  // where to save the index
@@ -46,6 +55,8 @@ fn run(command: Command) {
     :build(trees, options) => build(trees, options.out)
     :count(file, services) if services.is_empty() => count_each_line(load(file))
     :count(file, services) => answer(file, services, (index, chain) => reports.count(index, chain))
+    :trees(file, numbers) if numbers.is_empty() => print_all_trees(load(file))
+    :trees(file, numbers) => print_trees(load(file), numbers)
   }
 }
 
@@ -101,6 +112,27 @@ fn count_each_line(index: Index) {
     warn_of_unknown_name(index, chain)
     print(reports.count(index, chain))
   })
+}
+
+fn print_trees(index: Index, numbers: [Int]) {
+  if numbers.first_where(number => not (1 <= number <= index.tree_count)) is some(missing) {
+    fail Refusal { message: "there's no tree {missing}, as the index has {index.tree_count}" }
+  }
+
+  for number in numbers {
+    print(rebuild.lines(index, Span { start: number - 1, end: number }))
+  }
+}
+
+fn print_all_trees(index: Index) {
+  runs = List.filled_by(index.tree_count.ceil_div(trees_per_run), run => Span {
+    start: run * trees_per_run,
+    end: min((run + 1) * trees_per_run, index.tree_count),
+  })
+
+  for batch in runs.chunks(runs_per_batch) {
+    for text in parallel.map(batch, run => rebuild.lines(index, run)) { print(text) }
+  }
 }
 
 fn warn_of_unknown_name(index: Index, chain: Chain) {

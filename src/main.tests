@@ -67,6 +67,24 @@ test "the printed counts equal a walk over the trees" (steps: List<model.Step>) 
   })
 }
 
+test "trees" with scenarios {
+  with_shop(() => {
+    expect run_command("trees index") == printed(shop)
+    expect run_command("trees index 4 2") == printed("cart(db)\napp(cart(db! db))\n")
+    expect run_command("trees index 1 5") == refused("there's no tree 5, as the index has 4")
+    expect run_command("trees index 0") == refused("there's no tree 0, as the index has 4")
+  })
+}
+
+test "all the trees come back in order, however they fall into runs" with scenarios {
+  count = each(0, 1, trees_per_run, 2 * trees_per_run + 1)
+  text = List.filled_by(count, number => "web(s{number})\n").join("")
+  with_shop(() => {
+    expect run_command("build - -o index", input: text).exit_code == 0
+    expect run_command("trees index") == printed(text)
+  })
+}
+
 test "a bad line stops the build, and the old index stays" with scenarios {
   with_shop(() => {
     before = read_file_bytes("index")
