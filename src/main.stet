@@ -24,6 +24,8 @@ type Command =
   | build(trees: cli.FileOrDash, Build)
   // count a chain and its failures, or with no services, each chain on standard input
   | count(index: cli.File, services: List<Text>)
+  // print trees that have a chain in them, starting with those where it failed
+  | examples(index: cli.File, services: List<Text>, Examples)
   // print the trees with these numbers, or all of them. The first is 1
   | trees(index: cli.File, numbers: List<Int>)
 
@@ -31,8 +33,13 @@ data Build {
   out: cli.File,  // where to save the index
 }
 
+data Examples {
+  limit: Size = 3,  // how many trees to print
+}
+
 Options is cli.Cli { command as "COMMAND" }
 Build is cli.Cli { out as "-o --out INDEX" }
+Examples is cli.Cli { limit as "-n --limit" }
 
 // Why a command couldn't be carried out.
 type Refusal { message: Text }
@@ -55,6 +62,8 @@ fn run(command: Command) {
     :build(trees, options) => build(trees, options.out)
     :count(file, services) if services.is_empty() => count_each_line(load(file))
     :count(file, services) => answer(file, services, (index, chain) => reports.count(index, chain))
+    :examples(file, services, options) =>
+      answer(file, services, (index, chain) => reports.examples(index, chain, options.limit))
     :trees(file, numbers) if numbers.is_empty() => print_all_trees(load(file))
     :trees(file, numbers) => print_trees(load(file), numbers)
   }

@@ -67,6 +67,18 @@ test "the printed counts equal a walk over the trees" (steps: List<model.Step>) 
   })
 }
 
+test "examples" with scenarios {
+  with_shop(() => {
+    failing = "1: web(auth cart(db!) pay(db))\n2: app(cart(db! db))\n"
+    expect run_command("examples index cart db -n 2") == printed(failing)
+    expect run_command("examples index cart db -n 9")
+      == printed(failing + "3: web(cart(cache db))\n4: cart(db)\n")
+    expect run_command("examples index db").stdout.lines().size == 3
+    expect run_command("examples index web db") == printed("")
+    expect run_command("examples index").exit_code == 2
+  })
+}
+
 test "trees" with scenarios {
   with_shop(() => {
     expect run_command("trees index") == printed(shop)

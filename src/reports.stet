@@ -1,5 +1,7 @@
 // The text that the commands print.
 import ./chains { Chain }
+import ./examples { trees_with }
+import ./rebuild
 import ./xbw { Index, Tally }
 
 pub fn contents(index: Index) -> Text {
@@ -11,6 +13,18 @@ pub fn contents(index: Index) -> Text {
 
 pub fn count(index: Index, chain: Chain) -> Text {
   "{chain.written()}: {summary(index.tally(chain.find(index)))}\n"
+}
+
+// Each line has a tree's number, counting from 1, and the tree.
+pub fn examples(index: Index, chain: Chain, limit: Size) -> Text {
+  var out = ""
+  for tree in trees_with(index, chain.find(index), limit) {
+    out.add("{tree + 1}: ")
+    rebuild.write_tree(index, tree, edit out)
+    out.push('\n')
+  }
+
+  out
 }
 
 fn summary(tally: Tally) -> Text {

@@ -53,3 +53,10 @@ pub simd fn Index.children(self, nodes: Span) -> Span {
     end: @tree_count + @shape.select(true, nodes.end) - nodes.end,
   }
 }
+
+// Returns the node that made the call in this row, or none for a root.
+pub simd fn Index.parent(self, row: Size) -> Size? {
+  if row < @tree_count { return none }
+  zeros = row - @tree_count
+  @shape.select(false, zeros) - zeros - 1
+}
