@@ -21,7 +21,11 @@ pub data Index {
 }
 
 // How often a chain occurs, and how many of those times its last call failed.
-pub data Tally { count: Size, failures: Size } where failures <= count
+pub data Tally { count: Size = 0, failures: Size = 0 } where failures <= count
+
+pub fn Tally.plus(self, other: Tally) -> Tally {
+  Tally { count: @count + other.count, failures: @failures + other.failures }
+}
 
 // The shape has a bit for each call, another for each that isn't a root, and the last one.
 pub fn shape_size(call_count: Size, tree_count: Size) -> Size { 2 * call_count - tree_count + 1 }
@@ -35,9 +39,19 @@ pub fn Index.label_of(self, name: [u8]) -> u32? {
 
 // Returns the nodes at which the chain ends, wherever it begins. Callers come first in a chain.
 pub fn Index.find(self, chain: [u32]) -> Span {
+  @follow(chain, Span { start: 0, end: @call_count() })
+}
+
+// Like `find`, but only where the chain begins at a root.
+pub fn Index.find_from_roots(self, chain: [u32]) -> Span {
+  @follow(chain, Span { start: 0, end: @tree_count })
+}
+
+// Takes one step for each service in the chain, however many trees have it.
+fn Index.follow(self, chain: [u32], first_rows: Span) -> Span {
   require not chain.is_empty()
 
-  var nodes = @labels.sorted_span(chain[0], Span { start: 0, end: @call_count() })
+  var nodes = @labels.sorted_span(chain[0], first_rows)
   for label in chain[1..] { nodes = @labels.sorted_span(label, @children(nodes)) }
   nodes
 }

@@ -1,0 +1,49 @@
+// Splits a chain's occurrences by an earlier caller.
+//
+// The chain's stretch is sorted by the callers above it, so those with the same callers are a
+// shorter stretch inside it. One climb and one search find each of those, however long it is.
+import ./chains { Chain }
+import ./index_file { Unreadable }
+import ./xbw { Index, Tally }
+
+pub data Caller { name: Text, tally: Tally }
+
+pub data Breakdown {
+  callers: List<Caller>,  // by most failures, and then by name
+  without_caller: Tally,  // where the chain begins too near a root to have such a caller
+}
+
+// How many calls above the chain's first service a caller is. Its direct caller is 1.
+pub type Distance = Size where it >= 1
+
+pub fn breakdown(index: Index, chain: Chain, distance: Distance) -> Breakdown {
+  length = chain.names.size + distance
+  var by_label = Map<u32, Tally>(), without_caller = Tally {}, left = chain.find(index)
+  while left.size() > 0 {
+    path = path_to(index, left.start, length)
+    has_caller = path.size == length
+    group = if has_caller { index.find(path) } else { index.find_from_roots(path) }
+    edit tally = if has_caller { by_label.get_or_insert(path[0], Tally {}) } else { without_caller }
+    tally = tally.plus(index.tally(group))
+    left.start = group.end
+  }
+
+  var callers = by_label.map((label, tally) => Caller { name: index.names[label], tally })
+  callers.sort_by(caller => (-caller.tally.failures, caller.name[..]))
+  Breakdown { callers, without_caller }
+}
+
+// Returns the chain of `length` labels that ends at a node, or a shorter one that starts at a root.
+fn path_to(index: Index, end: Size, length: Int) -> List<u32> {
+  var path = List<u32>(), node = end
+  while path.size < length {
+    // Only in a forged index can a call be its own ancestor.
+    if path.size == index.call_count() { fail Unreadable.inconsistent }
+    call = index.labels.from_sorted(node)
+    path.push(call.label)
+    node = index.parent(call.at) else break
+  }
+
+  path.reverse()
+  path
+}

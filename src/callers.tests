@@ -1,0 +1,50 @@
+import ./bits { Bits }
+import ./forest
+import ./model
+import ./transform
+
+fn tally_of(found: [model.Occurrence]) -> Tally {
+  Tally { count: found.size, failures: found.count(one => one.failed) }
+}
+
+fn check_against_walk(trees: [model.Tree]) {
+  index = transform.index_of(forest.parse(model.written(trees)))
+  for chain in model.all_chains(2) {
+    found = model.occurrences(trees, chain)
+    for distance in 1..=3 {
+      groups = found.group_by(one => one.callers.get(one.callers.size - distance).map(n => copy n))
+      var expected = Breakdown { callers: [], without_caller: Tally {} }
+      for caller, group in groups {
+        match caller {
+          some(name) => expected.callers.push(Caller { name, tally: tally_of(group) })
+          none => expected.without_caller = tally_of(group)
+        }
+      }
+
+      expected.callers.sort_by(caller => caller.name[..])
+      expected.callers.sort_by(caller => -caller.tally.failures)
+      expect breakdown(index, chains.parse(chain.join(" ")), distance) == expected
+    }
+  }
+}
+
+test "each caller's tally equals a walk over the trees" (steps: List<model.Step>) {
+  check_against_walk(model.grow(steps))
+}
+
+test "and so it does in a forest of several blocks" {
+  check_against_walk(model.random_trees(4, 1500))
+}
+
+test "a distance beyond every root finds no caller" {
+  index = transform.index_of(forest.parse("a(a(a!))"))
+  expect breakdown(index, chains.parse("a"), 1 << 56)
+    == Breakdown { callers: [], without_caller: Tally { count: 3, failures: 1 } }
+}
+
+test "a forged index in which a call is its own caller is refused" {
+  var index = transform.index_of(forest.parse("a(a)")), shape = bits.blank(4)
+  for at in [0, 1, 3] { bits.put(edit shape, at, true) }
+  index.shape = Bits(shape, 4)
+  expect breakdown(index, chains.parse("a"), 1 << 56) fails Unreadable.inconsistent
+}
