@@ -3,6 +3,7 @@ import cli
 import io
 import parallel
 import system
+import ./callers
 import ./chains { Chain }
 import ./forest
 import ./index_file
@@ -26,6 +27,8 @@ type Command =
   | count(index: cli.File, services: List<Text>)
   // print trees that have a chain in them, starting with those where it failed
   | examples(index: cli.File, services: List<Text>, Examples)
+  // split a chain's failures by an earlier caller, and name the likeliest trouble
+  | blame(index: cli.File, services: List<Text>, Blame)
   // print the trees with these numbers, or all of them. The first is 1
   | trees(index: cli.File, numbers: List<Int>)
 
@@ -37,9 +40,16 @@ data Examples {
   limit: Size = 3,  // how many trees to print
 }
 
+data Blame {
+  min_samples: Size = 30,      // the fewest occurrences that the likeliest trouble can have
+  back: callers.Distance = 1,  // how many calls above the chain to look
+  limit: Size = 10,            // how many callers to list
+}
+
 Options is cli.Cli { command as "COMMAND" }
 Build is cli.Cli { out as "-o --out INDEX" }
 Examples is cli.Cli { limit as "-n --limit" }
+Blame is cli.Cli { limit as "-n --limit" }
 
 // Why a command couldn't be carried out.
 type Refusal { message: Text }
@@ -49,6 +59,7 @@ fn main() -> u8 {
   run(options.command) catch failure {
     return match failure {
       Refusal(refusal) => io.report(1, "callpath: {system.unquoted_line(refusal.message)}")
+      index_file.Unreadable(e) => io.report(1, "callpath: {system.unquoted_line(e.message)}")
       io.Error(e) => io.report(1, "callpath: {e}")
       cli.Error(e) => cli.report(e)
     }
@@ -64,6 +75,13 @@ fn run(command: Command) {
     :count(file, services) => answer(file, services, (index, chain) => reports.count(index, chain))
     :examples(file, services, options) =>
       answer(file, services, (index, chain) => reports.examples(index, chain, options.limit))
+    :blame(file, services, options) => answer(
+      file,
+      services,
+      (index, chain) => reports.blame(
+        index, chain, options.back, options.min_samples, options.limit,
+      ),
+    )
     :trees(file, numbers) if numbers.is_empty() => print_all_trees(load(file))
     :trees(file, numbers) => print_trees(load(file), numbers)
   }

@@ -79,6 +79,78 @@ test "examples" with scenarios {
   })
 }
 
+test "blame" with scenarios {
+  trees = "web(cart(db))\n".repeat(80)
+    + "web(cart(db!))\n".repeat(20)
+    + "app(cart(db db!))\n".repeat(15)
+    + "cron(cart(db!))\n".repeat(2)
+    + "cart(db!)\n"
+  with_shop(() => {
+    expect run_command("build - -o index", input: trees).exit_code == 0
+    expect run_command("blame index cart db") == printed("""
+      cart db: 133 found, 38 failed (28.57%)
+
+      caller       found  failed     rate
+      web            100      20   20.00%
+      app             30      15   50.00%
+      cron             2       2  100.00%  too few samples
+      (no caller)      1       1  100.00%
+
+      most failures: web, with 100 found, 20 failed (20.00%)
+      likeliest trouble: app, with 30 found, 15 failed (50.00%)
+
+      """)
+    expect run_command("blame index db --back 2 --min-samples 2 -n 1") == printed("""
+      db: 133 found, 38 failed (28.57%)
+
+      caller       found  failed     rate
+      web            100      20   20.00%
+      (2 more)        32      17   53.13%
+      (no caller)      1       1  100.00%
+
+      most failures: web, with 100 found, 20 failed (20.00%)
+      likeliest trouble: cron, with 2 found, 2 failed (100.00%)
+
+      """)
+  })
+}
+
+test "blame, with nobody to name" with scenarios {
+  with_shop(() => {
+    expect run_command("blame index cart db").stdout
+      .ends_with("likeliest trouble: none, as no caller with 30 or more samples has a failure\n")
+    expect run_command("blame index web").stdout
+      .contains("most failures: none, as no caller has any\n")
+    expect run_command("blame index web db") == printed("web db: 0 found\n")
+    expect run_command("blame index db --back 0").exit_code == 2
+  })
+}
+
+type FewSamples = Int where 0 <= it <= 4
+
+test "the printed trouble has enough samples in a walk over the trees" (
+  steps: List<model.Step>,
+  min_samples: FewSamples,
+) with scenarios {
+  trees = model.grow(steps)
+  found = model.occurrences(trees, ["db"])
+  with_shop(() => {
+    expect run_command("build - -o index", input: model.written(trees)).exit_code == 0
+    output = run_command("blame index db --min-samples {min_samples}").stdout
+    var suspects = 0, named = 0
+    for service in model.Service.all {
+      samples = found.filter(one => one.callers.ends_with([Text(service.word)]))
+      is_suspect = samples.size >= min_samples and samples.any(one => one.failed)
+      is_named = output.contains("likeliest trouble: {service.word},")
+      expect is_suspect or not is_named
+      suspects += Int(is_suspect)
+      named += Int(is_named)
+    }
+
+    expect named == min(suspects, 1)
+  })
+}
+
 test "trees" with scenarios {
   with_shop(() => {
     expect run_command("trees index") == printed(shop)

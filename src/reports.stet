@@ -1,4 +1,7 @@
 // The text that the commands print.
+import unicode
+import ./blame { has_enough_samples, likeliest_trouble, most_failures }
+import ./callers { Breakdown, Caller, Distance, breakdown }
 import ./chains { Chain }
 import ./examples { trees_with }
 import ./rebuild
@@ -26,6 +29,52 @@ pub fn examples(index: Index, chain: Chain, limit: Size) -> Text {
 
   out
 }
+
+// The callers that are named are chosen from them all, and not just the `limit` that are listed.
+pub fn blame(
+  index: Index,
+  chain: Chain,
+  distance: Distance,
+  min_samples: Size,
+  limit: Size,
+) -> Text {
+  split = breakdown(index, chain, distance)
+  var out = count(index, chain)
+  if split.callers.is_empty() and split.without_caller.count == 0 { return out }
+  out.add("\n{caller_table(split, min_samples, limit)}\n")
+
+  most = most_failures(split.callers).map(at => named(split.callers[at]))
+  out.add("most failures: {most else "none, as no caller has any"}\n")
+
+  trouble = likeliest_trouble(split.callers, min_samples).map(at => named(split.callers[at]))
+  nobody = "none, as no caller with {min_samples} or more samples has a failure"
+  out.add("likeliest trouble: {trouble else nobody}\n")
+  out
+}
+
+// No name has parentheses, so the last two rows can't be taken for services.
+fn caller_table(split: Breakdown, min_samples: Size, limit: Size) -> Text {
+  var rows: List<List<Text>> = [["caller", "found", "failed", "rate"]]
+  listed = split.callers.first_items(limit)
+  for caller in listed {
+    var row = table_row(caller.name, caller.tally)
+    if not has_enough_samples(caller.tally, min_samples) { row.push("too few samples") }
+    rows.push(row)
+  }
+
+  unlisted = split.callers[listed.size..]
+  var rest = Tally {}
+  for caller in unlisted { rest = rest.plus(caller.tally) }
+  if rest.count > 0 { rows.push(table_row("({unlisted.size} more)", rest)) }
+  if split.without_caller.count > 0 { rows.push(table_row("(no caller)", split.without_caller)) }
+  unicode.format_table(rows, [:left, :right, :right, :right])
+}
+
+fn table_row(name: Str, tally: Tally) -> List<Text> {
+  [name, "{tally.count}", "{tally.failures}", failure_rate(tally)]
+}
+
+fn named(caller: Caller) -> Text { "{caller.name}, with {summary(caller.tally)}" }
 
 fn summary(tally: Tally) -> Text {
   if tally.count == 0 { return "0 found" }
