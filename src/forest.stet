@@ -7,6 +7,7 @@
 //
 // Requests are much alike, so each distinct path from a root is kept once, and a call is only the
 // number of its path.
+import parallel
 
 // The number of the empty path, which is above every root.
 pub const top: u32 = 0
@@ -25,6 +26,7 @@ pub type Forest {
   pub readonly calls: List<u32> = [],
   pub readonly failed: List<Bool> = [],
   pub readonly tree_count: Size = 0,
+  line_feeds: Size = 0,
 }
 
 pub table Problem | message: Str {
@@ -42,6 +44,8 @@ pub data BadLine { line: Size, column: Size, problem: Problem }
 pub const separators = ascii_set(" \t\r,")
 const name_ends = ascii_set(" \t\r,()!")
 
+pub fn Forest.new() -> Forest { Forest {} }
+
 // Blank lines are skipped.
 pub fn parse(text: [u8]) -> Forest {
   var forest = Forest {}, callers = List<u32>(), number = 0
@@ -50,7 +54,42 @@ pub fn parse(text: [u8]) -> Forest {
     forest.add_tree(line, number, edit callers)
   }
 
+  forest.line_feeds = number - 1
   forest
+}
+
+// Adds more of the input, which has to end where a line does. It's parsed on all cores, in parts of
+// about `part_size` bytes. A bad line's number counts from the start of the whole input.
+pub fn Forest.add_lines(edit self, text: [u8], part_size: Size) {
+  var bounds: List<(Size, Size)> = [], start = 0
+  while start < text.size {
+    least = min(start + part_size, text.size)
+    end = min(least + text[least..].find_or_end('\n') + 1, text.size)
+    bounds.push((start, end))
+    start = end
+  }
+
+  parts = parallel.map(bounds, ((from, to)) => parse(text[from..to]) catch e {
+    fail BadLine { ..e, line: @line_feeds + text[..from].count(byte => byte == '\n') + e.line }
+  })
+
+  for part in parts { @append(part) }
+}
+
+// Adds another forest's trees, with its labels and paths renumbered as this one's.
+fn Forest.append(edit self, other: Forest) {
+  labels = other.names.map(name => @label_for(name) else panic("a forest's names are valid"))
+  var numbers: List<u32> = [top]
+  for path, calls in other.paths {
+    numbers.push(
+      @count_path(CallPath { above: numbers[path.above], label: labels[path.label] }, calls)
+    )
+  }
+
+  for number in other.calls { @calls.push(numbers[number]) }
+  @failed.extend(other.failed)
+  @tree_count += other.tree_count
+  @line_feeds += other.line_feeds
 }
 
 // `callers` is scratch space for the calls that are still open, so that depth takes no stack.

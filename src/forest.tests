@@ -1,3 +1,5 @@
+import ./model
+
 // Lists each call as its path from the root, as in "a/b!".
 fn call_paths(text: Str) -> List<Text> {
   forest = parse(text)
@@ -46,4 +48,12 @@ test "a bad line says where and why" {
   expect parse("a(b)(c)") fails BadLine { line: 1, column: 5, problem: :second_root }
   expect parse("a(b\u{1b}[2J)") fails BadLine { line: 1, column: 3, problem: :bad_name }
   expect parse([u8('a'), 0xff]) fails BadLine { line: 1, column: 1, problem: :bad_name }
+}
+
+test "parsing in parts gives the same forest" (steps: List<model.Step>, part_size: u8) {
+  text = model.written(model.grow(steps))
+  var forest = Forest.new()
+  forest.add_lines(text, part_size % 32)
+  forest.add_lines(text, part_size)
+  expect forest == parse(text + text)
 }

@@ -13,6 +13,10 @@ import ./transform
 import ./wavelet { Span }
 import ./xbw { Index }
 
+// Trees are read in batches, whose parts are parsed side by side.
+const batch_bytes = 64 << 20
+const parts_per_batch = 8
+
 // Trees are rebuilt in runs, one to a core, and printed after each batch of runs.
 const trees_per_run = 1024
 const runs_per_batch = 32
@@ -92,13 +96,33 @@ fn build(trees: cli.FileOrDash, out: cli.File) {
     fail Refusal { message: "{out.text()}: this isn't an index, so it won't be replaced" }
   }
 
-  parsed = forest.parse(io.reader_or_stdin(trees.path()).read_all()) catch forest.BadLine(e) {
+  parsed = read_trees(trees.path(), batch_bytes) catch forest.BadLine(e) {
     fail Refusal { message: "{trees.text()}:{e.line}:{e.column}: {e.problem.message}" }
   }
 
   index = transform.index_of(parsed)
   io.save_with(out.path(), add => index_file.write(index, add))
   print(reports.contents(index))
+}
+
+// Holds only a batch of the text at a time, or more if one line is longer than that.
+fn read_trees(path: Path?, batch_size: Size) -> forest.Forest {
+  require batch_size > 0
+
+  var reader = io.reader_or_stdin(path), trees = forest.Forest.new(), wanted = batch_size
+  part_size = batch_size / parts_per_batch
+  while reader.fill(wanted) >= wanted {
+    if reader.buffered().find_last('\n') is some(last) {
+      trees.add_lines(reader.buffered()[..last + 1], part_size)
+      reader.skip(last + 1)
+      wanted = batch_size
+    } else {
+      wanted *= 2
+    }
+  }
+
+  trees.add_lines(reader.buffered(), part_size)
+  trees
 }
 
 // Only an index is replaced, so that a slip on the command line can't cost anyone their trees.

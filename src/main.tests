@@ -178,6 +178,11 @@ test "a bad line stops the build, and the old index stays" with scenarios {
   })
 }
 
+test "the size of a batch changes neither the trees nor a bad line's number" with scenarios {
+  batch_size = each(1, 2, 7, 31, 32, 33, 1000)
+  with_shop(() => { expect read_trees("shop", batch_size) == forest.parse(shop) })
+}
+
 test "a build never overwrites trees" with scenarios {
   with_shop(() => {
     refusal = refused("shop: this isn't an index, so it won't be replaced")
