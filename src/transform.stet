@@ -8,6 +8,8 @@ import ./path_order
 import ./wavelet { Wavelet }
 import ./xbw { Index }
 
+const lookahead = 16
+
 // A path, with the places that the next call with that path, and its first child, will take.
 type Slot { path: CallPath, next_node: Size = 0, next_child_row: Size = 0 }
 
@@ -23,6 +25,15 @@ pub fn index_of(trees: Forest) -> Index {
   var labels = List.filled(call_count, u32(0))
   var shape = bits.blank(shape_size), failed = bits.blank(call_count)
   for at, number in trees.calls {
+    // Every access here is scattered, so fetch a later call's slot, and then what a slot points to.
+    if trees.calls.get(at + 2 * lookahead) is some(later) {
+      slots.prefetch(later)
+      soon = slots[trees.calls[at + lookahead]]
+      failed.prefetch(soon.next_node / 8)
+      shape.prefetch((soon.next_node + soon.next_child_row - trees.tree_count) / 8)
+      labels.prefetch(soon.next_child_row)
+    }
+
     Slot { path, next_node: node, next_child_row } = slots[number]
     slots[number].next_node += 1
     bits.put(edit failed, node, trees.failed[at])
