@@ -42,6 +42,7 @@ pub table Problem | message: Str {
 pub data BadLine { line: Size, column: Size, problem: Problem }
 
 pub const separators = ascii_set(" \t\r,")
+const byte_order_mark = "\u{feff}"
 const name_ends = ascii_set(" \t\r,()!")
 
 pub fn Forest.new() -> Forest { Forest {} }
@@ -94,7 +95,9 @@ fn Forest.append(edit self, other: Forest) {
 
 // `callers` is scratch space for the calls that are still open, so that depth takes no stack.
 fn Forest.add_tree(edit self, line: [u8], number: Size, edit callers: List<u32>) {
-  var at = line.skip(0, separators), above = top
+  // Files that were joined together can each have brought a byte-order mark.
+  start = if line.starts_with(byte_order_mark) { byte_order_mark.size } else { 0 }
+  var at = line.skip(start, separators), above = top
   if at == line.size { return }
   loop {
     name = line[at..][..line[at..].find_in_or_end(name_ends)]

@@ -25,6 +25,10 @@ test "spaces, commas, empty parentheses, blank lines and CR LF change nothing" {
   expect parse("").tree_count == 0
 }
 
+test "a byte-order mark isn't part of a name" {
+  expect call_paths("\u{feff}a(b)\n\u{feff}\n\u{feff}a") == ["a", "a/b", "a"]
+}
+
 test "a name can have punctuation, and letters from any language" {
   expect call_paths("GET:/v1/\{id}(café db.eu-1)")
     == ["GET:/v1/\{id}", "GET:/v1/\{id}/café", "GET:/v1/\{id}/db.eu-1"]

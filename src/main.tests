@@ -180,7 +180,11 @@ test "a bad line stops the build, and the old index stays" with scenarios {
 
 test "the size of a batch changes neither the trees nor a bad line's number" with scenarios {
   batch_size = each(1, 2, 7, 31, 32, 33, 1000)
-  with_shop(() => { expect read_trees("shop", batch_size) == forest.parse(shop) })
+  with_shop(() => {
+    expect read_trees("shop", batch_size) == forest.parse(shop)
+    write_file("bad", shop + "\n" + shop + "web(")
+    expect read_trees("bad", batch_size) fails forest.BadLine { line: 10, column: 5, .. }
+  })
 }
 
 test "a build never overwrites trees" with scenarios {
