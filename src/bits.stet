@@ -62,6 +62,12 @@ pub inline fn Bits.get(self, at: Size) -> Bool {
   (@bytes[at / 8] >> (at % 8)) & 1 == 1
 }
 
+// Starts to fetch what `get` and `rank` will read.
+pub inline fn Bits.prefetch(self, at: Size) {
+  @bytes.prefetch(at / 8)
+  @blocks.prefetch(at / block_bits)
+}
+
 // Returns how many of the bits before `at` are ones.
 pub inline fn Bits.rank(self, at: Size) -> Size {
   require at <= @size
@@ -95,6 +101,17 @@ pub inline fn Bits.select(self, bit: Bool, n: Size) -> Size {
   in_word = in_block - matching(bit, block.ones_before_word(word), word * 64)
   stored = @bytes.load_le64(low * block_bytes + word * 8)
   low * block_bits + word * 64 + select_in_word(if bit { stored } else { ~stored }, in_word)
+}
+
+// Returns the position of the first one at or after `from`. There has to be one. This scans, so it
+// only beats `select` if that one is near.
+pub inline fn Bits.next_one(self, from: Size) -> Size {
+  var at = from
+  loop {
+    rest = @bytes.load_le64(at / 64 * 8) >> (at % 64)
+    if rest != 0 { return at + rest.trailing_zeros() }
+    at += 64 - at % 64
+  }
 }
 
 // How many of `total` bits equal `bit`, if `ones` of them are ones.

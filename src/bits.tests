@@ -11,6 +11,7 @@ fn check_against_scan(flags: [Bool]) {
     expect bits.get(at) == flag
     expect bits.rank(at) == ones
     expect bits.select(flag, if flag { ones } else { at - ones }) == at
+    if ones < bits.rank(flags.size) { expect bits.next_one(at) == bits.select(true, ones) }
     ones += Int(flag)
   }
 

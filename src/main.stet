@@ -170,9 +170,7 @@ fn print_trees(index: Index, numbers: [Int]) {
     fail Refusal { message: "there's no tree {missing}, as the index has {index.tree_count}" }
   }
 
-  for number in numbers {
-    print(rebuild.lines(index, Span { start: number - 1, end: number }))
-  }
+  for number in numbers { print(rebuild.line(index, number - 1)) }
 }
 
 fn print_all_trees(index: Index) {

@@ -2,28 +2,59 @@
 import ./wavelet { Span }
 import ./xbw { Index }
 
-// Adds one tree to `out`, with no line ending. Trees count from 0.
-pub fn write_tree(index: Index, tree: Size, edit out: Text) {
-  require tree < index.tree_count
+// `children` are positions in the same list as this call.
+type Call { label: u32, failed: Bool, children: Span }
 
-  // The rows that are left to write here, and at each level above. A tree's number is its root's
-  // row.
-  var rows = Span { start: tree, end: tree + 1 }, above = List<Span>()
+// Returns a stretch of trees, one on each line. Trees count from 0.
+pub fn lines(index: Index, trees: Span) -> Text {
+  require trees.end <= index.tree_count
+
+  calls = unpack(index, trees)
+  var out = ""
+  for root in 0..trees.size() {
+    write_tree(calls, root, index.names, edit out)
+    out.push('\n')
+  }
+
+  out
+}
+
+// Lists the trees' calls a depth at a time, starting with the roots. The lookups at one depth don't
+// wait for each other, which makes this several times faster than following one call at a time.
+fn unpack(index: Index, trees: Span) -> List<Call> {
+  var calls = List<Call>(), rows: List<Size> = List.filled_by(trees.size(), at => trees.start + at)
+  while not rows.is_empty() {
+    nodes = index.labels.to_sorted(rows)
+    child_rows = nodes.map(node => index.children_of(node.at))
+    next_depth = calls.size + nodes.size
+    rows.clear()
+    for at, node in nodes {
+      start = next_depth + rows.size
+      for row in child_rows[at].start..child_rows[at].end { rows.push(row) }
+      children = Span { start, end: next_depth + rows.size }
+      calls.push(Call { label: node.label, failed: index.failed.get(node.at), children })
+    }
+  }
+
+  calls
+}
+
+fn write_tree(calls: [Call], root: Size, names: [Text], edit out: Text) {
+  // The calls that are left to write at this depth, and at each one above it.
+  var left = Span { start: root, end: root + 1 }, above = List<Span>()
   loop {
-    call = index.labels.to_sorted(rows.start)
-    rows.start += 1
-    out.add(index.names[call.label])
-    if index.failed.get(call.at) { out.push('!') }
-
-    children = index.children(Span { start: call.at, end: call.at + 1 })
-    if children.size() > 0 {
-      above.push(replace(edit rows, children))
+    call = calls[left.start]
+    left.start += 1
+    out.add(names[call.label])
+    if call.failed { out.push('!') }
+    if call.children.size() > 0 {
+      above.push(replace(edit left, call.children))
       out.push('(')
       continue
     }
 
-    while rows.size() == 0 {
-      rows = above.pop() else return
+    while left.size() == 0 {
+      left = above.pop() else return
       out.push(')')
     }
 
@@ -31,13 +62,4 @@ pub fn write_tree(index: Index, tree: Size, edit out: Text) {
   }
 }
 
-// Returns a stretch of trees, one on each line.
-pub fn lines(index: Index, trees: Span) -> Text {
-  var out = ""
-  for tree in trees.start..trees.end {
-    write_tree(index, tree, edit out)
-    out.push('\n')
-  }
-
-  out
-}
+pub fn line(index: Index, tree: Size) -> Text { lines(index, Span { start: tree, end: tree + 1 }) }

@@ -24,7 +24,7 @@ test "children keep their order, even where they have the same name" {
 
 test "one tree can be rebuilt alone" {
   index = transform.index_of(forest.parse("a(b)\n a ( c!, b() )\nb"))
-  expect lines(index, Span { start: 1, end: 2 }) == "a(c! b)\n"
+  expect line(index, 1) == "a(c! b)\n"
 }
 
 test "a deep tree and a wide one" {

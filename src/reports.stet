@@ -22,9 +22,7 @@ pub fn count(index: Index, chain: Chain) -> Text {
 pub fn examples(index: Index, chain: Chain, limit: Size) -> Text {
   var out = ""
   for tree in trees_with(index, chain.find(index), limit) {
-    out.add("{tree + 1}: ")
-    rebuild.write_tree(index, tree, edit out)
-    out.push('\n')
+    out.add("{tree + 1}: {rebuild.line(index, tree)}")
   }
 
   out

@@ -14,7 +14,7 @@ fn digits(row: Bits) -> Text {
 test "the transform, worked by hand" {
   // Read upward, the nodes are: a, a b, a c b, b, b a, c a, c b.
   index = index_of(forest.parse("b(c(a!) a)\na(c! b)"))
-  rows = List.filled_by(7, row => copy index.names[index.labels.to_sorted(row).label])
+  rows = index.labels.to_sorted([0, 1, 2, 3, 4, 5, 6]).map(row => copy index.names[row.label])
   expect rows == ["b", "a", "c", "b", "c", "a", "a"]
   expect digits(index.shape) == "100" + "1" + "1" + "100" + "1" + "1" + "10" + "1"
   expect digits(index.failed) == "0010010"

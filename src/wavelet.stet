@@ -7,6 +7,8 @@
 import parallel
 import ./bits { Bits }
 
+const lookahead = 16
+
 // The positions from `start` up to, but not including, `end`.
 pub data Span { start: Size, end: Size } where start <= end
 
@@ -63,16 +65,20 @@ pub simd fn Wavelet.sorted_span(self, label: u32, span: Span) -> Span {
   Span { start, end }
 }
 
-// Returns the label at `at`, and where sorting puts it.
-pub simd fn Wavelet.to_sorted(self, at: Size) -> Placed {
-  var label = u32(0), position = at
+// Returns the label at each of these positions, and where sorting puts it. They go through a level
+// together, so that their cache misses overlap.
+pub simd fn Wavelet.to_sorted(self, positions: [Size]) -> List<Placed> {
+  var placed = positions.map(at => Placed { label: 0, at })
   for level, row in @levels {
-    bit = row.get(position)
-    label |= u32(bit) << level
-    position = @step_down(level, bit, position)
+    for i in 0..placed.size {
+      if i + lookahead < placed.size { row.prefetch(placed[i + lookahead].at) }
+      Placed { label, at } = placed[i]
+      bit = row.get(at)
+      placed[i] = Placed { label: label | (u32(bit) << level), at: @step_down(level, bit, at) }
+    }
   }
 
-  Placed { label, at: position }
+  placed
 }
 
 // Returns the label that sorting puts at `at`, and where it came from.

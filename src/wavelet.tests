@@ -6,8 +6,9 @@ type FewLabels = Int where 1 <= it <= 9
 fn check_against_sort(labels: [u32], label_count: Size) {
   wavelet = Wavelet.of(labels, label_count)
   order = List.filled_by(labels.size, at => at).sorted_by(at => labels[at])
+  placed = wavelet.to_sorted(List.filled_by(labels.size, at => at))
   for sorted_at, at in order {
-    expect wavelet.to_sorted(at) == Placed { label: labels[at], at: sorted_at }
+    expect placed[at] == Placed { label: labels[at], at: sorted_at }
     expect wavelet.from_sorted(sorted_at) == Placed { label: labels[at], at }
   }
 }

@@ -68,6 +68,12 @@ pub simd fn Index.children(self, nodes: Span) -> Span {
   }
 }
 
+// Returns the rows of one node's calls, for half the work of `children` unless it made thousands.
+pub simd fn Index.children_of(self, node: Size) -> Span {
+  at = @shape.select(true, node)
+  Span { start: @tree_count + at - node, end: @tree_count + @shape.next_one(at + 1) - (node + 1) }
+}
+
 // Returns the node that made the call in this row, or none for a root.
 pub simd fn Index.parent(self, row: Size) -> Size? {
   if row < @tree_count { return none }
