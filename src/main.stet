@@ -156,13 +156,13 @@ fn answer<E>(file: cli.File, services: [Text], report: fn(Index, Chain) -> Text 
 
 fn count_each_line(index: Index) {
   var number = 0
-  io.each_stdin_line(line => {
+  io.with_stdout(add => io.each_stdin_line(line => {
     number += 1
     if line.trim().is_empty() { return }
     chain = chains.parse(line) catch e { fail Refusal { message: "line {number}: {e.message}" } }
     warn_of_unknown_name(index, chain)
-    print(reports.count(index, chain))
-  })
+    add(reports.count(index, chain))
+  }))
 }
 
 fn print_trees(index: Index, numbers: [Int]) {
