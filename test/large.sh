@@ -1,0 +1,66 @@
+#!/bin/sh
+# Runs each command of the built program, $PROGRAM, on two million trees, and then on one that's a
+# million calls deep and one that's 300,000 services wide. It runs in an empty folder.
+set -eu
+
+# Writes the trees, and as it walks them, tallies every chain of up to three services. The db fails
+# far more often under cron than under the others, and always under rare, which has too few samples.
+awk -v trees=2000000 '
+  function note(chain, failed) { found[chain]++; failures[chain] += failed }
+
+  function call(name, caller, above, depth,    failed, text, count, i) {
+    failed = rand() < (name != "db" ? 0.01 : caller == "rare" ? 1 : caller == "cron" ? 0.3 : 0.02)
+    note(name, failed)
+    if (caller != "") note(caller " " name, failed)
+    if (above != "") note(above " " caller " " name, failed)
+
+    text = name (failed ? "!" : "")
+    if (name == "rare") return text "(" call("db", name, caller, depth + 1) ")"
+    count = name == "db" || depth == 5 ? 0 : int(rand() * 3) + (depth == 0)
+    for (i = 0; i < count; i++) {
+      text = text (i ? " " : "(") call(services[1 + int(rand() * 9)], name, caller, depth + 1)
+    }
+
+    return text (count ? ")" : "")
+  }
+
+  BEGIN {
+    srand(1)
+    split("auth cart pay stock search mail db db db", services)
+    for (tree = 1; tree <= trees; tree++) {
+      print call(tree % 100000 == 0 ? "rare" : tree % 500 == 0 ? "cron" : "web", "", "", 0) > "trees"
+    }
+
+    for (chain in found) {
+      print chain > "chains"
+      printf "%s: %d found, %d failed\n", chain, found[chain], failures[chain] > "expected"
+    }
+  }'
+
+"$PROGRAM" build trees -o index | grep -q '^2,000,000 trees'
+"$PROGRAM" count index < chains | sed 's/ (.*//' | cmp - expected
+"$PROGRAM" trees index | cmp - trees
+
+"$PROGRAM" blame index db > out
+grep -qF "most failures: web, with $(sed -n 's/^web db: //p' expected) " out
+grep -qF "likeliest trouble: cron, with $(sed -n 's/^cron db: //p' expected) " out
+grep -q '^rare  *20  *20  *100.00%  too few samples$' out
+
+"$PROGRAM" examples index rare db -n 100 > out
+awk '/^rare/ { print NR ": " $0 }' trees | cmp - out
+
+awk 'BEGIN {
+  for (i = 0; i < 1000000; i++) printf "a("
+  printf "a!"
+  for (i = 0; i < 1000000; i++) printf ")"
+  printf "\nweb(db"
+  for (i = 0; i < 300000; i++) printf " s%d(db!)", i
+  print ")"
+}' > trees
+
+"$PROGRAM" build trees -o index | grep -q '^2 trees'
+"$PROGRAM" trees index | cmp - trees
+"$PROGRAM" count index a a a | grep -q '^a a a: 999999 found, 1 failed'
+"$PROGRAM" blame index db | grep -q '^(299991 more)  *299991  *299990 '
+"$PROGRAM" examples index a a > out
+sed -n '1s/^/1: /p' trees | cmp - out
