@@ -73,6 +73,13 @@ fn main() -> u8 {
 }
 
 fn run(command: Command) {
+  // Only a build changes a file, and only once it has read all the trees and checked what's there.
+  claim never uses files except [files.read, io.save_with]
+  claim if command is not :build(_, _) { io.save_with never called }
+  claim before io.save_with(path, _, _) {
+    may_replace(path) returned true and read_trees returned _
+  }
+
   match command {
     :build(trees, options) => build(trees, options.out)
     :count(file, services) if services.is_empty() => count_each_line(load(file))
