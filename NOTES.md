@@ -14,3 +14,16 @@
 5. Every example that I'm shown is one of my trees, and has the chain in it.
 6. A bad line or a damaged index gets me an error, never a wrong number.
 7. A build that fails leaves my old index as it was, and no command overwrites my trees.
+
+## Other rules
+- A count is of occurrences, so one tree can add several, and they may overlap: `a(a(a))` has `a a` twice. A caller's samples are occurrences too.
+- A name is any UTF-8 without spaces, commas, parentheses, `!`, control characters or marks that change the direction of text. Names are compared byte for byte. One that begins with `-` needs `--` before it on a command line.
+- Commas count as spaces, `a()` is `a`, and a byte-order mark at the start of a tree's line is skipped. Trees are rebuilt with single spaces.
+- Blank lines are skipped and get no number, so in a file with none, a tree's number is its line's.
+- The first bad line stops a build, with its line and its column in bytes. The first bad chain on standard input stops `count`.
+- A build won't replace a file that has anything in it, unless it's an index. An index can't be added to, so build it again.
+- A chain with a service that no tree has is found 0 times. That gets a warning on standard error, and isn't a failure.
+- Callers are listed by most failures and then by name, and a tie for either title goes to the first of them. Both are chosen from all the callers, listed or not.
+- The caller with the most failures is given however few samples it has, as that's a count and not a judgment.
+- Occurrences that begin too near a root to have the caller that's asked for are listed as `(no caller)`, which is never named.
+- Examples are the first that the index's order gives, and not a random sample or the earliest trees.
