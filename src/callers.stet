@@ -13,8 +13,9 @@ pub data Breakdown {
   without_caller: Tally,  // where the chain begins too near a root to have such a caller
 }
 
-// How many calls above the chain's first service a caller is. Its direct caller is 1.
-pub type Distance = Size where it >= 1
+// How many calls above the chain's first service a caller is. Its direct caller is 1. The upper
+// bound is that of any Size.
+pub type Distance = Int where 1 <= it <= 1 << 56
 
 pub fn breakdown(index: Index, chain: Chain, distance: Distance) -> Breakdown {
   length = chain.names.size + distance
