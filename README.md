@@ -47,7 +47,7 @@ Write one tree on each line. A service's calls follow it in parentheses, in orde
 It exits with 2 for a wrong command line, and 1 for a bad line, a damaged index or a file that it can't use. NOTES.md has the finer rules.
 
 ## How it works
-All the calls are sorted by the chain of callers above them, so every occurrence of a chain lies in one stretch. The index keeps only each call's label, in a wavelet matrix, two bits of shape and one for failure. Going from one service of a chain to the next takes a few rank and select operations, however many trees there are. Start reading at src/xbw.stet. src/index_file.stet has the file's format.
+All the calls are sorted by the chain of callers above them, so every occurrence of a chain lies in one stretch. The index keeps only each call's label, in a wavelet matrix, two bits of shape and one for failure. Going from one service of a chain to the next takes a few rank and select operations, however many trees there are. Start reading at src/v1/xbw.stet. src/v1/index_file.stet has the file's format.
 
 These times are from four cores, for 5 million generated trees with 216 million calls to 200 services (2.6 GB of text):
 

@@ -1,6 +1,5 @@
 // Picks out the callers to name in a report.
-import ./callers { Caller }
-import ./xbw { Tally }
+import ./tallies { Caller, Tally }
 
 // Returns the position of the caller with the most failures, or none if no caller has any.
 pub fn most_failures(callers: [Caller]) -> Size? {

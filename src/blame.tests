@@ -1,3 +1,5 @@
+import ./tallies { Caller, Tally }
+
 // Each pair is a caller's failures, and its samples.
 fn callers_with(tallies: [(Int, Int)]) -> List<Caller> {
   tallies.map(((failures, count)) => Caller { name: "", tally: Tally { count, failures } })

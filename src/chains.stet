@@ -1,7 +1,7 @@
 // A chain of calls as the user writes it: services' names, with each caller before what it calls.
-import ./forest
-import ./wavelet { Span }
-import ./xbw { Index }
+import ./v1/xbw { Index }
+import ./span { Span }
+import ./syntax
 
 pub type Chain { pub readonly names: List<Text> } where not names.is_empty()
 
@@ -12,8 +12,8 @@ pub table BadChain | message: Str {
 
 pub fn parse(text: [u8]) -> Chain {
   var names = List<Text>()
-  for word in text.split_in(forest.separators) {
-    if not word.is_empty() { names.push(forest.as_name(word) else fail BadChain.bad_name) }
+  for word in text.split_in(syntax.separators) {
+    if not word.is_empty() { names.push(syntax.as_name(word) else fail BadChain.bad_name) }
   }
 
   if names.is_empty() { fail BadChain.empty }

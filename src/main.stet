@@ -3,15 +3,17 @@ import cli
 import io
 import parallel
 import system
-import ./callers
 import ./chains { Chain }
-import ./forest
-import ./index_file
-import ./rebuild
+import ./v1/forest
+import ./v1/index_file
+import ./v1/rebuild
 import ./reports
-import ./transform
-import ./wavelet { Span }
-import ./xbw { Index }
+import ./v1/transform
+import ./v1/xbw { Index }
+import ./span { Span }
+import ./tallies { Distance }
+import ./syntax
+import ./format { Unreadable }
 
 // Trees are read in batches, whose parts are parsed side by side.
 const batch_bytes = 64 << 20
@@ -45,9 +47,9 @@ data Examples {
 }
 
 data Blame {
-  min_samples: Size = 30,      // the fewest occurrences that the likeliest trouble can have
-  back: callers.Distance = 1,  // how many calls above the chain to look
-  limit: Size = 10,            // how many callers to list
+  min_samples: Size = 30,  // the fewest occurrences that the likeliest trouble can have
+  back: Distance = 1,      // how many calls above the chain to look
+  limit: Size = 10,        // how many callers to list
 }
 
 Options is cli.Cli { command as "COMMAND" }
@@ -63,7 +65,7 @@ fn main() -> u8 {
   run(options.command) catch failure {
     return match failure {
       Refusal(refusal) => io.report(1, "callpath: {system.unquoted_line(refusal.message)}")
-      index_file.Unreadable(e) => io.report(1, "callpath: {system.unquoted_line(e.message)}")
+      Unreadable(e) => io.report(1, "callpath: {system.unquoted_line(e.message)}")
       io.Error(e) => io.report(1, "callpath: {e}")
       cli.Error(e) => cli.report(e)
     }
@@ -103,7 +105,7 @@ fn build(trees: cli.FileOrDash, out: cli.File) {
     fail Refusal { message: "{out.text()}: this isn't an index, so it won't be replaced" }
   }
 
-  parsed = read_trees(trees.path(), batch_bytes) catch forest.BadLine(e) {
+  parsed = read_trees(trees.path(), batch_bytes) catch syntax.BadLine(e) {
     fail Refusal { message: "{trees.text()}:{e.line}:{e.column}: {e.problem.message}" }
   }
 
@@ -136,16 +138,12 @@ fn read_trees(path: Path?, batch_size: Size) -> forest.Forest {
 fn may_replace(path: Path) -> Bool {
   stat = io.stat(path) else return true
   if stat.kind is not :file or stat.size == 0 { return true }
-  io.open(path).read_exact(0, index_file.magic.size) is some(start)
-    and start == index_file.magic.bytes
+  io.open(path).read_exact(0, format.magic.size) is some(start) and start == format.magic.bytes
 }
 
 fn load(named: cli.File) -> Index {
   file = io.open(named.path())
-  index_file.read(
-    file.size(),
-    (at, size) => file.read_exact(at, size),
-  ) catch index_file.Unreadable(e) {
+  index_file.read(file.size(), (at, size) => file.read_exact(at, size)) catch Unreadable(e) {
     fail Refusal { message: "{named.text()}: {e.message}" }
   }
 }

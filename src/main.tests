@@ -4,6 +4,7 @@ import server/scenarios {
   start_command, write_file,
 }
 import ./model
+import ./syntax
 
 const shop = """
   web(auth cart(db!) pay(db))
@@ -183,7 +184,7 @@ test "the size of a batch changes neither the trees nor a bad line's number" wit
   with_shop(() => {
     expect read_trees("shop", batch_size) == forest.parse(shop)
     write_file("bad", shop + "\n" + shop + "web(")
-    expect read_trees("bad", batch_size) fails forest.BadLine { line: 10, column: 5, .. }
+    expect read_trees("bad", batch_size) fails syntax.BadLine { line: 10, column: 5, .. }
   })
 }
 

@@ -1,11 +1,12 @@
 // The text that the commands print.
 import unicode
 import ./blame { has_enough_samples, likeliest_trouble, most_failures }
-import ./callers { Breakdown, Caller, Distance, breakdown }
+import ./v1/callers { breakdown }
 import ./chains { Chain }
-import ./examples { trees_with }
-import ./rebuild
-import ./xbw { Index, Tally }
+import ./v1/examples { trees_with }
+import ./v1/rebuild
+import ./v1/xbw { Index }
+import ./tallies { Breakdown, Caller, Distance, Tally }
 
 pub fn contents(index: Index) -> Text {
   trees = index.tree_count.with_noun("tree", "trees")

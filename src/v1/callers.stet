@@ -2,29 +2,22 @@
 //
 // The chain's stretch is sorted by the callers above it, so those with the same callers are a
 // shorter stretch inside it. One climb and one search find each of those, however long it is.
-import ./chains { Chain }
-import ./index_file { Unreadable }
-import ./xbw { Index, Tally }
-
-pub data Caller { name: Text, tally: Tally }
-
-pub data Breakdown {
-  callers: List<Caller>,  // by most failures, and then by name
-  without_caller: Tally,  // where the chain begins too near a root to have such a caller
-}
-
-// How many calls above the chain's first service a caller is. Its direct caller is 1. The upper
-// bound is that of any Size.
-pub type Distance = Int where 1 <= it <= 1 << 56
+import ../chains { Chain }
+import ./xbw { Index }
+import ../tallies { Breakdown, Caller, Distance, Tally }
+import ../format { Unreadable }
 
 pub fn breakdown(index: Index, chain: Chain, distance: Distance) -> Breakdown {
   length = chain.names.size + distance
-  var by_label = Map<u32, Tally>(), without_caller = Tally {}, left = chain.find(index)
+  var by_label = Map<u32, Tally>()
+  var without_caller = Tally {}
+  var left = chain.find(index)
   while left.size() > 0 {
     path = path_to(index, left.start, length)
     has_caller = path.size == length
     group = if has_caller { index.find(path) } else { index.find_from_roots(path) }
     edit tally = if has_caller { by_label.get_or_insert(path[0], Tally {}) } else { without_caller }
+
     tally = tally.plus(index.tally(group))
     left.start = group.end
   }

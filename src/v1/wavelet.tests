@@ -1,4 +1,5 @@
 import random
+import ../span { Span }
 
 type FewLabels = Int where 1 <= it <= 9
 

@@ -6,13 +6,9 @@
 // sorted order by one rank for each level, and back out by one select.
 import parallel
 import ./bits { Bits }
+import ../span { Span }
 
 const lookahead = 16
-
-// The positions from `start` up to, but not including, `end`.
-pub data Span { start: Size, end: Size } where start <= end
-
-pub fn Span.size(self) -> Size { @end - @start }
 
 // A label, and its position in either the original order or the sorted one.
 pub data Placed { label: u32, at: Size }

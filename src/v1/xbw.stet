@@ -10,7 +10,9 @@
 // labels leads from a row to its node and back. The shape leads from a node to its children's rows
 // and back: for each node in turn, it has a one and then a zero for each child. A last one ends it.
 import ./bits { Bits }
-import ./wavelet { Span, Wavelet }
+import ./wavelet { Wavelet }
+import ../span { Span }
+import ../tallies { Tally }
 
 pub data Index {
   names: List<Text>,  // in ascending order. A label is a position here
@@ -18,13 +20,6 @@ pub data Index {
   labels: Wavelet,  // by row
   shape: Bits,      // by node
   failed: Bits,     // by node
-}
-
-// How often a chain occurs, and how many of those times its last call failed.
-pub data Tally { count: Size = 0, failures: Size = 0 } where failures <= count
-
-pub fn Tally.plus(self, other: Tally) -> Tally {
-  Tally { count: @count + other.count, failures: @failures + other.failures }
 }
 
 // The shape has a bit for each call, another for each that isn't a root, and the last one.

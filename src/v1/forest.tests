@@ -1,4 +1,5 @@
-import ./model
+import ../model
+import ../syntax
 
 // Lists each call as its path from the root, as in "a/b!".
 fn call_paths(text: Str) -> List<Text> {
@@ -41,17 +42,17 @@ test "each distinct path is kept once, with its count" {
 }
 
 test "a bad line says where and why" {
-  expect parse("a\n\n(b)") fails BadLine { line: 3, column: 1, problem: :no_name }
-  expect parse("a(b !)") fails BadLine { line: 1, column: 5, problem: :no_name }
-  expect parse("a(") fails BadLine { line: 1, column: 3, problem: :no_name }
-  expect parse("a(b(c)\n)") fails BadLine { line: 1, column: 7, problem: :unclosed }
-  expect parse("a(b))") fails BadLine { line: 1, column: 5, problem: :unopened }
-  expect parse("a(b!c)") fails BadLine { line: 1, column: 5, problem: :no_separator }
-  expect parse("a(b(c)d)") fails BadLine { line: 1, column: 7, problem: :no_separator }
-  expect parse("a(b) c") fails BadLine { line: 1, column: 6, problem: :second_root }
-  expect parse("a(b)(c)") fails BadLine { line: 1, column: 5, problem: :second_root }
-  expect parse("a(b\u{1b}[2J)") fails BadLine { line: 1, column: 3, problem: :bad_name }
-  expect parse([u8('a'), 0xff]) fails BadLine { line: 1, column: 1, problem: :bad_name }
+  expect parse("a\n\n(b)") fails syntax.BadLine { line: 3, column: 1, problem: :no_name }
+  expect parse("a(b !)") fails syntax.BadLine { line: 1, column: 5, problem: :no_name }
+  expect parse("a(") fails syntax.BadLine { line: 1, column: 3, problem: :no_name }
+  expect parse("a(b(c)\n)") fails syntax.BadLine { line: 1, column: 7, problem: :unclosed }
+  expect parse("a(b))") fails syntax.BadLine { line: 1, column: 5, problem: :unopened }
+  expect parse("a(b!c)") fails syntax.BadLine { line: 1, column: 5, problem: :no_separator }
+  expect parse("a(b(c)d)") fails syntax.BadLine { line: 1, column: 7, problem: :no_separator }
+  expect parse("a(b) c") fails syntax.BadLine { line: 1, column: 6, problem: :second_root }
+  expect parse("a(b)(c)") fails syntax.BadLine { line: 1, column: 5, problem: :second_root }
+  expect parse("a(b\u{1b}[2J)") fails syntax.BadLine { line: 1, column: 3, problem: :bad_name }
+  expect parse([u8('a'), 0xff]) fails syntax.BadLine { line: 1, column: 1, problem: :bad_name }
 }
 
 test "parsing in parts gives the same forest" (steps: List<model.Step>, part_size: u8) {

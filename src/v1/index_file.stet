@@ -14,20 +14,12 @@ import ./bits { Bits }
 import ./forest
 import ./wavelet { Wavelet }
 import ./xbw { Index }
+import ../syntax
+import ../format { Unreadable }
 
-// No file of trees can begin with a zero byte.
-pub const magic = "\0XBWIDX"
 const version: u8 = 1
 const header_size = 40
 const checksum_size = 4
-
-pub table Unreadable | message: Str {
-  not_an_index       | "this isn't an index"
-  other_version      | "this index is in another version's format, so build it again"
-  wrong_size         | "the index is damaged: its size isn't the one that its header gives"
-  bad_checksum       | "the index is damaged: its checksum is wrong"
-  inconsistent       | "the index is damaged: its parts don't fit together"
-}
 
 type Header { tree_count: Size, call_count: Size, name_count: Size, names_size: Size }
 
@@ -36,7 +28,7 @@ pub fn write<E>(index: Index, add: fn([u8]) fails E) {
   var names = ""
   for name in index.names { names.add("{name}\n") }
 
-  var start = concat([magic, [version]])
+  var start = concat([format.magic, [version]])
   for number in [index.tree_count, index.call_count(), index.names.size, names.size] {
     start.put_le_i64(number)
   }
@@ -80,8 +72,8 @@ pub fn read<E>(file_size: Size, read_exact: fn(Size, Size) -> List<u8>? fails E)
 }
 
 fn parse_header(bytes: [u8]) -> Header {
-  if not bytes.starts_with(magic) { fail Unreadable.not_an_index }
-  if bytes[magic.size] != version { fail Unreadable.other_version }
+  if not bytes.starts_with(format.magic) { fail Unreadable.not_an_index }
+  if bytes[format.magic.size] != version { fail Unreadable.other_version }
   header = Header {
     tree_count: size_at(bytes, 8),
     call_count: size_at(bytes, 16),
@@ -138,7 +130,7 @@ fn parse_names(bytes: [u8]) -> List<Text>? {
   var names = List<Text>(), rest = bytes
   while not rest.is_empty() {
     (line, after) = rest.cut('\n')
-    name = try forest.as_name(line)
+    name = try syntax.as_name(line)
     if names.last() is some(previous) and previous >= name { return none }
     names.push(name)
     rest = try after

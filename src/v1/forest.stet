@@ -1,13 +1,9 @@
-// Reads request trees, one on each line:
-//
-//   gateway(auth cart(db!) pay)
-//
-// A service's calls follow it in parentheses, in order, with spaces or commas between them. A `!`
-// straight after a name marks a call that failed.
+// Reads request trees.
 //
 // Requests are much alike, so each distinct path from a root is kept once, and a call is only the
 // number of its path.
 import parallel
+import ../syntax
 
 // The number of the empty path, which is above every root.
 pub const top: u32 = 0
@@ -28,22 +24,6 @@ pub type Forest {
   pub readonly tree_count: Size = 0,
   line_feeds: Size = 0,
 }
-
-pub table Problem | message: Str {
-  no_name         | "expected a service's name"
-  bad_name        | "a name has to be UTF-8, with no control characters"
-  no_separator    | "expected a space or a comma between calls"
-  unopened        | "this ) has no ("
-  unclosed        | "the line ends before its last )"
-  second_root     | "a line holds one tree, and this is after its end"
-}
-
-// Both count from 1, and the column is in bytes.
-pub data BadLine { line: Size, column: Size, problem: Problem }
-
-pub const separators = ascii_set(" \t\r,")
-const byte_order_mark = "\u{feff}"
-const name_ends = ascii_set(" \t\r,()!")
 
 pub fn Forest.new() -> Forest { Forest {} }
 
@@ -71,7 +51,10 @@ pub fn Forest.add_lines(edit self, text: [u8], part_size: Size) {
   }
 
   parts = parallel.map(bounds, ((from, to)) => parse(text[from..to]) catch e {
-    fail BadLine { ..e, line: @line_feeds + text[..from].count(byte => byte == '\n') + e.line }
+    fail syntax.BadLine {
+      ..e,
+      line: @line_feeds + text[..from].count(byte => byte == '\n') + e.line,
+    }
   })
 
   for part in parts { @append(part) }
@@ -96,13 +79,13 @@ fn Forest.append(edit self, other: Forest) {
 // `callers` is scratch space for the calls that are still open, so that depth takes no stack.
 fn Forest.add_tree(edit self, line: [u8], number: Size, edit callers: List<u32>) {
   // Files that were joined together can each have brought a byte-order mark.
-  start = if line.starts_with(byte_order_mark) { byte_order_mark.size } else { 0 }
-  var at = line.skip(start, separators), above = top
+  start = if line.starts_with(syntax.byte_order_mark) { syntax.byte_order_mark.size } else { 0 }
+  var at = line.skip(start, syntax.separators), above = top
   if at == line.size { return }
   loop {
-    name = line[at..][..line[at..].find_in_or_end(name_ends)]
-    if name.is_empty() { fail bad_line(number, at, :no_name) }
-    label = @label_for(name) else fail bad_line(number, at, :bad_name)
+    name = line[at..][..line[at..].find_in_or_end(syntax.name_ends)]
+    if name.is_empty() { fail syntax.bad_line(number, at, :no_name) }
+    label = @label_for(name) else fail syntax.bad_line(number, at, :bad_name)
     at += name.size
 
     has_failed = line.get(at) == '!'
@@ -112,52 +95,36 @@ fn Forest.add_tree(edit self, line: [u8], number: Size, edit callers: List<u32>)
     @failed.push(has_failed)
 
     var end = at
-    at = line.skip(end, separators)
+    at = line.skip(end, syntax.separators)
     if line.get(at) == '(' {
       callers.push(above)
       above = path
-      at = line.skip(at + 1, separators)
+      at = line.skip(at + 1, syntax.separators)
       if line.get(at) != ')' { continue }
     }
 
     while line.get(at) == ')' {
-      above = callers.pop() else fail bad_line(number, at, :unopened)
+      above = callers.pop() else fail syntax.bad_line(number, at, :unopened)
       end = at + 1
-      at = line.skip(end, separators)
+      at = line.skip(end, syntax.separators)
     }
 
     if above == top { break }
-    if at == line.size { fail bad_line(number, at, :unclosed) }
-    if at == end { fail bad_line(number, at, :no_separator) }
+    if at == line.size { fail syntax.bad_line(number, at, :unclosed) }
+    if at == end { fail syntax.bad_line(number, at, :no_separator) }
   }
 
-  if at < line.size { fail bad_line(number, at, :second_root) }
+  if at < line.size { fail syntax.bad_line(number, at, :second_root) }
   @tree_count += 1
-}
-
-fn bad_line(line: Size, at: Size, problem: Problem) -> BadLine {
-  BadLine { line, column: at + 1, problem }
 }
 
 // Gives a new name the next label. Returns none if it can't be a name.
 fn Forest.label_for(edit self, name: [u8]) -> u32? {
   if @labels.get(name) is some(known) { return known }
   label = u32(@names.size)
-  @names.push(try as_name(name))
+  @names.push(try syntax.as_name(name))
   @labels[name] = label
   label
-}
-
-// Returns the bytes as text if they're a service's name. Names are printed as they are, so one can
-// hold nothing that would upset a terminal, or change the shape of a tree.
-pub fn as_name(bytes: [u8]) -> Str? {
-  name = try bytes.utf8()
-  if name.is_empty() or bytes.find_in(name_ends) is not none { return none }
-  for char in name.chars {
-    if char.is_unsafe_to_print() { return none }
-  }
-
-  name
 }
 
 // Counts more calls with this path, and returns its number.

@@ -1,6 +1,6 @@
-import ./chains
+import ../chains
 import ./forest
-import ./model
+import ../model
 import ./transform
 
 type Limit = Int where 0 <= it <= 6

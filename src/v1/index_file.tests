@@ -1,7 +1,7 @@
-import ./model
+import ../model
 import ./rebuild
 import ./transform
-import ./wavelet { Span }
+import ../span { Span }
 
 const sample = "b(c(a!) a)\na(c! b)\n"
 

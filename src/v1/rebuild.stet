@@ -1,6 +1,6 @@
 // Writes trees back out of an index, in the form that forest.stet reads.
-import ./wavelet { Span }
 import ./xbw { Index }
+import ../span { Span }
 
 // `children` are positions in the same list as this call.
 type Call { label: u32, failed: Bool, children: Span }

@@ -1,7 +1,9 @@
 import ./bits { Bits }
 import ./forest
-import ./model
+import ../model
 import ./transform
+import ../tallies { Breakdown, Caller, Tally }
+import ../format { Unreadable }
 
 fn tally_of(found: [model.Occurrence]) -> Tally {
   Tally { count: found.size, failures: found.count(one => one.failed) }

@@ -1,6 +1,6 @@
 // Finds trees that have a chain in them, by climbing from its nodes to their roots.
-import ./wavelet { Span }
 import ./xbw { Index }
+import ../span { Span }
 
 // Returns up to `limit` different trees that have one of these nodes. Trees where such a node
 // failed are chosen first and listed first, and each kind is in ascending order.

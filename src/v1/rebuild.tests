@@ -1,6 +1,7 @@
 import ./forest
-import ./model
+import ../model
 import ./transform
+import ../span { Span }
 
 fn round_trip(text: Str) -> Text {
   index = transform.index_of(forest.parse(text))

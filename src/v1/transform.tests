@@ -1,5 +1,6 @@
-import ./model
-import ./xbw { Tally }
+import ../model
+import ./xbw
+import ../tallies { Tally }
 
 fn tally_of(index: Index, chain: [Text]) -> Tally? {
   var labels = List<u32>()
