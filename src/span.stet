@@ -2,3 +2,19 @@
 pub data Span { start: Size, end: Size } where start <= end
 
 pub fn Span.size(self) -> Size { @end - @start }
+
+// Replaces each size with the sum of those before it.
+pub fn sizes_to_starts(edit sizes: [Size]) {
+  var total: Size = 0
+  for edit size in sizes { total += replace(edit size, total) }
+}
+
+// Cuts a span into pieces of this size, and a last one that may be shorter.
+pub fn Span.pieces(self, size: Size) -> List<Span> {
+  require size > 0
+
+  List.filled_by(@size().ceil_div(size), n => Span {
+    start: @start + n * size,
+    end: min(@start + (n + 1) * size, @end),
+  })
+}

@@ -26,11 +26,18 @@ const window_bytes = 16 << 10
 
 pub fn Parser.new() -> Parser { Parser {} }
 
+// The last few lines are the padding for the rest, so only they are copied.
 pub fn parse(text: [u8]) -> Parsed {
-  var parser = Parser(), padded = text.list()
-  if not text.ends_with("\n") { padded.push('\n') }
-  padded.grow_by(padding, 0)
-  parser.add_lines(padded)
+  var parser = Parser(), start = 0
+  if text[..max(text.size - padding, 0)].find_last('\n') is some(line_feed) {
+    start = line_feed + 1
+    parser.add_lines(text[..start + padding])
+  }
+
+  var rest = text[start..].list()
+  if not rest.ends_with("\n") { rest.push('\n') }
+  rest.grow_by(padding, 0)
+  parser.add_lines(rest)
   parser.finish()
 }
 
