@@ -22,7 +22,7 @@ pub type Parser {
 }
 
 // Lines are scanned this many bytes at a time, so that the scanner's lists stay in the cache.
-const window_bytes = 16 << 10
+const window_bytes = 8 << 10
 
 pub fn Parser.new() -> Parser { Parser {} }
 

@@ -115,3 +115,10 @@ test "long gaps that begin alike are told apart" {
 test "the scanner doesn't give up on any way of spacing a tree" {
   expect is_scanned("\n  a ( b! (), c,\td( ) ) \r\n\r\nb!\n")
 }
+
+test "a tree that's too deep for the scanner is still read" {
+  depth = most_scanned_depth + each(0, 1)
+  text = "{"a(".repeat(depth)}b{")".repeat(depth)}\n"
+  expect is_scanned(text) == (depth == most_scanned_depth)
+  check_against_plain(text)
+}
