@@ -1,17 +1,12 @@
 // Reads all the trees. The input is cut into stretches, which are parsed on all cores.
 import cores
 import io
-import ../graph { Graph }
-import ../rows { Edge }
 import ../span { Span }
 import ../syntax { BadLine }
 import ./parser { Parsed, Parser, padding }
+import ./registry { Legend, Register, Registry }
 
-pub data Trees { graph: Graph, stretches: List<Stretch> }
-
-// A tape's places are its own. `edges` has the graph's number for each edge that it uses, with one
-// caller's in the order of those places.
-pub data Stretch { tape: List<u8>, edges: List<u32> }
+pub data Trees { legend: Legend, tapes: List<List<u8>> }
 
 // A file is read in pieces that are still in the cache when they're parsed.
 const piece_bytes = 128 << 10
@@ -24,28 +19,32 @@ pub fn from_file(
 ) -> Trees {
   require stretch_bytes > 0
 
-  cores
-    .fold(
+  with Registry = Register(), Parsers = IdleParsers {} {
+    read = cores.fold(
       Span { start: 0, end: size }.pieces(stretch_bytes),
       :in_order,
-      Merger {},
-      starts => outcome_of(() => parse_lines_starting_in(starts, size, fill)),
-      (edit merger, take outcome) => merger.add(outcome),
+      Tapes {},
+      starts => parse_with((edit parser) => add_lines_starting_in(starts, size, fill, edit parser)),
+      Tapes.add,
     )
-    .finish()
+
+    Trees { legend: Registry.legend(), tapes: read.tapes }
+  }
 }
 
 pub fn from_stream(take reader: io.Reader, stretch_bytes: Size) -> Trees {
-  (merger, _) = cores.fold_stream(
-    reader,
-    (edit source) => next_lines(edit source, stretch_bytes),
-    :in_order,
-    Merger {},
-    (take lines) => outcome_of(() => parser.parse(lines)),
-    (edit so_far, take outcome) => so_far.add(outcome),
-  )
+  with Registry = Register(), Parsers = IdleParsers {} {
+    (read, _) = cores.fold_stream(
+      reader,
+      (edit source) => next_lines(edit source, stretch_bytes),
+      :in_order,
+      Tapes {},
+      (take lines) => parse_with((edit parser) => parser.add_text(lines)),
+      Tapes.add,
+    )
 
-  merger.finish()
+    Trees { legend: Registry.legend(), tapes: read.tapes }
+  }
 }
 
 // Returns more than `size` bytes of whole lines, or all that's left.
@@ -65,14 +64,15 @@ fn next_lines(edit reader: io.Reader, size: Size) -> List<u8>? {
   if lines.is_empty() { none } else { lines }
 }
 
-fn parse_lines_starting_in(
+fn add_lines_starting_in(
   starts: Span,
   file_size: Size,
   fill: fn(Size, edit [u8]) fails io.Error,
-) -> Parsed {
+  edit parser: Parser,
+) {
   // `buffer[..held]` has the bytes from `at` on. The byte before the span is read too, since a line
   // starts after it only if it's a line feed.
-  var parser = Parser(), buffer = List<u8>(), at = max(starts.start - 1, 0), held = 0
+  var buffer = List<u8>(), at = max(starts.start - 1, 0), held = 0
   var is_in_earlier_line = starts.start > 0
   while at < starts.end {
     var size = min(held + piece_bytes, file_size - at)
@@ -101,61 +101,36 @@ fn parse_lines_starting_in(
     if end > 0 { buffer.copy_items(end, 0, held) }
     at += end
   }
-
-  parser.finish()
 }
 
 // A bad line is passed on as a value, since its number depends on the stretches before it.
 type Outcome = parsed(Parsed) | refused(BadLine)
 
-fn outcome_of(parse: fn() -> Parsed fails BadLine | io.Error) -> Outcome {
-  :parsed(parse() catch BadLine(e) { return :refused(e) })
+// A parser gets faster as it learns the input's tokens, so it's kept for another stretch.
+locked port Parsers = IdleParsers { take_one, give_back }
+
+type IdleParsers { parsers: List<Parser> = [] }
+
+fn IdleParsers.take_one(edit self) -> Parser? { @parsers.pop() }
+
+fn IdleParsers.give_back(edit self, take parser: Parser) { @parsers.push(parser) }
+
+fn parse_with(add_stretch: fn(edit Parser) fails BadLine | io.Error) -> Outcome {
+  var parser = Parsers.take_one() else Parser()
+  add_stretch(edit parser) catch BadLine(e) { return :refused(e) }
+  parsed = parser.finish()
+  Parsers.give_back(parser)
+  :parsed(parsed)
 }
 
-// Numbers the services and the edges of all the stretches, in the order that they come.
-type Merger {
-  services: Map<Text, ()> = Map.of_pairs([("", ())]),
-  edges: Map<Edge, ()> = Map(),
-  stretches: List<Stretch> = [],
-  line_count: Size = 0,
-}
+type Tapes { tapes: List<List<u8>> = [], line_count: Size = 0 }
 
-fn Merger.add(edit self, take outcome: Outcome) {
-  Parsed { names, edges, tape, line_count } = match take outcome {
-    :parsed(parsed) => parsed
+fn Tapes.add(edit self, take outcome: Outcome) {
+  match take outcome {
+    :parsed(parsed) => {
+      @line_count += parsed.line_count
+      @tapes.push(parsed.tape)
+    }
     :refused(e) => fail BadLine { ..e, line: @line_count + e.line }
   }
-
-  services = names.map(name => u32(@services.position_or_insert(name, ())))
-  numbers = edges.map(edge => u32(@edges.position_or_insert(renumbered(edge, services), ())))
-  @stretches.push(Stretch { tape, edges: numbers })
-  @line_count += line_count
-}
-
-fn Merger.finish(take self) -> Trees {
-  names = @services.keys()
-  name_order = names.sorted_indexes((a, b) => a < b)
-  services = inverse(name_order)
-
-  edges = @edges.map((edge, _) => renumbered(edge, services))
-  edge_order = edges.sorted_indexes((a, b) => (a.callee, a.caller) < (b.callee, b.caller))
-  numbers = inverse(edge_order)
-
-  var stretches = take @stretches
-  stretches.parallel_each((_, edit stretch) => {
-    for edit edge in stretch.edges { edge = numbers[edge] }
-  })
-
-  graph = Graph(name_order.map(at => copy names[at]), edge_order.map(at => edges[at]))
-  Trees { graph, stretches }
-}
-
-fn renumbered(edge: Edge, services: [u32]) -> Edge {
-  Edge { caller: services[edge.caller], callee: services[edge.callee] }
-}
-
-fn inverse(order: [Int]) -> List<u32> {
-  var positions = List.filled(order.size, u32(0))
-  for position, item in order { positions[item] = u32(position) }
-  positions
 }

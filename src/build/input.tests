@@ -1,24 +1,25 @@
 import ../model
 import ../samples { fleet, trees_of }
 import ./tape
+import ../graph
+import ../rows
 
 // Returns the graph, and each call's edge and flags.
-fn contents(trees: Trees) -> (Graph, List<(u32, u8)>) {
+fn contents(trees: Trees) -> (graph.Graph, List<(u32, u8)>) {
   var calls = List<(u32, u8)>(), open = List<u32>()
-  for stretch in trees.stretches {
-    by_caller = stretch.edges.group_by(edge => trees.graph.edges[edge].caller)
+  for stretch in trees.tapes {
     var at: Size = 0
-    while at < stretch.tape.size {
+    while at < stretch.size {
       if open.is_empty() { open.push(rows.top) }
-      (place, byte) = tape.next(stretch.tape, edit at)
-      edge = by_caller[open[open.size - 1]][place]
+      (place, byte) = tape.next(stretch, edit at)
+      edge = trees.legend.edges[open[open.size - 1]][place]
       calls.push((edge, byte & rows.flags))
       if byte & rows.last != 0 { open.pop() }
-      if byte & rows.inner != 0 { open.push(trees.graph.edges[edge].callee) }
+      if byte & rows.inner != 0 { open.push(trees.legend.graph.edges[edge].callee) }
     }
   }
 
-  (trees.graph, calls)
+  (trees.legend.graph, calls)
 }
 
 test "services and edges are numbered in sorted order" {
@@ -37,6 +38,12 @@ test "where a file is cut changes nothing" (steps: List<model.Step>, size: u8, h
 test "nor does a line that's longer than a piece" {
   text = fleet(40, 100) + "a({"b".repeat(2 * piece_bytes)})\n" + fleet(40, 100)
   expect contents(trees_of(text, piece_bytes - 9)) == contents(trees_of(text, text.size))
+}
+
+test "nor does the order in which cores reach the registry" {
+  text = fleet(20, 60)
+  expected = contents(trees_of(text, text.size))
+  simulate(() => { expect contents(trees_of(text, 80)) == expected })
 }
 
 test "the first bad line is reported, by its number in the whole file" {

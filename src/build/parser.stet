@@ -1,23 +1,18 @@
-// Parses a stretch of the input into a tape. Each stretch numbers the services and their places in
-// the order that it meets them, so that no stretch waits for another.
+// Parses lines of trees into a tape.
 part scanner
 
 import ../rows { Edge, top }
 import ../syntax { bad_line, byte_order_mark, name_ends, separators }
+import ./registry { Registry }
 import ./tape
 
-pub data Parsed {
-  names: List<Text> = [""],  // by service, starting with `top`
-  edges: List<Edge> = [],    // one caller's are in the order of their places
-  tape: List<u8> = [],
-  line_count: Size = 0,
-}
+pub data Parsed { tape: List<u8> = [], line_count: Size = 0 }
 
+// It keeps the registry's answers, so that it seldom has to take the lock.
 pub type Parser {
   parsed: Parsed = Parsed {},
   services: Map<List<u8>, u32> = Map(),
   places: Map<Edge, u32> = Map(),
-  callee_counts: List<u32> = [0],
   scanner: Scanner = Scanner {},
 }
 
@@ -27,22 +22,21 @@ const window_bytes = 8 << 10
 pub fn Parser.new() -> Parser { Parser {} }
 
 // The last few lines are the padding for the rest, so only they are copied.
-pub fn parse(text: [u8]) -> Parsed {
-  var parser = Parser(), start = 0
+pub fn Parser.add_text(edit self, text: [u8]) {
+  var start = 0
   if text[..max(text.size - padding, 0)].find_last('\n') is some(line_feed) {
     start = line_feed + 1
-    parser.add_lines(text[..start + padding])
+    @add_lines(text[..start + padding])
   }
 
   var rest = text[start..].list()
   if not rest.ends_with("\n") { rest.push('\n') }
   rest.grow_by(padding, 0)
-  parser.add_lines(rest)
-  parser.finish()
+  @add_lines(rest)
 }
 
 // `padded` is whole lines, each with its line feed, and then `padding` bytes that are ignored. A
-// bad line's number counts from this parser's first line.
+// bad line's number counts from the start of the tape.
 pub fn Parser.add_lines(edit self, padded: [u8]) {
   text = padded[..padded.size - padding]
   var start = 0
@@ -54,7 +48,8 @@ pub fn Parser.add_lines(edit self, padded: [u8]) {
   }
 }
 
-pub fn Parser.finish(take self) -> Parsed { take @parsed }
+// Returns what it has parsed, and starts a new tape.
+pub fn Parser.finish(edit self) -> Parsed { replace(edit @parsed, Parsed {}) }
 
 fn Parser.add_plainly(edit self, lines: [u8]) {
   for line in lines[..lines.size - 1].split('\n') {
@@ -107,22 +102,14 @@ fn Parser.add_tree(edit self, line: [u8], number: Size) {
   if at < line.size { fail bad_line(number, at, :second_root) }
 }
 
-// Gives a new name the next number. Returns none if it can't be a name.
+// Returns none if it can't be a name.
 fn Parser.service_named(edit self, name: [u8]) -> u32? {
   if @services.get(name) is some(known) { return known }
-  service = u32(@parsed.names.size)
-  @parsed.names.push(try syntax.as_name(name))
+  service = Registry.service_named(try syntax.as_name(name))
   @services[name] = service
-  @callee_counts.push(0)
   service
 }
 
-// Gives a new edge its caller's next place.
 fn Parser.place_of(edit self, edge: Edge) -> u32 {
-  if @places.get(edge) is some(known) { return known }
-  place = @callee_counts[edge.caller]
-  @callee_counts[edge.caller] += 1
-  @places[edge] = place
-  @parsed.edges.push(edge)
-  place
+  @places.get_or_insert_by(edge, () => Registry.place_of(edge))
 }

@@ -2,20 +2,24 @@ import random
 import ../model
 import ../syntax { BadLine }
 import ../v1/forest
+import ./registry { Register }
+
+with Registry = Register()
 
 // Each call is written as its path from the root, as in "/a/b!".
 type Outcome = calls(List<Text>) | refused(BadLine)
 
 fn outcome(text: [u8]) -> Outcome {
-  parsed = parse(text) catch e { return :refused(e) }
-  by_caller = parsed.edges.group_by(edge => edge.caller)
+  var parser = Parser()
+  parser.add_text(text) catch e { return :refused(e) }
+  (parsed, legend) = (parser.finish(), Registry.legend())
   var calls = List<Text>(), open = List<(u32, Text)>(), at: Size = 0
   while at < parsed.tape.size {
     if open.is_empty() { open.push((top, "")) }
     (place, byte) = tape.next(parsed.tape, edit at)
     (caller, above) = open[open.size - 1]
-    callee = by_caller[caller][place].callee
-    path = "{above}/{parsed.names[callee]}"
+    callee = legend.graph.edges[legend.edges[caller][place]].callee
+    path = "{above}/{legend.graph.names[callee]}"
     calls.push(path + if byte & rows.failed != 0 { "!" } else { "" })
     if byte & rows.last != 0 { open.pop() }
     if byte & rows.inner != 0 { open.push((callee, path)) }

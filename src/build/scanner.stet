@@ -78,7 +78,6 @@ fn Parser.scan(edit self, padded: [u8]) -> Bool {
   }
 
   @scanner.calls.grow_to(count, 0)
-  @scanner.callees.grow_to(@parsed.names.size, [0; tape.short_places])
   var unplaced = List<Unplaced>()
   if not link(
     @scanner.tokens[..count],
@@ -205,6 +204,7 @@ fn Parser.read_token(edit self, bytes: [u8]) -> Token? {
   if bytes.starts_with(byte_order_mark) { return none }
   var end = bytes.find_in_or_end(delimiters)
   var token = Token { service: try u16.of(try @service_named(bytes[..end])), flags: rows.last }
+  @scanner.callees.grow_to(Int(token.service) + 1, [0; tape.short_places])
   if bytes[end] == '!' {
     token.flags |= rows.failed
     end += 1
