@@ -8,6 +8,8 @@ pub const failed = 4
 pub const flag_bits = 3
 pub const flags = last | inner | failed
 
+pub fn of(place: u32, call_flags: u8) -> u64 { (u64(place) << flag_bits) | call_flags }
+
 // The number of a made-up service that calls every root. Real ones are numbered from 1.
 pub const top: u32 = 0
 

@@ -1,0 +1,130 @@
+// Deals the calls out into *buckets* that share no path, so that each can be sorted by itself, on
+// any core and within its cache.
+//
+// The *trunk* is the few paths that have a large share of all the calls under them. A subtree that
+// branches off it goes, whole, to a bucket that's chosen by where it does so. A sample picks the
+// trunk, and a poor one only costs time.
+import parallel
+import ../rows
+import ./tape
+
+// A path, as the number of a shorter one and a tape's place. Path 0 is the one to start from.
+pub data Step { above: u32 = 0, place: u32 = 0 }
+
+// Subtrees that hang from one of the trunk's paths. Each root is marked as a last call.
+pub data Bucket { path: u32, tapes: List<List<u8>> }
+
+pub data Dealt {
+  trunk: List<Step>,
+  // for each of those paths, tapes of just the calls that it made
+  trunk_calls: List<List<List<u8>>>,
+  buckets: List<Bucket>,
+}
+
+// Each of the trunk's paths has this many *forks*, and a call takes the one that its place gives. A
+// fork has a bucket, and may let one place carry on along the trunk instead.
+const forks_per_path = 64
+const most_trunk_depth = 16
+const sample_bytes = 1 << 15
+
+type Trunk { steps: List<Step>, forks: List<u32> }
+
+// A path is in the trunk if it seems to have one in `shares` of the calls.
+pub fn deal(take tapes: List<List<u8>>, shares: Size) -> Dealt {
+  trunk = choose_trunk(sample(tapes), shares)
+  var hands = List.filled(tapes.size, Hand { trunk_calls: [], subtrees: [] })
+  parallel.each_index(tapes.size, at => { hands[at] = trunk.deal(tapes[at].take()) })
+
+  var buckets = List<Bucket>()
+  for fork in 0..trunk.forks.size {
+    var bucket = Bucket { path: u32(fork / forks_per_path), tapes: [] }
+    for edit hand in hands {
+      if not hand.subtrees[fork].is_empty() { bucket.tapes.push(hand.subtrees[fork].take()) }
+    }
+
+    if not bucket.tapes.is_empty() { buckets.push(bucket) }
+  }
+
+  trunk_calls = List.filled_by(trunk.steps.size, path => {
+    List.filled_by(hands.size, at => hands[at].trunk_calls[path].take())
+  })
+
+  Dealt { trunk: trunk.steps, trunk_calls, buckets }
+}
+
+// Counts the first calls of each tape by path. A path's number is one more than its position.
+fn sample(tapes: [List<u8>]) -> Map<Step, Size> {
+  var counts = Map<Step, Size>()
+  for calls in tapes {
+    var open = List<u32>(), at: Size = 0
+    while at < min(calls.size, sample_bytes.ceil_div(tapes.size)) {
+      above = open.pop() else 0
+      (place, byte) = tape.next(calls, edit at)
+      position = counts.position_or_insert(Step { above, place: u32(place) }, 0)
+      counts.value_at(position) += 1
+      if byte & rows.last == 0 { open.push(above) }
+      if byte & rows.inner != 0 { open.push(u32(position + 1)) }
+    }
+  }
+
+  counts
+}
+
+fn choose_trunk(counts: Map<Step, Size>, shares: Size) -> Trunk {
+  var calls_under = List<Size>.filled(counts.size + 1, 0)
+  for at in reverse 0..counts.size {
+    calls_under[counts.key_at(at).above] += counts.value_at(at) + calls_under[at + 1]
+  }
+
+  var trunk = Trunk { steps: [Step {}], forks: List.filled(forks_per_path, 0) }
+  var numbers = Map.of_pairs([(u32(0), u32(0))]), depths: List<Int> = [0]
+  for at in 0..counts.size {
+    if calls_under[at + 1] * shares < calls_under[0] { continue }
+    above = numbers.get(counts.key_at(at).above) else continue
+    step = Step { ..counts.key_at(at), above }
+    if trunk.forks[step.fork()] != 0 or depths[above] == most_trunk_depth { continue }
+    trunk.forks[step.fork()] = u32(trunk.steps.size)
+    numbers[u32(at + 1)] = u32(trunk.steps.size)
+    depths.push(depths[above] + 1)
+    trunk.steps.push(step)
+    trunk.forks.grow_by(forks_per_path, 0)
+  }
+
+  trunk
+}
+
+fn Step.fork(self) -> Size { Int(@above) * forks_per_path + @place % forks_per_path }
+
+// One tape's share of the calls of each of the trunk's paths, and of each fork's bucket.
+type Hand { trunk_calls: List<List<u8>>, subtrees: List<List<u8>> }
+
+simd fn Trunk.deal(self, take calls: List<u8>) -> Hand {
+  var trunk_calls = List.filled(@steps.size, List<u8>())
+  var subtrees = List.filled(@forks.size, List<u8>())
+  var open = [u32(0); most_trunk_depth + 1], depth = 0, at: Size = 0
+  while at < calls.size {
+    start = at
+    (place, byte) = tape.next(calls, edit at)
+    step = Step { above: open[depth], place: u32(place) }
+    if at > start + 1 { trunk_calls[step.above].extend(calls[start..at - 1]) }
+    trunk_calls[step.above].push(byte)
+
+    depth = max(depth - (byte & rows.last), 0)
+    if byte & rows.inner == 0 { continue }
+    onward = @forks[step.fork()]
+    if onward != 0 and @steps[onward] == step {
+      depth += 1
+      open[depth] = onward
+    } else {
+      edit bucket = subtrees[step.fork()]
+      root = bucket.size + at - 1 - start
+      at = tape.end_of_calls(calls, at)
+      bucket.extend(calls[start..at])
+      bucket[root] = byte | rows.last
+    }
+  }
+
+  for edit list in trunk_calls { list.shrink_to_fit() }
+  for edit list in subtrees { list.shrink_to_fit() }
+  Hand { trunk_calls, subtrees }
+}
