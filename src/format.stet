@@ -10,3 +10,6 @@ pub table Unreadable | message: Str {
   bad_checksum       | "the index is damaged: its checksum is wrong"
   inconsistent       | "the index is damaged: its parts don't fit together"
 }
+
+// No list can be longer than this, so neither can anything that an index counts.
+pub const most_items = 1 << 48

@@ -1,0 +1,134 @@
+// One service's rows, as the index keeps them. Each *block* of 64 rows has a word for each bit of
+// their places, then one for `last`, and then one for `inner`, unless no row of the service has it.
+// So one operation on each word tests 64 rows. Failures are rare, and are kept elsewhere.
+import masks
+import ../rows
+
+pub const block_rows = 64
+
+pub data Layout { place_bits: PlaceBits, has_inner: Bool }
+pub type PlaceBits = Int where 0 <= it <= 32
+
+pub inline fn Layout.block_bytes(self) -> Size { 8 * (@place_bits + 1 + Int(@has_inner)) }
+
+pub inline fn Layout.byte_size(self, row_count: Size) -> Size {
+  row_count.ceil_div(block_rows) * @block_bytes()
+}
+
+pub inline fn Layout.row_width(self) -> Size { (rows.flag_bits + @place_bits).ceil_div(8) }
+
+// Returns which bit of a row a block's word has.
+inline fn Layout.bit_in(self, word: Size) -> Size {
+  if word < @place_bits { rows.flag_bits + word } else { word - @place_bits }
+}
+
+// `unpacked` has whole blocks of rows.
+pub simd fn Layout.pack(self, unpacked: [u8]) -> List<u8> {
+  (width, block_bytes) = (@row_width(), @block_bytes())
+  block_count = unpacked.size / width / block_rows
+  var packed = List.filled(block_count * block_bytes, u8(0))
+  for block in 0..block_count {
+    bytes = unpacked.chunk(block, block_rows * width)
+    for word in 0..block_bytes / 8 {
+      (byte, mask) = (@bit_in(word) / 8, u8(1) << (@bit_in(word) % 8))
+      bits = if width == 1 {
+        narrow = bytes[..block_rows]
+        masks.bitmask_x64(k => narrow[k] & mask != 0)
+      } else {
+        masks.bitmask_x64(k => bytes[k * width + byte] & mask != 0)
+      }
+
+      packed.store_le64(block * block_bytes + 8 * word, bits)
+    }
+  }
+
+  packed
+}
+
+// Fills `unpacked` with the rows of whole blocks.
+pub simd fn Layout.unpack(self, packed: [u8], edit unpacked: [u8]) {
+  (width, block_bytes) = (@row_width(), @block_bytes())
+  for block in 0..packed.size / block_bytes {
+    edit out = unpacked.chunk(block, block_rows * width)
+    for byte in 0..width {
+      var lanes = [u8(0); block_rows]
+      for word in 0..block_bytes / 8 {
+        bits = packed.load_le64(block * block_bytes + 8 * word)
+        mask = u8.wrap((u64(1) << @bit_in(word)) >> (8 * byte))
+        for k in 0..block_rows {
+          lanes[k] |= if (bits >> k) & 1 != 0 { mask } else { 0 }
+        }
+      }
+
+      if width == 1 {
+        out[..block_rows].copy_from(lanes)
+      } else {
+        for k, lane in lanes { out[k * width + byte] = lane }
+      }
+    }
+  }
+}
+
+// Returns one row, without its failure.
+pub fn Layout.row(self, packed: [u8], at: Size) -> u64 {
+  block = packed.chunk(at / block_rows, @block_bytes())
+  var row = u64(0)
+  for word in 0..block.size / 8 {
+    row |= ((block.load_le64(8 * word) >> (at % block_rows)) & 1) << @bit_in(word)
+  }
+
+  row
+}
+
+// A kind of row to count or to find.
+pub type Kind = last | call(place: u32) | inner_call(place: u32)
+
+// Returns a bit for each of the block's rows.
+inline fn Layout.matching(self, packed: [u8], block: Size, kind: Kind) -> u64 {
+  words = packed.chunk(block, @block_bytes())
+  match kind {
+    :last => words.load_le64(8 * @place_bits)
+    :call(place) => @with_place(words, place)
+    :inner_call(place) if @has_inner =>
+      @with_place(words, place) & words.load_le64(8 * @place_bits + 8)
+    :inner_call(_) => 0
+  }
+}
+
+inline fn Layout.with_place(self, words: [u8], place: u32) -> u64 {
+  var different = u64(0)
+  for bit in 0..@place_bits {
+    different |= words.load_le64(8 * bit) ^ (0 -% ((u64(place) >> bit) & 1))
+  }
+
+  ~different
+}
+
+// Counts the rows of a kind from `start` up to `end`.
+pub inline fn Layout.count(self, packed: [u8], kind: Kind, start: Size, end: Size) -> Size {
+  if start >= end { return 0 }
+  var count: Size = 0
+  var bits = @matching(packed, start / block_rows, kind) & (~u64(0) <<% (start % block_rows))
+  for block in start / block_rows + 1..end.ceil_div(block_rows) {
+    count += bits.count_ones()
+    bits = @matching(packed, block, kind)
+  }
+
+  count + (bits <<% (block_rows - 1 - (end - 1) % block_rows)).count_ones()
+}
+
+// Returns the row of a kind that has `earlier` such rows before it.
+pub simd fn Layout.find(self, packed: [u8], kind: Kind, earlier: Size) -> Size? {
+  var left = earlier
+  for block in 0..packed.size / @block_bytes() {
+    var bits = @matching(packed, block, kind)
+    if left < bits.count_ones() {
+      for _ in 0..left { bits = masks.clear_first_set_bit(bits) }
+      return block * block_rows + masks.first_set_bit(bits)
+    }
+
+    left -= bits.count_ones()
+  }
+
+  none
+}

@@ -1,0 +1,72 @@
+// Where an index's bytes come from. One question reads a few blocks of the file, and a great many
+// have it all in memory.
+import io
+import ../format { Unreadable }
+
+pub trait Source {
+  // The offsets come from the file itself, so one that's outside it is a failure and not a bug.
+  load(edit self, at: Int, size: Size) fails Unreadable | io.Error
+
+  // Returns the bytes that were just loaded.
+  loaded(self, at: Int, size: Size) -> [u8]
+}
+
+pub inline fn Source.view<T: Owned>(edit self, at: Int, size: Size, look: fn([u8]) -> T) -> T {
+  @load(at, size)
+  look(@loaded(at, size))
+}
+
+pub data InMemory { bytes: [u8] }
+
+pub InMemory is Source {
+  inline fn load(edit self, at: Int, size: Size) fails Unreadable {
+    if not (0 <= at <= @bytes.size - size) { fail Unreadable.inconsistent }
+  }
+
+  inline fn loaded(self, at: Int, size: Size) -> [u8] { @bytes[at..at + size] }
+}
+
+const block_bytes = 4096
+
+// It runs on into the next block for as far as a view has needed.
+type Block { start: Int = -1, bytes: List<u8> = [] }
+
+pub type OnDisk { file: read io.File, size: Size, blocks: List<Block> }
+
+// It keeps up to 2^`slot_bits` of the blocks that it has read.
+pub fn OnDisk.new(file: io.File, size: Size, slot_bits: Size) -> OnDisk {
+  OnDisk { file, size, blocks: List.filled(1 << slot_bits, Block {}) }
+}
+
+pub OnDisk is Source {
+  inline fn load(edit self, at: Int, size: Size) {
+    if not (0 <= at <= @size - size) { fail Unreadable.inconsistent }
+    offset = at % block_bytes
+    edit block = @blocks[@slot_for(at)]
+    if block.start != at - offset or block.bytes.size < offset + size {
+      block.load(
+        @file,
+        at - offset,
+        max(offset + size, min(block_bytes + 16, @size - (at - offset))),
+      )
+    }
+  }
+
+  inline fn loaded(self, at: Int, size: Size) -> [u8] {
+    @blocks[@slot_for(at)].bytes[at % block_bytes..][..size]
+  }
+}
+
+inline fn OnDisk.slot_for(self, at: Int) -> Int { (at / block_bytes) & (@blocks.size - 1) }
+
+fn Block.load(edit self, file: io.File, start: Size, size: Size) {
+  @start = -1
+  @bytes.truncate(size)
+  @bytes.grow_to(size, 0)
+  fill(file, start, edit @bytes)
+  @start = start
+}
+
+pub fn fill(file: io.File, at: Size, edit buffer: [u8]) {
+  if file.read_at(at, edit buffer) < buffer.size { fail Unreadable.wrong_size }
+}
