@@ -23,7 +23,10 @@ pub fn Graph.new(take names: List<Text>, take edges: List<Edge>) -> Graph {
   span.sizes_to_starts(edit first_from)
   span.sizes_to_starts(edit first_into)
   var by_caller = List.filled(edges.size, u32(0))
-  for number, edge in edges { by_caller[first_from[edge.caller] + places[number]] = u32(number) }
+  for number, edge in edges {
+    by_caller[first_from[edge.caller] + places[number]] = u32(number)
+  }
+
   Graph { names, edges, places, by_caller, first_from, first_into }
 }
 

@@ -2,8 +2,8 @@
 // is its *place* among the services that this caller ever calls. Most services call only a few
 // others, so a row nearly always fits in a byte.
 
-pub const last = 1    // It's the last call that its caller made. Every root is a last call.
-pub const inner = 2   // It made calls of its own.
+pub const last = 1   // It's the last call that its caller made. Every root is a last call.
+pub const inner = 2  // It made calls of its own.
 pub const failed = 4
 pub const flag_bits = 3
 pub const flags = last | inner | failed

@@ -1,11 +1,24 @@
 // Trees for tests, and the program's own forms of them.
 import random
 import ./build/input { Trees }
+import ./build/transform
+import ./index/catalog { Catalog }
+import ./index/frame
 
 pub fn trees_of(text: [u8], stretch_bytes: Size = 500) -> Trees {
   input.from_file(text.size, stretch_bytes, (at, edit buffer) => {
     buffer.copy_from(text[at..at + buffer.size])
   })
+}
+
+pub fn file_of(text: [u8], stretch_bytes: Size = 5000) -> List<u8> {
+  var file = List<u8>()
+  transform.of(trees_of(text, stretch_bytes)).write(piece => file.extend(piece))
+  file
+}
+
+pub fn catalog_of(file: [u8]) -> Catalog {
+  frame.read(file.size, (at, edit buffer) => buffer.copy_from(file[at..at + buffer.size]))
 }
 
 // Random trees from any number of services. Half of the calls go to the first three.

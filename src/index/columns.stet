@@ -13,6 +13,8 @@ const header_bytes = 16
 
 pub data Column { at: Size, size: Size }
 
+pub fn Column.end_of_headers(self) -> Int { @at + @size.ceil_div(block_size) * header_bytes }
+
 pub fn pack(size: Size, number_at: pure fn(Int) -> Size) -> List<u8> {
   parts = parallel.map(Span { start: 0, end: size }.pieces(256 * block_size), piece => {
     pack_part(List.filled_by(piece.size(), at => number_at(piece.start + at)))

@@ -1,0 +1,178 @@
+// Turns the trees into their XBW transform, which index/catalog.stet describes, and writes it out.
+import parallel
+import ../index/catalog { Columns, Counts, page_rows }
+import ../index/columns { Column }
+import ../index/frame { Writer }
+import ../index/planes { Layout }
+import ../rows { top }
+import ../span { Span, sizes_to_starts }
+import ./input { Trees }
+import ./registry { Legend }
+import ./run_order
+import ./runs { Runs, gather }
+import ./shelves { Piece, Sample }
+
+const rows_per_piece = 32 * page_rows
+const pieces_per_batch = 128
+const lookahead = 8
+
+pub type Transform {
+  legend: Legend,
+  runs: Runs,
+  order: List<u32>,        // the runs, sorted
+  run_starts: List<Size>,  // the first row of each of those, and the end
+  run_above: List<u8>,     // that column, packed
+  run_counts: List<Size>,  // by edge
+}
+
+pub fn of(take trees: Trees) -> Transform {
+  Trees { legend, tapes } = take trees
+  runs = gather(tapes, legend)
+  order = run_order.sorted_upward(runs.paths, legend.graph.edges.size)
+  run_above = pack_run_above(runs, order)
+
+  var run_counts = List<Size>.filled(legend.graph.edges.size, 0)
+  for path in runs.paths[1..] { run_counts[path.edge] += 1 }
+
+  var run_starts: List<Size> = parallel.filled_by(order.size + 1, at => {
+    run = order.get(at) else return 0
+    caller = if run == 0 { top } else { legend.graph.edges[runs.paths[run].edge].callee }
+    runs.rows(run).size / legend.graph.row_width(caller)
+  })
+
+  sizes_to_starts(edit run_starts)
+  Transform { legend, runs, order, run_starts, run_above, run_counts }
+}
+
+fn pack_run_above(runs: Runs, order: [u32]) -> List<u8> {
+  var positions = List.filled(order.size, u32(0))
+  for position, run in order { positions[run] = u32(position) }
+  columns.pack(order.size, at => Size(positions[runs.paths[order[at]].above]))
+}
+
+pub fn Transform.tree_count(self) -> Size { @run_starts[1] }
+
+pub fn Transform.call_count(self) -> Size { @run_starts[@order.size] }
+
+pub fn Transform.service_count(self) -> Size { @legend.graph.names.size - 1 }
+
+// Passes the file to `add`, a piece at a time.
+pub fn Transform.write<E>(take self, add: fn([u8]) fails E) {
+  graph = copy @legend.graph
+  plans = @plan_shelves()
+  var jobs = List<(Size, Span)>()
+  for service, plan in plans {
+    for rows in plan.rows.pieces(rows_per_piece) { jobs.push((service, rows)) }
+  }
+
+  var writer = Writer(add)
+  var counted = Counted { by_edge: List.filled(graph.edges.size, EdgeSamples {}) }
+  for batch in jobs.chunks(pieces_per_batch) {
+    pieces = parallel.map(batch, ((service, rows)) => @pack(plans[service], rows))
+    for at, piece in pieces {
+      writer.write(piece.bytes, add)
+      counted.add(piece, graph.edges_from(u32(batch[at].0)))
+    }
+  }
+
+  Transform { run_starts, run_above, run_counts, .. } = take self
+  samples = counted.by_edge.flat_map(edge => copy edge.samples)
+  failed_rows = counted.by_edge.flat_map(edge => copy edge.failed_rows)
+  placed = Column { at: writer.size, size: run_starts.size - 1 }
+  writer.write(run_above, add)
+  all_columns = Columns {
+    run_above: placed,
+    run_start: write_column(run_starts.size, at => run_starts[at], edit writer, add),
+    groups_before: write_totals(counted.groups, groups => groups, edit writer, add),
+    sample_page: write_column(samples.size, at => Size(samples[at].page), edit writer, add),
+    nodes_before: write_totals(samples, sample => Size(sample.nodes), edit writer, add),
+    inner_before: write_totals(samples, sample => Size(sample.inner), edit writer, add),
+    failures_before: write_totals(samples, sample => Size(sample.failures), edit writer, add),
+    failed_row: write_column(failed_rows.size, at => Size(failed_rows[at]), edit writer, add),
+  }
+
+  counts = Counts {
+    runs: run_counts,
+    samples: counted.by_edge.map(edge => edge.samples.size),
+    rows: plans.map(plan => plan.rows.size()),
+  }
+
+  writer.finish(catalog.encode(graph, counts, all_columns), add)
+}
+
+fn write_column<E>(
+  size: Size,
+  number_at: pure fn(Int) -> Size,
+  edit writer: Writer,
+  add: fn([u8]) fails E,
+) -> Column {
+  column = Column { at: writer.size, size }
+  writer.write(columns.pack(size, number_at), add)
+  column
+}
+
+// Writes the sum of the counts before each item, and then of them all.
+fn write_totals<T, E>(
+  items: [T],
+  count_in: fn(T) -> Size,
+  edit writer: Writer,
+  add: fn([u8]) fails E,
+) -> Column {
+  var totals = List<Size>.filled(items.size + 1, 0)
+  for at, item in items { totals[at + 1] = totals[at] + count_in(item) }
+  write_column(totals.size, at => totals[at], edit writer, add)
+}
+
+// `places` gives the index's place for each of the tapes'.
+type ShelfPlan { rows: Span, layout: Layout, places: List<u32> }
+
+fn Transform.plan_shelves(self) -> List<ShelfPlan> {
+  graph = @legend.graph
+  var run: Size = 0
+  List.filled_by(graph.names.size, service => {
+    (start, edges) = (@run_starts[run], graph.edges_into(u32(service)))
+    run += if service == top { 1 } else { @run_counts[edges.start..edges.end].sum() }
+    ShelfPlan {
+      rows: Span { start, end: @run_starts[run] },
+      layout: catalog.layout_of(u32(service), graph, @run_counts),
+      places: @legend.edges[service].map(edge => graph.places[edge]),
+    }
+  })
+}
+
+// Copies some of a shelf's rows together from their runs, and packs them.
+fn Transform.pack(self, plan: ShelfPlan, rows: Span) -> Piece {
+  width = plan.layout.row_width()
+  var unpacked = List<u8>(), at = @run_starts.partition_point(start => start <= rows.start) - 1
+  unpacked.reserve_exact((rows.size() + planes.block_rows) * width)
+  while @run_starts[at] < rows.end {
+    if @order.get(at + 2 * lookahead) is some(later) {
+      @runs.prefetch(later)
+      @runs.rows(@order[at + lookahead]).prefetch(0)
+    }
+
+    start = @run_starts[at]
+    unpacked.extend(
+      @runs.rows(@order[at])
+        .first_items((rows.end - start) * width)[max(rows.start - start, 0) * width..]
+    )
+    at += 1
+  }
+
+  shelves.pack(unpacked, (rows.start - plan.rows.start) / page_rows, plan.layout, plan.places)
+}
+
+// The pieces' counts, which come in order of page, and are wanted in order of edge.
+type Counted { by_edge: List<EdgeSamples>, groups: List<Size> = [] }
+type EdgeSamples { samples: List<Sample> = [], failed_rows: List<u16> = [] }
+
+fn Counted.add(edit self, piece: Piece, edges: [u32]) {
+  @groups.extend(piece.groups)
+  var failed_rows = piece.failed_rows[..]
+  for (place, sample) in piece.samples {
+    edit edge = @by_edge[edges[place]]
+    edge.samples.push(sample)
+    edge.failed_rows.extend(failed_rows[..sample.failures])
+    failed_rows = failed_rows[sample.failures..]
+  }
+}
