@@ -4,6 +4,9 @@ import ./build/input { Trees }
 import ./build/transform
 import ./index/catalog { Catalog }
 import ./index/frame
+import ./v1/forest
+import ./v1/transform as plain_transform
+import ./v1/xbw { Index }
 
 pub fn trees_of(text: [u8], stretch_bytes: Size = 500) -> Trees {
   input.from_file(text.size, stretch_bytes, (at, edit buffer) => {
@@ -19,6 +22,31 @@ pub fn file_of(text: [u8], stretch_bytes: Size = 5000) -> List<u8> {
 
 pub fn catalog_of(file: [u8]) -> Catalog {
   frame.read(file.size, (at, edit buffer) => buffer.copy_from(file[at..at + buffer.size]))
+}
+
+// The first format's index, which is the plain version of the present one.
+pub fn plain_index_of(text: [u8]) -> Index { plain_transform.index_of(forest.parse(text)) }
+
+// Every chain of the first few services, up to some length.
+pub fn chains_in(catalog: Catalog, longest: Size) -> List<List<u32>> {
+  if longest == 0 { return [] }
+  var chains = List<List<u32>>()
+  for shorter in [List<u32>()].list() + chains_in(catalog, longest - 1) {
+    for service in 1..u32(min(catalog.graph.names.size, 4)) { chains.push(shorter + [service]) }
+  }
+
+  chains
+}
+
+// Forests whose shelves have several pages, have edges that miss pages, or have wide rows. In one, a
+// shelf ends exactly where a page does.
+pub fn each_large_forest() -> Text {
+  match each(0..4) {
+    0 => fleet(2, 9000)
+    1 => fleet(90, 3000)
+    2 => "a(b!(c))\n".repeat(2048)
+    else => "a(b(c!) b)\n".repeat(1100) + "a(c!(b))\n" + "b(a(b b b b))\n".repeat(1100) + "a(c(b!))\n"
+  }
 }
 
 // Random trees from any number of services. Half of the calls go to the first three.
