@@ -69,22 +69,27 @@ pub inline fn Column.get(self, at: Size, edit source: any Source) -> Size {
   source.view(@at + header.data_at + bit / 8, 8, bytes => header.number_in(bytes, bit % 8))
 }
 
-pub fn Column.get_all(self, span: Span, edit source: any Source) -> List<Size> {
+pub simd fn Column.get_all(self, span: Span, edit source: any Source) -> List<Size> {
   if span.end > @size { fail Unreadable.inconsistent }
-  var numbers = List<Size>.filled(span.size(), 0), at = span.start
-  while at < span.end {
-    header = @header_for(at, edit source)
-    (first, count) = (at % block_size, min(block_size - at % block_size, span.end - at))
-    source.view(@at + header.data_at, (first + count) * header.width / 8 + 8, bytes => {
-      for offset, edit number in numbers[at - span.start..][..count] {
-        number = header.number_in(bytes, (first + offset) * header.width)
+  var numbers: List<Size> = List.filled_by(span.size(), at => span.start + at)
+  @look_up_each(edit numbers, edit source)
+  numbers
+}
+
+// Replaces each position with its number. That's quickest if neighbors are in the same block.
+pub inline fn Column.look_up_each(self, edit positions: [Size], edit source: any Source) {
+  var done = 0
+  while done < positions.size {
+    header = @header_for(positions[done], edit source)
+    first = positions[done] / block_size * block_size
+    count = min(block_size, @size - first)
+    source.view(@at + header.data_at, count * header.width / 8 + 8, bytes => {
+      while done < positions.size and 0 <= positions[done] - first < count {
+        positions[done] = header.number_in(bytes, (positions[done] - first) * header.width)
+        done += 1
       }
     })
-
-    at += count
   }
-
-  numbers
 }
 
 // Returns the first position in the span whose number is at least `least`, or else the span's end.

@@ -1,0 +1,110 @@
+// Splits a chain's occurrences by an earlier caller.
+//
+// The calls in a run all have the same callers, and runs with the same nearest callers are side by
+// side. So this climbs from the runs, and only counts rows where the caller changes.
+import ../format { Unreadable }
+import ../rows { top }
+import ../span { Span }
+import ../tallies { Breakdown, Caller, Tally }
+import ./catalog { Catalog }
+import ./search { Calls, Searcher }
+import ./source { Source }
+
+// Cuts the calls into jobs for `split`, which each have about this many runs, or else many edges.
+pub fn jobs_for(found: [Calls], runs_per_job: Size) -> List<List<Calls>> {
+  var jobs = List<List<Calls>>(), room = 0
+  for calls in found {
+    for runs in calls.runs.pieces(runs_per_job) {
+      if room <= 0 {
+        jobs.push([])
+        room = runs_per_job
+      }
+
+      jobs[jobs.size - 1].push(Calls { ..calls, runs })
+      room -= runs.size()
+    }
+  }
+
+  jobs
+}
+
+// Tallies the calls by the service that's `steps` above their direct caller. That's `top` for
+// those that are too near a root.
+pub fn split<S: Source>(edit searcher: Searcher<S>, job: [Calls], steps: Int) -> Map<u32, Tally> {
+  var tallies = Map<u32, Tally>()
+  for calls in job {
+    for (service, runs) in callers_above(edit searcher, calls.runs, steps) {
+      edit tally = tallies.get_or_insert(service, Tally {})
+      tally = tally.plus(searcher.tally([Calls { ..calls, runs }]))
+    }
+  }
+
+  tallies
+}
+
+pub fn breakdown(splits: [Map<u32, Tally>], catalog: Catalog) -> Breakdown {
+  var totals = Map<u32, Tally>()
+  for tallies in splits {
+    for service, tally in tallies {
+      if tally.count == 0 { continue }
+      edit total = totals.get_or_insert(service, Tally {})
+      total = total.plus(tally)
+    }
+  }
+
+  without_caller = totals.swap_remove(top) else Tally {}
+  var callers = totals.map((service, tally) => Caller { name: catalog.graph.names[service], tally })
+  callers.sort_by(caller => (-caller.tally.failures, caller.name[..]))
+  Breakdown { callers, without_caller }
+}
+
+// Cuts some of one shelf's runs wherever the service that's `steps` above them changes.
+simd fn callers_above<S: Source>(
+  edit searcher: Searcher<S>,
+  runs: Span,
+  steps: Int,
+) -> List<(u32, Span)> {
+  if shared_caller(edit searcher, runs, steps) is some(service) { return [(service, runs)] }
+
+  catalog = searcher.catalog
+  var ancestors = catalog.columns.run_above.get_all(runs, edit searcher.source)
+  for step in 1..steps {
+    if ancestors.all(run => run == 0) { break }
+
+    // Only in a forged index can a run be its own ancestor.
+    if step > catalog.run_count() { fail Unreadable.inconsistent }
+    catalog.columns.run_above.look_up_each(edit ancestors, edit searcher.source)
+  }
+
+  var callers = List<(u32, Span)>(), start = 0
+  while start < ancestors.size {
+    service = service_of(ancestors[start], catalog)
+    shelf = catalog.runs_of(service)
+    end = start
+      + (ancestors[start..].find_where(run => not (shelf.start <= run < shelf.end))
+        else ancestors.size - start)
+    callers.push((service, Span { start: runs.start + start, end: runs.start + end }))
+    start = end
+  }
+
+  callers
+}
+
+// If the first and last runs have the same callers that far up, then so do all those between.
+fn shared_caller<S: Source>(edit searcher: Searcher<S>, runs: Span, steps: Int) -> u32? {
+  catalog = searcher.catalog
+  var ends: [Size; 2] = [runs.start, runs.end - 1]
+  for step in 0..=catalog.run_count() {
+    service = service_of(ends[0], catalog)
+    if service != service_of(ends[1], catalog) { return none }
+    if step == steps or service == top { return service }
+    catalog.columns.run_above.look_up_each(edit ends, edit searcher.source)
+  }
+
+  fail Unreadable.inconsistent
+}
+
+fn service_of(run: Size, catalog: Catalog) -> u32 {
+  if run >= catalog.run_count() { fail Unreadable.inconsistent }
+  catalog.service_of(run)
+}

@@ -1,0 +1,81 @@
+// Finds trees that have a chain in them, by climbing from its calls to their roots, and rebuilds
+// one tree at a time.
+import ../format { Unreadable }
+import ../rows { top }
+import ./search { Call, Calls, Searcher }
+import ./source { Source }
+
+// Returns up to `limit` different trees that have one of these calls. Trees where such a call
+// failed are chosen first and listed first, and each kind is in ascending order.
+pub fn trees_with<S: Source>(
+  edit searcher: Searcher<S>,
+  found: [Calls],
+  limit: Size,
+) -> List<Size> {
+  var trees = List<Size>(), seen = Set<Call>()
+  for wants_failures in [true, false] {
+    first = trees.size
+    for calls in found {
+      if trees.size == limit { break }
+      stretch = searcher.stretch_of(calls)
+      span = if wants_failures { stretch.failures } else { stretch.nodes }
+      for at in span.start..span.end {
+        if trees.size == limit { break }
+        call = if wants_failures {
+          searcher.call_at_failure(calls.edge, at)
+        } else {
+          searcher.call_at_node(calls.edge, at)
+        }
+
+        if new_tree_of(edit searcher, call, edit seen) is some(tree) { trees.push(tree) }
+      }
+    }
+
+    trees[first..].sort()
+  }
+
+  trees
+}
+
+// Returns none on meeting a call that an earlier climb passed, since that found the same tree. So
+// no call is climbed twice, however often one deep tree has the chain.
+fn new_tree_of<S: Source>(edit searcher: Searcher<S>, start: Call, edit seen: Set<Call>) -> Size? {
+  var call = start
+  while not seen.has(call) {
+    seen.add(call)
+    if call.caller == top { return call.row }
+    call = searcher.parent(call)
+  }
+
+  none
+}
+
+// Returns a tree as a line, in the form that syntax.stet describes. Trees count from 0.
+pub fn line<S: Source>(edit searcher: Searcher<S>, tree: Size) -> Text {
+  // For each call that's still open, `after` has the next one by the same caller.
+  var out = "", call = Call { caller: top, row: tree }, after = List<Call?>()
+  for _ in 0..searcher.catalog.call_count() {
+    details = searcher.details(call)
+    out.add(searcher.catalog.graph.names[details.callee])
+    if details.has_failed { out.push('!') }
+
+    var next: Call? = if details.is_last { none } else { Call { ..call, row: call.row + 1 } }
+    if details.first_child is some(child) {
+      after.push(next)
+      out.push('(')
+      call = child
+      continue
+    }
+
+    while next is none {
+      next = after.pop() else return out + "\n"
+      out.push(')')
+    }
+
+    out.push(' ')
+    call = next else panic("the loop above ends with a call")
+  }
+
+  // Only in a forged index can a tree have more calls than the forest.
+  fail Unreadable.inconsistent
+}

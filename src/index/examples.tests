@@ -1,0 +1,25 @@
+import ../model
+import ../samples { catalog_of, chains_in, each_large_forest, file_of, plain_index_of }
+import ../v1/examples as plain_examples
+import ./source { InMemory }
+
+fn check_against_plain(text: Str, limit: Size) {
+  (file, plain) = (file_of(text), plain_index_of(text))
+  catalog = catalog_of(file)
+  var searcher = Searcher { catalog, source: InMemory { bytes: file } }
+  for chain in chains_in(catalog, 2) {
+    (found, nodes) = (searcher.find(chain), plain.find(chain.map(service => service - 1)))
+    expect trees_with(edit searcher, found, limit) == plain_examples.trees_with(plain, nodes, limit)
+  }
+
+  expect List.filled_by(catalog.tree_count(), tree => line(edit searcher, tree)).join("") == text
+}
+
+test "examples are the plain index's, and each tree comes back" (
+  steps: List<model.Step>,
+  limit: u8,
+) {
+  check_against_plain(model.written(model.grow(steps)), limit % 8)
+}
+
+test "and so it is in large forests" { check_against_plain(each_large_forest(), 150) }
