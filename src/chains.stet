@@ -1,6 +1,4 @@
 // A chain of calls as the user writes it: services' names, with each caller before what it calls.
-import ./v1/xbw { Index }
-import ./span { Span }
 import ./syntax
 
 pub type Chain { pub readonly names: List<Text> } where not names.is_empty()
@@ -21,26 +19,6 @@ pub fn parse(text: [u8]) -> Chain {
 }
 
 pub fn Chain.written(self) -> Text { @names.join(" ") }
-
-// Returns the first name that no tree has, which is likely to be a slip.
-pub fn Chain.unknown_name(self, index: Index) -> read Text? {
-  from self
-
-  @names.first_where(name => index.label_of(name) is none)
-}
-
-// Returns none if any name is unknown.
-pub fn Chain.labels(self, index: Index) -> List<u32>? {
-  var labels = List<u32>()
-  for name in @names { labels.push(try index.label_of(name)) }
-  labels
-}
-
-// Returns the nodes at which the chain ends.
-pub fn Chain.find(self, index: Index) -> Span {
-  labels = @labels(index) else return Span { start: 0, end: 0 }
-  index.find(labels)
-}
 
 expect parse(" a,b\t c ").names == ["a", "b", "c"]
 expect parse(" , ") fails BadChain.empty

@@ -1,27 +1,19 @@
-// The command line, and all that touches files and streams. The other modules use no ports.
+// The command line. No other module opens a file or changes one.
 import cli
 import io
-import parallel
 import system
+import ./build/input { Trees }
+import ./build/transform
 import ./chains { Chain }
-import ./v1/forest
-import ./v1/index_file
-import ./v1/rebuild
-import ./reports
-import ./v1/transform
-import ./v1/xbw { Index }
-import ./span { Span }
-import ./tallies { Distance }
-import ./syntax
 import ./format { Unreadable }
+import ./questions { Index }
+import ./reports
+import ./syntax
+import ./tallies { Distance }
 
-// Trees are read in batches, whose parts are parsed side by side.
-const batch_bytes = 64 << 20
-const parts_per_batch = 8
-
-// Trees are rebuilt in runs, one to a core, and printed after each batch of runs.
-const trees_per_run = 1024
-const runs_per_batch = 32
+// How much text one core parses at a time. A stream's has to be held in memory, so it's less.
+const file_stretch_bytes = 16 << 20
+const stream_stretch_bytes = 4 << 20
 
 // Indexes request trees, and counts any chain of service calls in them.
 data Options { command: Command }
@@ -85,17 +77,15 @@ fn run(command: Command) {
   match command {
     :build(trees, options) => build(trees, options.out)
     :count(file, services) if services.is_empty() => count_each_line(load(file))
-    :count(file, services) => answer(file, services, (index, chain) => reports.count(index, chain))
-    :examples(file, services, options) =>
-      answer(file, services, (index, chain) => reports.examples(index, chain, options.limit))
-    :blame(file, services, options) => answer(
-      file,
-      services,
-      (index, chain) => reports.blame(
-        index, chain, options.back, options.min_samples, options.limit,
-      ),
-    )
-    :trees(file, numbers) if numbers.is_empty() => print_all_trees(load(file))
+    :count(file, services) =>
+      answer(file, services, (index, chain) => reports.count(chain, index.tally(chain)))
+    :examples(file, services, options) => answer(file, services, (index, chain) => {
+      reports.examples(index.examples(chain, options.limit))
+    })
+    :blame(file, services, options) => answer(file, services, (index, chain) => {
+      reports.blame(chain, index.breakdown(chain, options.back), options.min_samples, options.limit)
+    })
+    :trees(file, numbers) if numbers.is_empty() => load(file).print_all_trees(text => print(text))
     :trees(file, numbers) => print_trees(load(file), numbers)
   }
 }
@@ -105,33 +95,32 @@ fn build(trees: cli.FileOrDash, out: cli.File) {
     fail Refusal { message: "{out.text()}: this isn't an index, so it won't be replaced" }
   }
 
-  parsed = read_trees(trees.path(), batch_bytes) catch syntax.BadLine(e) {
+  parsed = read_trees(trees.path()) catch syntax.BadLine(e) {
     fail Refusal { message: "{trees.text()}:{e.line}:{e.column}: {e.problem.message}" }
   }
 
-  index = transform.index_of(parsed)
-  io.save_with(out.path(), add => index_file.write(index, add))
-  print(reports.contents(index))
+  index = transform.of(parsed)
+  report = reports.contents(index.tree_count(), index.call_count(), index.service_count())
+  io.save_with(out.path(), add => index.write(add))
+  print(report)
 }
 
-// Holds only a batch of the text at a time, or more if one line is longer than that.
-fn read_trees(path: Path?, batch_size: Size) -> forest.Forest {
-  require batch_size > 0
+// Each core reads its own stretches of a plain file. Anything else has to be read in order.
+fn read_trees(path: Path?) -> Trees {
+  file = open_if_plain(path)
+    else return input.from_stream(io.reader_or_stdin(path), stream_stretch_bytes)
+  input.from_file(file.size(), file_stretch_bytes, (at, edit buffer) => {
+    if file.read_at(at, edit buffer) < buffer.size { fail file.error(:busy) }
+  })
+}
 
-  var reader = io.reader_or_stdin(path), trees = forest.Forest.new(), wanted = batch_size
-  part_size = batch_size / parts_per_batch
-  while reader.fill(wanted) >= wanted {
-    if reader.buffered().find_last('\n') is some(last) {
-      trees.add_lines(reader.buffered()[..last + 1], part_size)
-      reader.skip(last + 1)
-      wanted = batch_size
-    } else {
-      wanted *= 2
-    }
+fn open_if_plain(path: Path?) -> io.File? {
+  named = path else return io.open_stdin()
+  if io.stat(named) is some(stat) and stat.kind is :file and stat.size > 0 {
+    io.open(named)
+  } else {
+    none
   }
-
-  trees.add_lines(reader.buffered(), part_size)
-  trees
 }
 
 // Only an index is replaced, so that a slip on the command line can't cost anyone their trees.
@@ -142,8 +131,7 @@ fn may_replace(path: Path) -> Bool {
 }
 
 fn load(named: cli.File) -> Index {
-  file = io.open(named.path())
-  index_file.read(file.size(), (at, size) => file.read_exact(at, size)) catch Unreadable(e) {
+  Index(io.open(named.path())) catch Unreadable(e) {
     fail Refusal { message: "{named.text()}: {e.message}" }
   }
 }
@@ -166,33 +154,22 @@ fn count_each_line(index: Index) {
     if line.trim().is_empty() { return }
     chain = chains.parse(line) catch e { fail Refusal { message: "line {number}: {e.message}" } }
     warn_of_unknown_name(index, chain)
-    add(reports.count(index, chain))
+    add(reports.count(chain, index.tally(chain)))
   }))
 }
 
 fn print_trees(index: Index, numbers: [Int]) {
-  if numbers.first_where(number => not (1 <= number <= index.tree_count)) is some(missing) {
-    fail Refusal { message: "there's no tree {missing}, as the index has {index.tree_count}" }
+  if numbers.first_where(number => not (1 <= number <= index.tree_count())) is some(missing) {
+    fail Refusal { message: "there's no tree {missing}, as the index has {index.tree_count()}" }
   }
 
-  for number in numbers { print(rebuild.line(index, number - 1)) }
-}
-
-fn print_all_trees(index: Index) {
-  runs = List.filled_by(index.tree_count.ceil_div(trees_per_run), run => Span {
-    start: run * trees_per_run,
-    end: min((run + 1) * trees_per_run, index.tree_count),
-  })
-
-  for batch in runs.chunks(runs_per_batch) {
-    for text in parallel.map(batch, run => rebuild.lines(index, run)) { print(text) }
-  }
+  io.with_stdout(add => index.print_trees(numbers.map(number => Size(number - 1)), add))
 }
 
 fn warn_of_unknown_name(index: Index, chain: Chain) {
-  if chain.unknown_name(index) is some(name) {
+  if index.unknown_name(chain) is some(name) {
     io.print_error("callpath: no tree has a service named {name}")
   }
 }
 
-fn print(text: Str) { io.with_stdout(add => add(text)) }
+fn print(text: [u8]) { io.with_stdout(add => add(text)) }

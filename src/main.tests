@@ -4,7 +4,9 @@ import server/scenarios {
   start_command, write_file,
 }
 import ./model
+import ./samples
 import ./syntax
+import ./v1/index_file
 
 const shop = """
   web(auth cart(db!) pay(db))
@@ -161,12 +163,36 @@ test "trees" with scenarios {
   })
 }
 
-test "all the trees come back in order, however they fall into runs" with scenarios {
-  count = each(0, 1, trees_per_run, 2 * trees_per_run + 1)
+test "all the trees come back in order, however many there are" with scenarios {
+  count = each(0, 1, 1024, 2049)
   text = List.filled_by(count, number => "web(s{number})\n").join("")
   with_shop(() => {
     expect run_command("build - -o index", input: text).exit_code == 0
     expect run_command("trees index") == printed(text)
+  })
+}
+
+test "an index in the first format gives the same answers, and can be built again" with scenarios {
+  with_shop(() => {
+    var file = List<u8>()
+    index_file.write(samples.plain_index_of(shop), piece => file.extend(piece))
+    write_file("old", file)
+    for (command, rest) in [
+      ("count", "cart db"),
+      ("count", "dv"),
+      ("count", ""),
+      ("blame", "db --back 2"),
+      ("examples", "db"),
+      ("trees", "3 1"),
+      ("trees", ""),
+    ] {
+      answer = run_command("{command} old {rest}", input: "pay db\ndv\n")
+      expect answer.exit_code == 0
+      expect answer == run_command("{command} index {rest}", input: "pay db\ndv\n")
+    }
+
+    expect run_command("build shop -o old").exit_code == 0
+    expect read_file_bytes("old") == read_file_bytes("index")
   })
 }
 
@@ -182,9 +208,16 @@ test "a bad line stops the build, and the old index stays" with scenarios {
 test "the size of a batch changes neither the trees nor a bad line's number" with scenarios {
   batch_size = each(1, 2, 7, 31, 32, 33, 1000)
   with_shop(() => {
-    expect read_trees("shop", batch_size) == forest.parse(shop)
+    var file = List<u8>()
+    transform.of(input.from_stream(io.reader("shop"), batch_size))
+      .write(piece => file.extend(piece))
+    expect read_file_bytes("index") == file
     write_file("bad", shop + "\n" + shop + "web(")
-    expect read_trees("bad", batch_size) fails syntax.BadLine { line: 10, column: 5, .. }
+    expect input.from_stream(io.reader("bad"), batch_size) fails syntax.BadLine {
+      line: 10,
+      column: 5,
+      ..,
+    }
   })
 }
 

@@ -1,45 +1,32 @@
 // The text that the commands print.
 import unicode
 import ./blame { has_enough_samples, likeliest_trouble, most_failures }
-import ./v1/callers { breakdown }
 import ./chains { Chain }
-import ./v1/examples { trees_with }
-import ./v1/rebuild
-import ./v1/xbw { Index }
-import ./tallies { Breakdown, Caller, Distance, Tally }
+import ./tallies { Breakdown, Caller, Tally }
 
-pub fn contents(index: Index) -> Text {
-  trees = index.tree_count.with_noun("tree", "trees")
-  calls = index.call_count().with_noun("call", "calls")
-  services = index.names.size.with_noun("service", "services")
+pub fn contents(tree_count: Size, call_count: Size, service_count: Size) -> Text {
+  trees = tree_count.with_noun("tree", "trees")
+  calls = call_count.with_noun("call", "calls")
+  services = service_count.with_noun("service", "services")
   "{trees}, {calls}, {services}\n"
 }
 
-pub fn count(index: Index, chain: Chain) -> Text {
-  "{chain.written()}: {summary(index.tally(chain.find(index)))}\n"
-}
+pub fn count(chain: Chain, tally: Tally) -> Text { "{chain.written()}: {summary(tally)}\n" }
 
 // Each line has a tree's number, counting from 1, and the tree.
-pub fn examples(index: Index, chain: Chain, limit: Size) -> Text {
+pub fn examples(trees: [(Size, Text)]) -> Text {
   var out = ""
-  for tree in trees_with(index, chain.find(index), limit) {
-    out.add("{tree + 1}: {rebuild.line(index, tree)}")
-  }
-
+  for (tree, line) in trees { out.add("{tree + 1}: {line}") }
   out
 }
 
 // The callers that are named are chosen from them all, and not just the `limit` that are listed.
-pub fn blame(
-  index: Index,
-  chain: Chain,
-  distance: Distance,
-  min_samples: Size,
-  limit: Size,
-) -> Text {
-  split = breakdown(index, chain, distance)
-  var out = count(index, chain)
-  if split.callers.is_empty() and split.without_caller.count == 0 { return out }
+pub fn blame(chain: Chain, split: Breakdown, min_samples: Size, limit: Size) -> Text {
+  var total = split.without_caller
+  for caller in split.callers { total = total.plus(caller.tally) }
+
+  var out = count(chain, total)
+  if total.count == 0 { return out }
   out.add("\n{caller_table(split, min_samples, limit)}\n")
 
   most = most_failures(split.callers).map(at => named(split.callers[at]))

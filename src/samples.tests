@@ -38,14 +38,15 @@ pub fn chains_in(catalog: Catalog, longest: Size) -> List<List<u32>> {
   chains
 }
 
-// Forests whose shelves have several pages, have edges that miss pages, or have wide rows. In one, a
-// shelf ends exactly where a page does.
+// Forests whose shelves have several pages, have edges that miss pages, or have wide rows. In one,
+// a shelf ends exactly where a page does.
 pub fn each_large_forest() -> Text {
   match each(0..4) {
     0 => fleet(2, 9000)
     1 => fleet(90, 3000)
     2 => "a(b!(c))\n".repeat(2048)
-    else => "a(b(c!) b)\n".repeat(1100) + "a(c!(b))\n" + "b(a(b b b b))\n".repeat(1100) + "a(c(b!))\n"
+    else =>
+      "a(b(c!) b)\n".repeat(1100) + "a(c!(b))\n" + "b(a(b b b b))\n".repeat(1100) + "a(c(b!))\n"
   }
 }
 

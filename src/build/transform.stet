@@ -57,8 +57,8 @@ pub fn Transform.call_count(self) -> Size { @run_starts[@order.size] }
 pub fn Transform.service_count(self) -> Size { @legend.graph.names.size - 1 }
 
 // Passes the file to `add`, a piece at a time.
-pub fn Transform.write<E>(take self, add: fn([u8]) fails E) {
-  graph = copy @legend.graph
+pub fn Transform.write<E>(self, add: fn([u8]) fails E) {
+  graph = @legend.graph
   plans = @plan_shelves()
   var jobs = List<(Size, Span)>()
   for service, plan in plans {
@@ -75,7 +75,7 @@ pub fn Transform.write<E>(take self, add: fn([u8]) fails E) {
     }
   }
 
-  Transform { run_starts, run_above, run_counts, .. } = take self
+  Transform { run_starts, run_above, run_counts, .. } = self
   samples = counted.by_edge.flat_map(edge => copy edge.samples)
   failed_rows = counted.by_edge.flat_map(edge => copy edge.failed_rows)
   placed = Column { at: writer.size, size: run_starts.size - 1 }

@@ -33,8 +33,9 @@ type Block { start: Int = -1, bytes: List<u8> = [] }
 
 pub type OnDisk { file: read io.File, size: Size, blocks: List<Block> }
 
-// It keeps up to 2^`slot_bits` of the blocks that it has read.
-pub fn OnDisk.new(file: io.File, size: Size, slot_bits: Size) -> OnDisk {
+// It keeps about `block_count` of the blocks that it has read.
+pub fn OnDisk.new(file: io.File, size: Size, block_count: Int) -> OnDisk {
+  slot_bits = u64(min(block_count, size / block_bytes)).bit_width()
   OnDisk { file, size, blocks: List.filled(1 << slot_bits, Block {}) }
 }
 

@@ -23,7 +23,7 @@ pub fn print_all<S: Source>(
   edit searcher: Searcher<S>,
   calls_per_batch: Size,
   fill: fn(Size, edit [u8]) fails Unreadable | io.Error,
-  print: nonblocking fn([u8]),
+  print: nonblocking fn([u8]) fails io.Error,
 ) {
   catalog = searcher.catalog
   if catalog.tree_count() == 0 { return }

@@ -11,7 +11,7 @@ pub fn breakdown(index: Index, chain: Chain, distance: Distance) -> Breakdown {
   length = chain.names.size + distance
   var by_label = Map<u32, Tally>()
   var without_caller = Tally {}
-  var left = chain.find(index)
+  var left = index.find_named(chain)
   while left.size() > 0 {
     path = path_to(index, left.start, length)
     has_caller = path.size == length

@@ -12,7 +12,7 @@ fn check_against_walk(trees: [model.Tree], limit: Size) {
     having = Set.of(found.map(one => one.tree))
     failing = Set.of(found.filter(one => one.failed).map(one => one.tree))
 
-    chosen = trees_with(index, chains.parse(chain.join(" ")).find(index), limit)
+    chosen = trees_with(index, index.find_named(chains.parse(chain.join(" "))), limit)
     expect chosen.all(tree => having.has(tree))
     expect chosen.size == min(limit, having.size) and Set.of(chosen).size == chosen.size
     expect chosen.count(tree => failing.has(tree)) == min(limit, failing.size)

@@ -18,7 +18,7 @@ import ../syntax
 import ../format { Unreadable }
 
 const version: u8 = 1
-const header_size = 40
+pub const header_size = 40
 const checksum_size = 4
 
 type Header { tree_count: Size, call_count: Size, name_count: Size, names_size: Size }

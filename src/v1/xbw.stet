@@ -11,6 +11,7 @@
 // and back: for each node in turn, it has a one and then a zero for each child. A last one ends it.
 import ./bits { Bits }
 import ./wavelet { Wavelet }
+import ../chains { Chain }
 import ../span { Span }
 import ../tallies { Tally }
 
@@ -35,6 +36,11 @@ pub fn Index.label_of(self, name: [u8]) -> u32? {
 // Returns the nodes at which the chain ends, wherever it begins. Callers come first in a chain.
 pub fn Index.find(self, chain: [u32]) -> Span {
   @follow(chain, Span { start: 0, end: @call_count() })
+}
+
+pub fn Index.find_named(self, chain: Chain) -> Span {
+  labels = chain.names.filter_map(name => @label_of(name))
+  if labels.size == chain.names.size { @find(labels) } else { Span { start: 0, end: 0 } }
 }
 
 // Like `find`, but only where the chain begins at a root.

@@ -1,0 +1,71 @@
+// An index whose checksum has been made to agree with a change may give wrong answers, but it can't
+// crash the program or keep it busy forever.
+import crc
+import ./format { Unreadable }
+import ./index/callers
+import ./index/examples
+import ./index/search { Searcher }
+import ./index/source { InMemory }
+import ./listing/listing
+import ./samples { catalog_of, chains_in, file_of }
+
+const sample = "b(c(a!) a)\na(c! b a(a(b)))\n"
+
+fn forged(take file: List<u8>, at: Size, byte: u8) -> List<u8> {
+  file[at] = byte
+  file.store_le32(file.size - 4, crc.crc32c(0, file[..file.size - 4]))
+  file
+}
+
+// Each question is asked even if another has refused the file.
+fn ask_everything(file: [u8]) {
+  catalog = catalog_of(file) catch Unreadable(_) { return }
+  var searcher = Searcher { catalog, source: InMemory { bytes: file } }
+  for chain in chains_in(catalog, 2) + chains_in(catalog, 3).last_items(27).first_items(3) {
+    found = searcher.find(chain) catch Unreadable(_) { continue }
+    _ = searcher.tally(found) catch Unreadable(_) {}
+    _ = callers.split(
+      edit searcher,
+      callers.jobs_for(found, 2).flatten(),
+      1 << 56,
+    ) catch Unreadable(_) {}
+    trees = examples.trees_with(edit searcher, found, 3) catch Unreadable(_) { continue }
+    expect trees.all(tree => tree < catalog.tree_count())
+  }
+
+  for tree in 0..catalog.tree_count() {
+    _ = examples.line(edit searcher, tree) catch Unreadable(_) {}
+  }
+
+  listing.print_all(
+    edit searcher,
+    100,
+    (at, edit buffer) => buffer.copy_from(file[at..at + buffer.size]),
+    _ => {},
+  ) catch Unreadable(_) {}
+}
+
+test "with any byte changed, each question is answered or refused" (at: u16, byte: u8) {
+  file = file_of(sample)
+  ask_everything(forged(file, Int(at) % file.size, byte))
+}
+
+test "and so it is with each byte a little off" {
+  set_time_limit(120s)
+  (file, change) = (file_of(sample), each(u8(1), 255))
+  for at, byte in file { ask_everything(forged(file, at, byte +% change)) }
+}
+
+test "a catalog that doesn't agree with itself is refused" {
+  file = file_of(sample)
+  start = Int(file.load_le64(file.size - 20))
+  for (offset, byte) in [
+    (0, u8(5)),  // more names than it lists
+    (6, 'b'),    // a name twice
+    (6, 27),     // a control character
+    (13, 9),     // an edge to no service
+    (15, 2),     // more runs than the columns have
+  ] {
+    expect catalog_of(forged(file, start + offset, byte)) fails Unreadable.inconsistent
+  }
+}

@@ -1,0 +1,141 @@
+// Answers single questions from an index of either format.
+import cores
+import io
+import parallel
+import ./chains { Chain }
+import ./format { magic }
+import ./index/callers
+import ./index/catalog { Catalog }
+import ./index/examples
+import ./index/frame
+import ./index/search { Calls, Searcher }
+import ./index/source { OnDisk, Source }
+import ./listing/listing
+import ./span { Span }
+import ./tallies { Breakdown, Distance, Tally }
+import ./v1/callers as v1_callers
+import ./v1/examples as v1_examples
+import ./v1/index_file
+import ./v1/rebuild
+import ./v1/xbw
+
+// A file in the present format stays open, and is read as it's needed.
+pub type Index = current(Opened) | v1(xbw.Index)
+
+pub data Opened { file: io.File, size: Size, catalog: Catalog }
+
+const runs_per_job = 1 << 14
+const calls_per_batch = 1 << 15
+
+// The first format's trees are rebuilt in runs, one to a core, and printed after each batch of
+// runs.
+const trees_per_run = 1024
+const runs_per_batch = 32
+
+// Checks the whole file. One that isn't in the present format is left to the first format's reader.
+pub fn Index.new(take file: io.File) -> Index {
+  size = file.size()
+  if size < index_file.header_size
+      or file.read_exact(0, magic.size + 1) != concat([magic, [frame.version]]) {
+    return :v1(index_file.read(size, (at, count) => file.read_exact(at, count)))
+  }
+
+  catalog = frame.read(size, (at, edit buffer) => source.fill(file, at, edit buffer))
+  :current(Opened { file, size, catalog })
+}
+
+// A searcher that's to visit many trees keeps more of the file.
+fn Opened.searcher(self, tree_count: Size = 0) -> Searcher<OnDisk> {
+  Searcher { catalog: @catalog, source: OnDisk(@file, @size, 32 * (min(tree_count, @size) + 1)) }
+}
+
+pub fn find<S: Source>(edit searcher: Searcher<S>, chain: Chain) -> List<Calls> {
+  services = chain.names.filter_map(name => searcher.catalog.graph.service_named(name))
+  if services.size == chain.names.size { searcher.find(services) } else { [] }
+}
+
+pub fn Index.tree_count(self) -> Size {
+  match self {
+    :current(opened) => opened.catalog.tree_count()
+    :v1(index) => index.tree_count
+  }
+}
+
+// Returns the first name that no tree has, which is likely to be a slip.
+pub fn Index.unknown_name(self, chain: Chain) -> read Text? {
+  from chain
+
+  chain.names.first_where(name => match self {
+    :current(opened) => opened.catalog.graph.service_named(name) is none
+    :v1(index) => index.label_of(name) is none
+  })
+}
+
+pub fn Index.tally(self, chain: Chain) -> Tally {
+  match self {
+    :current(opened) => {
+      var searcher = opened.searcher()
+      searcher.tally(find(edit searcher, chain))
+    }
+    :v1(index) => index.tally(index.find_named(chain))
+  }
+}
+
+pub fn Index.breakdown(self, chain: Chain, distance: Distance) -> Breakdown {
+  match self {
+    :current(opened) => {
+      var searcher = opened.searcher()
+      splits = cores.map(callers.jobs_for(find(edit searcher, chain), runs_per_job), job => {
+        var own = opened.searcher()
+        callers.split(edit own, job, chain.names.size - 2 + distance)
+      })
+
+      callers.breakdown(splits, opened.catalog)
+    }
+    :v1(index) => v1_callers.breakdown(index, chain, distance)
+  }
+}
+
+// Returns each example's number and its line. Trees count from 0.
+pub fn Index.examples(self, chain: Chain, limit: Size) -> List<(Size, Text)> {
+  match self {
+    :current(opened) => {
+      var searcher = opened.searcher(limit)
+      found = find(edit searcher, chain)
+      examples.trees_with(edit searcher, found, limit)
+        .map(tree => (tree, examples.line(edit searcher, tree)))
+    }
+    :v1(index) => v1_examples.trees_with(index, index.find_named(chain), limit)
+      .map(tree => (tree, rebuild.line(index, tree)))
+  }
+}
+
+pub fn Index.print_trees<E>(self, trees: [Size], print: fn([u8]) fails E) {
+  match self {
+    :current(opened) => {
+      var searcher = opened.searcher(trees.size)
+      for tree in trees { print(examples.line(edit searcher, tree)) }
+    }
+    :v1(index) => for tree in trees { print(rebuild.line(index, tree)) }
+  }
+}
+
+pub fn Index.print_all_trees(self, print: nonblocking fn([u8]) fails io.Error) {
+  match self {
+    :current(opened) => {
+      var searcher = opened.searcher()
+      listing.print_all(
+        edit searcher,
+        calls_per_batch,
+        (at, edit buffer) => source.fill(opened.file, at, edit buffer),
+        print,
+      )
+    }
+    :v1(index) => {
+      for batch in Span { start: 0, end: index.tree_count }.pieces(trees_per_run)
+          .chunks(runs_per_batch) {
+        for text in parallel.map(batch, run => rebuild.lines(index, run)) { print(text) }
+      }
+    }
+  }
+}
