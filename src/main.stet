@@ -143,19 +143,24 @@ fn answer<E>(file: cli.File, services: [Text], report: fn(Index, Chain) -> Text 
   }
 
   index = load(file)
-  warn_of_unknown_name(index, chain)
+  if index.unknown_name(chain) is some(name) { warn_of_unknown(name) }
   print(report(index, chain))
 }
 
 fn count_each_line(index: Index) {
-  var number = 0
-  io.with_stdout(add => io.each_stdin_line(line => {
-    number += 1
-    if line.trim().is_empty() { return }
-    chain = chains.parse(line) catch e { fail Refusal { message: "line {number}: {e.message}" } }
-    warn_of_unknown_name(index, chain)
-    add(reports.count(chain, index.tally(chain)))
-  }))
+  index.count_each_line(io.stdin(), (lines_before, answers) => {
+    var printed = 0
+    for (at, name) in answers.unknown {
+      print(answers.text[printed..at])
+      warn_of_unknown(name)
+      printed = at
+    }
+
+    print(answers.text[printed..])
+    if answers.bad_line is some(e) {
+      fail Refusal { message: "line {lines_before + answers.line_count}: {e.message}" }
+    }
+  })
 }
 
 fn print_trees(index: Index, numbers: [Int]) {
@@ -166,10 +171,8 @@ fn print_trees(index: Index, numbers: [Int]) {
   io.with_stdout(add => index.print_trees(numbers.map(number => Size(number - 1)), add))
 }
 
-fn warn_of_unknown_name(index: Index, chain: Chain) {
-  if index.unknown_name(chain) is some(name) {
-    io.print_error("callpath: no tree has a service named {name}")
-  }
+fn warn_of_unknown(name: Str) {
+  io.print_error("callpath: no tree has a service named {name}")
 }
 
 fn print(text: [u8]) { io.with_stdout(add => add(text)) }

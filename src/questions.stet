@@ -1,17 +1,20 @@
-// Answers single questions from an index of either format.
+// Answers questions from an index of either format.
 import cores
 import io
 import parallel
 import ./chains { Chain }
-import ./format { magic }
+import ./format { Unreadable, magic }
 import ./index/callers
 import ./index/catalog { Catalog }
 import ./index/examples
 import ./index/frame
 import ./index/search { Calls, Searcher }
-import ./index/source { OnDisk, Source }
+import ./index/source { InMemory, OnDisk }
 import ./listing/listing
+import ./lines
+import ./many_counts { Answers, Directory }
 import ./span { Span }
+import ./syntax
 import ./tallies { Breakdown, Distance, Tally }
 import ./v1/callers as v1_callers
 import ./v1/examples as v1_examples
@@ -49,7 +52,7 @@ fn Opened.searcher(self, tree_count: Size = 0) -> Searcher<OnDisk> {
   Searcher { catalog: @catalog, source: OnDisk(@file, @size, 32 * (min(tree_count, @size) + 1)) }
 }
 
-pub fn find<S: Source>(edit searcher: Searcher<S>, chain: Chain) -> List<Calls> {
+fn find(edit searcher: Searcher<OnDisk>, chain: Chain) -> List<Calls> {
   services = chain.names.filter_map(name => searcher.catalog.graph.service_named(name))
   if services.size == chain.names.size { searcher.find(services) } else { [] }
 }
@@ -78,6 +81,60 @@ pub fn Index.tally(self, chain: Chain) -> Tally {
       searcher.tally(find(edit searcher, chain))
     }
     :v1(index) => index.tally(index.find_named(chain))
+  }
+}
+
+// Reads a chain from each line, and passes on the answers in order, with how many lines came before
+// them. It doesn't wait for more input to answer what it has.
+pub fn Index.count_each_line<E: Copy>(
+  self,
+  take reader: io.Reader,
+  report: concurrent fn(Size, Answers) fails E,
+) {
+  :current(opened) = self
+    else return answer_each_batch(
+      reader,
+      report,
+      batch => many_counts.answer_plainly(batch, chain => {
+        (@tally(chain), @unknown_name(chain).map(name => copy name))
+      }),
+    )
+
+  bytes = opened.file.read_exact(0, opened.size) else fail Unreadable.wrong_size
+  directory = Directory(opened.catalog.graph)
+  answer_each_batch(reader, report, batch => {
+    var searcher = Searcher { catalog: opened.catalog, source: InMemory { bytes } }
+    directory.answer(batch, edit searcher)
+  })
+}
+
+fn answer_each_batch<E: Copy>(
+  take reader: io.Reader,
+  report: concurrent fn(Size, Answers) fails E,
+  answer: concurrent fn([u8]) -> Answers fails Unreadable | io.Error,
+) {
+  _ = cores.fold_stream(
+    reader,
+    next_batch,
+    :in_order,
+    Size(0),
+    (take batch) => answer(batch),
+    (edit line_count, take answers) => {
+      report(line_count, answers)
+      line_count += answers.line_count
+    },
+  )
+}
+
+// Returns the whole lines that have arrived, and only waits if there are none.
+fn next_batch(edit reader: io.Reader) -> List<u8>? {
+  is_first = reader.position() == 0
+  _ = reader.fill(1)
+  batch = try lines.next_lines(edit reader, reader.buffered().find_last('\n') else 0)
+  if is_first and batch.strip_prefix(syntax.byte_order_mark) is some(rest) {
+    rest.list()
+  } else {
+    batch
   }
 }
 

@@ -62,7 +62,7 @@ fn table_row(name: Str, tally: Tally) -> List<Text> {
 
 fn named(caller: Caller) -> Text { "{caller.name}, with {summary(caller.tally)}" }
 
-fn summary(tally: Tally) -> Text {
+pub fn summary(tally: Tally) -> Text {
   if tally.count == 0 { return "0 found" }
   "{tally.count} found, {tally.failures} failed ({failure_rate(tally)})"
 }

@@ -1,6 +1,7 @@
 // Reads all the trees. The input is cut into stretches, which are parsed on all cores.
 import cores
 import io
+import ../lines { next_lines }
 import ../span { Span }
 import ../syntax { BadLine }
 import ./parser { Parsed, Parser, padding }
@@ -45,23 +46,6 @@ pub fn from_stream(take reader: io.Reader, stretch_bytes: Size) -> Trees {
 
     Trees { legend: Registry.legend(), tapes: read.tapes }
   }
-}
-
-// Returns more than `size` bytes of whole lines, or all that's left.
-fn next_lines(edit reader: io.Reader, size: Size) -> List<u8>? {
-  var lines = List<u8>()
-  while reader.fill(1) > 0 {
-    chunk = reader.buffered()
-    least = (size - lines.size).clamp(0, chunk.size)
-    line_feed = least + chunk[least..].find_or_end('\n')
-    is_enough = line_feed < chunk.size
-    used = min(line_feed + 1, chunk.size)
-    lines.extend(chunk[..used])
-    reader.skip(used)
-    if is_enough { break }
-  }
-
-  if lines.is_empty() { none } else { lines }
 }
 
 fn add_lines_starting_in(

@@ -1,0 +1,58 @@
+import ./model
+import ./samples { catalog_of, file_of, plain_index_of }
+
+fn check_summary(tally: Tally) {
+  var out = List<u8>()
+  add_summary(tally, edit out)
+  expect out.utf8() == ": {reports.summary(tally)}\n"
+}
+
+test "a summary is the plain one" (failures: u32, successes: u32) {
+  check_summary(Tally { count: Int(failures) + successes, failures })
+}
+
+test "even where a rate is halfway between two hundredths" {
+  count = each(0, 7, 32, 4000)
+  for failures in 0..=count { check_summary(Tally { count, failures }) }
+}
+
+fn check_against_plain(trees: Str, lines: Str) {
+  (file, plain) = (file_of(trees), plain_index_of(trees))
+  catalog = catalog_of(file)
+  var searcher = Searcher { catalog, source: InMemory { bytes: file } }
+  expect Directory(catalog.graph).answer(lines, edit searcher) == answer_plainly(lines, chain => {
+    unknown = chain.names.first_where(name => plain.label_of(name) is none).map(name => copy name)
+    (plain.tally(plain.find_named(chain)), unknown)
+  })
+}
+
+const scraps: List<Text> = [
+  "web ",
+  "db ",
+  "db2,",
+  "db\n",
+  "web\n",
+  "db2\r\n",
+  "db",
+  "\t",
+  "\n",
+  "\u{c}",
+  "!",
+]
+
+test "any lines are answered as the plain index would" (
+  steps: List<model.Step>,
+  choices: List<u8>,
+) {
+  lines =
+    choices.map(choice => scraps[Int(choice) % if choice < 200 { 6 } else { scraps.size }][..])
+  check_against_plain(model.written(model.grow(steps)), lines.join(""))
+}
+
+test "and so are many chains in large forests" {
+  trees = samples.each_large_forest()
+  catalog = catalog_of(file_of(trees))
+  lines = samples.chains_in(catalog, 5)
+    .map(chain => chain.map(service => catalog.graph.names[service][..]).join(" "))
+  check_against_plain(trees, lines.join("\n"))
+}
