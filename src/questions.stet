@@ -28,7 +28,7 @@ pub type Index = current(Opened) | v1(xbw.Index)
 pub data Opened { file: io.File, size: Size, catalog: Catalog }
 
 const runs_per_job = 1 << 14
-const calls_per_batch = 1 << 15
+const calls_per_batch = 1 << 14
 
 // The first format's trees are rebuilt in runs, one to a core, and printed after each batch of
 // runs.

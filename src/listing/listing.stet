@@ -8,15 +8,18 @@ import ../index/source { Source }
 import ../span { Span }
 import ./plan { Plan }
 import ./speller { Speller }
-import ./stages { Batch, Stage }
+import ./stages { Batch, Stage, Tables }
+import ./tokens
 import ./unpacked
 
-const batches_per_round = 16
+const texts_per_round = 12
+const batches_per_text = 2
+const batches_per_round = texts_per_round * batches_per_text
 
 // A text's buffer is kept from round to round, and `size` is how much of it is in use.
 type Spelled { buffer: List<u8> = [], size: Size = 0 }
 
-type Job = advance(Stage, List<Batch>) | spell(Batch?, Spelled)
+type Job = advance(Stage, List<Batch>) | spell(List<Batch>, Spelled)
 
 // `fill(at, buffer)` reads part of the file.
 pub fn print_all<S: Source>(
@@ -30,33 +33,44 @@ pub fn print_all<S: Source>(
   var all_rows = unpacked.read(catalog, fill)
   all_rows.mark_failures(edit searcher)
   Plan { stages, places } = plan.of(edit searcher, all_rows.starts)
-  speller = Speller(catalog.graph)
+  tables = Tables { rows: take all_rows.bytes, callees: tokens.callees_in(catalog.graph), places }
+  speller = Speller(catalog.graph.names, tables.callees)
 
   trees_per_batch = max(calls_per_batch / (catalog.call_count() / catalog.tree_count()), 1)
   batches = Span { start: 0, end: catalog.tree_count() }.pieces(trees_per_batch)
   round_count = batches.size.ceil_div(batches_per_round) + stages.size + 1
-  var jobs = List<Job>(), texts = List.filled(batches_per_round, Spelled {}), waiting = batches[..]
+  var jobs = List<Job>(), texts = List.filled(texts_per_round, Spelled {}), waiting = batches[..]
   for stage in take stages { jobs.push(:advance(stage, [])) }
-  jobs.grow_by(batches_per_round, :spell(none, Spelled {}))
+  jobs.grow_by(texts_per_round, :spell([], Spelled {}))
   for _ in 0..round_count {
     starting = waiting.first_items(batches_per_round)
     waiting = waiting[starting.size..]
-    pass_along(starting.map(trees => Batch(trees.size())), edit jobs, edit texts)
+    pass_along(starting, edit jobs, edit texts)
     _ = parallel.both_complete(
       () => for text in texts { print(text.buffer[..text.size]) },
-      () => jobs.parallel_each((_, edit job) => job.run(all_rows.bytes, places, speller)),
+      () => jobs.parallel_each((_, edit job) => job.run(tables, speller)),
     )
   }
 }
 
-// Gives each job what the one before it has finished.
-fn pass_along(take batches: List<Batch>, edit jobs: [Job], edit texts: [Spelled]) {
+// Gives each job what the one before it has finished, and the first stage these trees.
+fn pass_along(starting: [Span], edit jobs: [Job], edit texts: [Spelled]) {
+  var batches = List<Batch>()
+  for edit job in jobs {
+    if edit job is :spell(finished, _) { batches.append(finished.take()) }
+  }
+
+  batches.grow_to(starting.size, Batch {})
+  batches.truncate(starting.size)
+  for at, trees in starting { batches[at].restart(trees.size()) }
+
   var spelled = 0
   for edit job in jobs {
     match edit job {
       :advance(_, held) => swap(edit held, edit batches)
-      :spell(batch, text) => {
-        batch = if spelled < batches.size { replace(edit batches[spelled], Batch {}) } else { none }
+      :spell(held, text) => {
+        rest = batches.split_off(min(batches_per_text, batches.size))
+        held = replace(edit batches, rest)
         swap(edit text, edit texts[spelled])
         spelled += 1
       }
@@ -64,12 +78,14 @@ fn pass_along(take batches: List<Batch>, edit jobs: [Job], edit texts: [Spelled]
   }
 }
 
-fn Job.run(edit self, all_rows: [u8], places: [u32], speller: Speller) {
+fn Job.run(edit self, tables: Tables, speller: Speller) {
   match edit self {
-    :advance(stage, batches) => for edit batch in batches {
-      stage.advance(edit batch, all_rows, places)
+    :advance(stage, batches) => stage.advance(edit batches, tables)
+    :spell(batches, text) => {
+      text.size = 0
+      for batch in batches {
+        text.size = speller.write(batch, edit text.buffer, text.size)
+      }
     }
-    :spell(some(batch), text) => text.size = speller.write(batch, edit text.buffer)
-    :spell(none, text) => text.size = 0
   }
 }

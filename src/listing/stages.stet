@@ -8,6 +8,7 @@ import hint
 import masks
 import ../format { Unreadable }
 import ../rows
+import ./tokens { Callee }
 import ./unpacked { padding }
 
 // A run's cursor. The runs below it are side by side from `first_below`, in order of place. If its
@@ -29,110 +30,170 @@ inline fn Cursor.at(self) -> Size { Int(@at_and_width % (1 << width_shift)) }
 // Runs are numbered by depth here, and `cursors[0]` is that of run `first`.
 pub data Stage { first: u32, depth_count: Size, cursors: List<Cursor> }
 
-// `rows` has one depth after another, and `depth_starts` says where. `runs` has the run of each
-// group at the next depth.
-pub data Batch { rows: List<u8> = [], depth_starts: List<Size> = [0], runs: List<u32> = [] }
+// `tokens` has one depth after another, and `depth_starts` says where. `groups` are those to take
+// at the next depth.
+pub data Batch { tokens: List<u32> = [], depth_starts: List<u32> = [], groups: List<Group> = [] }
+pub data Group { run: u32 = 0, base: u32 = 0 }
 
-pub fn Batch.new(tree_count: Size) -> Batch { Batch { runs: List.filled(tree_count, 0) } }
+// Keeps the batch's memory for the next trees.
+pub fn Batch.restart(edit self, tree_count: Size) {
+  @depth_starts = [0]
+  @groups.clear()
+  @groups.grow_by(tree_count, Group {})
+}
 
-// `places` has each run's place, if any run is wide.
-pub fn Stage.advance(edit self, edit batch: Batch, all_rows: [u8], places: [u32]) {
-  var groups = List<Cursor>()
-  for _ in 0..@depth_count {
-    if batch.runs.is_empty() { return }
-    start = batch.depth_starts[batch.depth_starts.size - 1]
-    groups.grow_to(batch.runs.size, Cursor {})
-    end = @take_groups(batch.runs, all_rows, edit groups[..batch.runs.size], edit batch.rows, start)
-    batch.depth_starts.push(end)
-    batch.runs.grow_to(end - start, 0)
-    batch.runs.truncate(runs_below(batch.rows[start..end], groups, places, edit batch.runs))
+// What all the stages read. `places` has each run's place, if any run is wide.
+pub data Tables { rows: List<u8>, callees: List<Callee>, places: List<u32> }
+
+pub fn Stage.advance(edit self, edit batches: [Batch], tables: Tables) {
+  var taken = List<Cursor>(), below = List<Group>()
+  for edit batch in batches {
+    for _ in 0..@depth_count {
+      if batch.groups.is_empty() { break }
+      start = batch.depth_starts[batch.depth_starts.size - 1]
+      taken.grow_to(batch.groups.size + lookahead, Cursor {})
+      @look_up(batch.groups, edit taken)
+      end = @take_groups(batch.groups, taken, tables.rows, edit batch.tokens, start)
+      batch.depth_starts.push(u32(end))
+      batch.tokens.grow_to(end + 64, 0)
+      batch.tokens[end..end + 64].fill(0)
+      groups_below(batch.tokens[start..end + 64], batch.groups, taken, tables, edit below)
+      swap(edit batch.groups, edit below)
+    }
   }
 }
 
-const lookahead = 16
+const lookahead = 32
 
-// Copies the next group of each run to `out` from `start` on, and returns where they end. Each
-// one's cursor is left in `groups`.
-simd fn Stage.take_groups(
+// Copies each group's cursor. Nothing else happens here, so many cache misses can overlap.
+fn Stage.look_up(self, groups: [Group], edit taken: [Cursor]) {
+  (cursors, first) = (@cursors[..], Int(@first))
+  for at, edit cursor in taken[..groups.size] {
+    if at + 2 * lookahead < groups.size { cursors.prefetch(groups[at + 2 * lookahead].run - first) }
+    cursor = cursors.get(groups[at].run - first) else fail Unreadable.inconsistent
+  }
+}
+
+// Writes the next group of each run to `out` from `start` on, and returns where they end.
+fn Stage.take_groups(
   edit self,
-  runs: [u32],
+  groups: [Group],
+  taken: [Cursor],
   all_rows: [u8],
-  edit groups: [Cursor],
-  edit out: List<u8>,
+  edit out: List<u32>,
   start: Size,
 ) -> Size {
-  require groups.size == runs.size
+  var done: Size = 0, end = start
+  loop {
+    done += @take_short_groups(
+      groups[done..],
+      taken[done + lookahead..],
+      all_rows,
+      edit out,
+      edit end,
+    )
+    group = groups.get(done) else return end
+    end = take_any_group(edit @cursors[group.run - @first], group.base, all_rows, edit out, end)
+    done += 1
+  }
+}
+
+// Takes groups for as long as each is one word of narrow rows that fits, and returns how many.
+simd fn Stage.take_short_groups(
+  edit self,
+  groups: [Group],
+  later: [Cursor],
+  all_rows: [u8],
+  edit out: [u32],
+  edit out_end: Size,
+) -> Size {
+  require later.size >= groups.size, all_rows.size >= padding
 
   edit cursors = @cursors[..]
   first = Int(@first)
-  for at, run in runs {
-    groups[at] = cursors.get(Int(run) - first) else fail Unreadable.inconsistent
-    if at + 2 * lookahead < runs.size { cursors.prefetch(Int(runs[at + 2 * lookahead]) - first) }
+  var end = out_end, done: Size = 0
+  while done < groups.size {
+    all_rows.prefetch(later[done].at())
+    all_rows.prefetch(later[done].at() + 2 * padding)
+    Group { run, base } = groups[done]
+    edit at = cursors[run - first].at_and_width
+    if at > u64(all_rows.size - padding) or end + padding > out.size { break }
+    some_rows = all_rows[Int(at)..][..padding]
+    lasts = some_rows.load_le64(0) & (0x0101_0101_0101_0101 * rows.last)
+    if lasts == 0 or base > u32.max_value() - 255 { break }
+
+    size = lasts.trailing_zeros() / 8 + 1
+    at += u64(size)
+    var tokens = [u32(0); padding]
+    for k in 0..padding { tokens[k] = base + some_rows[k] }
+    out[end..end + padding].copy_from(tokens)
+    end += size
+    done += 1
   }
 
-  var end = start
-  for at, run in runs {
-    if at + lookahead < groups.size { all_rows.prefetch(groups[at + lookahead].at()) }
-    edit cursor = cursors[Int(run) - first]
-    if cursor.at_and_width <= u64(all_rows.size - padding) and end + padding <= out.size {
-      some_rows = all_rows[Int(cursor.at_and_width)..][..padding]
-      lasts = masks.bitmask_x16(k => some_rows[k] & rows.last != 0)
-      if lasts != 0 {
-        out[end..end + padding].copy_from(some_rows)
-        end += lasts.trailing_zeros() + 1
-        cursor.at_and_width += u64(lasts.trailing_zeros() + 1)
-        continue
-      }
-    }
-
-    hint.cold_path()
-    end = take_any_group(edit cursor, all_rows, edit out, end)
-  }
-
-  end
+  out_end = end
+  done
 }
 
-fn take_any_group(edit cursor: Cursor, all_rows: [u8], edit out: List<u8>, start: Size) -> Size {
-  hint.no_inline()
-  var size: Size = 0
+fn take_any_group(
+  edit cursor: Cursor,
+  base: u32,
+  all_rows: [u8],
+  edit out: List<u32>,
+  start: Size,
+) -> Size {
+  var end = start
   loop {
     // No batch has more rows than the whole index.
-    if max(cursor.at(), start) + size >= all_rows.size - padding { fail Unreadable.inconsistent }
-    is_last = all_rows[cursor.at() + size] & rows.last != 0
-    size += cursor.width()
-    if is_last { break }
+    if max(cursor.at(), end) >= all_rows.size - padding { fail Unreadable.inconsistent }
+    if end + padding > out.size { out.grow_to(end + 1024, 0) }
+    row = all_rows[cursor.at()..][..cursor.width()].load_le64_padded()
+    out[end] = u32.of(row + base) else fail Unreadable.inconsistent
+    end += 1
+    cursor.at_and_width += u64(cursor.width())
+    if row & rows.last != 0 { return end }
   }
-
-  if start + size + padding > out.size { out.grow_to(2 * (start + size + padding), 0) }
-  out[start..start + size].copy_from(all_rows[cursor.at()..][..size])
-  cursor.at_and_width += u64(size)
-  start + size
 }
 
-// Writes the run below each row that made calls, and returns how many there are.
-simd fn runs_below(level: [u8], groups: [Cursor], places: [u32], edit runs: [u32]) -> Size {
-  var at: Size = 0, group: Size = 0, count: Size = 0
-  while at < level.size {
-    (row, cursor) = (u32(level[at]), groups[group])
-    if cursor.is_wide() {
-      hint.cold_path()
-      runs[count] = run_below_wide(cursor, level[at..], places)
-      at += cursor.width()
-    } else {
-      earlier = cursor.places & ((u32(1) << (row >> rows.flag_bits)) - 1)
-      runs[count] = cursor.first_below + u32(earlier.count_ones())
-      at += 1
+// Lists the group below each token that made calls. The tokens are followed by 64 zeros.
+simd fn groups_below(
+  tokens: [u32],
+  groups: [Group],
+  taken: [Cursor],
+  tables: Tables,
+  edit below: List<Group>,
+) {
+  require taken.size >= groups.size
+
+  callees = tables.callees[..]
+  var earlier_groups: Size = 0, count: Size = 0
+  for start in 0..=tokens.size - 64 by 64 {
+    block = tokens[start..start + 64]
+    lasts = masks.bitmask_x64(k => block[k] & rows.last != 0)
+    var inner = masks.bitmask_x64(k => block[k] & rows.inner != 0)
+    below.grow_to(count + 64, Group {})
+    count += inner.count_ones()
+    for edit next in below[count - inner.count_ones()..count] {
+      token = block[masks.first_set_bit(inner)]
+      group = earlier_groups + (lasts & ~inner & (inner - 1)).count_ones()
+      callee = callees.get(token >> rows.flag_bits) else fail Unreadable.inconsistent
+      place = (token - groups[group].base) >> rows.flag_bits
+      next = Group { run: taken[group].run_below(place, tables.places), base: callee.base }
+      inner = masks.clear_first_set_bit(inner)
     }
 
-    count += row / rows.inner % 2
-    group += row & rows.last
+    earlier_groups += lasts.count_ones()
   }
 
-  count
+  below.truncate(count)
 }
 
-fn run_below_wide(cursor: Cursor, row: [u8], places: [u32]) -> u32 {
-  place = row[..cursor.width()].load_le64_padded() >> rows.flag_bits
-  cursor.first_below
-    + u32(places[cursor.first_below..][..cursor.places].partition_point(other => other < place))
+inline fn Cursor.run_below(self, place: u32, places: [u32]) -> u32 {
+  if @is_wide() {
+    hint.cold_path()
+    return @first_below
+      + u32(places[@first_below..][..@places].partition_point(other => other < place))
+  }
+
+  @first_below + u32((@places & ((u32(1) << place) - 1)).count_ones())
 }

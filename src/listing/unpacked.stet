@@ -10,7 +10,7 @@ import ../rows
 import ../span { Span }
 
 // This many bytes can be read at once from any row.
-pub const padding = 16
+pub const padding = 8
 
 // `starts` has where each service's shelf is in `bytes`.
 pub data Unpacked { bytes: List<u8>, starts: List<Size> }
