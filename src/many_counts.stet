@@ -4,6 +4,7 @@ import ./graph { Graph }
 import ./index/search { Searcher }
 import ./index/source { InMemory }
 import ./reports
+import ./span { Span }
 import ./syntax { separators }
 import ./tallies { Tally }
 
@@ -49,39 +50,62 @@ pub fn Directory.new(graph: Graph) -> Directory {
   Directory { services }
 }
 
-pub fn Directory.answer(self, lines: [u8], edit searcher: Searcher<InMemory>) -> Answers {
-  var answers = Answers {}, chain = List<u32>()
-  answers.text.reserve(2 * lines.size)
-  for line in lines.lines() {
-    if not @read_chain(line, edit chain) {
-      if answers.add_line(line, named => (Tally {}, @unknown_name(named))) { continue }
-      break
-    }
+// Enough chains to overlap their cache misses, and few enough to stay in the cache.
+const lines_per_search = 512
 
-    answers.line_count += 1
-    for service in chain {
-      answers.text.extend(searcher.catalog.graph.names[service])
-      answers.text.push(' ')
+pub fn Directory.answer(self, text: [u8], edit searcher: Searcher<InMemory>) -> Answers {
+  var answers = Answers {}
+  answers.text.reserve(2 * text.size)
+  for lines in text.lines().chunks(lines_per_search) {
+    var services = List<u32>()
+    spans = lines.map(line => @read_chain(line, edit services))
+    known = spans.map(span => services[span.start..span.end])
+    for at, tally in tallies_of(known, edit searcher) {
+      if not known[at].is_empty() {
+        answers.add_known(known[at], tally, searcher.catalog.graph.names)
+      } else if not answers.add_line(lines[at], named => (Tally {}, @unknown_name(named))) {
+        return answers
+      }
     }
-
-    answers.text.pop()
-    add_summary(searcher.tally(searcher.find(chain)), edit answers.text)
   }
 
   answers
 }
 
-// Returns false unless the line is one or more services that the index has.
-fn Directory.read_chain(self, line: [u8], edit chain: List<u32>) -> Bool {
-  chain.clear()
+fn tallies_of(known: [[u32]], edit searcher: Searcher<InMemory>) -> List<Tally> {
+  var tallies =
+    known.map(chain => if chain.size == 1 { searcher.tally_of_service(chain[0]) } else { Tally {} })
+  found = searcher.find_each(known)
+  for at, stretch in searcher.stretches_of(found.map(one => one.calls)) {
+    tallies[found[at].chain] = stretch.tally()
+  }
+
+  tallies
+}
+
+fn Answers.add_known(edit self, chain: [u32], tally: Tally, names: [Text]) {
+  @line_count += 1
+  for service in chain {
+    @text.extend(names[service])
+    @text.push(' ')
+  }
+
+  @text.pop()
+  add_summary(tally, edit @text)
+}
+
+// Adds a line's services to the list, and returns where they are. That's nowhere unless the index
+// has them all.
+fn Directory.read_chain(self, line: [u8], edit services: List<u32>) -> Span {
+  start = services.size
   var at = line.skip(0, separators)
   while at < line.size {
     end = at + line[at..].find_in_or_end(separators)
-    chain.push(@services.get(line[at..end]) else return false)
+    services.push(@services.get(line[at..end]) else return Span { start, end: start })
     at = line.skip(end, separators)
   }
 
-  not chain.is_empty()
+  Span { start, end: services.size }
 }
 
 fn Directory.unknown_name(self, chain: Chain) -> Text? {

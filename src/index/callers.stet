@@ -33,9 +33,10 @@ pub fn jobs_for(found: [Calls], runs_per_job: Size) -> List<List<Calls>> {
 pub fn split<S: Source>(edit searcher: Searcher<S>, job: [Calls], steps: Int) -> Map<u32, Tally> {
   var tallies = Map<u32, Tally>()
   for calls in job {
-    for (service, runs) in callers_above(edit searcher, calls.runs, steps) {
-      edit tally = tallies.get_or_insert(service, Tally {})
-      tally = tally.plus(searcher.tally([Calls { ..calls, runs }]))
+    callers = callers_above(edit searcher, calls.runs, steps)
+    for at, stretch in searcher.stretches_of(callers.map(((_, runs)) => Calls { ..calls, runs })) {
+      edit tally = tallies.get_or_insert(callers[at].0, Tally {})
+      tally = tally.plus(stretch.tally())
     }
   }
 

@@ -37,6 +37,13 @@ pub data Columns {
 // `at` is an offset in the file.
 pub data Shelf { rows: Span, pages: Span, at: Size, layout: Layout }
 
+// Returns where the blocks that have these rows are in the file. The rows count from the shelf's
+// first.
+pub inline fn Shelf.bytes_of(self, rows: Span) -> Span {
+  first_row = rows.start - rows.start % planes.block_rows
+  Span { start: @at + @layout.byte_size(first_row), end: @at + @layout.byte_size(rows.end) }
+}
+
 pub type Catalog {
   pub readonly graph: Graph,
   pub readonly shelves: List<Shelf>,  // by service
@@ -58,6 +65,11 @@ pub fn Catalog.shelf_of(self, edge: u32) -> read Shelf { @shelves[@graph.edges[e
 
 pub fn Catalog.samples_of(self, edge: u32) -> Span {
   Span { start: @first_sample[edge], end: @first_sample[Int(edge) + 1] }
+}
+
+pub fn Catalog.samples_into(self, service: u32) -> Span {
+  edges = @graph.edges_into(service)
+  Span { start: @first_sample[edges.start], end: @first_sample[edges.end] }
 }
 
 // Returns the runs whose paths end with this edge.
@@ -178,6 +190,10 @@ fn assemble(take graph: Graph, counts: Counts, columns: Columns, parts: Span) ->
     (row, page, at) = (shelf.rows.end, shelf.pages.end, at + shelf.layout.byte_size(row_count))
     if at > parts.end { return none }
     shelves.push(shelf)
+  }
+
+  for number, edge in graph.edges {
+    if counts.samples[number] > shelves[edge.caller].pages.size() { return none }
   }
 
   first_run = try starts_between(1, columns.run_above.size, counts.runs)

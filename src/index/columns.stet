@@ -105,6 +105,41 @@ pub inline fn Column.first_at_least(self, least: Int, span: Span, edit source: a
   start
 }
 
+// A call of `first_at_least`, on `size` positions from `start`.
+pub data Search { least: Size, start: Size, size: Size }
+
+// Narrows each search down to its answer, in `start`. They take their steps in turn, so that their
+// cache misses overlap.
+pub simd fn Column.search_each(self, edit searches: [Search], edit source: any Source) {
+  var unfinished = List.filled(searches.size, 0), count = 0
+  for at, search in searches {
+    unfinished[count] = at
+    count += Int(search.size > 0)
+  }
+
+  while count > 0 {
+    for at in unfinished[..count] {
+      @prefetch(searches[at].start + searches[at].size / 2, source)
+    }
+
+    for turn in 0..replace(edit count, 0) {
+      edit search = searches[unfinished[turn]]
+      half = search.size / 2
+      search.start += (search.size - half)
+        * Int(@get(search.start + half, edit source) < search.least)
+      search.size = half
+      unfinished[count] = unfinished[turn]
+      count += Int(half > 0)
+    }
+  }
+}
+
+// Starts to fetch what `get` will read.
+pub inline fn Column.prefetch(self, at: Int, source: any Source) {
+  rest = source.word_at_hand(@at + at / block_size * header_bytes + 8) else return
+  source.prefetch(@at + Int(rest >> 8) + at % block_size * Int(rest & 255) / 8)
+}
+
 inline fn Column.header_for(self, at: Size, edit source: any Source) -> Header {
   (least, rest) = source.view(@at + at / block_size * header_bytes, header_bytes, bytes => {
     (bytes.load_le64(0), bytes.load_le64(8))

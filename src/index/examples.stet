@@ -17,7 +17,7 @@ pub fn trees_with<S: Source>(
     first = trees.size
     for calls in found {
       if trees.size == limit { break }
-      stretch = searcher.stretch_of(calls)
+      stretch = searcher.stretches_of([calls])[0]
       span = if wants_failures { stretch.failures } else { stretch.nodes }
       for at in span.start..span.end {
         if trees.size == limit { break }

@@ -2,117 +2,44 @@
 //
 // Only the catalog was checked against itself, so a number from a column may be forged. One that's
 // out of range is a failure.
+part stretches
+
 import ../format { Unreadable }
 import ../rows { top }
 import ../span { Span }
-import ../tallies { Tally }
 import ./catalog { Catalog, Shelf, page_rows }
-import ./columns { Column }
+import ./columns { Column, Search }
 import ./planes { Kind }
 import ./source { Source }
 
 pub data Searcher<S: Source> { catalog: read Catalog, source: S }
 
-// The calls along one edge that were made within a stretch of its caller's runs.
-pub data Calls { edge: u32, runs: Span }
-
-// Returns the calls at which the chain ends, wherever it begins, in the order of their nodes. It
-// takes one step for each service in the chain. Callers come first in a chain.
-pub simd fn Searcher.find<S: Source>(edit self, chain: [u32]) -> List<Calls> {
-  require not chain.is_empty()
-
-  catalog = @catalog
-  if chain.size == 1 {
-    edges = catalog.graph.edges_into(chain[0])
-    return List.filled_by(edges.size(), at => Calls {
-      edge: u32(edges.start + at),
-      runs: catalog.runs_of(catalog.graph.edges[edges.start + at].caller),
-    })
-  }
-
-  var runs = catalog.runs_of(chain[0]), edge = u32(0)
-  for at in 1..chain.size {
-    if at > 1 { runs = @runs_below(Calls { edge, runs }) }
-    edge = catalog.graph.edge_between(chain[at - 1], chain[at]) else return []
-  }
-
-  if runs.size() == 0 { [] } else { [Calls { edge, runs }] }
-}
-
-// Returns the runs that have the calls that these calls made.
-inline fn Searcher.runs_below<S: Source>(edit self, calls: Calls) -> Span {
-  (column, all) = (@catalog.columns.run_above, @catalog.runs_below(calls.edge))
-  start = column.first_at_least(calls.runs.start, all, edit @source)
-  Span { start, end: column.first_at_least(calls.runs.end, Span { ..all, start }, edit @source) }
-}
-
-// Returns the rows that the calls are among.
-pub inline fn Searcher.rows_of<S: Source>(edit self, calls: Calls) -> Span {
-  (column, shelf) = (@catalog.columns.run_start, @catalog.shelf_of(calls.edge).rows)
-  start = column.get(calls.runs.start, edit @source)
-  end = column.get(calls.runs.end, edit @source)
-  if not (shelf.start <= start <= end <= shelf.end) { fail Unreadable.inconsistent }
-  Span { start: start - shelf.start, end: end - shelf.start }
-}
-
-// `failures` are positions among the nodes that failed.
-pub data Stretch { nodes: Span, failures: Span }
-
-pub simd fn Searcher.stretch_of<S: Source>(edit self, calls: Calls) -> Stretch {
-  rows = @rows_of(calls)
-  (nodes_start, failures_start) = @counts_before(calls.edge, rows.start)
-  (nodes_end, failures_end) = @counts_before(calls.edge, rows.end)
-  if not (0 <= failures_end - failures_start <= nodes_end - nodes_start) {
-    fail Unreadable.inconsistent
-  }
-
-  Stretch {
-    nodes: Span { start: nodes_start, end: nodes_end },
-    failures: Span { start: failures_start, end: failures_end },
-  }
-}
-
-pub fn Searcher.tally<S: Source>(edit self, found: [Calls]) -> Tally {
-  var total = Tally {}
-  for calls in found {
-    stretch = @stretch_of(calls)
-    total = total.plus(Tally { count: stretch.nodes.size(), failures: stretch.failures.size() })
-  }
-
-  total
-}
-
-// Returns how many nodes come before a call along this edge in this row, and how many of them
-// failed.
-inline fn Searcher.counts_before<S: Source>(edit self, edge: u32, row: Size) -> (Size, Size) {
-  columns = @catalog.columns
-  sample = @sample_for(edge, row)
-  nodes = @rank(
-    @catalog.shelf_of(edge),
-    :call(@catalog.graph.places[edge]),
-    row,
-    columns.nodes_before,
-    sample,
-  )
-  if not sample.is_for_page {
-    return (nodes, columns.failures_before.get(sample.at, edit @source))
-  }
-
-  failures = @failures_in(sample.at)
-  (nodes, columns.failed_row.first_at_least(row % page_rows, failures, edit @source))
-}
-
 // If the edge isn't in a page, the next sample stands for every row there.
 type SampleFor { at: Size, is_for_page: Bool }
 
 inline fn Searcher.sample_for<S: Source>(edit self, edge: u32, row: Size) -> SampleFor {
-  (column, all, page) = (@catalog.columns.sample_page, @catalog.samples_of(edge), row / page_rows)
-  if all.size() == @catalog.shelf_of(edge).pages.size() {
-    return SampleFor { at: all.start + page, is_for_page: page < all.size() }
-  }
+  page = row / page_rows
+  at = @catalog.columns.sample_page.first_at_least(
+    page,
+    @possible_samples(edge, page),
+    edit @source,
+  )
+  @sample_at(at, edge, page)
+}
 
-  at = column.first_at_least(page, all, edit @source)
-  SampleFor { at, is_for_page: at < all.end and column.get(at, edit @source) == page }
+// A page's sample is only out of step with it by the pages that the edge isn't in.
+inline fn Searcher.possible_samples<S: Source>(self, edge: u32, page: Size) -> Span {
+  all = @catalog.samples_of(edge)
+  missing = @catalog.shelf_of(edge).pages.size() - all.size()
+  Span { start: all.start + max(page - missing, 0), end: min(all.start + page, all.end) }
+}
+
+inline fn Searcher.sample_at<S: Source>(edit self, at: Size, edge: u32, page: Size) -> SampleFor {
+  is_inside = at < @catalog.samples_of(edge).end
+  SampleFor {
+    at,
+    is_for_page: is_inside and @catalog.columns.sample_page.get(at, edit @source) == page,
+  }
 }
 
 // Adds the rows of a kind that come before `row` in its page to that page's number in `totals`.
@@ -137,12 +64,9 @@ inline fn Searcher.in_page<S: Source, T: Owned>(
   look: fn([u8]) -> T,
 ) -> T {
   if page >= shelf.pages.size() { fail Unreadable.inconsistent }
-  row_count = min(shelf.rows.size() - page * page_rows, page_rows)
-  @source.view(
-    shelf.at + shelf.layout.byte_size(page * page_rows),
-    shelf.layout.byte_size(row_count),
-    look,
-  )
+  end = min((page + 1) * page_rows, shelf.rows.size())
+  bytes = shelf.bytes_of(Span { start: page * page_rows, end })
+  @source.view(bytes.start, bytes.size(), look)
 }
 
 // Returns the last position in the span whose total is at most `number`, and what's left over.
@@ -239,7 +163,7 @@ pub simd fn Searcher.details<S: Source>(edit self, call: Call) -> Details {
   edge = catalog.graph.edges_from(call.caller).get(place) else fail Unreadable.inconsistent
   (callee, sample) = (catalog.graph.edges[edge].callee, @sample_for(edge, call.row))
 
-  failures = @failures_in(sample.at)
+  failures = @totals(columns.failures_before, Span { start: sample.at, end: sample.at + 1 })
   failure = columns.failed_row.first_at_least(in_page, failures, edit @source)
   has_failed = failure < failures.end and columns.failed_row.get(failure, edit @source) == in_page
   details = Details { callee, has_failed, is_last: row & rows.last != 0, first_child: none }
@@ -249,11 +173,9 @@ pub simd fn Searcher.details<S: Source>(edit self, call: Call) -> Details {
   Details { ..details, first_child: @first_of_group(callee, catalog.tree_count() + inner) }
 }
 
-inline fn Searcher.failures_in<S: Source>(edit self, sample: Size) -> Span {
-  column = @catalog.columns.failures_before
-  (start, end) = (column.get(sample, edit @source), column.get(sample + 1, edit @source))
-  if end < start { fail Unreadable.inconsistent }
-  Span { start, end }
+// Returns the totals before and after some samples.
+inline fn Searcher.totals<S: Source>(edit self, column: Column, samples: Span) -> Span {
+  checked_span(column.get(samples.start, edit @source), column.get(samples.end, edit @source))
 }
 
 // A group starts just after the end of the one before.

@@ -10,7 +10,7 @@ fn check_against_plain(text: Str) {
     (found, nodes) = (searcher.find(chain), plain.find(chain.map(service => service - 1)))
     expect searcher.tally(found) == plain.tally(nodes)
     if nodes.size() > 0 {
-      expect searcher.stretch_of(found[0]).nodes.start == nodes.start
+      expect searcher.stretches_of(found)[0].nodes.start == nodes.start
     }
   }
 }

@@ -9,6 +9,10 @@ pub trait Source {
 
   // Returns the bytes that were just loaded.
   loaded(self, at: Int, size: Size) -> [u8]
+
+  // These are for fetching ahead, and may do nothing.
+  word_at_hand(self, at: Int) -> u64?
+  prefetch(self, at: Int)
 }
 
 pub inline fn Source.view<T: Owned>(edit self, at: Int, size: Size, look: fn([u8]) -> T) -> T {
@@ -24,6 +28,10 @@ pub InMemory is Source {
   }
 
   inline fn loaded(self, at: Int, size: Size) -> [u8] { @bytes[at..at + size] }
+
+  inline fn word_at_hand(self, at: Int) -> u64? { @bytes.le64(at) }
+
+  inline fn prefetch(self, at: Int) { @bytes.prefetch(at) }
 }
 
 const block_bytes = 4096
@@ -56,6 +64,10 @@ pub OnDisk is Source {
   inline fn loaded(self, at: Int, size: Size) -> [u8] {
     @blocks[@slot_for(at)].bytes[at % block_bytes..][..size]
   }
+
+  inline fn word_at_hand(self, _at: Int) -> u64? { none }
+
+  inline fn prefetch(self, _at: Int) {}
 }
 
 inline fn OnDisk.slot_for(self, at: Int) -> Int { (at / block_bytes) & (@blocks.size - 1) }
