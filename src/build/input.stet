@@ -113,7 +113,7 @@ fn Tapes.add(edit self, take outcome: Outcome) {
   match take outcome {
     :parsed(parsed) => {
       @line_count += parsed.line_count
-      @tapes.push(parsed.tape)
+      @tapes.append(take parsed.tapes)
     }
     :refused(e) => fail BadLine { ..e, line: @line_count + e.line }
   }

@@ -1,16 +1,19 @@
-// Parses lines of trees into a tape.
+// Parses lines of trees into tapes.
 part scanner
 
 import ../rows { Edge, top }
 import ../syntax { bad_line, byte_order_mark, name_ends, separators }
+import ./blocks { with_room }
 import ./registry { Registry }
 import ./tape
 
-pub data Parsed { tape: List<u8> = [], line_count: Size = 0 }
+// Each tape is a block of whole trees.
+pub data Parsed { tapes: List<List<u8>> = [], line_count: Size = 0 }
 
 // It keeps the registry's answers, so that it seldom has to take the lock.
 pub type Parser {
   parsed: Parsed = Parsed {},
+  calls: List<u8> = [],  // the tape of the present window
   services: Map<List<u8>, u32> = Map(),
   places: Map<Edge, u32> = Map(),
   scanner: Scanner = Scanner {},
@@ -36,7 +39,7 @@ pub fn Parser.add_text(edit self, text: [u8]) {
 }
 
 // `padded` is whole lines, each with its line feed, and then `padding` bytes that are ignored. A
-// bad line's number counts from the start of the tape.
+// bad line's number counts from the last `finish`.
 pub fn Parser.add_lines(edit self, padded: [u8]) {
   text = padded[..padded.size - padding]
   var start = 0
@@ -44,11 +47,13 @@ pub fn Parser.add_lines(edit self, padded: [u8]) {
     least = min(start + window_bytes, text.size - 1)
     end = least + text[least..].find_or_end('\n') + 1
     if not @scan(padded[start..end + padding]) { @add_plainly(text[start..end]) }
+    with_room(edit @parsed.tapes, @calls.size).extend(@calls)
+    @calls.clear()
     start = end
   }
 }
 
-// Returns what it has parsed, and starts a new tape.
+// Returns what it has parsed, and starts again.
 pub fn Parser.finish(edit self) -> Parsed { replace(edit @parsed, Parsed {}) }
 
 fn Parser.add_plainly(edit self, lines: [u8]) {
@@ -73,16 +78,16 @@ fn Parser.add_tree(edit self, line: [u8], number: Size) {
     has_failed = line.get(at) == '!'
     at += Int(has_failed)
     place = @place_of(Edge { caller, callee })
-    tape.write(place, rows.last | (u8(has_failed) * rows.failed), byte => @parsed.tape.push(byte))
+    tape.write(place, rows.last | (u8(has_failed) * rows.failed), byte => @calls.push(byte))
 
-    var end = at, row: Size = @parsed.tape.size - 1
+    var end = at, row: Size = @calls.size - 1
     at = line.skip(end, separators)
     if line.get(at) == '(' {
       open.push((caller, row))
       caller = callee
       at = line.skip(at + 1, separators)
       if line.get(at) != ')' {
-        @parsed.tape[row] |= rows.inner
+        @calls[row] |= rows.inner
         continue
       }
     }
@@ -96,7 +101,7 @@ fn Parser.add_tree(edit self, line: [u8], number: Size) {
     if caller == top { break }
     if at == line.size { fail bad_line(number, at, :unclosed) }
     if at == end { fail bad_line(number, at, :no_separator) }
-    @parsed.tape[row] ^= rows.last
+    @calls[row] ^= rows.last
   }
 
   if at < line.size { fail bad_line(number, at, :second_root) }

@@ -12,11 +12,11 @@ type Outcome = calls(List<Text>) | refused(BadLine)
 fn outcome(text: [u8]) -> Outcome {
   var parser = Parser()
   parser.add_text(text) catch e { return :refused(e) }
-  (parsed, legend) = (parser.finish(), Registry.legend())
+  (parsed, legend) = (parser.finish().tapes.flatten(), Registry.legend())
   var calls = List<Text>(), open = List<(u32, Text)>(), at: Size = 0
-  while at < parsed.tape.size {
+  while at < parsed.size {
     if open.is_empty() { open.push((top, "")) }
-    (place, byte) = tape.next(parsed.tape, edit at)
+    (place, byte) = tape.next(parsed, edit at)
     (caller, above) = open[open.size - 1]
     callee = legend.graph.edges[legend.edges[caller][place]].callee
     path = "{above}/{legend.graph.names[callee]}"

@@ -3,6 +3,7 @@
 // left to sort.
 import parallel
 import ../rows
+import ./blocks { block_bytes }
 import ./registry { Legend }
 import ./tape
 import ./trunk { Step }
@@ -12,66 +13,85 @@ import ../span
 pub data CallPath { above: u32 = 0, edge: u32 = 0 }
 
 // A run has its path's number, and comes after the run above it. Its rows still have the tapes'
-// places. They stay in the *store* where they were gathered, and its start has that store's number
-// above an offset.
-pub type Runs { pub readonly paths: List<CallPath>, starts: List<Int>, stores: List<List<u8>> }
+// places. `starts` has each run's offset, counting every block as full, and then the end.
+pub type Runs { pub readonly paths: List<CallPath>, starts: List<Size>, blocks: List<List<u8>> }
 
-const offset_bits = 44
+// A run that ends in a short block is followed by a gap.
+pub inline fn Runs.byte_size(self, run: u32) -> Size {
+  next = @starts[Int(run) + 1]
+  gap = if next > 0 and next % block_bytes == 0 {
+    block_bytes - @blocks[next / block_bytes - 1].size
+  } else {
+    0
+  }
 
-pub inline fn Runs.rows(self, run: u32) -> [u8] {
-  (start, next) = (@starts[run], @starts[Int(run) + 1])
-  @stores[start >> offset_bits][start & ((1 << offset_bits) - 1)..].first_items(next - start)
+  next - gap - @starts[run]
 }
 
-pub inline fn Runs.prefetch(self, run: u32) { @starts.prefetch(run) }
+// Adds these bytes of a run to `out`.
+pub inline fn Runs.copy_bytes(self, run: u32, from: Size, to: Size, edit out: List<u8>) {
+  var at = @starts[run] + from, left = to - from
+  while left > 0 {
+    bytes = @blocks[at / block_bytes][at % block_bytes..].first_items(left)
+    out.extend(bytes)
+    (at, left) = (at + bytes.size, left - bytes.size)
+  }
+}
+
+// Finding a run's bytes has to wait for its start, so that's fetched from further ahead.
+pub inline fn Runs.prefetch(self, soon: u32, later: u32) {
+  @starts.prefetch(later)
+  @blocks[@starts[soon] / block_bytes].prefetch(@starts[soon] % block_bytes)
+}
 
 // No bucket should get much more than one in `shares` of the calls.
-pub fn gather(take tapes: List<List<u8>>, legend: Legend, shares: Size = 24) -> Runs {
+pub fn gather(take tapes: List<List<u8>>, legend: Legend, shares: Size = 128) -> Runs {
   var dealt = trunk.deal(tapes, shares)
   trunk_paths = paths_from(rows.top, dealt.trunk, legend)
 
-  var trunk_calls = take dealt.trunk_calls, stores = List.filled(trunk_calls.size, List<u8>())
-  parallel.each_index(stores.size, path => {
+  var trunk_calls = take dealt.trunk_calls
+  trunk_calls.parallel_each((path, edit held) => {
     callee_count = legend.edges[trunk_paths.services[path]].size
-    stores[path].reserve_exact(trunk_calls[path].sum(calls => calls.size))
-    for calls in trunk_calls[path].take() { add_as_rows(calls, callee_count, edit stores[path]) }
+    for calls in take held.take() { blocks.extend(edit held, as_rows(calls, callee_count)) }
   })
 
+  // The largest go first, so that no core is left with one at the end.
   var buckets = take dealt.buckets, gathered = List.filled(buckets.size, Gathered {})
+  buckets.sort_by_int(bucket => -bucket.tapes.size)
   parallel.each_index(buckets.size, at => {
     caller = trunk_paths.services[buckets[at].path]
     gathered[at] = gather_bucket(caller, buckets[at].tapes.take(), legend)
   })
 
-  var runs = Runs {
-    paths: trunk_paths.paths,
-    starts: List.filled_by(stores.size + 1, at => at << offset_bits),
-    stores,
-  }
-
-  count = gathered.sum(bucket => bucket.paths.size)
+  var runs = Runs { paths: trunk_paths.paths, starts: [], blocks: [] }
+  count = runs.paths.size + gathered.sum(bucket => bucket.paths.size) + 1
   runs.paths.reserve_exact(count)
   runs.starts.reserve_exact(count)
-  for at, bucket in take gathered { runs.add(bucket, buckets[at].path) }
+  for own in take trunk_calls { runs.add_rows([0], own) }
+  for at, bucket in take gathered {
+    Gathered { paths, starts, blocks: own } = take bucket
+    runs.add_paths(paths[1..], buckets[at].path)
+    runs.add_rows(starts[1..], own)
+  }
+
+  runs.starts.push(runs.blocks.size * block_bytes)
   runs
 }
 
 // A bucket's runs. Its first path is the one that it hangs from, whose rows aren't here.
-type Gathered { paths: List<CallPath> = [], starts: List<Size> = [], rows: List<u8> = [] }
+type Gathered { paths: List<CallPath> = [], starts: List<Size> = [], blocks: List<List<u8>> = [] }
 
-fn Runs.add(edit self, take bucket: Gathered, trunk_path: u32) {
+fn Runs.add_paths(edit self, paths: [CallPath], trunk_path: u32) {
   before = u32(@paths.size - 1)
-  for path in bucket.paths[1..] {
-    @paths.push(CallPath {
-      ..path,
-      above: if path.above == 0 { trunk_path } else { before + path.above },
-    })
+  for path in paths {
+    above = if path.above == 0 { trunk_path } else { before + path.above }
+    @paths.push(CallPath { ..path, above })
   }
+}
 
-  @starts.pop()
-  for start in bucket.starts[1..] { @starts.push((@stores.size << offset_bits) + start) }
-  @stores.push(take bucket.rows)
-  @starts.push(@stores.size << offset_bits)
+fn Runs.add_rows(edit self, starts: [Size], take own: List<List<u8>>) {
+  for start in starts { @starts.push(@blocks.size * block_bytes + start) }
+  @blocks.append(own)
 }
 
 // `services` has the one that each path ends with.
@@ -88,16 +108,19 @@ fn paths_from(first: u32, steps: [Step], legend: Legend) -> Resolved {
   Resolved { paths, services }
 }
 
-// Adds a tape of one service's calls as rows, which all have the same width.
-fn add_as_rows(calls: [u8], callee_count: Size, edit store: List<u8>) {
-  if callee_count <= tape.short_places { return store.extend(calls) }
-  var at: Size = 0
+// Returns a tape of one service's calls as rows, which all have the same width.
+fn as_rows(calls: [u8], callee_count: Size) -> List<u8> {
+  if callee_count <= tape.short_places { return calls.list() }
+  width = rows.width(callee_count)
+  var out = List.filled(calls.size * width + 8, u8(0)), size: Size = 0, at: Size = 0
   while at < calls.size {
     (place, byte) = tape.next(calls, edit at)
-    for part in rows.of(u32(place), byte & rows.flags).le_bytes()[..rows.width(callee_count)] {
-      store.push(part)
-    }
+    out.store_le64(size, rows.of(u32(place), byte & rows.flags))
+    size += width
   }
+
+  out.truncate(size)
+  out
 }
 
 // A counting sort of the tapes' bytes by path.
@@ -107,24 +130,26 @@ fn gather_bucket(caller: u32, take tapes: List<List<u8>>, legend: Legend) -> Gat
   resolved = paths_from(caller, trie.steps, legend)
 
   // The subtrees' own roots are among the trunk's calls already, so they go last and are cut off.
-  var starts = take trie.sizes
+  var starts = trie.sizes.list()
   root_bytes = replace(edit starts[0], 0)
   size = starts.sum()
   span.sizes_to_starts(edit starts)
   var store = List.filled(size + root_bytes, u8(0)), ends = copy starts
   ends[0] = size
-  for at, calls in tapes { scatter(calls, above[at], edit ends, edit store) }
+  for at, calls in take tapes { scatter(calls, above[at], edit ends, edit store) }
   store.truncate(size)
 
   if resolved.services[1..].any(service => legend.edges[service].size > tape.short_places) {
     calls = store.take()
     for path in 1..starts.size {
       start = replace(edit starts[path], store.size)
-      add_as_rows(calls[start..ends[path]], legend.edges[resolved.services[path]].size, edit store)
+      store.extend(as_rows(calls[start..ends[path]], legend.edges[resolved.services[path]].size))
     }
   }
 
-  Gathered { paths: resolved.paths, starts, rows: store }
+  var gathered = Gathered { paths: resolved.paths, starts }
+  blocks.extend(edit gathered.blocks, store)
+  gathered
 }
 
 fn scatter(calls: [u8], above: [u32], edit next: [Size], edit store: [u8]) {

@@ -12,7 +12,9 @@ fn calls_by_path(text: Str, shares: Size) -> Map<Text, List<Text>> {
     caller = if run == 0 { rows.top } else { graph.edges[path.edge].callee }
     name = if run == 0 { "" } else { "{found.key_at(path.above)}/{graph.names[caller]}" }
     expect not found.has(name)
-    found[name] = runs.rows(u32(run)).chunks(graph.row_width(caller)).map(bytes => {
+    var all = List<u8>()
+    runs.copy_bytes(u32(run), 0, runs.byte_size(u32(run)), edit all)
+    found[name] = all.chunks(graph.row_width(caller)).map(bytes => {
       row = bytes.load_le64_padded()
       callee = graph.edges[legend.edges[caller][Int(row >> rows.flag_bits)]].callee
       graph.names[callee] + if row & rows.failed != 0 { "!" } else { "" }

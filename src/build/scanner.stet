@@ -268,10 +268,10 @@ fn Parser.add_calls(edit self, count: Size, unplaced: [Unplaced]) {
   for Unplaced { call, edge } in unplaced {
     place = @place_of(edge)
     if place < tape.short_places { @scanner.callees[edge.caller][place] = u16(edge.callee) }
-    @parsed.tape.extend(@scanner.calls[added..call])
-    tape.write(place, @scanner.calls[call], byte => @parsed.tape.push(byte))
+    @calls.extend(@scanner.calls[added..call])
+    tape.write(place, @scanner.calls[call], byte => @calls.push(byte))
     added = call + 1
   }
 
-  @parsed.tape.extend(@scanner.calls[added..count])
+  @calls.extend(@scanner.calls[added..count])
 }

@@ -37,7 +37,7 @@ pub fn of(take trees: Trees) -> Transform {
   var run_starts: List<Size> = parallel.filled_by(order.size + 1, at => {
     run = order.get(at) else return 0
     caller = if run == 0 { top } else { legend.graph.edges[runs.paths[run].edge].callee }
-    runs.rows(run).size / legend.graph.row_width(caller)
+    runs.byte_size(run) / legend.graph.row_width(caller)
   })
 
   sizes_to_starts(edit run_starts)
@@ -58,31 +58,61 @@ pub fn Transform.service_count(self) -> Size { @legend.graph.names.size - 1 }
 
 // Passes the file to `add`, a piece at a time.
 pub fn Transform.write<E>(self, add: fn([u8]) fails E) {
-  graph = @legend.graph
   plans = @plan_shelves()
-  var jobs = List<(Size, Span)>()
-  for service, plan in plans {
-    for rows in plan.rows.pieces(rows_per_piece) { jobs.push((service, rows)) }
+  var writer = Writer(add)
+  counted = @write_shelves(plans, edit writer, add)
+  counts = Counts {
+    runs: @run_counts,
+    samples: counted.by_edge.map(edge => edge.samples.size),
+    rows: plans.map(plan => plan.rows.size()),
   }
 
-  var writer = Writer(add)
-  var counted = Counted { by_edge: List.filled(graph.edges.size, EdgeSamples {}) }
+  written = @write_columns(counted, edit writer, add)
+  writer.finish(catalog.encode(@legend.graph, counts, written), add)
+}
+
+fn Transform.write_shelves<E>(
+  self,
+  plans: [ShelfPlan],
+  edit writer: Writer,
+  add: fn([u8]) fails E,
+) -> Counted {
+  var jobs = List<(u32, Span)>()
+  for service, plan in plans {
+    for rows in plan.rows.pieces(rows_per_piece) { jobs.push((u32(service), rows)) }
+  }
+
+  var counted = Counted { by_edge: List.filled(@legend.graph.edges.size, EdgeSamples {}) }
   for batch in jobs.chunks(pieces_per_batch) {
     pieces = parallel.map(batch, ((service, rows)) => @pack(plans[service], rows))
     for at, piece in pieces {
       writer.write(piece.bytes, add)
-      counted.add(piece, graph.edges_from(u32(batch[at].0)))
+      counted.add(piece, @legend.graph.edges_from(batch[at].0))
     }
   }
 
-  Transform { run_starts, run_above, run_counts, .. } = self
-  samples = counted.by_edge.flat_map(edge => copy edge.samples)
-  failed_rows = counted.by_edge.flat_map(edge => copy edge.failed_rows)
-  placed = Column { at: writer.size, size: run_starts.size - 1 }
-  writer.write(run_above, add)
-  all_columns = Columns {
-    run_above: placed,
-    run_start: write_column(run_starts.size, at => run_starts[at], edit writer, add),
+  counted
+}
+
+fn Transform.write_columns<E>(
+  self,
+  take counted: Counted,
+  edit writer: Writer,
+  add: fn([u8]) fails E,
+) -> Columns {
+  var samples = List<Sample>(), failed_rows = List<u16>()
+  samples.reserve_exact(counted.by_edge.sum(edge => edge.samples.size))
+  failed_rows.reserve_exact(counted.by_edge.sum(edge => edge.failed_rows.size))
+  for edge in take counted.by_edge.take() {
+    samples.extend(edge.samples)
+    failed_rows.extend(edge.failed_rows)
+  }
+
+  run_above = Column { at: writer.size, size: @order.size }
+  writer.write(@run_above, add)
+  Columns {
+    run_above,
+    run_start: write_column(@run_starts.size, at => @run_starts[at], edit writer, add),
     groups_before: write_totals(counted.groups, groups => groups, edit writer, add),
     sample_page: write_column(samples.size, at => Size(samples[at].page), edit writer, add),
     nodes_before: write_totals(samples, sample => Size(sample.nodes), edit writer, add),
@@ -90,14 +120,6 @@ pub fn Transform.write<E>(self, add: fn([u8]) fails E) {
     failures_before: write_totals(samples, sample => Size(sample.failures), edit writer, add),
     failed_row: write_column(failed_rows.size, at => Size(failed_rows[at]), edit writer, add),
   }
-
-  counts = Counts {
-    runs: run_counts,
-    samples: counted.by_edge.map(edge => edge.samples.size),
-    rows: plans.map(plan => plan.rows.size()),
-  }
-
-  writer.finish(catalog.encode(graph, counts, all_columns), add)
 }
 
 fn write_column<E>(
@@ -147,14 +169,15 @@ fn Transform.pack(self, plan: ShelfPlan, rows: Span) -> Piece {
   unpacked.reserve_exact((rows.size() + planes.block_rows) * width)
   while @run_starts[at] < rows.end {
     if @order.get(at + 2 * lookahead) is some(later) {
-      @runs.prefetch(later)
-      @runs.rows(@order[at + lookahead]).prefetch(0)
+      @runs.prefetch(@order[at + lookahead], later)
     }
 
-    start = @run_starts[at]
-    unpacked.extend(
-      @runs.rows(@order[at])
-        .first_items((rows.end - start) * width)[max(rows.start - start, 0) * width..]
+    (start, end) = (@run_starts[at], min(@run_starts[at + 1], rows.end))
+    @runs.copy_bytes(
+      @order[at],
+      max(rows.start - start, 0) * width,
+      (end - start) * width,
+      edit unpacked,
     )
     at += 1
   }

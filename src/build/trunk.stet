@@ -6,6 +6,7 @@
 // trunk, and a poor one only costs time.
 import parallel
 import ../rows
+import ./blocks { with_room }
 import ./tape
 
 // A path, as the number of a shorter one and a tape's place. Path 0 is the one to start from.
@@ -25,39 +26,47 @@ pub data Dealt {
 // fork has a bucket, and may let one place carry on along the trunk instead.
 const forks_per_path = 64
 const most_trunk_depth = 16
-const sample_bytes = 1 << 15
+const sampled_tapes = 128
+const sample_bytes = 256
+const most_hands = 12
 
 type Trunk { steps: List<Step>, forks: List<u32> }
 
 // A path is in the trunk if it seems to have one in `shares` of the calls.
 pub fn deal(take tapes: List<List<u8>>, shares: Size) -> Dealt {
   trunk = choose_trunk(sample(tapes), shares)
-  var hands = List.filled(tapes.size, Hand { trunk_calls: [], subtrees: [] })
-  parallel.each_index(tapes.size, at => { hands[at] = trunk.deal(tapes[at].take()) })
-
-  var buckets = List<Bucket>()
-  for fork in 0..trunk.forks.size {
-    var bucket = Bucket { path: u32(fork / forks_per_path), tapes: [] }
-    for edit hand in hands {
-      if not hand.subtrees[fork].is_empty() { bucket.tapes.push(hand.subtrees[fork].take()) }
-    }
-
-    if not bucket.tapes.is_empty() { buckets.push(bucket) }
-  }
-
-  trunk_calls = List.filled_by(trunk.steps.size, path => {
-    List.filled_by(hands.size, at => hands[at].trunk_calls[path].take())
+  hand_count = min(tapes.size, most_hands)
+  bounds = List.filled_by(hand_count + 1, hand => hand * tapes.size / max(hand_count, 1))
+  hands = parallel.map_parts(edit tapes, bounds, (_, edit some_tapes) => {
+    var hand = trunk.empty_hand()
+    for edit calls in some_tapes { trunk.deal(calls.take(), edit hand) }
+    hand
   })
 
-  Dealt { trunk: trunk.steps, trunk_calls, buckets }
+  var all = trunk.empty_hand()
+  for hand in take hands {
+    Hand { trunk_calls, subtrees } = take hand
+    for path, blocks in take trunk_calls { all.trunk_calls[path].append(blocks) }
+    for fork, blocks in take subtrees { all.subtrees[fork].append(blocks) }
+  }
+
+  var buckets = List<Bucket>()
+  for fork, edit blocks in all.subtrees {
+    if not blocks.is_empty() {
+      buckets.push(Bucket { path: u32(fork / forks_per_path), tapes: blocks.take() })
+    }
+  }
+
+  Dealt { trunk: trunk.steps, trunk_calls: take all.trunk_calls, buckets }
 }
 
-// Counts the first calls of each tape by path. A path's number is one more than its position.
+// Counts the first calls of some tapes by path. A path's number is one more than its position.
 fn sample(tapes: [List<u8>]) -> Map<Step, Size> {
   var counts = Map<Step, Size>()
-  for calls in tapes {
+  for some_tapes in tapes.chunks(tapes.size / sampled_tapes + 1) {
+    calls = some_tapes[0]
     var open = List<u32>(), at: Size = 0
-    while at < min(calls.size, sample_bytes.ceil_div(tapes.size)) {
+    while at < min(calls.size, sample_bytes) {
       above = open.pop() else 0
       (place, byte) = tape.next(calls, edit at)
       position = counts.position_or_insert(Step { above, place: u32(place) }, 0)
@@ -95,19 +104,22 @@ fn choose_trunk(counts: Map<Step, Size>, shares: Size) -> Trunk {
 
 fn Step.fork(self) -> Size { Int(@above) * forks_per_path + @place % forks_per_path }
 
-// One tape's share of the calls of each of the trunk's paths, and of each fork's bucket.
-type Hand { trunk_calls: List<List<u8>>, subtrees: List<List<u8>> }
+// Some tapes' share of the calls of each of the trunk's paths, and of each fork's bucket.
+type Hand { trunk_calls: List<List<List<u8>>>, subtrees: List<List<List<u8>>> }
 
-simd fn Trunk.deal(self, take calls: List<u8>) -> Hand {
-  var trunk_calls = List.filled(@steps.size, List<u8>())
-  var subtrees = List.filled(@forks.size, List<u8>())
+fn Trunk.empty_hand(self) -> Hand {
+  Hand { trunk_calls: List.filled(@steps.size, []), subtrees: List.filled(@forks.size, []) }
+}
+
+simd fn Trunk.deal(self, take calls: List<u8>, edit hand: Hand) {
   var open = [u32(0); most_trunk_depth + 1], depth = 0, at: Size = 0
   while at < calls.size {
     start = at
     (place, byte) = tape.next(calls, edit at)
     step = Step { above: open[depth], place: u32(place) }
-    if at > start + 1 { trunk_calls[step.above].extend(calls[start..at - 1]) }
-    trunk_calls[step.above].push(byte)
+    edit own = with_room(edit hand.trunk_calls[step.above], at - start)
+    if at > start + 1 { own.extend(calls[start..at - 1]) }
+    own.push(byte)
 
     depth = max(depth - (byte & rows.last), 0)
     if byte & rows.inner == 0 { continue }
@@ -116,15 +128,11 @@ simd fn Trunk.deal(self, take calls: List<u8>) -> Hand {
       depth += 1
       open[depth] = onward
     } else {
-      edit bucket = subtrees[step.fork()]
-      root = bucket.size + at - 1 - start
-      at = tape.end_of_calls(calls, at)
-      bucket.extend(calls[start..at])
-      bucket[root] = byte | rows.last
+      below = at
+      at = tape.end_of_calls(calls, below)
+      edit block = with_room(edit hand.subtrees[step.fork()], at - start)
+      block.extend(calls[start..at])
+      block[block.size - (at - below) - 1] = byte | rows.last
     }
   }
-
-  for edit list in trunk_calls { list.shrink_to_fit() }
-  for edit list in subtrees { list.shrink_to_fit() }
-  Hand { trunk_calls, subtrees }
 }
