@@ -4,6 +4,7 @@ import io
 // Returns more than `size` bytes of whole lines, or all that's left.
 pub fn next_lines(edit reader: io.Reader, size: Size) -> List<u8>? {
   var lines = List<u8>()
+  lines.reserve(size + size / 16)
   while reader.fill(1) > 0 {
     chunk = reader.buffered()
     least = (size - lines.size).clamp(0, chunk.size)

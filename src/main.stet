@@ -13,7 +13,9 @@ import ./tallies { Distance }
 
 // How much text one core parses at a time. A stream's has to be held in memory, so it's less.
 const file_stretch_bytes = 16 << 20
-const stream_stretch_bytes = 4 << 20
+const stream_stretch_bytes = 512 << 10
+
+const trees_per_batch = 4096
 
 // Indexes request trees, and counts any chain of service calls in them.
 data Options { command: Command }
@@ -80,7 +82,8 @@ fn run(command: Command) {
     :count(file, services) =>
       answer(file, services, (index, chain) => reports.count(chain, index.tally(chain)))
     :examples(file, services, options) => answer(file, services, (index, chain) => {
-      reports.examples(index.examples(chain, options.limit))
+      trees = index.examples(chain, options.limit)
+      reports.examples(trees, index.lines(trees))
     })
     :blame(file, services, options) => answer(file, services, (index, chain) => {
       reports.blame(chain, index.breakdown(chain, options.back), options.min_samples, options.limit)
@@ -168,7 +171,9 @@ fn print_trees(index: Index, numbers: [Int]) {
     fail Refusal { message: "there's no tree {missing}, as the index has {index.tree_count()}" }
   }
 
-  io.with_stdout(add => index.print_trees(numbers.map(number => Size(number - 1)), add))
+  for batch in numbers.chunks(trees_per_batch) {
+    for line in index.lines(batch.map(number => Size(number - 1))) { print(line) }
+  }
 }
 
 fn warn_of_unknown(name: Str) {

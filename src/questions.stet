@@ -28,6 +28,7 @@ pub type Index = current(Opened) | v1(xbw.Index)
 pub data Opened { file: io.File, size: Size, catalog: Catalog }
 
 const runs_per_job = 1 << 14
+const rebuild_jobs = 4
 const calls_per_batch = 1 << 14
 
 // The first format's trees are rebuilt in runs, one to a core, and printed after each batch of
@@ -49,7 +50,7 @@ pub fn Index.new(take file: io.File) -> Index {
 
 // A searcher that's to visit many trees keeps more of the file.
 fn Opened.searcher(self, tree_count: Size = 0) -> Searcher<OnDisk> {
-  Searcher { catalog: @catalog, source: OnDisk(@file, @size, 32 * (min(tree_count, @size) + 1)) }
+  Searcher { catalog: @catalog, source: OnDisk(@file, @size, 32 + 256 * min(tree_count, 7)) }
 }
 
 fn find(edit searcher: Searcher<OnDisk>, chain: Chain) -> List<Calls> {
@@ -153,27 +154,28 @@ pub fn Index.breakdown(self, chain: Chain, distance: Distance) -> Breakdown {
   }
 }
 
-// Returns each example's number and its line. Trees count from 0.
-pub fn Index.examples(self, chain: Chain, limit: Size) -> List<(Size, Text)> {
+// Trees count from 0.
+pub fn Index.examples(self, chain: Chain, limit: Size) -> List<Size> {
   match self {
     :current(opened) => {
       var searcher = opened.searcher(limit)
       found = find(edit searcher, chain)
       examples.trees_with(edit searcher, found, limit)
-        .map(tree => (tree, examples.line(edit searcher, tree)))
     }
     :v1(index) => v1_examples.trees_with(index, index.find_named(chain), limit)
-      .map(tree => (tree, rebuild.line(index, tree)))
   }
 }
 
-pub fn Index.print_trees<E>(self, trees: [Size], print: fn([u8]) fails E) {
+// Returns each of these trees as a line.
+pub fn Index.lines(self, trees: [Size]) -> List<Text> {
   match self {
-    :current(opened) => {
-      var searcher = opened.searcher(trees.size)
-      for tree in trees { print(examples.line(edit searcher, tree)) }
-    }
-    :v1(index) => for tree in trees { print(rebuild.line(index, tree)) }
+    :current(opened) => cores
+      .map(trees.chunks(trees.size / rebuild_jobs + 1).list(), some_trees => {
+        var searcher = opened.searcher(some_trees.size)
+        some_trees.map(tree => examples.line(edit searcher, tree))
+      })
+      .flatten()
+    :v1(index) => trees.map(tree => rebuild.line(index, tree))
   }
 }
 

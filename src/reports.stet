@@ -14,9 +14,9 @@ pub fn contents(tree_count: Size, call_count: Size, service_count: Size) -> Text
 pub fn count(chain: Chain, tally: Tally) -> Text { "{chain.written()}: {summary(tally)}\n" }
 
 // Each line has a tree's number, counting from 1, and the tree.
-pub fn examples(trees: [(Size, Text)]) -> Text {
+pub fn examples(trees: [Size], lines: [Text]) -> Text {
   var out = ""
-  for (tree, line) in trees { out.add("{tree + 1}: {line}") }
+  for at, tree in trees { out.add("{tree + 1}: {lines[at]}") }
   out
 }
 

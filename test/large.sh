@@ -38,6 +38,8 @@ awk -v trees=2000000 '
   }'
 
 "$PROGRAM" build trees -o index | grep -q '^2,000,000 trees'
+cat trees | "$PROGRAM" build - -o piped > out
+cmp index piped
 "$PROGRAM" count index < chains | sed 's/ (.*//' | cmp - expected
 "$PROGRAM" trees index | cmp - trees
 

@@ -33,7 +33,8 @@ pub fn jobs_for(found: [Calls], runs_per_job: Size) -> List<List<Calls>> {
 pub fn split<S: Source>(edit searcher: Searcher<S>, job: [Calls], steps: Int) -> Map<u32, Tally> {
   var tallies = Map<u32, Tally>()
   for calls in job {
-    callers = callers_above(edit searcher, calls.runs, steps)
+    callers = runs_to_climb(edit searcher, calls)
+      .flat_map(runs => callers_above(edit searcher, runs, steps))
     for at, stretch in searcher.stretches_of(callers.map(((_, runs)) => Calls { ..calls, runs })) {
       edit tally = tallies.get_or_insert(callers[at].0, Tally {})
       tally = tally.plus(stretch.tally())
@@ -57,6 +58,24 @@ pub fn breakdown(splits: [Map<u32, Tally>], catalog: Catalog) -> Breakdown {
   var callers = totals.map((service, tally) => Caller { name: catalog.graph.names[service], tally })
   callers.sort_by(caller => (-caller.tally.failures, caller.name[..]))
   Breakdown { callers, without_caller }
+}
+
+// Finding one call's run costs about as much as climbing from this many.
+const runs_per_lookup = 32
+
+// Leaves out the runs that have none of the calls, if that's nearly all of them.
+fn runs_to_climb<S: Source>(edit searcher: Searcher<S>, calls: Calls) -> List<Span> {
+  if calls.runs.size() < runs_per_lookup { return [calls.runs] }
+  nodes = searcher.stretches_of([calls])[0].nodes
+  if nodes.size() > calls.runs.size() / runs_per_lookup { return [calls.runs] }
+
+  var runs = List.filled_by(nodes.size(), at => {
+    call = searcher.call_at_node(calls.edge, nodes.start + at)
+    searcher.run_of(call, calls.runs)
+  })
+
+  runs.dedup()
+  runs.map(run => Span { start: run, end: run + 1 })
 }
 
 // Cuts some of one shelf's runs wherever the service that's `steps` above them changes.

@@ -23,3 +23,8 @@ test "each caller's tally is the plain index's" (steps: List<model.Step>, runs_p
 }
 
 test "and so it is in large forests" { check_against_plain(each_large_forest(), 100) }
+
+test "and where only a few of a service's many runs have the call" {
+  lines = List.filled_by(200, n => "r{n}(a({if n % 70 == 3 { "b! b" } else { "c" }}))\n")
+  check_against_plain(lines.join(""), 200)
+}

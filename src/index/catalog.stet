@@ -179,6 +179,7 @@ pub fn decode(bytes: [u8], parts: Span) -> Catalog? {
 
 fn assemble(take graph: Graph, counts: Counts, columns: Columns, parts: Span) -> Catalog? {
   var shelves = List<Shelf>(), row: Size = 0, page: Size = 0, at = parts.start
+  shelves.reserve_exact(counts.rows.size)
   for service, row_count in counts.rows {
     shelf = Shelf {
       rows: Span { start: row, end: row + row_count },

@@ -124,6 +124,11 @@ pub fn Searcher.call_at_failure<S: Source>(edit self, edge: u32, failure: Size) 
   Call { caller: catalog.graph.edges[edge].caller, row }
 }
 
+// Returns which of these runs has the call.
+pub fn Searcher.run_of<S: Source>(edit self, call: Call, runs: Span) -> Size {
+  @locate(@catalog.columns.run_start, runs, @catalog.shelves[call.caller].rows.start + call.row).0
+}
+
 // Returns the call that made this one, which can't be a root. After the roots, the groups are in
 // the order of the nodes that made them.
 pub simd fn Searcher.parent<S: Source>(edit self, call: Call) -> Call {
