@@ -25,12 +25,6 @@ pub type Bits {
 // the position just past the end can be ranked like any other.
 pub fn byte_size(size: Size) -> Size { (size / block_bits + 1) * block_bytes }
 
-// Returns the bytes for `size` zeros, to be filled in by `put` and passed to `Bits.new`.
-pub fn blank(size: Size) -> List<u8> { List.filled(byte_size(size), u8(0)) }
-
-// Sets a bit that's still zero.
-pub inline fn put(edit bytes: [u8], at: Size, bit: Bool) { bytes[at / 8] |= u8(bit) << (at % 8) }
-
 pub simd fn Bits.new(take bytes: List<u8>, size: Size) -> Bits {
   require bytes.size == byte_size(size)
 

@@ -1,5 +1,11 @@
 import random
 
+// Returns the bytes for `size` zeros, to be filled in by `put` and passed to `Bits.new`.
+pub fn blank(size: Size) -> List<u8> { List.filled(byte_size(size), u8(0)) }
+
+// Sets a bit that's still zero.
+pub inline fn put(edit bytes: [u8], at: Size, bit: Bool) { bytes[at / 8] |= u8(bit) << (at % 8) }
+
 // Compares every get, rank and select with a scan.
 fn check_against_scan(flags: [Bool]) {
   var bytes = blank(flags.size)

@@ -1,4 +1,4 @@
-// The index as a file. Numbers are little-endian.
+// Reads an index in the first format, which is no longer written. Numbers are little-endian.
 //
 //   8 bytes  a zero byte, "XBWIDX", and then the format's version, which is 1
 //   8 bytes  the number of trees
@@ -11,7 +11,6 @@
 //   4 bytes  the CRC-32C of everything before it
 import crc
 import ./bits { Bits }
-import ./forest
 import ./wavelet { Wavelet }
 import ./xbw { Index }
 import ../syntax
@@ -22,31 +21,6 @@ pub const header_size = 40
 const checksum_size = 4
 
 type Header { tree_count: Size, call_count: Size, name_count: Size, names_size: Size }
-
-// Passes the file to `add`, a piece at a time.
-pub fn write<E>(index: Index, add: fn([u8]) fails E) {
-  var names = ""
-  for name in index.names { names.add("{name}\n") }
-
-  var start = concat([format.magic, [version]])
-  for number in [index.tree_count, index.call_count(), index.names.size, names.size] {
-    start.put_le_i64(number)
-  }
-
-  start.extend(names)
-  var pieces: List<[u8]> = [start]
-  for level in index.labels.levels { pieces.push(level.bytes) }
-  pieces.push(index.shape.bytes)
-  pieces.push(index.failed.bytes)
-
-  var checksum = u32(0)
-  for piece in pieces {
-    checksum = crc.crc32c(checksum, piece)
-    add(piece)
-  }
-
-  add(checksum.le_bytes())
-}
 
 // `read_exact(at, size)` gives part of the file, or none if the file ends first. Each row of bits
 // is read straight into the list that keeps it.

@@ -2,6 +2,32 @@ import ../model
 import ./rebuild
 import ./transform
 import ../span { Span }
+import ./forest
+
+// Passes the file to `add`, a piece at a time.
+pub fn write<E>(index: Index, add: fn([u8]) fails E) {
+  var names = ""
+  for name in index.names { names.add("{name}\n") }
+
+  var start = concat([format.magic, [version]])
+  for number in [index.tree_count, index.call_count(), index.names.size, names.size] {
+    start.put_le_i64(number)
+  }
+
+  start.extend(names)
+  var pieces: List<[u8]> = [start]
+  for level in index.labels.levels { pieces.push(level.bytes) }
+  pieces.push(index.shape.bytes)
+  pieces.push(index.failed.bytes)
+
+  var checksum = u32(0)
+  for piece in pieces {
+    checksum = crc.crc32c(checksum, piece)
+    add(piece)
+  }
+
+  add(checksum.le_bytes())
+}
 
 const sample = "b(c(a!) a)\na(c! b)\n"
 

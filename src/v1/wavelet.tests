@@ -1,11 +1,37 @@
 import random
 import ../span { Span }
 
+// Every label has to be below `label_count`.
+pub fn wavelet_of(labels: [u32], label_count: Size) -> Wavelet {
+  var counts = List.filled(label_count, 0)
+  for label in labels { counts[label] += 1 }
+  Wavelet(parallel.filled_by(level_count(label_count), level => make_level(labels, counts, level)))
+}
+
+// The counts say where each group of equal low bits begins, so no level waits for the one before.
+fn make_level(labels: [u32], counts: [Int], level: Int) -> Bits {
+  require 0 <= level < 32
+
+  low_bits = (1 << level) - 1
+  var next = List.filled(low_bits + 1, 0), total = 0
+  for label, count in counts { next[label & low_bits] += count }
+  for edit start in next { total += replace(edit start, total) }
+
+  var bytes = bits.blank(labels.size)
+  for label in labels {
+    edit at = next[Int(label) & low_bits]
+    bits.put(edit bytes, at, (label >> level) & 1 == 1)
+    at += 1
+  }
+
+  Bits(bytes, labels.size)
+}
+
 type FewLabels = Int where 1 <= it <= 9
 
 // Compares each position's trip into sorted order and back with a stable sort.
 fn check_against_sort(labels: [u32], label_count: Size) {
-  wavelet = Wavelet.of(labels, label_count)
+  wavelet = wavelet_of(labels, label_count)
   order = List.filled_by(labels.size, at => at).sorted_by(at => labels[at])
   placed = wavelet.to_sorted(List.filled_by(labels.size, at => at))
   for sorted_at, at in order {
@@ -27,7 +53,7 @@ test "long lists, with label counts around a power of two" {
 test "a span keeps just one label's copies" (numbers: List<u8>, count: FewLabels, a: u8, b: u8) {
   labels = numbers.map(n => u32(Int(n) % count))
   ends = [Int(a) % (labels.size + 1), Int(b) % (labels.size + 1)].sorted()
-  wavelet = Wavelet.of(labels, count)
+  wavelet = wavelet_of(labels, count)
   for label in 0..u32(count) {
     smaller = labels.count(other => other < label)
     expect wavelet.sorted_span(label, Span { start: ends[0], end: ends[1] }) == Span {
