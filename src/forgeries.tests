@@ -37,12 +37,14 @@ fn ask_everything(file: [u8]) {
     _ = examples.line(edit searcher, tree) catch Unreadable(_) {}
   }
 
-  listing.print_all(
+  all = listing.read(
     edit searcher,
-    100,
     (at, edit buffer) => buffer.copy_from(file[at..at + buffer.size]),
-    _ => {},
-  ) catch Unreadable(_) {}
+  ) catch Unreadable(_) {
+    return
+  }
+
+  all.print(catalog, 100, _ => {}) catch Unreadable(_) {}
 }
 
 test "with any byte changed, each question is answered or refused" (at: u16, byte: u8) {

@@ -1,4 +1,5 @@
 // These tests run the real main on a simulated machine.
+import tasks
 import server/scenarios {
   CommandResult, check_all_or_nothing, check_concurrent, read_file, read_file_bytes, run_command,
   start_command, write_file,
@@ -242,6 +243,17 @@ test "a file that isn't a whole index is refused" with scenarios {
     write_file("index", bytes)
     expect run_command("count index db")
       == refused("index: the index is damaged: its checksum is wrong")
+  })
+}
+
+test "an index that's written over after its check gives no answer" with scenarios {
+  with_shop(() => {
+    index = Index(io.open("index"))
+    expect index.tally(chains.parse("db")).count == 6
+
+    _ = tasks.sleep(1s)
+    io.open_to_write("index").write_at(8, [0])
+    expect index.tally(chains.parse("db")) fails io.Error { reason: :changed, .. }
   })
 }
 

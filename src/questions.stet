@@ -25,7 +25,7 @@ import ./v1/xbw
 // A file in the present format stays open, and is read as it's needed.
 pub type Index = current(Opened) | v1(xbw.Index)
 
-pub data Opened { file: io.File, size: Size, catalog: Catalog }
+pub data Opened { file: io.File, size: Size, checked: io.Stat, catalog: Catalog }
 
 const runs_per_job = 1 << 14
 const rebuild_jobs = 4
@@ -38,19 +38,33 @@ const runs_per_batch = 32
 
 // Checks the whole file. One that isn't in the present format is left to the first format's reader.
 pub fn Index.new(take file: io.File) -> Index {
-  size = file.size()
+  (checked, size) = (file.stat(), file.size())
   if size < index_file.header_size
       or file.read_exact(0, magic.size + 1) != concat([magic, [frame.version]]) {
     return :v1(index_file.read(size, (at, count) => file.read_exact(at, count)))
   }
 
   catalog = frame.read(size, (at, edit buffer) => source.fill(file, at, edit buffer))
-  :current(Opened { file, size, catalog })
+  :current(Opened { file, size, checked, catalog })
 }
 
-// A searcher that's to visit many trees keeps more of the file.
-fn Opened.searcher(self, tree_count: Size = 0) -> Searcher<OnDisk> {
-  Searcher { catalog: @catalog, source: OnDisk(@file, @size, 32 + 256 * min(tree_count, 7)) }
+// Fails if the file has been written over since it was checked, as `cp` would. A searcher that's to
+// visit many trees keeps more of the file.
+fn Opened.search<T: Owned>(
+  self,
+  tree_count: Size = 0,
+  ask: fn(edit Searcher<OnDisk>) -> T fails Unreadable | io.Error,
+) -> T {
+  on_disk = OnDisk(@file, @size, 32 + 256 * min(tree_count, 7))
+  var searcher = Searcher { catalog: @catalog, source: on_disk }
+  answer = ask(edit searcher)
+  @require_unchanged()
+  answer
+}
+
+fn Opened.require_unchanged(self) {
+  now = @file.stat()
+  if (now.size, now.modified) != (@checked.size, @checked.modified) { fail @file.error(:changed) }
 }
 
 fn find(edit searcher: Searcher<OnDisk>, chain: Chain) -> List<Calls> {
@@ -77,10 +91,7 @@ pub fn Index.unknown_name(self, chain: Chain) -> read Text? {
 
 pub fn Index.tally(self, chain: Chain) -> Tally {
   match self {
-    :current(opened) => {
-      var searcher = opened.searcher()
-      searcher.tally(find(edit searcher, chain))
-    }
+    :current(opened) => opened.search((edit searcher) => searcher.tally(find(edit searcher, chain)))
     :v1(index) => index.tally(index.find_named(chain))
   }
 }
@@ -102,6 +113,7 @@ pub fn Index.count_each_line<E: Copy>(
     )
 
   bytes = opened.file.read_exact(0, opened.size) else fail Unreadable.wrong_size
+  opened.require_unchanged()
   directory = Directory(opened.catalog.graph)
   answer_each_batch(reader, report, batch => {
     var searcher = Searcher { catalog: opened.catalog, source: InMemory { bytes } }
@@ -142,10 +154,10 @@ fn next_batch(edit reader: io.Reader) -> List<u8>? {
 pub fn Index.breakdown(self, chain: Chain, distance: Distance) -> Breakdown {
   match self {
     :current(opened) => {
-      var searcher = opened.searcher()
-      splits = cores.map(callers.jobs_for(find(edit searcher, chain), runs_per_job), job => {
-        var own = opened.searcher()
-        callers.split(edit own, job, chain.names.size - 2 + distance)
+      found = opened.search((edit searcher) => find(edit searcher, chain))
+      steps = chain.names.size - 2 + distance
+      splits = cores.map(callers.jobs_for(found, runs_per_job), job => {
+        opened.search((edit searcher) => callers.split(edit searcher, job, steps))
       })
 
       callers.breakdown(splits, opened.catalog)
@@ -157,11 +169,10 @@ pub fn Index.breakdown(self, chain: Chain, distance: Distance) -> Breakdown {
 // Trees count from 0.
 pub fn Index.examples(self, chain: Chain, limit: Size) -> List<Size> {
   match self {
-    :current(opened) => {
-      var searcher = opened.searcher(limit)
+    :current(opened) => opened.search(limit, (edit searcher) => {
       found = find(edit searcher, chain)
       examples.trees_with(edit searcher, found, limit)
-    }
+    })
     :v1(index) => v1_examples.trees_with(index, index.find_named(chain), limit)
   }
 }
@@ -170,9 +181,11 @@ pub fn Index.examples(self, chain: Chain, limit: Size) -> List<Size> {
 pub fn Index.lines(self, trees: [Size]) -> List<Text> {
   match self {
     :current(opened) => cores
-      .map(trees.chunks(trees.size / rebuild_jobs + 1).list(), some_trees => {
-        var searcher = opened.searcher(some_trees.size)
-        some_trees.map(tree => examples.line(edit searcher, tree))
+      .map(trees.chunks(trees.size / rebuild_jobs + 1).list(), job => {
+        opened.search(
+          job.size,
+          (edit searcher) => job.map(tree => examples.line(edit searcher, tree)),
+        )
       })
       .flatten()
     :v1(index) => trees.map(tree => rebuild.line(index, tree))
@@ -182,13 +195,11 @@ pub fn Index.lines(self, trees: [Size]) -> List<Text> {
 pub fn Index.print_all_trees(self, print: nonblocking fn([u8]) fails io.Error) {
   match self {
     :current(opened) => {
-      var searcher = opened.searcher()
-      listing.print_all(
-        edit searcher,
-        calls_per_batch,
-        (at, edit buffer) => source.fill(opened.file, at, edit buffer),
-        print,
-      )
+      all = opened.search((edit searcher) => {
+        listing.read(edit searcher, (at, edit buffer) => source.fill(opened.file, at, edit buffer))
+      })
+
+      all.print(opened.catalog, calls_per_batch, print)
     }
     :v1(index) => {
       for batch in Span { start: 0, end: index.tree_count }.pieces(trees_per_run)

@@ -3,6 +3,7 @@
 import io
 import parallel
 import ../format { Unreadable }
+import ../index/catalog { Catalog }
 import ../index/search { Searcher }
 import ../index/source { Source }
 import ../span { Span }
@@ -21,19 +22,28 @@ type Spelled { buffer: List<u8> = [], size: Size = 0 }
 
 type Job = advance(Stage, List<Batch>) | spell(List<Batch>, Spelled)
 
-// `fill(at, buffer)` reads part of the file.
-pub fn print_all<S: Source>(
+pub type Listing { stages: List<Stage>, tables: Tables }
+
+// Reads all that it takes to print the trees. `fill(at, buffer)` reads part of the file.
+pub fn read<S: Source>(
   edit searcher: Searcher<S>,
-  calls_per_batch: Size,
   fill: fn(Size, edit [u8]) fails Unreadable | io.Error,
-  print: nonblocking fn([u8]) fails io.Error,
-) {
-  catalog = searcher.catalog
-  if catalog.tree_count() == 0 { return }
-  var all_rows = unpacked.read(catalog, fill)
+) -> Listing {
+  var all_rows = unpacked.read(searcher.catalog, fill)
   all_rows.mark_failures(edit searcher)
   Plan { stages, places } = plan.of(edit searcher, all_rows.starts)
-  tables = Tables { rows: take all_rows.bytes, callees: tokens.callees_in(catalog.graph), places }
+  callees = tokens.callees_in(searcher.catalog.graph)
+  Listing { stages, tables: Tables { rows: take all_rows.bytes, callees, places } }
+}
+
+pub fn Listing.print(
+  take self,
+  catalog: Catalog,
+  calls_per_batch: Size,
+  print: nonblocking fn([u8]) fails io.Error,
+) {
+  if catalog.tree_count() == 0 { return }
+  Listing { stages, tables } = take self
   speller = Speller(catalog.graph.names, tables.callees)
 
   trees_per_batch = max(calls_per_batch / (catalog.call_count() / catalog.tree_count()), 1)

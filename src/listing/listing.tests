@@ -5,13 +5,8 @@ import ../samples { catalog_of, each_large_forest, file_of }
 pub fn trees_in(file: [u8], calls_per_batch: Size) -> List<u8> {
   catalog = catalog_of(file)
   var searcher = Searcher { catalog, source: InMemory { bytes: file } }, out = List<u8>()
-  print_all(
-    edit searcher,
-    calls_per_batch,
-    (at, edit buffer) => buffer.copy_from(file[at..at + buffer.size]),
-    text => out.extend(text),
-  )
-
+  all = read(edit searcher, (at, edit buffer) => buffer.copy_from(file[at..at + buffer.size]))
+  all.print(catalog, calls_per_batch, text => out.extend(text))
   out
 }
 
