@@ -71,3 +71,9 @@ test "a catalog that doesn't agree with itself is refused" {
     expect catalog_of(forged(file, start + offset, byte)) fails Unreadable.inconsistent
   }
 }
+
+test "a deepest call that's marked as having made calls is refused" {
+  // The second shelf has the rows of `a`, and its second word says which of them are inner.
+  file = forged(file_of("a(a(a))"), 32, 0b11)
+  expect listing.trees_in(file, 100) fails Unreadable.inconsistent
+}

@@ -53,6 +53,9 @@ type Level { token: u32, next: u32, resume: Size = 0 }
 
 // Writes over `text` from `start` on, and returns where the trees end. It grows if it has to.
 pub fn Speller.write(self, batch: Batch, edit text: List<u8>, start: Size) -> Size {
+  // Only in a forged index does a call go deeper than every run.
+  if not batch.groups.is_empty() { fail Unreadable.inconsistent }
+
   var levels = batch.depth_starts.map(next => Level { token: batch.tokens[next], next: next + 1 })
   var at = Position { left: batch.depth_starts[levels.size - 1], depth: 0, size: start }
   while @write_usual(batch.tokens, edit levels, edit text, edit at) is some((service, ending)) {
