@@ -22,6 +22,8 @@
 - Blank lines are skipped and get no number, so in a file with none, a tree's number is its line's.
 - The first bad line stops a build, with its line and its column in bytes. The first bad chain on standard input stops `count`.
 - A build won't replace a file that has anything in it, unless it's an index. An index can't be added to, so build it again.
+- A build writes the second format, and the same trees always give the same bytes. An index in the first format still opens, and gives the same answers.
+- A command stops with an error if its index's size or time changes while it's being read, as under `cp`. A build replaces the file whole, and disturbs no reader.
 - A chain with a service that no tree has is found 0 times. That gets a warning on standard error, and isn't a failure.
 - Callers are listed by most failures and then by name, and a tie for either title goes to the first of them. Both are chosen from all the callers, listed or not.
 - The caller with the most failures is given however few samples it has, as that's a count and not a judgment.

@@ -47,18 +47,30 @@ Write one tree on each line. A service's calls follow it in parentheses, in orde
 It exits with 2 for a wrong command line, and 1 for a bad line, a damaged index or a file that it can't use. NOTES.md has the finer rules.
 
 ## How it works
-All the calls are sorted by the chain of callers above them, so every occurrence of a chain lies in one stretch. The index keeps only each call's label, in a wavelet matrix, two bits of shape and one for failure. Going from one service of a chain to the next takes a few rank and select operations, however many trees there are. Start reading at src/v1/xbw.stet. src/v1/index_file.stet has the file's format.
+All the calls are sorted by the chain of callers above them, so every occurrence of a chain lies in one stretch. For each call the index keeps a label and at most two bits of shape. The label only says which of its caller's callees it is, so it takes three or four bits in a typical fleet. Beside those are a list of the failures, and directories of counts: one for each 2,048 calls, and one for each distinct path of callers. Going from one service of a chain to the next takes two binary searches in a directory, and never visits the chain's occurrences.
 
-These times are from four cores, for 5 million generated trees with 216 million calls to 200 services (2.6 GB of text):
+| To read about | Start at |
+|-|-|
+| The transform, and the file | src/index/catalog.stet and src/index/frame.stet |
+| Finding a chain | src/index/stretches.stet |
+| Building | src/build/input.stet and src/build/transform.stet |
+| Printing every tree | src/listing/stages.stet |
+| The first format, which still opens and is the tests' plain version | src/v1/xbw.stet |
 
-| | Time | Memory |
-|-|-|-|
-| `build`, which writes 297 MB, or 11 bits a call | 8 s | 2.2 GB |
-| One `count`, `blame` or `examples` | 0.08 s | 380 MB |
-| `count` of a million chains of four services | 3.3 s | 380 MB |
-| `trees`, all of them | 16 s | 430 MB |
+These times are from bench/load.sh on four cores, for 3 million trees with 222 million calls to 500 services (3.2 GB of text):
 
-Each run reads and checks the whole index, which is nearly all of a single query's time. `blame` also takes a search for each distinct chain of callers. Trees that share few paths cost more to build: a million with random services, and 43 million calls, took 10 s and 3.5 GB.
+| | Time | Memory | With the first format |
+|-|-|-|-|
+| `build`, which writes 157 MB, or under 6 bits a call | 1.2 s | 365 MB | 34 s, 2.7 GB |
+| One `count` | 7 ms | 4 MB | 0.10 s, 430 MB |
+| One `blame` | 8 ms | 5 MB | 0.12 s, 430 MB |
+| One `examples` | 11 ms | 10 MB | 0.12 s, 430 MB |
+| `count` of a million chains | 0.28 s | 165 MB | 8.8 s, 430 MB |
+| `trees`, all of them, to /dev/null | 0.8 s | 280 MB | 26 s, 520 MB |
+
+Each run reads and checks the whole index, which is most of a single query's time. An index in the first format is no faster than it was, so build it again.
+
+It's tuned for services that each call a few others. Where 500 services call each other at random, 300,000 trees took 1.6 s and 430 MB to build. Each run also loads a table of every caller and callee, so with a million services calling at random, a query takes 0.16 s and 245 MB, which is five times what the first format took.
 
 ## What's proved, and what's tested
 Proved:
@@ -67,8 +79,8 @@ Proved:
 - Only `build` changes a file, and only after it has read all the trees without an error.
 
 Working out the callers' counts and printing the choice are only tested, as is everything else:
-- Counts, callers and examples are compared with a plain walk over generated trees, and rebuilt trees with the originals. test/large.sh does so for two million trees, and tries one that's a million calls deep.
+- On generated trees, the parser, counts, callers and examples are compared with the first format's, whose answers are compared with a plain walk. Printed counts are compared with the walk too, and rebuilt trees with the originals. test/large.sh checks each command on two million trees, and tries one that's a million calls deep.
 - A build that's killed, loses power or meets a failing disk leaves the old index or the new one, and a build never replaces a file of trees.
-- A small index is refused with any one bit flipped, or cut to any length.
+- A small index is refused with any one bit flipped, or cut to any length. With a byte changed and its checksum made to agree, it's refused or answered, and doesn't crash the program.
 
-An index's size, checksum and header are checked each time that it's read. The checksum catches accidents, but not a forgery.
+An index's size, the checksum of all of it, and its table of contents are checked each time that it's read. The checksum catches accidents, but not a forgery.
