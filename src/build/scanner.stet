@@ -5,7 +5,6 @@
 // It reports no errors. It only gives up, and leaves those lines to `add_plainly`.
 part of parser
 
-import hint
 import masks
 
 // The scanner may read this many bytes past the end of its lines.
@@ -151,7 +150,6 @@ simd fn Scanner.look_up(edit self, first: Size, count: Size) -> Size {
   for at in first..count {
     var found = guesses[at]
     if not known[found].is_spelled(spellings[at]) {
-      hint.cold_path()
       var slot = first_slot(spellings[at])
       while not known[@slots[slot]].is_spelled(spellings[at]) {
         if @slots[slot] == 0 { return at }
@@ -248,7 +246,6 @@ simd fn link(
     if matches != 0 {
       calls[call] = (u8(matches.trailing_zeros()) << rows.flag_bits) | token.flags
     } else {
-      hint.cold_path()
       calls[call] = token.flags
       unplaced.push(Unplaced { call, edge: Edge { caller, callee: token.service } })
     }

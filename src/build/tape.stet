@@ -3,7 +3,6 @@
 // A row below 128 is one byte. A larger one has *prefix* bytes before that, each with five more
 // bits of its place, highest first. A prefix is neither `last` nor `inner`, so the end of a subtree
 // can be found without telling prefixes from rows.
-import hint
 import ../rows
 
 pub const prefix = 128
@@ -27,7 +26,6 @@ pub inline fn next(tape: [u8], edit at: Size) -> (Size, u8) {
   at += 1
   if byte < prefix { return (Int(byte >> rows.flag_bits), byte) }
 
-  hint.cold_path()
   while byte >= prefix {
     high = high * 32 + ((byte >> 2) & 31)
     byte = tape[at]

@@ -1,5 +1,4 @@
 // Writes batches of trees as text, in the form that syntax.stet describes.
-import hint
 import ../format { Unreadable }
 import ../rows
 import ./stages { Batch }
@@ -97,7 +96,6 @@ simd fn Speller.write_usual(
     ending = (below - depth) * per_depth + (token & rows.failed) + Int(depth == 0) * ends_tree
     service = callees.get(token >> rows.flag_bits)?.service else fail Unreadable.inconsistent
     if sizes[service] > head_bytes or not (0 <= ending < short_endings.size) or size > last_start {
-      hint.cold_path()
       at = Position { left, depth: u32(depth), size }
       return (service, ending)
     }

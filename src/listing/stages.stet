@@ -4,7 +4,6 @@
 // A *batch* of trees is collected a depth at a time, so that no lookup waits for another. A *stage*
 // has the cursors for a band of depths. Every batch goes through every stage in turn, and the
 // stages can work on different batches at once.
-import hint
 import masks
 import ../format { Unreadable }
 import ../rows
@@ -190,7 +189,6 @@ simd fn groups_below(
 
 inline fn Cursor.run_below(self, place: u32, places: [u32]) -> u32 {
   if @is_wide() {
-    hint.cold_path()
     return @first_below
       + u32(places[@first_below..][..@places].partition_point(other => other < place))
   }
