@@ -21,7 +21,7 @@
 - Commas count as spaces, `a()` is `a`, and a byte-order mark at the start of a tree's line is skipped. Trees are rebuilt with single spaces.
 - Blank lines are skipped and get no number, so in a file with none, a tree's number is its line's.
 - The first bad line stops a build, with its line and its column in bytes. The first bad chain on standard input stops `count`.
-- A build won't replace a file that has anything in it, unless it's an index. An index can't be added to, so build it again.
+- A build won't replace a file that has anything in it, unless it starts as an index does. It looks before it reads the trees, and again just before the new index takes the file's place. An index can't be added to, so build it again.
 - A build writes the second format, and the same trees always give the same bytes. An index in the first format still opens, and gives the same answers.
 - A command stops with an error if its index's size or time changes while it's being read, as under `cp`. A build replaces the file whole, and disturbs no reader.
 - A chain with a service that no tree has is found 0 times. That gets a warning on standard error, and isn't a failure.

@@ -54,6 +54,13 @@ Blame is cli.Cli { limit as "-n --limit" }
 // Why a command couldn't be carried out.
 type Refusal { message: Text }
 
+// A file is only changed once all the trees have been read, and what's there has been checked.
+claim never uses files except [files.read, io.save_with]
+
+claim before io.save_with(path, _, _) {
+  last may_replace(path) returned true and read_trees returned _
+}
+
 fn main() -> u8 {
   options = cli.read<Options>("callpath") catch e { return cli.report(e) }
   run(options.command) catch failure {
@@ -69,12 +76,7 @@ fn main() -> u8 {
 }
 
 fn run(command: Command) {
-  // Only a build changes a file, and only once it has read all the trees and checked what's there.
-  claim never uses files except [files.read, io.save_with]
   claim if command is not :build(_, _) { io.save_with never called }
-  claim before io.save_with(path, _, _) {
-    may_replace(path) returned true and read_trees returned _
-  }
 
   match command {
     :build(trees, options) => build(trees, options.out)
@@ -93,19 +95,32 @@ fn run(command: Command) {
   }
 }
 
+// The output is checked at once, so that a slip costs no time, and again once the index is written
+// and about to take its place, since trees may have been put there meanwhile, as by `tee`.
 fn build(trees: cli.FileOrDash, out: cli.File) {
-  if not may_replace(out.path()) {
-    fail Refusal { message: "{out.text()}: this isn't an index, so it won't be replaced" }
-  }
-
+  require_replaceable(out)
   parsed = read_trees(trees.path()) catch syntax.BadLine(e) {
     fail Refusal { message: "{trees.text()}:{e.line}:{e.column}: {e.problem.message}" }
   }
 
   index = transform.of(parsed)
   report = reports.contents(index.tree_count(), index.call_count(), index.service_count())
-  io.save_with(out.path(), add => index.write(add))
+  io.save_with(out.path(), add => {
+    claim if succeeds {
+      after transform.Transform.write returned _ { may_replace(out.path()) returned true }
+    }
+
+    index.write(add)
+    require_replaceable(out)
+  })
+
   print(report)
+}
+
+fn require_replaceable(out: cli.File) {
+  if not may_replace(out.path()) {
+    fail Refusal { message: "{out.text()}: this isn't an index, so it won't be replaced" }
+  }
 }
 
 // Each core reads its own stretches of a plain file. Anything else has to be read in order.
@@ -128,6 +143,20 @@ fn open_if_plain(path: Path?) -> io.File? {
 
 // Only an index is replaced, so that a slip on the command line can't cost anyone their trees.
 fn may_replace(path: Path) -> Bool {
+  // A plain file passes only if it's empty, or starts as an index does. Anything else is left to
+  // the save, which replaces no folder, pipe or device.
+  claim never uses files except [files.read]
+  claim every contents: List<u8> {
+    if succeeds and io.holds(path.display(), contents) {
+      last io.stat(path) returned found
+        and if found is some(stat) and stat.kind is :file and stat.size != 0 {
+          result == contents.starts_with("\0XBWIDX")
+        } else {
+          result
+        }
+    }
+  }
+
   stat = io.stat(path) else return true
   if stat.kind is not :file or stat.size == 0 { return true }
   io.open(path).read_exact(0, format.magic.size) is some(start) and start == format.magic.bytes

@@ -233,6 +233,41 @@ test "a build never overwrites trees" with scenarios {
   })
 }
 
+test "nor trees that are put there while it runs" with scenarios {
+  out = each("new", "index")
+  with_shop(() => {
+    process = start_command("build - -o {out}")
+    process.type_text(shop)
+    _ = tasks.sleep(1s)
+    write_file(out, shop)
+    process.close_input()
+    expect process.wait_for_exit(1m) == 1
+    expect read_file(out) == shop
+  })
+}
+
+test "only an empty file or one that starts as an index does is replaced" with scenarios {
+  (contents, is_replaced) = each(
+    ("", true),
+    ("\0XBWIDX", true),
+    ("\0XBWIDX, and then damage", true),
+    ("a", false),
+    ("\n", false),
+    ("\0XBWID", false),
+    ("\0XBWIDY, or some other format", false),
+  )
+
+  with_shop(() => {
+    write_file("out", contents)
+    expect run_command("build shop -o out").exit_code == if is_replaced { 0 } else { 1 }
+    expect (read_file("out") == contents) == not is_replaced
+  })
+}
+
+test "no file of trees starts as an index does" {
+  expect samples.trees_of(format.magic + each("", "(a)\n")) fails syntax.BadLine { line: 1, .. }
+}
+
 test "a file that isn't a whole index is refused" with scenarios {
   with_shop(() => {
     expect run_command("count shop db") == refused("shop: this isn't an index")
