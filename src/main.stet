@@ -6,6 +6,7 @@ import ./build/input { Trees }
 import ./build/transform
 import ./chains { Chain }
 import ./format { Unreadable }
+import ./listing/limits { TooLarge }
 import ./questions { Index }
 import ./reports
 import ./syntax
@@ -67,6 +68,7 @@ fn main() -> u8 {
     return match failure {
       Refusal(refusal) => io.report(1, "callpath: {system.unquoted_line(refusal.message)}")
       Unreadable(e) => io.report(1, "callpath: {system.unquoted_line(e.message)}")
+      TooLarge(e) => io.report(1, "callpath: {system.unquoted_line(e.message)}")
       io.Error(e) => io.report(1, "callpath: {e}")
       cli.Error(e) => cli.report(e)
     }

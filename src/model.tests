@@ -47,6 +47,8 @@ pub fn Tree.written(self) -> Text {
   if calls.is_empty() { "{@name}{mark}" } else { "{@name}{mark}({calls})" }
 }
 
+pub fn Tree.call_count(self) -> Int { 1 + @calls.sum(call => call.call_count()) }
+
 pub fn written(trees: [Tree]) -> Text { trees.map(tree => tree.written() + "\n").join("") }
 
 // Every chain of up to `longest` services.

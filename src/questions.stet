@@ -50,10 +50,10 @@ pub fn Index.new(take file: io.File) -> Index {
 
 // Fails if the file has been written over since it was checked, as `cp` would. A searcher that's to
 // visit many trees keeps more of the file.
-fn Opened.search<T: Owned>(
+fn Opened.search<T: Owned, E>(
   self,
   tree_count: Size = 0,
-  ask: fn(edit Searcher<OnDisk>) -> T fails Unreadable | io.Error,
+  ask: fn(edit Searcher<OnDisk>) -> T fails E,
 ) -> T {
   on_disk = OnDisk(@file, @size, 32 + 256 * min(tree_count, 7))
   var searcher = Searcher { catalog: @catalog, source: on_disk }

@@ -7,6 +7,7 @@ import ../index/catalog { Catalog }
 import ../index/search { Searcher }
 import ../index/source { Source }
 import ../span { Span }
+import ./limits { Limits }
 import ./plan { Plan }
 import ./speller { Speller }
 import ./stages { Batch, Stage, Tables }
@@ -28,12 +29,13 @@ pub type Listing { stages: List<Stage>, tables: Tables }
 pub fn read<S: Source>(
   edit searcher: Searcher<S>,
   fill: fn(Size, edit [u8]) fails Unreadable | io.Error,
+  limits: Limits = Limits {},
 ) -> Listing {
+  callees = tokens.callees_in(searcher.catalog.graph, limits)
   var all_rows = unpacked.read(searcher.catalog, fill)
   all_rows.mark_failures(edit searcher)
   Plan { stages, places } = plan.of(edit searcher, all_rows.starts)
-  callees = tokens.callees_in(searcher.catalog.graph)
-  Listing { stages, tables: Tables { rows: take all_rows.bytes, callees, places } }
+  Listing { stages, tables: Tables { rows: take all_rows.bytes, callees, places, limits } }
 }
 
 pub fn Listing.print(

@@ -1,12 +1,22 @@
 import ../index/source { InMemory }
 import ../model
 import ../samples { catalog_of, each_large_forest, file_of }
+import ./limits { TooLarge }
 
-pub fn trees_in(file: [u8], calls_per_batch: Size) -> List<u8> {
+fn print_to(edit out: List<u8>, file: [u8], calls_per_batch: Size, limits: Limits) {
   catalog = catalog_of(file)
-  var searcher = Searcher { catalog, source: InMemory { bytes: file } }, out = List<u8>()
-  all = read(edit searcher, (at, edit buffer) => buffer.copy_from(file[at..at + buffer.size]))
+  var searcher = Searcher { catalog, source: InMemory { bytes: file } }
+  all = read(
+    edit searcher,
+    (at, edit buffer) => buffer.copy_from(file[at..at + buffer.size]),
+    limits,
+  )
   all.print(catalog, calls_per_batch, text => out.extend(text))
+}
+
+pub fn trees_in(file: [u8], calls_per_batch: Size, limits: Limits = Limits {}) -> List<u8> {
+  var out = List<u8>()
+  print_to(edit out, file, calls_per_batch, limits)
   out
 }
 
@@ -34,4 +44,35 @@ test "names, groups and closing parentheses of each length" {
       })
       .join("")
   )
+}
+
+test "an index is listed with the most pairs allowed, and refused with one more" {
+  text = "a(b(c!) c)\nc(a)\n"  // The roots make two of its six pairs.
+  expect trees_in(file_of(text), 100, Limits { pairs: 6 }).utf8() == text
+  expect trees_in(file_of(text), 100, Limits { pairs: each(0..6) }) fails TooLarge.pairs
+}
+
+test "a batch with too many calls is refused, after only whole trees in their order" (
+  steps: List<model.Step>,
+  limit: u8,
+) {
+  trees = model.grow(steps)
+  text = "web\n".repeat(3 * batches_per_round) + model.written(trees)
+  limits = Limits { batch_calls: 1 + limit % 12 }
+  var out = List<u8>()
+  if trees.all(tree => tree.call_count() <= limits.batch_calls) {
+    print_to(edit out, file_of(text), 1, limits)
+    expect out == text.bytes
+  } else {
+    expect print_to(edit out, file_of(text), 1, limits) fails TooLarge.batch
+    expect text.bytes.starts_with(out) and (out.is_empty() or out.ends_with("\n"))
+  }
+}
+
+test "the limit is on all of a batch's trees together" {
+  text = "a({"b ".repeat(1498)}c!)\n".repeat(2)
+  expect trees_in(file_of(text), 3000, Limits { batch_calls: 3000 }).utf8() == text
+  expect trees_in(file_of(text), 3000, Limits {
+    batch_calls: each(1500, 2999),
+  }) fails TooLarge.batch
 }

@@ -7,6 +7,7 @@
 import masks
 import ../format { Unreadable }
 import ../rows
+import ./limits { Limits }
 import ./tokens { Callee }
 import ./unpacked { padding }
 
@@ -42,7 +43,7 @@ pub fn Batch.restart(edit self, tree_count: Size) {
 }
 
 // What all the stages read. `places` has each run's place, if any run is wide.
-pub data Tables { rows: List<u8>, callees: List<Callee>, places: List<u32> }
+pub data Tables { rows: List<u8>, callees: List<Callee>, places: List<u32>, limits: Limits }
 
 pub fn Stage.advance(edit self, edit batches: [Batch], tables: Tables) {
   var taken = List<Cursor>(), below = List<Group>()
@@ -52,8 +53,8 @@ pub fn Stage.advance(edit self, edit batches: [Batch], tables: Tables) {
       start = batch.depth_starts[batch.depth_starts.size - 1]
       taken.grow_to(batch.groups.size + lookahead, Cursor {})
       @look_up(batch.groups, edit taken)
-      end = @take_groups(batch.groups, taken, tables.rows, edit batch.tokens, start)
-      batch.depth_starts.push(u32(end))
+      end = @take_groups(batch.groups, taken, tables, edit batch.tokens, start)
+      batch.depth_starts.push(tables.limits.position_after(end))
       batch.tokens.grow_to(end + 64, 0)
       batch.tokens[end..end + 64].fill(0)
       groups_below(batch.tokens[start..end + 64], batch.groups, taken, tables, edit below)
@@ -78,7 +79,7 @@ fn Stage.take_groups(
   edit self,
   groups: [Group],
   taken: [Cursor],
-  all_rows: [u8],
+  tables: Tables,
   edit out: List<u32>,
   start: Size,
 ) -> Size {
@@ -87,12 +88,12 @@ fn Stage.take_groups(
     done += @take_short_groups(
       groups[done..],
       taken[done + lookahead..],
-      all_rows,
+      tables.rows,
       edit out,
       edit end,
     )
     group = groups.get(done) else return end
-    end = take_any_group(edit @cursors[group.run - @first], group.base, all_rows, edit out, end)
+    end = take_any_group(edit @cursors[group.run - @first], group.base, tables, edit out, end)
     done += 1
   }
 }
@@ -137,15 +138,21 @@ simd fn Stage.take_short_groups(
 fn take_any_group(
   edit cursor: Cursor,
   base: u32,
-  all_rows: [u8],
+  tables: Tables,
   edit out: List<u32>,
   start: Size,
 ) -> Size {
+  all_rows = tables.rows[..]
   var end = start
   loop {
     // No batch has more rows than the whole index.
     if max(cursor.at(), end) >= all_rows.size - padding { fail Unreadable.inconsistent }
-    if end + padding > out.size { out.grow_to(end + 1024, 0) }
+    if end + padding > out.size {
+      // A batch that's too large is refused before it takes any more memory.
+      _ = tables.limits.position_after(end)
+      out.grow_to(end + 1024, 0)
+    }
+
     row = all_rows[cursor.at()..][..cursor.width()].load_le64_padded()
     out[end] = u32.of(row + base) else fail Unreadable.inconsistent
     end += 1
