@@ -79,6 +79,7 @@ fn main() -> u8 {
 
 fn run(command: Command) {
   claim if command is not :build(_, _) { io.save_with never called }
+  claim never uses Stdout except [print]
 
   match command {
     :build(trees, options) => build(trees, options.out)
@@ -89,9 +90,7 @@ fn run(command: Command) {
       trees = index.examples(chain, options.limit)
       reports.examples(trees, index.lines(trees))
     })
-    :blame(file, services, options) => answer(file, services, (index, chain) => {
-      reports.blame(chain, index.breakdown(chain, options.back), options.min_samples, options.limit)
-    })
+    :blame(file, services, options) => blame(file, services, options)
     :trees(file, numbers) if numbers.is_empty() => load(file).print_all_trees(text => print(text))
     :trees(file, numbers) => print_trees(load(file), numbers)
   }
@@ -170,6 +169,24 @@ fn load(named: cli.File) -> Index {
   }
 }
 
+fn blame(file: cli.File, services: [Text], options: Blame) {
+  // It prints its report and nothing else, and makes it with the options that were given.
+  claim if succeeds { print.calls.size == 1 }
+  claim before print(text) {
+    any reports.blame returned report { text == report.bytes }
+  }
+
+  claim before reports.blame(chain, split, min_samples, limit) {
+    Index.breakdown(chain: chain, distance: options.back) returned split
+      and min_samples == options.min_samples
+      and limit == options.limit
+  }
+
+  answer(file, services, (index, chain) => {
+    reports.blame(chain, index.breakdown(chain, options.back), options.min_samples, options.limit)
+  })
+}
+
 // Prints a report on the chain that the command line gives.
 fn answer<E>(file: cli.File, services: [Text], report: fn(Index, Chain) -> Text fails E) {
   chain = chains.parse(services.join(" ")) catch e {
@@ -211,4 +228,8 @@ fn warn_of_unknown(name: Str) {
   io.print_error("callpath: no tree has a service named {name}")
 }
 
-fn print(text: [u8]) { io.with_stdout(add => add(text)) }
+fn print(text: [u8]) {
+  claim if succeeds { io.printed() == text }
+
+  io.with_stdout(add => add(text))
+}

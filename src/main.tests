@@ -130,6 +130,33 @@ test "blame, with nobody to name" with scenarios {
   })
 }
 
+type FewCalls = Int where 1 <= it <= 3
+
+test "blame's first line is count's, and its rows are those of a walk over the trees" (
+  steps: List<model.Step>,
+  back: FewCalls,
+) with scenarios {
+  trees = model.grow(steps)
+  with_shop(() => {
+    expect run_command("build - -o index", input: model.written(trees)).exit_code == 0
+    for chain in model.all_chains(2) {
+      lines = run_command("blame index {chain.join(" ")} --back {back}").stdout
+      expect lines.starts_with(run_command("count index {chain.join(" ")}").stdout)
+
+      var expected = List<Text>()
+      by_caller = model.occurrences(trees, chain)
+        .group_by(one => copy one.callers.get(one.callers.size - back) else "(no caller)")
+      for caller, found in by_caller {
+        expected.push("{caller} {found.size} {found.count(one => one.failed)}")
+      }
+
+      rows = lines.lines().filter(line => line.ends_with("%") or line.ends_with("too few samples"))
+      counts = rows.map(row => Text(row.cut('%').0.words().list().join(" ").cut_last(' ').0))
+      expect counts.sorted() == expected.sorted()
+    }
+  })
+}
+
 type FewSamples = Int where 0 <= it <= 4
 
 test "the printed trouble has enough samples in a walk over the trees" (

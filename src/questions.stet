@@ -151,7 +151,18 @@ fn next_batch(edit reader: io.Reader) -> List<u8>? {
   }
 }
 
+// The callers' tallies are worked out apart from the chain's, so each is a check on the other.
 pub fn Index.breakdown(self, chain: Chain, distance: Distance) -> Breakdown {
+  claim if succeeds {
+    any Index.tally(_, counted) returned total { counted == chain and result.adds_up_to(total) }
+  }
+
+  split = @split_by_caller(chain, distance)
+  if split.total() != @tally(chain) { fail Unreadable.inconsistent }
+  split
+}
+
+fn Index.split_by_caller(self, chain: Chain, distance: Distance) -> Breakdown {
   match self {
     :current(opened) => {
       found = opened.search((edit searcher) => find(edit searcher, chain))

@@ -1,8 +1,11 @@
 // The text that the commands print.
 import unicode
-import ./blame { has_enough_samples, likeliest_trouble, most_failures }
+import ./blame {
+  has_enough_samples, has_most_failures, is_likeliest_trouble, is_suspect, likeliest_trouble,
+  most_failures,
+}
 import ./chains { Chain }
-import ./tallies { Breakdown, Caller, Tally }
+import ./tallies { Breakdown, Caller, Tally, failed_by, found_by, total_of }
 
 pub fn contents(tree_count: Size, call_count: Size, service_count: Size) -> Text {
   trees = tree_count.with_noun("tree", "trees")
@@ -22,38 +25,93 @@ pub fn examples(trees: [Size], lines: [Text]) -> Text {
 
 // The callers that are named are chosen from them all, and not just the `limit` that are listed.
 pub fn blame(chain: Chain, split: Breakdown, min_samples: Size, limit: Size) -> Text {
-  var total = split.without_caller
-  for caller in split.callers { total = total.plus(caller.tally) }
+  spec first_line = count(chain, split.total())
+  claim if split.total().count == 0 {
+    result == first_line
+  } else {
+    result
+      == first_line
+        + "\n"
+        + caller_table(split, min_samples, limit)
+        + "\n"
+        + most_failures_line(split.callers)
+        + trouble_line(split.callers, min_samples)
+  }
 
+  total = split.total()
   var out = count(chain, total)
   if total.count == 0 { return out }
   out.add("\n{caller_table(split, min_samples, limit)}\n")
-
-  most = most_failures(split.callers).map(at => named(split.callers[at]))
-  out.add("most failures: {most else "none, as no caller has any"}\n")
-
-  trouble = likeliest_trouble(split.callers, min_samples).map(at => named(split.callers[at]))
-  nobody = "none, as no caller with {min_samples} or more samples has a failure"
-  out.add("likeliest trouble: {trouble else nobody}\n")
+  out.add(most_failures_line(split.callers))
+  out.add(trouble_line(split.callers, min_samples))
   out
 }
 
-// No name has parentheses, so the last two rows can't be taken for services.
+fn most_failures_line(callers: [Caller]) -> Text {
+  claim if callers.any(caller => caller.tally.failures > 0) {
+    any at, caller in callers {
+      has_most_failures(callers, at)
+        and result == "most failures: {caller.name}, with {summary(caller.tally)}\n"
+    }
+  } else {
+    result == "most failures: none, as no caller has any\n"
+  }
+
+  at = most_failures(callers) else return "most failures: none, as no caller has any\n"
+  "most failures: {named(callers[at])}\n"
+}
+
+fn trouble_line(callers: [Caller], min_samples: Size) -> Text {
+  claim if callers.any(caller => is_suspect(caller.tally, min_samples)) {
+    any at, caller in callers {
+      is_likeliest_trouble(callers, at, min_samples)
+        and result == "likeliest trouble: {caller.name}, with {summary(caller.tally)}\n"
+    }
+  } else {
+    result
+      == "likeliest trouble: none, as no caller with {min_samples} or more samples has a failure\n"
+  }
+
+  nobody = "none, as no caller with {min_samples} or more samples has a failure"
+  trouble = likeliest_trouble(callers, min_samples).map(at => named(callers[at]))
+  "likeliest trouble: {trouble else nobody}\n"
+}
+
 fn caller_table(split: Breakdown, min_samples: Size, limit: Size) -> Text {
   var rows: List<List<Text>> = [["caller", "found", "failed", "rate"]]
-  listed = split.callers.first_items(limit)
-  for caller in listed {
-    var row = table_row(caller.name, caller.tally)
-    if not has_enough_samples(caller.tally, min_samples) { row.push("too few samples") }
+  for at, entry in table_entries(split, limit) {
+    var row = table_row(entry.name, entry.tally)
+    is_caller = at < min(limit, split.callers.size)
+    if is_caller and not has_enough_samples(entry.tally, min_samples) {
+      row.push("too few samples")
+    }
+
     rows.push(row)
   }
 
-  unlisted = split.callers[listed.size..]
-  var rest = Tally {}
-  for caller in unlisted { rest = rest.plus(caller.tally) }
-  if rest.count > 0 { rows.push(table_row("({unlisted.size} more)", rest)) }
-  if split.without_caller.count > 0 { rows.push(table_row("(no caller)", split.without_caller)) }
   unicode.format_table(rows, [:left, :right, :right, :right])
+}
+
+// No name has parentheses, so the last two can't be taken for services.
+fn table_entries(split: Breakdown, limit: Size) -> List<Caller> {
+  claim split.callers.first_items(limit).is_prefix_of(result)
+
+  // However few callers are listed, no occurrence is left out or shown twice.
+  claim found_by(result) == found_by(split.callers) + split.without_caller.count
+  claim failed_by(result) == failed_by(split.callers) + split.without_caller.failures
+
+  var entries = split.callers.first_items(limit).list()
+  unlisted = split.callers[entries.size..]
+  rest = total_of(unlisted)
+  if rest.count > 0 {
+    entries.push(Caller { name: "({unlisted.size} more)", tally: rest })
+  }
+
+  if split.without_caller.count > 0 {
+    entries.push(Caller { name: "(no caller)", tally: split.without_caller })
+  }
+
+  entries
 }
 
 fn table_row(name: Str, tally: Tally) -> List<Text> {
@@ -63,6 +121,9 @@ fn table_row(name: Str, tally: Tally) -> List<Text> {
 fn named(caller: Caller) -> Text { "{caller.name}, with {summary(caller.tally)}" }
 
 pub fn summary(tally: Tally) -> Text {
+  claim result.starts_with("{tally.count} found")
+  claim tally.count == 0 or result.starts_with("{tally.count} found, {tally.failures} failed (")
+
   if tally.count == 0 { return "0 found" }
   "{tally.count} found, {tally.failures} failed ({failure_rate(tally)})"
 }
