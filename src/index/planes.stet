@@ -1,6 +1,8 @@
 // One service's rows, as the index keeps them. Each *block* of 64 rows has a word for each bit of
 // their places, then one for `last`, and then one for `inner`, unless no row of the service has it.
 // So one operation on each word tests 64 rows. Failures are rare, and are kept elsewhere.
+part proofs/planes
+
 import masks
 import ../rows
 
@@ -20,6 +22,12 @@ pub inline fn Layout.row_width(self) -> Size { (rows.flag_bits + @place_bits).ce
 // Returns which bit of a row a block's word has.
 inline fn Layout.bit_in(self, word: Size) -> Size {
   if word < @place_bits { rows.flag_bits + word } else { word - @place_bits }
+}
+
+// A row's bit in one of its block's words.
+pub spec fn Layout.stored_bit(self, packed: [u8], row: Int, word: Int) -> Bool {
+  at = row / 64 * @block_bytes() + 8 * word
+  0 <= at <= packed.size - 8 and has_bit(packed.load_le64(at), row % 64)
 }
 
 // `unpacked` has whole blocks of rows.
@@ -83,8 +91,32 @@ pub fn Layout.row(self, packed: [u8], at: Size) -> u64 {
 // A kind of row to count or to find.
 pub type Kind = last | call(place: u32) | inner_call(place: u32)
 
+pub spec fn Layout.is_kind(self, packed: [u8], row: Int, kind: Kind) -> Bool {
+  match kind {
+    :last => @stored_bit(packed, row, @place_bits)
+    :call(place) => @has_place(packed, row, place)
+    :inner_call(place) =>
+      @has_inner and @has_place(packed, row, place) and @stored_bit(packed, row, @place_bits + 1)
+  }
+}
+
+spec fn Layout.has_place(self, packed: [u8], row: Int, place: u32) -> Bool {
+  every bit in 0..@place_bits { @stored_bit(packed, row, bit) == has_bit(place, bit) }
+}
+
+// Looks at each row from `start` up to `end`.
+pub spec fn Layout.rows_of_kind(self, packed: [u8], kind: Kind, start: Int, end: Int) -> Int {
+  decreases end - start
+  claim 0 <= result <= max(end - start, 0)
+
+  if end <= start { return 0 }
+  @rows_of_kind(packed, kind, start, end - 1) + Int(@is_kind(packed, end - 1, kind))
+}
+
 // Returns a bit for each of the block's rows.
 inline fn Layout.matching(self, packed: [u8], block: Size, kind: Kind) -> u64 {
+  claim @marks(packed, kind, block, 64 * block, result)
+
   words = packed.chunk(block, @block_bytes())
   match kind {
     :last => words.load_le64(8 * @place_bits)
@@ -96,8 +128,20 @@ inline fn Layout.matching(self, packed: [u8], block: Size, kind: Kind) -> u64 {
 }
 
 inline fn Layout.with_place(self, words: [u8], place: u32) -> u64 {
+  claim every k in 0..64 {
+    has_bit(result, k)
+      == every bit in 0..@place_bits { has_bit(words.load_le64(8 * bit), k) == has_bit(place, bit) }
+  }
+
   var different = u64(0)
   for bit in 0..@place_bits {
+    invariant 8 * bit <= words.size
+    invariant every k in 0..64 {
+      has_bit(different, k) == any done in 0..bit {
+        has_bit(words.load_le64(8 * done), k) != has_bit(place, done)
+      }
+    }
+
     different |= words.load_le64(8 * bit) ^ (0 -% ((u64(place) >> bit) & 1))
   }
 
@@ -106,12 +150,28 @@ inline fn Layout.with_place(self, words: [u8], place: u32) -> u64 {
 
 // Counts the rows of a kind from `start` up to `end`.
 pub inline fn Layout.count(self, packed: [u8], kind: Kind, start: Size, end: Size) -> Size {
+  claim result == @rows_of_kind(packed, kind, start, end)
+
   if start >= end { return 0 }
   var count: Size = 0
   var bits = @matching(packed, start / block_rows, kind) & (~u64(0) <<% (start % block_rows))
   for block in start / block_rows + 1..end.ceil_div(block_rows) {
+    spec done = max(start, 64 * (block - 1))
+
+    invariant count == @rows_of_kind(packed, kind, start, done)
+    invariant @marks(packed, kind, block - 1, done, bits)
+
+    proof ones_count_rows(self, packed, kind, block - 1, done, bits, 64)
+    proof counts_add_up(self, packed, kind, start, done, 64 * block)
     count += bits.count_ones()
     bits = @matching(packed, block, kind)
+  }
+
+  proof {
+    (block, used) = ((end - 1) / 64, (end - 1) % 64 + 1)
+    shift_keeps_low_bits(bits, used)
+    ones_count_rows(self, packed, kind, block, max(start, 64 * block), bits, used)
+    counts_add_up(self, packed, kind, start, max(start, 64 * block), end)
   }
 
   count + (bits <<% (block_rows - 1 - (end - 1) % block_rows)).count_ones()
@@ -119,16 +179,40 @@ pub inline fn Layout.count(self, packed: [u8], kind: Kind, start: Size, end: Siz
 
 // Returns the row of a kind that has `earlier` such rows before it.
 pub simd fn Layout.find(self, packed: [u8], kind: Kind, earlier: Size) -> Size? {
+  claim match result {
+    some(row) => @is_kind(packed, row, kind) and @rows_of_kind(packed, kind, 0, row) == earlier
+    none => @rows_of_kind(packed, kind, 0, packed.size / @block_bytes() * 64) <= earlier
+  }
+
   var left = earlier
   for block in 0..packed.size / @block_bytes() {
-    var bits = @matching(packed, block, kind)
+    invariant left == earlier - @rows_of_kind(packed, kind, 0, 64 * block)
+
+    bits = @matching(packed, block, kind)
+    proof ones_extend_count(self, packed, kind, block, bits, 64)
     if left < bits.count_ones() {
-      for _ in 0..left { bits = masks.clear_first_set_bit(bits) }
-      return block * block_rows + masks.first_set_bit(bits)
+      bit = position_of_one(bits, left)
+      proof ones_extend_count(self, packed, kind, block, bits, bit)
+      return block * block_rows + bit
     }
 
     left -= bits.count_ones()
   }
 
   none
+}
+
+inline fn position_of_one(word: u64, earlier: Size) -> Size {
+  proved require earlier < word.count_ones()
+  claim has_bit(word, result) and low_bits(word, result).count_ones() == earlier
+
+  var bits = word
+  for cleared in 0..earlier {
+    invariant lacks_first_ones(bits, word, cleared)
+
+    proof next_one(bits, word, cleared)
+    bits = masks.clear_first_set_bit(bits)
+  }
+
+  masks.first_set_bit(bits)
 }

@@ -1,0 +1,97 @@
+// Why counting the ones in a block's word counts its rows.
+part of planes
+
+spec fn low_bits(word: u64, count: Int) -> u64 {
+  if count <= 0 { 0 } else if count >= 64 { word } else { word & ~(~u64(0) <<% count) }
+}
+
+proof fn one_more_bit(word: u64, k: Int) {
+  require 0 <= k < 64
+  claim low_bits(word, k + 1).count_ones()
+      == low_bits(word, k).count_ones() + Int(has_bit(word, k)) by {
+    cases k
+  }
+}
+
+proof fn shift_keeps_low_bits(word: u64, count: Int) {
+  require 1 <= count <= 64
+  claim (word <<% (64 - count)).count_ones() == low_bits(word, count).count_ones() by {
+    cases count
+  }
+}
+
+// The word has a bit for each of a block's rows that's of this kind, from row `start` on.
+spec fn Layout.marks(self, packed: [u8], kind: Kind, block: Int, start: Int, word: u64) -> Bool {
+  every k in 0..64 {
+    has_bit(word, k) == (64 * block + k >= start and @is_kind(packed, 64 * block + k, kind))
+  }
+}
+
+proof fn ones_count_rows(
+  layout: Layout,
+  packed: [u8],
+  kind: Kind,
+  block: Int,
+  start: Int,
+  word: u64,
+  count: Int,
+) {
+  require 0 <= count <= 64, 64 * block <= start, layout.marks(packed, kind, block, start, word)
+  decreases count
+  claim low_bits(word, count).count_ones()
+    == layout.rows_of_kind(packed, kind, start, 64 * block + count)
+
+  if count > 0 {
+    ones_count_rows(layout, packed, kind, block, start, word, count - 1)
+    one_more_bit(word, count - 1)
+  }
+}
+
+pub proof fn counts_add_up(
+  layout: Layout,
+  packed: [u8],
+  kind: Kind,
+  start: Int,
+  middle: Int,
+  end: Int,
+) {
+  require start <= middle <= end
+  decreases end - middle
+  claim layout.rows_of_kind(packed, kind, start, end)
+    == layout.rows_of_kind(packed, kind, start, middle)
+      + layout.rows_of_kind(packed, kind, middle, end)
+
+  if middle < end { counts_add_up(layout, packed, kind, start, middle, end - 1) }
+}
+
+proof fn ones_extend_count(
+  layout: Layout,
+  packed: [u8],
+  kind: Kind,
+  block: Int,
+  word: u64,
+  count: Int,
+) {
+  require 0 <= count <= 64, 0 <= block, layout.marks(packed, kind, block, 64 * block, word)
+  claim layout.rows_of_kind(packed, kind, 0, 64 * block + count)
+    == layout.rows_of_kind(packed, kind, 0, 64 * block) + low_bits(word, count).count_ones()
+
+  ones_count_rows(layout, packed, kind, block, 64 * block, word, count)
+  counts_add_up(layout, packed, kind, 0, 64 * block, 64 * block + count)
+}
+
+spec fn lacks_first_ones(bits: u64, word: u64, count: Int) -> Bool {
+  cleared = low_bits(word, masks.first_set_bit(bits))
+  bits != 0 and bits == word ^ cleared and cleared.count_ones() == count
+}
+
+proof fn next_one(bits: u64, word: u64, count: Int) {
+  require lacks_first_ones(bits, word, count), count + 1 < word.count_ones()
+  claim lacks_first_ones(masks.clear_first_set_bit(bits), word, count + 1)
+
+  (first, rest) = (masks.first_set_bit(bits), masks.clear_first_set_bit(bits))
+  one_more_bit(word, first)
+  prove has_bit(word, first) by { cases first }
+  prove rest == word ^ low_bits(word, first + 1) by { cases first }
+  prove low_bits(word, masks.first_set_bit(rest)) == low_bits(word, first + 1) by { cases first }
+}
