@@ -24,64 +24,186 @@ inline fn Layout.bit_in(self, word: Size) -> Size {
   if word < @place_bits { rows.flag_bits + word } else { word - @place_bits }
 }
 
+// Whether a block has a word for this bit of a row, and which.
+spec fn Layout.keeps(self, bit: Int) -> Bool {
+  bit == 0 or (bit == 1 and @has_inner) or 3 <= bit < 3 + @place_bits
+}
+
+spec fn Layout.word_for(self, bit: Int) -> Int {
+  if bit < 3 { @place_bits + bit } else { bit - 3 }
+}
+
 // A row's bit in one of its block's words.
 pub spec fn Layout.stored_bit(self, packed: [u8], row: Int, word: Int) -> Bool {
   at = row / 64 * @block_bytes() + 8 * word
   0 <= at <= packed.size - 8 and has_bit(packed.load_le64(at), row % 64)
 }
 
+// The same bit, where each row has its own bytes.
+pub spec fn Layout.given_bit(self, unpacked: [u8], row: Int, word: Int) -> Bool {
+  bit = if word < @place_bits { 3 + word } else { word - @place_bits }
+  has_bit(unpacked.get(row * @row_width() + bit / 8) else 0, bit % 8)
+}
+
+// The two forms have the same first rows, apart from their failures.
+pub spec fn Layout.agree(self, packed: [u8], unpacked: [u8], row_count: Int) -> Bool {
+  every row in 0..row_count {
+    every word in 0..@block_bytes() / 8 {
+      @stored_bit(packed, row, word) == @given_bit(unpacked, row, word)
+    }
+  }
+}
+
 // `unpacked` has whole blocks of rows.
 pub simd fn Layout.pack(self, unpacked: [u8]) -> List<u8> {
-  (width, block_bytes) = (@row_width(), @block_bytes())
-  block_count = unpacked.size / width / block_rows
+  spec row_count = unpacked.size / @row_width() / 64 * 64
+  claim result.size == @byte_size(row_count) and @agree(result, unpacked, row_count)
+
+  block_bytes = @block_bytes()
+  block_count = unpacked.size / @row_width() / block_rows
   var packed = List.filled(block_count * block_bytes, u8(0))
   for block in 0..block_count {
-    bytes = unpacked.chunk(block, block_rows * width)
-    for word in 0..block_bytes / 8 {
-      (byte, mask) = (@bit_in(word) / 8, u8(1) << (@bit_in(word) % 8))
-      bits = if width == 1 {
-        narrow = bytes[..block_rows]
-        masks.bitmask_x64(k => narrow[k] & mask != 0)
-      } else {
-        masks.bitmask_x64(k => bytes[k * width + byte] & mask != 0)
-      }
+    invariant @is_packed_up_to(packed, unpacked, block, 0)
 
-      packed.store_le64(block * block_bytes + 8 * word, bits)
+    for word in 0..block_bytes / 8 {
+      invariant @is_packed_up_to(packed, unpacked, block, word)
+
+      spec before = packed
+      packed.store_le64(block * block_bytes + 8 * word, @word_of(unpacked, block, word))
+      proof one_more_word(self, before, packed, unpacked, block, word)
     }
   }
 
   packed
 }
 
+inline fn Layout.word_of(self, unpacked: [u8], block: Size, word: Size) -> u64 {
+  proved require word < @block_bytes() / 8
+  claim every k in 0..64 {
+    has_bit(result, k) == @given_bit(unpacked, 64 * block + k, word)
+  }
+
+  (width, byte, mask) = (@row_width(), @bit_in(word) / 8, u8(1) << (@bit_in(word) % 8))
+  bytes = unpacked.chunk(block, block_rows * width)
+  if width == 1 {
+    narrow = bytes[..block_rows]
+    masks.bitmask_x64(k => narrow[k] & mask != 0)
+  } else {
+    masks.bitmask_x64(k => bytes[k * width + byte] & mask != 0)
+  }
+}
+
+// Each of the first rows has the bits that were stored for it, and no others.
+pub spec fn Layout.is_unpacked(self, packed: [u8], unpacked: [u8], row_count: Int) -> Bool {
+  every row in 0..row_count {
+    every byte in 0..@row_width() {
+      unpacked.get(row * @row_width() + byte) is some(value)
+        and @is_byte_of(packed, row, byte, value, @block_bytes() / 8)
+    }
+  }
+}
+
+// One byte of a row has its bits from the first few words of its block, and no others.
+spec fn Layout.is_byte_of(self, packed: [u8], row: Int, byte: Int, value: u8, words: Int) -> Bool {
+  every bit in 0..8 {
+    word = @word_for(8 * byte + bit)
+    has_bit(value, bit)
+      == (@keeps(8 * byte + bit) and word < words and @stored_bit(packed, row, word))
+  }
+}
+
 // Fills `unpacked` with the rows of whole blocks.
 pub simd fn Layout.unpack(self, packed: [u8], edit unpacked: [u8]) {
-  (width, block_bytes) = (@row_width(), @block_bytes())
-  for block in 0..packed.size / block_bytes {
-    edit out = unpacked.chunk(block, block_rows * width)
-    for byte in 0..width {
-      var lanes = [u8(0); block_rows]
-      for word in 0..block_bytes / 8 {
-        bits = packed.load_le64(block * block_bytes + 8 * word)
-        mask = u8.wrap((u64(1) << @bit_in(word)) >> (8 * byte))
-        for k in 0..block_rows {
-          lanes[k] |= if (bits >> k) & 1 != 0 { mask } else { 0 }
-        }
-      }
+  claim @is_unpacked(packed, unpacked, packed.size / @block_bytes() * 64)
 
-      if width == 1 {
-        out[..block_rows].copy_from(lanes)
-      } else {
-        for k, lane in lanes { out[k * width + byte] = lane }
-      }
+  for block in 0..packed.size / @block_bytes() {
+    invariant @is_unpacked(packed, unpacked, 64 * block)
+
+    spec before = unpacked
+    @unpack_block(packed, block, edit unpacked.chunk(block, block_rows * @row_width()))
+    proof one_more_block(self, packed, before, unpacked, block)
+  }
+}
+
+inline fn Layout.unpack_block(self, packed: [u8], block: Size, edit out: [u8]) {
+  proved require out.size == 64 * @row_width()
+  claim @has_first_bytes(packed, block, out, @row_width())
+
+  width = @row_width()
+  for byte in 0..width {
+    invariant @has_first_bytes(packed, block, out, byte)
+
+    lanes = @byte_of_each_row(packed, block, byte)
+    if width == 1 {
+      out[..block_rows].copy_from(lanes)
+    } else {
+      spread(lanes, byte, width, edit out)
     }
+  }
+}
+
+inline fn spread(lanes: [u8; block_rows], byte: Size, width: Size, edit out: [u8]) {
+  proved require byte < width <= 5 and out.size == 64 * width
+  claim every k in 0..64 { out[k * width + byte] == lanes[k] }
+  claim every k in 0..64 {
+    every other in 0..byte { out[k * width + other] == (old out)[k * width + other] }
+  }
+
+  for k, lane in lanes {
+    invariant every at in 0..out.size {
+      out[at]
+        == if at % width == byte and at / width < k { lanes[at / width] } else { (old out)[at] }
+    }
+
+    out[k * width + byte] = lane
+  }
+}
+
+inline fn Layout.byte_of_each_row(self, packed: [u8], block: Size, byte: Size) -> [u8; block_rows] {
+  proved require byte < @row_width()
+  claim every k in 0..64 {
+    @is_byte_of(packed, 64 * block + k, byte, result[k], @block_bytes() / 8)
+  }
+
+  var lanes = [u8(0); block_rows]
+  for word in 0..@block_bytes() / 8 {
+    invariant every k in 0..64 { @is_byte_of(packed, 64 * block + k, byte, lanes[k], word) }
+
+    bits = packed.load_le64(block * @block_bytes() + 8 * word)
+    mask = u8.wrap((u64(1) << @bit_in(word)) >> (8 * byte))
+    prove every bit in 0..8 { has_bit(mask, bit) == (8 * byte + bit == @bit_in(word)) }
+    set_where(bits, mask, edit lanes)
+  }
+
+  lanes
+}
+
+inline fn set_where(bits: u64, mask: u8, edit lanes: [u8; block_rows]) {
+  claim every k in 0..64 {
+    lanes[k] == (old lanes)[k] | if has_bit(bits, k) { mask } else { 0 }
+  }
+
+  for k in 0..block_rows {
+    lanes[k] |= if (bits >> k) & 1 != 0 { mask } else { 0 }
   }
 }
 
 // Returns one row, without its failure.
 pub fn Layout.row(self, packed: [u8], at: Size) -> u64 {
+  claim every word in 0..@block_bytes() / 8 {
+    has_bit(result, @bit_in(word)) == @stored_bit(packed, at, word)
+  }
+
+  claim every bit in 0..64 { @keeps(bit) or not has_bit(result, bit) }
+
   block = packed.chunk(at / block_rows, @block_bytes())
   var row = u64(0)
   for word in 0..block.size / 8 {
+    invariant every done in 0..word { has_bit(row, @bit_in(done)) == @stored_bit(packed, at, done) }
+    invariant every bit in 0..64 {
+      if has_bit(row, bit) { @keeps(bit) and @word_for(bit) < word }
+    }
+
     row |= ((block.load_le64(8 * word) >> (at % block_rows)) & 1) << @bit_in(word)
   }
 

@@ -95,3 +95,74 @@ proof fn next_one(bits: u64, word: u64, count: Int) {
   prove rest == word ^ low_bits(word, first + 1) by { cases first }
   prove low_bits(word, masks.first_set_bit(rest)) == low_bits(word, first + 1) by { cases first }
 }
+
+spec fn Layout.is_packed_up_to(self, packed: [u8], unpacked: [u8], block: Int, end: Int) -> Bool {
+  every row in 0..64 * (block + 1) {
+    every word in 0..@block_bytes() / 8 {
+      if row < 64 * block or word < end {
+        @stored_bit(packed, row, word) == @given_bit(unpacked, row, word)
+      }
+    }
+  }
+}
+
+proof fn one_more_word(
+  layout: Layout,
+  before: [u8],
+  packed: [u8],
+  unpacked: [u8],
+  block: Int,
+  word: Int,
+) {
+  spec at = block * layout.block_bytes() + 8 * word
+
+  require 0 <= block, 0 <= word < layout.block_bytes() / 8, at + 8 <= packed.size
+  require packed.size == before.size, packed[..at] == before[..at]
+  require layout.is_packed_up_to(before, unpacked, block, word)
+  require every k in 0..64 {
+    has_bit(packed.load_le64(at), k) == layout.given_bit(unpacked, 64 * block + k, word)
+  }
+
+  claim layout.is_packed_up_to(packed, unpacked, block, word + 1)
+
+  prove every earlier in 0..at - 7 { packed.load_le64(earlier) == before.load_le64(earlier) } by {
+    loads_same(packed, earlier, before, earlier)
+  }
+
+  prove every row in 0..64 * block {
+    (row / 64 + 1) * layout.block_bytes() <= block * layout.block_bytes()
+  }
+}
+
+spec fn Layout.has_first_bytes(self, packed: [u8], block: Int, out: [u8], count: Int) -> Bool {
+  every k in 0..64 {
+    every byte in 0..count {
+      out.get(k * @row_width() + byte) is some(value)
+        and @is_byte_of(packed, 64 * block + k, byte, value, @block_bytes() / 8)
+    }
+  }
+}
+
+proof fn one_more_block(layout: Layout, packed: [u8], before: [u8], unpacked: [u8], block: Int) {
+  spec width = layout.row_width()
+  spec start = block * (64 * width)
+
+  require 0 <= block, start + 64 * width <= unpacked.size, before.size == unpacked.size
+  require layout.is_unpacked(packed, before, 64 * block), unpacked[..start] == before[..start]
+  require layout.has_first_bytes(packed, block, unpacked[start..start + 64 * width], width)
+
+  claim layout.is_unpacked(packed, unpacked, 64 * (block + 1))
+
+  prove every row in 0..64 * (block + 1) {
+    every byte in 0..width {
+      unpacked.get(row * width + byte)
+        == if row < 64 * block {
+          before.get(row * width + byte)
+        } else {
+          unpacked[start..start + 64 * width].get((row - 64 * block) * width + byte)
+        }
+    }
+  } by {
+    cases width
+  }
+}
