@@ -5,13 +5,26 @@ pub fn Span.size(self) -> Size { @end - @start }
 
 // Replaces each size with the sum of those before it.
 pub fn sizes_to_starts(edit sizes: [Size]) {
+  claim every at in 0..sizes.size { sizes[at] == (old sizes)[..at].sum() }
+
   var total: Size = 0
-  for edit size in sizes { total += replace(edit size, total) }
+  for at, edit size in sizes {
+    invariant total == (old sizes)[..at].sum()
+    invariant every other in 0..sizes.size {
+      sizes[other] == if other < at { (old sizes)[..other].sum() } else { (old sizes)[other] }
+    }
+
+    total += replace(edit size, total)
+  }
 }
 
 // Cuts a span into pieces of this size, and a last one that may be shorter.
 pub fn Span.pieces(self, size: Size) -> List<Span> {
   require size > 0
+  claim result.size == @size().ceil_div(size)
+  claim every n, piece in result {
+    piece.start == @start + n * size and piece.end == min(piece.start + size, @end)
+  }
 
   List.filled_by(@size().ceil_div(size), n => Span {
     start: @start + n * size,

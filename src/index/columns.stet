@@ -3,6 +3,8 @@
 // Each block of 64 has a header of two words: its least number, and then its data's offset in the
 // column above a byte that gives a width. The data follows all the headers, and has each number's
 // excess over the least in that many bits.
+part proofs/columns
+
 import parallel
 import ../format { Unreadable, most_items }
 import ../span { Span }
@@ -10,31 +12,95 @@ import ./source { Source }
 
 const block_size = 64
 const header_bytes = 16
+const part_size = 256 * block_size  // how many numbers a core packs at a time
 
 pub data Column { at: Size, size: Size }
 
 pub fn Column.end_of_headers(self) -> Int { @at + @size.ceil_div(block_size) * header_bytes }
 
+// The format: a number of the column that starts at `start`, or none if the file ends too soon.
+pub spec fn stored_number(file: [u8], start: Int, at: Int) -> Int? {
+  least = try word_at(file, start + at / 64 * 16)
+  rest = try word_at(file, start + at / 64 * 16 + 8)
+  (data_at, width) = (Int(rest) / 256, Int(rest) % 256)
+  least + try field_at(file, 8 * (start + data_at) + at % 64 * width, width)
+}
+
+spec fn field_at(bytes: [u8], bit: Int, width: Int) -> u64? {
+  if bit < 0 or not (0 <= width <= 49) { return none }
+  ((try word_at(bytes, bit / 8)) >> (bit % 8)) & ((u64(1) <<% width) -% 1)
+}
+
+spec fn word_at(bytes: [u8], at: Int) -> u64? {
+  if 0 <= at <= bytes.size - 8 { bytes.load_le64(at) } else { none }
+}
+
 pub fn pack(size: Size, number_at: pure fn(Int) -> Size) -> List<u8> {
-  parts = parallel.map(Span { start: 0, end: size }.pieces(256 * block_size), piece => {
+  claim every at in 0..size { stored_number(result, 0, at) == number_at(at) }
+
+  parts = parallel.map(Span { start: 0, end: size }.pieces(part_size), piece => {
     pack_part(List.filled_by(piece.size(), at => number_at(piece.start + at)))
   })
 
-  var bytes = List<u8>(), data_at = size.ceil_div(block_size) * header_bytes
+  prove every at in 0..size { parts[at / part_size].has(at % part_size, number_at(at)) }
+  bytes = join(parts, size.ceil_div(block_size))
+  prove every at in 0..size { stored_number(bytes, 0, at) == number_at(at) } by {
+    joined_number(bytes, parts, size.ceil_div(block_size), at, number_at(at))
+  }
+
+  bytes
+}
+
+fn join(parts: [Part], block_count: Size) -> List<u8> {
+  proved require parts.size == block_count.ceil_div(256)
+  proved require every at, part in parts { part.headers.size == min(256, block_count - 256 * at) }
+  claim is_joined(result, parts, block_count)
+
+  var bytes = List<u8>(), data_at = block_count * header_bytes
   bytes.reserve_exact(data_at + parts.sum(part => part.data.size) + 8)
-  for part in parts {
-    for header in part.headers {
-      bytes.put_le_i64(header.least)
-      bytes.put_le_i64(((data_at + header.data_at) << 8) + header.width)
+  for at, part in parts {
+    invariant bytes.size == 16 * min(256 * at, block_count)
+    invariant data_at == data_start(parts, block_count, at)
+    invariant every block in 0..bytes.size / 16 { has_header_of(bytes, parts, block_count, block) }
+
+    for done, header in part.headers {
+      invariant bytes.size == 16 * (256 * at + done)
+      invariant every block in 0..bytes.size / 16 {
+        has_header_of(bytes, parts, block_count, block)
+      }
+
+      header.put(data_at, edit bytes)
     }
 
     data_at += part.data.size
   }
 
+  spec headers = bytes
+  for at, part in parts {
+    invariant bytes.size == data_start(parts, block_count, at) and headers.is_prefix_of(bytes)
+    invariant every done in 0..at {
+      appears_at(bytes, parts[done].data, data_start(parts, block_count, done))
+    }
+
+    bytes.extend(part.data)
+  }
+
   // The padding lets the last number be read as part of a word.
-  for part in parts { bytes.extend(part.data) }
   bytes.grow_by(8, 0)
+  proof words_move(headers, bytes, 0)
   bytes
+}
+
+inline fn Header.put(self, part_at: Int, edit bytes: List<u8>) {
+  proved require part_at >= 0
+  claim bytes.size == old bytes.size + 16 and has_header(bytes, old bytes.size, self, part_at)
+  claim every at in 0..old bytes.size - 7 { word_at(bytes, at) == word_at(old bytes, at) }
+
+  bytes.put_le_i64(@least)
+  spec half = bytes
+  bytes.put_le_i64(((part_at + @data_at) << 8) + @width)
+  proof words_move(half, bytes, 0)
+  proof words_move(old bytes, bytes, 0)
 }
 
 type Header { least: Size, data_at: Size, width: Width }
@@ -42,25 +108,77 @@ type Width = Int where 0 <= it <= 49
 type Part { headers: List<Header> = [], data: List<u8> = [] }
 
 simd fn pack_part(numbers: [Size]) -> Part {
-  var part = Part {}
-  for block in numbers.chunks(block_size) {
-    var least = block[0], most = block[0]
-    for number in block { (least, most) = (min(least, number), max(most, number)) }
-    width = u64(most - least).bit_width()
-    part.headers.push(Header { least, data_at: part.data.size, width })
+  claim result.headers.size == numbers.size.ceil_div(64)
+  claim every at, number in numbers { result.has(at, number) }
 
-    var bytes = [u8(0); 8 * block_size], word = u64(0), bit: Size = 0
-    for number in block {
-      word |= u64(number - least) <<% (bit % 8)
-      bytes.store_le64(bit / 8, word)
-      word >>= (bit % 8 + width) / 8 * 8
-      bit += width
+  var part = Part {}
+  for block in 0..numbers.size.ceil_div(block_size) {
+    invariant part.headers.size == block
+    invariant every at in 0..min(64 * block, numbers.size) { part.has(at, numbers[at]) }
+
+    spec before = part
+    part.add_block(numbers[block * block_size..].first_items(block_size))
+    prove every at in 0..64 * block { part.has(at, numbers[at]) } by {
+      part_keeps(before, part, at, numbers[at])
     }
 
-    part.data.extend(bytes[..bit.ceil_div(8)])
+    prove every at in 64 * block..min(64 * block + 64, numbers.size) {
+      numbers[at] == numbers[block * block_size..].first_items(block_size)[at - 64 * block]
+        and part.has(at, numbers[at])
+    }
   }
 
   part
+}
+
+inline fn Part.add_block(edit self, block: [Size]) {
+  proved require 0 < block.size <= 64
+  claim @headers.size == old @headers.size + 1
+  claim (old @headers).is_prefix_of(@headers) and (old @data).is_prefix_of(@data)
+  claim every at, number in block { @has(64 * old @headers.size + at, number) }
+
+  var least = block[0], most = block[0]
+  for number in block { (least, most) = (min(least, number), max(most, number)) }
+  width = u64(most - least).bit_width()
+  prove every number in block { least <= number <= most }
+  prove most - least < 1 << width
+  @headers.push(Header { least, data_at: @data.size, width })
+
+  var bytes = [u8(0); 8 * block_size], word = u64(0), bit: Size = 0
+  for at, number in block {
+    invariant bit == at * width and is_last_byte(word, bytes, bit)
+    invariant every done in 0..at { done * width + width <= bit }
+    invariant every done in 0..at { has_bits(bytes, done * width, width, block[done] - least) }
+
+    append_bits(u64(number - least), width, bit, edit word, edit bytes)
+    bit += width
+  }
+
+  @data.extend(bytes[..bit.ceil_div(8)])
+  prove every at, number in block {
+    has_bits(@data, 8 * old @data.size + at * width, width, number - least)
+  } by {
+    bits_move(bytes, bit.ceil_div(8), @data, old @data.size, at * width, width, number - least)
+  }
+}
+
+// `word` has the bits of the byte that's only partly written.
+inline fn append_bits(value: u64, width: Width, bit: Size, edit word: u64, edit bytes: [u8]) {
+  proved require value < 1 << width and is_last_byte(word, bytes, bit)
+  claim has_bits(bytes, bit, width, value) and is_last_byte(word, bytes, bit + width)
+  claim every earlier in 0..bit { bit_at(bytes, earlier) == bit_at(old bytes, earlier) }
+
+  proof bits_of_shifted(value, width, bit % 8)
+  word |= value <<% (bit % 8)
+  prove every k in 0..64 {
+    has_bit(word, k) == (has_bit(old word, k) or has_bit(value <<% (bit % 8), k))
+  }
+
+  bytes.store_le64(bit / 8, word)
+  proof bits_of_word(bytes, bit / 8)
+  spec (whole, used) = (word, (bit % 8 + width) / 8 * 8)
+  word >>= (bit % 8 + width) / 8 * 8
+  prove every k in 0..64 { has_bit(word, k) == has_bit(whole, k + used) }
 }
 
 pub inline fn Column.get(self, at: Size, edit source: any Source) -> Size {
