@@ -181,13 +181,35 @@ inline fn append_bits(value: u64, width: Width, bit: Size, edit word: u64, edit 
   prove every k in 0..64 { has_bit(word, k) == has_bit(whole, k + used) }
 }
 
+pub spec fn Column.number(self, file: [u8], at: Int) -> Int {
+  opaque
+
+  stored_number(file, @at, at) else 0
+}
+
 pub inline fn Column.get(self, at: Size, edit source: any Source) -> Size {
+  claim if succeeds { at < @size }
+  claim every file: List<u8> {
+    if succeeds and source.holds(file) { (old source).holds(file) and result == @number(file, at) }
+  }
+
   header = @header_for(at, edit source)
   bit = at % block_size * header.width
-  source.view(@at + header.data_at + bit / 8, 8, bytes => header.number_in(bytes, bit % 8))
+  source.view(@at + header.data_at + bit / 8, 8, bytes => {
+    proof words_of_view(bytes, @at + header.data_at + bit / 8)
+    header.number_in(bytes, bit % 8)
+  })
 }
 
 pub simd fn Column.get_all(self, span: Span, edit source: any Source) -> List<Size> {
+  claim if succeeds { result.size == span.size() }
+  claim every file: List<u8> {
+    if succeeds and source.holds(file) {
+      (old source).holds(file)
+        and every at, number in result { number == @number(file, span.start + at) }
+    }
+  }
+
   if span.end > @size { fail Unreadable.inconsistent }
   var numbers: List<Size> = List.filled_by(span.size(), at => span.start + at)
   @look_up_each(edit numbers, edit source)
@@ -196,13 +218,37 @@ pub simd fn Column.get_all(self, span: Span, edit source: any Source) -> List<Si
 
 // Replaces each position with its number. That's quickest if neighbors are in the same block.
 pub inline fn Column.look_up_each(self, edit positions: [Size], edit source: any Source) {
+  claim every file: List<u8> {
+    if succeeds and source.holds(file) {
+      (old source).holds(file)
+        and every at, number in positions { number == @number(file, (old positions)[at]) }
+    }
+  }
+
   var done = 0
   while done < positions.size {
+    invariant 0 <= done <= positions.size and positions[done..] == (old positions)[done..]
+    invariant every file: List<u8> {
+      if source.holds(file) {
+        (old source).holds(file)
+          and every at in 0..done { positions[at] == @number(file, (old positions)[at]) }
+      }
+    }
+
     header = @header_for(positions[done], edit source)
     first = positions[done] / block_size * block_size
     count = min(block_size, @size - first)
+    spec asked = source
     source.view(@at + header.data_at, count * header.width / 8 + 8, bytes => {
       while done < positions.size and 0 <= positions[done] - first < count {
+        invariant 0 <= done <= positions.size and positions[done..] == (old positions)[done..]
+        invariant every file: List<u8> {
+          if asked.holds(file) and appears_at(file, bytes, @at + header.data_at) {
+            every at in 0..done { positions[at] == @number(file, (old positions)[at]) }
+          }
+        }
+
+        proof number_of_view(self, header, bytes, positions[done])
         positions[done] = header.number_in(bytes, (positions[done] - first) * header.width)
         done += 1
       }
@@ -210,11 +256,47 @@ pub inline fn Column.look_up_each(self, edit positions: [Size], edit source: any
   }
 }
 
+pub spec fn Column.ascends(self, file: [u8], start: Int, end: Int) -> Bool {
+  every later in start..end {
+    every earlier in start..later { @number(file, earlier) <= @number(file, later) }
+  }
+}
+
+// If the numbers at `start..end` ascend, then those before `at` are below `least`, and apart from
+// the next few that are `unknown`, the rest aren't.
+pub spec fn Column.splits_at(
+  self,
+  file: [u8],
+  least: Int,
+  start: Int,
+  end: Int,
+  at: Int,
+  unknown: Int,
+) -> Bool {
+  start <= at <= end - unknown
+    and if @ascends(file, start, end) {
+      (every low in start..at { @number(file, low) < least })
+        and every high in at + unknown..end { @number(file, high) >= least }
+    }
+}
+
 // Returns the first position in the span whose number is at least `least`, or else the span's end.
 // The span's numbers have to be in ascending order.
 pub inline fn Column.first_at_least(self, least: Int, span: Span, edit source: any Source) -> Size {
+  claim every file: List<u8> {
+    if succeeds and source.holds(file) {
+      (old source).holds(file) and @splits_at(file, least, span.start, span.end, result, 0)
+    }
+  }
+
   var start = span.start, size = span.size()
   while size > 0 {
+    invariant every file: List<u8> {
+      if source.holds(file) {
+        (old source).holds(file) and @splits_at(file, least, span.start, span.end, start, size)
+      }
+    }
+
     half = size / 2
     start += (size - half) * Int(@get(start + half, edit source) < least)
     size = half
@@ -229,18 +311,50 @@ pub data Search { least: Size, start: Size, size: Size }
 // Narrows each search down to its answer, in `start`. They take their steps in turn, so that their
 // cache misses overlap.
 pub simd fn Column.search_each(self, edit searches: [Search], edit source: any Source) {
+  claim every file: List<u8> {
+    if succeeds and source.holds(file) {
+      (old source).holds(file) and every at, asked in old searches {
+        @splits_at(file, asked.least, asked.start, asked.start + asked.size, searches[at].start, 0)
+      }
+    }
+  }
+
   var unfinished = List.filled(searches.size, 0), count = 0
   for at, search in searches {
+    invariant 0 <= count <= at
+    invariant every other in 0..at { searches[other].size == 0 or unfinished[..count].has(other) }
+
     unfinished[count] = at
     count += Int(search.size > 0)
   }
 
   while count > 0 {
+    invariant 0 <= count <= unfinished.size
+    invariant every at, search in searches { search.size == 0 or unfinished[..count].has(at) }
+    invariant every file: List<u8> {
+      if source.holds(file) {
+        (old source).holds(file) and @narrows(file, old searches, searches)
+      }
+    }
+
     for at in unfinished[..count] {
       @prefetch(searches[at].start + searches[at].size / 2, source)
     }
 
-    for turn in 0..replace(edit count, 0) {
+    turns = replace(edit count, 0)
+    for turn in 0..turns {
+      invariant 0 <= count <= turn
+      invariant every at, other in searches {
+        other.size == 0
+          or any slot in 0..turns { (slot < count or slot >= turn) and unfinished[slot] == at }
+      }
+
+      invariant every file: List<u8> {
+        if source.holds(file) {
+          (old source).holds(file) and @narrows(file, old searches, searches)
+        }
+      }
+
       edit search = searches[unfinished[turn]]
       half = search.size / 2
       search.start += (search.size - half)
@@ -259,7 +373,15 @@ pub inline fn Column.prefetch(self, at: Int, source: any Source) {
 }
 
 inline fn Column.header_for(self, at: Size, edit source: any Source) -> Header {
+  claim if succeeds { at < @size }
+  claim every file: List<u8> {
+    if succeeds and source.holds(file) {
+      (old source).holds(file) and has_header(file, @at + at / 64 * 16, result, 0)
+    }
+  }
+
   (least, rest) = source.view(@at + at / block_size * header_bytes, header_bytes, bytes => {
+    proof words_of_view(bytes, @at + at / 64 * 16)
     (bytes.load_le64(0), bytes.load_le64(8))
   })
 
@@ -269,5 +391,7 @@ inline fn Column.header_for(self, at: Size, edit source: any Source) -> Header {
 }
 
 inline fn Header.number_in(self, bytes: [u8], bit: Size) -> Size {
+  claim field_at(bytes, bit, @width) is some(excess) and result == @least + excess
+
   @least + Int((bytes.load_le64(bit / 8) >> (bit % 8)) & ((u64(1) << @width) - 1))
 }

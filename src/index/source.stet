@@ -4,11 +4,26 @@ import io
 import ../format { Unreadable }
 
 pub trait Source {
+  // Whether everything that has been read so far agrees with these bytes. A proof can't know that a
+  // file stays as it is, so each claim about what's read has this as its condition.
+  spec holds(self, file: [u8]) -> Bool
+
+  spec has_loaded(self, at: Int, size: Int) -> Bool
+
   // The offsets come from the file itself, so one that's outside it is a failure and not a bug.
   load(edit self, at: Int, size: Size) fails Unreadable | io.Error
+    claim if succeeds { @has_loaded(at, size) }
+    claim every file: List<u8> {
+      if @holds(file) { (old self).holds(file) }
+    }
 
   // Returns the bytes that were just loaded.
   loaded(self, at: Int, size: Size) -> [u8]
+    claim every file: List<u8> {
+      if @holds(file) and @has_loaded(at, size) {
+        result.size == size and appears_at(file, result, at)
+      }
+    }
 
   // These are for fetching ahead, and may do nothing.
   word_at_hand(self, at: Int) -> u64?
@@ -23,6 +38,10 @@ pub inline fn Source.view<T: Owned>(edit self, at: Int, size: Size, look: fn([u8
 pub data InMemory { bytes: [u8] }
 
 pub InMemory is Source {
+  spec fn holds(self, file: [u8]) -> Bool { file == @bytes }
+
+  spec fn has_loaded(self, _at: Int, _size: Int) -> Bool { true }
+
   inline fn load(edit self, at: Int, size: Size) fails Unreadable {
     if not (0 <= at <= @bytes.size - size) { fail Unreadable.inconsistent }
   }
@@ -39,7 +58,14 @@ const block_bytes = 4096
 // It runs on into the next block for as far as a view has needed.
 type Block { start: Int = -1, bytes: List<u8> = [] }
 
-pub type OnDisk { file: read io.File, size: Size, blocks: List<Block> }
+// No block is stale, or kept under another's offset.
+pub type OnDisk {
+  file: read io.File,
+  size: Size,
+  blocks: List<Block>,
+  reads: ProofOnly<List<Block>> = proof_only([]),
+}
+  claim every block in @blocks { block.start == -1 or @reads.has(block) }
 
 // It keeps about `block_count` of the blocks that it has read.
 pub fn OnDisk.new(file: io.File, size: Size, block_count: Int) -> OnDisk {
@@ -48,6 +74,17 @@ pub fn OnDisk.new(file: io.File, size: Size, block_count: Int) -> OnDisk {
 }
 
 pub OnDisk is Source {
+  spec fn holds(self, file: [u8]) -> Bool {
+    file.size == @size and every block in @reads { appears_at(file, block.bytes, block.start) }
+  }
+
+  spec fn has_loaded(self, at: Int, size: Int) -> Bool {
+    0 <= at <= @size
+      and @blocks.get(@slot_for(at)) is some(block)
+      and block.start == at - at % block_bytes
+      and at + size <= block.start + block.bytes.size
+  }
+
   inline fn load(edit self, at: Int, size: Size) {
     if not (0 <= at <= @size - size) { fail Unreadable.inconsistent }
     offset = at % block_bytes
@@ -58,6 +95,8 @@ pub OnDisk is Source {
         at - offset,
         max(offset + size, min(block_bytes + 16, @size - (at - offset))),
       )
+
+      @reads = proof_only(@reads + [block])
     }
   }
 
@@ -73,6 +112,13 @@ pub OnDisk is Source {
 inline fn OnDisk.slot_for(self, at: Int) -> Int { (at / block_bytes) & (@blocks.size - 1) }
 
 fn Block.load(edit self, file: io.File, start: Size, size: Size) {
+  claim if fails { @start == -1 } else { @start == start and @bytes.size == size }
+  claim every contents: List<u8> {
+    if succeeds and size > 0 and io.holds(file.name, contents) {
+      appears_at(contents, @bytes, start)
+    }
+  }
+
   @start = -1
   @bytes.truncate(size)
   @bytes.grow_to(size, 0)

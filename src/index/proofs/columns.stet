@@ -139,3 +139,41 @@ proof fn joined_number(bytes: [u8], parts: [Part], block_count: Int, at: Int, nu
   bits_move(part.data, part.data.size, bytes, start, bit, header.width, number - header.least)
   bits_read_back(bytes, 8 * start + bit, header.width, number - header.least)
 }
+
+proof fn words_of_view(view: [u8], start: Int) {
+  claim every file: List<u8> {
+    if appears_at(file, view, start) {
+      every at in 0..view.size - 7 { word_at(file, start + at) == view.load_le64(at) }
+    }
+  } by {
+    words_move(view, file, start)
+  }
+}
+
+proof fn number_of_view(column: Column, header: Header, view: [u8], at: Int) {
+  require 0 <= at
+  claim every file: List<u8> {
+    if appears_at(file, view, column.at + header.data_at)
+        and has_header(file, column.at + at / 64 * 16, header, 0)
+        and field_at(view, at % 64 * header.width, header.width) is some(excess) {
+      column.number(file, at) == header.least + excess
+    }
+  } by {
+    words_move(view, file, column.at + header.data_at)
+    unfold column.number(file, at)
+  }
+}
+
+spec fn Column.narrows(self, file: [u8], asked: [Search], now: [Search]) -> Bool {
+  asked.size == now.size and every at, first in asked {
+    now[at].least == first.least
+      and @splits_at(
+        file,
+        first.least,
+        first.start,
+        first.start + first.size,
+        now[at].start,
+        now[at].size,
+      )
+  }
+}
