@@ -3,6 +3,8 @@ pub data Span { start: Size, end: Size } where start <= end
 
 pub fn Span.size(self) -> Size { @end - @start }
 
+pub spec fn Span.has(self, at: Int) -> Bool { @start <= at < @end }
+
 // Replaces each size with the sum of those before it.
 pub fn sizes_to_starts(edit sizes: [Size]) {
   claim every at in 0..sizes.size { sizes[at] == (old sizes)[..at].sum() }
