@@ -4,6 +4,7 @@ import ./graph { Graph }
 import ./index/search { Searcher }
 import ./index/source { InMemory }
 import ./reports
+import ./rows { top }
 import ./span { Span }
 import ./syntax { separators }
 import ./tallies { Tally }
@@ -43,6 +44,7 @@ fn Answers.add_line<E>(edit self, line: [u8], answer: fn(Chain) -> (Tally, Text?
 }
 
 pub type Directory { services: Map<List<u8>, u32> }
+  claim every _, service in @services { service != top }
 
 pub fn Directory.new(graph: Graph) -> Directory {
   var services = Map<List<u8>, u32>()
@@ -73,6 +75,8 @@ pub fn Directory.answer(self, text: [u8], edit searcher: Searcher<InMemory>) -> 
 }
 
 fn tallies_of(known: [[u32]], edit searcher: Searcher<InMemory>) -> List<Tally> {
+  proved require every chain in known { not chain.has(top) }
+
   var tallies =
     known.map(chain => if chain.size == 1 { searcher.tally_of_service(chain[0]) } else { Tally {} })
   found = searcher.find_each(known)
@@ -97,6 +101,8 @@ fn Answers.add_known(edit self, chain: [u32], tally: Tally, names: [Text]) {
 // Adds a line's services to the list, and returns where they are. That's nowhere unless the index
 // has them all.
 fn Directory.read_chain(self, line: [u8], edit services: List<u32>) -> Span {
+  claim services.has(top) == (old services).has(top)
+
   start = services.size
   var at = line.skip(0, separators)
   while at < line.size {

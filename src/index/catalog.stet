@@ -11,7 +11,7 @@
 // failures, the columns only count what's in the shelves, so that no step has to scan much of one.
 import leb128
 import ../format { most_items }
-import ../graph { Graph }
+import ../graph { Graph, edges_ascend, names_ascend }
 import ../rows { Edge, top }
 import ../span { Span }
 import ../syntax
@@ -48,8 +48,22 @@ pub type Catalog {
   pub readonly graph: Graph,
   pub readonly shelves: List<Shelf>,  // by service
   pub readonly columns: Columns,
-  first_run: List<Size>,     // by edge, and the end
-  first_sample: List<Size>,  // likewise
+  pub readonly first_run: List<Size>,     // by edge, and the end
+  pub readonly first_sample: List<Size>,  // likewise
+}
+  claim @graph.is_sorted() and @shelves.size == @graph.names.size
+  claim every shelf in @shelves { shelf.pages.size() == shelf.rows.size().ceil_div(page_rows) }
+  claim are_starts(@first_run, @graph.edges.size, 1, @columns.run_above.size)
+  claim are_starts(@first_sample, @graph.edges.size, 0, @columns.sample_page.size)
+
+// They cut `start..end` into this many stretches.
+spec fn are_starts(starts: [Size], count: Int, start: Int, end: Int) -> Bool {
+  starts.size == count + 1
+    and starts.get(0) == start
+    and starts.get(count) == end
+    and every later in 0..starts.size {
+      every earlier in 0..later { starts[earlier] <= starts[later] }
+    }
 }
 
 // How many runs end with each edge, how many samples each edge has, and how many rows each service.
@@ -77,10 +91,25 @@ pub fn Catalog.runs_below(self, edge: u32) -> Span {
   Span { start: @first_run[edge], end: @first_run[Int(edge) + 1] }
 }
 
+pub spec fn Catalog.is_below(self, run: Int, edge: Int) -> Bool {
+  0 <= edge < @graph.edges.size and @first_run[edge] <= run < @first_run[edge + 1]
+}
+
 // Returns the runs on this service's shelf.
 pub fn Catalog.runs_of(self, service: u32) -> Span {
+  claim service == top or every run: Size {
+    result.has(run)
+      == any number, edge in @graph.edges { edge.callee == service and @is_below(run, number) }
+  }
+
   if service == top { return Span { start: 0, end: 1 } }
   edges = @graph.edges_into(service)
+  prove every end in edges.start..edges.end + 1 {
+    every run in @first_run[edges.start]..@first_run[end] {
+      any edge in edges.start..end { @is_below(run, edge) }
+    }
+  }
+
   Span { start: @first_run[edges.start], end: @first_run[edges.end] }
 }
 
@@ -144,6 +173,8 @@ pub fn decode(bytes: [u8], parts: Span) -> Catalog? {
   (service_count, edge_count) = (try reader.number(), try reader.number())
   var names = List<Text>(), counts = Counts { runs: [], samples: [], rows: [] }
   for service in 0..service_count {
+    invariant names_ascend(names) and names.size == service == counts.rows.size
+
     counts.rows.push(try reader.number())
     written = try reader.counted_bytes()
     name = if service == top and written.is_empty() { "" } else { try syntax.as_name(written) }
@@ -153,6 +184,8 @@ pub fn decode(bytes: [u8], parts: Span) -> Catalog? {
 
   var edges = List<Edge>()
   for _ in 0..edge_count {
+    invariant edges_ascend(edges) and edges.size == counts.runs.size == counts.samples.size
+
     (callee, caller) = (try u32.of(try reader.number()), try u32.of(try reader.number()))
     if callee == top or max(callee, caller) >= service_count { return none }
     if edges.last() is some(last) and (last.callee, last.caller) >= (callee, caller) { return none }
@@ -178,6 +211,9 @@ pub fn decode(bytes: [u8], parts: Span) -> Catalog? {
 }
 
 fn assemble(take graph: Graph, counts: Counts, columns: Columns, parts: Span) -> Catalog? {
+  proved require graph.is_sorted() and counts.rows.size == graph.names.size
+  proved require graph.edges.size == counts.runs.size == counts.samples.size
+
   var shelves = List<Shelf>(), row: Size = 0, page: Size = 0, at = parts.start
   shelves.reserve_exact(counts.rows.size)
   for service, row_count in counts.rows {
@@ -204,6 +240,8 @@ fn assemble(take graph: Graph, counts: Counts, columns: Columns, parts: Span) ->
 
 // Returns none unless the sizes exactly fill the space.
 fn starts_between(start: Size, end: Size, sizes: [Size]) -> List<Size>? {
+  claim if result is some(starts) { are_starts(starts, sizes.size, start, end) }
+
   var starts = List.filled(sizes.size + 1, start)
   for at, size in sizes {
     if size > end - starts[at] { return none }

@@ -2,17 +2,23 @@
 //
 // Only the catalog was checked against itself, so a number from a column may be forged. One that's
 // out of range is a failure.
-part stretches
+part stretches, proofs/finding
 
 import ../format { Unreadable }
 import ../rows { top }
 import ../span { Span }
 import ./catalog { Catalog, Shelf, page_rows }
 import ./columns { Column, Search }
+import ./meaning { Stored }
 import ./planes { Kind }
 import ./source { Source }
 
 pub data Searcher<S: Source> { catalog: read Catalog, source: S }
+
+// Whether it has this index's catalog, and all that it has read so far agrees with its file.
+pub spec fn Searcher.reads<S: Source>(self, stored: Stored) -> Bool {
+  identical(@catalog, stored.catalog) and stored.file.size <= 1 << 48 and @source.holds(stored.file)
+}
 
 // If the edge isn't in a page, the next sample stands for every row there.
 type SampleFor { at: Size, is_for_page: Bool }

@@ -7,10 +7,32 @@ import ../tallies { Tally }
 // The calls along one edge that were made within a stretch of its caller's runs.
 pub data Calls { edge: u32, runs: Span }
 
+// The chain ends at all of these calls, and at no others.
+pub spec fn are_all(stored: Stored, found: [Calls], chain: [u32]) -> Bool {
+  opaque
+
+  every edge in 0..stored.catalog.graph.edges.size {
+    every run: Size {
+      stored.ends_at(chain, edge, run)
+        == any calls in found { calls.edge == edge and calls.runs.has(run) }
+    }
+  }
+}
+
 // Returns the calls at which the chain ends, wherever it begins, in the order of their nodes.
 // Callers come first in a chain.
 pub fn Searcher.find<S: Source>(edit self, chain: [u32]) -> List<Calls> {
   require not chain.is_empty()
+  proved require not chain.has(top)
+  claim if succeeds {
+    every at, calls in result { calls.edge == result[0].edge + at }
+  }
+
+  claim every stored: Stored {
+    if succeeds and @reads(stored) and stored.has_sorted_runs() {
+      (old self).reads(stored) and are_all(stored, result, chain)
+    }
+  }
 
   if chain.size > 1 { return @find_each([chain]).map(found => found.calls) }
   edges = @catalog.graph.edges_into(chain[0])
@@ -25,40 +47,132 @@ pub data Found { chain: Size, calls: Calls }
 // Takes one step for each service in a chain, however many trees have it. The chains come back in
 // no order. One is left out only if it doesn't occur, or has fewer than two services.
 pub fn Searcher.find_each<S: Source>(edit self, chains: [[u32]]) -> List<Found> {
-  catalog = @catalog
-  var finished = List<Found>(), step = 1
-  var reached = List<(Size, Span)>()
-  for at, chain in chains {
-    if chain.size > 1 { reached.push((at, catalog.runs_of(chain[0]))) }
+  proved require every chain in chains { not chain.has(top) }
+  claim if succeeds { result.size <= chains.size }
+  claim every stored: Stored {
+    if succeeds and @reads(stored) and stored.has_sorted_runs() {
+      (old self).reads(stored) and is_settled(stored, chains, result, [])
+    }
   }
 
+  var finished = List<Found>(), step = 1, reached = first_runs(@catalog, chains)
   while not reached.is_empty() {
-    var going_on = List<Size>(), searches = List<Search>()
-    for (chain, runs) in reached {
-      if runs.size() == 0 { continue }
-      edge = catalog.graph.edge_between(chains[chain][step - 1], chains[chain][step]) else continue
-      if step + 1 == chains[chain].size {
-        finished.push(Found { chain, calls: Calls { edge, runs } })
-        continue
-      }
-
-      // An edge's runs are in the order of the runs above them.
-      below = catalog.runs_below(edge)
-      going_on.push(chain)
-      for least in [runs.start, runs.end] {
-        searches.push(Search { least, start: below.start, size: below.size() })
+    invariant step > 0 and finished.size + reached.size <= chains.size
+    invariant every stored: Stored {
+      if @reads(stored) and stored.has_sorted_runs() {
+        (old self).reads(stored) and has_reached(stored, chains, step, reached, finished)
       }
     }
 
-    catalog.columns.run_above.search_each(edit searches, edit @source)
-    reached = List.filled_by(going_on.size, at => {
-      (going_on[at], checked_span(searches[2 * at].start, searches[2 * at + 1].start))
-    })
+    var searches = List<Search>()
+    going_on = plan_step(@catalog, chains, step, reached, edit finished, edit searches)
+    spec asked = searches
+    @catalog.columns.run_above.search_each(edit searches, edit @source)
+    reached = spans_found(going_on, searches)
+    prove every stored: Stored {
+      every at, (chain, runs) in reached {
+        if @reads(stored) and stored.has_sorted_runs() {
+          are_under(stored, runs.start, runs.end, chains[chain], step + 1)
+        }
+      }
+    } by {
+      one_step(stored, asked[2 * at], asked[2 * at + 1], chains[chain], step, runs)
+    }
 
     step += 1
   }
 
   finished
+}
+
+fn first_runs(catalog: Catalog, chains: [[u32]]) -> List<(Size, Span)> {
+  claim result.size <= chains.size
+  claim every stored: Stored {
+    if identical(stored.catalog, catalog) { has_reached(stored, chains, 1, result, []) }
+  }
+
+  var reached = List<(Size, Span)>()
+  for at, chain in chains {
+    invariant every done in 0..at { chains[done].size < 2 or reached.any(one => one.0 == done) }
+    invariant every stored: Stored {
+      every (done, runs) in reached {
+        done < at
+          and chains[done].size > 1
+          and if identical(stored.catalog, catalog) {
+            are_under(stored, runs.start, runs.end, chains[done], 1)
+          }
+      }
+    }
+
+    if chain.size > 1 { reached.push((at, catalog.runs_of(chain[0]))) }
+  }
+
+  reached
+}
+
+// Returns the chains that go on, and adds two searches for each.
+fn plan_step(
+  catalog: Catalog,
+  chains: [[u32]],
+  step: Int,
+  reached: [(Size, Span)],
+  edit finished: List<Found>,
+  edit searches: List<Search>,
+) -> List<Size> {
+  proved require step > 0 and searches.is_empty() and every chain in chains { not chain.has(top) }
+  claim finished.size + result.size <= old finished.size + reached.size
+  claim every stored: Stored {
+    if identical(stored.catalog, catalog)
+        and stored.has_sorted_runs()
+        and has_reached(stored, chains, step, reached, old finished) {
+      is_settled(stored, chains, finished, result)
+        and is_planned(stored, chains, step, result, searches)
+    }
+  }
+
+  var going_on = List<Size>()
+  for done, (chain, runs) in reached {
+    invariant finished.size + going_on.size <= old finished.size + done
+    invariant every stored: Stored {
+      if identical(stored.catalog, catalog)
+          and stored.has_sorted_runs()
+          and has_reached(stored, chains, step, reached, old finished) {
+        is_settled(stored, chains, finished, going_on + reached[done..].map(one => one.0))
+          and is_planned(stored, chains, step, going_on, searches)
+      }
+    }
+
+    prove every stored: Stored { ends_rightly(stored, chains.get(chain) else [], step, runs) } by {
+      how_it_ends(stored, chains[chain], step, runs)
+    }
+
+    if runs.size() == 0 { continue }
+    edge = catalog.graph.edge_between(chains[chain][step - 1], chains[chain][step]) else continue
+    if step + 1 == chains[chain].size {
+      finished.push(Found { chain, calls: Calls { edge, runs } })
+      continue
+    }
+
+    // An edge's runs are in the order of the runs above them.
+    below = catalog.runs_below(edge)
+    going_on.push(chain)
+    searches.push(Search { least: runs.start, start: below.start, size: below.size() })
+    searches.push(Search { least: runs.end, start: below.start, size: below.size() })
+  }
+
+  going_on
+}
+
+fn spans_found(chains: [Size], searches: [Search]) -> List<(Size, Span)> {
+  claim if succeeds {
+    result.map(one => one.0) == chains and every at, (_, runs) in result {
+      searches.get(2 * at)?.start == runs.start and searches.get(2 * at + 1)?.start == runs.end
+    }
+  }
+
+  List.filled_by(chains.size, at => {
+    (chains[at], checked_span(searches[2 * at].start, searches[2 * at + 1].start))
+  })
 }
 
 // `failures` are positions among the nodes that failed.
