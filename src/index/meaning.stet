@@ -1,6 +1,6 @@
 // What an index says, worked out the slow way. Only claims use this.
 import ../rows { Edge, top }
-import ./catalog { Catalog }
+import ./catalog { Catalog, Shelf }
 
 // An index's catalog, with all the bytes of its file.
 pub spec data Stored { catalog: Catalog, file: List<u8> }
@@ -29,9 +29,45 @@ pub spec fn Stored.was_made_by(self, run: Int, service: u32) -> Bool {
   }
 }
 
-pub spec fn Stored.run_above(self, run: Int) -> Int {
-  @catalog.columns.run_above.number(@file, run)
+// How many calls were made along an edge in the runs `start..end`, or how many of those failed.
+pub spec fn Stored.in_runs(self, edge: Int, start: Int, end: Int, only_failed: Bool) -> Int {
+  (from, to) = (@first_row(edge, start), @first_row(edge, end))
+  if only_failed {
+    @failures_before(edge, to) - @failures_before(edge, from)
+  } else {
+    @calls_before(edge, to) - @calls_before(edge, from)
+  }
 }
+
+// Rows count from the first on the shelf of the edge's caller.
+pub spec fn Stored.first_row(self, edge: Int, run: Int) -> Int {
+  @catalog.columns.run_start.number(@file, run) - (@shelf_of(edge)?.rows.start else 0)
+}
+
+pub spec fn Stored.calls_before(self, edge: Int, row: Int) -> Int { @calls_between(edge, 0, row) }
+
+// This looks at each row's label, and at no total.
+pub spec fn Stored.calls_between(self, edge: Int, start: Int, end: Int) -> Int {
+  shelf = @shelf_of(edge) else return 0
+  shelf.layout.rows_of_kind(@bytes_from(shelf.at), :call(@catalog.graph.places[edge]), start, end)
+}
+
+// This looks at every failure that's listed for the edge.
+pub spec fn Stored.failures_before(self, edge: Int, row: Int) -> Int {
+  range_list(@first_sample(edge), @first_sample(edge + 1)).sum(sample => @failures_in(sample, row))
+}
+
+pub spec fn Stored.failures_in(self, sample: Int, before_row: Int) -> Int {
+  range_list(@first_failure(sample), @first_failure(sample + 1))
+    .count(failure => @row_of(sample, failure) < before_row)
+}
+
+pub spec fn Stored.row_of(self, sample: Int, failure: Int) -> Int {
+  2048 * @page_of(sample) + @catalog.columns.failed_row.number(@file, failure)
+}
+
+// In a *sound* index, the directories agree with the shelves.
+pub spec fn Stored.is_sound(self) -> Bool { @has_sorted_runs() and @has_true_samples() }
 
 // An edge's runs hang from its caller's, in their order.
 pub spec fn Stored.has_sorted_runs(self) -> Bool {
@@ -42,4 +78,70 @@ pub spec fn Stored.has_sorted_runs(self) -> Bool {
     @catalog.columns.run_above.ascends(@file, start, end)
       and every run in start..end { @was_made_by(@run_above(run), edge.caller) }
   }
+}
+
+pub spec fn Stored.has_true_samples(self) -> Bool {
+  opaque
+
+  every edge in 0..@catalog.graph.edges.size {
+    @has_pages_in_order(edge) and @has_true_totals(edge) and @has_failures_in_order(edge)
+  }
+}
+
+pub spec fn Stored.has_pages_in_order(self, edge: Int) -> Bool {
+  every later in @first_sample(edge)..@first_sample(edge + 1) {
+    0 <= 2048 * @page_of(later) < @row_count(edge) and every earlier in @first_sample(edge)..later {
+      @page_of(later) - @page_of(earlier) >= later - earlier
+    }
+  }
+}
+
+// The totals are right at both ends of each sample's page, and at the end of the shelf.
+pub spec fn Stored.has_true_totals(self, edge: Int) -> Bool {
+  (first, end, rows) = (@first_sample(edge), @first_sample(edge + 1), @row_count(edge))
+  earlier = @nodes_before(first)
+  @nodes_before(end) == earlier + @calls_before(edge, rows) and every sample in first..end {
+    start = 2048 * @page_of(sample)
+    @nodes_before(sample) == earlier + @calls_before(edge, start)
+      and @nodes_before(sample + 1) == earlier + @calls_before(edge, min(start + 2048, rows))
+  }
+}
+
+pub spec fn Stored.has_failures_in_order(self, edge: Int) -> Bool {
+  (first, end) = (@first_sample(edge), @first_sample(edge + 1))
+  @catalog.columns.failures_before.ascends(@file, first, end + 1) and every sample in first..end {
+    (from, to, start) =
+      (@first_failure(sample), @first_failure(sample + 1), 2048 * @page_of(sample))
+    @catalog.columns.failed_row.ascends(@file, from, to) and every failure in from..to {
+      start <= @row_of(sample, failure) < min(start + 2048, @row_count(edge))
+    }
+  }
+}
+
+// The rest are short names for what's in the catalog and the columns.
+
+spec fn Stored.shelf_of(self, edge: Int) -> Shelf? {
+  @catalog.shelves.get((try @catalog.graph.edges.get(edge)).caller)
+}
+
+pub spec fn Stored.row_count(self, edge: Int) -> Int { @shelf_of(edge)?.rows.size() else 0 }
+
+pub spec fn Stored.bytes_from(self, at: Size) -> [u8] { @file[min(at, @file.size)..] }
+
+pub spec fn Stored.first_sample(self, edge: Int) -> Int { @catalog.first_sample.get(edge) else 0 }
+
+pub spec fn Stored.page_of(self, sample: Int) -> Int {
+  @catalog.columns.sample_page.number(@file, sample)
+}
+
+pub spec fn Stored.nodes_before(self, sample: Int) -> Int {
+  @catalog.columns.nodes_before.number(@file, sample)
+}
+
+pub spec fn Stored.first_failure(self, sample: Int) -> Int {
+  @catalog.columns.failures_before.number(@file, sample)
+}
+
+pub spec fn Stored.run_above(self, run: Int) -> Int {
+  @catalog.columns.run_above.number(@file, run)
 }

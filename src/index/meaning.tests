@@ -3,7 +3,7 @@ import ../model
 import ../samples { catalog_of, file_of }
 
 fn check_sound(_catalog: Catalog, _file: List<u8>) {
-  tested claim Stored { catalog: _catalog, file: _file }.has_sorted_runs()
+  tested claim Stored { catalog: _catalog, file: _file }.is_sound()
 }
 
 test "a build writes a sound index" (steps: List<model.Step>) {

@@ -2,7 +2,7 @@
 //
 // Only the catalog was checked against itself, so a number from a column may be forged. One that's
 // out of range is a failure.
-part stretches, proofs/finding
+part stretches, proofs/finding, proofs/counting
 
 import ../format { Unreadable }
 import ../rows { top }
@@ -15,9 +15,13 @@ import ./source { Source }
 
 pub data Searcher<S: Source> { catalog: read Catalog, source: S }
 
-// Whether it has this index's catalog, and all that it has read so far agrees with its file.
+// Whether this is a sound index with the searcher's catalog, and agrees with all that the searcher
+// has read so far.
 pub spec fn Searcher.reads<S: Source>(self, stored: Stored) -> Bool {
-  identical(@catalog, stored.catalog) and stored.file.size <= 1 << 48 and @source.holds(stored.file)
+  stored.is_sound()
+    and identical(@catalog, stored.catalog)
+    and stored.file.size <= 1 << 48
+    and @source.holds(stored.file)
 }
 
 // If the edge isn't in a page, the next sample stands for every row there.

@@ -29,9 +29,7 @@ pub fn Searcher.find<S: Source>(edit self, chain: [u32]) -> List<Calls> {
   }
 
   claim every stored: Stored {
-    if succeeds and @reads(stored) and stored.has_sorted_runs() {
-      (old self).reads(stored) and are_all(stored, result, chain)
-    }
+    if succeeds and @reads(stored) { (old self).reads(stored) and are_all(stored, result, chain) }
   }
 
   if chain.size > 1 { return @find_each([chain]).map(found => found.calls) }
@@ -50,7 +48,7 @@ pub fn Searcher.find_each<S: Source>(edit self, chains: [[u32]]) -> List<Found> 
   proved require every chain in chains { not chain.has(top) }
   claim if succeeds { result.size <= chains.size }
   claim every stored: Stored {
-    if succeeds and @reads(stored) and stored.has_sorted_runs() {
+    if succeeds and @reads(stored) {
       (old self).reads(stored) and is_settled(stored, chains, result, [])
     }
   }
@@ -59,7 +57,7 @@ pub fn Searcher.find_each<S: Source>(edit self, chains: [[u32]]) -> List<Found> 
   while not reached.is_empty() {
     invariant step > 0 and finished.size + reached.size <= chains.size
     invariant every stored: Stored {
-      if @reads(stored) and stored.has_sorted_runs() {
+      if @reads(stored) {
         (old self).reads(stored) and has_reached(stored, chains, step, reached, finished)
       }
     }
@@ -71,7 +69,7 @@ pub fn Searcher.find_each<S: Source>(edit self, chains: [[u32]]) -> List<Found> 
     reached = spans_found(going_on, searches)
     prove every stored: Stored {
       every at, (chain, runs) in reached {
-        if @reads(stored) and stored.has_sorted_runs() {
+        if @reads(stored) {
           are_under(stored, runs.start, runs.end, chains[chain], step + 1)
         }
       }
@@ -180,6 +178,14 @@ pub data Stretch { nodes: Span, failures: Span } where failures.size() <= nodes.
 
 pub fn Stretch.tally(self) -> Tally { Tally { count: @nodes.size(), failures: @failures.size() } }
 
+spec fn Stretch.counts(self, stored: Stored, calls: Calls) -> Bool {
+  @nodes.size() == calls.amount(stored, false) and @failures.size() == calls.amount(stored, true)
+}
+
+spec fn Calls.amount(self, stored: Stored, only_failed: Bool) -> Int {
+  stored.in_runs(@edge, @runs.start, @runs.end, only_failed)
+}
+
 pub fn Searcher.tally<S: Source>(edit self, found: [Calls]) -> Tally {
   var total = Tally {}
   for stretch in @stretches_of(found) { total = total.plus(stretch.tally()) }
@@ -203,6 +209,13 @@ type Bound {
 }
 
 pub fn Searcher.stretches_of<S: Source>(edit self, found: [Calls]) -> List<Stretch> {
+  claim if succeeds { result.size == found.size }
+  claim every stored: Stored {
+    if succeeds and @reads(stored) {
+      (old self).reads(stored) and every at, stretch in result { stretch.counts(stored, found[at]) }
+    }
+  }
+
   var bounds = @bounds_of(found)
   @find_samples(edit bounds)
   @count_nodes(edit bounds)
@@ -217,6 +230,12 @@ pub fn Searcher.stretches_of<S: Source>(edit self, found: [Calls]) -> List<Stret
 }
 
 simd fn Searcher.bounds_of<S: Source>(edit self, found: [Calls]) -> List<Bound> {
+  claim every stored: Stored {
+    if succeeds and @reads(stored) {
+      (old self).reads(stored) and are_bounds(stored, result, found)
+    }
+  }
+
   for calls in found {
     for run in [calls.runs.start, calls.runs.end] {
       @catalog.columns.run_start.prefetch(run, @source)
@@ -225,27 +244,67 @@ simd fn Searcher.bounds_of<S: Source>(edit self, found: [Calls]) -> List<Bound> 
 
   var bounds = List<Bound>()
   bounds.reserve_exact(2 * found.size)
-  for calls in found {
-    shelf = @catalog.shelf_of(calls.edge).rows
-    for run in [calls.runs.start, calls.runs.end] {
-      row = @catalog.columns.run_start.get(run, edit @source)
-      if not (shelf.start <= row <= shelf.end) { fail Unreadable.inconsistent }
-      bounds.push(Bound { edge: calls.edge, row: row - shelf.start })
+  for done, calls in found {
+    invariant every stored: Stored {
+      if @reads(stored) {
+        (old self).reads(stored) and are_bounds(stored, bounds, found[..done])
+      }
     }
+
+    bounds.push(@bound_at(calls.edge, calls.runs.start))
+    bounds.push(@bound_at(calls.edge, calls.runs.end))
   }
 
   bounds
 }
 
+inline fn Searcher.bound_at<S: Source>(edit self, edge: u32, run: Size) -> Bound {
+  claim every stored: Stored {
+    if succeeds and @reads(stored) { (old self).reads(stored) and result.is_at(stored, edge, run) }
+  }
+
+  shelf = @catalog.shelf_of(edge).rows
+  row = @catalog.columns.run_start.get(run, edit @source)
+  if not (shelf.start <= row <= shelf.end) { fail Unreadable.inconsistent }
+  Bound { edge, row: row - shelf.start }
+}
+
 simd fn Searcher.find_samples<S: Source>(edit self, edit bounds: [Bound]) {
+  claim every stored: Stored {
+    if succeeds and @reads(stored) {
+      (old self).reads(stored)
+        and every at, bound in bounds { bound.adds_sample(stored, (old bounds)[at]) }
+    }
+  }
+
   var searches = bounds.map(bound => {
     possible = @possible_samples(bound.edge, bound.row / page_rows)
     Search { least: bound.row / page_rows, start: possible.start, size: possible.size() }
   })
 
+  spec asked = searches
+  prove every stored: Stored {
+    every at, bound in bounds { not @reads(stored) or bound.seeks_sample(stored, asked[at]) }
+  }
+
   @catalog.columns.sample_page.search_each(edit searches, edit @source)
-  for at, edit bound in bounds {
-    bound.sample = @sample_at(searches[at].start, bound.edge, searches[at].least)
+  spec searched = self
+  for at in 0..bounds.size {
+    invariant bounds[at..] == (old bounds)[at..]
+    invariant every stored: Stored {
+      if @reads(stored) {
+        searched.reads(stored)
+          and every done in 0..at { bounds[done].adds_sample(stored, (old bounds)[done]) }
+      }
+    }
+
+    edit bound = bounds[at]
+    bound.sample = @sample_at(searches[at].start, bound.edge, bound.row / page_rows)
+    prove every stored: Stored {
+      if @reads(stored) and bound.is_placed(stored) { bound.is_sampled(stored) }
+    } by {
+      sample_is_found(stored, bound, asked[at])
+    }
   }
 }
 
@@ -254,18 +313,46 @@ const cache_line_bytes = 64
 
 // A bound is counted from the nearer end of its page.
 simd fn Searcher.count_nodes<S: Source>(edit self, edit bounds: [Bound]) {
+  claim every stored: Stored {
+    if succeeds and @reads(stored) {
+      (old self).reads(stored)
+        and every at, bound in bounds { bound.adds_nodes(stored, (old bounds)[at]) }
+    }
+  }
+
   catalog = @catalog
   for bound in bounds {
     catalog.columns.nodes_before.prefetch(bound.sample.at, @source)
     catalog.columns.failures_before.prefetch(bound.sample.at, @source)
   }
 
-  for edit bound in bounds {
+  for at in 0..bounds.size {
+    invariant bounds[at..] == (old bounds)[at..]
+    invariant every stored: Stored {
+      if @reads(stored) {
+        (old self).reads(stored)
+          and every done in 0..at { bounds[done].adds_total(stored, (old bounds)[done]) }
+      }
+    }
+
+    edit bound = bounds[at]
     bound.nodes =
       catalog.columns.nodes_before.get(bound.sample.at + Int(bound.is_late()), edit @source)
   }
 
   for at in 0..bounds.size {
+    invariant every stored: Stored {
+      if @reads(stored) {
+        (old self).reads(stored) and every other, was in old bounds {
+          if other < at {
+            bounds[other].adds_nodes(stored, was)
+          } else {
+            bounds[other].adds_total(stored, was)
+          }
+        }
+      }
+    }
+
     if bounds.get(at + lookahead) is some(later) {
       later_shelf = catalog.shelf_of(later.edge)
       soon = later_shelf.bytes_of(later.rows_to_scan(later_shelf))
@@ -275,17 +362,31 @@ simd fn Searcher.count_nodes<S: Source>(edit self, edit bounds: [Bound]) {
     }
 
     edit bound = bounds[at]
-    (shelf, kind) = (catalog.shelf_of(bound.edge), Kind.call(catalog.graph.places[bound.edge]))
-    rows = bound.rows_to_scan(shelf)
-    (bytes, first) = (shelf.bytes_of(rows), rows.start % planes.block_rows)
-    count = @source.view(
-      bytes.start,
-      bytes.size(),
-      blocks => shelf.layout.count(blocks, kind, first, first + rows.size()),
-    )
+    count = @scan(bound.edge, bound.rows_to_scan(catalog.shelf_of(bound.edge)))
     bound.nodes = Size.of(bound.nodes + if bound.is_late() { -count } else { count })
       else fail Unreadable.inconsistent
+    prove every stored: Stored {
+      if @reads(stored) and bound.is_sampled(stored) { bound.has_nodes(stored) }
+    } by {
+      nodes_are_counted(stored, bound)
+    }
   }
+}
+
+// Counts the calls along an edge in some of its shelf's rows.
+inline fn Searcher.scan<S: Source>(edit self, edge: u32, rows: Span) -> Size {
+  claim every stored: Stored {
+    if succeeds and @reads(stored) {
+      (old self).reads(stored) and result == stored.calls_between(edge, rows.start, rows.end)
+    }
+  }
+
+  (shelf, kind) = (@catalog.shelf_of(edge), Kind.call(@catalog.graph.places[edge]))
+  (bytes, first) = (shelf.bytes_of(rows), rows.start % planes.block_rows)
+  @source.view(bytes.start, bytes.size(), blocks => {
+    proof view_counts_alone(shelf, blocks, kind, rows)
+    shelf.layout.count(blocks, kind, first, first + rows.size())
+  })
 }
 
 inline fn Bound.is_late(self) -> Bool { @sample.is_for_page & (@row % page_rows > page_rows / 2) }
@@ -298,17 +399,47 @@ inline fn Bound.rows_to_scan(self, shelf: Shelf) -> Span {
 }
 
 simd fn Searcher.count_failures<S: Source>(edit self, edit bounds: [Bound]) {
-  var searches = bounds.map(bound => {
-    start = @catalog.columns.failures_before.get(bound.sample.at, edit @source)
-    end = @catalog.columns.failures_before.get(
-      bound.sample.at + Int(bound.sample.is_for_page),
-      edit @source,
-    )
-    Search { least: bound.row % page_rows, start, size: checked_span(start, end).size() }
-  })
+  claim every stored: Stored {
+    if succeeds and @reads(stored) {
+      (old self).reads(stored)
+        and every at, bound in bounds { bound.adds_failures(stored, (old bounds)[at]) }
+    }
+  }
 
+  var searches = List<Search>()
+  searches.reserve_exact(bounds.size)
+  for at, bound in bounds {
+    invariant searches.size == at
+    invariant every stored: Stored {
+      if @reads(stored) {
+        (old self).reads(stored)
+          and every done in 0..at { bounds[done].seeks_failure(stored, searches[done]) }
+      }
+    }
+
+    samples = Span { start: bound.sample.at, end: bound.sample.at + Int(bound.sample.is_for_page) }
+    failures = @totals(@catalog.columns.failures_before, samples)
+    searches.push(Search {
+      least: bound.row % page_rows,
+      start: failures.start,
+      size: failures.size(),
+    })
+  }
+
+  spec asked = searches
   @catalog.columns.failed_row.search_each(edit searches, edit @source)
   for at, edit bound in bounds { bound.failures = searches[at].start }
+  prove every at, bound in bounds {
+    bound == Bound { ..(old bounds)[at], failures: searches[at].start }
+  }
+
+  prove every stored: Stored {
+    every at, bound in bounds {
+      if @reads(stored) and bound.is_sampled(stored) { bound.has_failures(stored) }
+    }
+  } by {
+    failures_are_counted(stored, bound, asked[at])
+  }
 }
 
 inline fn checked_span(start: Size, end: Size) -> Span {

@@ -166,3 +166,35 @@ proof fn one_more_block(layout: Layout, packed: [u8], before: [u8], unpacked: [u
     cases width
   }
 }
+
+// Some whole blocks can be counted apart from the rest.
+pub proof fn blocks_count_alone(
+  layout: Layout,
+  packed: [u8],
+  blocks: [u8],
+  first_block: Int,
+  kind: Kind,
+  start: Int,
+  end: Int,
+) {
+  spec offset = first_block * layout.block_bytes()
+
+  require 0 <= first_block, 0 <= start, appears_at(packed, blocks, offset)
+  require (end + 63) / 64 * layout.block_bytes() <= blocks.size
+  decreases end - start
+
+  claim layout.rows_of_kind(blocks, kind, start, end)
+    == layout.rows_of_kind(packed, kind, 64 * first_block + start, 64 * first_block + end)
+
+  if start < end {
+    row = end - 1
+    blocks_count_alone(layout, packed, blocks, first_block, kind, start, row)
+    prove every word in 0..layout.block_bytes() / 8 {
+      layout.stored_bit(blocks, row, word)
+        == layout.stored_bit(packed, 64 * first_block + row, word)
+    } by {
+      at = row / 64 * layout.block_bytes() + 8 * word
+      loads_same(blocks, at, packed, offset + at)
+    }
+  }
+}

@@ -1,0 +1,217 @@
+// Why a directory's total, and a scan of part of one page, count all the rows before a bound.
+part of search
+
+spec fn is_sample(stored: Stored, edge: Int, page: Int, sample: SampleFor) -> Bool {
+  (first, end) = (stored.first_sample(edge), stored.first_sample(edge + 1))
+  first <= sample.at <= end
+    and (every at in first..end { (at < sample.at) == (stored.page_of(at) < page) })
+    and sample.is_for_page == (sample.at < end and stored.page_of(sample.at) == page)
+}
+
+spec fn Bound.is_placed(self, stored: Stored) -> Bool {
+  @edge < stored.catalog.graph.edges.size and @row <= stored.row_count(@edge)
+}
+
+spec fn Bound.is_sampled(self, stored: Stored) -> Bool {
+  @is_placed(stored) and is_sample(stored, @edge, @row / 2048, @sample)
+}
+
+spec fn Bound.has_nodes(self, stored: Stored) -> Bool {
+  @nodes == stored.nodes_before(stored.first_sample(@edge)) + stored.calls_before(@edge, @row)
+}
+
+spec fn Bound.has_failures(self, stored: Stored) -> Bool {
+  @failures
+    == stored.first_failure(stored.first_sample(@edge)) + stored.failures_before(@edge, @row)
+}
+
+spec fn Bound.is_at(self, stored: Stored, edge: Int, run: Int) -> Bool {
+  @is_placed(stored) and @edge == edge and @row == stored.first_row(edge, run)
+}
+
+spec fn are_bounds(stored: Stored, bounds: [Bound], found: [Calls]) -> Bool {
+  bounds.size == 2 * found.size and every at, calls in found {
+    bounds[2 * at].is_at(stored, calls.edge, calls.runs.start)
+      and bounds[2 * at + 1].is_at(stored, calls.edge, calls.runs.end)
+  }
+}
+
+// Each pass fills in one field of a bound, and leaves the others as they were.
+spec fn Bound.adds_sample(self, stored: Stored, was: Bound) -> Bool {
+  self == Bound { ..was, sample: @sample } and (not was.is_placed(stored) or @is_sampled(stored))
+}
+
+spec fn Bound.adds_total(self, stored: Stored, was: Bound) -> Bool {
+  self == Bound { ..was, nodes: @nodes }
+    and @nodes == stored.nodes_before(@sample.at + Int(@is_late()))
+}
+
+spec fn Bound.adds_nodes(self, stored: Stored, was: Bound) -> Bool {
+  self == Bound { ..was, nodes: @nodes } and (not was.is_sampled(stored) or @has_nodes(stored))
+}
+
+spec fn Bound.adds_failures(self, stored: Stored, was: Bound) -> Bool {
+  self == Bound { ..was, failures: @failures }
+    and (not was.is_sampled(stored) or @has_failures(stored))
+}
+
+// The search is among all the samples that could be the page's.
+spec fn Bound.seeks_sample(self, stored: Stored, search: Search) -> Bool {
+  (first, end, page) = (stored.first_sample(@edge), stored.first_sample(@edge + 1), @row / 2048)
+  missing = (stored.row_count(@edge) + 2047) / 2048 - (end - first)
+  search.least == page
+    and search.start == first + max(page - missing, 0)
+    and search.start + search.size == min(first + page, end)
+}
+
+proof fn sample_is_found(stored: Stored, bound: Bound, asked: Search) {
+  spec (pages, at) = (stored.catalog.columns.sample_page, bound.sample.at)
+
+  require stored.has_true_samples(), bound.is_placed(stored), bound.seeks_sample(stored, asked)
+  require pages.splits_at(stored.file, asked.least, asked.start, asked.start + asked.size, at, 0)
+  require bound.sample.is_for_page
+    == (at < stored.first_sample(bound.edge + 1) and stored.page_of(at) == asked.least)
+
+  claim bound.is_sampled(stored)
+
+  unfold stored.has_true_samples()
+  prove stored.has_pages_in_order(bound.edge)
+  (first, end) = (stored.first_sample(bound.edge), stored.first_sample(bound.edge + 1))
+  prove pages.ascends(stored.file, asked.start, asked.start + asked.size)
+  prove every sample in first..end {
+    stored.page_of(first) + (sample - first)
+      <= stored.page_of(sample)
+      <= stored.page_of(end - 1) - (end - 1 - sample)
+  }
+}
+
+proof fn calls_grow(stored: Stored, edge: Int, row: Int, later: Int) {
+  require 0 <= edge < stored.catalog.graph.edges.size, 0 <= row <= later
+  claim stored.calls_before(edge, later)
+    == stored.calls_before(edge, row) + stored.calls_between(edge, row, later)
+  claim stored.calls_between(edge, row, later) >= 0
+
+  shelf = stored.catalog.shelves[stored.catalog.graph.edges[edge].caller]
+  planes.counts_add_up(
+    shelf.layout,
+    stored.bytes_from(shelf.at),
+    :call(stored.catalog.graph.places[edge]),
+    0,
+    row,
+    later,
+  )
+}
+
+proof fn view_counts_alone(shelf: Shelf, view: [u8], kind: Kind, rows: Span) {
+  spec (layout, block, first) = (shelf.layout, rows.start / 64, rows.start % 64)
+  claim every stored: Stored {
+    if appears_at(stored.file, view, shelf.at + block * layout.block_bytes())
+        and view.size
+          == (rows.end + 63) / 64 * layout.block_bytes() - block * layout.block_bytes() {
+      layout.rows_of_kind(view, kind, first, first + rows.size())
+        == layout.rows_of_kind(stored.bytes_from(shelf.at), kind, rows.start, rows.end)
+    }
+  } by {
+    prove (first + rows.size() + 63) / 64 == (rows.end + 63) / 64 - block
+    planes.blocks_count_alone(
+      layout,
+      stored.bytes_from(shelf.at),
+      view,
+      block,
+      kind,
+      first,
+      first + rows.size(),
+    )
+  }
+}
+
+// A page with no sample has none of the edge's calls, since the totals on both sides are equal.
+proof fn nodes_are_counted(stored: Stored, bound: Bound) {
+  spec (edge, row, sample) = (bound.edge, bound.row, bound.sample.at)
+  spec (first, end) = (stored.first_sample(edge), stored.first_sample(edge + 1))
+  spec (page_start, rows) = (row - row % 2048, stored.row_count(edge))
+  spec nodes = stored.nodes_before(first) + stored.calls_before(edge, row)
+
+  require stored.has_true_samples(), bound.is_sampled(stored)
+
+  claim if bound.sample.is_for_page {
+    nodes == stored.nodes_before(sample) + stored.calls_between(edge, page_start, row)
+      and nodes
+        == stored.nodes_before(sample + 1)
+          - stored.calls_between(edge, row, min(page_start + 2048, rows))
+  } else {
+    nodes == stored.nodes_before(sample)
+  }
+
+  unfold stored.has_true_samples()
+  prove stored.has_pages_in_order(edge) and stored.has_true_totals(edge)
+  if bound.sample.is_for_page {
+    calls_grow(stored, edge, page_start, row)
+    calls_grow(stored, edge, row, min(page_start + 2048, rows))
+  } else {
+    calls_grow(
+      stored,
+      edge,
+      if sample == first { 0 } else { 2048 * stored.page_of(sample - 1) + 2048 },
+      row,
+    )
+    calls_grow(stored, edge, row, if sample == end { rows } else { 2048 * stored.page_of(sample) })
+  }
+}
+
+spec fn Bound.seeks_failure(self, stored: Stored, search: Search) -> Bool {
+  search.least == @row % 2048
+    and search.start == stored.first_failure(@sample.at)
+    and search.start + search.size == stored.first_failure(@sample.at + Int(@sample.is_for_page))
+}
+
+proof fn failures_are_counted(stored: Stored, bound: Bound, asked: Search) {
+  require stored.has_true_samples(), bound.is_sampled(stored), bound.seeks_failure(stored, asked)
+  require stored.catalog.columns.failed_row.splits_at(
+    stored.file,
+    asked.least,
+    asked.start,
+    asked.start + asked.size,
+    bound.failures,
+    0,
+  )
+  claim bound.has_failures(stored)
+
+  unfold stored.has_true_samples()
+  prove stored.has_pages_in_order(bound.edge) and stored.has_failures_in_order(bound.edge)
+  (first, end) = (stored.first_sample(bound.edge), stored.first_sample(bound.edge + 1))
+  prove every sample in first..end { is_split(stored, sample, bound.row, bound.failures) } by {
+    cases sample < bound.sample.at, sample == bound.sample.at
+  }
+
+  failures_up_to(stored, bound.edge, end, bound.row, bound.failures)
+}
+
+// A sample's failures are before the row just if their positions are before `split`.
+spec fn is_split(stored: Stored, sample: Int, row: Int, split: Int) -> Bool {
+  every failure in stored.first_failure(sample)..stored.first_failure(sample + 1) {
+    (stored.row_of(sample, failure) < row) == (failure < split)
+  }
+}
+
+proof fn failures_up_to(stored: Stored, edge: Int, end: Int, row: Int, split: Int) {
+  spec first = stored.first_sample(edge)
+
+  require stored.has_failures_in_order(edge), first <= end <= stored.first_sample(edge + 1)
+  require stored.first_failure(first) <= split,
+    every sample in first..end { is_split(stored, sample, row, split) }
+  decreases end - first
+
+  claim range_list(first, end).sum(sample => stored.failures_in(sample, row))
+    == min(split, stored.first_failure(end)) - stored.first_failure(first)
+
+  if first < end {
+    failures_up_to(stored, edge, end - 1, row, split)
+    start = stored.first_failure(end - 1)
+    prove is_split(stored, end - 1, row, split)
+    prove every stop in start..stored.first_failure(end) + 1 {
+      range_list(start, stop).count(failure => stored.row_of(end - 1, failure) < row)
+        == min(split, stop) - min(split, start)
+    }
+  }
+}
