@@ -84,6 +84,32 @@ pub fn Graph.service_named(self, name: [u8]) -> u32? {
   if 0 < at < @names.size and @names[at].bytes == name { u32(at) } else { none }
 }
 
+// Returns none if any of them is missing.
+pub fn Graph.services_named(self, names: [Text]) -> List<u32>? {
+  claim if result is some(services) { @are_named(services, names) }
+  claim if result is none and @is_sorted() { @lacks_one_of(names) }
+
+  var services = List<u32>()
+  for at, name in names {
+    invariant @are_named(services, names[..at])
+
+    services.push(try @service_named(name))
+  }
+
+  services
+}
+
+pub spec fn Graph.are_named(self, services: [u32], names: [Text]) -> Bool {
+  services.size == names.size
+    and every at, service in services { 0 < service < @names.size and @names[service] == names[at] }
+}
+
+pub spec fn Graph.lacks_one_of(self, names: [Text]) -> Bool {
+  any name in names {
+    every service in 1..@names.size { @names[service] != name }
+  }
+}
+
 // Returns the numbers of a caller's edges, by place.
 pub fn Graph.edges_from(self, caller: u32) -> [u32] {
   claim every place, number in result {

@@ -84,8 +84,7 @@ fn run(command: Command) {
   match command {
     :build(trees, options) => build(trees, options.out)
     :count(file, services) if services.is_empty() => count_each_line(load(file))
-    :count(file, services) =>
-      answer(file, services, (index, chain) => reports.count(chain, index.tally(chain)))
+    :count(file, services) => count(file, services)
     :examples(file, services, options) => answer(file, services, (index, chain) => {
       trees = index.examples(chain, options.limit)
       reports.examples(trees, index.lines(trees))
@@ -167,6 +166,17 @@ fn load(named: cli.File) -> Index {
   Index(io.open(named.path())) catch Unreadable(e) {
     fail Refusal { message: "{named.text()}: {e.message}" }
   }
+}
+
+fn count(file: cli.File, services: [Text]) {
+  claim if succeeds { print.calls.size == 1 }
+  claim before print(text) {
+    any Index.tally(_, chain) returned tally {
+      text == "{chain.written()}: {reports.summary(tally)}\n".bytes
+    }
+  }
+
+  answer(file, services, (index, chain) => reports.count(chain, index.tally(chain)))
 }
 
 fn blame(file: cli.File, services: [Text], options: Blame) {

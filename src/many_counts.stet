@@ -62,7 +62,7 @@ pub fn Directory.answer(self, text: [u8], edit searcher: Searcher<InMemory>) -> 
     var services = List<u32>()
     spans = lines.map(line => @read_chain(line, edit services))
     known = spans.map(span => services[span.start..span.end])
-    for at, tally in tallies_of(known, edit searcher) {
+    for at, tally in searcher.tally_each(known) {
       if not known[at].is_empty() {
         answers.add_known(known[at], tally, searcher.catalog.graph.names)
       } else if not answers.add_line(lines[at], named => (Tally {}, @unknown_name(named))) {
@@ -72,19 +72,6 @@ pub fn Directory.answer(self, text: [u8], edit searcher: Searcher<InMemory>) -> 
   }
 
   answers
-}
-
-fn tallies_of(known: [[u32]], edit searcher: Searcher<InMemory>) -> List<Tally> {
-  proved require every chain in known { not chain.has(top) }
-
-  var tallies =
-    known.map(chain => if chain.size == 1 { searcher.tally_of_service(chain[0]) } else { Tally {} })
-  found = searcher.find_each(known)
-  for at, stretch in searcher.stretches_of(found.map(one => one.calls)) {
-    tallies[found[at].chain] = stretch.tally()
-  }
-
-  tallies
 }
 
 fn Answers.add_known(edit self, chain: [u32], tally: Tally, names: [Text]) {

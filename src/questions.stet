@@ -8,6 +8,7 @@ import ./index/callers
 import ./index/catalog { Catalog }
 import ./index/examples
 import ./index/frame
+import ./index/meaning { Stored }
 import ./index/search { Calls, Searcher }
 import ./index/source { InMemory, OnDisk }
 import ./listing/listing
@@ -68,8 +69,25 @@ fn Opened.require_unchanged(self) {
 }
 
 fn find(edit searcher: Searcher<OnDisk>, chain: Chain) -> List<Calls> {
-  services = chain.names.filter_map(name => searcher.catalog.graph.service_named(name))
-  if services.size == chain.names.size { searcher.find(services) } else { [] }
+  searcher.find(searcher.catalog.graph.services_named(chain.names) else return [])
+}
+
+fn tally_of(edit searcher: Searcher<OnDisk>, chain: Chain) -> Tally {
+  // A count and its failures are what a visit to every call in the index would give.
+  claim every stored: Stored {
+    graph = stored.catalog.graph
+    if succeeds and searcher.reads(stored) {
+      if graph.lacks_one_of(chain.names) {
+        result == Tally {}
+      } else {
+        any services: List<u32> {
+          graph.are_named(services, chain.names) and stored.gives(services, result)
+        }
+      }
+    }
+  }
+
+  searcher.tally_of_chain(searcher.catalog.graph.services_named(chain.names) else return Tally {})
 }
 
 pub fn Index.tree_count(self) -> Size {
@@ -90,8 +108,10 @@ pub fn Index.unknown_name(self, chain: Chain) -> read Text? {
 }
 
 pub fn Index.tally(self, chain: Chain) -> Tally {
+  claim if succeeds and self is :current(_) { tally_of(chain: chain) returned result }
+
   match self {
-    :current(opened) => opened.search((edit searcher) => searcher.tally(find(edit searcher, chain)))
+    :current(opened) => opened.search((edit searcher) => tally_of(edit searcher, chain))
     :v1(index) => index.tally(index.find_named(chain))
   }
 }

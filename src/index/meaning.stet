@@ -1,9 +1,30 @@
 // What an index says, worked out the slow way. Only claims use this.
 import ../rows { Edge, top }
+import ../tallies { Tally }
 import ./catalog { Catalog, Shelf }
 
 // An index's catalog, with all the bytes of its file.
 pub spec data Stored { catalog: Catalog, file: List<u8> }
+
+pub spec fn Stored.gives(self, chain: [u32], tally: Tally) -> Bool {
+  tally.count == @occurrences(chain, false) and tally.failures == @occurrences(chain, true)
+}
+
+// Visits every run for every edge, and counts the calls at which the chain ends.
+pub spec fn Stored.occurrences(self, chain: [u32], only_failed: Bool) -> Int {
+  opaque
+
+  range_list(0, @catalog.graph.edges.size)
+    .sum(edge => @along(chain, edge, @catalog.run_count(), only_failed))
+}
+
+pub spec fn Stored.along(self, chain: [u32], edge: Int, run_count: Int, only_failed: Bool) -> Int {
+  range_list(0, run_count).sum(run => if @ends_at(chain, edge, run) {
+    @in_runs(edge, run, run + 1, only_failed)
+  } else {
+    0
+  })
+}
 
 // Whether a chain ends at the calls that a run has along an edge.
 pub spec fn Stored.ends_at(self, chain: [u32], edge: Int, run: Int) -> Bool {
@@ -67,7 +88,19 @@ pub spec fn Stored.row_of(self, sample: Int, failure: Int) -> Int {
 }
 
 // In a *sound* index, the directories agree with the shelves.
-pub spec fn Stored.is_sound(self) -> Bool { @has_sorted_runs() and @has_true_samples() }
+pub spec fn Stored.is_sound(self) -> Bool {
+  @has_sorted_runs() and @has_true_samples() and @has_every_row_in_a_run()
+}
+
+pub spec fn Stored.has_every_row_in_a_run(self) -> Bool {
+  opaque
+
+  every number, edge in @catalog.graph.edges {
+    (runs, rows) = (@catalog.run_count(), @row_count(number))
+    @along([edge.callee], number, runs, false) == @calls_before(number, rows)
+      and @along([edge.callee], number, runs, true) == @failures_before(number, rows)
+  }
+}
 
 // An edge's runs hang from its caller's, in their order.
 pub spec fn Stored.has_sorted_runs(self) -> Bool {

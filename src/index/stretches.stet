@@ -7,16 +7,18 @@ import ../tallies { Tally }
 // The calls along one edge that were made within a stretch of its caller's runs.
 pub data Calls { edge: u32, runs: Span }
 
-// The chain ends at all of these calls, and at no others.
+// The chain ends at all of these calls, and at no others. Their edges are in a row.
 pub spec fn are_all(stored: Stored, found: [Calls], chain: [u32]) -> Bool {
   opaque
 
-  every edge in 0..stored.catalog.graph.edges.size {
-    every run: Size {
-      stored.ends_at(chain, edge, run)
-        == any calls in found { calls.edge == edge and calls.runs.has(run) }
+  edge_count = stored.catalog.graph.edges.size
+  (every at, calls in found { calls.edge == found[0].edge + at < edge_count })
+    and every edge in 0..edge_count {
+      every run: Size {
+        stored.ends_at(chain, edge, run)
+          == any calls in found { calls.edge == edge and calls.runs.has(run) }
+      }
     }
-  }
 }
 
 // Returns the calls at which the chain ends, wherever it begins, in the order of their nodes.
@@ -24,10 +26,6 @@ pub spec fn are_all(stored: Stored, found: [Calls], chain: [u32]) -> Bool {
 pub fn Searcher.find<S: Source>(edit self, chain: [u32]) -> List<Calls> {
   require not chain.is_empty()
   proved require not chain.has(top)
-  claim if succeeds {
-    every at, calls in result { calls.edge == result[0].edge + at }
-  }
-
   claim every stored: Stored {
     if succeeds and @reads(stored) { (old self).reads(stored) and are_all(stored, result, chain) }
   }
@@ -40,11 +38,11 @@ pub fn Searcher.find<S: Source>(edit self, chain: [u32]) -> List<Calls> {
   })
 }
 
-pub data Found { chain: Size, calls: Calls }
+data Found { chain: Size, calls: Calls }
 
 // Takes one step for each service in a chain, however many trees have it. The chains come back in
 // no order. One is left out only if it doesn't occur, or has fewer than two services.
-pub fn Searcher.find_each<S: Source>(edit self, chains: [[u32]]) -> List<Found> {
+fn Searcher.find_each<S: Source>(edit self, chains: [[u32]]) -> List<Found> {
   proved require every chain in chains { not chain.has(top) }
   claim if succeeds { result.size <= chains.size }
   claim every stored: Stored {
@@ -186,14 +184,106 @@ spec fn Calls.amount(self, stored: Stored, only_failed: Bool) -> Int {
   stored.in_runs(@edge, @runs.start, @runs.end, only_failed)
 }
 
+spec fn add_up_to(stored: Stored, found: [Calls], total: Tally) -> Bool {
+  total.count == amount_in(stored, found, false)
+    and total.failures == amount_in(stored, found, true)
+}
+
+spec fn amount_in(stored: Stored, found: [Calls], only_failed: Bool) -> Int {
+  found.sum(calls => calls.amount(stored, only_failed))
+}
+
+pub fn Searcher.tally_of_chain<S: Source>(edit self, chain: [u32]) -> Tally {
+  proved require not chain.has(top)
+  claim every stored: Stored {
+    if succeeds and @reads(stored) { (old self).reads(stored) and stored.gives(chain, result) }
+  }
+
+  found = @find(chain)
+  prove every stored: Stored {
+    if are_all(stored, found, chain) {
+      every only_failed: Bool {
+        stored.occurrences(chain, only_failed) == amount_in(stored, found, only_failed)
+      }
+    }
+  } by {
+    found_add_up(stored, chain, found)
+  }
+
+  @tally(found)
+}
+
 pub fn Searcher.tally<S: Source>(edit self, found: [Calls]) -> Tally {
+  claim every stored: Stored {
+    if succeeds and @reads(stored) {
+      (old self).reads(stored) and add_up_to(stored, found, result)
+    }
+  }
+
   var total = Tally {}
-  for stretch in @stretches_of(found) { total = total.plus(stretch.tally()) }
+  stretches = @stretches_of(found)
+  for at, stretch in stretches {
+    invariant every stored: Stored { not @reads(stored) or add_up_to(stored, found[..at], total) }
+
+    total = total.plus(stretch.tally())
+  }
+
   total
 }
 
+// Tallies many chains at once. An empty one is found 0 times.
+pub fn Searcher.tally_each<S: Source>(edit self, chains: [[u32]]) -> List<Tally> {
+  proved require every chain in chains { not chain.has(top) }
+  claim if succeeds { result.size == chains.size }
+  claim every stored: Stored {
+    if succeeds and @reads(stored) {
+      every at, chain in chains { chain.is_empty() or stored.gives(chain, result[at]) }
+    }
+  }
+
+  found = @find_each(chains)
+  stretches = @stretches_of(found.map(one => one.calls))
+  var tallies = List.filled(chains.size, Tally {})
+  for at, stretch in stretches {
+    invariant are_filled(tallies, found[..at], stretches)
+
+    tallies[found[at].chain] = stretch.tally()
+  }
+
+  prove every stored: Stored {
+    every at, chain in chains {
+      if @reads(stored) and chain.size > 1 { stored.gives(chain, tallies[at]) }
+    }
+  } by {
+    filled_rightly(stored, chains, at, found, stretches, tallies)
+  }
+
+  for at, chain in chains {
+    invariant every stored: Stored {
+      every other, services in chains {
+        if @reads(stored) and (services.size > 1 or (services.size == 1 and other < at)) {
+          stored.gives(services, tallies[other])
+        }
+      }
+    }
+
+    if chain.size == 1 {
+      prove chain == [chain[0]]
+      tallies[at] = @tally_of_service(chain[0])
+    }
+  }
+
+  tallies
+}
+
 // A service's edges are side by side, so this needn't visit each of them.
-pub fn Searcher.tally_of_service<S: Source>(edit self, service: u32) -> Tally {
+fn Searcher.tally_of_service<S: Source>(edit self, service: u32) -> Tally {
+  claim every stored: Stored {
+    if succeeds and @reads(stored) { (old self).reads(stored) and stored.gives([service], result) }
+  } by {
+    service_adds_up(stored, service, @catalog.graph.edges_into(service), @catalog.graph.edges.size)
+  }
+
   (samples, columns) = (@catalog.samples_into(service), @catalog.columns)
   checked_stretch(@totals(columns.nodes_before, samples), @totals(columns.failures_before, samples))
     .tally()
