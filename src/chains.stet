@@ -20,6 +20,27 @@ pub fn parse(text: [u8]) -> Chain {
 
 pub fn Chain.written(self) -> Text { @names.join(" ") }
 
+// Whether a tree has this chain, going only by its line as the commands print it.
+pub fn Chain.is_in(self, line: [u8]) -> Bool {
+  wanted = @names.map(name => name.bytes)
+  var path = List<[u8]>(), at = 0
+  while at < line.size {
+    size = line[at..].find_in_or_end(punctuation)
+    if size > 0 {
+      path.push(line[at..at + size])
+      if path.ends_with(wanted) { return true }
+    } else if line[at] is ' ' | ')' {
+      path.pop()
+    }
+
+    at += max(size, 1)
+  }
+
+  false
+}
+
+const punctuation = ascii_set(" ()!\n")
+
 expect parse(" a,b\t c ").names == ["a", "b", "c"]
 expect parse(" , ") fails BadChain.empty
 expect parse("a b!") fails BadChain.bad_name

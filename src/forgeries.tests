@@ -11,7 +11,7 @@ import ./samples { catalog_of, chains_in, file_of }
 
 const sample = "b(c(a!) a)\na(c! b a(a(b)))\n"
 
-fn forged(take file: List<u8>, at: Size, byte: u8) -> List<u8> {
+pub fn forged(take file: List<u8>, at: Size, byte: u8) -> List<u8> {
   file[at] = byte
   file.store_le32(file.size - 4, crc.crc32c(0, file[..file.size - 4]))
   file

@@ -85,10 +85,7 @@ fn run(command: Command) {
     :build(trees, options) => build(trees, options.out)
     :count(file, services) if services.is_empty() => count_each_line(load(file))
     :count(file, services) => count(file, services)
-    :examples(file, services, options) => answer(file, services, (index, chain) => {
-      trees = index.examples(chain, options.limit)
-      reports.examples(trees, index.lines(trees))
-    })
+    :examples(file, services, options) => examples(file, services, options)
     :blame(file, services, options) => blame(file, services, options)
     :trees(file, numbers) if numbers.is_empty() => load(file).print_all_trees(text => print(text))
     :trees(file, numbers) => print_trees(load(file), numbers)
@@ -177,6 +174,19 @@ fn count(file: cli.File, services: [Text]) {
   }
 
   answer(file, services, (index, chain) => reports.count(chain, index.tally(chain)))
+}
+
+fn examples(file: cli.File, services: [Text], options: Examples) {
+  claim if succeeds { print.calls.size == 1 }
+  claim before print(text) {
+    any reports.examples returned report { text == report.bytes }
+  }
+
+  claim before reports.examples(shown) {
+    any Index.examples returned found { shown == found }
+  }
+
+  answer(file, services, (index, chain) => reports.examples(index.examples(chain, options.limit)))
 }
 
 fn blame(file: cli.File, services: [Text], options: Blame) {

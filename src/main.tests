@@ -4,6 +4,7 @@ import server/scenarios {
   CommandResult, check_all_or_nothing, check_concurrent, read_file, read_file_bytes, run_command,
   start_command, write_file,
 }
+import ./forgeries
 import ./model
 import ./samples
 import ./syntax
@@ -80,6 +81,34 @@ test "examples" with scenarios {
     expect run_command("examples index db").stdout.lines().size == 3
     expect run_command("examples index web db") == printed("")
     expect run_command("examples index").exit_code == 2
+  })
+}
+
+test "a tree that lacks the chain isn't shown, whatever the index says" with scenarios {
+  with_shop(() => {
+    // This relabels the call that failed, so that the tree reads a(c! c).
+    write_file("forged", forgeries.forged(samples.file_of("a(b! c)"), 24, 0b11))
+    expect run_command("trees forged") == printed("a(c! c)\n")
+    expect run_command("examples forged a b") == refused(Unreadable.inconsistent.message)
+  })
+}
+
+test "the printed examples are the trees in which a walk finds the chain" (steps: List<model.Step>)
+    with scenarios {
+  trees = model.grow(steps)
+  with_shop(() => {
+    expect run_command("build - -o index", input: model.written(trees)).exit_code == 0
+    for chain in model.all_chains(2) {
+      var failing = "", others = ""
+      for number, tree in trees {
+        found = model.occurrences([tree], chain)
+        edit lines = if found.any(one => one.failed) { failing } else { others }
+        if not found.is_empty() { lines.add("{number + 1}: {tree.written()}\n") }
+      }
+
+      expect run_command("examples index {chain.join(" ")} -n {trees.size}").stdout
+        == failing + others
+    }
   })
 }
 

@@ -16,7 +16,7 @@ import ./lines
 import ./many_counts { Answers, Directory }
 import ./span { Span }
 import ./syntax
-import ./tallies { Breakdown, Distance, Tally }
+import ./tallies { Breakdown, Distance, Example, Tally }
 import ./v1/callers as v1_callers
 import ./v1/examples as v1_examples
 import ./v1/index_file
@@ -197,8 +197,23 @@ fn Index.split_by_caller(self, chain: Chain, distance: Distance) -> Breakdown {
   }
 }
 
-// Trees count from 0.
-pub fn Index.examples(self, chain: Chain, limit: Size) -> List<Size> {
+// Each tree is read back from its line, which shares no code with finding it.
+pub fn Index.examples(self, chain: Chain, limit: Size) -> List<Example> {
+  claim if succeeds {
+    every example in result { chain.is_in(example.line) }
+  }
+
+  trees = @trees_with(chain, limit)
+  var found = List<Example>()
+  for at, line in take @lines(trees) {
+    if not chain.is_in(line) { fail Unreadable.inconsistent }
+    found.push(Example { tree: trees[at], line })
+  }
+
+  found
+}
+
+fn Index.trees_with(self, chain: Chain, limit: Size) -> List<Size> {
   match self {
     :current(opened) => opened.search(limit, (edit searcher) => {
       found = find(edit searcher, chain)

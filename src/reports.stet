@@ -5,7 +5,7 @@ import ./blame {
   most_failures,
 }
 import ./chains { Chain }
-import ./tallies { Breakdown, Caller, Tally, failed_by, found_by, total_of }
+import ./tallies { Breakdown, Caller, Example, Tally, failed_by, found_by, total_of }
 
 pub fn contents(tree_count: Size, call_count: Size, service_count: Size) -> Text {
   trees = tree_count.with_noun("tree", "trees")
@@ -17,9 +17,11 @@ pub fn contents(tree_count: Size, call_count: Size, service_count: Size) -> Text
 pub fn count(chain: Chain, tally: Tally) -> Text { "{chain.written()}: {summary(tally)}\n" }
 
 // Each line has a tree's number, counting from 1, and the tree.
-pub fn examples(trees: [Size], lines: [Text]) -> Text {
+pub fn examples(found: [Example]) -> Text {
+  claim result.bytes == found.flat_map(example => "{example.tree + 1}: {example.line}".bytes)
+
   var out = ""
-  for at, tree in trees { out.add("{tree + 1}: {lines[at]}") }
+  for example in found { out.add("{example.tree + 1}: {example.line}") }
   out
 }
 

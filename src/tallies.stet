@@ -38,3 +38,6 @@ pub spec fn failed_by(callers: [Caller]) -> Int { callers.sum(caller => caller.t
 // How many calls above the chain's first service a caller is. Its direct caller is 1. The upper
 // bound is that of any Size.
 pub type Distance = Int where 1 <= it <= 1 << 56
+
+// A tree that has a chain in it. Trees count from 0.
+pub data Example { tree: Size, line: Text }

@@ -12,14 +12,24 @@ pub fn trees_with<S: Source>(
   found: [Calls],
   limit: Size,
 ) -> List<Size> {
+  claim if succeeds {
+    result.size <= limit and every tree in result { result.count_of(tree) == 1 }
+  }
+
   var trees = List<Size>(), seen = Set<Call>()
   for wants_failures in [true, false] {
+    invariant trees.size <= limit and are_seen_once(trees, seen)
+
     first = trees.size
     for calls in found {
+      invariant trees.size <= limit and are_seen_once(trees, seen)
+
       if trees.size == limit { break }
       stretch = searcher.stretches_of([calls])[0]
       span = if wants_failures { stretch.failures } else { stretch.nodes }
       for at in span.start..span.end {
+        invariant trees.size <= limit and are_seen_once(trees, seen)
+
         if trees.size == limit { break }
         call = if wants_failures {
           searcher.call_at_failure(calls.edge, at)
@@ -37,11 +47,25 @@ pub fn trees_with<S: Source>(
   trees
 }
 
+spec fn are_seen_once(trees: [Size], seen: Set<Call>) -> Bool {
+  every tree in trees {
+    trees.count_of(tree) == 1 and seen.has(Call { caller: top, row: tree })
+  }
+}
+
 // Returns none on meeting a call that an earlier climb passed, since that found the same tree. So
 // no call is climbed twice, however often one deep tree has the chain.
 fn new_tree_of<S: Source>(edit searcher: Searcher<S>, start: Call, edit seen: Set<Call>) -> Size? {
+  claim every call in old seen { seen.has(call) }
+  claim if succeeds and result is some(tree) {
+    root = Call { caller: top, row: tree }
+    seen.has(root) and not (old seen).has(root)
+  }
+
   var call = start
   while not seen.has(call) {
+    invariant every earlier in old seen { seen.has(earlier) }
+
     seen.add(call)
     if call.caller == top { return call.row }
     call = searcher.parent(call)
