@@ -160,6 +160,8 @@ fn may_replace(path: Path) -> Bool {
 }
 
 fn load(named: cli.File) -> Index {
+  claim if succeeds { Index.new returned _ }
+
   Index(io.open(named.path())) catch Unreadable(e) {
     fail Refusal { message: "{named.text()}: {e.message}" }
   }

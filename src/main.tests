@@ -339,12 +339,57 @@ test "a file that isn't a whole index is refused" with scenarios {
 
 test "an index that's written over after its check gives no answer" with scenarios {
   with_shop(() => {
-    index = Index(io.open("index"))
-    expect index.tally(chains.parse("db")).count == 6
+    (index, chain) = (Index(io.open("index")), chains.parse("db"))
+    expect index.tally(chain).count == 6
 
     _ = tasks.sleep(1s)
     io.open_to_write("index").write_at(8, [0])
-    expect index.tally(chains.parse("db")) fails io.Error { reason: :changed, .. }
+    expect index.tally(chain) fails io.Error { reason: :changed, .. }
+  })
+}
+
+test "nor does any other question, even if the bytes that it reads are the same" with scenarios {
+  with_shop(() => {
+    (index, chain) = (Index(io.open("index")), chains.parse("db"))
+    write_file("chains", "db\n")
+    _ = tasks.sleep(1s)
+    io.open_to_write("index").write_at(0, [0])
+    expect index.breakdown(chain, 1) fails io.Error { reason: :changed, .. }
+    expect index.examples(chain, 1) fails io.Error { reason: :changed, .. }
+    expect index.lines([0]) fails io.Error { reason: :changed, .. }
+    expect index.print_all_trees(_ => {}) fails io.Error { reason: :changed, .. }
+    expect index.count_each_line(io.reader("chains"), (_, _) => {}) fails io.Error {
+      reason: :changed,
+      ..,
+    }
+  })
+}
+
+test "no command prints anything from a damaged index" with scenarios {
+  command =
+    each("count bad db", "count bad", "blame bad db", "examples bad db", "trees bad 1", "trees bad")
+  with_shop(() => {
+    file = samples.file_of(shop)
+    var damaged: List<List<u8>> = [[], file[..8].list(), file[..file.size - 1].list(), file + file]
+
+    // The second of these makes it claim to be in the first format.
+    for (at, flips) in [
+      (0, u8(1)),
+      (7, 3),
+      (7, 1),
+      (8, 1),
+      (file.size - 21, 1),
+      (file.size - 1, 128),
+    ] {
+      damaged.push(file)
+      damaged[damaged.size - 1][at] ^= u8(flips)
+    }
+
+    for bytes in damaged {
+      write_file("bad", bytes)
+      outcome = run_command(command, input: "db\n")
+      expect outcome.exit_code == 1 and outcome.stdout == ""
+    }
   })
 }
 

@@ -39,6 +39,12 @@ const runs_per_batch = 32
 
 // Checks the whole file. One that isn't in the present format is left to the first format's reader.
 pub fn Index.new(take file: io.File) -> Index {
+  claim if succeeds and result is :current(opened) {
+    any frame.read(whole, _) returned catalog {
+      io.File.size returned whole and identical(opened.catalog, catalog)
+    }
+  }
+
   (checked, size) = (file.stat(), file.size())
   if size < index_file.header_size
       or file.read_exact(0, magic.size + 1) != concat([magic, [frame.version]]) {
@@ -56,6 +62,8 @@ fn Opened.search<T: Owned, E>(
   tree_count: Size = 0,
   ask: fn(edit Searcher<OnDisk>) -> T fails E,
 ) -> T {
+  claim if succeeds { Opened.require_unchanged returned _ }
+
   on_disk = OnDisk(@file, @size, 32 + 256 * min(tree_count, 7))
   var searcher = Searcher { catalog: @catalog, source: on_disk }
   answer = ask(edit searcher)
@@ -64,6 +72,12 @@ fn Opened.search<T: Owned, E>(
 }
 
 fn Opened.require_unchanged(self) {
+  claim if succeeds {
+    last io.File.stat returned latest
+      and latest.size == @checked.size
+      and latest.modified == @checked.modified
+  }
+
   now = @file.stat()
   if (now.size, now.modified) != (@checked.size, @checked.modified) { fail @file.error(:changed) }
 }

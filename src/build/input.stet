@@ -110,6 +110,8 @@ fn parse_with(add_stretch: fn(edit Parser) fails BadLine | io.Error) -> Outcome 
 type Tapes { tapes: List<List<u8>> = [], line_count: Size = 0 }
 
 fn Tapes.add(edit self, take outcome: Outcome) {
+  claim fails == (old outcome is :refused(_))
+
   match take outcome {
     :parsed(parsed) => {
       @line_count += parsed.line_count

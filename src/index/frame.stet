@@ -50,17 +50,32 @@ pub fn read(
   size: Size,
   fill: concurrent fn(Size, edit [u8]) fails Unreadable | io.Error,
 ) -> Catalog {
-  if size < start_bytes + end_bytes { fail Unreadable.wrong_size }
-  var end = [u8(0); end_bytes]
-  fill(size - end_bytes, edit end)
-  if end.load_le64(8) != u64(size) { fail Unreadable.wrong_size }
-  if end.load_le32(16) != checksum_of(size - checksum_bytes, fill) { fail Unreadable.bad_checksum }
+  claim if succeeds {
+    any read_end(_, _) returned end {
+      end.file_size == size and any checksum_of(covered, _) returned found {
+        covered == size - 4 and found == end.checksum
+      }
+    }
+  }
 
-  if not (start_bytes <= end.load_le64(0) <= u64(size - end_bytes)) { fail Unreadable.inconsistent }
-  parts = Span { start: start_bytes, end: Int(end.load_le64(0)) }
+  if size < start_bytes + end_bytes { fail Unreadable.wrong_size }
+  end = read_end(size, fill)
+  if end.file_size != u64(size) { fail Unreadable.wrong_size }
+  if end.checksum != checksum_of(size - checksum_bytes, fill) { fail Unreadable.bad_checksum }
+
+  if not (start_bytes <= end.catalog_at <= u64(size - end_bytes)) { fail Unreadable.inconsistent }
+  parts = Span { start: start_bytes, end: Int(end.catalog_at) }
   var bytes = List.filled(size - end_bytes - parts.end, u8(0))
   fill(parts.end, edit bytes)
   catalog.decode(bytes, parts) else fail Unreadable.inconsistent
+}
+
+type End { catalog_at: u64, file_size: u64, checksum: u32 }
+
+fn read_end(size: Size, fill: concurrent fn(Size, edit [u8]) fails Unreadable | io.Error) -> End {
+  var end = [u8(0); end_bytes]
+  fill(size - end_bytes, edit end)
+  End { catalog_at: end.load_le64(0), file_size: end.load_le64(8), checksum: end.load_le32(16) }
 }
 
 // Each core takes a stretch at a time, and reads it through a buffer that stays in its cache.
