@@ -1,5 +1,5 @@
 // Parses lines of trees into tapes.
-part scanner
+part scanner, proofs/scanner
 
 import ../rows { Edge, top }
 import ../syntax { bad_line, byte_order_mark, name_ends, separators }

@@ -95,37 +95,118 @@ fn Parser.scan(edit self, padded: [u8]) -> Bool {
 // Writes where each token starts, and then where the lines end. Counts the tokens and the lines.
 simd fn find_starts(padded: [u8], edit starts: [u32]) -> (Size, Size) {
   require padding <= padded.size <= most_scanned_bytes + padding
+  spec end = padded.size - padding
+  claim result.0 == names_before(padded, end) and starts[result.0] == end
+  claim every at in 0..end {
+    not starts_name(padded, at)
+      or starts.get(names_before(padded, at)) is some(start) and start == at
+  }
+
+  claim result.1 == padded[..end].count_of('\n')
 
   size = padded.size - padding
   var count: Size = 0, line_count: Size = 0, in_name = u64(0)
-  for at in 0..size by 64 {
-    block = padded[at..at + 64]
-    inside = ~u64(0) >> max(at + 64 - size, 0)
-    letters = ~masks.bitmask_x64(k => is_delimiter(block[k])) & inside
-    line_count += (masks.bitmask_x64(k => block[k] == '\n') & inside).count_ones()
-    var initials = letters & ~((letters <<% 1) | in_name), to = count
+  for block in 0..size.ceil_div(64) {
+    spec done = min(64 * block, size)
+
+    invariant count == names_before(padded, done) and line_count == padded[..done].count_of('\n')
+    invariant done == size or in_name == Int(is_in_name(padded, done - 1))
+    invariant every earlier in 0..done {
+      number = names_before(padded, earlier)
+      not starts_name(padded, earlier)
+        or number < count and starts.get(number) is some(start) and start == earlier
+    }
+
+    at = 64 * block
+    (letters, line_feeds) = letters_and_line_feeds(padded[at..at + 64], min(size - at, 64))
+    initials = letters & ~((letters <<% 1) | in_name)
+    prove every k in 0..64 {
+      has_bit(initials, k)
+        == (has_bit(letters, k) and not if k == 0 { in_name == 1 } else { has_bit(letters, k - 1) })
+    }
+
+    prove low_bits(initials, min(size - at, 64)) == initials
+    proof block_is_counted(padded, at, initials, line_feeds, min(size - at, 64))
+    prove every earlier in at..min(at + 64, size) {
+      starts_name(padded, earlier) == has_bit(initials, earlier - at)
+        and names_before(padded, earlier) == count + low_bits(initials, earlier - at).count_ones()
+    }
+
+    list_ones(initials, at, count, edit starts)
+    line_count += line_feeds.count_ones()
     in_name = letters >> 63
     count += initials.count_ones()
-
-    // Writing a fixed number, of which the spare ones are overwritten, saves a branch on each.
-    loop {
-      edit some_starts = starts[to..to + 7]
-      for k in 0..7 {
-        some_starts[k] = u32(at + masks.first_set_bit(initials))
-        initials = masks.clear_first_set_bit(initials)
-      }
-
-      to += 7
-      if to >= count { break }
-    }
   }
 
   starts[count] = u32(size)
   (count, line_count)
 }
 
+spec fn is_in_name(text: [u8], at: Int) -> Bool {
+  text.get(at) is some(byte) and not delimiters.has(byte)
+}
+
+spec fn starts_name(text: [u8], at: Int) -> Bool {
+  is_in_name(text, at) and not is_in_name(text, at - 1)
+}
+
+spec fn names_before(text: [u8], end: Int) -> Int {
+  decreases end
+
+  if end <= 0 {
+    0
+  } else {
+    names_before(text, end - 1) + Int(starts_name(text, end - 1))
+  }
+}
+
+// Each mask has a bit for each of the block's first `size` bytes.
+inline fn letters_and_line_feeds(block: [u8], size: Int) -> (u64, u64) {
+  proved require block.size == 64 and 0 < size <= 64
+  claim every k in 0..64 {
+    has_bit(result.0, k) == (k < size and not delimiters.has(block[k]))
+  }
+
+  claim every k in 0..64 { has_bit(result.1, k) == (k < size and block[k] == '\n') }
+  claim low_bits(result.0, size) == result.0 and low_bits(result.1, size) == result.1
+
+  inside = ~u64(0) >> (64 - size)
+  letters = ~masks.bitmask_x64(k => is_delimiter(block[k]))
+  (letters & inside, masks.bitmask_x64(k => block[k] == '\n') & inside)
+}
+
+// Writes `at` plus the position of each of the word's ones, from `listed[first]` on.
+inline fn list_ones(word: u64, at: Size, first: Size, edit listed: [u32]) {
+  claim every earlier in 0..first { listed.get(earlier) == (old listed).get(earlier) }
+  claim are_listed(listed, first, word.count_ones(), at, word, 0)
+
+  // Writing a fixed number, of which the spare ones are overwritten, saves a branch on each.
+  var left = word, to = first
+  loop {
+    invariant to >= first and are_listed(listed, first, to - first, at, word, left)
+    invariant every earlier in 0..first { listed.get(earlier) == (old listed).get(earlier) }
+
+    edit next = listed[to..to + 7]
+    for k in 0..7 {
+      invariant are_listed(listed, first, to - first + k, at, word, left)
+      invariant every earlier in 0..first { listed.get(earlier) == (old listed).get(earlier) }
+
+      proof ones.ranks_without_first(left)
+      next[k] = u32(at + masks.first_set_bit(left))
+      left = masks.clear_first_set_bit(left)
+    }
+
+    to += 7
+    if to >= first + word.count_ones() { break }
+  }
+
+  proof ones.ranks_are_lower(word, 64)
+}
+
 // Apart from a tab, no two delimiters have the same low four bits.
 inline fn is_delimiter(byte: u8) -> Bool {
+  claim result == delimiters.has(byte)
+
   by_low_bits: [u8; 16] = [' ', '!', 0, 0, 0, 0, 0, 0, '(', ')', '\n', 0, ',', '\r', 0, 0]
   (by_low_bits[Int(byte & 15)] == byte) | (byte == '\t')
 }
@@ -145,6 +226,13 @@ simd fn Scanner.guess(edit self, text: [u8], count: Size) {
 
 // Fills in `tokens` from `first` on, and returns the position of one that isn't known, or `count`.
 simd fn Scanner.look_up(edit self, first: Size, count: Size) -> Size {
+  // However the hashes collide, a token is only taken for one with the very same spelling.
+  claim every at in first..result {
+    @spellings.get(at) is some(spelling)
+      and @tokens.get(at) is some(token)
+      and @known.has(Known { spelling, token })
+  }
+
   (guesses, known, spellings) = (@guesses[..count], @known[..], @spellings[..count])
   edit tokens = @tokens[..count]
   for at in first..count {
@@ -166,6 +254,8 @@ simd fn Scanner.look_up(edit self, first: Size, count: Size) -> Size {
 }
 
 inline fn Known.is_spelled(self, spelling: Spelling) -> Bool {
+  claim result == (@spelling == spelling)
+
   masks.bitmask_x32(k => @spelling[k] == spelling[k]) == ~u32(0)
 }
 
@@ -174,6 +264,9 @@ const ones_then_zeros: List<u8> =
 
 inline fn spelling_of(text: [u8], start: Size, size: Size) -> Spelling {
   require size <= spelling_bytes
+  claim every k in 0..spelling_bytes {
+    result[k] == if k < size { text[start + k] } else { 0 }
+  }
 
   (bytes, mask) = (text[start..start + spelling_bytes], ones_then_zeros[spelling_bytes - size..])
   var spelling: Spelling = [0; spelling_bytes]

@@ -1,23 +1,8 @@
-// Why counting the ones in a block's word counts its rows.
+// Why counting the ones in a block's word counts its rows, and why packing loses none of them.
 part of planes
 
-spec fn low_bits(word: u64, count: Int) -> u64 {
-  if count <= 0 { 0 } else if count >= 64 { word } else { word & ~(~u64(0) <<% count) }
-}
-
-proof fn one_more_bit(word: u64, k: Int) {
-  require 0 <= k < 64
-  claim low_bits(word, k + 1).count_ones()
-      == low_bits(word, k).count_ones() + Int(has_bit(word, k)) by {
-    cases k
-  }
-}
-
-proof fn shift_keeps_low_bits(word: u64, count: Int) {
-  require 1 <= count <= 64
-  claim (word <<% (64 - count)).count_ones() == low_bits(word, count).count_ones() by {
-    cases count
-  }
+import ../../proofs/ones {
+  lacks_first_ones, low_bits, next_one, one_more_bit, shift_keeps_low_bits,
 }
 
 // The word has a bit for each of a block's rows that's of this kind, from row `start` on.
@@ -78,22 +63,6 @@ proof fn ones_extend_count(
 
   ones_count_rows(layout, packed, kind, block, 64 * block, word, count)
   counts_add_up(layout, packed, kind, 0, 64 * block, 64 * block + count)
-}
-
-spec fn lacks_first_ones(bits: u64, word: u64, count: Int) -> Bool {
-  cleared = low_bits(word, masks.first_set_bit(bits))
-  bits != 0 and bits == word ^ cleared and cleared.count_ones() == count
-}
-
-proof fn next_one(bits: u64, word: u64, count: Int) {
-  require lacks_first_ones(bits, word, count), count + 1 < word.count_ones()
-  claim lacks_first_ones(masks.clear_first_set_bit(bits), word, count + 1)
-
-  (first, rest) = (masks.first_set_bit(bits), masks.clear_first_set_bit(bits))
-  one_more_bit(word, first)
-  prove has_bit(word, first) by { cases first }
-  prove rest == word ^ low_bits(word, first + 1) by { cases first }
-  prove low_bits(word, masks.first_set_bit(rest)) == low_bits(word, first + 1) by { cases first }
 }
 
 spec fn Layout.is_packed_up_to(self, packed: [u8], unpacked: [u8], block: Int, end: Int) -> Bool {
