@@ -78,7 +78,7 @@ fn Parser.add_tree(edit self, line: [u8], number: Size) {
     has_failed = line.get(at) == '!'
     at += Int(has_failed)
     place = @place_of(Edge { caller, callee })
-    tape.write(place, rows.last | (u8(has_failed) * rows.failed), byte => @calls.push(byte))
+    tape.write(place, rows.last | (u8(has_failed) * rows.failed), edit @calls)
 
     var end = at, row: Size = @calls.size - 1
     at = line.skip(end, separators)

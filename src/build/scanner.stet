@@ -359,7 +359,7 @@ fn Parser.add_calls(edit self, count: Size, unplaced: [Unplaced]) {
     place = @place_of(edge)
     if place < tape.short_places { @scanner.callees[edge.caller][place] = u16(edge.callee) }
     @calls.extend(@scanner.calls[added..call])
-    tape.write(place, @scanner.calls[call], byte => @calls.push(byte))
+    tape.write(place, @scanner.calls[call], edit @calls)
     added = call + 1
   }
 
