@@ -110,8 +110,22 @@ pub spec fn Graph.lacks_one_of(self, names: [Text]) -> Bool {
   }
 }
 
+// How many edges have a lower caller than this.
+pub spec fn Graph.edges_before(self, caller: Int) -> Int {
+  claim 0 <= result <= @edges.size and (caller > 0 or result == 0)
+  claim caller < @names.size or result == @edges.size
+
+  callers = @edges.map(edge => edge.caller)
+  prove every count in 0..callers.size + 1 {
+    caller < @names.size or lower(callers, count, caller) == count
+  }
+
+  lower(callers, callers.size, caller)
+}
+
 // Returns the numbers of a caller's edges, by place.
 pub fn Graph.edges_from(self, caller: u32) -> [u32] {
+  claim result.size == @edges_before(caller + 1) - @edges_before(caller)
   claim every place, number in result {
     number < @edges.size and @edges[number].caller == caller and @places[number] == place
   }

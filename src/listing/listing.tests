@@ -76,3 +76,14 @@ test "the limit is on all of a batch's trees together" {
     batch_calls: each(1500, 2999),
   }) fails TooLarge.batch
 }
+
+test "and of each length before a sibling, with or without a failure" {
+  mark = each("", "!")
+  lines = List.filled_by(40, n => "r({"a{mark}(".repeat(n)}b{mark}{")".repeat(n)} c)\n")
+  check_round_trip(lines.join(""))
+}
+
+test "names that are too long for the speller's table of sizes" {
+  name = "n".repeat(each(255, 256, 288, 5000))
+  check_round_trip("{name}!({name} é{name}!)\n")
+}

@@ -98,6 +98,15 @@ fn Stage.take_groups(
   }
 }
 
+// The tokens are the narrow rows from `at` on, up to the first that's a last call.
+spec fn is_group(tokens: [u32], base: u32, all_rows: [u8], at: Int) -> Bool {
+  tokens.size > 0 and every k, token in tokens {
+    all_rows.get(at + k) is some(row)
+      and token == base + row
+      and (row & rows.last != 0) == (k == tokens.size - 1)
+  }
+}
+
 // Takes groups for as long as each is one word of narrow rows that fits, and returns how many.
 simd fn Stage.take_short_groups(
   edit self,
@@ -117,22 +126,45 @@ simd fn Stage.take_short_groups(
     all_rows.prefetch(later[done].at() + 2 * padding)
     Group { run, base } = groups[done]
     edit at = cursors[run - first].at_and_width
-    if at > u64(all_rows.size - padding) or end + padding > out.size { break }
-    some_rows = all_rows[Int(at)..][..padding]
-    lasts = some_rows.load_le64(0) & (0x0101_0101_0101_0101 * rows.last)
-    if lasts == 0 or base > u32.max_value() - 255 { break }
-
-    size = lasts.trailing_zeros() / 8 + 1
+    size = take_short_group(at, base, all_rows, edit out, end) else break
     at += u64(size)
-    var tokens = [u32(0); padding]
-    for k in 0..padding { tokens[k] = base + some_rows[k] }
-    out[end..end + padding].copy_from(tokens)
     end += size
     done += 1
   }
 
   out_end = end
   done
+}
+
+// Returns the group's size. A wide cursor's `at` is past every row.
+inline fn take_short_group(
+  at: u64,
+  base: u32,
+  all_rows: [u8],
+  edit out: [u32],
+  start: Size,
+) -> Size? {
+  require all_rows.size >= padding
+  claim out.first_items(start) == (old out).first_items(start)
+  claim if result is some(size) {
+    start + size <= out.size and is_group(out[start..start + size], base, all_rows, at)
+  }
+
+  if at > u64(all_rows.size - padding) or start + padding > out.size { return none }
+  some_rows = all_rows[Int(at)..][..padding]
+  lasts = some_rows.load_le64(0) & (0x0101_0101_0101_0101 * rows.last)
+  if lasts == 0 or base > u32.max_value() - 255 { return none }
+
+  size = lasts.trailing_zeros() / 8 + 1
+  proof loaded_word_has_bytes(some_rows, 0)
+  prove every k in 0..8 {
+    k >= size or (byte_of(some_rows.load_le64(0), k) & rows.last != 0) == (k == size - 1)
+  }
+
+  var tokens = [u32(0); padding]
+  for k in 0..padding { tokens[k] = base + some_rows[k] }
+  out[start..start + padding].copy_from(tokens)
+  size
 }
 
 fn take_any_group(
@@ -142,9 +174,26 @@ fn take_any_group(
   edit out: List<u32>,
   start: Size,
 ) -> Size {
+  claim if succeeds and not (old cursor).is_wide() {
+    start <= result <= out.size
+      and is_group(out[start..result], base, tables.rows, old cursor.at_and_width)
+      and cursor.at_and_width == old cursor.at_and_width + result - start
+  }
+
   all_rows = tables.rows[..]
   var end = start
   loop {
+    invariant start <= end
+      and if not (old cursor).is_wide() {
+        cursor.at_and_width == old cursor.at_and_width + end - start < 1 << 56
+          and every k in 0..end - start {
+            all_rows.get(old cursor.at_and_width + k) is some(taken)
+              and taken & rows.last == 0
+              and out.get(start + k) is some(token)
+              and token == base + taken
+          }
+      }
+
     // No batch has more rows than the whole index.
     if max(cursor.at(), end) >= all_rows.size - padding { fail Unreadable.inconsistent }
     if end + padding > out.size {
