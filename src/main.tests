@@ -56,6 +56,23 @@ test "count reads chains from standard input, up to the first bad one" with scen
   })
 }
 
+test "count answers chains as they arrive, and numbers their lines from the first" with scenarios {
+  with_shop(() => {
+    process = start_command("count index")
+    for sent, line in ["\u{feff}pay db\n", "pay db\n", "\npay db\n"] {
+      process.type_text(line)
+      _ = tasks.sleep(1s)
+      expect process.stdout() == "pay db: 1 found, 0 failed (0.00%)\n".repeat(sent + 1)
+    }
+
+    // A byte-order mark is only skipped on the first line, wherever the input is cut.
+    process.type_text("\u{feff}db\npay!\n")
+    expect process.wait_for_exit(1m) == 1
+    expect process.stdout().ends_with("\u{feff}db: 0 found\n")
+    expect process.stderr().contains("callpath: line 6: ")
+  })
+}
+
 test "the printed counts equal a walk over the trees" (steps: List<model.Step>) with scenarios {
   trees = model.grow(steps)
   all_chains = model.all_chains(3)
@@ -226,6 +243,20 @@ test "all the trees come back in order, however many there are" with scenarios {
   with_shop(() => {
     expect run_command("build - -o index", input: text).exit_code == 0
     expect run_command("trees index") == printed(text)
+  })
+}
+
+test "and so do more than a batch of them by number, or from the first format" with scenarios {
+  lines = List.filled_by(trees_per_batch + 1, number => "s{number % 7}\n")
+  numbers = List.filled_by(lines.size, at => "{lines.size - at}").join(" ")
+  with_shop(() => {
+    write_file("index", samples.file_of(lines.join("")))
+    expect run_command("trees index {numbers}") == printed(lines.reversed().join(""))
+
+    var file = List<u8>()
+    index_file.write(samples.plain_index_of(lines.join("")), piece => file.extend(piece))
+    write_file("old", file)
+    expect run_command("trees old") == printed(lines.join(""))
   })
 }
 

@@ -50,6 +50,14 @@ pub fn each_large_forest() -> Text {
   }
 }
 
+// Trees in which `a` calls each of the others, over more than a page. There are just enough of
+// them, or one too many, for a place to fit in one byte of a tape, one of a row, or two of a row.
+pub fn each_limit_of_callees() -> (Size, Text) {
+  count = each(16, 17, 32, 33, 8192, 8193)
+  calls = List.filled_by(count, callee => "s{callee}!(z)").join(" ")
+  (count, "a({calls})\n".repeat(2048 / count + 1))
+}
+
 // Random trees from any number of services. Half of the calls go to the first three.
 pub fn fleet(service_count: Size, call_count: Size) -> Text {
   var rng = random.new(service_count), text = "", depth = 0

@@ -126,3 +126,7 @@ test "a tree that's too deep for the scanner is still read" {
   expect is_scanned(text) == (depth == most_scanned_depth)
   check_against_plain(text)
 }
+
+test "so many closing parentheses that a 16-bit count would wrap are refused" {
+  check_against_plain("a{")".repeat(1 << 16)}\n")
+}

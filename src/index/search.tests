@@ -32,3 +32,13 @@ test "a call is the parent of its first child" {
     }
   }
 }
+
+test "each of a service's callees is counted, however many it has" {
+  (count, text) = samples.each_limit_of_callees()
+  file = file_of(text)
+  catalog = catalog_of(file)
+  var searcher = Searcher { catalog, source: InMemory { bytes: file } }
+  chains = List.filled_by(count, callee => [u32(1), u32(2 + callee)])
+  in_every_tree = Tally { count: text.count("\n"), failures: text.count("\n") }
+  expect searcher.tally_each(chains.map(chain => chain[..])) == List.filled(count, in_every_tree)
+}

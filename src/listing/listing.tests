@@ -87,3 +87,7 @@ test "names that are too long for the speller's table of sizes" {
   name = "n".repeat(each(255, 256, 288, 5000))
   check_round_trip("{name}!({name} é{name}!)\n")
 }
+
+test "a service with as many callees as its rows can tell apart" {
+  check_round_trip(samples.each_limit_of_callees().1)
+}
