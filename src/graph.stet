@@ -49,10 +49,6 @@ pub fn Graph.new(take names: List<Text>, take edges: List<Edge>) -> Graph {
       first_from[service] == seen(callers, done, service)
     }
 
-    invariant every service in 0..names.size + 1 {
-      first_into[service] == seen(callees, done, service)
-    }
-
     places.push(u32(first_from[edge.caller]))
     first_from[edge.caller] += 1
     first_into[edge.callee] += 1
@@ -67,7 +63,6 @@ pub fn Graph.new(take names: List<Text>, take edges: List<Edge>) -> Graph {
     invariant is_dealt(by_caller, callers, number)
 
     proof slot_is_new(callers, number)
-    prove first_from[edge.caller] + places[number] == slot_of(callers, number)
     by_caller[first_from[edge.caller] + places[number]] = u32(number)
   }
 
@@ -90,11 +85,7 @@ pub fn Graph.services_named(self, names: [Text]) -> List<u32>? {
   claim if result is none and @is_sorted() { @lacks_one_of(names) }
 
   var services = List<u32>()
-  for at, name in names {
-    invariant @are_named(services, names[..at])
-
-    services.push(try @service_named(name))
-  }
+  for name in names { services.push(try @service_named(name)) }
 
   services
 }

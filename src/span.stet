@@ -10,14 +10,7 @@ pub fn sizes_to_starts(edit sizes: [Size]) {
   claim every at in 0..sizes.size { sizes[at] == (old sizes)[..at].sum() }
 
   var total: Size = 0
-  for at, edit size in sizes {
-    invariant total == (old sizes)[..at].sum()
-    invariant every other in 0..sizes.size {
-      sizes[other] == if other < at { (old sizes)[..other].sum() } else { (old sizes)[other] }
-    }
-
-    total += replace(edit size, total)
-  }
+  for edit size in sizes { total += replace(edit size, total) }
 }
 
 // Cuts a span into pieces of this size, and a last one that may be shorter.

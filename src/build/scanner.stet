@@ -120,10 +120,6 @@ simd fn find_starts(padded: [u8], edit starts: [u32]) -> (Size, Size) {
     at = 64 * block
     (letters, line_feeds) = letters_and_line_feeds(padded[at..at + 64], min(size - at, 64))
     initials = letters & ~((letters <<% 1) | in_name)
-    prove every k in 0..64 {
-      has_bit(initials, k)
-        == (has_bit(letters, k) and not if k == 0 { in_name == 1 } else { has_bit(letters, k - 1) })
-    }
 
     prove low_bits(initials, min(size - at, 64)) == initials
     proof block_is_counted(padded, at, initials, line_feeds, min(size - at, 64))

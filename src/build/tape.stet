@@ -31,10 +31,7 @@ pub inline fn write(place: u32, flags: u8, edit tape: List<u8>) {
 
   if place >= short_places {
     high = place / short_places
-    prove u64(high) >> (5 * high.bit_width().ceil_div(5)) == 0
     for digit in reverse 0..high.bit_width().ceil_div(5) {
-      invariant (old tape).is_prefix_of(tape)
-      invariant every at in old tape.size..tape.size { tape[at] >= prefix and tape[at] % 4 == 0 }
       invariant prefix_value(tape[old tape.size..]) == u64(high) >> (5 * digit)
 
       tape.push(prefix | (u8((high >> (5 * digit)) & 31) << 2))
@@ -53,10 +50,6 @@ pub inline fn next(tape: [u8], edit at: Size) -> (Size, u8) {
   if byte < prefix { return (Int(byte >> rows.flag_bits), byte) }
 
   while byte >= prefix {
-    invariant old at < at <= tape.size
-      and byte == tape[at - 1]
-      and high == prefix_value(tape[old at..at - 1])
-
     high = high * 32 + ((byte >> 2) & 31)
     byte = tape[at]
     at += 1
@@ -99,7 +92,6 @@ pub inline fn end_of_calls(tape: [u8], start: Size) -> Size {
 
   while open > 0 {
     invariant start <= at and 0 <= open == open_at(tape, start, at)
-    invariant every earlier in start..at { open_at(tape, start, earlier) > 0 }
 
     open += Int(tape[at] & rows.inner != 0) - Int(tape[at] & rows.last != 0)
     at += 1

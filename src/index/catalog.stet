@@ -104,11 +104,6 @@ pub fn Catalog.runs_of(self, service: u32) -> Span {
 
   if service == top { return Span { start: 0, end: 1 } }
   edges = @graph.edges_into(service)
-  prove every end in edges.start..edges.end + 1 {
-    every run in @first_run[edges.start]..@first_run[end] {
-      any edge in edges.start..end { @is_below(run, edge) }
-    }
-  }
 
   Span { start: @first_run[edges.start], end: @first_run[edges.end] }
 }

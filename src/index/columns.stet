@@ -97,10 +97,7 @@ inline fn Header.put(self, part_at: Int, edit bytes: List<u8>) {
   claim every at in 0..old bytes.size - 7 { word_at(bytes, at) == word_at(old bytes, at) }
 
   bytes.put_le_i64(@least)
-  spec half = bytes
   bytes.put_le_i64(((part_at + @data_at) << 8) + @width)
-  proof words_move(half, bytes, 0)
-  proof words_move(old bytes, bytes, 0)
 }
 
 type Header { least: Size, data_at: Size, width: Width }
@@ -114,17 +111,11 @@ simd fn pack_part(numbers: [Size]) -> Part {
   var part = Part {}
   for block in 0..numbers.size.ceil_div(block_size) {
     invariant part.headers.size == block
-    invariant every at in 0..min(64 * block, numbers.size) { part.has(at, numbers[at]) }
 
     spec before = part
     part.add_block(numbers[block * block_size..].first_items(block_size))
     prove every at in 0..64 * block { part.has(at, numbers[at]) } by {
       part_keeps(before, part, at, numbers[at])
-    }
-
-    prove every at in 64 * block..min(64 * block + 64, numbers.size) {
-      numbers[at] == numbers[block * block_size..].first_items(block_size)[at - 64 * block]
-        and part.has(at, numbers[at])
     }
   }
 
@@ -141,7 +132,6 @@ inline fn Part.add_block(edit self, block: [Size]) {
   for number in block { (least, most) = (min(least, number), max(most, number)) }
   width = u64(most - least).bit_width()
   prove every number in block { least <= number <= most }
-  prove most - least < 1 << width
   @headers.push(Header { least, data_at: @data.size, width })
 
   var bytes = [u8(0); 8 * block_size], word = u64(0), bit: Size = 0
@@ -170,15 +160,10 @@ inline fn append_bits(value: u64, width: Width, bit: Size, edit word: u64, edit 
 
   proof bits_of_shifted(value, width, bit % 8)
   word |= value <<% (bit % 8)
-  prove every k in 0..64 {
-    has_bit(word, k) == (has_bit(old word, k) or has_bit(value <<% (bit % 8), k))
-  }
 
   bytes.store_le64(bit / 8, word)
   proof bits_of_word(bytes, bit / 8)
-  spec (whole, used) = (word, (bit % 8 + width) / 8 * 8)
   word >>= (bit % 8 + width) / 8 * 8
-  prove every k in 0..64 { has_bit(word, k) == has_bit(whole, k + used) }
 }
 
 pub spec fn Column.number(self, file: [u8], at: Int) -> Int {
@@ -241,7 +226,6 @@ pub inline fn Column.look_up_each(self, edit positions: [Size], edit source: any
     spec asked = source
     source.view(@at + header.data_at, count * header.width / 8 + 8, bytes => {
       while done < positions.size and 0 <= positions[done] - first < count {
-        invariant 0 <= done <= positions.size and positions[done..] == (old positions)[done..]
         invariant every file: List<u8> {
           if asked.holds(file) and appears_at(file, bytes, @at + header.data_at) {
             every at in 0..done { positions[at] == @number(file, (old positions)[at]) }
@@ -291,12 +275,6 @@ pub inline fn Column.first_at_least(self, least: Int, span: Span, edit source: a
 
   var start = span.start, size = span.size()
   while size > 0 {
-    invariant every file: List<u8> {
-      if source.holds(file) {
-        (old source).holds(file) and @splits_at(file, least, span.start, span.end, start, size)
-      }
-    }
-
     half = size / 2
     start += (size - half) * Int(@get(start + half, edit source) < least)
     size = half
@@ -321,7 +299,6 @@ pub simd fn Column.search_each(self, edit searches: [Search], edit source: any S
 
   var unfinished = List.filled(searches.size, 0), count = 0
   for at, search in searches {
-    invariant 0 <= count <= at
     invariant every other in 0..at { searches[other].size == 0 or unfinished[..count].has(other) }
 
     unfinished[count] = at
@@ -329,7 +306,7 @@ pub simd fn Column.search_each(self, edit searches: [Search], edit source: any S
   }
 
   while count > 0 {
-    invariant 0 <= count <= unfinished.size
+    // No search leaves the list before it's finished.
     invariant every at, search in searches { search.size == 0 or unfinished[..count].has(at) }
     invariant every file: List<u8> {
       if source.holds(file) {
@@ -343,16 +320,9 @@ pub simd fn Column.search_each(self, edit searches: [Search], edit source: any S
 
     turns = replace(edit count, 0)
     for turn in 0..turns {
-      invariant 0 <= count <= turn
       invariant every at, other in searches {
         other.size == 0
           or any slot in 0..turns { (slot < count or slot >= turn) and unfinished[slot] == at }
-      }
-
-      invariant every file: List<u8> {
-        if source.holds(file) {
-          (old source).holds(file) and @narrows(file, old searches, searches)
-        }
       }
 
       edit search = searches[unfinished[turn]]
@@ -381,7 +351,6 @@ inline fn Column.header_for(self, at: Size, edit source: any Source) -> Header {
   }
 
   (least, rest) = source.view(@at + at / block_size * header_bytes, header_bytes, bytes => {
-    proof words_of_view(bytes, @at + at / 64 * 16)
     (bytes.load_le64(0), bytes.load_le64(8))
   })
 

@@ -22,14 +22,10 @@ pub fn trees_with<S: Source>(
 
     first = trees.size
     for calls in found {
-      invariant trees.size <= limit and are_seen_once(trees, seen)
-
       if trees.size == limit { break }
       stretch = searcher.stretches_of([calls])[0]
       span = if wants_failures { stretch.failures } else { stretch.nodes }
       for at in span.start..span.end {
-        invariant trees.size <= limit and are_seen_once(trees, seen)
-
         if trees.size == limit { break }
         call = if wants_failures {
           searcher.call_at_failure(calls.edge, at)

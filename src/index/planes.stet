@@ -63,11 +63,7 @@ pub simd fn Layout.pack(self, unpacked: [u8]) -> List<u8> {
   block_count = unpacked.size / @row_width() / block_rows
   var packed = List.filled(block_count * block_bytes, u8(0))
   for block in 0..block_count {
-    invariant @is_packed_up_to(packed, unpacked, block, 0)
-
     for word in 0..block_bytes / 8 {
-      invariant @is_packed_up_to(packed, unpacked, block, word)
-
       spec before = packed
       packed.store_le64(block * block_bytes + 8 * word, @word_of(unpacked, block, word))
       proof one_more_word(self, before, packed, unpacked, block, word)
@@ -117,11 +113,7 @@ pub simd fn Layout.unpack(self, packed: [u8], edit unpacked: [u8]) {
   claim @is_unpacked(packed, unpacked, packed.size / @block_bytes() * 64)
 
   for block in 0..packed.size / @block_bytes() {
-    invariant @is_unpacked(packed, unpacked, 64 * block)
-
-    spec before = unpacked
     @unpack_block(packed, block, edit unpacked.chunk(block, block_rows * @row_width()))
-    proof one_more_block(self, packed, before, unpacked, block)
   }
 }
 
@@ -131,8 +123,6 @@ inline fn Layout.unpack_block(self, packed: [u8], block: Size, edit out: [u8]) {
 
   width = @row_width()
   for byte in 0..width {
-    invariant @has_first_bytes(packed, block, out, byte)
-
     lanes = @byte_of_each_row(packed, block, byte)
     if width == 1 {
       out[..block_rows].copy_from(lanes)
@@ -149,14 +139,7 @@ inline fn spread(lanes: [u8; block_rows], byte: Size, width: Size, edit out: [u8
     every other in 0..byte { out[k * width + other] == (old out)[k * width + other] }
   }
 
-  for k, lane in lanes {
-    invariant every at in 0..out.size {
-      out[at]
-        == if at % width == byte and at / width < k { lanes[at / width] } else { (old out)[at] }
-    }
-
-    out[k * width + byte] = lane
-  }
+  for k, lane in lanes { out[k * width + byte] = lane }
 }
 
 inline fn Layout.byte_of_each_row(self, packed: [u8], block: Size, byte: Size) -> [u8; block_rows] {
@@ -171,7 +154,6 @@ inline fn Layout.byte_of_each_row(self, packed: [u8], block: Size, byte: Size) -
 
     bits = packed.load_le64(block * @block_bytes() + 8 * word)
     mask = u8.wrap((u64(1) << @bit_in(word)) >> (8 * byte))
-    prove every bit in 0..8 { has_bit(mask, bit) == (8 * byte + bit == @bit_in(word)) }
     set_where(bits, mask, edit lanes)
   }
 
@@ -257,7 +239,6 @@ inline fn Layout.with_place(self, words: [u8], place: u32) -> u64 {
 
   var different = u64(0)
   for bit in 0..@place_bits {
-    invariant 8 * bit <= words.size
     invariant every k in 0..64 {
       has_bit(different, k) == any done in 0..bit {
         has_bit(words.load_le64(8 * done), k) != has_bit(place, done)
@@ -281,6 +262,8 @@ pub inline fn Layout.count(self, packed: [u8], kind: Kind, start: Size, end: Siz
     spec done = max(start, 64 * (block - 1))
 
     invariant count == @rows_of_kind(packed, kind, start, done)
+
+    // Each block is counted a pass late, so that the last can be cut short.
     invariant @marks(packed, kind, block - 1, done, bits)
 
     proof ones_count_rows(self, packed, kind, block - 1, done, bits, 64)

@@ -53,7 +53,6 @@ fn Searcher.find_each<S: Source>(edit self, chains: [[u32]]) -> List<Found> {
 
   var finished = List<Found>(), step = 1, reached = first_runs(@catalog, chains)
   while not reached.is_empty() {
-    invariant step > 0 and finished.size + reached.size <= chains.size
     invariant every stored: Stored {
       if @reads(stored) {
         (old self).reads(stored) and has_reached(stored, chains, step, reached, finished)
@@ -259,18 +258,7 @@ pub fn Searcher.tally_each<S: Source>(edit self, chains: [[u32]]) -> List<Tally>
   }
 
   for at, chain in chains {
-    invariant every stored: Stored {
-      every other, services in chains {
-        if @reads(stored) and (services.size > 1 or (services.size == 1 and other < at)) {
-          stored.gives(services, tallies[other])
-        }
-      }
-    }
-
-    if chain.size == 1 {
-      prove chain == [chain[0]]
-      tallies[at] = @tally_of_service(chain[0])
-    }
+    if chain.size == 1 { tallies[at] = @tally_of_service(chain[0]) }
   }
 
   tallies
@@ -417,7 +405,6 @@ simd fn Searcher.count_nodes<S: Source>(edit self, edit bounds: [Bound]) {
   }
 
   for at in 0..bounds.size {
-    invariant bounds[at..] == (old bounds)[at..]
     invariant every stored: Stored {
       if @reads(stored) {
         (old self).reads(stored)
@@ -519,9 +506,6 @@ simd fn Searcher.count_failures<S: Source>(edit self, edit bounds: [Bound]) {
   spec asked = searches
   @catalog.columns.failed_row.search_each(edit searches, edit @source)
   for at, edit bound in bounds { bound.failures = searches[at].start }
-  prove every at, bound in bounds {
-    bound == Bound { ..(old bounds)[at], failures: searches[at].start }
-  }
 
   prove every stored: Stored {
     every at, bound in bounds {

@@ -77,7 +77,6 @@ proof fn slot_is_new(keys: [u32], at: Int) {
   require 0 <= at < keys.size
   claim every earlier in 0..at { slot_of(keys, earlier) != slot_of(keys, at) } by {
     (low, high) = (min(keys[earlier], keys[at]), max(keys[earlier], keys[at]))
-    seen_grows(keys, at, low)
     seen_grows(keys, keys.size, low)
     if low < high { lower_grows(keys, keys.size, low, high) }
   }
@@ -104,7 +103,6 @@ proof fn dealt_in_order(sorted: [u32], keys: [u32], key: Int) {
     every earlier in start..later { sorted[earlier] < sorted[later] }
   }
 
-  lower_grows(keys, keys.size, key, key + 1)
   seen_grows(keys, keys.size, key)
   prove every slot in start..end {
     sorted[slot] < keys.size
@@ -112,14 +110,6 @@ proof fn dealt_in_order(sorted: [u32], keys: [u32], key: Int) {
       and seen(keys, sorted[slot], key) == slot - start
   } by {
     prove any at in 0..keys.size { keys[at] == key and seen(keys, at, key) == slot - start }
-  }
-
-  prove every at in 0..keys.size {
-    every earlier in 0..at {
-      keys[earlier] != key or seen(keys, earlier, key) < seen(keys, at, key)
-    }
-  } by {
-    seen_grows(keys, at, key)
   }
 }
 

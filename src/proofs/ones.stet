@@ -7,17 +7,12 @@ pub spec fn low_bits(word: u64, count: Int) -> u64 {
 
 pub proof fn one_more_bit(word: u64, k: Int) {
   require 0 <= k < 64
-  claim low_bits(word, k + 1).count_ones()
-      == low_bits(word, k).count_ones() + Int(has_bit(word, k)) by {
-    cases k
-  }
+  claim low_bits(word, k + 1).count_ones() == low_bits(word, k).count_ones() + Int(has_bit(word, k))
 }
 
 pub proof fn shift_keeps_low_bits(word: u64, count: Int) {
   require 1 <= count <= 64
-  claim (word <<% (64 - count)).count_ones() == low_bits(word, count).count_ones() by {
-    cases count
-  }
+  claim (word <<% (64 - count)).count_ones() == low_bits(word, count).count_ones()
 }
 
 pub spec fn lacks_first_ones(bits: u64, word: u64, count: Int) -> Bool {

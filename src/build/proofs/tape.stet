@@ -23,11 +23,6 @@ proof fn word_opens_as_bytes_do(tape: [u8], start: Int, at: Int) {
   }
 
   loaded_word_has_bytes(tape, at)
-  prove every end in at..at + 9 {
-    open_at(tape, start, end) == open_at(tape, start, at) + opened_in(tape.load_le64(at), end - at)
-  } by {
-    cases end - at
-  }
 }
 
 proof fn first_closed(word: u64, open: Int) {

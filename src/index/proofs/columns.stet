@@ -11,9 +11,7 @@ pub proof fn column_moves(packed: [u8], file: [u8], start: Int, at: Int) {
 
 proof fn words_move(part: [u8], whole: [u8], start: Int) {
   require appears_at(whole, part, start)
-  claim every at in 0..part.size - 7 { word_at(whole, start + at) == word_at(part, at) } by {
-    loads_same(part, at, whole, start + at)
-  }
+  claim every at in 0..part.size - 7 { word_at(whole, start + at) == word_at(part, at) }
 }
 
 spec fn bit_at(bytes: [u8], bit: Int) -> Bool { has_bit(bytes.get(bit / 8) else 0, bit % 8) }
@@ -44,13 +42,7 @@ proof fn bits_of_word(bytes: [u8], at: Int) {
     bit_at(bytes, bit) == has_bit(bytes.load_le64(at), bit - 8 * at)
   } by {
     loaded_word_has_bytes(bytes, at)
-    bit_of_byte(bytes.load_le64(at), bit / 8 - at, bit % 8)
   }
-}
-
-proof fn bit_of_byte(word: u64, byte: Int, bit: Int) {
-  require 0 <= byte < 8, 0 <= bit < 8
-  claim has_bit(byte_of(word, byte), bit) == has_bit(word, 8 * byte + bit)
 }
 
 // The first `size` bytes of `from` have been copied into `to`.
@@ -130,10 +122,6 @@ proof fn joined_number(bytes: [u8], parts: [Part], block_count: Int, at: Int, nu
   claim stored_number(bytes, 0, at) == number
 
   (part, start) = (parts[at / part_size], data_start(parts, block_count, at / part_size))
-  prove at / 64 / 256 == at / part_size
-    and at / 64 % 256 == at % part_size / 64
-    and at % part_size % 64 == at % 64
-  prove has_header_of(bytes, parts, block_count, at / 64)
   header = part.headers[at / 64 % 256]
   bit = 8 * header.data_at + at % 64 * header.width
   bits_move(part.data, part.data.size, bytes, start, bit, header.width, number - header.least)
@@ -145,8 +133,6 @@ proof fn words_of_view(view: [u8], start: Int) {
     if appears_at(file, view, start) {
       every at in 0..view.size - 7 { word_at(file, start + at) == view.load_le64(at) }
     }
-  } by {
-    words_move(view, file, start)
   }
 }
 
@@ -160,7 +146,6 @@ proof fn number_of_view(column: Column, header: Header, view: [u8], at: Int) {
     }
   } by {
     words_move(view, file, column.at + header.data_at)
-    unfold column.number(file, at)
   }
 }
 

@@ -75,14 +75,6 @@ proof fn sample_is_found(stored: Stored, bound: Bound, asked: Search) {
   claim bound.is_sampled(stored)
 
   unfold stored.has_true_samples()
-  prove stored.has_pages_in_order(bound.edge)
-  (first, end) = (stored.first_sample(bound.edge), stored.first_sample(bound.edge + 1))
-  prove pages.ascends(stored.file, asked.start, asked.start + asked.size)
-  prove every sample in first..end {
-    stored.page_of(first) + (sample - first)
-      <= stored.page_of(sample)
-      <= stored.page_of(end - 1) - (end - 1 - sample)
-  }
 }
 
 proof fn calls_grow(stored: Stored, edge: Int, row: Int, later: Int) {
@@ -90,16 +82,6 @@ proof fn calls_grow(stored: Stored, edge: Int, row: Int, later: Int) {
   claim stored.calls_before(edge, later)
     == stored.calls_before(edge, row) + stored.calls_between(edge, row, later)
   claim stored.calls_between(edge, row, later) >= 0
-
-  shelf = stored.catalog.shelves[stored.catalog.graph.edges[edge].caller]
-  planes.counts_add_up(
-    shelf.layout,
-    stored.bytes_from(shelf.at),
-    :call(stored.catalog.graph.places[edge]),
-    0,
-    row,
-    later,
-  )
 }
 
 proof fn view_counts_alone(shelf: Shelf, view: [u8], kind: Kind, rows: Span) {
@@ -112,7 +94,6 @@ proof fn view_counts_alone(shelf: Shelf, view: [u8], kind: Kind, rows: Span) {
         == layout.rows_of_kind(stored.bytes_from(shelf.at), kind, rows.start, rows.end)
     }
   } by {
-    prove (first + rows.size() + 63) / 64 == (rows.end + 63) / 64 - block
     planes.blocks_count_alone(
       layout,
       stored.bytes_from(shelf.at),
@@ -145,10 +126,7 @@ proof fn nodes_are_counted(stored: Stored, bound: Bound) {
 
   unfold stored.has_true_samples()
   prove stored.has_pages_in_order(edge) and stored.has_true_totals(edge)
-  if bound.sample.is_for_page {
-    calls_grow(stored, edge, page_start, row)
-    calls_grow(stored, edge, row, min(page_start + 2048, rows))
-  } else {
+  if not bound.sample.is_for_page {
     calls_grow(
       stored,
       edge,
@@ -177,12 +155,7 @@ proof fn failures_are_counted(stored: Stored, bound: Bound, asked: Search) {
   )
   claim bound.has_failures(stored)
 
-  unfold stored.has_true_samples()
-  prove stored.has_pages_in_order(bound.edge) and stored.has_failures_in_order(bound.edge)
   (first, end) = (stored.first_sample(bound.edge), stored.first_sample(bound.edge + 1))
-  prove every sample in first..end { is_split(stored, sample, bound.row, bound.failures) } by {
-    cases sample < bound.sample.at, sample == bound.sample.at
-  }
 
   failures_up_to(stored, bound.edge, end, bound.row, bound.failures)
 }

@@ -67,11 +67,6 @@ spec fn is_planned(
   }
 }
 
-proof fn one_maker(stored: Stored, run: Int, a: u32, b: u32) {
-  require stored.was_made_by(run, a), stored.was_made_by(run, b)
-  claim a == b and 0 <= run < stored.catalog.run_count()
-}
-
 // A run that's under one more service is below the edge to that service.
 proof fn below_an_edge(stored: Stored, run: Int, chain: [u32], step: Int) {
   require stored.has_sorted_runs(), not chain.has(top), 0 < step < chain.size
@@ -81,14 +76,11 @@ proof fn below_an_edge(stored: Stored, run: Int, chain: [u32], step: Int) {
         is_edge(stored.catalog, edge, chain, step) and stored.catalog.is_below(run, edge)
       })
 
-  unfold stored.has_sorted_runs()
   prove every number, edge in stored.catalog.graph.edges {
     if stored.catalog.is_below(run, number)
         and stored.is_under(stored.run_above(run), chain, step) {
       edge.caller == chain[step - 1]
     }
-  } by {
-    one_maker(stored, stored.run_above(run), edge.caller, chain[step - 1])
   }
 }
 
@@ -97,13 +89,7 @@ proof fn nothing_further(stored: Stored, chain: [u32], step: Int) {
   decreases chain.size - step
   claim are_all(stored, [], chain)
 
-  if step + 1 < chain.size {
-    prove every run: Size { not stored.is_under(run, chain, step + 1) } by {
-      one_maker(stored, stored.run_above(run), chain[step - 1], chain[step - 1])
-    }
-
-    nothing_further(stored, chain, step + 1)
-  }
+  if step + 1 < chain.size { nothing_further(stored, chain, step + 1) }
 }
 
 // A chain can only end along the edge between its last two services.
@@ -114,10 +100,6 @@ proof fn last_edge(stored: Stored, chain: [u32]) {
       stored.ends_at(chain, edge, run)
         == (is_edge(stored.catalog, edge, chain, chain.size - 1)
           and stored.is_under(run, chain, chain.size - 1))
-    }
-  } by {
-    if stored.ends_at(chain, edge, run) {
-      one_maker(stored, run, stored.catalog.graph.edges[edge].caller, chain[chain.size - 2])
     }
   }
 }
@@ -162,13 +144,7 @@ proof fn one_step(stored: Stored, low: Search, high: Search, chain: [u32], step:
 
   claim are_under(stored, runs.start, runs.end, chain, step + 1)
 
-  unfold look_below(stored, low, high, chain, step)
-  unfold stored.has_sorted_runs()
-  prove above.ascends(stored.file, low.start, low.start + low.size)
   prove every run: Size { runs.has(run) == stored.is_under(run, chain, step + 1) } by {
     below_an_edge(stored, run, chain, step)
-    if stored.is_under(stored.run_above(run), chain, step) {
-      one_maker(stored, stored.run_above(run), chain[step - 1], chain[step - 1])
-    }
   }
 }

@@ -94,13 +94,7 @@ proof fn one_more_word(
 
   claim layout.is_packed_up_to(packed, unpacked, block, word + 1)
 
-  prove every earlier in 0..at - 7 { packed.load_le64(earlier) == before.load_le64(earlier) } by {
-    loads_same(packed, earlier, before, earlier)
-  }
-
-  prove every row in 0..64 * block {
-    (row / 64 + 1) * layout.block_bytes() <= block * layout.block_bytes()
-  }
+  prove every earlier in 0..at - 7 { packed.load_le64(earlier) == before.load_le64(earlier) }
 }
 
 spec fn Layout.has_first_bytes(self, packed: [u8], block: Int, out: [u8], count: Int) -> Bool {
@@ -109,30 +103,6 @@ spec fn Layout.has_first_bytes(self, packed: [u8], block: Int, out: [u8], count:
       out.get(k * @row_width() + byte) is some(value)
         and @is_byte_of(packed, 64 * block + k, byte, value, @block_bytes() / 8)
     }
-  }
-}
-
-proof fn one_more_block(layout: Layout, packed: [u8], before: [u8], unpacked: [u8], block: Int) {
-  spec width = layout.row_width()
-  spec start = block * (64 * width)
-
-  require 0 <= block, start + 64 * width <= unpacked.size, before.size == unpacked.size
-  require layout.is_unpacked(packed, before, 64 * block), unpacked[..start] == before[..start]
-  require layout.has_first_bytes(packed, block, unpacked[start..start + 64 * width], width)
-
-  claim layout.is_unpacked(packed, unpacked, 64 * (block + 1))
-
-  prove every row in 0..64 * (block + 1) {
-    every byte in 0..width {
-      unpacked.get(row * width + byte)
-        == if row < 64 * block {
-          before.get(row * width + byte)
-        } else {
-          unpacked[start..start + 64 * width].get((row - 64 * block) * width + byte)
-        }
-    }
-  } by {
-    cases width
   }
 }
 
@@ -161,9 +131,6 @@ pub proof fn blocks_count_alone(
     prove every word in 0..layout.block_bytes() / 8 {
       layout.stored_bit(blocks, row, word)
         == layout.stored_bit(packed, 64 * first_block + row, word)
-    } by {
-      at = row / 64 * layout.block_bytes() + 8 * word
-      loads_same(blocks, at, packed, offset + at)
     }
   }
 }

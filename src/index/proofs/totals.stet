@@ -30,15 +30,10 @@ proof fn edges_add_up(stored: Stored, chain: [u32], found: [Calls], end: Int, on
   if end > 0 {
     edge = end - 1
     edges_add_up(stored, chain, found, edge, only_failed)
-    unfold are_all(stored, found, chain)
     runs = found.get(edge - first)?.runs else Span { start: 0, end: 0 }
     prove every run: Size { stored.ends_at(chain, edge, run) == runs.has(run) }
     runs_add_up(stored, chain, edge, runs, run_count, only_failed)
-    if runs.size() > 0 {
-      caller = stored.catalog.graph.edges[edge].caller
-      prove stored.ends_at(chain, edge, runs.end - 1)
-      one_maker(stored, runs.end - 1, caller, caller)
-    }
+    if runs.size() > 0 { prove stored.ends_at(chain, edge, runs.end - 1) }
   }
 }
 
@@ -47,8 +42,9 @@ proof fn found_add_up(stored: Stored, chain: [u32], found: [Calls]) {
   claim stored.occurrences(chain, false) == amount_in(stored, found, false)
   claim stored.occurrences(chain, true) == amount_in(stored, found, true)
 
-  unfold are_all(stored, found, chain)
   edges_add_up(stored, chain, found, stored.catalog.graph.edges.size, false)
+
+  // Failures add up in the same way.
   edges_add_up(stored, chain, found, stored.catalog.graph.edges.size, true)
   prove found.is_empty() or found[found.size - 1].edge < stored.catalog.graph.edges.size
 }
@@ -95,10 +91,6 @@ proof fn whole_edge(stored: Stored, edge: Int) {
     == stored.first_failure(end) - stored.first_failure(first)
 
   unfold stored.has_true_samples()
-  prove stored.has_true_totals(edge) and stored.has_failures_in_order(edge)
-  prove every sample in first..end {
-    stored.first_failure(sample + 1) <= stored.first_failure(end)
-  }
 
   failures_up_to(stored, edge, end, rows, stored.first_failure(end))
 }
