@@ -46,12 +46,15 @@ Write one tree on each line. A service's calls follow it in parentheses, in orde
 
 It exits with 2 for a wrong command line, and 1 for a bad line, a damaged index or a file that it can't use. NOTES.md has the finer rules.
 
+Printing all the trees has two limits, and stops with an error past either: fewer than 2^29 different pairs of caller and callee, and at most 2^32 - 2 calls in one batch of neighboring trees. Getting near either takes over 20 GB of memory. Trees that are asked for by number have neither limit.
+
 ## How it works
 All the calls are sorted by the chain of callers above them, so every occurrence of a chain lies in one stretch. For each call the index keeps a label and at most two bits of shape. The label only says which of its caller's callees it is, so it takes three or four bits in a typical fleet. Beside those are a list of the failures, and directories of counts: one for each 2,048 calls, and one for each distinct path of callers. Going from one service of a chain to the next takes two binary searches in a directory, and never visits the chain's occurrences.
 
 | To read about | Start at |
 |-|-|
 | The transform, and the file | src/index/catalog.stet and src/index/frame.stet |
+| What an index means, which the search is proved against | src/index/meaning.stet |
 | Finding a chain | src/index/stretches.stet |
 | Building | src/build/input.stet and src/build/transform.stet |
 | Printing every tree | src/listing/stages.stet |
@@ -73,14 +76,35 @@ Each run reads and checks the whole index, which is most of a single query's tim
 It's tuned for services that each call a few others. Where 500 services call each other at random, 300,000 trees took 1.6 s and 430 MB to build. Each run also loads a table of every caller and callee, so with a million services calling at random, a query takes 0.16 s and 245 MB, which is five times what the first format took.
 
 ## What's proved, and what's tested
-Proved:
-- Given each caller's counts, the one that's chosen as the likeliest trouble has enough samples and at least one failure, and no other with enough samples has a higher failure rate. One is chosen whenever any qualifies.
-- Given those counts, no caller has more failures than the one that's chosen for the most, and one is chosen whenever any has failed.
-- Only `build` changes a file, and only after it has read all the trees without an error.
+The numbers are those of the rules in NOTES.md. The proofs are about the answers that are given. That a good index gets an answer, and not an error, is only tested. So are reading the command line, working out percentages, and reading the first format.
 
-Working out the callers' counts and printing the choice are only tested, as is everything else:
-- On generated trees, the parser, counts, callers and examples are compared with the first format's, whose answers are compared with a plain walk. Printed counts are compared with the walk too, and rebuilt trees with the originals. test/large.sh checks each command on two million trees, and tries one that's a million calls deep.
-- A build that's killed, loses power or meets a failing disk leaves the old index or the new one, and a build never replaces a file of trees.
-- A small index is refused with any one bit flipped, or cut to any length. With a byte changed and its checksum made to agree, it's refused or answered, and doesn't crash the program.
+**Counts (rules 1 and 2).** An index is *sound* if its directories agree with its calls' labels and are in order, as src/index/meaning.stet defines.
+- Proved: in a sound index that doesn't change while it's read, a chain's count and failures are what a visit to every stored call would give, matching only direct calls in the given order, wherever the chain begins. For one chain, that goes from its names to the numbers that `count` prints. For chains on standard input, it covers the search, and reading their lines and writing the answers are only tested.
+- Proved of parts of a build: the scanner finds the start of every name, counts every line, and only reuses what it remembered under the same spelling. A call that's put on a tape reads back, and the end of a subtree is found there. Packing labels and numbers loses no bit of them.
+- Only tested: that a build as a whole writes a sound index of the trees that it was given. That takes in the rest of the parser, gathering and sorting the calls, and filling the directories.
 
-An index's size, the checksum of all of it, and its table of contents are checked each time that it's read. The checksum catches accidents, but not a forgery.
+**Getting trees back (rule 3)** is only tested as a whole.
+- Proved of its parts: unpacking gives the labels and shape bits that were packed. In printing every tree, each label leads to its own service, and a call's children are taken in their stored order, if its service has at most 32 callees. A count past either of the two limits is refused, and never wraps around.
+- Tests reach those limits by lowering them. By hand, a real batch of 2^32 - 1 calls was refused. One call fewer, or 2^29 pairs, takes more than the 24 GB that there was to try it in.
+
+**Blame (rule 4).**
+- Proved, given each caller's counts: the one that's printed as the likeliest trouble has at least `--min-samples` occurrences and one failure, and no other with enough samples has a higher failure rate. No caller has more failures than the one that's printed for the most. Each is printed whenever any caller qualifies, and a tie goes to the first. The table's rows add up to the first line, however few callers are listed.
+- Checked on every call: that first line has the numbers that `count` gives. If not, it's an error.
+- Only tested: that each occurrence is put under the right caller, the callers' order, and laying out the table.
+
+**Examples (rule 5).**
+- Checked on every call: each tree has the chain, going by the line that's about to be printed. If not, it's an error.
+- Proved: the search picks no tree twice, and no more than were asked for.
+- Only tested: that check itself, that each is the tree that went in under its number, and that none is missed.
+
+**Bad input (rule 6).**
+- Proved: an index only opens if its size and the checksum that's worked out for it are those at its end, and its table of contents has its names and pairs in order, with none twice.
+- Checked on every run: those, and that the file's size and time haven't changed since. The checksum catches accidents, but not a forgery.
+- Only tested: that a bad line is noticed, and working out the checksum. A small index is refused with any one bit flipped, or cut to any length. With a byte changed and its checksum made to agree, it's refused or answered, and doesn't crash the program.
+
+**Files (rule 7).**
+- Proved: only `build` changes a file, and only after reading the trees has ended without an error. It checks the output before it saves, and again once the new index is written and about to take its place. A plain file passes that check only if it's empty, or starts with the seven bytes that an index does.
+- Only tested: no file of trees starts with those, and a build that's killed, loses power or meets a failing disk leaves the old index or the new one.
+- Not covered: trees that another program puts at the output after the last check, while the new index is being synced and renamed.
+
+On generated trees, the tests compare what each command prints with a plain walk or with the originals, and the parser and the search with the first format's. test/shapes.sh compares each command with a walk on fleets of six shapes. test/large.sh does so on two million trees, and tries one that's a million calls deep.
