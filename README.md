@@ -84,7 +84,7 @@ The numbers are those of the rules in NOTES.md. The proofs are about the answers
 - Only tested: that a build as a whole writes a sound index of the trees that it was given. That takes in the rest of the parser, gathering and sorting the calls, and filling the directories.
 
 **Getting trees back (rule 3)** is only tested as a whole.
-- Proved of its parts: unpacking gives the labels and shape bits that were packed. In printing every tree, each label leads to its own service, and a call's children are taken in their stored order, if its service has at most 32 callees. A count past either of the two limits is refused, and never wraps around.
+- Proved of its parts: unpacking gives the labels and shape bits that were packed. In printing every tree, the table that turns labels into services is right. Given where a call's children start, they're all taken, in their stored order, if its service has at most 32 callees. A count past either of the two limits is refused, and never wraps around.
 - Tests reach those limits by lowering them. By hand, a real batch of 2^32 - 1 calls was refused. One call fewer, or 2^29 pairs, takes more than the 24 GB that there was to try it in.
 
 **Blame (rule 4).**
@@ -99,7 +99,7 @@ The numbers are those of the rules in NOTES.md. The proofs are about the answers
 
 **Bad input (rule 6).**
 - Proved: an index only opens if its size and the checksum that's worked out for it are those at its end, and its table of contents has its names and pairs in order, with none twice.
-- Checked on every run: those, and that the file's size and time haven't changed since. The checksum catches accidents, but not a forgery.
+- Checked on every run: those, and that the file's size and time don't change while it's read. The checksum catches accidents, but not a forgery.
 - Only tested: that a bad line is noticed, and working out the checksum. A small index is refused with any one bit flipped, or cut to any length. With a byte changed and its checksum made to agree, it's refused or answered, and doesn't crash the program.
 
 **Files (rule 7).**
