@@ -1,4 +1,5 @@
 // These tests run the real main on a simulated machine.
+import sim
 import tasks
 import server/scenarios {
   CommandResult, check_all_or_nothing, check_concurrent, read_file, read_file_bytes, run_command,
@@ -305,6 +306,33 @@ test "the size of a batch changes neither the trees nor a bad line's number" wit
       line: 10,
       column: 5,
       ..,
+    }
+  })
+}
+
+// Runs a command, and writes over a file before one of the command's file operations. The test is
+// run for each of those.
+fn run_while_writing(command: Str, path: Str, contents: [u8]) -> CommandResult {
+  operation = each(1..=30)
+  _ = tasks.sleep(1s)
+  (outcome, write) = sim.pause_at_file_operation(
+    operation,
+    1m,
+    () => run_command(command),
+    _ => write_file(path, contents),
+  )
+
+  if operation == 30 { expect write is none }
+  outcome
+}
+
+test "a file that changes during a build is never indexed as a blend" with scenarios {
+  // It takes more than one read.
+  (earlier, later) = ("web(db)\n".repeat(20_000), "app(db)\n".repeat(20_000))
+  with_shop(() => {
+    write_file("day", earlier)
+    if run_while_writing("build day -o index", "day", later).exit_code == 0 {
+      expect run_command("count index web").stdout.cut_text(" found").0 is "web: 0" | "web: 20000"
     }
   })
 }
