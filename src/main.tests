@@ -337,6 +337,46 @@ test "a file that changes during a build is never indexed as a blend" with scena
   })
 }
 
+test "however the file changes, a build indexes one version of it, or changes nothing"
+    with scenarios {
+  // Long names make a few lines take several reads.
+  (web, app) = ("web({"x".repeat(50_000)})\n", "app({"x".repeat(50_000)})\n")
+  earlier = web.repeat(6)
+  later = web.repeat(each(0, 2, 6)) + app.repeat(each(0, 4, 7))
+
+  // A file that's longer by the first read looks just like one that was added to.
+  versions = [earlier[..], later[..], later.first_bytes(earlier.size)]
+  with_shop(() => {
+    before = read_file_bytes("index")
+    write_file("day", earlier)
+    outcome = run_while_writing("build day -o index", "day", later)
+    if outcome.exit_code == 0 {
+      expect versions.any(trees => read_file_bytes("index") == samples.file_of(trees, 1 << 20))
+    } else {
+      expect outcome.exit_code == 1 and read_file_bytes("index") == before
+
+      // A log that's only added to can always be indexed.
+      expect not later.starts_with(earlier)
+    }
+  })
+}
+
+test "and a question gets the answer of one version of its index, or none" with scenarios {
+  command =
+    each("count index db", "blame index db", "examples index db", "trees index 1", "trees index")
+
+  // The two have the same size and layout, so a blend of them would look sound.
+  (earlier, later) = (samples.file_of("a(db! db)\nb(db)"), samples.file_of("c(db db!)\nd(db)"))
+  with_shop(() => {
+    write_file("index", later)
+    later_answer = run_command(command)
+    write_file("index", earlier)
+    answers = [run_command(command), later_answer]
+    outcome = run_while_writing(command, "index", later)
+    expect answers.has(outcome) or (outcome.exit_code == 1 and outcome.stdout == "")
+  })
+}
+
 test "a build never overwrites trees" with scenarios {
   with_shop(() => {
     refusal = refused("shop: this isn't an index, so it won't be replaced")
