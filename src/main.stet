@@ -4,6 +4,7 @@ import io
 import system
 import ./build/input { Trees }
 import ./build/transform
+import ./build/tree_file
 import ./chains { Chain }
 import ./format { Unreadable }
 import ./listing/limits { TooLarge }
@@ -124,18 +125,7 @@ fn require_replaceable(out: cli.File) {
 fn read_trees(path: Path?) -> Trees {
   file = open_if_plain(path)
     else return input.from_stream(io.reader_or_stdin(path), stream_stretch_bytes)
-  input.from_file(file.size(), file_stretch_bytes, (at, edit buffer) => fill(file, at, edit buffer))
-}
-
-// Fails if the file has been cut short since its size was taken.
-fn fill(file: io.File, at: Size, edit buffer: [u8]) {
-  claim every contents: List<u8> {
-    if succeeds and buffer.size > 0 and io.holds(file.name, contents) {
-      appears_at(contents, buffer, at)
-    }
-  }
-
-  if file.read_at(at, edit buffer) < buffer.size { fail file.error(:busy) }
+  tree_file.read(file, file_stretch_bytes)
 }
 
 fn open_if_plain(path: Path?) -> io.File? {
