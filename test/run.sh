@@ -26,6 +26,12 @@ expect_text out 'cart db: 2 found, 1 failed (50.00%)'
 cat trees | expect_exit 0 "$PROGRAM" build - -o piped
 cmp index piped
 
+# A build that has saved its index has succeeded, even if it can't say so.
+echo 'cron(db)' | expect_exit 0 sh -c '"$PROGRAM" build - -o piped > /dev/full'
+expect_text err 'the index was saved'
+expect_exit 0 "$PROGRAM" trees piped
+expect_text out 'cron(db)'
+
 expect_exit 1 "$PROGRAM" count missing db
 expect_text err 'no such file or folder'
 
