@@ -82,6 +82,9 @@ fn run(command: Command) {
   claim if command is not :build(_, _) { io.save_with never called }
   claim never uses Stdout except [print]
 
+  // Once a new index has been saved, nothing can make the command fail.
+  claim if fails { io.save_with never returned _ }
+
   match command {
     :build(trees, options) => build(trees, options.out)
     :count(file, services) if services.is_empty() => count_each_line(load(file))
