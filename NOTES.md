@@ -23,6 +23,7 @@
 - The first bad line stops a build, with its line and its column in bytes. The first bad chain on standard input stops `count`.
 - A build won't replace a file that has anything in it, unless it starts as an index does. It looks before it reads the trees, and again just before the new index takes the file's place. An index can't be added to, so build it again.
 - A build reads a file as far as it went at the start, so a log may grow meanwhile. If bytes that it has read are cut off or changed before it has read the rest, it stops with an error.
+- A build that has saved its index succeeds. If it can't print its summary, it only warns.
 - A build writes the second format, and the same trees always give the same bytes. An index in the first format still opens, and gives the same answers.
 - A command stops with an error if its index's size or time changes while it's being read, as under `cp`. A build replaces the file whole, and disturbs no reader.
 - `trees` with no numbers stops with an error if the index has 2^29 or more different pairs of caller and callee, where each service that's ever a root counts as a pair. It also stops at a batch of neighboring trees (at most 16,384, and fewer if the average tree is large) with more than 2^32 - 2 calls. What it has printed by then is whole trees, in order. Trees that are asked for by number have neither limit.

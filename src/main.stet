@@ -80,7 +80,8 @@ fn main() -> u8 {
 
 fn run(command: Command) {
   claim if command is not :build(_, _) { io.save_with never called }
-  claim never uses Stdout except [print]
+  claim never uses Stdout except [print, report_saved]
+  claim before report_saved(_) { io.save_with returned _ }
 
   // Once a new index has been saved, nothing can make the command fail.
   claim if fails { io.save_with never returned _ }
@@ -115,7 +116,14 @@ fn build(trees: cli.FileOrDash, out: cli.File) {
     require_replaceable(out)
   })
 
-  print(report)
+  report_saved(report)
+}
+
+// It's too late to fail, as that would say that the old index is still there.
+fn report_saved(report: Str) {
+  io.write_stdout(report) catch e {
+    io.print_error("callpath: the index was saved, but its summary was lost: {e}")
+  }
 }
 
 fn require_replaceable(out: cli.File) {

@@ -509,3 +509,12 @@ test "a reader that goes away ends the tool with 141" with scenarios {
     expect process.wait_for_exit(1m) == 141
   })
 }
+
+test "but not a build, whose index has been saved by then" with scenarios {
+  with_shop(() => {
+    process = start_command("build other -o index")
+    process.close_output()
+    expect process.wait_for_exit(1m) == 0
+    expect run_command("trees index") == printed("cart(db!)\n")
+  })
+}
