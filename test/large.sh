@@ -66,3 +66,7 @@ awk 'BEGIN {
 "$PROGRAM" blame index db | grep -q '^(299991 more)  *299991  *299990 '
 "$PROGRAM" examples index a a > out
 sed -n '1s/^/1: /p' trees | cmp - out
+
+# Climbing this far from each call in turn would take minutes.
+timeout 60 "$PROGRAM" blame index a --back 999990 > out
+grep -q '^a  *11  *1 ' out
