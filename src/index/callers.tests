@@ -1,3 +1,4 @@
+import random
 import ../chains
 import ../model
 import ../samples { catalog_of, chains_in, each_large_forest, file_of, plain_index_of }
@@ -27,4 +28,48 @@ test "and so it is in large forests" { check_against_plain(each_large_forest(), 
 test "and where only a few of a service's many runs have the call" {
   lines = List.filled_by(200, n => "r{n}(a({if n % 70 == 3 { "b! b" } else { "c" }}))\n")
   check_against_plain(lines.join(""), 200)
+}
+
+type Counting { memory: InMemory, loads: Int = 0 }
+
+Counting is Source {
+  spec fn holds(self, file: [u8]) -> Bool { @memory.holds(file) }
+
+  spec fn has_loaded(self, at: Int, size: Int) -> Bool { @memory.has_loaded(at, size) }
+
+  fn load(edit self, at: Int, size: Size) fails Unreadable {
+    @loads += 1
+    @memory.load(at, size)
+  }
+
+  fn loaded(self, at: Int, size: Size) -> [u8] { @memory.loaded(at, size) }
+
+  fn word_at_hand(self, _at: Int) -> u64? { none }
+
+  fn prefetch(self, _at: Int) {}
+}
+
+type FewServices = Int where 1 <= it <= 8
+
+// Any load may have to read the file.
+test "the loads are in proportion to the calls, however deep the trees and far the caller" (
+  service_count: FewServices,
+  seed: u8,
+) {
+  var rng = random.new(seed), text = ""
+  depth = each(5, 50, 3000)
+  for _ in 0..3000 / depth {
+    for _ in 0..depth { text.add("s{rng.below(service_count)}(db ") }
+    text.add("{")".repeat(depth)}\n")
+  }
+
+  file = file_of(text)
+  catalog = catalog_of(file)
+  for chain in chains_in(catalog, 1) {
+    for steps in [0, 1, 2, 7, 40, 2500, 1 << 56] {
+      var searcher = Searcher { catalog, source: Counting { memory: InMemory { bytes: file } } }
+      for job in jobs_for(searcher.find(chain), 500) { _ = split(edit searcher, job, steps) }
+      expect searcher.source.loads <= 20 * catalog.call_count()
+    }
+  }
 }
