@@ -73,7 +73,7 @@ These times are from bench/load.sh on four cores, for 3 million trees with 222 m
 
 Each run reads and checks the whole index, which is most of a single query's time. An index in the first format is no faster than it was, so build it again.
 
-It's tuned for services that each call a few others. Where 500 services call each other at random, 300,000 trees took 1.6 s and 430 MB to build. Each run also loads a table of every caller and callee, so with a million services calling at random, a query takes 0.16 s and 245 MB, which is five times what the first format took.
+It's tuned for services that each call a few others. Where 500 services call each other at random, 300,000 trees took 1.6 s and 430 MB to build. Each run also loads a table of every caller and callee, so with a million services calling at random, a query takes 0.16 s and 245 MB, which is five times what the first format took. To look far back from a common chain, `blame` holds every distinct path of callers in memory. With ten million of those, it takes about 1 s and 235 MB.
 
 ## What's proved, and what's tested
 The numbers are those of the rules in NOTES.md. The proofs are about the answers that are given. That a good index gets an answer, and not an error, is only tested. So are reading the command line, working out percentages, and reading the first format.

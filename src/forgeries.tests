@@ -24,11 +24,12 @@ fn ask_everything(file: [u8]) {
   for chain in chains_in(catalog, 2) + chains_in(catalog, 3).last_items(27).first_items(3) {
     found = searcher.find(chain) catch Unreadable(_) { continue }
     _ = searcher.tally(found) catch Unreadable(_) {}
-    _ = callers.split(
-      edit searcher,
-      callers.jobs_for(found, 2).flatten(),
-      1 << 56,
-    ) catch Unreadable(_) {}
+    job = callers.jobs_for(found, 2).flatten()
+    for steps in [3, 1 << 56] {
+      ancestry = callers.ancestry_for(edit searcher, found, steps) catch Unreadable(_) { continue }
+      _ = callers.split(edit searcher, job, ancestry) catch Unreadable(_) {}
+    }
+
     trees = examples.trees_with(edit searcher, found, 3) catch Unreadable(_) { continue }
     expect trees.all(tree => tree < catalog.tree_count())
   }

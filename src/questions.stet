@@ -201,8 +201,9 @@ fn Index.split_by_caller(self, chain: Chain, distance: Distance) -> Breakdown {
     :current(opened) => {
       found = opened.search((edit searcher) => find(edit searcher, chain))
       steps = chain.names.size - 2 + distance
+      ancestry = opened.search((edit searcher) => callers.ancestry_for(edit searcher, found, steps))
       splits = cores.map(callers.jobs_for(found, runs_per_job), job => {
-        opened.search((edit searcher) => callers.split(edit searcher, job, steps))
+        opened.search((edit searcher) => callers.split(edit searcher, job, ancestry))
       })
 
       callers.breakdown(splits, opened.catalog)

@@ -2,6 +2,7 @@
 //
 // The calls in a run all have the same callers, and runs with the same nearest callers are side by
 // side. So this climbs from the runs, and only counts rows where the caller changes.
+import parallel
 import ../format { Unreadable }
 import ../rows { top }
 import ../span { Span }
@@ -28,13 +29,57 @@ pub fn jobs_for(found: [Calls], runs_per_job: Size) -> List<List<Calls>> {
   jobs
 }
 
-// Tallies the calls by the service that's `steps` above their direct caller. That's `top` for
-// those that are too near a root.
-pub fn split<S: Source>(edit searcher: Searcher<S>, job: [Calls], steps: Int) -> Map<u32, Tally> {
+// How to find a run's *ancestor*, which is the run that's some steps above it: by taking those
+// steps, or in a list of every run's.
+pub type Ancestry = climb(steps: Int) | listed(List<Size>)
+
+// Neighboring runs have their nearest ancestors close together, so these steps are always cheap.
+const near_steps = 3
+
+// A further step may have to read the file, which costs as much as listing about this many runs.
+const runs_per_step = 8
+
+// Chooses the cheaper way, so that no distance takes much longer than a few passes over the runs.
+pub fn ancestry_for<S: Source>(edit searcher: Searcher<S>, found: [Calls], steps: Int) -> Ancestry {
+  climbers = max(found.sum(calls => calls.runs.size()), 1)
+  if steps <= max(near_steps, searcher.catalog.run_count() / runs_per_step / climbers) {
+    :climb(steps)
+  } else {
+    :listed(every_ancestor(edit searcher, steps))
+  }
+}
+
+// Each round doubles how far the runs have climbed, and adds the next bit of `steps`.
+fn every_ancestor<S: Source>(edit searcher: Searcher<S>, steps: Int) -> List<Size> {
+  column = searcher.catalog.columns.run_above
+  above = column.get_all(Span { start: 0, end: column.size }, edit searcher.source)
+  if above.any(run => run >= above.size) { fail Unreadable.inconsistent }
+
+  var ancestors: List<Size> = List.filled_by(above.size, run => run)
+  for bit in reverse 0..u64(steps).bit_width() {
+    if ancestors.all(run => run == 0) { break }
+    ancestors = parallel.map(ancestors, run => {
+      if (steps >> bit) & 1 == 1 { above[ancestors[run]] } else { ancestors[run] }
+    })
+  }
+
+  ancestors
+}
+
+// Tallies the calls by the service whose shelf has their run's ancestor. That's `top` for those
+// that are too near a root.
+pub fn split<S: Source>(
+  edit searcher: Searcher<S>,
+  job: [Calls],
+  ancestry: Ancestry,
+) -> Map<u32, Tally> {
   var tallies = Map<u32, Tally>()
   for calls in job {
-    callers = runs_to_climb(edit searcher, calls)
-      .flat_map(runs => callers_above(edit searcher, runs, steps))
+    callers = runs_to_climb(edit searcher, calls).flat_map(runs => match ancestry {
+      :climb(steps) => callers_above(edit searcher, runs, steps)
+      :listed(ancestors) => by_service(runs, ancestors[runs.start..runs.end], searcher.catalog)
+    })
+
     for at, stretch in searcher.stretches_of(callers.map(((_, runs)) => Calls { ..calls, runs })) {
       edit tally = tallies.get_or_insert(callers[at].0, Tally {})
       tally = tally.plus(stretch.tally())
@@ -88,14 +133,16 @@ simd fn callers_above<S: Source>(
 
   catalog = searcher.catalog
   var ancestors = catalog.columns.run_above.get_all(runs, edit searcher.source)
-  for step in 1..steps {
+  for _ in 1..steps {
     if ancestors.all(run => run == 0) { break }
-
-    // Only in a forged index can a run be its own ancestor.
-    if step > catalog.run_count() { fail Unreadable.inconsistent }
     catalog.columns.run_above.look_up_each(edit ancestors, edit searcher.source)
   }
 
+  by_service(runs, ancestors, catalog)
+}
+
+// Cuts runs wherever their ancestors' service changes.
+inline fn by_service(runs: Span, ancestors: [Size], catalog: Catalog) -> List<(u32, Span)> {
   var callers = List<(u32, Span)>(), start = 0
   while start < ancestors.size {
     service = service_of(ancestors[start], catalog)
@@ -113,15 +160,14 @@ simd fn callers_above<S: Source>(
 // If the first and last runs have the same callers that far up, then so do all those between.
 fn shared_caller<S: Source>(edit searcher: Searcher<S>, runs: Span, steps: Int) -> u32? {
   catalog = searcher.catalog
-  var ends: [Size; 2] = [runs.start, runs.end - 1]
-  for step in 0..=catalog.run_count() {
+  var ends: [Size; 2] = [runs.start, runs.end - 1], step = 0
+  loop {
     service = service_of(ends[0], catalog)
     if service != service_of(ends[1], catalog) { return none }
     if step == steps or service == top { return service }
     catalog.columns.run_above.look_up_each(edit ends, edit searcher.source)
+    step += 1
   }
-
-  fail Unreadable.inconsistent
 }
 
 fn service_of(run: Size, catalog: Catalog) -> u32 {

@@ -12,9 +12,12 @@ fn check_against_plain(text: Str, runs_per_job: Size) {
   for chain in chains_in(catalog, 2) {
     named = chains.parse(chain.map(service => catalog.graph.names[service][..]).join(" "))
     jobs = jobs_for(searcher.find(chain), runs_per_job)
-    for distance in [1, 2, 4, 1 << 56] {
-      splits = jobs.map(job => split(edit searcher, job, chain.size - 2 + distance))
-      expect breakdown(splits, catalog) == plain_callers.breakdown(plain, named, distance)
+    for distance in [1, 2, 4, 6, 1 << 56] {
+      (steps, expected) =
+        (chain.size - 2 + distance, plain_callers.breakdown(plain, named, distance))
+      for ancestry in [Ancestry.climb(steps), :listed(every_ancestor(edit searcher, steps))] {
+        expect breakdown(jobs.map(job => split(edit searcher, job, ancestry)), catalog) == expected
+      }
     }
   }
 }
@@ -68,7 +71,9 @@ test "the loads are in proportion to the calls, however deep the trees and far t
   for chain in chains_in(catalog, 1) {
     for steps in [0, 1, 2, 7, 40, 2500, 1 << 56] {
       var searcher = Searcher { catalog, source: Counting { memory: InMemory { bytes: file } } }
-      for job in jobs_for(searcher.find(chain), 500) { _ = split(edit searcher, job, steps) }
+      found = searcher.find(chain)
+      ancestry = ancestry_for(edit searcher, found, steps)
+      for job in jobs_for(found, 500) { _ = split(edit searcher, job, ancestry) }
       expect searcher.source.loads <= 20 * catalog.call_count()
     }
   }
