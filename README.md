@@ -76,12 +76,12 @@ Each run reads and checks the whole index, which is most of a single query's tim
 It's tuned for services that each call a few others. Where 500 services call each other at random, 300,000 trees took 1.6 s and 430 MB to build. Each run also loads a table of every caller and callee, so with a million services calling at random, a query takes 0.16 s and 245 MB, which is five times what the first format took. To look far back from a common chain, `blame` holds every distinct path of callers in memory. With ten million of those, it takes about 1 s and 235 MB.
 
 ## What's proved, and what's tested
-The numbers are those of the rules in NOTES.md. The proofs are about the answers that are given. That a good index gets an answer, and not an error, is only tested. So are reading the command line, working out percentages, and reading the first format.
+The numbers are those of the rules in NOTES.md. The proofs are about the answers that are given. That a good index gets an answer, and not an error, is only tested. So are reading the command line, working out percentages, and opening or searching an index in the first format.
 
-**Counts (rules 1 and 2).** An index is *sound* if its directories agree with its calls' labels and are in order, as src/index/meaning.stet defines.
+**Counts (rules 1 and 2).** An index is *sound* if its directories agree with its calls' labels and are in order, as src/index/meaning.stet defines. Opening an index doesn't check that. The proof also takes the directories' word for who called whom.
 - Proved: in a sound index that doesn't change while it's read, a chain's count and failures are what a visit to every stored call would give, matching only direct calls in the given order, wherever the chain begins. For one chain, that goes from its names to the numbers that `count` prints. For chains on standard input, it covers the search, and reading their lines and writing the answers are only tested.
 - Proved of parts of a build: the scanner finds the start of every name, counts every line, and only reuses what it remembered under the same spelling. A call that's put on a tape reads back, and the end of a subtree is found there. Packing labels and numbers loses no bit of them.
-- Only tested: that a build as a whole writes a sound index of the trees that it was given. That takes in the rest of the parser, gathering and sorting the calls, and filling the directories.
+- Only tested: that a build as a whole writes a sound index of the trees that it was given. That takes in noticing a file that's written over during the build, the rest of the parser, gathering and sorting the calls, and filling the directories.
 
 **Getting trees back (rule 3)** is only tested as a whole.
 - Proved of its parts: unpacking gives the labels and shape bits that were packed. In printing every tree, the table that turns labels into services is right. Given where a call's children start, they're all taken, in their stored order, if its service has at most 32 callees. A count past either of the two limits is refused, and never wraps around.
@@ -99,12 +99,12 @@ The numbers are those of the rules in NOTES.md. The proofs are about the answers
 
 **Bad input (rule 6).**
 - Proved: an index only opens if its size and the checksum that's worked out for it are those at its end, and its table of contents has its names and pairs in order, with none twice.
-- Checked on every run: those, and that the file's size and time don't change while it's read. The checksum catches accidents, but not a forgery.
+- Checked on every run: those, and that the file's size and time don't change while it's read. The checksum catches accidents, but not a forgery, or a later write that keeps the size and time.
 - Only tested: that a bad line is noticed, and working out the checksum. A small index is refused with any one bit flipped, or cut to any length. With a byte changed and its checksum made to agree, it's refused or answered, and doesn't crash the program.
 
 **Files (rule 7).**
-- Proved: only `build` changes a file, and only after reading the trees has ended without an error. It checks the output before it saves, and again once the new index is written and about to take its place. A plain file passes that check only if it's empty, or starts with the seven bytes that an index does.
-- Only tested: no file of trees starts with those, and a build that's killed, loses power or meets a failing disk leaves the old index or the new one.
+- Proved: only `build` changes a file, and only after reading the trees has ended without an error. It checks the output before it saves, and again once the new index is written and about to take its place. A plain file passes that check only if it's empty, or starts with the seven bytes that an index does. Once the new index has been saved, the build reports no failure.
+- Only tested: no file of trees starts with those, and a build that's killed, loses power or meets a failing disk leaves the old index or the new one. It may be the new one even after an error, if the disk fails at the very end of the save.
 - Not covered: trees that another program puts at the output after the last check, while the new index is being synced and renamed.
 
 On generated trees, the tests compare what each command prints with a plain walk or with the originals, and the parser and the search with the first format's. test/shapes.sh compares each command with a walk on fleets of six shapes. test/large.sh does so on two million trees, and tries one that's a million calls deep.
