@@ -5,6 +5,9 @@
 - **How few samples are too few?** Fewer than 30 occurrences of the chain under that caller, unless `--min-samples` says otherwise.
 - **How much earlier is an "earlier caller"?** The service that directly called the chain's first one, unless `--back` asks for one further up.
 - **When has a chain failed?** When its last call is marked as failed. A failure isn't passed up or down a tree.
+- **Can one request be enough samples?** Yes, as samples are occurrences. So one request that retried a call 30 times can make its caller the likeliest trouble, ahead of one that failed in 500 requests of 1,000. Counting requests would mean visiting the occurrences, which `blame` avoids.
+- **Should empty or cut input replace an index?** It does. If the first program in `… | callpath build - -o index` fails, what arrived is indexed, even if that's nothing. A last line that's cut inside its root's name counts as a tree. Refusing those would also refuse a day with no requests, and a file with no last line feed.
+- **Does rule 7 cover trees that another program writes to the output in a build's last moment?** They're replaced if they arrive while the new index is being synced and renamed. Preventing that for a name that was free would take a temporary file of the program's own, and so leave to edit more than the output.
 
 ## Rules that must always hold
 1. A chain's count and failures are what I'd get by walking every tree that I put in, wherever in a tree the chain begins.
