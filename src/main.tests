@@ -294,6 +294,13 @@ test "a bad line stops the build, and the old index stays" with scenarios {
   })
 }
 
+test "an empty feed is refused, and the old index stays" with scenarios {
+  with_shop(() => {
+    expect run_command("build - -o index", input: "") == refused("-: there are no trees to index")
+    expect run_command("trees index") == printed(shop)
+  })
+}
+
 test "the size of a batch changes neither the trees nor a bad line's number" with scenarios {
   batch_size = each(1, 2, 7, 31, 32, 33, 1000)
   with_shop(() => {
