@@ -63,6 +63,9 @@ claim before io.save_with(path, _, _) {
   last may_replace(path) returned true and read_trees returned _
 }
 
+// Nor is any file touched for the sake of an index with no trees.
+claim before io.save_with(_, _, _) { last transform.of returned index and index.tree_count() > 0 }
+
 fn main() -> u8 {
   options = cli.read<Options>("callpath") catch e { return cli.report(e) }
   run(options.command) catch failure {

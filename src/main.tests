@@ -301,6 +301,36 @@ test "an empty feed is refused, and the old index stays" with scenarios {
   })
 }
 
+table BlankLine | text: Str {
+  empty         | ""
+  separators    | " \t,"
+  windows       | "\r"
+  marked        | "\u{feff} "
+}
+
+test "blank lines change no file, unless there's a tree among them" (
+  before: List<BlankLine>,
+  after: List<BlankLine>,
+  is_piped: Bool,
+  replaces: Bool,
+) with scenarios {
+  (trees, out) = (if is_piped { "-" } else { "day" }, if replaces { "index" } else { "new" })
+  (start, end) =
+    (before.map(line => "{line.text}\n").join(""), after.map(line => line.text).join("\n"))
+  with_shop(() => {
+    had = read_file_bytes(out)
+    write_file("day", start + end)
+    expect run_command("build {trees} -o {out}", input: start + end)
+      == refused("{trees}: there are no trees to index")
+    expect read_file_bytes(out) == had
+    expect io.list_names(".") == ["day", "index", "other", "shop"]
+
+    write_file("day", "{start}a\n{end}")
+    expect run_command("build {trees} -o {out}", input: "{start}a\n{end}")
+      == printed("1 tree, 1 call, 1 service\n")
+  })
+}
+
 test "the size of a batch changes neither the trees nor a bad line's number" with scenarios {
   batch_size = each(1, 2, 7, 31, 32, 33, 1000)
   with_shop(() => {
