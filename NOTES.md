@@ -6,7 +6,6 @@
 - **How much earlier is an "earlier caller"?** The service that directly called the chain's first one, unless `--back` asks for one further up.
 - **When has a chain failed?** When its last call is marked as failed. A failure isn't passed up or down a tree.
 - **Can one request be enough samples?** Yes, as samples are occurrences. So one request that retried a call 30 times can make its caller the likeliest trouble, ahead of one that failed in 500 requests of 1,000. Counting requests would mean visiting the occurrences, which `blame` avoids.
-- **Should empty or cut input replace an index?** It does. If the first program in `… | callpath build - -o index` fails, what arrived is indexed, even if that's nothing. A last line that's cut inside its root's name counts as a tree. Refusing those would also refuse a day with no requests, and a file with no last line feed.
 - **Does rule 7 cover trees that another program writes to the output in a build's last moment?** They're replaced if they arrive while the new index is being synced and renamed. Preventing that for a name that was free would take a temporary file of the program's own, and so leave to edit more than the output.
 
 ## Rules that must always hold
@@ -17,6 +16,7 @@
 5. Every example that I'm shown is one of my trees, and has the chain in it.
 6. A bad line or a damaged index gets me an error, never a wrong number.
 7. A build that fails leaves my old index as it was, and no command overwrites my trees.
+8. A build that's given no trees leaves my files as they were.
 
 ## Other rules
 - A count is of occurrences, so one tree can add several, and they may overlap: `a(a(a))` has `a a` twice. A caller's samples are occurrences too.
@@ -25,6 +25,7 @@
 - Blank lines are skipped and get no number, so in a file with none, a tree's number is its line's.
 - The first bad line stops a build, with its line and its column in bytes. The first bad chain on standard input stops `count`.
 - A build won't replace a file that has anything in it, unless it starts as an index does. It looks before it reads the trees, and again just before the new index takes the file's place. An index can't be added to, so build it again.
+- A build with no trees, whose output isn't an index either, reports the output, which it looks at first. An index of no trees that an earlier version built still opens.
 - A build reads a file as far as it went at the start, so a log may grow meanwhile. If bytes that it has read are cut off or changed before it has read the rest, it stops with an error.
 - A build that has saved its index succeeds. If it can't print its summary, it only warns.
 - A build writes the second format, and the same trees always give the same bytes. An index in the first format still opens, and gives the same answers.

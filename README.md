@@ -46,6 +46,8 @@ Write one tree on each line. A service's calls follow it in parentheses, in orde
 
 It exits with 2 for a wrong command line, and 1 for a bad line, a damaged index or a file that it can't use. NOTES.md has the finer rules.
 
+A build whose input is empty, or has only blank lines, exits with 1 and leaves the output alone. But input that's cut at a line's end, or within a root's name, can't be told from whole input, so it's still indexed. If the program that feeds `build -` dies at such a place, what it had sent replaces the index.
+
 Printing all the trees has two limits, and stops with an error past either: fewer than 2^29 different pairs of caller and callee, and at most 2^32 - 2 calls in one batch of neighboring trees. Getting near either takes over 20 GB of memory. Trees that are asked for by number have neither limit.
 
 ## How it works
@@ -102,9 +104,9 @@ The numbers are those of the rules in NOTES.md. The proofs are about the answers
 - Checked on every run: those, and that the file's size and time don't change while it's read. The checksum catches accidents, but not a forgery, or a later write that keeps the size and time.
 - Only tested: that a bad line is noticed, and working out the checksum. A small index is refused with any one bit flipped, or cut to any length. With a byte changed and its checksum made to agree, it's refused or answered, and doesn't crash the program.
 
-**Files (rule 7).**
-- Proved: only `build` changes a file, and only after reading the trees has ended without an error. It checks the output before it saves, and again once the new index is written and about to take its place. A plain file passes that check only if it's empty, or starts with the seven bytes that an index does. Once the new index has been saved, the build reports no failure.
-- Only tested: no file of trees starts with those, and a build that's killed, loses power or meets a failing disk leaves the old index or the new one. It may be the new one even after an error, if the disk fails at the very end of the save.
+**Files (rules 7 and 8).**
+- Proved: only `build` changes a file, and only after reading the trees has ended without an error, and only if the new index has at least one tree. It checks the output before it saves, and again once the new index is written and about to take its place. A plain file passes that check only if it's empty, or starts with the seven bytes that an index does. Once the new index has been saved, the build reports no failure.
+- Only tested: no file of trees starts with those, blank lines count as no trees, and a build that's killed, loses power or meets a failing disk leaves the old index or the new one. It may be the new one even after an error, if the disk fails at the very end of the save.
 - Not covered: trees that another program puts at the output after the last check, while the new index is being synced and renamed.
 
 On generated trees, the tests compare what each command prints with a plain walk or with the originals, and the parser and the search with the first format's. test/shapes.sh compares each command with a walk on fleets of six shapes. test/large.sh does so on two million trees, and tries one that's a million calls deep.

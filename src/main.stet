@@ -109,6 +109,10 @@ fn build(trees: cli.FileOrDash, out: cli.File) {
   }
 
   index = transform.of(parsed)
+  if index.tree_count() == 0 {
+    fail Refusal { message: "{trees.text()}: there are no trees to index" }
+  }
+
   report = reports.contents(index.tree_count(), index.call_count(), index.service_count())
   io.save_with(out.path(), add => {
     claim if succeeds {

@@ -27,6 +27,21 @@ fn with_shop(scene: fn()) {
   })
 }
 
+// `build` won't make an index of no trees, but one that an earlier version made has to open.
+fn replace_index(trees: Str) {
+  if trees.is_empty() {
+    write_file("index", samples.file_of(trees))
+  } else {
+    expect run_command("build - -o index", input: trees).exit_code == 0
+  }
+}
+
+fn in_first_format(trees: Str) -> List<u8> {
+  var file = List<u8>()
+  index_file.write(samples.plain_index_of(trees), piece => file.extend(piece))
+  file
+}
+
 fn printed(stdout: Str) -> CommandResult { CommandResult { stdout } }
 
 fn refused(message: Str) -> CommandResult {
@@ -78,7 +93,7 @@ test "the printed counts equal a walk over the trees" (steps: List<model.Step>) 
   trees = model.grow(steps)
   all_chains = model.all_chains(3)
   with_shop(() => {
-    expect run_command("build - -o index", input: model.written(trees)).exit_code == 0
+    replace_index(model.written(trees))
     input = all_chains.map(chain => chain.join(" ")).join("\n")
     output = run_command("count index", input: input).stdout
     for at, chain in all_chains {
@@ -115,7 +130,7 @@ test "the printed examples are the trees in which a walk finds the chain" (steps
     with scenarios {
   trees = model.grow(steps)
   with_shop(() => {
-    expect run_command("build - -o index", input: model.written(trees)).exit_code == 0
+    replace_index(model.written(trees))
     for chain in model.all_chains(2) {
       var failing = "", others = ""
       for number, tree in trees {
@@ -137,7 +152,7 @@ test "blame" with scenarios {
     + "cron(cart(db!))\n".repeat(2)
     + "cart(db!)\n"
   with_shop(() => {
-    expect run_command("build - -o index", input: trees).exit_code == 0
+    replace_index(trees)
     expect run_command("blame index cart db") == printed("""
       cart db: 133 found, 38 failed (28.57%)
 
@@ -185,7 +200,7 @@ test "blame's first line is count's, and its rows are those of a walk over the t
 ) with scenarios {
   trees = model.grow(steps)
   with_shop(() => {
-    expect run_command("build - -o index", input: model.written(trees)).exit_code == 0
+    replace_index(model.written(trees))
     for chain in model.all_chains(2) {
       lines = run_command("blame index {chain.join(" ")} --back {back}").stdout
       expect lines.starts_with(run_command("count index {chain.join(" ")}").stdout)
@@ -213,7 +228,7 @@ test "the printed trouble has enough samples in a walk over the trees" (
   trees = model.grow(steps)
   found = model.occurrences(trees, ["db"])
   with_shop(() => {
-    expect run_command("build - -o index", input: model.written(trees)).exit_code == 0
+    replace_index(model.written(trees))
     output = run_command("blame index db --min-samples {min_samples}").stdout
     var suspects = 0, named = 0
     for service in model.Service.all {
@@ -242,7 +257,7 @@ test "all the trees come back in order, however many there are" with scenarios {
   count = each(0, 1, 1024, 2049)
   text = List.filled_by(count, number => "web(s{number})\n").join("")
   with_shop(() => {
-    expect run_command("build - -o index", input: text).exit_code == 0
+    replace_index(text)
     expect run_command("trees index") == printed(text)
   })
 }
@@ -254,18 +269,14 @@ test "and so do more than a batch of them by number, or from the first format" w
     write_file("index", samples.file_of(lines.join("")))
     expect run_command("trees index {numbers}") == printed(lines.reversed().join(""))
 
-    var file = List<u8>()
-    index_file.write(samples.plain_index_of(lines.join("")), piece => file.extend(piece))
-    write_file("old", file)
+    write_file("old", in_first_format(lines.join("")))
     expect run_command("trees old") == printed(lines.join(""))
   })
 }
 
 test "an index in the first format gives the same answers, and can be built again" with scenarios {
   with_shop(() => {
-    var file = List<u8>()
-    index_file.write(samples.plain_index_of(shop), piece => file.extend(piece))
-    write_file("old", file)
+    write_file("old", in_first_format(shop))
     for (command, rest) in [
       ("count", "cart db"),
       ("count", "dv"),
@@ -318,16 +329,26 @@ test "blank lines change no file, unless there's a tree among them" (
   (start, end) =
     (before.map(line => "{line.text}\n").join(""), after.map(line => line.text).join("\n"))
   with_shop(() => {
-    had = read_file_bytes(out)
     write_file("day", start + end)
+    had = (io.list_names("."), read_file_bytes(out))
     expect run_command("build {trees} -o {out}", input: start + end)
       == refused("{trees}: there are no trees to index")
-    expect read_file_bytes(out) == had
-    expect io.list_names(".") == ["day", "index", "other", "shop"]
+    expect (io.list_names("."), read_file_bytes(out)) == had
 
     write_file("day", "{start}a\n{end}")
     expect run_command("build {trees} -o {out}", input: "{start}a\n{end}")
       == printed("1 tree, 1 call, 1 service\n")
+  })
+}
+
+test "an index of no trees still opens, in either format" with scenarios {
+  with_shop(() => {
+    write_file("empty", each(samples.file_of(""), in_first_format("")))
+    expect run_command("trees empty") == printed("")
+    expect run_command("blame empty db") == CommandResult {
+      stdout: "db: 0 found\n",
+      stderr: "callpath: no tree has a service named db\n",
+    }
   })
 }
 
