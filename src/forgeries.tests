@@ -1,6 +1,7 @@
 // An index whose checksum has been made to agree with a change may give wrong answers, but it can't
 // crash the program or keep it busy forever.
 import crc
+import ./census { Census }
 import ./format { Unreadable }
 import ./index/callers
 import ./index/examples
@@ -29,6 +30,12 @@ fn ask_everything(file: [u8]) {
       ancestry = callers.ancestry_for(edit searcher, found, steps) catch Unreadable(_) { continue }
       _ = callers.split(edit searcher, job, ancestry) catch Unreadable(_) {}
     }
+
+    var census = Census(searcher, catalog.tree_count(), catalog.call_count())
+    _ = census.count_trees(
+      searcher.stretches_of(found).map(stretch => stretch.nodes),
+      30,
+    ) catch Unreadable(_) {}
 
     trees = examples.trees_with(edit searcher, found, 3) catch Unreadable(_) { continue }
     expect trees.all(tree => tree < catalog.tree_count())

@@ -71,6 +71,8 @@ pub fn occurrences(trees: [Tree], chain: [Text]) -> List<Occurrence> {
   found
 }
 
+pub fn tree_count(found: [Occurrence]) -> Size { Set.of(found.map(one => one.tree)).size }
+
 fn walk(call: Tree, tree: Size, above: List<Text>, chain: [Text], edit found: List<Occurrence>) {
   path = above + [call.name]
   if path.ends_with(chain) {

@@ -2,7 +2,7 @@
 //
 // Only the catalog was checked against itself, so a number from a column may be forged. One that's
 // out of range is a failure.
-part stretches, proofs/finding, proofs/counting, proofs/totals
+part stretches, climbing, proofs/finding, proofs/counting, proofs/totals
 
 import ../format { Unreadable }
 import ../rows { top }
@@ -150,20 +150,26 @@ pub simd fn Searcher.parent<S: Source>(edit self, call: Call) -> Call {
   group = @rank(shelf, :last, call.row, columns.groups_before, page)
   inner = Size.of(group - catalog.tree_count()) else fail Unreadable.inconsistent
 
-  var edges = catalog.graph.edges_into(call.caller)
+  edge = @edge_with(columns.inner_before, catalog.graph.edges_into(call.caller), inner)
+  @select_along(edge, :inner_call(catalog.graph.places[edge]), columns.inner_before, inner)
+}
+
+// Returns the last of these edges whose first total is at most `number`.
+inline fn Searcher.edge_with<S: Source>(
+  edit self,
+  totals: Column,
+  among: Span,
+  number: Size,
+) -> u32 {
+  var edges = among
   if edges.size() == 0 { fail Unreadable.inconsistent }
   while edges.size() > 1 {
     middle = (edges.start + edges.end) / 2
-    first = columns.inner_before.get(catalog.samples_of(u32(middle)).start, edit @source)
-    if first <= inner { edges.start = middle } else { edges.end = middle }
+    first = totals.get(@catalog.samples_of(u32(middle)).start, edit @source)
+    if first <= number { edges.start = middle } else { edges.end = middle }
   }
 
-  @select_along(
-    u32(edges.start),
-    :inner_call(catalog.graph.places[edges.start]),
-    columns.inner_before,
-    inner,
-  )
+  u32(edges.start)
 }
 
 // `first_child` is none if it made no calls.

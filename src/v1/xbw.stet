@@ -49,7 +49,7 @@ pub fn Index.find_from_roots(self, chain: [u32]) -> Span {
 }
 
 // Takes one step for each service in the chain, however many trees have it.
-fn Index.follow(self, chain: [u32], first_rows: Span) -> Span {
+pub fn Index.follow(self, chain: [u32], first_rows: Span) -> Span {
   require not chain.is_empty()
 
   var nodes = @labels.sorted_span(chain[0], first_rows)

@@ -1,0 +1,109 @@
+import random
+import ./chains
+import ./index/search { Searcher }
+import ./index/source { InMemory }
+import ./model
+import ./samples { catalog_of, chains_in, each_large_forest, file_of, plain_index_of }
+import ./v1/bits { Bits }
+import ./v1/climbing { Climber }
+import ./v1/examples as plain_examples
+import ./v1/wavelet { Placed }
+
+// Checks both formats. `trees_with` says how many trees have a chain.
+fn check_counts(text: Str, trees_with: fn([Text]) -> Size) {
+  (file, plain) = (file_of(text), plain_index_of(text))
+  catalog = catalog_of(file)
+  var searcher = Searcher { catalog, source: InMemory { bytes: file } }
+  var current = Census(searcher, catalog.tree_count(), catalog.call_count())
+  var first = Census(Climber { index: plain }, plain.tree_count, plain.call_count())
+  for chain in chains_in(catalog, 2) {
+    names = chain.map(service => copy catalog.graph.names[service])
+    stretches = searcher.stretches_of(searcher.find(chain)).map(stretch => stretch.nodes)
+    (plain_stretch, expected) = (plain.find_named(chains.parse(names.join(" "))), trees_with(names))
+    for enough in [0, 1, 2, 30, 1 << 56] {
+      expect current.count_trees(stretches, enough) == min(expected, enough)
+      expect first.count_trees([plain_stretch], enough) == min(expected, enough)
+    }
+  }
+}
+
+fn check_against_walk(trees: [model.Tree]) {
+  check_counts(model.written(trees), chain => model.tree_count(model.occurrences(trees, chain)))
+}
+
+test "it counts the trees in which a walk finds the chain" (steps: List<model.Step>) {
+  check_against_walk(model.grow(steps))
+}
+
+test "and so it does in trees that are deep enough for landmarks" (seed: u8) {
+  var rng = random.new(seed)
+  check_against_walk(List.filled(4, 0).flat_map(_ => model.grow(List.filled_by(40, _ => model.Step {
+    service: model.Service.all[rng.below(2)],
+    failed: false,
+    closes: rng.below(2),
+  }))))
+}
+
+test "and in large forests, it counts the trees that are found as examples" {
+  text = each_large_forest()
+  plain = plain_index_of(text)
+  check_counts(text, chain => {
+    nodes = plain.find(chain.filter_map(name => plain.label_of(name)))
+    plain_examples.trees_with(plain, nodes, plain.tree_count).size
+  })
+}
+
+test "a forged index in which a call is its own caller is refused" {
+  var index = plain_index_of("a(a)\nb"), shape = bits.blank(5)
+  for at in [0, 1, 3, 4] { bits.put(edit shape, at, true) }
+  index.shape = Bits(shape, 5)
+  var census = Census(Climber { index }, 2, 3)
+  expect census.count_trees([Span { start: 0, end: 2 }], 30) fails Unreadable.inconsistent
+}
+
+type Counting { climber: Climber, steps: Int = 0 }
+
+Counting is Climbable {
+  fn call_at(edit self, node: Size) -> Placed {
+    @steps += 1
+    @climber.call_at(node)
+  }
+
+  fn tree_at(self, call: Placed) -> Size? { @climber.tree_at(call) }
+
+  fn caller_of(edit self, call: Placed) -> Placed {
+    @steps += 1
+    @climber.caller_of(call)
+  }
+
+  fn end_of_repeats(edit self, node: Size, path: [Placed]) -> Size {
+    @steps += path.size
+    @climber.end_of_repeats(node, path)
+  }
+}
+
+// Returns the steps that it takes to count up to 30 trees that have db.
+fn steps_to_count(text: Str) -> Int {
+  index = plain_index_of(text)
+  var census = Census(Counting { climber: Climber { index } }, index.tree_count, index.call_count())
+  expect census.count_trees([index.find_named(chains.parse("db"))], 30) == min(index.tree_count, 30)
+  census.index.steps
+}
+
+test "more trees, retries or items of a batch take no more steps" {
+  for (before, repeated, after) in [
+    ("", "web(db)\n", ""),
+    ("cron(", "db! ", ")\n"),
+    ("cron(", "job(a(db) b(db! db)) ", ")\n"),
+  ] {
+    texts = [50, 2000].map(count => "{before}{repeated.repeat(count)}{after}".repeat(2))
+    expect steps_to_count(texts[0]) == steps_to_count(texts[1])
+  }
+}
+
+test "the steps are in proportion to the calls, however deep the trees" {
+  // The root's name decides whether the deepest calls are met first or last.
+  (root, depth) = (each("a", "z"), each(5, 50, 3000))
+  text = "{root}({"m(db ".repeat(depth)}{")".repeat(depth)})\n".repeat(2)
+  expect steps_to_count(text) <= 10 * plain_index_of(text).call_count()
+}

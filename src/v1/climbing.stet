@@ -1,0 +1,25 @@
+// The steps that a census takes in the first format.
+import ../census { Climbable }
+import ../span { Span }
+import ./wavelet { Placed }
+import ./xbw { Index }
+
+pub data Climber { index: read Index }
+
+// A call is its label and its row.
+pub Climber is Climbable {
+  fn call_at(edit self, node: Size) -> Placed { @index.labels.from_sorted(node) }
+
+  fn tree_at(self, call: Placed) -> Size? {
+    if call.at < @index.tree_count { call.at } else { none }
+  }
+
+  fn caller_of(edit self, call: Placed) -> Placed {
+    @index.labels.from_sorted(@index.parent(call.at) else panic("it isn't a root"))
+  }
+
+  fn end_of_repeats(edit self, _node: Size, path: [Placed]) -> Size {
+    row = path[path.size - 1].at
+    @index.follow(path.reversed().map(call => call.label), Span { start: row, end: row + 1 }).end
+  }
+}
