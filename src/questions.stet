@@ -14,6 +14,7 @@ import ./index/source { InMemory, OnDisk }
 import ./listing/listing
 import ./lines
 import ./many_counts { Answers, Directory }
+import ./shares { Split }
 import ./span { Span }
 import ./syntax
 import ./tallies { Breakdown, Distance, Example, Tally }
@@ -191,24 +192,24 @@ pub fn Index.breakdown(self, chain: Chain, distance: Distance) -> Breakdown {
     any Index.tally(_, counted) returned total { counted == chain and result.adds_up_to(total) }
   }
 
-  split = @split_by_caller(chain, distance)
+  split = @split_by_caller(chain, distance).breakdown
   if split.total() != @tally(chain) { fail Unreadable.inconsistent }
   split
 }
 
-fn Index.split_by_caller(self, chain: Chain, distance: Distance) -> Breakdown {
+fn Index.split_by_caller(self, chain: Chain, distance: Distance) -> Split {
   match self {
     :current(opened) => {
       found = opened.search((edit searcher) => find(edit searcher, chain))
       steps = chain.names.size - 2 + distance
       ancestry = opened.search((edit searcher) => callers.ancestry_for(edit searcher, found, steps))
-      splits = cores.map(callers.jobs_for(found, runs_per_job), job => {
+      parts = cores.map(callers.jobs_for(found, runs_per_job), job => {
         opened.search((edit searcher) => callers.split(edit searcher, job, ancestry))
       })
 
-      callers.breakdown(splits, opened.catalog)
+      callers.merge(parts, opened.catalog)
     }
-    :v1(index) => v1_callers.breakdown(index, chain, distance)
+    :v1(index) => v1_callers.split(index, chain, distance)
   }
 }
 

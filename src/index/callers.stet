@@ -5,8 +5,8 @@
 import parallel
 import ../format { Unreadable }
 import ../rows { top }
+import ../shares { Share, Split }
 import ../span { Span }
-import ../tallies { Breakdown, Caller, Tally }
 import ./catalog { Catalog }
 import ./search { Calls, Searcher }
 import ./source { Source }
@@ -66,14 +66,14 @@ fn every_ancestor<S: Source>(edit searcher: Searcher<S>, steps: Int) -> List<Siz
   ancestors
 }
 
-// Tallies the calls by the service whose shelf has their run's ancestor. That's `top` for those
+// Splits the calls by the service whose shelf has their run's ancestor. That's `top` for those
 // that are too near a root.
 pub fn split<S: Source>(
   edit searcher: Searcher<S>,
   job: [Calls],
   ancestry: Ancestry,
-) -> Map<u32, Tally> {
-  var tallies = Map<u32, Tally>()
+) -> Map<u32, Share> {
+  var by_caller = Map<u32, Share>()
   for calls in job {
     callers = runs_to_climb(edit searcher, calls).flat_map(runs => match ancestry {
       :climb(steps) => callers_above(edit searcher, runs, steps)
@@ -81,28 +81,25 @@ pub fn split<S: Source>(
     })
 
     for at, stretch in searcher.stretches_of(callers.map(((_, runs)) => Calls { ..calls, runs })) {
-      edit tally = tallies.get_or_insert(callers[at].0, Tally {})
-      tally = tally.plus(stretch.tally())
+      if stretch.nodes.size() == 0 { continue }
+      by_caller.get_or_insert(callers[at].0, Share {}).add(stretch.tally(), [stretch.nodes])
     }
   }
 
-  tallies
+  by_caller
 }
 
-pub fn breakdown(splits: [Map<u32, Tally>], catalog: Catalog) -> Breakdown {
-  var totals = Map<u32, Tally>()
-  for tallies in splits {
-    for service, tally in tallies {
-      if tally.count == 0 { continue }
-      edit total = totals.get_or_insert(service, Tally {})
-      total = total.plus(tally)
+// Puts together what `split` gave for each job.
+pub fn merge(take parts: List<Map<u32, Share>>, catalog: Catalog) -> Split {
+  var totals = Map<u32, Share>()
+  for part in take parts {
+    for service, share in part {
+      totals.get_or_insert(service, Share {}).add(share.tally, share.nodes)
     }
   }
 
-  without_caller = totals.swap_remove(top) else Tally {}
-  var callers = totals.map((service, tally) => Caller { name: catalog.graph.names[service], tally })
-  callers.sort_by(caller => (-caller.tally.failures, caller.name[..]))
-  Breakdown { callers, without_caller }
+  without_caller = totals.swap_remove(top) else Share {}
+  Split(totals, catalog.graph.names, without_caller.tally)
 }
 
 // Finding one call's run costs about as much as climbing from this many.

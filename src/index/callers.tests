@@ -13,16 +13,34 @@ fn check_against_plain(text: Str, runs_per_job: Size) {
     named = chains.parse(chain.map(service => catalog.graph.names[service][..]).join(" "))
     jobs = jobs_for(searcher.find(chain), runs_per_job)
     for distance in [1, 2, 4, 6, 1 << 56] {
-      (steps, expected) =
-        (chain.size - 2 + distance, plain_callers.breakdown(plain, named, distance))
+      (steps, expected) = (chain.size - 2 + distance, plain_callers.split(plain, named, distance))
       for ancestry in [Ancestry.climb(steps), :listed(every_ancestor(edit searcher, steps))] {
-        expect breakdown(jobs.map(job => split(edit searcher, job, ancestry)), catalog) == expected
+        merged = merge(jobs.map(job => split(edit searcher, job, ancestry)), catalog)
+        expect merged.breakdown == expected.breakdown
+        expect merged.nodes.map(joined) == expected.nodes.map(joined)
       }
     }
   }
 }
 
-test "each caller's tally is the plain index's" (steps: List<model.Step>, runs_per_job: u8) {
+// The two formats cut a caller's nodes at different places.
+fn joined(stretches: List<Span>) -> List<Span> {
+  var whole = List<Span>()
+  for nodes in stretches {
+    if whole.last()?.end == nodes.start {
+      whole[whole.size - 1].end = nodes.end
+    } else {
+      whole.push(nodes)
+    }
+  }
+
+  whole
+}
+
+test "each caller's tally and nodes are the plain index's" (
+  steps: List<model.Step>,
+  runs_per_job: u8,
+) {
   check_against_plain(model.written(model.grow(steps)), 1 + runs_per_job % 8)
 }
 

@@ -4,27 +4,29 @@
 // shorter stretch inside it. One climb and one search find each of those, however long it is.
 import ../chains { Chain }
 import ./xbw { Index }
-import ../tallies { Breakdown, Caller, Distance, Tally }
+import ../shares { Share, Split }
+import ../tallies { Distance, Tally }
 import ../format { Unreadable }
 
-pub fn breakdown(index: Index, chain: Chain, distance: Distance) -> Breakdown {
+pub fn split(index: Index, chain: Chain, distance: Distance) -> Split {
   length = chain.names.size + distance
-  var by_label = Map<u32, Tally>()
+  var by_label = Map<u32, Share>()
   var without_caller = Tally {}
   var left = index.find_named(chain)
   while left.size() > 0 {
     path = path_to(index, left.start, length)
     has_caller = path.size == length
     group = if has_caller { index.find(path) } else { index.find_from_roots(path) }
-    edit tally = if has_caller { by_label.get_or_insert(path[0], Tally {}) } else { without_caller }
+    if has_caller {
+      by_label.get_or_insert(path[0], Share {}).add(index.tally(group), [group])
+    } else {
+      without_caller = without_caller.plus(index.tally(group))
+    }
 
-    tally = tally.plus(index.tally(group))
     left.start = group.end
   }
 
-  var callers = by_label.map((label, tally) => Caller { name: index.names[label], tally })
-  callers.sort_by(caller => (-caller.tally.failures, caller.name[..]))
-  Breakdown { callers, without_caller }
+  Split(by_label, index.names, without_caller)
 }
 
 // Returns the chain of `length` labels that ends at a node, or a shorter one that starts at a root.

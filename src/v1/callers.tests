@@ -25,7 +25,7 @@ fn check_against_walk(trees: [model.Tree]) {
 
       expected.callers.sort_by(caller => caller.name[..])
       expected.callers.sort_by(caller => -caller.tally.failures)
-      expect breakdown(index, chains.parse(chain.join(" ")), distance) == expected
+      expect split(index, chains.parse(chain.join(" ")), distance).breakdown == expected
     }
   }
 }
@@ -40,7 +40,7 @@ test "and so it does in a forest of several blocks" {
 
 test "a distance beyond every root finds no caller" {
   index = transform.index_of(forest.parse("a(a(a!))"))
-  expect breakdown(index, chains.parse("a"), 1 << 56)
+  expect split(index, chains.parse("a"), 1 << 56).breakdown
     == Breakdown { callers: [], without_caller: Tally { count: 3, failures: 1 } }
 }
 
@@ -48,5 +48,5 @@ test "a forged index in which a call is its own caller is refused" {
   var index = transform.index_of(forest.parse("a(a)")), shape = bits.blank(4)
   for at in [0, 1, 3] { bits.put(edit shape, at, true) }
   index.shape = Bits(shape, 4)
-  expect breakdown(index, chains.parse("a"), 1 << 56) fails Unreadable.inconsistent
+  expect split(index, chains.parse("a"), 1 << 56) fails Unreadable.inconsistent
 }
