@@ -181,6 +181,82 @@ test "blame" with scenarios {
   })
 }
 
+test "one request's retries don't make its caller the likeliest trouble" with scenarios {
+  with_shop(() => {
+    replace_index("cron({"db! ".repeat(30)})\n" + "web(db!)\nweb(db)\n".repeat(500))
+    expect run_command("blame index db").stdout.lines().last()
+      == "likeliest trouble: web, with 1000 found, 500 failed (50.00%)"
+  })
+}
+
+test "a tree is one sample for each caller that has the chain in it" with scenarios {
+  trees = """
+    cron(db! db! db! db!)
+    web(db!)
+    web(db!)
+    web(db cart(db))
+    app(cart(db!) pay(db!))
+    app(cart(db! db) cart(db))
+    cron(mail)
+    db!
+
+    """
+  with_shop(() => {
+    write_file("day", trees)
+    expect run_command("build day -o index") == printed("8 trees, 27 calls, 7 services\n")
+    if each(false, true) { write_file("index", in_first_format(trees)) }
+    expect run_command("blame index db --min-samples 3") == printed("""
+      db: 14 found, 10 failed (71.43%)
+
+      caller       found  failed     rate
+      cron             4       4  100.00%  too few samples (1 tree)
+      cart             5       2   40.00%
+      web              3       2   66.67%
+      pay              1       1  100.00%  too few samples (1 tree)
+      (no caller)      1       1  100.00%
+
+      most failures: cron, with 4 found, 4 failed (100.00%)
+      likeliest trouble: web, with 3 found, 2 failed (66.67%)
+
+      """)
+    expect run_command("blame index db --back 2 --min-samples 3") == printed("""
+      db: 14 found, 10 failed (71.43%)
+
+      caller       found  failed    rate
+      app              5       3  60.00%  too few samples (2 trees)
+      web              1       0   0.00%  too few samples (1 tree)
+      (no caller)      8       7  87.50%
+
+      most failures: app, with 5 found, 3 failed (60.00%)
+      likeliest trouble: none, as no caller with 3 or more samples has a failure
+
+      """)
+    expect run_command("blame index cart db --min-samples 2") == printed("""
+      cart db: 5 found, 2 failed (40.00%)
+
+      caller  found  failed    rate
+      app         4       2  50.00%
+      web         1       0   0.00%  too few samples (1 tree)
+
+      most failures: app, with 4 found, 2 failed (50.00%)
+      likeliest trouble: app, with 4 found, 2 failed (50.00%)
+
+      """)
+    expect run_command("blame index db --min-samples 2 -n 1") == printed("""
+      db: 14 found, 10 failed (71.43%)
+
+      caller       found  failed     rate
+      cron             4       4  100.00%  too few samples (1 tree)
+      (3 more)         9       5   55.56%
+      (no caller)      1       1  100.00%
+
+      most failures: cron, with 4 found, 4 failed (100.00%)
+      likeliest trouble: web, with 3 found, 2 failed (66.67%)
+
+      """)
+  })
+}
+
 test "blame, with nobody to name" with scenarios {
   with_shop(() => {
     expect run_command("blame index cart db").stdout
