@@ -297,26 +297,47 @@ test "blame's first line is count's, and its rows are those of a walk over the t
 
 type FewSamples = Int where 0 <= it <= 4
 
-test "the printed trouble has enough samples in a walk over the trees" (
-  steps: List<model.Step>,
-  min_samples: FewSamples,
-) with scenarios {
-  trees = model.grow(steps)
-  found = model.occurrences(trees, ["db"])
-  with_shop(() => {
-    replace_index(model.written(trees))
-    output = run_command("blame index db --min-samples {min_samples}").stdout
-    var suspects = 0, named = 0
-    for service in model.Service.all {
-      samples = found.filter(one => one.callers.ends_with([Text(service.word)]))
-      is_suspect = samples.size >= min_samples and samples.any(one => one.failed)
-      is_named = output.contains("likeliest trouble: {service.word},")
-      expect is_suspect or not is_named
-      suspects += Int(is_suspect)
-      named += Int(is_named)
-    }
+fn check_samples(trees: [model.Tree], back: Int, min_samples: Int, limit: Size) {
+  replace_index(model.written(trees))
+  write_file("old", in_first_format(model.written(trees)))
+  for chain in ["db", "web", "web db"] {
+    question = "{chain} --back {back} --min-samples {min_samples} -n {limit}"
+    outcome = run_command("blame index {question}")
+    expect outcome.exit_code == 0 and run_command("blame old {question}") == outcome
 
-    expect named == min(suspects, 1)
+    callers = model.callers(trees, chain.words().map(name => Text(name)), back)
+    (_, title) = outcome.stdout.cut_text("likeliest trouble: ")
+    expect (title else "none").cut(',').0
+      == (model.likeliest_trouble(callers, min_samples) else "none")
+
+    marked = outcome.stdout.lines().filter(line => line.contains("too few samples"))
+    expect marked.map(line => "{line.cut(' ').0}{line.cut('%').1 else ""}")
+      == callers.first_items(limit).filter(caller => caller.trees < min_samples).map(caller => {
+        "{caller.name}  too few samples ({caller.trees} {if caller.trees == 1 { "tree" } else { "trees" }})"
+      })
+  }
+}
+
+test "the printed trouble and marks go by the different trees that a walk finds" (
+  steps: List<model.Step>,
+  back: FewCalls,
+  min_samples: FewSamples,
+  limit: FewSamples,
+) with scenarios {
+  with_shop(() => check_samples(model.grow(steps), back, min_samples, limit))
+}
+
+test "and so they do in larger forests, with a floor at or just above a caller's trees" (
+  seed: u8,
+  back: FewCalls,
+  is_above: Bool,
+  limit: FewSamples,
+) with scenarios {
+  trees = model.random_trees(seed, 150)
+  with_shop(() => {
+    for caller in model.callers(trees, ["db"], back) {
+      check_samples(trees, back, caller.trees + Int(is_above), limit)
+    }
   })
 }
 

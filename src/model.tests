@@ -85,3 +85,24 @@ fn walk(call: Tree, tree: Size, above: List<Text>, chain: [Text], edit found: Li
 
   for child in call.calls { walk(child, tree, path, chain, edit found) }
 }
+
+pub data Caller { name: Text, found: Size, failed: Size, trees: Size }
+
+// Returns the services that are `back` calls above the chain, by most failures and then by name.
+pub fn callers(trees: [Tree], chain: [Text], back: Int) -> List<Caller> {
+  var all = List<Caller>()
+  called = occurrences(trees, chain).filter(one => one.callers.size >= back)
+  for name, under in called.group_by(one => copy one.callers[one.callers.size - back]) {
+    failed = under.count(one => one.failed)
+    all.push(Caller { name, found: under.size, failed, trees: tree_count(under) })
+  }
+
+  all.sorted_by(caller => (-caller.failed, caller.name[..]))
+}
+
+pub fn likeliest_trouble(all: [Caller], min_samples: Int) -> Text? {
+  suspects = all.filter(caller => caller.trees >= min_samples and caller.failed > 0)
+  suspects
+    .first_where(one => suspects.all(other => one.failed * other.found >= other.failed * one.found))
+    .map(caller => copy caller.name)
+}
