@@ -1,30 +1,31 @@
 # Notes
 
 ## Open questions about the spec
-- **Is "the caller that accounts for the most failures" the same as "the likeliest trouble"?** A busy, healthy caller can have the most failures, and a floor on samples only matters for a rate. So `blame` gives two answers: the caller with the most failures, and the likeliest trouble, which has the highest failure rate among callers with enough samples.
-- **How few samples are too few?** Fewer than 30 occurrences of the chain under that caller, unless `--min-samples` says otherwise.
-- **How much earlier is an "earlier caller"?** The service that directly called the chain's first one, unless `--back` asks for one further up.
-- **When has a chain failed?** When its last call is marked as failed. A failure isn't passed up or down a tree.
-- **Can one request be enough samples?** Yes, as samples are occurrences. So one request that retried a call 30 times can make its caller the likeliest trouble, ahead of one that failed in 500 requests of 1,000. Counting requests would mean visiting the occurrences, which `blame` avoids.
-- **Does rule 7 cover trees that another program writes to the output in a build's last moment?** They're replaced if they arrive while the new index is being synced and renamed. Preventing that for a name that was free would take a temporary file of the program's own, and so leave to edit more than the output.
+None.
 
 ## Rules that must always hold
 1. A chain's count and failures are what I'd get by walking every tree that I put in, wherever in a tree the chain begins.
 2. A chain matches only direct calls, in the order that I gave.
 3. I can get any tree back, with its children in order and its failures marked.
-4. A caller with too few samples is never named as the likeliest trouble, and nor is one that never failed.
+4. A caller is never named as the likeliest trouble unless the chain is under it in at least `--min-samples` different trees, and no caller with that many has a higher failure rate. Nor is one that never failed.
 5. Every example that I'm shown is one of my trees, and has the chain in it.
 6. A bad line or a damaged index gets me an error, never a wrong number.
 7. A build that fails leaves my old index as it was, and no command overwrites my trees.
 8. A build that's given no trees leaves my files as they were.
 
 ## Other rules
-- A count is of occurrences, so one tree can add several, and they may overlap: `a(a(a))` has `a a` twice. A caller's samples are occurrences too.
+- A count is of occurrences, so one tree can add several, and they may overlap: `a(a(a))` has `a a` twice. So are a caller's found, failed and rate.
+- A chain has failed when its last call is marked as failed. A failure isn't passed up or down a tree.
+- `blame` gives two titles: the caller with the most failures, and the likeliest trouble.
+- A caller is the service that directly called the chain's first one, unless `--back` asks for one further up.
+- A tree is one sample for each caller that has the chain under it at that distance, however often and by whatever paths, failed or not. Two lines with the same text are two trees.
+- The number in `too few samples (1000 trees)` has no commas, like the rest of `blame`'s numbers. `(N more)` and `(no caller)` are never marked.
 - A name is any UTF-8 without spaces, commas, parentheses, `!`, control characters or marks that change the direction of text. Names are compared byte for byte. One that begins with `-` needs `--` before it on a command line.
 - Commas count as spaces, `a()` is `a`, and a byte-order mark at the start of a tree's line is skipped. Trees are rebuilt with single spaces.
 - Blank lines are skipped and get no number, so in a file with none, a tree's number is its line's.
 - The first bad line stops a build, with its line and its column in bytes. The first bad chain on standard input stops `count`.
 - A build won't replace a file that has anything in it, unless it starts as an index does. It looks before it reads the trees, and again just before the new index takes the file's place. An index can't be added to, so build it again.
+- Trees that another program puts at the output in a build's last moment, while the new index is being synced and renamed, are outside rule 7, and are replaced.
 - A build with no trees, whose output isn't an index either, reports the output, which it looks at first. An index of no trees that an earlier version built still opens.
 - A build reads a file as far as it went at the start, so a log may grow meanwhile. If bytes that it has read are cut off or changed before it has read the rest, it stops with an error.
 - A build that has saved its index succeeds. If it can't print its summary, it only warns.

@@ -17,13 +17,13 @@ Write one tree on each line. A service's calls follow it in parentheses, in orde
     $ ./callpath count shop.xbw cart db
     cart db: 17 found, 6 failed (35.29%)
 
-    $ ./callpath blame shop.xbw cart db --min-samples 4
+    $ ./callpath blame shop.xbw cart db --min-samples 3
     cart db: 17 found, 6 failed (35.29%)
 
     caller       found  failed     rate
     web             11       3   27.27%
     app              4       2   50.00%
-    cron             1       1  100.00%  too few samples
+    cron             1       1  100.00%  too few samples (1 tree)
     (no caller)      1       0    0.00%
 
     most failures: web, with 11 found, 3 failed (27.27%)
@@ -40,7 +40,7 @@ Write one tree on each line. A service's calls follow it in parentheses, in orde
 |-|-|
 | `build TREES -o INDEX` | Indexes a file, or standard input if TREES is `-`. |
 | `count INDEX SERVICE...` | Counts a chain, and how often its last call failed. With no services, it reads a chain from each line of standard input. |
-| `blame INDEX SERVICE...` | Splits those counts by the service that called the chain, or with `--back N`, the one N calls above it. The likeliest trouble has the highest failure rate among callers with at least `--min-samples` occurrences (30). `-n` sets how many callers are listed (10). |
+| `blame INDEX SERVICE...` | Splits those counts by the service that called the chain, or with `--back N`, the one N calls above it. The likeliest trouble has the highest failure rate among callers that have the chain under them in at least `--min-samples` different trees (30). `-n` sets how many callers are listed (10), and each of those with too few trees is marked with its number. |
 | `examples INDEX SERVICE...` | Prints `-n` different trees that have the chain (3), with their numbers. Those where it failed come first. |
 | `trees INDEX NUMBER...` | Rebuilds trees, numbered from 1 in the order of the input. With no numbers, it prints them all. |
 
@@ -53,11 +53,14 @@ Printing all the trees has two limits, and stops with an error past either: fewe
 ## How it works
 All the calls are sorted by the chain of callers above them, so every occurrence of a chain lies in one stretch. For each call the index keeps a label and at most two bits of shape. The label only says which of its caller's callees it is, so it takes three or four bits in a typical fleet. Beside those are a list of the failures, and directories of counts: one for each 2,048 calls, and one for each distinct path of callers. Going from one service of a chain to the next takes two binary searches in a directory, and never visits the chain's occurrences.
 
+The index doesn't say which tree a call is in, so `blame` counts a caller's trees by climbing from its occurrences to their roots, until it has `--min-samples` of them. It only does that for callers that are listed, or that could be the likeliest trouble.
+
 | To read about | Start at |
 |-|-|
 | The transform, and the file | src/index/catalog.stet and src/index/frame.stet |
 | What an index means, which the search is proved against | src/index/meaning.stet |
 | Finding a chain | src/index/stretches.stet |
+| Counting a caller's trees | src/census.stet |
 | Building | src/build/input.stet and src/build/transform.stet |
 | Printing every tree | src/listing/stages.stet |
 | The first format, which still opens and is the tests' plain version | src/v1/xbw.stet |
@@ -68,14 +71,25 @@ These times are from bench/load.sh on four cores, for 3 million trees with 222 m
 |-|-|-|-|
 | `build`, which writes 157 MB, or under 6 bits a call | 1.2 s | 365 MB | 34 s, 2.7 GB |
 | One `count` | 7 ms | 4 MB | 0.10 s, 430 MB |
-| One `blame` | 8 ms | 5 MB | 0.12 s, 430 MB |
+| One `blame` | 8 ms | 10 MB | 0.12 s, 430 MB |
+| One `blame --min-samples 100000`, on average | 0.4 s | 27 MB | 0.8 s, 435 MB |
+| The slowest of those, on a chain that's found a million times | 4 s | 27 MB | 8 s, 435 MB |
 | One `examples` | 11 ms | 10 MB | 0.12 s, 430 MB |
 | `count` of a million chains | 0.28 s | 165 MB | 8.8 s, 430 MB |
 | `trees`, all of them, to /dev/null | 0.8 s | 280 MB | 26 s, 520 MB |
 
 Each run reads and checks the whole index, which is most of a single query's time. An index in the first format is no faster than it was, so build it again.
 
-It's tuned for services that each call a few others. Where 500 services call each other at random, 300,000 trees took 1.6 s and 430 MB to build. Each run also loads a table of every caller and callee, so with a million services calling at random, a query takes 0.16 s and 245 MB, which is five times what the first format took. To look far back from a common chain, `blame` holds every distinct path of callers in memory. With ten million of those, it takes about 1 s and 235 MB.
+It's tuned for services that each call a few others. Where 500 services call each other at random, 300,000 trees took 1.6 s and 430 MB to build. Each run also loads a table of every caller and callee, so with a million services calling at random, a query takes 0.16 s and 245 MB, which is five times what the first format took. To look far back from a common chain, `blame` holds every distinct path of callers in memory. With ten million of those, it takes 1 to 2 s and 245 MB.
+
+Counting trees uses one core, and takes up to 2 µs for each call that's climbed. Retries and batches that repeat a path are skipped, so a request with 20 million retries adds no time. These are slow:
+
+| `blame` on | Time |
+|-|-|
+| One tree that has the chain by 4 million different paths | 11 s |
+| 100,000 callers, most of which have over 30 occurrences in under 30 trees | 5 s |
+| 100,000 callers, with `-n` set to list them all | 19 s |
+| 50,000 trees that are 200 calls deep, with a floor of 100,000 | 41 s |
 
 ## What's proved, and what's tested
 The numbers are those of the rules in NOTES.md. The proofs are about the answers that are given. That a good index gets an answer, and not an error, is only tested. So are reading the command line, working out percentages, and opening or searching an index in the first format.
@@ -90,9 +104,9 @@ The numbers are those of the rules in NOTES.md. The proofs are about the answers
 - Tests reach those limits by lowering them. By hand, a real batch of 2^32 - 1 calls was refused. One call fewer, or 2^29 pairs, takes more than the 24 GB that there was to try it in.
 
 **Blame (rule 4).**
-- Proved, given each caller's counts: the one that's printed as the likeliest trouble has at least `--min-samples` occurrences and one failure, and no other with enough samples has a higher failure rate. No caller has more failures than the one that's printed for the most. Each is printed whenever any caller qualifies, and a tie goes to the first. The table's rows add up to the first line, however few callers are listed.
+- Proved, given each caller's counts: the one that's printed as the likeliest trouble has a failure, and its trees were counted and came to at least `--min-samples`. Any caller with a higher failure rate either was counted and had fewer, or has fewer occurrences than that. No caller has more failures than the one that's printed for the most. Each is printed whenever any caller qualifies, and a tie goes to the first. The table's rows add up to the first line, however few callers are listed.
 - Checked on every call: that first line has the numbers that `count` gives. If not, it's an error.
-- Only tested: that each occurrence is put under the right caller, the callers' order, and laying out the table.
+- Only tested: that each occurrence is put under the right caller, counting a caller's different trees, the callers' order, and laying out and marking the table.
 
 **Examples (rule 5).**
 - Checked on every call: each tree has the chain, going by the line that's about to be printed. If not, it's an error.

@@ -10,25 +10,67 @@ pub fn most_failures(callers: [Caller]) -> Size? {
   if callers[at].tally.failures > 0 { at } else { none }
 }
 
-pub fn has_enough_samples(tally: Tally, min_samples: Size) -> Bool { tally.count >= min_samples }
+// Counting trees is slow, so past the first `listed` callers, this only counts for one that would
+// then be the likeliest trouble so far. `count_trees` is given a caller's position.
+pub fn count_samples<E>(
+  edit callers: [Caller],
+  min_samples: Size,
+  listed: Size,
+  count_trees: fn(Size) -> Size fails E,
+) {
+  claim every at, caller in callers {
+    caller == Caller { ..(old callers)[at], samples: caller.samples }
+  }
+
+  claim if succeeds {
+    is_settled(callers, min_samples)
+      and every at, caller in callers { at >= listed or caller.samples is not none }
+  }
+
+  var worst: Size? = none
+  for at in 0..callers.size {
+    invariant every done in 0..min(at, listed) { callers[done].samples is not none }
+    invariant match worst {
+      some(so_far) => is_likeliest_trouble(callers[..at], so_far, min_samples)
+      none => every caller in callers[..at] { not is_suspect(caller, min_samples) }
+    }
+
+    is_contender = is_worse(callers, at, worst)
+    if at < listed or (is_contender and callers[at].tally.count >= min_samples) {
+      callers[at].samples = count_trees(at)
+    }
+
+    if is_contender and has_enough_samples(callers[at], min_samples) { worst = at }
+  }
+}
 
 // Returns the position of the caller with the highest failure rate, among those with enough
 // samples. Of several with that rate, it's the first.
 pub fn likeliest_trouble(callers: [Caller], min_samples: Size) -> Size? {
-  claim (result is none) == every caller in callers { not is_suspect(caller.tally, min_samples) }
+  proved require is_settled(callers, min_samples)
+  claim (result is none) == every caller in callers { not is_suspect(caller, min_samples) }
   claim if result is some(at) { is_likeliest_trouble(callers, at, min_samples) }
 
   var worst: Size? = none
   for at, caller in callers {
-    if caller.tally.failures == 0 or not has_enough_samples(caller.tally, min_samples) { continue }
-    if worst is some(so_far) and not fails_more_often(caller.tally, callers[so_far].tally) {
-      continue
+    invariant if worst is some(so_far) { so_far < at and is_suspect(callers[so_far], min_samples) }
+    invariant every done in 0..at {
+      worst == done or not is_likeliest_trouble(callers, done, min_samples)
     }
 
-    worst = at
+    if has_enough_samples(caller, min_samples) and is_worse(callers, at, worst) { worst = at }
   }
 
   worst
+}
+
+fn has_enough_samples(caller: Caller, min_samples: Size) -> Bool {
+  caller.samples is some(samples) and samples >= min_samples
+}
+
+fn is_worse(callers: [Caller], at: Size, worst: Size?) -> Bool {
+  so_far = worst else return callers[at].tally.failures > 0
+  fails_more_often(callers[at].tally, callers[so_far].tally)
 }
 
 // Rates are compared exactly, as fractions.
@@ -43,22 +85,31 @@ pub spec fn has_most_failures(callers: [Caller], at: Int) -> Bool {
     and every earlier in 0..at { callers[earlier].tally.failures < callers[at].tally.failures }
 }
 
-// Nobody else with enough samples fails more often, and a tie goes to the first.
+// Its trees were counted, and are enough. No other suspect fails more often, and a tie goes to the
+// first.
 pub spec fn is_likeliest_trouble(callers: [Caller], at: Int, min_samples: Int) -> Bool {
   0 <= at < callers.size
-    and is_suspect(callers[at].tally, min_samples)
+    and callers[at].samples is not none
+    and is_suspect(callers[at], min_samples)
     and (every other in callers {
-      if other.tally.count >= min_samples { rate_is_at_most(other.tally, callers[at].tally) }
+      if is_suspect(other, min_samples) { rate_is_at_most(other.tally, callers[at].tally) }
     })
     and every earlier in 0..at {
-      not is_suspect(callers[earlier].tally, min_samples)
+      not is_suspect(callers[earlier], min_samples)
         or not rate_is_at_most(callers[at].tally, callers[earlier].tally)
     }
 }
 
-// Nobody is named on too little evidence, or without having failed.
-pub spec fn is_suspect(tally: Tally, min_samples: Int) -> Bool {
-  tally.count >= min_samples and tally.failures > 0
+// It has failed, and may have enough samples. Until they're counted, each of its occurrences may be
+// in a tree of its own.
+pub spec fn is_suspect(caller: Caller, min_samples: Int) -> Bool {
+  (caller.samples else caller.tally.count) >= min_samples and caller.tally.failures > 0
+}
+
+// No count that's still missing could change who is named.
+pub spec fn is_settled(callers: [Caller], min_samples: Int) -> Bool {
+  (every caller in callers { not is_suspect(caller, min_samples) })
+    or any at in 0..callers.size { is_likeliest_trouble(callers, at, min_samples) }
 }
 
 spec fn rate_is_at_most(a: Tally, b: Tally) -> Bool { a.failures * b.count <= b.failures * a.count }

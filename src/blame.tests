@@ -1,8 +1,12 @@
 import ./tallies { Caller, Tally }
 
-// Each pair is a caller's failures, and its samples.
+// Each pair is a caller's failures, and its occurrences, which are each in a tree of their own.
 fn callers_with(tallies: [(Int, Int)]) -> List<Caller> {
-  tallies.map(((failures, count)) => Caller { name: "", tally: Tally { count, failures } })
+  tallies.map(((failures, count)) => Caller {
+    name: "",
+    tally: Tally { count, failures },
+    samples: count,
+  })
 }
 
 test "a busy caller has the most failures, and a quieter one is the trouble" {
@@ -31,4 +35,13 @@ test "a tie goes to the first" {
 test "rates that a float couldn't tell apart" {
   huge = 1 << 55
   expect likeliest_trouble(callers_with([(huge - 2, huge - 1), (huge - 1, huge)]), 30) == 1
+}
+
+test "trees are only counted for callers that are listed, or could be the trouble" {
+  var callers =
+    callers_with([(50, 500), (40, 800), (30, 30), (29, 29), (20, 40), (15, 30), (0, 99)])
+  for edit caller in callers { caller.samples = none }
+  count_samples(edit callers, 30, 2, at => if at == 2 { 1 } else { 30 })
+  expect callers.map(caller => caller.samples) == [30, 30, 1, none, 30, none, none]
+  expect likeliest_trouble(callers, 30) == 4
 }

@@ -43,7 +43,7 @@ data Examples {
 }
 
 data Blame {
-  min_samples: Size = 30,  // the fewest occurrences that the likeliest trouble can have
+  min_samples: Size = 30,  // the fewest trees that the likeliest trouble can be in
   back: Distance = 1,      // how many calls above the chain to look
   limit: Size = 10,        // how many callers to list
 }
@@ -216,13 +216,14 @@ fn blame(file: cli.File, services: [Text], options: Blame) {
   }
 
   claim before reports.blame(chain, split, min_samples, limit) {
-    Index.breakdown(chain: chain, distance: options.back) returned split
+    Index.breakdown(_, chain, options.back, min_samples, limit) returned split
       and min_samples == options.min_samples
       and limit == options.limit
   }
 
   answer(file, services, (index, chain) => {
-    reports.blame(chain, index.breakdown(chain, options.back), options.min_samples, options.limit)
+    split = index.breakdown(chain, options.back, options.min_samples, options.limit)
+    reports.blame(chain, split, options.min_samples, options.limit)
   })
 }
 

@@ -158,14 +158,16 @@ test "blame" with scenarios {
 
       caller       found  failed     rate
       web            100      20   20.00%
-      app             30      15   50.00%
-      cron             2       2  100.00%  too few samples
+      app             30      15   50.00%  too few samples (15 trees)
+      cron             2       2  100.00%  too few samples (2 trees)
       (no caller)      1       1  100.00%
 
       most failures: web, with 100 found, 20 failed (20.00%)
-      likeliest trouble: app, with 30 found, 15 failed (50.00%)
+      likeliest trouble: web, with 100 found, 20 failed (20.00%)
 
       """)
+    expect run_command("blame index cart db --min-samples 15").stdout
+      .ends_with("likeliest trouble: app, with 30 found, 15 failed (50.00%)\n")
     expect run_command("blame index db --back 2 --min-samples 2 -n 1") == printed("""
       db: 133 found, 38 failed (28.57%)
 
@@ -257,6 +259,14 @@ test "a tree is one sample for each caller that has the chain in it" with scenar
   })
 }
 
+test "the floor is 30 trees unless another is given, and a mark has plain digits" with scenarios {
+  with_shop(() => {
+    replace_index("a(db!)\n".repeat(29) + "b(db! db)\n".repeat(30) + "c(db)\n".repeat(1000))
+    expect run_command("blame index db").stdout.contains("likeliest trouble: b,")
+    expect run_command("blame index db --min-samples 1001").stdout.contains("(1000 trees)\n")
+  })
+}
+
 test "blame, with nobody to name" with scenarios {
   with_shop(() => {
     expect run_command("blame index cart db").stdout
@@ -288,7 +298,8 @@ test "blame's first line is count's, and its rows are those of a walk over the t
         expected.push("{caller} {found.size} {found.count(one => one.failed)}")
       }
 
-      rows = lines.lines().filter(line => line.ends_with("%") or line.ends_with("too few samples"))
+      rows =
+        lines.lines().filter(line => line.ends_with("%") or line.contains("%  too few samples ("))
       counts = rows.map(row => Text(row.cut('%').0.words().list().join(" ").cut_last(' ').0))
       expect counts.sorted() == expected.sorted()
     }
@@ -608,7 +619,7 @@ test "nor does any other question, even if the bytes that it reads are the same"
     write_file("chains", "db\n")
     _ = tasks.sleep(1s)
     io.open_to_write("index").write_at(0, [0])
-    expect index.breakdown(chain, 1) fails io.Error { reason: :changed, .. }
+    expect index.breakdown(chain, 1, 30, 10) fails io.Error { reason: :changed, .. }
     expect index.examples(chain, 1) fails io.Error { reason: :changed, .. }
     expect index.lines([0]) fails io.Error { reason: :changed, .. }
     expect index.print_all_trees(_ => {}) fails io.Error { reason: :changed, .. }

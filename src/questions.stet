@@ -2,6 +2,8 @@
 import cores
 import io
 import parallel
+import ./blame { is_settled }
+import ./census { Census }
 import ./chains { Chain }
 import ./format { Unreadable, magic }
 import ./index/callers
@@ -19,6 +21,7 @@ import ./span { Span }
 import ./syntax
 import ./tallies { Breakdown, Distance, Example, Tally }
 import ./v1/callers as v1_callers
+import ./v1/climbing { Climber }
 import ./v1/examples as v1_examples
 import ./v1/index_file
 import ./v1/rebuild
@@ -187,14 +190,33 @@ fn next_batch(edit reader: io.Reader) -> List<u8>? {
 }
 
 // The callers' tallies are worked out apart from the chain's, so each is a check on the other.
-pub fn Index.breakdown(self, chain: Chain, distance: Distance) -> Breakdown {
+pub fn Index.breakdown(
+  self,
+  chain: Chain,
+  distance: Distance,
+  min_samples: Size,
+  listed: Size,
+) -> Breakdown {
   claim if succeeds {
     any Index.tally(_, counted) returned total { counted == chain and result.adds_up_to(total) }
   }
 
-  split = @split_by_caller(chain, distance).breakdown
-  if split.total() != @tally(chain) { fail Unreadable.inconsistent }
-  split
+  claim if succeeds { is_settled(result.callers, min_samples) }
+
+  var split = @split_by_caller(chain, distance)
+  match self {
+    :current(opened) => opened.search(min_samples, (edit searcher) => {
+      var census = Census(copy searcher, @tree_count(), opened.catalog.call_count())
+      split.count_samples(edit census, min_samples, listed)
+    })
+    :v1(index) => {
+      var census = Census(Climber { index }, @tree_count(), index.call_count())
+      split.count_samples(edit census, min_samples, listed)
+    }
+  }
+
+  if split.breakdown.total() != @tally(chain) { fail Unreadable.inconsistent }
+  split.breakdown
 }
 
 fn Index.split_by_caller(self, chain: Chain, distance: Distance) -> Split {

@@ -1,8 +1,7 @@
 // The text that the commands print.
 import unicode
 import ./blame {
-  has_enough_samples, has_most_failures, is_likeliest_trouble, is_suspect, likeliest_trouble,
-  most_failures,
+  has_most_failures, is_likeliest_trouble, is_settled, is_suspect, likeliest_trouble, most_failures,
 }
 import ./chains { Chain }
 import ./tallies { Breakdown, Caller, Example, Tally, failed_by, found_by, total_of }
@@ -27,6 +26,7 @@ pub fn examples(found: [Example]) -> Text {
 
 // The callers that are named are chosen from them all, and not just the `limit` that are listed.
 pub fn blame(chain: Chain, split: Breakdown, min_samples: Size, limit: Size) -> Text {
+  proved require is_settled(split.callers, min_samples)
   spec first_line = count(chain, split.total())
   claim if split.total().count == 0 {
     result == first_line
@@ -64,7 +64,8 @@ fn most_failures_line(callers: [Caller]) -> Text {
 }
 
 fn trouble_line(callers: [Caller], min_samples: Size) -> Text {
-  claim if callers.any(caller => is_suspect(caller.tally, min_samples)) {
+  proved require is_settled(callers, min_samples)
+  claim if callers.any(caller => is_suspect(caller, min_samples)) {
     any at, caller in callers {
       is_likeliest_trouble(callers, at, min_samples)
         and result == "likeliest trouble: {caller.name}, with {summary(caller.tally)}\n"
@@ -81,11 +82,10 @@ fn trouble_line(callers: [Caller], min_samples: Size) -> Text {
 
 fn caller_table(split: Breakdown, min_samples: Size, limit: Size) -> Text {
   var rows: List<List<Text>> = [["caller", "found", "failed", "rate"]]
-  for at, entry in table_entries(split, limit) {
+  for entry in table_entries(split, limit) {
     var row = table_row(entry.name, entry.tally)
-    is_caller = at < min(limit, split.callers.size)
-    if is_caller and not has_enough_samples(entry.tally, min_samples) {
-      row.push("too few samples")
+    if entry.samples is some(samples) and samples < min_samples {
+      row.push("too few samples ({samples} {if samples == 1 { "tree" } else { "trees" }})")
     }
 
     rows.push(row)

@@ -1,4 +1,6 @@
 // Gathers a chain's occurrences by caller, for either format.
+import ./blame
+import ./census { Census, Climbable }
 import ./span { Span }
 import ./tallies { Breakdown, Caller, Tally }
 
@@ -23,4 +25,15 @@ pub fn Split.new(take shares: Map<u32, Share>, names: [Text], without_caller: Ta
     breakdown: Breakdown { callers, without_caller },
     nodes: order.map(at => shares.value_at(at).nodes.take()),
   }
+}
+
+pub fn Split.count_samples<I: Climbable>(
+  edit self,
+  edit census: Census<I>,
+  min_samples: Size,
+  listed: Size,
+) {
+  blame.count_samples(edit @breakdown.callers, min_samples, listed, at => {
+    census.count_trees(@nodes[at], min_samples)
+  })
 }

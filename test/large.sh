@@ -46,7 +46,11 @@ cmp index piped
 "$PROGRAM" blame index db > out
 grep -qF "most failures: web, with $(sed -n 's/^web db: //p' expected) " out
 grep -qF "likeliest trouble: cron, with $(sed -n 's/^cron db: //p' expected) " out
-grep -q '^rare  *20  *20  *100.00%  too few samples$' out
+grep -q '^rare  *20  *20  *100.00%  too few samples (20 trees)$' out
+
+"$PROGRAM" blame index db --min-samples 100000 > out
+grep -q '^cron .* too few samples' out
+grep -qE '^likeliest trouble: (web|auth|cart|pay|stock|search|mail),' out
 
 "$PROGRAM" examples index rare db -n 100 > out
 awk '/^rare/ { print NR ": " $0 }' trees | cmp - out
@@ -64,6 +68,7 @@ awk 'BEGIN {
 "$PROGRAM" trees index | cmp - trees
 "$PROGRAM" count index a a a | grep -q '^a a a: 999999 found, 1 failed'
 "$PROGRAM" blame index db | grep -q '^(299991 more)  *299991  *299990 '
+timeout 60 "$PROGRAM" blame index a | grep -q '^a  *1000000  *1 .* too few samples (1 tree)$'
 "$PROGRAM" examples index a a > out
 sed -n '1s/^/1: /p' trees | cmp - out
 

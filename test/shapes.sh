@@ -34,6 +34,8 @@ write_fleet() {
 
     function note(caller, failed) {
       under[caller]++
+      samples[caller] += latest[caller] != tree
+      latest[caller] = tree
       failed_under[caller] += failed
       if (failed || kind == "") kind = failed ? "failing" : "others"
     }
@@ -51,7 +53,11 @@ write_fleet() {
         printf "%s: %d found, %d failed\n", chain, found[chain], failures[chain] > "counts"
       }
 
-      for (caller in under) print caller, under[caller], failed_under[caller] > "callers"
+      printf "" > "samples"
+      for (caller in under) {
+        print caller, under[caller], failed_under[caller] > "callers"
+        if (caller != "(no caller)") print caller, samples[caller] > "samples"
+      }
     }' > trees
 }
 
@@ -68,9 +74,13 @@ check() {
   head -n 40 chains | while read -r chain; do "$PROGRAM" count index "$chain"; done > singly
   head -n 40 out | cmp - singly
 
-  "$PROGRAM" blame index s0 s1 --back 2 -n 1000000 > out
-  sed -n 's/  */ /g; s/ [0-9.]*%\( too few samples\)\{0,1\}$//p' out | sort > rows
-  sort callers | cmp - rows
+  for floor in 30 100000; do
+    "$PROGRAM" blame index s0 s1 --back 2 -n 1000000 --min-samples $floor > out
+    sed -n 's/  */ /g; s/ [0-9.]*%\( too few samples (.*)\)\{0,1\}$//p' out | sort > rows
+    sort callers | cmp - rows
+    sed -n 's/ .* too few samples (\([0-9]*\) trees*)$/ \1/p' out | sort > marks
+    awk -v floor=$floor '$2 < floor' samples | sort | cmp - marks
+  done
 
   "$PROGRAM" examples index s0 s1 -n 1000000 > out
   for kind in failing others; do paste -d ' ' kinds trees | sed -n "s/^$kind //p"; done | cmp - out
