@@ -14,7 +14,7 @@ None.
 8. A build that's given no trees leaves my files as they were.
 
 ## Other rules
-- A count is of occurrences, so one tree can add several, and they may overlap: `a(a(a))` has `a a` twice. So are a caller's found, failed and rate.
+- A count is of occurrences, so one tree can add several, and they may overlap: `a(a(a))` has `a a` twice. A caller's found, failed and rate go by occurrences too.
 - A chain has failed when its last call is marked as failed. A failure isn't passed up or down a tree.
 - `blame` gives two titles: the caller with the most failures, and the likeliest trouble.
 - A caller is the service that directly called the chain's first one, unless `--back` asks for one further up.
@@ -30,6 +30,7 @@ None.
 - A build reads a file as far as it went at the start, so a log may grow meanwhile. If bytes that it has read are cut off or changed before it has read the rest, it stops with an error.
 - A build that has saved its index succeeds. If it can't print its summary, it only warns.
 - A build writes the second format, and the same trees always give the same bytes. An index in the first format still opens, and gives the same answers.
+- Every run checks the whole index, however little of it the question needs.
 - A command stops with an error if its index's size or time changes while it's being read, as under `cp`. A build replaces the file whole, and disturbs no reader.
 - `trees` with no numbers stops with an error if the index has 2^29 or more different pairs of caller and callee, where each service that's ever a root counts as a pair. It also stops at a batch of neighboring trees (at most 16,384, and fewer if the average tree is large) with more than 2^32 - 2 calls. What it has printed by then is whole trees, in order. Trees that are asked for by number have neither limit.
 - `blame` calls the index damaged, and prints nothing, if its rows don't add up to the chain's count. So does `examples` if a tree that it found lacks the chain.
