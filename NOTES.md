@@ -8,10 +8,12 @@ None.
 2. A chain matches only direct calls, in the order that I gave.
 3. I can get any tree back, with its children in order and its failures marked.
 4. A caller is never named as the likeliest trouble unless the chain is under it in at least `--min-samples` different trees, and no caller with that many has a higher failure rate. Nor is one that never failed.
-5. Every example that I'm shown is one of my trees, and has the chain in it.
+5. Every example that I'm shown is one of my trees, and has an occurrence of the chain that's kept.
 6. A bad line or a damaged index gets me an error, never a wrong number.
 7. A build that fails leaves my old index as it was, and no command overwrites my trees.
 8. A build that's given no trees leaves my files as they were.
+9. An occurrence counts exactly once for each service above it, however often that service is there, and for no other. So a service's row in `upstream` agrees with `--under` it, and `--under` and `--not-under` it add up to the whole.
+10. A service with fewer than `--min-samples` different trees is never the best lead.
 
 ## Other rules
 - A count is of occurrences, so one tree can add several, and they may overlap: `a(a(a))` has `a a` twice. A caller's found, failed and rate go by occurrences too.
@@ -33,10 +35,17 @@ None.
 - Every run checks the whole index, however little of it the question needs.
 - A command stops with an error if its index's size or time changes while it's being read, as under `cp`. A build replaces the file whole, and disturbs no reader.
 - `trees` with no numbers stops with an error if the index has 2^29 or more different pairs of caller and callee, where each service that's ever a root counts as a pair. It also stops at a batch of neighboring trees (at most 16,384, and fewer if the average tree is large) with more than 2^32 - 2 calls. What it has printed by then is whole trees, in order. Trees that are asked for by number have neither limit.
-- `blame` calls the index damaged, and prints nothing, if its rows don't add up to the chain's count. So does `examples` if a tree that it found lacks the chain.
+- `blame` and `upstream` call the index damaged, and print nothing, if the occurrences that they found don't add up to the chain's count. So does `examples` if a tree that it found has no occurrence that's kept.
 - On standard input, `count` skips a byte-order mark only at the start of the first line.
 - A chain with a service that no tree has is found 0 times. That gets a warning on standard error, and isn't a failure.
 - Callers are listed by most failures and then by name, and a tie for either title goes to the first of them. Both are chosen from all the callers, listed or not.
 - The caller with the most failures is given however few samples it has, as that's a count and not a judgment.
 - Occurrences that begin too near a root to have the caller that's asked for are listed as `(no caller)`, which is never named.
 - Examples are the first that the index's order gives, and not a random sample or the earliest trees.
+- An occurrence is *under* each service between its chain's first call and the root. The chain's own calls don't count, but the same service further up does.
+- It's *kept* if it's under every `--under` and no `--not-under`. Every figure, sample, title and example goes by the kept ones alone, as do rules 1 and 4.
+- `count`'s line shows each `--under` and then each `--not-under`, in the order given, and twice if it was given twice.
+- Their value is exactly one name, so even a space or a comma beside it is a wrong command line.
+- Each service in those options that no tree has gets one warning, after the chain's. With chains on standard input, it comes once, before any answer.
+- `upstream`'s rows go by most excess and then by name. The best lead is the first, listed or not, with enough trees, an excess of at least 1, and at least twice the failure rate of the other occurrences. Both go by exact values, so an excess that's printed as `1.0` may be too little.
+- An excess is printed with halves rounded away from zero, and never as `-0.0`.
