@@ -2,8 +2,8 @@
 //
 // The calls in a run all have the same callers, and runs with the same nearest callers are side by
 // side. So this climbs from the runs, and only counts rows where the caller changes.
-import parallel
 import ../format { Unreadable }
+import ../paths
 import ../rows { top }
 import ../shares { Share, Split }
 import ../span { Span }
@@ -49,21 +49,11 @@ pub fn ancestry_for<S: Source>(edit searcher: Searcher<S>, found: [Calls], steps
   }
 }
 
-// Each round doubles how far the runs have climbed, and adds the next bit of `steps`.
 fn every_ancestor<S: Source>(edit searcher: Searcher<S>, steps: Int) -> List<Size> {
   column = searcher.catalog.columns.run_above
   above = column.get_all(Span { start: 0, end: column.size }, edit searcher.source)
   if above.any(run => run >= above.size) { fail Unreadable.inconsistent }
-
-  var ancestors: List<Size> = List.filled_by(above.size, run => run)
-  for bit in reverse 0..u64(steps).bit_width() {
-    if ancestors.all(run => run == 0) { break }
-    ancestors = parallel.map(ancestors, run => {
-      if (steps >> bit) & 1 == 1 { above[ancestors[run]] } else { ancestors[run] }
-    })
-  }
-
-  ancestors
+  paths.every_ancestor(above, steps)
 }
 
 // Splits the calls by the service whose shelf has their run's ancestor. That's `top` for those

@@ -35,6 +35,24 @@ pub simd fn Wavelet.sorted_span(self, label: u32, span: Span) -> Span {
   Span { start, end }
 }
 
+// Returns each label that's in the span, with its `sorted_span`.
+pub simd fn Wavelet.sorted_spans(self, span: Span) -> List<(u32, Span)> {
+  var found = List<(u32, Span)>()
+  if span.size() > 0 { found.push((0, span)) }
+  for level in 0..@levels.size {
+    for (label, part) in found.take() {
+      for bit in [false, true] {
+        (start, end) = (@step_down(level, bit, part.start), @step_down(level, bit, part.end))
+        if start < end {
+          found.push((label | (u32(bit) << level), Span { start, end }))
+        }
+      }
+    }
+  }
+
+  found
+}
+
 // Returns the label at each of these positions, and where sorting puts it. They go through a level
 // together, so that their cache misses overlap.
 pub simd fn Wavelet.to_sorted(self, positions: [Size]) -> List<Placed> {

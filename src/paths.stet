@@ -1,0 +1,71 @@
+// Every distinct path of callers in an index of either format, held in memory.
+//
+// The calls that were made at the end of one path are a *run*, so they're all under the same
+// services. Runs are numbered in the order of their rows, and the roots' is 0.
+import parallel
+import ./format { Unreadable }
+import ./span { Span }
+
+pub type Paths {
+  pub readonly above: List<Size>,       // by run: the run whose path is one call shorter
+  pub readonly runs_of: List<Span>,     // by position in the index's names: the runs that it made
+  pub readonly first_rows: List<Size>,  // by run, and the end. Empty if the index has its own
+  downward: List<Size>,                 // every run but the roots', each after the one above it
+}
+
+pub fn Paths.new(
+  take above: List<Size>,
+  take runs_of: List<Span>,
+  take first_rows: List<Size> = [],
+) -> Paths {
+  if above.first() != 0 or above.any(run => run >= above.size) { fail Unreadable.inconsistent }
+  downward = downward_order(above)
+  Paths { above, runs_of, first_rows, downward }
+}
+
+// Neighboring runs have their ancestors close together, so climbing from each in turn misses the
+// cache far less than a walk down from the roots would.
+fn downward_order(above: [Size]) -> List<Size> {
+  var order = List<Size>(), is_listed = List.filled(above.size, false)
+  order.reserve_exact(above.size)
+  for start in 1..above.size {
+    first = order.size
+    var run: Size = start
+    while run != 0 and not is_listed[run] {
+      is_listed[run] = true
+      order.push(run)
+      run = above[run]
+    }
+
+    // Only in a forged index can a run be its own ancestor.
+    if order[first..].has(run) { fail Unreadable.inconsistent }
+    order[first..].reverse()
+  }
+
+  order
+}
+
+// Replaces each run with the one that's `steps` above it.
+pub fn Paths.climb(self, edit runs: [Size], steps: Size) {
+  if runs.size * steps <= @above.size * u64(steps).bit_width() {
+    for _ in 0..steps {
+      for edit run in runs { run = @above[run] }
+    }
+  } else {
+    ancestors = every_ancestor(@above, steps)
+    for edit run in runs { run = ancestors[run] }
+  }
+}
+
+// Each round doubles how far the runs have climbed, and adds the next bit of `steps`.
+pub fn every_ancestor(above: [Size], steps: Int) -> List<Size> {
+  var ancestors: List<Size> = List.filled_by(above.size, run => run)
+  for bit in reverse 0..u64(steps).bit_width() {
+    if ancestors.all(run => run == 0) { break }
+    ancestors = parallel.map(ancestors, run => {
+      if (steps >> bit) & 1 == 1 { above[ancestors[run]] } else { ancestors[run] }
+    })
+  }
+
+  ancestors
+}

@@ -1,0 +1,36 @@
+// The first format doesn't list its runs, so they're found by walking down from the roots.
+import ../format { Unreadable }
+import ../paths { Paths }
+import ../span { Span }
+import ./xbw { Index }
+
+// `row_above` is the first row of the run above.
+type Run { rows: Span, row_above: Size }
+
+pub fn paths_of(index: Index) -> Paths {
+  var runs: List<Run> = [Run { rows: Span { start: 0, end: index.tree_count }, row_above: 0 }]
+  var firsts = List<Size>.filled(index.names.size + 1, 0), done = 0
+  while done < runs.size {
+    above = runs[done].rows
+    for (label, nodes) in index.labels.sorted_spans(above) {
+      rows = index.children(nodes)
+      if rows.size() == 0 { continue }
+      runs.push(Run { rows, row_above: above.start })
+      firsts[label] += 1
+    }
+
+    done += 1
+  }
+
+  // Only in a forged index can a call be under no root.
+  if runs.sum(run => run.rows.size()) != index.call_count() { fail Unreadable.inconsistent }
+
+  runs.sort_by_int(run => run.rows.start)
+  span.sizes_to_starts(edit firsts)
+  first_rows: List<Size> = runs.map(run => run.rows.start)
+  Paths(
+    runs.map(run => first_rows.partition_point(row => row < run.row_above)),
+    List.filled_by(index.names.size, at => Span { start: 1 + firsts[at], end: 1 + firsts[at + 1] }),
+    first_rows + [index.call_count()],
+  )
+}
