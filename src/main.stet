@@ -6,10 +6,12 @@ import ./build/input { Trees }
 import ./build/transform
 import ./build/tree_file
 import ./chains { Chain }
+import ./filters { Filter }
 import ./format { Unreadable }
 import ./listing/limits { TooLarge }
 import ./questions { Index }
 import ./reports
+import ./sieves { Sieve }
 import ./syntax
 import ./tallies { Distance }
 
@@ -26,7 +28,7 @@ type Command =
   // index a file with a tree on each line, such as: gateway(auth cart(db!) pay)
   | build(trees: cli.FileOrDash, Build)
   // count a chain and its failures, or with no services, each chain on standard input
-  | count(index: cli.File, services: List<Text>)
+  | count(index: cli.File, services: List<Text>, Filter)
   // print trees that have a chain in them, starting with those where it failed
   | examples(index: cli.File, services: List<Text>, Examples)
   // split a chain's failures by an earlier caller, and name the likeliest trouble
@@ -91,8 +93,8 @@ fn run(command: Command) {
 
   match command {
     :build(trees, options) => build(trees, options.out)
-    :count(file, services) if services.is_empty() => count_each_line(load(file))
-    :count(file, services) => count(file, services)
+    :count(file, services, filter) if services.is_empty() => count_each_line(load(file), filter)
+    :count(file, services, filter) => count(file, services, filter)
     :examples(file, services, options) => examples(file, services, options)
     :blame(file, services, options) => blame(file, services, options)
     :trees(file, numbers) if numbers.is_empty() => load(file).print_all_trees(text => print(text))
@@ -184,15 +186,18 @@ fn load(named: cli.File) -> Index {
   }
 }
 
-fn count(file: cli.File, services: [Text]) {
+fn count(file: cli.File, services: [Text], filter: Filter) {
   claim if succeeds { print.calls.size == 1 }
   claim before print(text) {
-    any Index.tally(_, chain) returned tally {
-      text == "{chain.written()}: {reports.summary(tally)}\n".bytes
+    any Index.tally(_, chain, sieve) returned tally {
+      Index.sieve_for(_, filter) returned sieve
+        and text == "{chain.written()}{filter.written()}: {reports.summary(tally)}\n".bytes
     }
   }
 
-  answer(file, services, (index, chain) => reports.count(chain, index.tally(chain)))
+  answer(file, services, filter, (index, chain, sieve) => {
+    reports.count(chain, filter, index.tally(chain, sieve))
+  })
 }
 
 fn examples(file: cli.File, services: [Text], options: Examples) {
@@ -205,7 +210,12 @@ fn examples(file: cli.File, services: [Text], options: Examples) {
     any Index.examples returned found { shown == found }
   }
 
-  answer(file, services, (index, chain) => reports.examples(index.examples(chain, options.limit)))
+  answer(
+    file,
+    services,
+    Filter {},
+    (index, chain, _) => reports.examples(index.examples(chain, options.limit)),
+  )
 }
 
 fn blame(file: cli.File, services: [Text], options: Blame) {
@@ -221,25 +231,31 @@ fn blame(file: cli.File, services: [Text], options: Blame) {
       and limit == options.limit
   }
 
-  answer(file, services, (index, chain) => {
+  answer(file, services, Filter {}, (index, chain, _) => {
     split = index.breakdown(chain, options.back, options.min_samples, options.limit)
     reports.blame(chain, split, options.min_samples, options.limit)
   })
 }
 
 // Prints a report on the chain that the command line gives.
-fn answer<E>(file: cli.File, services: [Text], report: fn(Index, Chain) -> Text fails E) {
+fn answer<E>(
+  file: cli.File,
+  services: [Text],
+  filter: Filter,
+  report: fn(Index, Chain, Sieve?) -> Text fails E,
+) {
   chain = chains.parse(services.join(" ")) catch e {
     fail cli.invalid("callpath", "{system.unquoted_line(e.message)}")
   }
 
   index = load(file)
-  if index.unknown_name(chain) is some(name) { warn_of_unknown(name) }
-  print(report(index, chain))
+  warn_of_slips(index, index.unknown_name(chain), filter)
+  print(report(index, chain, index.sieve_for(filter)))
 }
 
-fn count_each_line(index: Index) {
-  index.count_each_line(io.stdin(), (lines_before, answers) => {
+fn count_each_line(index: Index, filter: Filter) {
+  warn_of_slips(index, none, filter)
+  index.count_each_line(io.stdin(), filter, (lines_before, answers) => {
     var printed = 0
     for (at, name) in answers.unknown {
       print(answers.text[printed..at])
@@ -262,6 +278,17 @@ fn print_trees(index: Index, numbers: [Int]) {
   for batch in numbers.chunks(trees_per_batch) {
     for line in index.lines(batch.map(number => Size(number - 1))) { print(line) }
   }
+}
+
+// Warns of a chain's unknown name, and then once of each other one in the filter.
+fn warn_of_slips(index: Index, in_chain: Str?, filter: Filter) {
+  var unknown = Set<Text>()
+  if in_chain is some(name) { unknown.add(name) }
+  for name in filter.under + filter.not_under {
+    if index.service_named(name) is none { unknown.add(name) }
+  }
+
+  for name in unknown { warn_of_unknown(name) }
 }
 
 fn warn_of_unknown(name: Str) {

@@ -352,6 +352,91 @@ test "and so they do in larger forests, with a floor at or just above a caller's
   })
 }
 
+const ads = """
+  web(ads(cart(db!)) cart(db))
+  app(ads(rank(cart(db!))) pay(db))
+  app(ads(ads(db!)) cart(db))
+  web(ads(cache) cart(db db))
+  web(ads(db) pay(db!))
+  cron(db! db! db! db!)
+  app(cart(db) pay(db))
+  web(cart(db(db)))
+  db
+
+  """
+
+// Runs a test's commands twice, with an index of these trees in each format as `index`.
+fn in_both_formats(trees: Str, scene: fn()) {
+  with_shop(() => {
+    replace_index(trees)
+    scene()
+    write_file("index", in_first_format(trees))
+    scene()
+  })
+}
+
+test "count, under some services and not under others" with scenarios {
+  in_both_formats(ads, () => {
+    expect run_command("count index db --not-under rank --under ads --under app")
+      == printed("db (under ads, under app, not under rank): 1 found, 1 failed (100.00%)\n")
+    expect run_command("count index db --under web --under ads --under web")
+      == printed("db (under web, under ads, under web): 2 found, 1 failed (50.00%)\n")
+    expect run_command("count index db --under ads --not-under ads")
+      == printed("db (under ads, not under ads): 0 found\n")
+    expect run_command("count index --under ads", input: "db\ncart db\nads db\npay db\n")
+      == printed("""
+        db (under ads): 4 found, 3 failed (75.00%)
+        cart db (under ads): 2 found, 2 failed (100.00%)
+        ads db (under ads): 1 found, 1 failed (100.00%)
+        pay db (under ads): 0 found
+
+        """)
+  })
+}
+
+fn warnings_of(names: [Str]) -> Text {
+  names.map(name => "callpath: no tree has a service named {name}\n").join("")
+}
+
+test "nothing is under a service that no tree has, and each gets one warning" with scenarios {
+  in_both_formats(ads, () => {
+    expect run_command("count index db --under adz")
+      == CommandResult { stdout: "db (under adz): 0 found\n", stderr: warnings_of(["adz"]) }
+    expect run_command("count index dv --not-under y --under x --under dv --not-under x").stderr
+      == warnings_of(["dv", "x", "y"])
+    expect run_command("count index --not-under adz", input: "db\ndv\n") == CommandResult {
+      stdout: "db (not under adz): 19 found, 8 failed (42.11%)\ndv (not under adz): 0 found\n",
+      stderr: warnings_of(["adz", "dv"]),
+    }
+  })
+}
+
+test "a value that isn't one name is a wrong command line, whatever the index" with scenarios {
+  (command, option) = (each("count missing db", "count missing"), each("--under", "--not-under"))
+  with_shop(() => {
+    for value in ["", "''", "'web app'", "web,app", "web,", "web!", "'web(db)'"] {
+      expect run_command("{command} {option} {value}").exit_code == 2
+    }
+  })
+}
+
+test "the printed counts are of the occurrences that a walk keeps" (seed: u8) with scenarios {
+  (trees, choice) = (model.random_trees(seed, seed), model.each_choice())
+  all_chains = model.all_chains(3)
+  in_both_formats(model.written(trees), () => {
+    input = all_chains.map(chain => chain.join(" ")).join("\n")
+    output = run_command("count index{choice.written()}", input: input).stdout
+    for at, chain in all_chains {
+      (found, line) = (model.kept(trees, chain, choice), output.lines()[at])
+      failures = if found.is_empty() { "" } else { ", {found.count(one => one.failed)} failed" }
+      expect line.contains(": {found.size} found{failures}")
+      if at % 8 == 0 {
+        expect run_command("count index {chain.join(" ")}{choice.written()}").stdout == "{line}\n"
+      }
+    }
+  })
+}
+
 test "trees" with scenarios {
   with_shop(() => {
     expect run_command("trees index") == printed(shop)
@@ -623,7 +708,7 @@ test "nor does any other question, even if the bytes that it reads are the same"
     expect index.examples(chain, 1) fails io.Error { reason: :changed, .. }
     expect index.lines([0]) fails io.Error { reason: :changed, .. }
     expect index.print_all_trees(_ => {}) fails io.Error { reason: :changed, .. }
-    expect index.count_each_line(io.reader("chains"), (_, _) => {}) fails io.Error {
+    expect index.count_each_line(io.reader("chains"), Filter {}, (_, _) => {}) fails io.Error {
       reason: :changed,
       ..,
     }

@@ -1,10 +1,13 @@
 // Counts a chain on each line of a text, for a caller that has a great many.
 import ./chains { BadChain, Chain }
+import ./filters { Filter }
 import ./graph { Graph }
+import ./index/runs
 import ./index/search { Searcher }
 import ./index/source { InMemory }
 import ./reports
 import ./rows { top }
+import ./sieves { Sieve }
 import ./span { Span }
 import ./syntax { separators }
 import ./tallies { Tally }
@@ -19,17 +22,26 @@ pub data Answers {
 }
 
 // `answer` returns a chain's tally, and the first name in it that no tree has.
-pub fn answer_plainly<E>(lines: [u8], answer: fn(Chain) -> (Tally, Text?) fails E) -> Answers {
+pub fn answer_plainly<E>(
+  lines: [u8],
+  filter: Filter,
+  answer: fn(Chain) -> (Tally, Text?) fails E,
+) -> Answers {
   var answers = Answers {}
   for line in lines.lines() {
-    if not answers.add_line(line, answer) { break }
+    if not answers.add_line(line, filter, answer) { break }
   }
 
   answers
 }
 
 // Returns false if the line is bad.
-fn Answers.add_line<E>(edit self, line: [u8], answer: fn(Chain) -> (Tally, Text?) fails E) -> Bool {
+fn Answers.add_line<E>(
+  edit self,
+  line: [u8],
+  filter: Filter,
+  answer: fn(Chain) -> (Tally, Text?) fails E,
+) -> Bool {
   @line_count += 1
   if line.trim().is_empty() { return true }
   chain = chains.parse(line) catch e {
@@ -39,7 +51,7 @@ fn Answers.add_line<E>(edit self, line: [u8], answer: fn(Chain) -> (Tally, Text?
 
   (tally, unknown) = answer(chain)
   if unknown is some(name) { @unknown.push((@text.size, name)) }
-  @text.extend(reports.count(chain, tally))
+  @text.extend(reports.count(chain, filter, tally))
   true
 }
 
@@ -55,7 +67,22 @@ pub fn Directory.new(graph: Graph) -> Directory {
 // Enough chains to overlap their cache misses, and few enough to stay in the cache.
 const lines_per_search = 512
 
-pub fn Directory.answer(self, text: [u8], edit searcher: Searcher<InMemory>) -> Answers {
+pub fn Directory.answer(
+  self,
+  text: [u8],
+  edit searcher: Searcher<InMemory>,
+  sieve: Sieve? = none,
+) -> Answers {
+  // Sifting takes far longer than finding a chain, so those are answered one at a time.
+  if sieve is some(sifter) {
+    return answer_plainly(text, sifter.filter, chain => {
+      services = searcher.catalog.graph.services_named(chain.names)
+        else return (Tally {}, @unknown_name(chain))
+      found = runs.find_kept(edit searcher, services, sifter)
+      (searcher.tally(found), none)
+    })
+  }
+
   var answers = Answers {}
   answers.text.reserve(2 * text.size)
   for lines in text.lines().chunks(lines_per_search) {
@@ -65,7 +92,11 @@ pub fn Directory.answer(self, text: [u8], edit searcher: Searcher<InMemory>) -> 
     for at, tally in searcher.tally_each(known) {
       if not known[at].is_empty() {
         answers.add_known(known[at], tally, searcher.catalog.graph.names)
-      } else if not answers.add_line(lines[at], named => (Tally {}, @unknown_name(named))) {
+      } else if not answers.add_line(
+        lines[at],
+        Filter {},
+        named => (Tally {}, @unknown_name(named)),
+      ) {
         return answers
       }
     }

@@ -20,10 +20,11 @@ fn check_against_plain(trees: Str, lines: Str) {
   (file, plain) = (file_of(trees), plain_index_of(trees))
   catalog = catalog_of(file)
   var searcher = Searcher { catalog, source: InMemory { bytes: file } }
-  expect Directory(catalog.graph).answer(lines, edit searcher) == answer_plainly(lines, chain => {
-    unknown = chain.names.first_where(name => plain.label_of(name) is none).map(name => copy name)
-    (plain.tally(plain.find_named(chain)), unknown)
-  })
+  expect Directory(catalog.graph).answer(lines, edit searcher)
+    == answer_plainly(lines, Filter {}, chain => {
+      unknown = chain.names.first_where(name => plain.label_of(name) is none).map(name => copy name)
+      (plain.tally(plain.find_named(chain)), unknown)
+    })
 }
 
 const scraps: List<Text> = [

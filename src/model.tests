@@ -106,3 +106,30 @@ pub fn likeliest_trouble(all: [Caller], min_samples: Int) -> Text? {
     .first_where(one => suspects.all(other => one.failed * other.found >= other.failed * one.found))
     .map(caller => copy caller.name)
 }
+
+// The options that choose which occurrences are kept.
+pub data Choice { under: List<Service> = [], not_under: List<Service> = [] }
+
+pub fn Choice.written(self) -> Text {
+  @under.map(service => " --under {service.word}").join("")
+    + @not_under.map(service => " --not-under {service.word}").join("")
+}
+
+// Most longer lists of options would keep nothing.
+pub fn each_choice() -> Choice {
+  each(
+    Choice {},
+    Choice { under: [:web] },
+    Choice { not_under: [:db] },
+    Choice { under: [:db2, :db] },
+    Choice { not_under: [:web, :db2] },
+    Choice { under: [:db], not_under: [:db2] },
+  )
+}
+
+pub fn kept(trees: [Tree], chain: [Text], choice: Choice) -> List<Occurrence> {
+  occurrences(trees, chain).filter(one => {
+    choice.under.all(service => one.callers.has(service.word))
+      and not choice.not_under.any(service => one.callers.has(service.word))
+  })
+}

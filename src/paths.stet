@@ -45,6 +45,17 @@ fn downward_order(above: [Size]) -> List<Size> {
   order
 }
 
+// Returns, by run, whether any of these services is on its path.
+pub fn Paths.are_under(self, services: [u32]) -> List<Bool> {
+  var is_under = List.filled(@above.size, false)
+  for service in services {
+    is_under[@runs_of[service].start..@runs_of[service].end].fill(true)
+  }
+
+  for run in @downward { is_under[run] |= is_under[@above[run]] }
+  is_under
+}
+
 // Replaces each run with the one that's `steps` above it.
 pub fn Paths.climb(self, edit runs: [Size], steps: Size) {
   if runs.size * steps <= @above.size * u64(steps).bit_width() {

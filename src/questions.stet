@@ -5,18 +5,22 @@ import parallel
 import ./blame { is_settled }
 import ./census { Census }
 import ./chains { Chain }
+import ./filters { Filter }
 import ./format { Unreadable, magic }
 import ./index/callers
 import ./index/catalog { Catalog }
 import ./index/examples
 import ./index/frame
 import ./index/meaning { Stored }
+import ./index/runs
 import ./index/search { Calls, Searcher }
 import ./index/source { InMemory, OnDisk }
 import ./listing/listing
 import ./lines
 import ./many_counts { Answers, Directory }
+import ./paths { Paths }
 import ./shares { Split }
+import ./sieves { Sieve }
 import ./span { Span }
 import ./syntax
 import ./tallies { Breakdown, Distance, Example, Tally }
@@ -25,6 +29,7 @@ import ./v1/climbing { Climber }
 import ./v1/examples as v1_examples
 import ./v1/index_file
 import ./v1/rebuild
+import ./v1/runs as v1_runs
 import ./v1/xbw
 
 // A file in the present format stays open, and is read as it's needed.
@@ -86,8 +91,9 @@ fn Opened.require_unchanged(self) {
   if (now.size, now.modified) != (@checked.size, @checked.modified) { fail @file.error(:changed) }
 }
 
-fn find(edit searcher: Searcher<OnDisk>, chain: Chain) -> List<Calls> {
-  searcher.find(searcher.catalog.graph.services_named(chain.names) else return [])
+fn find(edit searcher: Searcher<OnDisk>, chain: Chain, sieve: Sieve? = none) -> List<Calls> {
+  services = searcher.catalog.graph.services_named(chain.names) else return []
+  runs.find_kept(edit searcher, services, sieve else return searcher.find(services))
 }
 
 fn tally_of(edit searcher: Searcher<OnDisk>, chain: Chain) -> Tally {
@@ -119,18 +125,49 @@ pub fn Index.tree_count(self) -> Size {
 pub fn Index.unknown_name(self, chain: Chain) -> read Text? {
   from chain
 
-  chain.names.first_where(name => match self {
-    :current(opened) => opened.catalog.graph.service_named(name) is none
-    :v1(index) => index.label_of(name) is none
-  })
+  chain.names.first_where(name => @service_named(name) is none)
 }
 
-pub fn Index.tally(self, chain: Chain) -> Tally {
-  claim if succeeds and self is :current(_) { tally_of(chain: chain) returned result }
+pub fn Index.service_named(self, name: Str) -> u32? {
+  match self {
+    :current(opened) => opened.catalog.graph.service_named(name)
+    :v1(index) => index.label_of(name)
+  }
+}
+
+fn Index.paths(self) -> Paths {
+  match self {
+    :current(opened) => opened.search((edit searcher) => runs.paths_of(edit searcher))
+    :v1(index) => v1_runs.paths_of(index)
+  }
+}
+
+// A question that's given a sieve is about the kept occurrences alone. An empty filter needs none,
+// and so doesn't wait for the paths to be read.
+pub fn Index.sieve_for(self, filter: Filter) -> Sieve? {
+  claim if succeeds {
+    result?.filter == if filter.is_empty() { none } else { filter }
+  }
+
+  if filter.is_empty() { none } else { Sieve(filter, @paths(), name => @service_named(name)) }
+}
+
+pub fn Index.tally(self, chain: Chain, sieve: Sieve? = none) -> Tally {
+  claim if succeeds and self is :current(_) and sieve is none {
+    tally_of(chain: chain) returned result
+  }
 
   match self {
-    :current(opened) => opened.search((edit searcher) => tally_of(edit searcher, chain))
-    :v1(index) => index.tally(index.find_named(chain))
+    :current(opened) => opened.search((edit searcher) => {
+      if sieve is none { return tally_of(edit searcher, chain) }
+      found = find(edit searcher, chain, sieve)
+      searcher.tally(found)
+    })
+    :v1(index) => {
+      var total = Tally {}
+      for nodes in v1_runs.find_kept(index, chain, sieve) { total = total.plus(index.tally(nodes)) }
+      total
+    }
   }
 }
 
@@ -139,14 +176,16 @@ pub fn Index.tally(self, chain: Chain) -> Tally {
 pub fn Index.count_each_line<E: Copy>(
   self,
   take reader: io.Reader,
+  filter: Filter,
   report: concurrent fn(Size, Answers) fails E,
 ) {
+  sieve = @sieve_for(filter)
   :current(opened) = self
     else return answer_each_batch(
       reader,
       report,
-      batch => many_counts.answer_plainly(batch, chain => {
-        (@tally(chain), @unknown_name(chain).map(name => copy name))
+      batch => many_counts.answer_plainly(batch, filter, chain => {
+        (@tally(chain, sieve), @unknown_name(chain).map(name => copy name))
       }),
     )
 
@@ -155,7 +194,7 @@ pub fn Index.count_each_line<E: Copy>(
   directory = Directory(opened.catalog.graph)
   answer_each_batch(reader, report, batch => {
     var searcher = Searcher { catalog: opened.catalog, source: InMemory { bytes } }
-    directory.answer(batch, edit searcher)
+    directory.answer(batch, edit searcher, sieve)
   })
 }
 

@@ -4,6 +4,7 @@ import ./blame {
   has_most_failures, is_likeliest_trouble, is_settled, is_suspect, likeliest_trouble, most_failures,
 }
 import ./chains { Chain }
+import ./filters { Filter }
 import ./tallies { Breakdown, Caller, Example, Tally, failed_by, found_by, total_of }
 
 pub fn contents(tree_count: Size, call_count: Size, service_count: Size) -> Text {
@@ -13,7 +14,9 @@ pub fn contents(tree_count: Size, call_count: Size, service_count: Size) -> Text
   "{trees}, {calls}, {services}\n"
 }
 
-pub fn count(chain: Chain, tally: Tally) -> Text { "{chain.written()}: {summary(tally)}\n" }
+pub fn count(chain: Chain, filter: Filter, tally: Tally) -> Text {
+  "{chain.written()}{filter.written()}: {summary(tally)}\n"
+}
 
 // Each line has a tree's number, counting from 1, and the tree.
 pub fn examples(found: [Example]) -> Text {
@@ -27,7 +30,7 @@ pub fn examples(found: [Example]) -> Text {
 // The callers that are named are chosen from them all, and not just the `limit` that are listed.
 pub fn blame(chain: Chain, split: Breakdown, min_samples: Size, limit: Size) -> Text {
   proved require is_settled(split.callers, min_samples)
-  spec first_line = count(chain, split.total())
+  spec first_line = count(chain, Filter {}, split.total())
   claim if split.total().count == 0 {
     result == first_line
   } else {
@@ -41,7 +44,7 @@ pub fn blame(chain: Chain, split: Breakdown, min_samples: Size, limit: Size) -> 
   }
 
   total = split.total()
-  var out = count(chain, total)
+  var out = count(chain, Filter {}, total)
   if total.count == 0 { return out }
   out.add("\n{caller_table(split, min_samples, limit)}\n")
   out.add(most_failures_line(split.callers))

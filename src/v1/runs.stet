@@ -1,6 +1,8 @@
 // The first format doesn't list its runs, so they're found by walking down from the roots.
+import ../chains { Chain }
 import ../format { Unreadable }
 import ../paths { Paths }
+import ../sieves { Sieve }
 import ../span { Span }
 import ./xbw { Index }
 
@@ -33,4 +35,29 @@ pub fn paths_of(index: Index) -> Paths {
     List.filled_by(index.names.size, at => Span { start: 1 + firsts[at], end: 1 + firsts[at + 1] }),
     first_rows + [index.call_count()],
   )
+}
+
+// Like `Index.find_named`, but only the stretches of nodes that are kept.
+pub fn find_kept(index: Index, chain: Chain, sieve: Sieve?) -> List<Span> {
+  nodes = index.find_named(chain)
+  sifter = sieve else return [nodes]
+  (label, runs) = runs_with(index, nodes, sifter.paths) else return []
+  sifter.sift(runs, chain.names.size).map(kept => nodes_in(index, label, kept, sifter.paths))
+}
+
+// Returns the label of a chain's nodes, and the stretch of runs that they're in.
+fn runs_with(index: Index, nodes: Span, paths: Paths) -> (u32, Span)? {
+  if nodes.size() == 0 { return none }
+  (first, last) = (index.labels.from_sorted(nodes.start), index.labels.from_sorted(nodes.end - 1))
+  runs = Span {
+    start: paths.first_rows.partition_point(row => row <= first.at) - 1,
+    end: paths.first_rows.partition_point(row => row <= last.at),
+  }
+
+  (first.label, runs)
+}
+
+fn nodes_in(index: Index, label: u32, runs: Span, paths: Paths) -> Span {
+  rows = Span { start: paths.first_rows[runs.start], end: paths.first_rows[runs.end] }
+  index.labels.sorted_span(label, rows)
 }
