@@ -49,7 +49,7 @@ test "and in large forests, it counts the trees that are found as examples" {
   plain = plain_index_of(text)
   check_counts(text, chain => {
     nodes = plain.find(chain.filter_map(name => plain.label_of(name)))
-    plain_examples.trees_with(plain, nodes, plain.tree_count).size
+    plain_examples.trees_with(plain, [nodes], plain.tree_count).size
   })
 }
 

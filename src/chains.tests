@@ -1,10 +1,12 @@
 import ./model
+import ./samples
 
-test "a chain is in a tree's line just if a walk over the tree finds it" (steps: List<model.Step>) {
+test "a chain is in a tree's line just if a walk over the tree keeps it" (steps: List<model.Step>) {
+  choice = model.each_choice()
   for tree in model.grow(steps) {
     for names in model.all_chains(3) {
-      expect Chain { names }.is_in(model.written([tree]))
-        == (model.occurrences([tree], names).size > 0)
+      expect Chain { names }.is_in(model.written([tree]), samples.filter_of(choice))
+        == (model.kept([tree], names, choice).size > 0)
     }
   }
 }

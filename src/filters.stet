@@ -15,6 +15,8 @@ pub type Name = Text where syntax.as_name(it) is not none, "has to be one servic
 
 pub fn Filter.is_empty(self) -> Bool { @under.is_empty() and @not_under.is_empty() }
 
+pub fn Filter.names(self) -> List<Name> { @under + @not_under }
+
 // Returns what follows the chain in `count`'s line.
 pub fn Filter.written(self) -> Text {
   if @is_empty() { return "" }

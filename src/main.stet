@@ -30,9 +30,9 @@ type Command =
   // count a chain and its failures, or with no services, each chain on standard input
   | count(index: cli.File, services: List<Text>, Filter)
   // print trees that have a chain in them, starting with those where it failed
-  | examples(index: cli.File, services: List<Text>, Examples)
+  | examples(index: cli.File, services: List<Text>, Examples, Filter)
   // split a chain's failures by an earlier caller, and name the likeliest trouble
-  | blame(index: cli.File, services: List<Text>, Blame)
+  | blame(index: cli.File, services: List<Text>, Blame, Filter)
   // print the trees with these numbers, or all of them. The first is 1
   | trees(index: cli.File, numbers: List<Int>)
 
@@ -95,8 +95,8 @@ fn run(command: Command) {
     :build(trees, options) => build(trees, options.out)
     :count(file, services, filter) if services.is_empty() => count_each_line(load(file), filter)
     :count(file, services, filter) => count(file, services, filter)
-    :examples(file, services, options) => examples(file, services, options)
-    :blame(file, services, options) => blame(file, services, options)
+    :examples(file, services, options, filter) => examples(file, services, options, filter)
+    :blame(file, services, options, filter) => blame(file, services, options, filter)
     :trees(file, numbers) if numbers.is_empty() => load(file).print_all_trees(text => print(text))
     :trees(file, numbers) => print_trees(load(file), numbers)
   }
@@ -200,40 +200,43 @@ fn count(file: cli.File, services: [Text], filter: Filter) {
   })
 }
 
-fn examples(file: cli.File, services: [Text], options: Examples) {
+fn examples(file: cli.File, services: [Text], options: Examples, filter: Filter) {
   claim if succeeds { print.calls.size == 1 }
   claim before print(text) {
     any reports.examples returned report { text == report.bytes }
   }
 
   claim before reports.examples(shown) {
-    any Index.examples returned found { shown == found }
+    any Index.examples(_, _, _, sieve) returned found {
+      shown == found and Index.sieve_for(_, filter) returned sieve
+    }
   }
 
-  answer(
-    file,
-    services,
-    Filter {},
-    (index, chain, _) => reports.examples(index.examples(chain, options.limit)),
-  )
+  answer(file, services, filter, (index, chain, sieve) => {
+    reports.examples(index.examples(chain, options.limit, sieve))
+  })
 }
 
-fn blame(file: cli.File, services: [Text], options: Blame) {
+fn blame(file: cli.File, services: [Text], options: Blame, filter: Filter) {
   // It prints its report and nothing else, and makes it with the options that were given.
   claim if succeeds { print.calls.size == 1 }
   claim before print(text) {
     any reports.blame returned report { text == report.bytes }
   }
 
-  claim before reports.blame(chain, split, min_samples, limit) {
-    Index.breakdown(_, chain, options.back, min_samples, limit) returned split
+  claim before reports.blame(chain, shown, split, min_samples, limit) {
+    (any Index.sieve_for(_, asked) returned sieve {
+      asked == filter
+        and Index.breakdown(_, chain, options.back, min_samples, limit, sieve) returned split
+    })
+      and shown == filter
       and min_samples == options.min_samples
       and limit == options.limit
   }
 
-  answer(file, services, Filter {}, (index, chain, _) => {
-    split = index.breakdown(chain, options.back, options.min_samples, options.limit)
-    reports.blame(chain, split, options.min_samples, options.limit)
+  answer(file, services, filter, (index, chain, sieve) => {
+    split = index.breakdown(chain, options.back, options.min_samples, options.limit, sieve)
+    reports.blame(chain, filter, split, options.min_samples, options.limit)
   })
 }
 
@@ -284,7 +287,7 @@ fn print_trees(index: Index, numbers: [Int]) {
 fn warn_of_slips(index: Index, in_chain: Str?, filter: Filter) {
   var unknown = Set<Text>()
   if in_chain is some(name) { unknown.add(name) }
-  for name in filter.under + filter.not_under {
+  for name in filter.names() {
     if index.service_named(name) is none { unknown.add(name) }
   }
 

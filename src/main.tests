@@ -126,22 +126,24 @@ test "a tree that lacks the chain isn't shown, whatever the index says" with sce
   })
 }
 
+fn check_examples(trees: [model.Tree], chain: [Text], choice: model.Choice) {
+  var failing = "", others = ""
+  for number, tree in trees {
+    found = model.kept([tree], chain, choice)
+    edit lines = if found.any(one => one.failed) { failing } else { others }
+    if not found.is_empty() { lines.add("{number + 1}: {tree.written()}\n") }
+  }
+
+  outcome = run_command("examples index {chain.join(" ")} -n {trees.size}{choice.written()}")
+  expect outcome.exit_code == 0 and outcome.stdout == failing + others
+}
+
 test "the printed examples are the trees in which a walk finds the chain" (steps: List<model.Step>)
     with scenarios {
   trees = model.grow(steps)
   with_shop(() => {
     replace_index(model.written(trees))
-    for chain in model.all_chains(2) {
-      var failing = "", others = ""
-      for number, tree in trees {
-        found = model.occurrences([tree], chain)
-        edit lines = if found.any(one => one.failed) { failing } else { others }
-        if not found.is_empty() { lines.add("{number + 1}: {tree.written()}\n") }
-      }
-
-      expect run_command("examples index {chain.join(" ")} -n {trees.size}").stdout
-        == failing + others
-    }
+    for chain in model.all_chains(2) { check_examples(trees, chain, model.Choice {}) }
   })
 }
 
@@ -412,7 +414,10 @@ test "nothing is under a service that no tree has, and each gets one warning" wi
 }
 
 test "a value that isn't one name is a wrong command line, whatever the index" with scenarios {
-  (command, option) = (each("count missing db", "count missing"), each("--under", "--not-under"))
+  (command, option) = (
+    each("count missing db", "count missing", "blame missing db", "examples missing db"),
+    each("--under", "--not-under"),
+  )
   with_shop(() => {
     for value in ["", "''", "'web app'", "web,app", "web,", "web!", "'web(db)'"] {
       expect run_command("{command} {option} {value}").exit_code == 2
@@ -433,6 +438,71 @@ test "the printed counts are of the occurrences that a walk keeps" (seed: u8) wi
       if at % 8 == 0 {
         expect run_command("count index {chain.join(" ")}{choice.written()}").stdout == "{line}\n"
       }
+    }
+  })
+}
+
+test "blame and examples, under some services" with scenarios {
+  in_both_formats(ads, () => {
+    expect run_command("blame index db --under ads --min-samples 3") == printed("""
+      db (under ads): 4 found, 3 failed (75.00%)
+
+      caller  found  failed     rate
+      cart        2       2  100.00%  too few samples (2 trees)
+      ads         2       1   50.00%  too few samples (2 trees)
+
+      most failures: cart, with 2 found, 2 failed (100.00%)
+      likeliest trouble: none, as no caller with 3 or more samples has a failure
+
+      """)
+    expect run_command("examples index db --under web --under ads -n 9")
+      == printed("1: web(ads(cart(db!)) cart(db))\n5: web(ads(db) pay(db!))\n")
+  })
+}
+
+// Returns the name, found and failed in each row of a table, and any mark.
+fn counts_and_marks(report: Str) -> List<Text> {
+  report.lines().filter(line => line.contains("%") and not line.ends_with("%)")).map(row => {
+    words = row.replace("(no caller)", "nobody").words().map(word => Text(word))
+    "{words[..3].join(" ")} {(row.cut_text("too few samples (").1 else "").cut(' ').0}"
+  })
+}
+
+fn expected_row(caller: model.Caller, min_samples: Int) -> Text {
+  mark = if caller.trees < min_samples { "{caller.trees}" } else { "" }
+  "{caller.name} {caller.found} {caller.failed} {mark}"
+}
+
+test "blame's rows, marks and trouble go by the occurrences that a walk keeps" (
+  seed: u8,
+  back: FewCalls,
+  min_samples: FewSamples,
+) with scenarios {
+  (trees, choice) = (model.random_trees(seed, seed), model.each_choice())
+  in_both_formats(model.written(trees), () => {
+    for chain in ["db", "web db"] {
+      names = chain.words().map(name => Text(name))
+      callers = model.callers(trees, names, back, choice)
+      var expected = callers.map(caller => expected_row(caller, min_samples))
+      rest = model.kept(trees, names, choice).filter(one => one.callers.size < back)
+      if rest.size > 0 {
+        expected.push("nobody {rest.size} {rest.count(one => one.failed)} ")
+      }
+
+      options = "--back {back} --min-samples {min_samples}{choice.written()}"
+      outcome = run_command("blame index {chain} {options}")
+      expect outcome.exit_code == 0 and counts_and_marks(outcome.stdout) == expected
+      expect (outcome.stdout.cut_text("likeliest trouble: ").1 else "none").cut(',').0
+        == (model.likeliest_trouble(callers, min_samples) else "none")
+    }
+  })
+}
+
+test "only a kept occurrence makes a tree an example, or puts it first" (seed: u8) with scenarios {
+  (trees, choice) = (model.random_trees(seed, seed), model.each_choice())
+  in_both_formats(model.written(trees), () => {
+    for chain in ["db", "web db"] {
+      check_examples(trees, chain.words().map(name => Text(name)), choice)
     }
   })
 }

@@ -89,9 +89,14 @@ fn walk(call: Tree, tree: Size, above: List<Text>, chain: [Text], edit found: Li
 pub data Caller { name: Text, found: Size, failed: Size, trees: Size }
 
 // Returns the services that are `back` calls above the chain, by most failures and then by name.
-pub fn callers(trees: [Tree], chain: [Text], back: Int) -> List<Caller> {
+pub fn callers(
+  trees: [Tree],
+  chain: [Text],
+  back: Int,
+  choice: Choice = Choice {},
+) -> List<Caller> {
   var all = List<Caller>()
-  called = occurrences(trees, chain).filter(one => one.callers.size >= back)
+  called = kept(trees, chain, choice).filter(one => one.callers.size >= back)
   for name, under in called.group_by(one => copy one.callers[one.callers.size - back]) {
     failed = under.count(one => one.failed)
     all.push(Caller { name, found: under.size, failed, trees: tree_count(under) })

@@ -91,7 +91,7 @@ fn Opened.require_unchanged(self) {
   if (now.size, now.modified) != (@checked.size, @checked.modified) { fail @file.error(:changed) }
 }
 
-fn find(edit searcher: Searcher<OnDisk>, chain: Chain, sieve: Sieve? = none) -> List<Calls> {
+fn find(edit searcher: Searcher<OnDisk>, chain: Chain, sieve: Sieve?) -> List<Calls> {
   services = searcher.catalog.graph.services_named(chain.names) else return []
   runs.find_kept(edit searcher, services, sieve else return searcher.find(services))
 }
@@ -235,14 +235,17 @@ pub fn Index.breakdown(
   distance: Distance,
   min_samples: Size,
   listed: Size,
+  sieve: Sieve? = none,
 ) -> Breakdown {
   claim if succeeds {
-    any Index.tally(_, counted) returned total { counted == chain and result.adds_up_to(total) }
+    any Index.tally(_, counted, sifter) returned total {
+      counted == chain and sifter == sieve and result.adds_up_to(total)
+    }
   }
 
   claim if succeeds { is_settled(result.callers, min_samples) }
 
-  var split = @split_by_caller(chain, distance)
+  var split = @split_by_caller(chain, distance, sieve)
   match self {
     :current(opened) => opened.search(min_samples, (edit searcher) => {
       var census = Census(copy searcher, @tree_count(), opened.catalog.call_count())
@@ -254,14 +257,14 @@ pub fn Index.breakdown(
     }
   }
 
-  if split.breakdown.total() != @tally(chain) { fail Unreadable.inconsistent }
+  if split.breakdown.total() != @tally(chain, sieve) { fail Unreadable.inconsistent }
   split.breakdown
 }
 
-fn Index.split_by_caller(self, chain: Chain, distance: Distance) -> Split {
+fn Index.split_by_caller(self, chain: Chain, distance: Distance, sieve: Sieve?) -> Split {
   match self {
     :current(opened) => {
-      found = opened.search((edit searcher) => find(edit searcher, chain))
+      found = opened.search((edit searcher) => find(edit searcher, chain, sieve))
       steps = chain.names.size - 2 + distance
       ancestry = opened.search((edit searcher) => callers.ancestry_for(edit searcher, found, steps))
       parts = cores.map(callers.jobs_for(found, runs_per_job), job => {
@@ -270,33 +273,33 @@ fn Index.split_by_caller(self, chain: Chain, distance: Distance) -> Split {
 
       callers.merge(parts, opened.catalog)
     }
-    :v1(index) => v1_callers.split(index, chain, distance)
+    :v1(index) => v1_callers.split(index, chain, distance, sieve)
   }
 }
 
 // Each tree is read back from its line, which shares no code with finding it.
-pub fn Index.examples(self, chain: Chain, limit: Size) -> List<Example> {
+pub fn Index.examples(self, chain: Chain, limit: Size, sieve: Sieve? = none) -> List<Example> {
   claim if succeeds {
-    every example in result { chain.is_in(example.line) }
+    every example in result { chain.is_in(example.line, sieve?.filter else Filter {}) }
   }
 
-  trees = @trees_with(chain, limit)
+  trees = @trees_with(chain, limit, sieve)
   var found = List<Example>()
   for at, line in take @lines(trees) {
-    if not chain.is_in(line) { fail Unreadable.inconsistent }
+    if not chain.is_in(line, sieve?.filter else Filter {}) { fail Unreadable.inconsistent }
     found.push(Example { tree: trees[at], line })
   }
 
   found
 }
 
-fn Index.trees_with(self, chain: Chain, limit: Size) -> List<Size> {
+fn Index.trees_with(self, chain: Chain, limit: Size, sieve: Sieve?) -> List<Size> {
   match self {
     :current(opened) => opened.search(limit, (edit searcher) => {
-      found = find(edit searcher, chain)
+      found = find(edit searcher, chain, sieve)
       examples.trees_with(edit searcher, found, limit)
     })
-    :v1(index) => v1_examples.trees_with(index, index.find_named(chain), limit)
+    :v1(index) => v1_examples.trees_with(index, v1_runs.find_kept(index, chain, sieve), limit)
   }
 }
 

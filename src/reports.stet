@@ -28,9 +28,15 @@ pub fn examples(found: [Example]) -> Text {
 }
 
 // The callers that are named are chosen from them all, and not just the `limit` that are listed.
-pub fn blame(chain: Chain, split: Breakdown, min_samples: Size, limit: Size) -> Text {
+pub fn blame(
+  chain: Chain,
+  filter: Filter,
+  split: Breakdown,
+  min_samples: Size,
+  limit: Size,
+) -> Text {
   proved require is_settled(split.callers, min_samples)
-  spec first_line = count(chain, Filter {}, split.total())
+  spec first_line = count(chain, filter, split.total())
   claim if split.total().count == 0 {
     result == first_line
   } else {
@@ -44,7 +50,7 @@ pub fn blame(chain: Chain, split: Breakdown, min_samples: Size, limit: Size) -> 
   }
 
   total = split.total()
-  var out = count(chain, Filter {}, total)
+  var out = count(chain, filter, total)
   if total.count == 0 { return out }
   out.add("\n{caller_table(split, min_samples, limit)}\n")
   out.add(most_failures_line(split.callers))

@@ -2,8 +2,10 @@
 import random
 import ./build/input { Trees }
 import ./build/transform
+import ./filters { Filter, Name }
 import ./index/catalog { Catalog }
 import ./index/frame
+import ./model
 import ./v1/forest
 import ./v1/transform as plain_transform
 import ./v1/xbw { Index }
@@ -26,6 +28,13 @@ pub fn catalog_of(file: [u8]) -> Catalog {
 
 // The first format's index, which is the plain version of the present one.
 pub fn plain_index_of(text: [u8]) -> Index { plain_transform.index_of(forest.parse(text)) }
+
+pub fn filter_of(choice: model.Choice) -> Filter {
+  Filter {
+    under: choice.under.map(service => Name(service.word)),
+    not_under: choice.not_under.map(service => Name(service.word)),
+  }
+}
 
 // Every chain of the first few services, up to some length.
 pub fn chains_in(catalog: Catalog, longest: Size) -> List<List<u32>> {

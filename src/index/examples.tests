@@ -9,7 +9,8 @@ fn check_against_plain(text: Str, limit: Size) {
   var searcher = Searcher { catalog, source: InMemory { bytes: file } }
   for chain in chains_in(catalog, 2) {
     (found, nodes) = (searcher.find(chain), plain.find(chain.map(service => service - 1)))
-    expect trees_with(edit searcher, found, limit) == plain_examples.trees_with(plain, nodes, limit)
+    expect trees_with(edit searcher, found, limit)
+      == plain_examples.trees_with(plain, [nodes], limit)
   }
 
   expect List.filled_by(catalog.tree_count(), tree => line(edit searcher, tree)).join("") == text

@@ -4,17 +4,19 @@ import ../span { Span }
 
 // Returns up to `limit` different trees that have one of these nodes. Trees where such a node
 // failed are chosen first and listed first, and each kind is in ascending order.
-pub fn trees_with(index: Index, nodes: Span, limit: Size) -> List<Size> {
-  failures = Span { start: index.failed.rank(nodes.start), end: index.failed.rank(nodes.end) }
-  successes = Span { start: nodes.start - failures.start, end: nodes.end - failures.end }
-
+pub fn trees_with(index: Index, stretches: [Span], limit: Size) -> List<Size> {
   var trees = List<Size>(), seen = Set<Size>()
-  for (has_failed, ranks) in [(true, failures), (false, successes)] {
+  for has_failed in [true, false] {
     first = trees.size
-    for rank in ranks.start..ranks.end {
-      if trees.size == limit { break }
-      node = index.failed.select(has_failed, rank)
-      if new_tree_of(index, node, edit seen) is some(tree) { trees.push(tree) }
+    for nodes in stretches {
+      failures = Span { start: index.failed.rank(nodes.start), end: index.failed.rank(nodes.end) }
+      successes = Span { start: nodes.start - failures.start, end: nodes.end - failures.end }
+      ranks = if has_failed { failures } else { successes }
+      for rank in ranks.start..ranks.end {
+        if trees.size == limit { break }
+        node = index.failed.select(has_failed, rank)
+        if new_tree_of(index, node, edit seen) is some(tree) { trees.push(tree) }
+      }
     }
 
     trees[first..].sort()

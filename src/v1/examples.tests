@@ -12,7 +12,7 @@ fn check_against_walk(trees: [model.Tree], limit: Size) {
     having = Set.of(found.map(one => one.tree))
     failing = Set.of(found.filter(one => one.failed).map(one => one.tree))
 
-    chosen = trees_with(index, index.find_named(chains.parse(chain.join(" "))), limit)
+    chosen = trees_with(index, [index.find_named(chains.parse(chain.join(" ")))], limit)
     expect chosen.all(tree => having.has(tree))
     expect chosen.size == min(limit, having.size) and Set.of(chosen).size == chosen.size
     expect chosen.count(tree => failing.has(tree)) == min(limit, failing.size)
@@ -33,5 +33,5 @@ test "with a high enough limit, every tree that has the chain is found" {
 
 test "one deep tree that has the chain throughout is climbed only once" {
   index = transform.index_of(forest.parse("a(".repeat(5000) + "a" + ")".repeat(5000)))
-  expect trees_with(index, index.find([0]), 3) == [0]
+  expect trees_with(index, [index.find([0])], 3) == [0]
 }
