@@ -39,9 +39,16 @@ pub fn Census.new<I: Climbable>(take index: I, tree_count: Size, call_count: Siz
 // Returns how many trees have one of these nodes, or `enough` if that's less.
 pub fn Census.count_trees<I: Climbable>(edit self, stretches: [Span], enough: Size) -> Size {
   // Any node is in some tree, so it takes no climb to count to one.
-  most = min(enough, min(@tree_count, stretches.sum(nodes => nodes.size())))
-  if most <= 1 { return most }
+  most = @most_trees(stretches.sum(nodes => nodes.size()), enough)
+  if most <= 1 { most } else { @trees_with(stretches, most).size }
+}
 
+pub fn Census.most_trees<I: Climbable>(self, node_count: Size, enough: Size) -> Size {
+  min(enough, min(@tree_count, node_count))
+}
+
+// Returns up to `most` of the trees that have one of these nodes.
+pub fn Census.trees_with<I: Climbable>(edit self, stretches: [Span], most: Size) -> Set<Size> {
   var trees = Set<Size>(), path = List<I.Call>()
   for nodes in stretches {
     var node = nodes.start
@@ -55,7 +62,7 @@ pub fn Census.count_trees<I: Climbable>(edit self, stretches: [Span], enough: Si
     }
   }
 
-  trees.size
+  trees
 }
 
 // Returns the node's tree, and leaves in `path` the calls from the node up to a root or a landmark.

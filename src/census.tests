@@ -8,6 +8,7 @@ import ./v1/bits { Bits }
 import ./v1/climbing { Climber }
 import ./v1/examples as plain_examples
 import ./v1/wavelet { Placed }
+import ./v1/xbw { Index }
 
 // Checks both formats. `trees_with` says how many trees have a chain.
 fn check_counts(text: Str, trees_with: fn([Text]) -> Size) {
@@ -61,9 +62,9 @@ test "a forged index in which a call is its own caller is refused" {
   expect census.count_trees([Span { start: 0, end: 2 }], 30) fails Unreadable.inconsistent
 }
 
-type Counting { climber: Climber, steps: Int = 0 }
+pub type Counting { climber: Climber, steps: Int = 0 }
 
-Counting is Climbable {
+pub Counting is Climbable {
   fn call_at(edit self, node: Size) -> Placed {
     @steps += 1
     @climber.call_at(node)
@@ -82,12 +83,18 @@ Counting is Climbable {
   }
 }
 
+pub fn counting(index: Index) -> Census<Counting> {
+  Census(Counting { climber: Climber { index } }, index.tree_count, index.call_count())
+}
+
+pub fn steps_of(census: Census<Counting>) -> Int { census.index.steps }
+
 // Returns the steps that it takes to count up to 30 trees that have db.
 fn steps_to_count(text: Str) -> Int {
   index = plain_index_of(text)
-  var census = Census(Counting { climber: Climber { index } }, index.tree_count, index.call_count())
+  var census = counting(index)
   expect census.count_trees([index.find_named(chains.parse("db"))], 30) == min(index.tree_count, 30)
-  census.index.steps
+  steps_of(census)
 }
 
 test "more trees, retries or items of a batch take no more steps" {

@@ -2,13 +2,17 @@
 // crash the program or keep it busy forever.
 import crc
 import ./census { Census }
+import ./filters { Filter }
 import ./format { Unreadable }
 import ./index/callers
 import ./index/examples
+import ./index/runs
 import ./index/search { Searcher }
 import ./index/source { InMemory }
 import ./listing/listing
+import ./routes { Routes }
 import ./samples { catalog_of, chains_in, file_of }
+import ./sieves { Sieve }
 
 const sample = "b(c(a!) a)\na(c! b a(a(b)))\n"
 
@@ -16,6 +20,16 @@ pub fn forged(take file: List<u8>, at: Size, byte: u8) -> List<u8> {
   file[at] = byte
   file.store_le32(file.size - 4, crc.crc32c(0, file[..file.size - 4]))
   file
+}
+
+fn look_upstream(edit searcher: Searcher<InMemory>, chain: [u32]) {
+  catalog = searcher.catalog
+  paths = runs.paths_of(edit searcher)
+  sieve = Sieve(Filter { not_under: ["c"] }, paths, name => catalog.graph.service_named(name))
+  found = runs.find_kept(edit searcher, chain, sieve)
+  var routes = Routes(runs.routes_of(edit searcher, found), chain.size, sieve.paths, 30)
+  var census = Census(copy searcher, catalog.tree_count(), catalog.call_count())
+  for service in 0..catalog.graph.names.size { _ = routes.samples_under(u32(service), edit census) }
 }
 
 // Each question is asked even if another has refused the file.
@@ -37,6 +51,7 @@ fn ask_everything(file: [u8]) {
       30,
     ) catch Unreadable(_) {}
 
+    look_upstream(edit searcher, chain) catch Unreadable(_) {}
     trees = examples.trees_with(edit searcher, found, 3) catch Unreadable(_) { continue }
     expect trees.all(tree => tree < catalog.tree_count())
   }

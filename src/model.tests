@@ -138,3 +138,16 @@ pub fn kept(trees: [Tree], chain: [Text], choice: Choice) -> List<Occurrence> {
       and not choice.not_under.any(service => one.callers.has(service.word))
   })
 }
+
+// Returns each service that any of these occurrences is under, by name.
+pub fn services_above(found: [Occurrence]) -> List<Caller> {
+  Set.of(found.flat_map(one => one.callers)).keys().sorted().map(name => {
+    under = found.filter(one => one.callers.has(name))
+    Caller {
+      name,
+      found: under.size,
+      failed: under.count(one => one.failed),
+      trees: tree_count(under),
+    }
+  })
+}

@@ -56,6 +56,35 @@ pub fn Paths.are_under(self, services: [u32]) -> List<Bool> {
   is_under
 }
 
+// `order` has positions in a list of runs. For each run of the index, `below` has the stretch of
+// `order` with those that are that run, or below it.
+pub data Lineup { order: List<Size>, below: List<Span> }
+
+pub fn Paths.line_up(self, runs: [Size]) -> Lineup {
+  var below = List.filled(@above.size, Span { start: 0, end: 0 })
+  for run in runs { below[run].end += 1 }
+  for run in reverse @downward {
+    if below[run].end > 0 { below[@above[run]].end += below[run].end }
+  }
+
+  // Each stretch now has its size. It takes that much of the one above, and starts again empty.
+  below[0].end = 0
+  for run in @downward {
+    if below[run].end == 0 { continue }
+    start = below[@above[run]].end
+    below[@above[run]].end += below[run].end
+    below[run] = Span { start, end: start }
+  }
+
+  var order = List<Size>.filled(runs.size, 0)
+  for at, run in runs {
+    order[below[run].end] = at
+    below[run].end += 1
+  }
+
+  Lineup { order, below }
+}
+
 // Replaces each run with the one that's `steps` above it.
 pub fn Paths.climb(self, edit runs: [Size], steps: Size) {
   if runs.size * steps <= @above.size * u64(steps).bit_width() {

@@ -26,3 +26,18 @@ pub fn Span.pieces(self, size: Size) -> List<Span> {
     end: min(@start + (n + 1) * size, @end),
   })
 }
+
+// Returns spans that have each of these spans' positions once, and no others.
+pub fn union(spans: [Span]) -> List<Span> {
+  var sorted = spans.filter(span => span.size() > 0), whole = List<Span>()
+  sorted.sort_by_int(span => span.start)
+  for span in sorted {
+    if whole.last() is some(last) and span.start <= last.end {
+      whole[whole.size - 1].end = max(last.end, span.end)
+    } else {
+      whole.push(span)
+    }
+  }
+
+  whole
+}

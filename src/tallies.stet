@@ -5,6 +5,10 @@ pub fn Tally.plus(self, other: Tally) -> Tally {
   Tally { count: @count + other.count, failures: @failures + other.failures }
 }
 
+pub fn Tally.minus(self, part: Tally) -> Tally {
+  Tally { count: @count - part.count, failures: @failures - part.failures }
+}
+
 // `samples` is how many different trees have the chain under this caller. They're counted no
 // further than the floor that was asked for, and only if a report depends on them.
 pub data Caller { name: Text, tally: Tally, samples: Size? = none }

@@ -2,6 +2,7 @@
 import ../chains { Chain }
 import ../format { Unreadable }
 import ../paths { Paths }
+import ../routes { Route }
 import ../sieves { Sieve }
 import ../span { Span }
 import ./xbw { Index }
@@ -43,6 +44,16 @@ pub fn find_kept(index: Index, chain: Chain, sieve: Sieve?) -> List<Span> {
   sifter = sieve else return [nodes]
   (label, runs) = runs_with(index, nodes, sifter.paths) else return []
   sifter.sift(runs, chain.names.size).map(kept => nodes_in(index, label, kept, sifter.paths))
+}
+
+pub fn routes_of(index: Index, chain: Chain, paths: Paths, sieve: Sieve? = none) -> List<Route> {
+  (label, runs) = runs_with(index, index.find_named(chain), paths) else return []
+  kept = sieve?.sift(runs, chain.names.size) else [runs]
+  kept.flat_map(stretch => stretch.pieces(1)).filter_map(run => {
+    nodes = nodes_in(index, label, run, paths)
+    if nodes.size() == 0 { return none }
+    Route { run: run.start, nodes, failures: index.tally(nodes).failures }
+  })
 }
 
 // Returns the label of a chain's nodes, and the stretch of runs that they're in.

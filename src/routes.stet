@@ -1,0 +1,99 @@
+// Gathers a chain's occurrences under every service that's above them, for either format.
+//
+// The routes are lined up so that those below any one path are side by side. What's under a service
+// is then the union of its paths' stretches, which has each route once, however often the service
+// is above it. So nothing here takes longer for a tree's being deep.
+import parallel
+import ./census { Census, Climbable }
+import ./paths { Lineup, Paths }
+import ./span { Span }
+import ./tallies { Tally }
+
+// The occurrences that end in one run, and so have the same callers all the way to the root.
+pub data Route { run: Size, nodes: Span, failures: Size } where failures <= nodes.size()
+
+pub type Routes {
+  nodes: List<Span>,             // by position in the line
+  totals: List<Tally>,           // likewise, and the end: that of all the routes before it
+  under: List<List<Span>>,       // by service: stretches of the line
+  trees: Map<Span, List<Size>>,  // what `trees_in` has found so far
+  min_samples: Size,
+}
+
+// `length` is the chain's. Trees are counted no further than `min_samples`.
+pub fn Routes.new(found: [Route], length: Size, paths: Paths, min_samples: Size) -> Routes {
+  var starts: List<Size> = found.map(route => route.run)
+  paths.climb(edit starts, length - 1)
+  Lineup { order, below } = paths.line_up(starts)
+
+  var totals = List.filled(found.size + 1, Tally {})
+  for at, number in order {
+    route = found[number]
+    totals[at + 1] = totals[at].plus(Tally { count: route.nodes.size(), failures: route.failures })
+  }
+
+  Routes {
+    nodes: order.map(number => found[number].nodes),
+    totals,
+    under: parallel.map(paths.runs_of, runs => span.union(below[runs.start..runs.end])),
+    trees: Map(),
+    min_samples,
+  }
+}
+
+pub fn Routes.total(self) -> Tally { @totals[@nodes.size] }
+
+pub fn Routes.tally_under(self, service: u32) -> Tally {
+  var tally = Tally {}
+  for stretch in @under[service] {
+    tally = tally.plus(@totals[stretch.end].minus(@totals[stretch.start]))
+  }
+
+  tally
+}
+
+// Returns how many trees have an occurrence under the service, or `min_samples` if that's less.
+pub fn Routes.samples_under<I: Climbable>(edit self, service: u32, edit census: Census<I>) -> Size {
+  most = census.most_trees(@tally_under(service).count, @min_samples)
+  if most <= 1 { return most }
+
+  var trees = Set<Size>()
+  for stretch in copy @under[service] {
+    var start = stretch.start
+    while start < stretch.end {
+      block = first_block(Span { start, end: stretch.end })
+      trees.extend(@trees_in(block, edit census))
+      if trees.size >= most { return most }
+      start = block.end
+    }
+  }
+
+  trees.size
+}
+
+// A *block* is a stretch whose size is a power of two that divides its start. Any stretch is a few
+// blocks, whose trees are remembered, so a million services above the same routes share the work.
+fn first_block(stretch: Span) -> Span {
+  bits = min(u64(stretch.start).trailing_zeros(), u64(stretch.size()).bit_width() - 1)
+  Span { start: stretch.start, end: stretch.start + (1 << bits) }
+}
+
+// Returns all of a block's different trees, or else at least `min_samples` of them.
+fn Routes.trees_in<I: Climbable>(edit self, block: Span, edit census: Census<I>) -> List<Size> {
+  if @trees.get(block) is some(known) { return known }
+
+  var trees = List<Size>()
+  if block.size() == 1 {
+    trees = census.trees_with([@nodes[block.start]], @min_samples).keys()
+  } else {
+    for half in block.pieces(block.size() / 2) {
+      if trees.size < @min_samples { trees.append(@trees_in(half, edit census)) }
+    }
+
+    trees.sort()
+    trees.dedup()
+  }
+
+  @trees[block] = trees
+  trees
+}
