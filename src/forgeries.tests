@@ -29,7 +29,7 @@ fn look_upstream(edit searcher: Searcher<InMemory>, chain: [u32]) {
   found = runs.find_kept(edit searcher, chain, sieve)
   var routes = Routes(runs.routes_of(edit searcher, found), chain.size, sieve.paths, 30)
   var census = Census(copy searcher, catalog.tree_count(), catalog.call_count())
-  for service in 0..catalog.graph.names.size { _ = routes.samples_under(u32(service), edit census) }
+  _ = routes.leads(catalog.graph.names, edit census, 10)
 }
 
 // Each question is asked even if another has refused the file.

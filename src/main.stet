@@ -33,6 +33,8 @@ type Command =
   | examples(index: cli.File, services: List<Text>, Examples, Filter)
   // split a chain's failures by an earlier caller, and name the likeliest trouble
   | blame(index: cli.File, services: List<Text>, Blame, Filter)
+  // rank the services that are any distance above a chain, and name the best lead
+  | upstream(index: cli.File, services: List<Text>, Upstream, Filter)
   // print the trees with these numbers, or all of them. The first is 1
   | trees(index: cli.File, numbers: List<Int>)
 
@@ -50,10 +52,16 @@ data Blame {
   limit: Size = 10,        // how many callers to list
 }
 
+data Upstream {
+  min_samples: Size = 30,  // the fewest trees that the best lead can be in
+  limit: Size = 10,        // how many services to list
+}
+
 Options is cli.Cli { command as "COMMAND" }
 Build is cli.Cli { out as "-o --out INDEX" }
 Examples is cli.Cli { limit as "-n --limit" }
 Blame is cli.Cli { limit as "-n --limit" }
+Upstream is cli.Cli { limit as "-n --limit" }
 
 // Why a command couldn't be carried out.
 type Refusal { message: Text }
@@ -97,6 +105,7 @@ fn run(command: Command) {
     :count(file, services, filter) => count(file, services, filter)
     :examples(file, services, options, filter) => examples(file, services, options, filter)
     :blame(file, services, options, filter) => blame(file, services, options, filter)
+    :upstream(file, services, options, filter) => upstream(file, services, options, filter)
     :trees(file, numbers) if numbers.is_empty() => load(file).print_all_trees(text => print(text))
     :trees(file, numbers) => print_trees(load(file), numbers)
   }
@@ -237,6 +246,26 @@ fn blame(file: cli.File, services: [Text], options: Blame, filter: Filter) {
   answer(file, services, filter, (index, chain, sieve) => {
     split = index.breakdown(chain, options.back, options.min_samples, options.limit, sieve)
     reports.blame(chain, filter, split, options.min_samples, options.limit)
+  })
+}
+
+fn upstream(file: cli.File, services: [Text], options: Upstream, filter: Filter) {
+  // It prints its report and nothing else, and makes it with the options that were given.
+  claim if succeeds { print.calls.size == 1 }
+  claim before print(text) {
+    any reports.upstream returned report { text == report.bytes }
+  }
+
+  claim before reports.upstream(chain, shown, leads) {
+    shown == filter
+      and any Index.sieve_for(_, asked) returned sieve {
+        asked == filter
+          and Index.leads(_, chain, options.min_samples, options.limit, sieve) returned leads
+      }
+  }
+
+  answer(file, services, filter, (index, chain, sieve) => {
+    reports.upstream(chain, filter, index.leads(chain, options.min_samples, options.limit, sieve))
   })
 }
 

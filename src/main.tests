@@ -415,7 +415,13 @@ test "nothing is under a service that no tree has, and each gets one warning" wi
 
 test "a value that isn't one name is a wrong command line, whatever the index" with scenarios {
   (command, option) = (
-    each("count missing db", "count missing", "blame missing db", "examples missing db"),
+    each(
+      "count missing db",
+      "count missing",
+      "blame missing db",
+      "examples missing db",
+      "upstream missing db",
+    ),
     each("--under", "--not-under"),
   )
   with_shop(() => {
@@ -503,6 +509,118 @@ test "only a kept occurrence makes a tree an example, or puts it first" (seed: u
   in_both_formats(model.written(trees), () => {
     for chain in ["db", "web db"] {
       check_examples(trees, chain.words().map(name => Text(name)), choice)
+    }
+  })
+}
+
+test "upstream" with scenarios {
+  in_both_formats(ads, () => {
+    expect run_command("build - -o new", input: ads) == printed("9 trees, 45 calls, 9 services\n")
+    expect run_command("upstream index db --min-samples 3") == printed("""
+      db: 19 found, 8 failed (42.11%)
+
+      service  found  failed     rate  elsewhere  excess
+      cron         4       4  100.00%     26.67%     2.3  too few samples (1 tree)
+      ads          4       3   75.00%     33.33%     1.3
+      rank         1       1  100.00%     38.89%     0.6  too few samples (1 tree)
+      pay          3       1   33.33%     43.75%    -0.3
+      db           1       0    0.00%     44.44%    -0.4  too few samples (1 tree)
+      app          6       2   33.33%     46.15%    -0.5
+      web          8       2   25.00%     54.55%    -1.4
+      cart         9       2   22.22%     60.00%    -1.8
+
+      best lead: ads, with 4 found, 3 failed (75.00%)
+
+      """)
+    expect run_command("upstream index db --not-under cron --min-samples 3 -n 2") == printed("""
+      db (not under cron): 15 found, 4 failed (26.67%)
+
+      service  found  failed     rate  elsewhere  excess
+      ads          4       3   75.00%      9.09%     1.9
+      rank         1       1  100.00%     21.43%     0.7  too few samples (1 tree)
+      (5 more)
+
+      best lead: ads, with 4 found, 3 failed (75.00%)
+
+      """)
+    expect run_command("upstream index db --not-under ads --not-under cron --min-samples 3 -n 3")
+      == printed("""
+        db (not under ads, not under cron): 11 found, 1 failed (9.09%)
+
+        service  found  failed    rate  elsewhere  excess
+        pay          3       1  33.33%      0.00%     0.7
+        web          6       1  16.67%      0.00%     0.5
+        db           1       0   0.00%     10.00%    -0.1  too few samples (1 tree)
+        (2 more)
+
+        best lead: none
+
+        """)
+  })
+}
+
+test "upstream, with no occurrences, no rows or nothing elsewhere" with scenarios {
+  heading = "service  found  failed  rate  elsewhere  excess"
+  in_both_formats(ads, () => {
+    expect run_command("upstream index").exit_code == 2
+    expect run_command("upstream index web db") == printed("web db: 0 found\n")
+    expect run_command("upstream index dv")
+      == CommandResult { stdout: "dv: 0 found\n", stderr: warnings_of(["dv"]) }
+    expect run_command("upstream index cron db")
+      == printed("cron db: 4 found, 4 failed (100.00%)\n\n{heading}\n\nbest lead: none\n")
+    expect run_command("upstream index db -n 0 --min-samples 4").stdout
+      .ends_with("\n{heading}\n(8 more)\n\nbest lead: ads, with 4 found, 3 failed (75.00%)\n")
+    expect run_command("upstream index db --under cron --min-samples 0").stdout
+      .ends_with("\ncron         4       4  100.00%          -     0.0\n\nbest lead: none\n")
+  })
+}
+
+test "a lead needs 30 trees and ten services are listed, unless told otherwise" with scenarios {
+  others = List.filled_by(11, at => "s{at}(db)\n").join("")
+  trees = "a(a(db!) db!)\n".repeat(29) + "b(db!)\n".repeat(30) + others.repeat(30)
+  in_both_formats(trees, () => {
+    expect run_command("upstream index db").stdout
+      .ends_with("\n(3 more)\n\nbest lead: b, with 30 found, 30 failed (100.00%)\n")
+  })
+}
+
+test "upstream's rows, marks and lead go by the occurrences that a walk keeps" (
+  seed: u8,
+  min_samples: FewSamples,
+  limit: FewSamples,
+) with scenarios {
+  (trees, choice) = (model.random_trees(seed, seed), model.each_choice())
+  in_both_formats(model.written(trees), () => {
+    for chain in ["db", "web", "web db", "db db db"] {
+      found = model.kept(trees, chain.words().map(name => Text(name)), choice)
+      question = "index {chain}{choice.written()}"
+      outcome = run_command("upstream {question} --min-samples {min_samples} -n {limit}")
+      expect outcome.exit_code == 0
+      expect outcome.stdout.starts_with(run_command("count {question}").stdout)
+      expect counts_and_marks(outcome.stdout)
+        == model.by_excess(found).first_items(limit).map(row => expected_row(row, min_samples))
+      expect (outcome.stdout.cut_text("best lead: ").1 else "none").trim().cut(',').0
+        == (model.best_lead(found, min_samples) else "none")
+    }
+  })
+}
+
+fn found_and_failed(question: Str) -> (Int, Int) {
+  numbers = run_command("count index {question}").stdout.words().filter_map(word => word.to_int())
+  (numbers[0], numbers.get(1) else 0)
+}
+
+test "a service's row agrees with --under it, and --not-under it has the rest" (seed: u8)
+    with scenarios {
+  chain = each("db", "web db")
+  in_both_formats(model.written(model.random_trees(seed, seed)), () => {
+    rows = counts_and_marks(run_command("upstream index {chain} --min-samples 0").stdout)
+    for name in ["web", "db", "db2"] {
+      (found, failed) = found_and_failed("{chain} --under {name}")
+      rest = found_and_failed("{chain} --not-under {name}")
+      expect (found + rest.0, failed + rest.1) == found_and_failed(chain)
+      expect rows.filter(row => row.starts_with("{name} ")).join("")
+        == if found == 0 { "" } else { "{name} {found} {failed} " }
     }
   })
 }
@@ -683,8 +801,15 @@ test "however the file changes, a build indexes one version of it, or changes no
 }
 
 test "and a question gets the answer of one version of its index, or none" with scenarios {
-  command =
-    each("count index db", "blame index db", "examples index db", "trees index 1", "trees index")
+  command = each(
+    "count index db",
+    "blame index db",
+    "examples index db",
+    "trees index 1",
+    "trees index",
+    "upstream index db",
+    "count index db --not-under db",
+  )
 
   // The two have the same size and layout, so a blend of them would look sound.
   (earlier, later) = (samples.file_of("a(db! db)\nb(db)"), samples.file_of("c(db db!)\nd(db)"))
@@ -776,6 +901,8 @@ test "nor does any other question, even if the bytes that it reads are the same"
     io.open_to_write("index").write_at(0, [0])
     expect index.breakdown(chain, 1, 30, 10) fails io.Error { reason: :changed, .. }
     expect index.examples(chain, 1) fails io.Error { reason: :changed, .. }
+    expect index.leads(chain, 30, 10) fails io.Error { reason: :changed, .. }
+    expect index.sieve_for(Filter { under: ["web"] }) fails io.Error { reason: :changed, .. }
     expect index.lines([0]) fails io.Error { reason: :changed, .. }
     expect index.print_all_trees(_ => {}) fails io.Error { reason: :changed, .. }
     expect index.count_each_line(io.reader("chains"), Filter {}, (_, _) => {}) fails io.Error {
@@ -786,8 +913,15 @@ test "nor does any other question, even if the bytes that it reads are the same"
 }
 
 test "no command prints anything from a damaged index" with scenarios {
-  command =
-    each("count bad db", "count bad", "blame bad db", "examples bad db", "trees bad 1", "trees bad")
+  command = each(
+    "count bad db",
+    "count bad",
+    "blame bad db",
+    "examples bad db",
+    "trees bad 1",
+    "trees bad",
+    "upstream bad db",
+  )
   with_shop(() => {
     file = samples.file_of(shop)
     var damaged: List<List<u8>> = [[], file[..8].list(), file[..file.size - 1].list(), file + file]

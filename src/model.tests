@@ -151,3 +151,25 @@ pub fn services_above(found: [Occurrence]) -> List<Caller> {
     }
   })
 }
+
+// Returns a service's excess, times the number of occurrences.
+fn excess(service: Caller, found: [Occurrence]) -> Int {
+  service.failed * found.size - service.found * found.count(one => one.failed)
+}
+
+pub fn by_excess(found: [Occurrence]) -> List<Caller> {
+  services_above(found).sorted_by(service => -excess(service, found))
+}
+
+pub fn best_lead(found: [Occurrence], min_samples: Int) -> Text? {
+  for service in by_excess(found) {
+    others = found.filter(one => not one.callers.has(service.name))
+    if service.trees >= min_samples
+        and excess(service, found) >= found.size
+        and service.failed * others.size >= 2 * others.count(one => one.failed) * service.found {
+      return service.name
+    }
+  }
+
+  none
+}

@@ -15,10 +15,12 @@ import ./index/meaning { Stored }
 import ./index/runs
 import ./index/search { Calls, Searcher }
 import ./index/source { InMemory, OnDisk }
+import ./leads { Leads }
 import ./listing/listing
 import ./lines
 import ./many_counts { Answers, Directory }
 import ./paths { Paths }
+import ./routes { Routes }
 import ./shares { Split }
 import ./sieves { Sieve }
 import ./span { Span }
@@ -275,6 +277,55 @@ fn Index.split_by_caller(self, chain: Chain, distance: Distance, sieve: Sieve?) 
     }
     :v1(index) => v1_callers.split(index, chain, distance, sieve)
   }
+}
+
+// The routes are counted apart from the chain, so each is a check on the other.
+pub fn Index.leads(
+  self,
+  chain: Chain,
+  min_samples: Size,
+  listed: Size,
+  sieve: Sieve? = none,
+) -> Leads {
+  claim if succeeds { Index.tally(_, chain, sieve) returned result.total }
+  claim if succeeds {
+    result.min_samples == min_samples and result.listed == listed
+  }
+
+  var routes = match sieve {
+    some(sifter) => @routes(chain, min_samples, sifter.paths, sieve)
+    none => @routes(chain, min_samples, @paths(), none)
+  }
+
+  leads = match self {
+    :current(opened) => opened.search(min_samples, (edit searcher) => {
+      var census = Census(copy searcher, @tree_count(), opened.catalog.call_count())
+      routes.leads(opened.catalog.graph.names, edit census, listed)
+    })
+    :v1(index) => {
+      var census = Census(Climber { index }, @tree_count(), index.call_count())
+      routes.leads(index.names, edit census, listed)
+    }
+  }
+
+  if leads.total != @tally(chain, sieve) { fail Unreadable.inconsistent }
+  leads
+}
+
+fn Index.routes(self, chain: Chain, min_samples: Size, paths: Paths, sieve: Sieve?) -> Routes {
+  routes = match self {
+    :current(opened) => {
+      found = opened.search((edit searcher) => find(edit searcher, chain, sieve))
+      parts = cores.map(callers.jobs_for(found, runs_per_job), job => {
+        opened.search((edit searcher) => runs.routes_of(edit searcher, job))
+      })
+
+      parts.flatten()
+    }
+    :v1(index) => v1_runs.routes_of(index, chain, paths, sieve)
+  }
+
+  Routes(routes, chain.names.size, paths, min_samples)
 }
 
 // Each tree is read back from its line, which shares no code with finding it.

@@ -5,6 +5,7 @@ import ./blame {
 }
 import ./chains { Chain }
 import ./filters { Filter }
+import ./leads { Leads, excess_in_tenths }
 import ./tallies { Breakdown, Caller, Example, Tally, failed_by, found_by, total_of }
 
 pub fn contents(tree_count: Size, call_count: Size, service_count: Size) -> Text {
@@ -92,12 +93,7 @@ fn trouble_line(callers: [Caller], min_samples: Size) -> Text {
 fn caller_table(split: Breakdown, min_samples: Size, limit: Size) -> Text {
   var rows: List<List<Text>> = [["caller", "found", "failed", "rate"]]
   for entry in table_entries(split, limit) {
-    var row = table_row(entry.name, entry.tally)
-    if entry.samples is some(samples) and samples < min_samples {
-      row.push("too few samples ({samples} {if samples == 1 { "tree" } else { "trees" }})")
-    }
-
-    rows.push(row)
+    rows.push(table_row(entry.name, entry.tally) + mark(entry, min_samples))
   }
 
   unicode.format_table(rows, [:left, :right, :right, :right])
@@ -123,6 +119,55 @@ fn table_entries(split: Breakdown, limit: Size) -> List<Caller> {
   }
 
   entries
+}
+
+pub fn upstream(chain: Chain, filter: Filter, leads: Leads) -> Text {
+  claim result.starts_with(count(chain, filter, leads.total))
+  claim leads.total.count == 0 or result.ends_with(lead_line(leads))
+
+  first_line = count(chain, filter, leads.total)
+  if leads.total.count == 0 { return first_line }
+  "{first_line}\n{service_table(leads)}\n{lead_line(leads)}"
+}
+
+fn lead_line(leads: Leads) -> Text {
+  at = leads.best else return "best lead: none\n"
+  "best lead: {named(leads.services[at])}\n"
+}
+
+fn service_table(leads: Leads) -> Text {
+  listed = leads.services.first_items(leads.listed)
+  var rows: List<List<Text>> = [["service", "found", "failed", "rate", "elsewhere", "excess"]]
+  for service in listed {
+    elsewhere = leads.total.minus(service.tally)
+    var row = table_row(service.name, service.tally)
+    row.push(if elsewhere.count == 0 { "-" } else { failure_rate(elsewhere) })
+    row.push(excess(service.tally, leads.total))
+    rows.push(row + mark(service, leads.min_samples))
+  }
+
+  var out = unicode.format_table(rows, [:left, :right, :right, :right, :right, :right])
+  if listed.size < leads.services.size { out.add("({leads.services.size - listed.size} more)\n") }
+  out
+}
+
+fn excess(tally: Tally, total: Tally) -> Text {
+  tenths = excess_in_tenths(tally, total)
+  "{if tenths < 0 { "-" } else { "" }}{tenths.abs() / 10}.{tenths.abs() % 10}"
+}
+
+expect excess(Tally { count: 1, failures: 1 }, Tally { count: 20, failures: 17 }) == "0.2"
+expect excess(Tally { count: 1 }, Tally { count: 4, failures: 1 }) == "-0.3"
+expect excess(Tally { count: 1 }, Tally { count: 20, failures: 1 }) == "-0.1"
+expect excess(Tally { count: 1 }, Tally { count: 21, failures: 1 }) == "0.0"
+
+// Returns the cell that ends a row with too few samples, or no cells.
+fn mark(entry: Caller, min_samples: Size) -> List<Text> {
+  if entry.samples is some(samples) and samples < min_samples {
+    ["too few samples ({samples} {if samples == 1 { "tree" } else { "trees" }})"]
+  } else {
+    []
+  }
 }
 
 fn table_row(name: Str, tally: Tally) -> List<Text> {

@@ -5,9 +5,10 @@
 // is above it. So nothing here takes longer for a tree's being deep.
 import parallel
 import ./census { Census, Climbable }
+import ./leads { Leads }
 import ./paths { Lineup, Paths }
 import ./span { Span }
-import ./tallies { Tally }
+import ./tallies { Caller, Tally }
 
 // The occurrences that end in one run, and so have the same callers all the way to the root.
 pub data Route { run: Size, nodes: Span, failures: Size } where failures <= nodes.size()
@@ -41,9 +42,30 @@ pub fn Routes.new(found: [Route], length: Size, paths: Paths, min_samples: Size)
   }
 }
 
-pub fn Routes.total(self) -> Tally { @totals[@nodes.size] }
+// `names` are the index's, which are in order.
+pub fn Routes.leads<I: Climbable>(
+  edit self,
+  names: [Text],
+  edit census: Census<I>,
+  listed: Size,
+) -> Leads {
+  claim if succeeds {
+    result.min_samples == old @min_samples and result.listed == listed
+  }
 
-pub fn Routes.tally_under(self, service: u32) -> Tally {
+  var services = List<Caller>()
+  for service, name in names {
+    tally = @tally_under(u32(service))
+    if tally.count > 0 { services.push(Caller { name, tally }) }
+  }
+
+  (total, min_samples) = (@totals[@nodes.size], @min_samples)
+  Leads(total, services, min_samples, listed, name => {
+    @samples_under(u32(names.partition_point(other => other < name)), edit census)
+  })
+}
+
+fn Routes.tally_under(self, service: u32) -> Tally {
   var tally = Tally {}
   for stretch in @under[service] {
     tally = tally.plus(@totals[stretch.end].minus(@totals[stretch.start]))
@@ -53,7 +75,7 @@ pub fn Routes.tally_under(self, service: u32) -> Tally {
 }
 
 // Returns how many trees have an occurrence under the service, or `min_samples` if that's less.
-pub fn Routes.samples_under<I: Climbable>(edit self, service: u32, edit census: Census<I>) -> Size {
+fn Routes.samples_under<I: Climbable>(edit self, service: u32, edit census: Census<I>) -> Size {
   most = census.most_trees(@tally_under(service).count, @min_samples)
   if most <= 1 { return most }
 
