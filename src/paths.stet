@@ -23,23 +23,38 @@ pub fn Paths.new(
   Paths { above, runs_of, first_rows, downward }
 }
 
-// Neighboring runs have their ancestors close together, so climbing from each in turn misses the
-// cache far less than a walk down from the roots would.
+// The runs that this many sweeps don't reach are climbed from.
+const most_sweeps = 16
+
+// A sweep goes through the runs in order, and lists those that are below a listed one. That misses
+// the cache far less than climbing does, and so does each later pass over the list.
 fn downward_order(above: [Size]) -> List<Size> {
   var order = List<Size>(), is_listed = List.filled(above.size, false)
   order.reserve_exact(above.size)
-  for start in 1..above.size {
-    first = order.size
-    var run: Size = start
-    while run != 0 and not is_listed[run] {
+  is_listed[0] = true
+  for _ in 0..most_sweeps {
+    if order.size == above.size - 1 { break }
+    for run, higher in above {
+      if is_listed[run] or not is_listed[higher] { continue }
       is_listed[run] = true
       order.push(run)
+    }
+  }
+
+  var unlisted = List<Size>()
+  for start in 0..above.size {
+    var run: Size = start
+    while not is_listed[run] {
+      // Only in a forged index can a run be its own ancestor.
+      if unlisted.size == above.size { fail Unreadable.inconsistent }
+      unlisted.push(run)
       run = above[run]
     }
 
-    // Only in a forged index can a run be its own ancestor.
-    if order[first..].has(run) { fail Unreadable.inconsistent }
-    order[first..].reverse()
+    while unlisted.pop() is some(lower) {
+      is_listed[lower] = true
+      order.push(lower)
+    }
   }
 
   order

@@ -40,6 +40,12 @@ test "the formats have the same runs in large forests" {
   _ = spelled_in_both_formats(each_large_forest())
 }
 
+test "each run is listed once, after the one above it, however many sweeps that would take" {
+  count = each(2, most_sweeps + 1, most_sweeps + 2, 100)
+  paths = Paths(List.filled_by(count, run => if run == 0 { 0 } else { (run + 1) % count }), [])
+  expect paths.downward == List.filled_by(count - 1, at => count - 1 - at)
+}
+
 test "few runs or many climb as far as they're asked to, and stop at the roots" {
   paths = Paths(List.filled_by(100, run => max(run - 1, 0)), [])
   (count, steps) = (each(1, 100), each(0, 1, 2, 37, 99, 500))
