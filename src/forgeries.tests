@@ -27,7 +27,7 @@ fn look_upstream(edit searcher: Searcher<InMemory>, chain: [u32]) {
   paths = runs.paths_of(edit searcher)
   sieve = Sieve(Filter { not_under: ["c"] }, paths, name => catalog.graph.service_named(name))
   found = runs.find_kept(edit searcher, chain, sieve)
-  var routes = Routes(runs.routes_of(edit searcher, found), chain.size, sieve.paths, 30)
+  var routes = Routes(searcher.routes_of(found), chain.size, sieve.paths, 30)
   var census = Census(copy searcher, catalog.tree_count(), catalog.call_count())
   _ = routes.leads(catalog.graph.names, edit census, 10)
 }

@@ -317,7 +317,7 @@ fn Index.routes(self, chain: Chain, min_samples: Size, paths: Paths, sieve: Siev
     :current(opened) => {
       found = opened.search((edit searcher) => find(edit searcher, chain, sieve))
       parts = cores.map(callers.jobs_for(found, runs_per_job), job => {
-        opened.search((edit searcher) => runs.routes_of(edit searcher, job))
+        opened.search((edit searcher) => searcher.routes_of(job))
       })
 
       parts.flatten()

@@ -34,7 +34,7 @@ fn each_chain(text: Str, min_samples: Size, check: fn([Text], [model.Caller])) {
   for chain in chains_in(catalog, 2) {
     named = chains.parse(chain.map(service => catalog.graph.names[service][..]).join(" "))
     calls = searcher.find(chain)
-    found = runs.routes_of(edit searcher, calls)
+    found = searcher.routes_of(calls)
     expect plain_runs.routes_of(plain, named, plain_paths) == found
 
     rows = Routes(found, chain.size, paths, min_samples)

@@ -96,7 +96,7 @@ pub fn merge(take parts: List<Map<u32, Share>>, catalog: Catalog) -> Split {
 const runs_per_lookup = 32
 
 // Leaves out the runs that have none of the calls, if that's nearly all of them.
-pub fn runs_to_climb<S: Source>(edit searcher: Searcher<S>, calls: Calls) -> List<Span> {
+fn runs_to_climb<S: Source>(edit searcher: Searcher<S>, calls: Calls) -> List<Span> {
   if calls.runs.size() < runs_per_lookup { return [calls.runs] }
   nodes = searcher.stretches_of([calls])[0].nodes
   if nodes.size() > calls.runs.size() / runs_per_lookup { return [calls.runs] }

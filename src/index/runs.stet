@@ -1,10 +1,8 @@
 // Reads the transform's runs, for the questions that look any distance up.
 import ../paths { Paths }
-import ../routes { Route }
 import ../rows { top }
 import ../sieves { Sieve }
 import ../span { Span }
-import ./callers
 import ./search { Calls, Searcher }
 import ./source { Source }
 
@@ -23,22 +21,4 @@ pub fn find_kept<S: Source>(edit searcher: Searcher<S>, chain: [u32], sieve: Sie
   searcher.find(chain).flat_map(calls => {
     sieve.sift(calls.runs, chain.size).map(runs => Calls { ..calls, runs })
   })
-}
-
-pub fn routes_of<S: Source>(edit searcher: Searcher<S>, found: [Calls]) -> List<Route> {
-  var by_run = List<Calls>(), routes = List<Route>()
-  for calls in found {
-    for runs in callers.runs_to_climb(edit searcher, calls) {
-      for run in runs.pieces(1) { by_run.push(Calls { ..calls, runs: run }) }
-    }
-  }
-
-  for at, stretch in searcher.stretches_of(by_run) {
-    (run, nodes) = (by_run[at].runs.start, stretch.nodes)
-    if nodes.size() > 0 {
-      routes.push(Route { run, nodes, failures: stretch.failures.size() })
-    }
-  }
-
-  routes
 }
