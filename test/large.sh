@@ -52,6 +52,13 @@ grep -q '^rare  *20  *20  *100.00%  too few samples (20 trees)$' out
 grep -q '^cron .* too few samples' out
 grep -qE '^likeliest trouble: (web|auth|cart|pay|stock|search|mail),' out
 
+"$PROGRAM" upstream index db > out
+grep -q '^rare  *20  *20  *100.00% .* too few samples (20 trees)$' out
+grep -qxF "best lead: cron, with$("$PROGRAM" count index db --under cron | cut -d : -f 2)" out
+"$PROGRAM" upstream index db --not-under cron | grep -qx 'best lead: none'
+
+"$PROGRAM" examples index db --under rare -n 100 > out
+awk '/^rare/ { print NR ": " $0 }' trees | cmp - out
 "$PROGRAM" examples index rare db -n 100 > out
 awk '/^rare/ { print NR ": " $0 }' trees | cmp - out
 
@@ -75,3 +82,5 @@ sed -n '1s/^/1: /p' trees | cmp - out
 # Climbing this far from each call in turn would take minutes.
 timeout 60 "$PROGRAM" blame index a --back 999990 > out
 grep -q '^a  *11  *1 ' out
+timeout 60 "$PROGRAM" upstream index $(yes a | head -n 20000) --under a > out
+grep -q '^a  *980001  *1 .* too few samples (1 tree)$' out

@@ -5,7 +5,7 @@ set -eu
 export LC_ALL=C
 
 # Writes random trees, and as it walks them, tallies some chains of up to five services. Of "s0 s1",
-# it also notes the service two calls above, and which trees have it.
+# it also notes the service two calls above, every service above, and which trees have it.
 write_fleet() {
   awk -v trees="$1" -v services="$2" -v depths="$3" -v widest="$4" '
     function write_tree(deepest,    depth, count) {
@@ -28,6 +28,7 @@ write_fleet() {
         found[chain]++
         failures[chain] += failed
         if (chain == "s0 s1") note(depth >= 3 ? path[depth - 3] : "(no caller)", failed)
+        if (chain == "s0 s1") note_above(depth - 2, failed)
         if (up == 5 || up > depth) break
       }
     }
@@ -38,6 +39,22 @@ write_fleet() {
       latest[caller] = tree
       failed_under[caller] += failed
       if (failed || kind == "") kind = failed ? "failing" : "others"
+    }
+
+    function note_above(depth, failed,    above, name) {
+      for (; depth >= 0; depth--) above[path[depth]] = 1
+      for (name in above) {
+        add("all " name, failed)
+        if ("s2" in above) add("--under " name, failed)
+        else add("--not-under " name, failed)
+      }
+    }
+
+    function add(row, failed) {
+      row_found[row]++
+      row_failed[row] += failed
+      row_trees[row] += row_latest[row] != tree
+      row_latest[row] = tree
     }
 
     BEGIN {
@@ -52,6 +69,9 @@ write_fleet() {
         print chain > "chains"
         printf "%s: %d found, %d failed\n", chain, found[chain], failures[chain] > "counts"
       }
+
+      printf "" > "above"
+      for (row in row_found) print row, row_found[row], row_failed[row], row_trees[row] > "above"
 
       printf "" > "samples"
       for (caller in under) {
@@ -80,6 +100,12 @@ check() {
     sort callers | cmp - rows
     sed -n 's/ .* too few samples (\([0-9]*\) trees*)$/ \1/p' out | sort > marks
     awk -v floor=$floor '$2 < floor' samples | sort | cmp - marks
+  done
+
+  for filter in '' --under --not-under; do
+    "$PROGRAM" upstream index s0 s1 -n 1000000 --min-samples 100000 ${filter:+$filter s2} > out
+    sed -n 's/  */ /g; s/ [0-9.]*% .* too few samples (\([0-9]*\) trees*)$/ \1/p' out | sort > rows
+    sed -n "s/^${filter:-all} //p" above | sort | cmp - rows
   done
 
   "$PROGRAM" examples index s0 s1 -n 1000000 > out
