@@ -10,13 +10,13 @@ pub type Leads {
 }
   claim are_ranked(@services, @total)
   claim every at, service in @services { at >= @listed or service.samples is not none }
-
-  // The best lead's trees were counted, and are enough.
   claim if @best is some(at) {
-    at < @services.size
-      and stands_out(@services[at].tally, @total)
-      and @services[at].samples is some(samples)
-      and samples >= @min_samples
+    at < @services.size and is_lead(@services[at], @total, @min_samples)
+  }
+
+  // Nobody is sent after a service with no failures, or one that's above every occurrence.
+  claim if @total.count > 0 and @best is some(at) {
+    @services[at].tally.failures > 0 and @services[at].tally != @total
   }
 
   // No service that might be a lead was passed over.
@@ -33,13 +33,23 @@ pub fn Leads.new<E>(
   listed: Size,
   count_trees: fn(Str) -> Size fails E,
 ) -> Leads {
+  proved require every service in services { service.samples is none }
   claim if succeeds {
     result.total == total and result.min_samples == min_samples and result.listed == listed
   }
 
   rank(edit services, total)
+  spec ranked = services
   var best: Size? = none
   for at in 0..services.size {
+    invariant services.size == ranked.size and every other, service in services {
+      service.name == ranked[other].name and service.tally == ranked[other].tally
+    }
+
+    invariant every done in 0..min(at, listed) { services[done].samples is not none }
+    invariant if best is some(lead) { lead < at and is_lead(services[lead], total, min_samples) }
+    invariant every done in 0..(best else at) { not may_lead(services[done], total, min_samples) }
+
     tally = services[at].tally
     is_contender = best is none and is_outstanding(tally, total)
     if at < listed or (is_contender and tally.count >= min_samples) {
@@ -75,6 +85,13 @@ fn is_outstanding(tally: Tally, total: Tally) -> Bool {
 // Halves are rounded away from zero.
 pub fn excess_in_tenths(tally: Tally, total: Tally) -> Int {
   require total.count > 0
+  spec exact = 10 * (tally.failures * total.count - tally.count * total.failures)
+  spec error = 2 * (result * total.count - exact)
+  claim if exact < 0 {
+    -total.count <= error < total.count
+  } else {
+    -total.count < error <= total.count
+  }
 
   scaled = scaled_excess(tally, total)
   Int(scaled.sign() * ((20 * scaled.abs() + total.count) / (2 * total.count)))
@@ -99,7 +116,12 @@ spec fn stands_out(tally: Tally, total: Tally) -> Bool {
       >= 2 * (total.failures - tally.failures) * tally.count
 }
 
+// Its trees were counted, and are enough.
+pub spec fn is_lead(service: Caller, total: Tally, min_samples: Int) -> Bool {
+  stands_out(service.tally, total) and service.samples is some(samples) and samples >= min_samples
+}
+
 // Until its trees are counted, each of its occurrences may be in a tree of its own.
-spec fn may_lead(service: Caller, total: Tally, min_samples: Int) -> Bool {
+pub spec fn may_lead(service: Caller, total: Tally, min_samples: Int) -> Bool {
   stands_out(service.tally, total) and (service.samples else service.tally.count) >= min_samples
 }

@@ -5,7 +5,7 @@ import ./blame {
 }
 import ./chains { Chain }
 import ./filters { Filter }
-import ./leads { Leads, excess_in_tenths }
+import ./leads { Leads, excess_in_tenths, is_lead, may_lead }
 import ./tallies { Breakdown, Caller, Example, Tally, failed_by, found_by, total_of }
 
 pub fn contents(tree_count: Size, call_count: Size, service_count: Size) -> Text {
@@ -131,6 +131,15 @@ pub fn upstream(chain: Chain, filter: Filter, leads: Leads) -> Text {
 }
 
 fn lead_line(leads: Leads) -> Text {
+  claim match leads.services.find_where(
+    service => may_lead(service, leads.total, leads.min_samples)
+  ) {
+    some(at) => is_lead(leads.services[at], leads.total, leads.min_samples)
+      and result
+        == "best lead: {leads.services[at].name}, with {summary(leads.services[at].tally)}\n"
+    none => result == "best lead: none\n"
+  }
+
   at = leads.best else return "best lead: none\n"
   "best lead: {named(leads.services[at])}\n"
 }

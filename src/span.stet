@@ -27,11 +27,30 @@ pub fn Span.pieces(self, size: Size) -> List<Span> {
   })
 }
 
+// They're in order, and no two overlap or touch.
+pub spec fn are_apart(spans: [Span]) -> Bool {
+  every later in 0..spans.size {
+    every earlier in 0..later { spans[earlier].end < spans[later].start }
+  }
+}
+
 // Returns spans that have each of these spans' positions once, and no others.
 pub fn union(spans: [Span]) -> List<Span> {
+  claim every at: Size {
+    result.any(span => span.has(at)) == spans.any(span => span.has(at))
+  }
+
+  claim are_apart(result)
+
   var sorted = spans.filter(span => span.size() > 0), whole = List<Span>()
   sorted.sort_by_int(span => span.start)
-  for span in sorted {
+  for done, span in sorted {
+    invariant are_apart(whole)
+    invariant every later in sorted[done..] { (whole.last()?.start else 0) <= later.start }
+    invariant every at: Size {
+      whole.any(one => one.has(at)) == sorted[..done].any(one => one.has(at))
+    }
+
     if whole.last() is some(last) and span.start <= last.end {
       whole[whole.size - 1].end = max(last.end, span.end)
     } else {
