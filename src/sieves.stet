@@ -7,13 +7,32 @@ import ./span { Span }
 pub type Sieve { pub readonly filter: Filter, pub readonly paths: Paths, keeps: List<Bool> }
 
 // `service_named` gives a name's position in the index's names.
-pub fn Sieve.new(take filter: Filter, take paths: Paths, service_named: fn(Str) -> u32?) -> Sieve {
+pub fn Sieve.new(
+  take filter: Filter,
+  take paths: Paths,
+  service_named: pure fn(Str) -> u32?,
+) -> Sieve {
+  claim result.filter == old filter and identical(result.paths, old paths)
+  claim result.keeps.size == result.paths.above.size and every run, is_kept in result.keeps {
+    is_kept
+      == (result.filter.under.all(name => is_under(result.paths, run, service_named(name)))
+        and not result.filter.not_under.any(
+          name => is_under(result.paths, run, service_named(name))
+        ))
+  }
+
   var keeps = paths.are_under(filter.not_under.filter_map(name => service_named(name)))
   for edit is_kept in keeps { is_kept = not is_kept }
-  for name in filter.under {
+  for done, name in filter.under {
+    invariant keeps.size == paths.above.size and every run, is_kept in keeps {
+      is_kept
+        == (filter.under[..done].all(one => is_under(paths, run, service_named(one)))
+          and not filter.not_under.any(one => is_under(paths, run, service_named(one))))
+    }
+
     if not keeps.has(true) { break }
     if service_named(name) is some(service) {
-      for run, is_under in paths.are_under([service]) { keeps[run] &= is_under }
+      for run, is_below in paths.are_under([service]) { keeps[run] &= is_below }
     } else {
       keeps.fill(false)
     }
@@ -22,11 +41,27 @@ pub fn Sieve.new(take filter: Filter, take paths: Paths, service_named: fn(Str) 
   Sieve { filter, paths, keeps }
 }
 
+spec fn is_under(paths: Paths, run: Int, service: u32?) -> Bool {
+  service is some(known) and paths.is_under(run, known)
+}
+
 // A chain of `length` services ends in these runs. Returns the stretches of them where it's kept.
 pub fn Sieve.sift(self, runs: Span, length: Size) -> List<Span> {
+  claim span.are_apart(result)
+  claim every run: Size {
+    result.any(stretch => stretch.has(run))
+      == (runs.has(run) and @keeps.get(paths.ancestor(@paths.above, run, length - 1)) == true)
+  }
+
   var starts: List<Size> = List.filled_by(runs.size(), at => runs.start + at), kept = List<Span>()
   @paths.climb(edit starts, length - 1)
   for at, start in starts {
+    invariant span.are_apart(kept) and every stretch in kept { stretch.end <= runs.start + at }
+    invariant every done: Size {
+      kept.any(stretch => stretch.has(done))
+        == (runs.start <= done < runs.start + at and @keeps.get(starts[done - runs.start]) == true)
+    }
+
     if not @keeps[start] { continue }
     run = runs.start + at
     if kept.last()?.end == run {
