@@ -39,14 +39,8 @@ pub fn Leads.new<E>(
   }
 
   rank(edit services, total)
-  spec ranked = services
   var best: Size? = none
   for at in 0..services.size {
-    invariant services.size == ranked.size and every other, service in services {
-      service.name == ranked[other].name and service.tally == ranked[other].tally
-    }
-
-    invariant every done in 0..min(at, listed) { services[done].samples is not none }
     invariant if best is some(lead) { lead < at and is_lead(services[lead], total, min_samples) }
     invariant every done in 0..(best else at) { not may_lead(services[done], total, min_samples) }
 

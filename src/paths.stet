@@ -45,8 +45,6 @@ fn downward_order(above: [Size]) -> List<Size> {
 
     if order.size == above.size - 1 { break }
     for run, higher in above {
-      invariant lists_downward(order, is_listed, above)
-
       if is_listed[run] or not is_listed[higher] { continue }
       is_listed[run] = true
       order.push(run)
@@ -56,7 +54,6 @@ fn downward_order(above: [Size]) -> List<Size> {
   var unlisted = List<Size>()
   for start in 0..above.size {
     invariant lists_downward(order, is_listed, above) and unlisted.is_empty()
-    invariant every done in 0..start { is_listed[done] }
 
     var run: Size = start
     while not is_listed[run] {
@@ -70,7 +67,6 @@ fn downward_order(above: [Size]) -> List<Size> {
     }
 
     while unlisted.pop() is some(lower) {
-      invariant lists_downward(order, is_listed, above)
       invariant every done in 0..start { is_listed[done] }
       invariant is_listed[start] or unlisted.first() == start
       invariant every at, waiting in unlisted {

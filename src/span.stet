@@ -45,7 +45,6 @@ pub fn union(spans: [Span]) -> List<Span> {
   var sorted = spans.filter(span => span.size() > 0), whole = List<Span>()
   sorted.sort_by_int(span => span.start)
   for done, span in sorted {
-    invariant are_apart(whole)
     invariant every later in sorted[done..] { (whole.last()?.start else 0) <= later.start }
     invariant every at: Size {
       whole.any(one => one.has(at)) == sorted[..done].any(one => one.has(at))

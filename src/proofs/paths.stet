@@ -61,33 +61,19 @@ proof fn one_step_up(paths: Paths, run: Size, service: u32) {
     == (paths.was_made_by(run, service) or (run != 0 and paths.is_under(paths.above[run], service)))
 
   higher = paths.above[run]
-  unfold paths.is_under(run, service)
-  unfold paths.is_under(higher, service)
-  one_step_further(paths, run, 0, service)
-  any_distance_counts(paths, run, 0, service)
   prove every climb: Climb {
     if paths.has_above(run, climb.steps, service) and not paths.was_made_by(run, service) {
       run != 0 and paths.is_under(higher, service)
     }
   } by {
     one_step_further(paths, run, climb.steps, service)
-    any_distance_counts(paths, higher, climb.steps - 1, service)
   }
 
   prove every climb: Climb {
     if paths.has_above(higher, climb.steps, service) { paths.is_under(run, service) }
   } by {
     one_step_further(paths, run, climb.steps + 1, service)
-    any_distance_counts(paths, run, climb.steps + 1, service)
   }
-}
-
-proof fn any_distance_counts(paths: Paths, run: Int, steps: Int, service: u32) {
-  claim if paths.has_above(run, steps, service) { paths.is_under(run, service) }
-
-  unfold paths.is_under(run, service)
-  climb = Climb { steps }
-  prove paths.has_above(run, climb.steps, service) == paths.has_above(run, steps, service)
 }
 
 proof fn one_step_further(paths: Paths, run: Size, steps: Int, service: u32) {
@@ -101,8 +87,5 @@ proof fn one_step_further(paths: Paths, run: Size, steps: Int, service: u32) {
 
   claim if run == 0 and paths.has_above(run, steps, service) { paths.was_made_by(run, service) }
 
-  unfold paths.has_above(run, steps, service)
-  unfold paths.has_above(paths.above[run], steps - 1, service)
-  roots_stay(paths.above, steps)
   if steps > 0 { climbs_add_up(paths.above, run, 1, steps - 1) }
 }
