@@ -1,6 +1,6 @@
 # callpath
 
-Stores millions of request trees in an XBW transform, and counts any chain of service calls, wherever in a tree it begins. It also shows trees that have the chain, and says which earlier caller is behind its failures.
+Stores millions of request trees in an XBW transform, and counts any chain of service calls, wherever in a tree it begins. It also shows trees that have the chain, and says which earlier caller is behind its failures, at one distance or at any.
 
 Build it with `stet build -o callpath`.
 
@@ -41,6 +41,7 @@ Write one tree on each line. A service's calls follow it in parentheses, in orde
 | `build TREES -o INDEX` | Indexes a file, or standard input if TREES is `-`. |
 | `count INDEX SERVICE...` | Counts a chain, and how often its last call failed. With no services, it reads a chain from each line of standard input. |
 | `blame INDEX SERVICE...` | Splits those counts by the service that called the chain, or with `--back N`, the one N calls above it. The likeliest trouble has the highest failure rate among callers that have the chain under them in at least `--min-samples` different trees (30). `-n` sets how many callers are listed (10), and each of those with too few trees is marked with its number. |
+| `upstream INDEX SERVICE...` | Ranks the services that are anywhere above the chain, and names the best lead, as below. It takes `--min-samples` (30) and `-n` (10), as `blame` does. |
 | `examples INDEX SERVICE...` | Prints `-n` different trees that have the chain (3), with their numbers. Those where it failed come first. |
 | `trees INDEX NUMBER...` | Rebuilds trees, numbered from 1 in the order of the input. With no numbers, it prints them all. |
 
@@ -50,10 +51,49 @@ A build whose input is empty, or has only blank lines, exits with 1 and leaves t
 
 Printing all the trees has two limits, and stops with an error past either: fewer than 2^29 different pairs of caller and callee, and at most 2^32 - 2 calls in one batch of neighboring trees. Getting near either takes over 20 GB of memory. Trees that are asked for by number have neither limit.
 
+## Finding a lead, and setting it aside
+An occurrence is *under* every service between the chain's first call and the root. Here `ads` is one, two or three calls above `db`, so no one run of `blame` shows all of its failures:
+
+    $ ./callpath build demo/ads.trees -o ads.xbw
+    9 trees, 45 calls, 9 services
+
+    $ ./callpath upstream ads.xbw db --min-samples 3 -n 3
+    db: 19 found, 8 failed (42.11%)
+
+    service  found  failed     rate  elsewhere  excess
+    cron         4       4  100.00%     26.67%     2.3  too few samples (1 tree)
+    ads          4       3   75.00%     33.33%     1.3
+    rank         1       1  100.00%     38.89%     0.6  too few samples (1 tree)
+    (5 more)
+
+    best lead: ads, with 4 found, 3 failed (75.00%)
+
+Rows overlap, as an occurrence counts once for each service above it. `elsewhere` is the failure rate of the other occurrences, and `excess` is how many more failures the service has than the first line's rate would give it. The best lead is the first service, listed or not, that has at least `--min-samples` different trees, an excess of at least 1, and a rate at least twice its `elsewhere`.
+
+`count`, `blame`, `examples` and `upstream` take `--under SERVICE` and `--not-under SERVICE`, any number of times. They then answer as if there were only the occurrences that are under every `--under` and no `--not-under`. So you can see the lead's requests, and then what's left without it:
+
+    $ ./callpath examples ads.xbw db --under ads -n 2
+    1: web(ads(cart(db!)) cart(db))
+    3: app(ads(ads(db!)) cart(db))
+
+    $ ./callpath upstream ads.xbw db --not-under ads --min-samples 3 -n 2
+    db (not under ads): 15 found, 5 failed (33.33%)
+
+    service  found  failed     rate  elsewhere  excess
+    cron         4       4  100.00%      9.09%     2.7  too few samples (1 tree)
+    pay          3       1   33.33%     33.33%     0.0
+    (4 more)
+
+    best lead: none
+
+A lead is a place to look, and not a cause. It can be chance: among hundreds of services, some will have a few more failures than their share even if calls fail at random. Or it can be a service that only shares its requests with the cause, such as one that calls it or is called by it.
+
 ## How it works
 All the calls are sorted by the chain of callers above them, so every occurrence of a chain lies in one stretch. For each call the index keeps a label and at most two bits of shape. The label only says which of its caller's callees it is, so it takes three or four bits in a typical fleet. Beside those are a list of the failures, and directories of counts: one for each 2,048 calls, and one for each distinct path of callers. Going from one service of a chain to the next takes two binary searches in a directory, and never visits the chain's occurrences.
 
 The index doesn't say which tree a call is in, so `blame` counts a caller's trees by climbing from its occurrences to their roots, until it has `--min-samples` of them. It only does that for callers that are listed, or that could be the likeliest trouble.
+
+Which services are above a call depends only on its path of callers. So `upstream`, `--under` and `--not-under` read every distinct path into memory, and work on those and not on the occurrences. `upstream` counts trees by climbing too, for the services that are listed or could be the best lead.
 
 | To read about | Start at |
 |-|-|
@@ -61,6 +101,8 @@ The index doesn't say which tree a call is in, so `blame` counts a caller's tree
 | What an index means, which the search is proved against | src/index/meaning.stet |
 | Finding a chain | src/index/stretches.stet |
 | Counting a caller's trees | src/census.stet |
+| `--under` and `--not-under` | src/paths.stet and src/sieves.stet |
+| `upstream` | src/routes.stet and src/leads.stet |
 | Building | src/build/input.stet and src/build/transform.stet |
 | Printing every tree | src/listing/stages.stet |
 | The first format, which still opens and is the tests' plain version | src/v1/xbw.stet |
@@ -91,11 +133,30 @@ Counting trees uses one core, and takes up to 2 µs for each call that's climbed
 | 100,000 callers, with `-n` set to list them all | 19 s |
 | 50,000 trees that are 200 calls deep, with a floor of 100,000 | 41 s |
 
+`upstream` and the two options take time and memory by the index's distinct paths, even for a rare chain: up to about 0.2 s and 100 MB for each million. The benchmark's trees have 1.3 million. Without the options, the other commands pay none of that.
+
+| On the benchmark's trees | Time | Memory |
+|-|-|-|
+| One `upstream`, on average | 0.06 s | 60 MB |
+| `upstream` on the commonest chain, which is found 11 million times | 0.2 to 0.4 s | 130 MB |
+| `count`, `blame` or `examples` on that chain, with `--not-under` | 0.05 to 0.35 s | 80 MB |
+| `upstream --min-samples 100000` on that chain | 16 s | 370 MB |
+| `count --not-under` of a million chains | 18 s | 245 MB |
+| `upstream`, or a question with either option, in the first format | 14 s | 580 MB |
+
+| `upstream` on | Time | Memory |
+|-|-|-|
+| 3 million trees of 60 services that call at random, by 6 million paths | 0.7 to 1.1 s | 350 MB |
+| A tree that's a million calls deep | 2 to 6 s | 190 to 560 MB |
+| The same, through a million services whose names are in random order | 15 s | 560 MB |
+
+Each further `--under` is one more pass over the paths, at about 3 ms for each million.
+
 ## What's proved, and what's tested
 The numbers are those of the rules in NOTES.md. The proofs are about the answers that are given. That a good index gets an answer, and not an error, is only tested. So are reading the command line, working out percentages, and opening or searching an index in the first format.
 
 **Counts (rules 1 and 2).** An index is *sound* if its directories agree with its calls' labels and are in order, as src/index/meaning.stet defines. Opening an index doesn't check that. The proof also takes the directories' word for who called whom.
-- Proved: in a sound index that doesn't change while it's read, a chain's count and failures are what a visit to every stored call would give, matching only direct calls in the given order, wherever the chain begins. For one chain, that goes from its names to the numbers that `count` prints. For chains on standard input, it covers the search, and reading their lines and writing the answers are only tested.
+- Proved, without `--under` or `--not-under`: in a sound index that doesn't change while it's read, a chain's count and failures are what a visit to every stored call would give, matching only direct calls in the given order, wherever the chain begins. For one chain, that goes from its names to the numbers that `count` prints. For chains on standard input, it covers the search, and reading their lines and writing the answers are only tested.
 - Proved of parts of a build: the scanner finds the start of every name, counts every line, and only reuses what it remembered under the same spelling. A call that's put on a tape reads back, and the end of a subtree is found there. Packing labels and numbers loses no bit of them.
 - Only tested: that a build as a whole writes a sound index of the trees that it was given. That takes in noticing a file that's written over during the build, the rest of the parser, gathering and sorting the calls, and filling the directories.
 
@@ -108,8 +169,17 @@ The numbers are those of the rules in NOTES.md. The proofs are about the answers
 - Checked on every call: that first line has the numbers that `count` gives. If not, it's an error.
 - Only tested: that each occurrence is put under the right caller, counting a caller's different trees, the callers' order, and laying out and marking the table.
 
+**Being under a service (rule 9)** is only tested as a whole, against a walk.
+- Proved of its parts, given the index's paths: a path is marked as kept just if every `--under` is on it, at any distance, and no `--not-under` is. Given those marks, an occurrence is kept once if the path above its chain's first call is marked, and otherwise not at all. Merging the stretches of occurrences that are under a service loses none, adds none and leaves none twice.
+- Checked on every call: `upstream`'s first line has the numbers that `count` gives. If not, it's an error.
+- Only tested: reading the paths, adding up the kept occurrences, and finding and adding up each service's stretches. So it's only tested that a row agrees with `--under`, and that `--under` and `--not-under` add up to the whole.
+
+**The best lead (rule 10).**
+- Proved, given each service's counts: the services are ranked by exact excess and then by name. The one that's printed as the best lead had its trees counted, and they came to at least `--min-samples`. It has an excess of at least 1 and at least twice the rate elsewhere, so it has a failure, and isn't above every occurrence. No earlier service qualifies, and `none` is only printed if none does. An excess is rounded to the nearest tenth, with halves away from zero.
+- Only tested: counting a service's different trees, and writing and marking the table.
+
 **Examples (rule 5).**
-- Checked on every call: each tree has the chain, going by the line that's about to be printed. If not, it's an error.
+- Checked on every call: each tree has an occurrence of the chain that's kept, going by the line that's about to be printed. If not, it's an error.
 - Proved: the search picks no tree twice, and no more than were asked for.
 - Only tested: that check itself, that each is the tree that went in under its number, and that none is missed.
 
@@ -123,4 +193,4 @@ The numbers are those of the rules in NOTES.md. The proofs are about the answers
 - Only tested: no file of trees starts with those, blank lines count as no trees, and a build that's killed, loses power or meets a failing disk leaves the old index or the new one. It may be the new one even after an error, if the disk fails at the very end of the save.
 - Not covered: trees that another program puts at the output after the last check, while the new index is being synced and renamed.
 
-On generated trees, the tests compare what each command prints with a plain walk or with the originals, and the parser and the search with the first format's. test/shapes.sh compares each command with a walk on fleets of six shapes. test/large.sh does so on two million trees, and tries one that's a million calls deep.
+On generated trees, the tests compare what each command prints with a plain walk or with the originals, and the parser and the search with the first format's. test/shapes.sh compares each command with a walk on fleets of six shapes. test/large.sh tries each on two million trees, and on one that's a million calls deep. test/deep.sh looks upstream through a million different services.

@@ -27,5 +27,6 @@ timed build '"$program" build "$data/trees" -o "$out/index" > "$out/build"'
 each_question count
 each_question blame '--back $((n % 5 + 1))'
 each_question examples
+each_question upstream
 timed "a million chains" '"$program" count "$out/index" < "$data/chains" > "$out/counts"'
 timed trees '"$program" trees "$out/index" > /dev/null'

@@ -2,7 +2,7 @@
 //
 // The routes are lined up so that those below any one path are side by side. What's under a service
 // is then the union of its paths' stretches, which has each route once, however often the service
-// is above it. So nothing here takes longer for a tree's being deep.
+// is above it. So the tallies take a few passes over the paths, however deep those are.
 import parallel
 import ./census { Census, Climbable }
 import ./leads { Leads }
