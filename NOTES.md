@@ -1,7 +1,8 @@
 # Notes
 
 ## Open questions about the spec
-None.
+- **How should the options name a service whose own name ends in `*`?** Any value that ends in `*` is a pattern, whatever the index holds. So with services `ads*` and `ads-v1`, `--under 'ads*'` means both, and isn't the `--under` that rule 9 compares with the row for `ads*`. That's `--under 'ads**'`, unless another name begins with `ads*` too, and then no value picks out the one service. Letting an exact name win would mend that, but one stray name in the trees would then change what a pattern means.
+- **Does a pattern's one second apply to the first format?** It's taken not to, as that format was allowed to be slow with `--under` and `--not-under`. A pattern takes as long there as a name does.
 
 ## Rules that must always hold
 1. A chain's count and failures are what I'd get by walking every tree that I put in, wherever in a tree the chain begins.
@@ -14,6 +15,7 @@ None.
 8. A build that's given no trees leaves my files as they were.
 9. An occurrence counts exactly once for each service above it, however often that service is there, and for no other. So a service's row in `upstream` agrees with `--under` it, and `--under` and `--not-under` it add up to the whole.
 10. A service with fewer than `--min-samples` different trees is never the best lead.
+11. An occurrence that's under several of a pattern's services is counted once.
 
 ## Other rules
 - A count is of occurrences, so one tree can add several, and they may overlap: `a(a(a))` has `a a` twice. A caller's found, failed and rate go by occurrences too.
@@ -43,9 +45,12 @@ None.
 - Occurrences that begin too near a root to have the caller that's asked for are listed as `(no caller)`, which is never named.
 - Examples are the first that the index's order gives, and not a random sample or the earliest trees.
 - An occurrence is *under* each service between its chain's first call and the root. The chain's own calls don't count, but the same service further up does.
-- It's *kept* if it's under every `--under` and no `--not-under`. Every figure, sample, title and example goes by the kept ones alone, as do rules 1 and 4.
-- `count`'s line shows each `--under` and then each `--not-under`, in the order given, and twice if it was given twice.
-- Their value is exactly one name, so even a space or a comma beside it is a wrong command line.
-- Each service in those options that no tree has gets one warning, after the chain's. With chains on standard input, it comes once, before any answer.
+- A value of `--under` or `--not-under` that ends in `*` is a *pattern*. It matches every service whose name begins with what comes before that `*`, byte for byte. Any other `*`, and any in a chain, is part of a name.
+- An occurrence is under a pattern if it's under at least one service that the pattern matches. So it's under `*` unless its chain begins at a root.
+- It's *kept* if it's under every `--under` and no `--not-under`, and one service can satisfy several of them. Every figure, sample, title and example goes by the kept ones alone, as do rules 1 and 4.
+- `count`'s line shows each `--under` and then each `--not-under`, as written and in the order given, and twice if it was given twice.
+- Their value is exactly one name or pattern, so even a space or a comma beside it is a wrong command line.
+- Each name or pattern in those options that matches no service gets one warning, after the chain's. With chains on standard input, it comes once, before any answer. An unknown `zip*` in both the chain and an option gets two, one as a name and one as a pattern.
+- `blame` and `upstream` have rows for services, and none for a pattern.
 - `upstream`'s rows go by most excess and then by name. The best lead is the first, listed or not, with enough trees, an excess of at least 1, and at least twice the failure rate of the other occurrences. Both go by exact values, so an excess that's printed as `1.0` may be too little.
 - An excess is printed with halves rounded away from zero, and never as `-0.0`.
