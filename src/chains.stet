@@ -1,5 +1,5 @@
 // A chain of calls as the user writes it: services' names, with each caller before what it calls.
-import ./filters { Filter, Name }
+import ./filters { Filter, Term }
 import ./syntax
 
 pub type Chain { pub readonly names: List<Text> } where not names.is_empty()
@@ -24,19 +24,19 @@ pub fn Chain.written(self) -> Text { @names.join(" ") }
 // Whether a tree has an occurrence that's kept, going only by its line as the commands print it.
 pub fn Chain.is_in(self, line: [u8], filter: Filter) -> Bool {
   wanted = @names.map(name => name.bytes)
-  (services, needed) = (filter.names(), filter.under.size)
+  (terms, needed) = (filter.terms(), filter.under.size)
 
-  // `above` counts each of those services on the path, before the calls that may be the chain.
-  var path = List<[u8]>(), above = List.filled(services.size, 0), at = 0
+  // `above` counts each term's services on the path, before the calls that may be the chain.
+  var path = List<[u8]>(), above = List.filled(terms.size, 0), at = 0
   while at < line.size {
     size = line[at..].find_in_or_end(punctuation)
     if size > 0 {
       path.push(line[at..at + size])
-      recount(edit above, services, path.get(path.size - 1 - wanted.size), 1)
+      recount(edit above, terms, path.get(path.size - 1 - wanted.size), 1)
       is_kept = not above[..needed].has(0) and above[needed..].all(count => count == 0)
       if is_kept and path.ends_with(wanted) { return true }
     } else if line[at] is ' ' | ')' {
-      recount(edit above, services, path.get(path.size - 1 - wanted.size), -1)
+      recount(edit above, terms, path.get(path.size - 1 - wanted.size), -1)
       path.pop()
     }
 
@@ -46,9 +46,15 @@ pub fn Chain.is_in(self, line: [u8], filter: Filter) -> Bool {
   false
 }
 
-inline fn recount(edit counts: [Int], services: [Name], caller: [u8]?, change: Int) {
-  for at, service in services {
-    if caller == service.bytes { counts[at] += change }
+inline fn recount(edit counts: [Int], terms: [Term], caller: [u8]?, change: Int) {
+  name = caller else return
+  for at, term in terms {
+    is_match = match filters.prefix_of(term) {
+      some(prefix) => name.starts_with(prefix)
+      none => name == term.bytes
+    }
+
+    if is_match { counts[at] += change }
   }
 }
 

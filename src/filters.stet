@@ -3,23 +3,27 @@ import cli
 import ./syntax
 
 pub data Filter {
-  under: List<Name> = [],      // keep only what has this service anywhere above it
-  not_under: List<Name> = [],  // leave out what has this service anywhere above it
+  under: List<Term> = [],      // keep only what's anywhere below this, or a family such as 'ads-*'
+  not_under: List<Term> = [],  // leave out what's anywhere below this, or a family such as 'ads-*'
 }
 
 pub Filter is cli.Cli {
   under as "--under SERVICE", not_under as "--not-under SERVICE"
 }
 
-pub type Name = Text where syntax.as_name(it) is not none, "has to be one service's name"
+// A service's name, or a pattern, which is spelled as a name that ends in `*`.
+pub type Term = Text where syntax.as_name(it) is not none, "has to be one service's name"
+
+// Returns what a pattern's services begin with, or none if the term is a name.
+pub fn prefix_of(term: Str) -> Str? { term.strip_suffix("*") }
 
 pub fn Filter.is_empty(self) -> Bool { @under.is_empty() and @not_under.is_empty() }
 
-pub fn Filter.names(self) -> List<Name> { @under + @not_under }
+pub fn Filter.terms(self) -> List<Term> { @under + @not_under }
 
 // Returns what follows the chain in `count`'s line.
 pub fn Filter.written(self) -> Text {
   if @is_empty() { return "" }
-  terms = @under.map(name => "under {name}") + @not_under.map(name => "not under {name}")
+  terms = @under.map(term => "under {term}") + @not_under.map(term => "not under {term}")
   " ({terms.join(", ")})"
 }

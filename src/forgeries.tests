@@ -25,7 +25,10 @@ pub fn forged(take file: List<u8>, at: Size, byte: u8) -> List<u8> {
 fn look_upstream(edit searcher: Searcher<InMemory>, chain: [u32]) {
   catalog = searcher.catalog
   paths = runs.paths_of(edit searcher)
-  sieve = Sieve(Filter { not_under: ["c"] }, paths, name => catalog.graph.service_named(name))
+  sieve = Sieve(Filter { not_under: ["c"] }, paths, name => {
+    catalog.graph.services_named([Text(name)]) else []
+  })
+
   found = runs.find_kept(edit searcher, chain, sieve)
   var routes = Routes(searcher.routes_of(found), chain.size, sieve.paths, 30)
   var census = Census(copy searcher, catalog.tree_count(), catalog.call_count())

@@ -22,6 +22,7 @@ const stream_stretch_bytes = 512 << 10
 const trees_per_batch = 4096
 
 // Indexes request trees, and counts any chain of service calls in them.
+// A question can keep to a family of services, as in: count INDEX db --under 'ads-*'
 data Options { command: Command }
 
 type Command =
@@ -291,7 +292,7 @@ fn count_each_line(index: Index, filter: Filter) {
     var printed = 0
     for (at, name) in answers.unknown {
       print(answers.text[printed..at])
-      warn_of_unknown(name)
+      warn_of_unknown("named {name}")
       printed = at
     }
 
@@ -312,19 +313,20 @@ fn print_trees(index: Index, numbers: [Int]) {
   }
 }
 
-// Warns of a chain's unknown name, and then once of each other one in the filter.
+// Warns of a chain's unknown name, and then once of each other term that matches no service.
 fn warn_of_slips(index: Index, in_chain: Str?, filter: Filter) {
   var unknown = Set<Text>()
-  if in_chain is some(name) { unknown.add(name) }
-  for name in filter.names() {
-    if index.service_named(name) is none { unknown.add(name) }
+  if in_chain is some(name) { unknown.add("named {name}") }
+  for term in filter.terms() {
+    if not index.services_matching(term).is_empty() { continue }
+    unknown.add(if filters.prefix_of(term) is none { "named {term}" } else { "matching {term}" })
   }
 
-  for name in unknown { warn_of_unknown(name) }
+  for description in unknown { warn_of_unknown(description) }
 }
 
-fn warn_of_unknown(name: Str) {
-  io.print_error("callpath: no tree has a service named {name}")
+fn warn_of_unknown(description: Str) {
+  io.print_error("callpath: no tree has a service {description}")
 }
 
 fn print(text: [u8]) {

@@ -425,7 +425,7 @@ test "a value that isn't one name is a wrong command line, whatever the index" w
     each("--under", "--not-under"),
   )
   with_shop(() => {
-    for value in ["", "''", "'web app'", "web,app", "web,", "web!", "'web(db)'"] {
+    for value in ["", "''", "'web app'", "web,app", "web,", "web!", "'web(db)'", "web,*", "web!*"] {
       expect run_command("{command} {option} {value}").exit_code == 2
     }
   })
@@ -622,6 +622,129 @@ test "a service's row agrees with --under it, and --not-under it has the rest" (
       expect rows.filter(row => row.starts_with("{name} ")).join("")
         == if found == 0 { "" } else { "{name} {found} {failed} " }
     }
+  })
+}
+
+const families = """
+  web(ads-v1(db) cart(db))
+  web(ads-v2(cart(db!)) cart(db))
+  app(ads-v2(ads-v1(db!)) pay(db))
+  app(ads(db!) leads-v1(db))
+  web(Ads-v2(db) pay(db!))
+  cron(ads-v1(cache) db)
+  app(ads-v2(db db!))
+  ads-v1
+
+  """
+
+test "count, under a family of services" with scenarios {
+  in_both_formats(families, () => {
+    expect run_command("build - -o new", input: families)
+      == printed("8 trees, 36 calls, 12 services\n")
+    expect run_command("count index --under 'ads*'", input: "db\ncart db\nads-v1 db\npay db\n")
+      == printed("""
+        db (under ads*): 6 found, 4 failed (66.67%)
+        cart db (under ads*): 1 found, 1 failed (100.00%)
+        ads-v1 db (under ads*): 1 found, 1 failed (100.00%)
+        pay db (under ads*): 0 found
+
+        """)
+    expect run_command("count index db --not-under ads-v2 --under 'a*' --under 'ads-*'")
+      == printed("db (under a*, under ads-*, not under ads-v2): 1 found, 0 failed (0.00%)\n")
+    expect run_command("count index --under '*' --not-under '*-v1'", input: "db\nads-v1\n")
+      == CommandResult {
+        stdout: """
+          db (under *, not under *-v1): 13 found, 5 failed (38.46%)
+          ads-v1 (under *, not under *-v1): 3 found, 0 failed (0.00%)
+
+          """,
+        stderr: warnings_of(["*-v1"]),
+      }
+  })
+}
+
+test "blame, upstream and examples take a pattern, and still go by services" with scenarios {
+  in_both_formats(families, () => {
+    expect run_command("blame index db --not-under 'ads*' --min-samples 2") == printed("""
+      db (not under ads*): 7 found, 1 failed (14.29%)
+
+      caller    found  failed    rate
+      pay           2       1  50.00%
+      Ads-v2        1       0   0.00%  too few samples (1 tree)
+      cart          2       0   0.00%
+      cron          1       0   0.00%  too few samples (1 tree)
+      leads-v1      1       0   0.00%  too few samples (1 tree)
+
+      most failures: pay, with 2 found, 1 failed (50.00%)
+      likeliest trouble: pay, with 2 found, 1 failed (50.00%)
+
+      """)
+    expect run_command("upstream index db --under 'ads-*' --min-samples 2") == printed("""
+      db (under ads-*): 5 found, 3 failed (60.00%)
+
+      service  found  failed     rate  elsewhere  excess
+      ads-v2       4       3   75.00%      0.00%     0.6
+      cart         1       1  100.00%     50.00%     0.4  too few samples (1 tree)
+      app          3       2   66.67%     50.00%     0.2
+      ads-v1       2       1   50.00%     66.67%    -0.2
+      web          2       1   50.00%     66.67%    -0.2
+
+      best lead: none
+
+      """)
+    expect run_command("examples index db --under 'ads*' --not-under ads-v2 -n 9")
+      == printed("4: app(ads(db!) leads-v1(db))\n1: web(ads-v1(db) cart(db))\n")
+  })
+}
+
+fn no_match(pattern: Str) -> Text { "callpath: no tree has a service matching {pattern}\n" }
+
+test "nothing is under a pattern that matches no service, and it gets one warning" with scenarios {
+  in_both_formats(families, () => {
+    expect run_command("count index db --under 'zip*'")
+      == CommandResult { stdout: "db (under zip*): 0 found\n", stderr: no_match("zip*") }
+    expect run_command("blame index 'z*' --not-under 'z*' --under z --under 'z*'").stderr
+      == warnings_of(["z*", "z"]) + no_match("z*")
+    expect run_command("count index --not-under 'z*'", input: "db\ndv\n") == CommandResult {
+      stdout: "db (not under z*): 13 found, 5 failed (38.46%)\ndv (not under z*): 0 found\n",
+      stderr: no_match("z*") + warnings_of(["dv"]),
+    }
+  })
+}
+
+test "not even * matches anything in an index of no trees" with scenarios {
+  in_both_formats("", () => {
+    expect run_command("count index --under '*'") == CommandResult { stderr: no_match("*") }
+  })
+}
+
+test "only a value's last * is a wildcard, and a chain has none" with scenarios {
+  (question, found) = each(
+    ("db --under 'a*'", 4),
+    ("db --under 'a**'", 2),
+    ("db --under 'a*b'", 1),
+    ("db --under '**'", 1),
+    ("db --under '*'", 7),
+    ("db --not-under '*'", 1),
+    ("db --under 'é*'", 1),
+    ("'a*' db", 1),
+    ("'*'", 1),
+  )
+  in_both_formats("a(db)\na*(db)\na*b(db)\nab(db)\n*(db)\néa(db)\nèa(db)\ndb\n", () => {
+    expect found_and_failed(question) == (found, 0)
+    examples = run_command("examples index {question} -n 9")
+    expect examples.stdout.lines().size == found and examples.stderr == ""
+  })
+}
+
+test "under a pattern is all but what's under none of its services, each named" (seed: u8)
+    with scenarios {
+  chain = each("db", "web db")
+  in_both_formats(model.written(model.random_trees(seed, seed)), () => {
+    (found, failed) = found_and_failed("{chain} --under 'db*'")
+    rest = found_and_failed("{chain} --not-under db --not-under db2")
+    expect (found + rest.0, failed + rest.1) == found_and_failed(chain)
+    expect found_and_failed("{chain} --not-under 'db*'") == rest
   })
 }
 

@@ -113,30 +113,38 @@ pub fn likeliest_trouble(all: [Caller], min_samples: Int) -> Text? {
 }
 
 // The options that choose which occurrences are kept.
-pub data Choice { under: List<Service> = [], not_under: List<Service> = [] }
+pub data Choice { under: List<Text> = [], not_under: List<Text> = [] }
 
 pub fn Choice.written(self) -> Text {
-  @under.map(service => " --under {service.word}").join("")
-    + @not_under.map(service => " --not-under {service.word}").join("")
+  @under.map(value => " --under '{value}'").join("")
+    + @not_under.map(value => " --not-under '{value}'").join("")
 }
 
 // Most longer lists of options would keep nothing.
 pub fn each_choice() -> Choice {
   each(
     Choice {},
-    Choice { under: [:web] },
-    Choice { not_under: [:db] },
-    Choice { under: [:db2, :db] },
-    Choice { not_under: [:web, :db2] },
-    Choice { under: [:db], not_under: [:db2] },
+    Choice { under: ["web"] },
+    Choice { not_under: ["db"] },
+    Choice { under: ["db2", "db"] },
+    Choice { not_under: ["web", "db2"] },
+    Choice { under: ["db"], not_under: ["db2"] },
+    Choice { under: ["db*"] },
+    Choice { not_under: ["d*", "b*"] },
+    Choice { under: ["*", "d*", "web"], not_under: ["db2*"] },
   )
 }
 
 pub fn kept(trees: [Tree], chain: [Text], choice: Choice) -> List<Occurrence> {
   occurrences(trees, chain).filter(one => {
-    choice.under.all(service => one.callers.has(service.word))
-      and not choice.not_under.any(service => one.callers.has(service.word))
+    choice.under.all(value => one.is_under(value))
+      and not choice.not_under.any(value => one.is_under(value))
   })
+}
+
+fn Occurrence.is_under(self, value: Str) -> Bool {
+  if not value.ends_with("*") { return @callers.has(value) }
+  @callers.any(name => name.bytes.first_items(value.size - 1) == value.bytes[..value.size - 1])
 }
 
 // Returns each service that any of these occurrences is under, by name.

@@ -130,11 +130,30 @@ pub fn Index.unknown_name(self, chain: Chain) -> read Text? {
   chain.names.first_where(name => @service_named(name) is none)
 }
 
-pub fn Index.service_named(self, name: Str) -> u32? {
+fn Index.service_named(self, name: Str) -> u32? {
   match self {
     :current(opened) => opened.catalog.graph.service_named(name)
     :v1(index) => index.label_of(name)
   }
+}
+
+// Returns the services that a name or a pattern in a filter stands for.
+pub fn Index.services_matching(self, term: Str) -> List<u32> {
+  prefix = filters.prefix_of(term) else return [@service_named(term) else return []]
+  match self {
+    :current(opened) => beginning_with(prefix, opened.catalog.graph.names)
+    :v1(index) => beginning_with(prefix, index.names)
+  }
+}
+
+// The empty name is that of `top`, which is no service.
+fn beginning_with(prefix: Str, names: [Text]) -> List<u32> {
+  var services = List<u32>()
+  for at, name in names {
+    if not name.is_empty() and name.starts_with(prefix) { services.push(u32(at)) }
+  }
+
+  services
 }
 
 fn Index.paths(self) -> Paths {
@@ -151,7 +170,7 @@ pub fn Index.sieve_for(self, filter: Filter) -> Sieve? {
     result?.filter == if filter.is_empty() { none } else { filter }
   }
 
-  if filter.is_empty() { none } else { Sieve(filter, @paths(), name => @service_named(name)) }
+  if filter.is_empty() { none } else { Sieve(filter, @paths(), term => @services_matching(term)) }
 }
 
 pub fn Index.tally(self, chain: Chain, sieve: Sieve? = none) -> Tally {

@@ -2,7 +2,7 @@
 import random
 import ./build/input { Trees }
 import ./build/transform
-import ./filters { Filter, Name }
+import ./filters { Filter, Term }
 import ./index/catalog { Catalog }
 import ./index/frame
 import ./model
@@ -31,8 +31,8 @@ pub fn plain_index_of(text: [u8]) -> Index { plain_transform.index_of(forest.par
 
 pub fn filter_of(choice: model.Choice) -> Filter {
   Filter {
-    under: choice.under.map(service => Name(service.word)),
-    not_under: choice.not_under.map(service => Name(service.word)),
+    under: choice.under.map(value => Term(value)),
+    not_under: choice.not_under.map(value => Term(value)),
   }
 }
 

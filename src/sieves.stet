@@ -6,43 +6,44 @@ import ./span { Span }
 // `keeps` says, by run, whether an occurrence whose first call is there is kept.
 pub type Sieve { pub readonly filter: Filter, pub readonly paths: Paths, keeps: List<Bool> }
 
-// `service_named` gives a name's position in the index's names.
+// `services_matching` gives the positions, in the index's names, of a term's services.
 pub fn Sieve.new(
   take filter: Filter,
   take paths: Paths,
-  service_named: pure fn(Str) -> u32?,
+  services_matching: pure fn(Str) -> List<u32>,
 ) -> Sieve {
   claim result.filter == old filter and identical(result.paths, old paths)
   claim result.keeps.size == result.paths.above.size and every run, is_kept in result.keeps {
     is_kept
-      == (result.filter.under.all(name => is_under(result.paths, run, service_named(name)))
+      == (result.filter.under.all(term => is_under(result.paths, run, services_matching(term)))
         and not result.filter.not_under.any(
-          name => is_under(result.paths, run, service_named(name))
+          term => is_under(result.paths, run, services_matching(term))
         ))
   }
 
-  var keeps = paths.are_under(filter.not_under.filter_map(name => service_named(name)))
+  var keeps = paths.are_under(filter.not_under.flat_map(term => services_matching(term)))
   for edit is_kept in keeps { is_kept = not is_kept }
-  for done, name in filter.under {
+  for done, term in filter.under {
     invariant keeps.size == paths.above.size and every run, is_kept in keeps {
       is_kept
-        == (filter.under[..done].all(one => is_under(paths, run, service_named(one)))
-          and not filter.not_under.any(one => is_under(paths, run, service_named(one))))
+        == (filter.under[..done].all(one => is_under(paths, run, services_matching(one)))
+          and not filter.not_under.any(one => is_under(paths, run, services_matching(one))))
     }
 
     if not keeps.has(true) { break }
-    if service_named(name) is some(service) {
-      for run, is_below in paths.are_under([service]) { keeps[run] &= is_below }
-    } else {
+    services = services_matching(term)
+    if services.is_empty() {
       keeps.fill(false)
+    } else {
+      for run, is_below in paths.are_under(services) { keeps[run] &= is_below }
     }
   }
 
   Sieve { filter, paths, keeps }
 }
 
-spec fn is_under(paths: Paths, run: Int, service: u32?) -> Bool {
-  service is some(known) and paths.is_under(run, known)
+spec fn is_under(paths: Paths, run: Int, services: [u32]) -> Bool {
+  services.any(service => paths.is_under(run, service))
 }
 
 // A chain of `length` services ends in these runs. Returns the stretches of them where it's kept.

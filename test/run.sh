@@ -37,3 +37,8 @@ expect_text err 'no such file or folder'
 
 expect_exit 0 "$PROGRAM" --help
 expect_text out usage
+expect_text out "--under 'ads-*'"
+for command in count blame examples upstream; do
+  expect_exit 0 "$PROGRAM" $command --help
+  expect_text out "'ads-*'"
+done
