@@ -16,3 +16,7 @@ sed -n 4p out | grep -q '^s500000  *500000  *500000 .* too few samples (1 tree)$
 grep -qx '(999991 more)' out
 grep -qx 'best lead: none' out
 timeout 60 "$PROGRAM" count index db --under s10 --not-under s500001 | grep -q ': 499991 found, 1 f'
+
+# A db is counted once, though it's under as many as a million of a pattern's services.
+timeout 60 "$PROGRAM" count index db --under 's*' | grep -q ': 1000000 found, 500000 f'
+timeout 60 "$PROGRAM" count index db --under '*' --not-under 's9999*' | grep -q ': 10039 found, 0 f'

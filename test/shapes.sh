@@ -41,12 +41,13 @@ write_fleet() {
       if (failed || kind == "") kind = failed ? "failing" : "others"
     }
 
-    function note_above(depth, failed,    above, name) {
+    function note_above(depth, failed,    above, name, is_in_family) {
       for (; depth >= 0; depth--) above[path[depth]] = 1
+      for (name in above) if (name ~ /^s1/) is_in_family = 1
       for (name in above) {
         add("all " name, failed)
-        if ("s2" in above) add("--under " name, failed)
-        else add("--not-under " name, failed)
+        add(("s2" in above ? "--under=s2 " : "--not-under=s2 ") name, failed)
+        add((is_in_family ? "--under=s1* " : "--not-under=s1* ") name, failed)
       }
     }
 
@@ -102,10 +103,10 @@ check() {
     awk -v floor=$floor '$2 < floor' samples | sort | cmp - marks
   done
 
-  for filter in '' --under --not-under; do
-    "$PROGRAM" upstream index s0 s1 -n 1000000 --min-samples 100000 ${filter:+$filter s2} > out
+  for filter in '' --under=s2 --not-under=s2 '--under=s1*' '--not-under=s1*'; do
+    "$PROGRAM" upstream index s0 s1 -n 1000000 --min-samples 100000 ${filter:+"$filter"} > out
     sed -n 's/  */ /g; s/ [0-9.]*% .* too few samples (\([0-9]*\) trees*)$/ \1/p' out | sort > rows
-    sed -n "s/^${filter:-all} //p" above | sort | cmp - rows
+    awk -v filter="${filter:-all}" '$1 == filter' above | cut -d ' ' -f 2- | sort | cmp - rows
   done
 
   "$PROGRAM" examples index s0 s1 -n 1000000 > out
