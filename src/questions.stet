@@ -137,19 +137,34 @@ fn Index.service_named(self, name: Str) -> u32? {
   }
 }
 
-// Returns the services that a name or a pattern in a filter stands for.
-pub fn Index.services_matching(self, term: Str) -> List<u32> {
-  prefix = filters.prefix_of(term) else return [@service_named(term) else return []]
+// By service. The empty name is that of `top`, which is no service.
+fn Index.names(self) -> [Text] {
   match self {
-    :current(opened) => beginning_with(prefix, opened.catalog.graph.names)
-    :v1(index) => beginning_with(prefix, index.names)
+    :current(opened) => opened.catalog.graph.names
+    :v1(index) => index.names
   }
 }
 
-// The empty name is that of `top`, which is no service.
-fn beginning_with(prefix: Str, names: [Text]) -> List<u32> {
+// Returns the services that a name or a pattern in a filter stands for.
+pub fn Index.services_matching(self, term: Str) -> List<u32> {
+  // A pattern matches just the services that begin with what comes before its last `*`.
+  claim if term.ends_with("*") {
+    every service: u32 {
+      result.has(service)
+        == (@names().get(service) is some(name)
+          and not name.is_empty()
+          and name.starts_with(term.bytes[..term.size - 1]))
+    }
+  }
+
+  // Anything else matches no service but the one that has that very name.
+  claim if not term.ends_with("*") {
+    every service in result { @names().get(service) is some(name) and name == term }
+  }
+
+  prefix = filters.prefix_of(term) else return [@service_named(term) else return []]
   var services = List<u32>()
-  for at, name in names {
+  for at, name in @names() {
     if not name.is_empty() and name.starts_with(prefix) { services.push(u32(at)) }
   }
 
