@@ -88,6 +88,20 @@ Rows overlap, as an occurrence counts once for each service above it. `elsewhere
 
 A lead is a place to look, and not a cause. It can be chance: among hundreds of services, some will have a few more failures than their share even if calls fail at random. Or it can be a service that only shares its requests with the cause, such as one that calls it or is called by it.
 
+## A family of services
+A value of `--under` or `--not-under` that ends in `*` is a pattern. It matches every service whose name begins with what comes before that `*`, byte for byte, so `*` alone matches them all. Put it in quotes, or the shell may replace it with files' names.
+
+    $ ./callpath build demo/families.trees -o families.xbw
+    8 trees, 36 calls, 12 services
+
+    $ ./callpath count families.xbw db --under 'ads-*'
+    db (under ads-*): 5 found, 3 failed (60.00%)
+
+    $ ./callpath count families.xbw db --under web --not-under 'ads*'
+    db (under web, not under ads*): 4 found, 1 failed (25.00%)
+
+An occurrence is under a pattern if it's under at least one of those services, and counts once even if it's under several. `blame` and `upstream` still have a row for each service. A pattern that matches no service gets a warning, and nothing is under it. There are no other wildcards: `'*-v1'` is a name, and so is `'ads*'` in a chain.
+
 ## How it works
 All the calls are sorted by the chain of callers above them, so every occurrence of a chain lies in one stretch. For each call the index keeps a label and at most two bits of shape. The label only says which of its caller's callees it is, so it takes three or four bits in a typical fleet. Beside those are a list of the failures, and directories of counts: one for each 2,048 calls, and one for each distinct path of callers. Going from one service of a chain to the next takes two binary searches in a directory, and never visits the chain's occurrences.
 
@@ -140,6 +154,7 @@ Counting trees uses one core, and takes up to 2 µs for each call that's climbed
 | One `upstream`, on average | 0.06 s | 60 MB |
 | `upstream` on the commonest chain, which is found 11 million times | 0.2 to 0.4 s | 130 MB |
 | `count`, `blame` or `examples` on that chain, with `--not-under` | 0.05 to 0.35 s | 80 MB |
+| Any of the four on that chain, with a pattern that matches up to all 500 services | up to 0.3 s | 130 MB |
 | `upstream --min-samples 100000` on that chain | 16 s | 370 MB |
 | `count --not-under` of a million chains | 18 s | 245 MB |
 | `upstream`, or a question with either option, in the first format | 14 s | 580 MB |
@@ -150,7 +165,7 @@ Counting trees uses one core, and takes up to 2 µs for each call that's climbed
 | A tree that's a million calls deep | 2 to 6 s | 190 to 560 MB |
 | The same, through a million services whose names are in random order | 15 s | 560 MB |
 
-Each further `--under` is one more pass over the paths, at about 3 ms for each million.
+Each further `--under` is one more pass over the paths, at about 3 ms for each million. A pattern is one such pass, however many services it matches, so it takes about as long as a name in either format.
 
 ## What's proved, and what's tested
 The numbers are those of the rules in NOTES.md. The proofs are about the answers that are given. That a good index gets an answer, and not an error, is only tested. So are reading the command line, working out percentages, and opening or searching an index in the first format.
@@ -169,10 +184,11 @@ The numbers are those of the rules in NOTES.md. The proofs are about the answers
 - Checked on every call: that first line has the numbers that `count` gives. If not, it's an error.
 - Only tested: that each occurrence is put under the right caller, counting a caller's different trees, the callers' order, and laying out and marking the table.
 
-**Being under a service (rule 9)** is only tested as a whole, against a walk.
-- Proved of its parts, given the index's paths: a path is marked as kept just if every `--under` is on it, at any distance, and no `--not-under` is. Given those marks, an occurrence is kept once if the path above its chain's first call is marked, and otherwise not at all. Merging the stretches of occurrences that are under a service loses none, adds none and leaves none twice.
+**Being under a service or a pattern (rules 9 and 11)** is only tested as a whole, against a walk.
+- Proved, given the index's names: a pattern matches just the services that begin with what comes before its last `*`. Any other value matches no service but the one with that name.
+- Proved of its other parts, given the index's paths and each value's services: a path is marked as kept just if it has a service of every `--under`, at any distance, and none of any `--not-under`. Given those marks, an occurrence is kept once if the path above its chain's first call is marked, and otherwise not at all. Merging the stretches of occurrences that are under a service loses none, adds none and leaves none twice.
 - Checked on every call: `upstream`'s first line has the numbers that `count` gives. If not, it's an error.
-- Only tested: reading the paths, adding up the kept occurrences, and finding and adding up each service's stretches. So it's only tested that a row agrees with `--under`, and that `--under` and `--not-under` add up to the whole.
+- Only tested: that a name in the options is found if the index has it, handing each value's services to the marking, reading the paths, adding up the kept occurrences, and finding and adding up each service's stretches. So it's only tested that a row agrees with `--under`, and that `--under` and `--not-under` add up to the whole.
 
 **The best lead (rule 10).**
 - Proved, given each service's counts: the services are ranked by exact excess and then by name. The one that's printed as the best lead had its trees counted, and they came to at least `--min-samples`. It has an excess of at least 1 and at least twice the rate elsewhere, so it has a failure, and isn't above every occurrence. No earlier service qualifies, and `none` is only printed if none does. An excess is rounded to the nearest tenth, with halves away from zero.
@@ -193,4 +209,4 @@ The numbers are those of the rules in NOTES.md. The proofs are about the answers
 - Only tested: no file of trees starts with those, blank lines count as no trees, and a build that's killed, loses power or meets a failing disk leaves the old index or the new one. It may be the new one even after an error, if the disk fails at the very end of the save.
 - Not covered: trees that another program puts at the output after the last check, while the new index is being synced and renamed.
 
-On generated trees, the tests compare what each command prints with a plain walk or with the originals, and the parser and the search with the first format's. test/shapes.sh compares each command with a walk on fleets of six shapes. test/large.sh tries each on two million trees, and on one that's a million calls deep. test/deep.sh looks upstream through a million different services.
+On generated trees, the tests compare what each command prints with a plain walk or with the originals, and the parser and the search with the first format's. test/shapes.sh compares each command with a walk on fleets of six shapes. test/large.sh tries each on two million trees, and on one that's a million calls deep. test/deep.sh looks upstream through a million different services, and matches them all with one pattern.
