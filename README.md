@@ -168,11 +168,14 @@ Counting trees uses one core, and takes up to 2 µs for each call that's climbed
 Each further `--under` is one more pass over the paths, at about 3 ms for each million. A pattern is one such pass, however many services it matches, so it takes about as long as a name in either format.
 
 ## What's proved, and what's tested
-The numbers are those of the rules in NOTES.md. The proofs are about the answers that are given. That a good index gets an answer, and not an error, is only tested. So are reading the command line, working out percentages, and opening or searching an index in the first format.
+The numbers are those of the rules in NOTES.md. The proofs are about the answers that are given. These are only tested, for every rule:
+- that a good index gets an answer, and not an error
+- reading the command line, and working out percentages
+- opening or searching an index in the first format.
 
 **Counts (rules 1 and 2).** An index is *sound* if its directories agree with its calls' labels and are in order, as src/index/meaning.stet defines. Opening an index doesn't check that. The proof also takes the directories' word for who called whom.
 - Proved, without `--under` or `--not-under`: in a sound index that doesn't change while it's read, a chain's count and failures are what a visit to every stored call would give, matching only direct calls in the given order, wherever the chain begins. For one chain, that goes from its names to the numbers that `count` prints. For chains on standard input, it covers the search, and reading their lines and writing the answers are only tested.
-- Proved of parts of a build: the scanner finds the start of every name, counts every line, and only reuses what it remembered under the same spelling. A call that's put on a tape reads back, and the end of a subtree is found there. Packing labels and numbers loses no bit of them.
+- Proved of parts of a build: the parser's fast path finds the start of every name, counts every line, and never takes one remembered spelling for another. In the compact form that a build keeps in memory, a call reads back as it was written, and the end of a subtree is found. Packing labels and numbers loses no bit of them.
 - Only tested: that a build as a whole writes a sound index of the trees that it was given. That takes in noticing a file that's written over during the build, the rest of the parser, gathering and sorting the calls, and filling the directories.
 
 **Getting trees back (rule 3)** is only tested as a whole.
@@ -185,14 +188,16 @@ The numbers are those of the rules in NOTES.md. The proofs are about the answers
 - Only tested: that each occurrence is put under the right caller, counting a caller's different trees, the callers' order, and laying out and marking the table.
 
 **Being under a service or a pattern (rules 9 and 11)** is only tested as a whole, against a walk.
-- Proved, given the index's names: a pattern matches just the services that begin with what comes before its last `*`. Any other value matches no service but the one with that name.
-- Proved of its other parts, given the index's paths and each value's services: a path is marked as kept just if it has a service of every `--under`, at any distance, and none of any `--not-under`. Given those marks, an occurrence is kept once if the path above its chain's first call is marked, and otherwise not at all. Merging the stretches of occurrences that are under a service loses none, adds none and leaves none twice.
+- Proved, given the index's names: a pattern matches just the services that begin with what comes before its last `*`. Any other value matches no service but the one with that name, though it's only tested that it finds that one.
+- Proved, given the index's paths of callers and the services that each option matches: a path passes just if it has a service of every `--under`, at any distance, and none of any `--not-under`.
+- Proved, given where a chain ends and how long it is: a place where it ends is kept, once, just if the path above the chain's first call passes.
+- Proved of one step in `upstream`: merging the groups of occurrences that are under a service loses none, adds none and leaves none twice.
 - Checked on every call: `upstream`'s first line has the numbers that `count` gives. If not, it's an error.
-- Only tested: that a name in the options is found if the index has it, handing each value's services to the marking, reading the paths, adding up the kept occurrences, and finding and adding up each service's stretches. So it's only tested that a row agrees with `--under`, and that `--under` and `--not-under` add up to the whole.
+- Only tested: that each of those steps is given the right things, and counting the occurrences from what they return. So no number that's printed with `--under` or `--not-under`, or in a row of `upstream`, is proved. Nor is it proved that a row agrees with `--under`, that `--under` and `--not-under` add up to the whole, or that a pattern counts an occurrence once.
 
 **The best lead (rule 10).**
-- Proved, given each service's counts: the services are ranked by exact excess and then by name. The one that's printed as the best lead had its trees counted, and they came to at least `--min-samples`. It has an excess of at least 1 and at least twice the rate elsewhere, so it has a failure, and isn't above every occurrence. No earlier service qualifies, and `none` is only printed if none does. An excess is rounded to the nearest tenth, with halves away from zero.
-- Only tested: counting a service's different trees, and writing and marking the table.
+- Proved, going by the counts in the ranking: it's in order of exact excess and then of name. The service that's printed as the best lead has at least `--min-samples` trees, an excess of at least 1, and at least twice the rate elsewhere. So it has a failure, and isn't above every occurrence. No earlier service in the ranking qualifies, and `none` is only printed if none there does. An excess is rounded to the nearest tenth, with halves away from zero.
+- Only tested: that the ranking has every service that's above the chain, and so that no lead is missed. So are counting a service's different trees, and writing and marking the table.
 
 **Examples (rule 5).**
 - Checked on every call: each tree has an occurrence of the chain that's kept, going by the line that's about to be printed. If not, it's an error.
@@ -201,12 +206,12 @@ The numbers are those of the rules in NOTES.md. The proofs are about the answers
 
 **Bad input (rule 6).**
 - Proved: an index only opens if its size and the checksum that's worked out for it are those at its end, and its table of contents has its names and pairs in order, with none twice.
-- Checked on every run: those, and that the file's size and time don't change while it's read. The checksum catches accidents, but not a forgery, or a later write that keeps the size and time.
+- Checked on every run: those, and in the second format, that the file's size and time don't change while it's read. The checksum catches accidents, but not a forgery, or a later write that keeps the size and time.
 - Only tested: that a bad line is noticed, and working out the checksum. A small index is refused with any one bit flipped, or cut to any length. With a byte changed and its checksum made to agree, it's refused or answered, and doesn't crash the program.
 
 **Files (rules 7 and 8).**
 - Proved: only `build` changes a file, and only after reading the trees has ended without an error, and only if the new index has at least one tree. It checks the output before it saves, and again once the new index is written and about to take its place. A plain file passes that check only if it's empty, or starts with the seven bytes that an index does. Once the new index has been saved, the build reports no failure.
-- Only tested: no file of trees starts with those, blank lines count as no trees, and a build that's killed, loses power or meets a failing disk leaves the old index or the new one. It may be the new one even after an error, if the disk fails at the very end of the save.
+- Only tested: no file of trees starts with those seven bytes, blank lines count as no trees, and a build that's killed, loses power or meets a failing disk leaves the old index or the new one. It may be the new one even after an error, if the disk fails at the very end of the save.
 - Not covered: trees that another program puts at the output after the last check, while the new index is being synced and renamed.
 
 On generated trees, the tests compare what each command prints with a plain walk or with the originals, and the parser and the search with the first format's. test/shapes.sh compares each command with a walk on fleets of six shapes. test/large.sh tries each on two million trees, and on one that's a million calls deep. test/deep.sh looks upstream through a million different services, and matches them all with one pattern.
