@@ -946,6 +946,26 @@ test "and a question gets the answer of one version of its index, or none" with 
   })
 }
 
+test "a line that's still being written is left out of a build" with scenarios {
+  with_shop(() => {
+    write_file("log", "checkout(db)\n" + each("checko", "checkout(d"))
+    process = start_command("build log -o index")
+    _ = tasks.sleep(100ms)
+    write_file("log", "checkout(db)\n".repeat(3))
+    expect process.wait_for_exit(1m) == 0 and process.stderr() == ""
+    expect run_command("trees index") == printed("checkout(db)\n")
+  })
+}
+
+test "but one that stays as it is is a tree, or a bad line" with scenarios {
+  with_shop(() => {
+    write_file("log", "web(db)\ncron")
+    expect run_command("build log -o index") == printed("2 trees, 3 calls, 3 services\n")
+    write_file("log", "web(db)\ncheckout(d")
+    expect run_command("build log -o index") == refused("log:2:11: the line ends before its last )")
+  })
+}
+
 test "a build never overwrites trees" with scenarios {
   with_shop(() => {
     refusal = refused("shop: this isn't an index, so it won't be replaced")
