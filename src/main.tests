@@ -36,7 +36,7 @@ fn replace_index(trees: Str) {
   }
 }
 
-fn in_first_format(trees: Str) -> List<u8> {
+fn in_first_format(trees: [u8]) -> List<u8> {
   var file = List<u8>()
   index_file.write(samples.plain_index_of(trees), piece => file.extend(piece))
   file
@@ -963,6 +963,98 @@ test "but one that stays as it is is a tree, or a bad line" with scenarios {
     expect run_command("build log -o index") == printed("2 trees, 3 calls, 3 services\n")
     write_file("log", "web(db)\ncheckout(d")
     expect run_command("build log -o index") == refused("log:2:11: the line ends before its last )")
+  })
+}
+
+// Cuts can fall in a name, a character, a byte-order mark, a gap or a line's ending.
+const log_lines: List<Text> = [
+  "web(db! cart(db))\n",
+  "cron\n",
+  "\u{feff}café! (db, né)\r\n",
+  " ,\n",
+  "app()\n",
+  "db!\n",
+]
+
+// The log grows once during the build's reads, and is finished within the second.
+test "wherever a growing log is cut, a build has only its whole trees, and all that it had" (
+  picks: List<u8>,
+  cuts: (u8, u8),
+  operation: u8,
+) with scenarios {
+  lines = (picks + [0]).map(pick => log_lines[pick % 6][..])
+  log = lines.join("").into_bytes()
+  sizes = [Int(cuts.0) % log.size, Int(cuts.1) % log.size].sorted()
+  with_shop(() => check_growing_log(lines, sizes[0], sizes[1], 1 + operation % 16))
+}
+
+test "even if it's empty at first" with scenarios {
+  with_shop(() => check_growing_log(["web(db)\n", "app(db)\n"], 0, each(2, 10, 13), each(1..=16)))
+}
+
+fn check_growing_log(lines: [Str], first_size: Size, next_size: Size, operation: Int) {
+  log = lines.join("").into_bytes()
+  write_file("log", log[..first_size])
+  (outcome, _) = tasks.all(
+    () => sim.pause_at_file_operation(
+      operation,
+      1m,
+      () => run_command("build log -o new"),
+      _ => write_file("log", log[..next_size]),
+    ).0,
+    () => {
+      _ = tasks.sleep(900ms)
+      write_file("log", log)
+    },
+  )
+
+  had = log[..first_size].count(byte => byte == '\n')
+  possible = List.filled_by(lines.size - had + 1, more => lines[..had + more].join(""))
+  saved = read_file_bytes("new") else samples.file_of("")
+  expect possible.any(trees => saved == samples.file_of(trees))
+  expect outcome.stderr is "" | "callpath: log: there are no trees to index\n"
+}
+
+test "a log that's written over while a build waits is never cut within a line" with scenarios {
+  (earlier, later) = ("web(db)\nchecko", "checkout-v2(db)\ncron(db)\n")
+
+  // A file that's longer by the first read looks just like one that was added to.
+  versions = [earlier, later, ""]
+  with_shop(() => {
+    write_file("log", earlier)
+    _ = run_while_writing("build log -o new", "log", later)
+    saved = read_file_bytes("new") else samples.file_of("")
+    expect versions.any(trees => saved == samples.file_of(trees))
+  })
+}
+
+// Goes by the first format's parser, and returns none for a bad line.
+fn plain_file_of(line: [u8]) -> List<u8>? {
+  in_first_format(line) catch _ { return none }
+}
+
+test "a build waits just if more could turn the last line into another tree" with scenarios {
+  scraps: List<List<u8>> = [[], ['a'], ['('], [')'], ['!'], [' '], [0xc3], [0]]
+  start = concat([each("", "\u{feff}a", "a(b", "a(b(c)"), each(scraps)])
+  endings = [[], ['z'], [0xa9], concat(["(z)"])].flat_map(
+    more => List.filled_by(6, count => concat([more, ")".repeat(count)]))
+  )
+  with_shop(() => {
+    for scrap in scraps {
+      line = start + scrap
+      could_go_on = plain_file_of(line) != plain_file_of("") and endings.any(ending => {
+        plain_file_of(line + ending) is some(longer) and plain_file_of(line) != longer
+      })
+
+      write_file("log", concat(["web(db)\n", line]))
+      began = Clock.monotonic()
+      outcome = run_command("build log -o index")
+      expect (Clock.monotonic() - began).seconds() == Int(could_go_on)
+      expect outcome.exit_code == Int(plain_file_of(line) is none)
+      if outcome.exit_code == 0 {
+        expect read_file_bytes("index") == samples.file_of(concat(["web(db)\n", line]))
+      }
+    }
   })
 }
 
