@@ -1,6 +1,7 @@
 # Notes
 
 ## Open questions about the spec
+- **Is a last line of just `cron` a tree that "was there", if the log then grows by its line feed?** It's taken not to be, as the ticket says to leave out a line that could go on if the file grows at all. So rule 12 doesn't cover it, and the next build has it.
 - **How should the options name a service whose own name ends in `*`?** Any value that ends in `*` is a pattern, whatever the index holds. So with services `ads*` and `ads-v1`, `--under 'ads*'` means both, and isn't the `--under` that rule 9 compares with the row for `ads*`. That's `--under 'ads**'`, unless another name begins with `ads*` too, and then no value picks out the one service. Letting an exact name win would mend that, but one stray name in the trees would then change what a pattern means.
 - **Does a pattern's one second apply to the first format?** It's taken not to, as that format was allowed to be slow with `--under` and `--not-under`. A pattern takes as long there as a name does.
 
@@ -16,6 +17,7 @@
 9. An occurrence counts exactly once for each service above it, however often that service is there, and for no other. So a service's row in `upstream` agrees with `--under` it, and `--under` and `--not-under` it add up to the whole.
 10. A service with fewer than `--min-samples` different trees is never the best lead.
 11. An occurrence that's under several of a pattern's services is counted once.
+12. A log that keeps growing gives only whole trees that were written, and loses none that was there when the build began.
 
 ## Other rules
 - A count is of occurrences, so one tree can add several, and they may overlap: `a(a(a))` has `a a` twice. A caller's found, failed and rate go by occurrences too.
@@ -32,6 +34,7 @@
 - Trees that another program puts at the output in a build's last moment, while the new index is being synced and renamed, are outside rule 7, and are replaced.
 - A build with no trees, whose output isn't an index either, reports the output, which it looks at first. An index of no trees that an earlier version built still opens.
 - A build reads a file as far as it went at the start, so a log may grow meanwhile. If bytes that it has read are cut off or changed before it has read the rest, it stops with an error.
+- A last line *could still go on* if it has no line feed, and more bytes could make it a tree that it isn't yet. That takes in `cron!`, `cron ` and a character that's cut short. A build doesn't wait for a tree whose last `)` is there, a line that's bad whatever follows, a blank line or an empty file.
 - A build that has saved its index succeeds. If it can't print its summary, it only warns.
 - A build writes the second format, and the same trees always give the same bytes. An index in the first format still opens, and gives the same answers.
 - Every run checks the whole index, however little of it the question needs.

@@ -49,6 +49,8 @@ It exits with 2 for a wrong command line, and 1 for a bad line, a damaged index 
 
 A build whose input is empty, or has only blank lines, exits with 1 and leaves the output alone. But input that's cut at a line's end, or within a root's name, can't be told from whole input, so it's still indexed. If the program that feeds `build -` dies at such a place, what it had sent replaces the index.
 
+A log may grow during a build, which indexes the trees that it had at the start. If a named file ends in a line that could still go on, such as `checko` or `checkout(d`, the build allows it a second to grow. If it grows, that line is left out, as later ones are. If not, it's taken as it stands. So a writer that pauses for longer than a second, partway through a line, can still cause a tree that was never written, or a bad line. Standard input is always taken as it stands.
+
 Printing all the trees has two limits, and stops with an error past either: fewer than 2^29 different pairs of caller and callee, and at most 2^32 - 2 calls in one batch of neighboring trees. Getting near either takes over 20 GB of memory. Trees that are asked for by number have neither limit.
 
 ## Finding a lead, and setting it aside
@@ -176,7 +178,7 @@ The numbers are those of the rules in NOTES.md. The proofs are about the answers
 **Counts (rules 1 and 2).** An index is *sound* if its directories agree with its calls' labels and are in order, as src/index/meaning.stet defines. Opening an index doesn't check that. The proof also takes the directories' word for who called whom.
 - Proved, without `--under` or `--not-under`: in a sound index that doesn't change while it's read, a chain's count and failures are what a visit to every stored call would give, matching only direct calls in the given order, wherever the chain begins. For one chain, that goes from its names to the numbers that `count` prints. For chains on standard input, it covers the search, and reading their lines and writing the answers are only tested.
 - Proved of parts of a build: the parser's fast path finds the start of every name, counts every line, and never takes one remembered spelling for another. In the compact form that a build keeps in memory, a call reads back as it was written, and the end of a subtree is found. Packing labels and numbers loses no bit of them.
-- Only tested: that a build as a whole writes a sound index of the trees that it was given. That takes in noticing a file that's written over during the build, the rest of the parser, gathering and sorting the calls, and filling the directories.
+- Only tested: that a build as a whole writes a sound index of the trees that it was given. That takes in noticing a file that's written over during the build, leaving out a line that's still being written (rule 12), the rest of the parser, gathering and sorting the calls, and filling the directories.
 
 **Getting trees back (rule 3)** is only tested as a whole.
 - Proved of its parts: unpacking gives the labels and shape bits that were packed. In printing every tree, the table that turns labels into services is right. Given where a call's children start, they're all taken, in their stored order, if its service has at most 32 callees. A count past either of the two limits is refused, and never wraps around.
@@ -214,4 +216,4 @@ The numbers are those of the rules in NOTES.md. The proofs are about the answers
 - Only tested: no file of trees starts with those seven bytes, blank lines count as no trees, and a build that's killed, loses power or meets a failing disk leaves the old index or the new one. It may be the new one even after an error, if the disk fails at the very end of the save.
 - Not covered: trees that another program puts at the output after the last check, while the new index is being synced and renamed.
 
-On generated trees, the tests compare what each command prints with a plain walk or with the originals, and the parser and the search with the first format's. test/shapes.sh compares each command with a walk on fleets of six shapes. test/large.sh tries each on two million trees, and on one that's a million calls deep. test/deep.sh looks upstream through a million different services, and matches them all with one pattern.
+On generated trees, the tests compare what each command prints with a plain walk or with the originals, and the parser and the search with the first format's. test/shapes.sh compares each command with a walk on fleets of six shapes. test/large.sh tries each on two million trees, and on one that's a million calls deep. test/deep.sh looks upstream through a million different services, and matches them all with one pattern. test/growing.sh builds from a log that a real writer is adding to.

@@ -153,18 +153,24 @@ fn require_replaceable(out: cli.File) {
 
 // Each core reads its own stretches of a plain file. Anything else has to be read in order.
 fn read_trees(path: Path?) -> Trees {
-  file = open_if_plain(path)
-    else return input.from_stream(io.reader_or_stdin(path), stream_stretch_bytes)
-  tree_file.read(file, file_stretch_bytes)
+  if path is some(named) { return read_named_trees(named) }
+  file = io.open_stdin() else return input.from_stream(io.stdin(), stream_stretch_bytes)
+  tree_file.read(file, file_stretch_bytes, :keep)
 }
 
-fn open_if_plain(path: Path?) -> io.File? {
-  named = path else return io.open_stdin()
-  if io.stat(named) is some(stat) and stat.kind is :file and stat.size > 0 {
-    io.open(named)
-  } else {
-    none
+// A log that's empty looks like a file that never has a size, as in /proc, until it has bytes.
+fn read_named_trees(path: Path) -> Trees {
+  if not has_size(path) {
+    var reader = io.reader(path)
+    if reader.fill(1) == 0 { return input.no_trees() }
+    if not has_size(path) { return input.from_stream(reader, stream_stretch_bytes) }
   }
+
+  tree_file.read(io.open(path), file_stretch_bytes, :drop_if_file_grows)
+}
+
+fn has_size(path: Path) -> Bool {
+  io.stat(path) is some(stat) and stat.kind is :file and stat.size > 0
 }
 
 // Only an index is replaced, so that a slip on the command line can't cost anyone their trees.

@@ -1022,7 +1022,15 @@ test "a log that's written over while a build waits is never cut within a line" 
   versions = [earlier, later, ""]
   with_shop(() => {
     write_file("log", earlier)
-    _ = run_while_writing("build log -o new", "log", later)
+
+    // By the last of these operations, the build is only looking at the size again and again.
+    _ = sim.pause_at_file_operation(
+      each(1..=30),
+      1m,
+      () => run_command("build log -o new"),
+      _ => write_file("log", later),
+    )
+
     saved = read_file_bytes("new") else samples.file_of("")
     expect versions.any(trees => saved == samples.file_of(trees))
   })

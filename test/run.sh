@@ -25,6 +25,8 @@ expect_text out 'cart db: 2 found, 1 failed (50.00%)'
 
 cat trees | expect_exit 0 "$PROGRAM" build - -o piped
 cmp index piped
+cat trees | expect_exit 0 "$PROGRAM" build /dev/stdin -o piped
+cmp index piped
 
 # A build that has saved its index has succeeded, even if it can't say so.
 echo 'cron(db)' | expect_exit 0 sh -c '"$PROGRAM" build - -o piped > /dev/full'

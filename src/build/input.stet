@@ -12,6 +12,8 @@ pub data Trees { legend: Legend, tapes: List<List<u8>> }
 // A file is read in pieces that are still in the cache when they're parsed.
 const piece_bytes = 128 << 10
 
+pub fn no_trees() -> Trees { Trees { legend: Register().legend(), tapes: [] } }
+
 // `fill(at, buffer)` reads that part of a file.
 pub fn from_file(
   size: Size,

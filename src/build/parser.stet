@@ -4,7 +4,7 @@ part scanner, proofs/scanner
 import ../rows { Edge, top }
 import ../syntax { bad_line, byte_order_mark, name_ends, separators }
 import ./blocks { with_room }
-import ./registry { Registry }
+import ./registry { Register, Registry }
 import ./tape
 
 // Each tape is a block of whole trees.
@@ -55,6 +55,23 @@ pub fn Parser.add_lines(edit self, padded: [u8]) {
 
 // Returns what it has parsed, and starts again.
 pub fn Parser.finish(edit self) -> Parsed { replace(edit @parsed, Parsed {}) }
+
+// Whether a line that has no line feed yet is the start of a tree that it doesn't have all of.
+pub fn could_go_on(line: [u8]) -> Bool {
+  // Only a root with no calls is a whole tree and the start of another.
+  if line.has('(') and line.count(byte => byte == '(') <= line.count(byte => byte == ')') {
+    return false
+  }
+
+  // Part of a character could become any that a name can have.
+  var text = line.trim_partial_char().list(), parser = Parser()
+  if text.size < line.size { text.push('x') }
+  with Registry = Register() {
+    parser.add_tree(text, 1) catch bad { return bad.column > text.size }
+  }
+
+  not parser.calls.is_empty()
+}
 
 fn Parser.add_plainly(edit self, lines: [u8]) {
   for line in lines[..lines.size - 1].split('\n') {
