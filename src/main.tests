@@ -737,6 +737,92 @@ test "only a value's last * is a wildcard, and a chain has none" with scenarios 
   })
 }
 
+const endpoints = """
+  web(GET/*(db!) GET/a(db))
+  web(GET/a(GET/*(db!)) GET/b(db db))
+  app(GET/*x(db!) GET/b(cart(db)))
+  app(GET/*(cart(db)) db)
+  cron
+  """
+
+fn hidden(pattern: Str) -> Text {
+  "callpath: {pattern} is a service's name, so it isn't taken as a pattern\n"
+}
+
+test "a service whose name ends in * is counted alone" with scenarios {
+  in_both_formats("GET/*(db!)\nGET/a(db)\nGET/b(db)\n", () => {
+    expect found_and_failed("db --under 'GET/*'") == (1, 1)
+    expect found_and_failed("db --not-under 'GET/*'") == (2, 0)
+  })
+}
+
+test "and every question takes it so, with a warning" with scenarios {
+  in_both_formats(endpoints, () => {
+    for (command, stdout) in [
+      (
+        "count index --under 'GET/*'",
+        """
+          db (under GET/*): 3 found, 2 failed (66.67%)
+          cart db (under GET/*): 1 found, 0 failed (0.00%)
+          GET/b db (under GET/*): 0 found
+
+          """,
+      ),
+      (
+        "upstream index db --not-under 'GET/*' --min-samples 2",
+        """
+          db (not under GET/*): 6 found, 1 failed (16.67%)
+
+          service  found  failed     rate  elsewhere  excess
+          GET/*x       1       1  100.00%      0.00%     0.8  too few samples (1 tree)
+          app          3       1   33.33%      0.00%     0.5
+          GET/a        1       0    0.00%     20.00%    -0.2  too few samples (1 tree)
+          cart         1       0    0.00%     20.00%    -0.2  too few samples (1 tree)
+          GET/b        3       0    0.00%     33.33%    -0.5
+          web          3       0    0.00%     33.33%    -0.5
+
+          best lead: none
+
+          """,
+      ),
+      (
+        "blame index db --under 'GET/*' --min-samples 2",
+        """
+          db (under GET/*): 3 found, 2 failed (66.67%)
+
+          caller  found  failed     rate
+          GET/*       2       2  100.00%
+          cart        1       0    0.00%  too few samples (1 tree)
+
+          most failures: GET/*, with 2 found, 2 failed (100.00%)
+          likeliest trouble: GET/*, with 2 found, 2 failed (100.00%)
+
+          """,
+      ),
+      (
+        "examples index db --under 'GET/**' --not-under 'GET/*' -n 9",
+        "3: app(GET/*x(db!) GET/b(cart(db)))\n",
+      ),
+    ] {
+      expect run_command(command, input: "db\ncart db\nGET/b db\n")
+        == CommandResult { stdout, stderr: hidden("GET/*") }
+    }
+  })
+}
+
+test "that warning comes as an unknown name's does, and only if another service is hidden"
+    with scenarios {
+  in_both_formats("*(db)\na*(db)\nab(db)\nc*(db)\n", () => {
+    expect run_command(
+      "count index dv --not-under '*' --not-under 'a*' --under 'a*' --under x"
+    ).stderr == warnings_of(["dv"]) + hidden("a*") + warnings_of(["x"]) + hidden("*")
+    expect run_command("count index --under 'a*'", input: "dv\ndb\n").stderr
+      == hidden("a*") + warnings_of(["dv"])
+    expect run_command("count index db --under 'c*'")
+      == printed("db (under c*): 1 found, 0 failed (0.00%)\n")
+  })
+}
+
 test "under a pattern is all but what's under none of its services, each named" (seed: u8)
     with scenarios {
   chain = each("db", "web db")
