@@ -128,8 +128,9 @@ test "a tree that lacks the chain isn't shown, whatever the index says" with sce
 
 fn check_examples(trees: [model.Tree], chain: [Text], choice: model.Choice) {
   var failing = "", others = ""
+  kept = model.kept(trees, chain, choice)
   for number, tree in trees {
-    found = model.kept([tree], chain, choice)
+    found = kept.filter(one => one.tree == number)
     edit lines = if found.any(one => one.failed) { failing } else { others }
     if not found.is_empty() { lines.add("{number + 1}: {tree.written()}\n") }
   }
@@ -820,6 +821,31 @@ test "that warning comes as an unknown name's does, and only if another service 
       == hidden("a*") + warnings_of(["dv"])
     expect run_command("count index db --under 'c*'")
       == printed("db (under c*): 1 found, 0 failed (0.00%)\n")
+  })
+}
+
+test "whatever a service is named, its row agrees with --under that name, and with a walk" (
+  seed: u8,
+  picks: (u8, u8, u8),
+) with scenarios {
+  values =
+    [picks.0, picks.1, picks.2].map(pick => copy model.odd_names[Int(pick) % model.odd_names.size])
+  trees = model.renamed(model.random_trees(seed, 40), [values[0], "db", values[1]])
+  in_both_formats(model.written(trees), () => {
+    rows = counts_and_marks(run_command("upstream index db --min-samples 0").stdout)
+    for row in rows {
+      (found, failed) = found_and_failed("db --under='{row.cut(' ').0}'")
+      expect row.cut(' ').1 == "{found} {failed} "
+    }
+
+    for value in values {
+      for choice in [model.Choice { under: [value] }, model.Choice { not_under: [value] }] {
+        kept = model.kept(trees, ["db"], choice)
+        expect found_and_failed("db{choice.written()}")
+          == (kept.size, kept.count(one => one.failed))
+        check_examples(trees, ["db"], choice)
+      }
+    }
   })
 }
 

@@ -41,6 +41,17 @@ pub fn random_trees(seed: Int, call_count: Size) -> List<Tree> {
   }))
 }
 
+// Names that could be taken for patterns, options or each other.
+pub const odd_names: List<Text> = ["*", "**", "a", "a*", "a**", "a*b", "é*", "-*", "--", "--help", "a=*"]
+
+// Gives each of the three services the name that's at its position.
+pub fn renamed(trees: [Tree], names: [Text]) -> List<Tree> {
+  trees.map(tree => {
+    service = Service.from_name(tree.name) else panic("generated trees have no others")
+    Tree { name: names[Int(service)], failed: tree.failed, calls: renamed(tree.calls, names) }
+  })
+}
+
 pub fn Tree.written(self) -> Text {
   calls = @calls.map(call => call.written()).join(" ")
   mark = if @failed { "!" } else { "" }
@@ -116,8 +127,12 @@ pub fn likeliest_trouble(all: [Caller], min_samples: Int) -> Text? {
 pub data Choice { under: List<Text> = [], not_under: List<Text> = [] }
 
 pub fn Choice.written(self) -> Text {
-  @under.map(value => " --under '{value}'").join("")
-    + @not_under.map(value => " --not-under '{value}'").join("")
+  @under.map(value => option("under", value)).join("")
+    + @not_under.map(value => option("not-under", value)).join("")
+}
+
+fn option(name: Str, value: Str) -> Text {
+  " --{name}{if value.starts_with("-") { "=" } else { " " }}'{value}'"
 }
 
 // Most longer lists of options would keep nothing.
@@ -136,14 +151,19 @@ pub fn each_choice() -> Choice {
 }
 
 pub fn kept(trees: [Tree], chain: [Text], choice: Choice) -> List<Occurrence> {
+  names = Set.of(names_in(trees))
   occurrences(trees, chain).filter(one => {
-    choice.under.all(value => one.is_under(value))
-      and not choice.not_under.any(value => one.is_under(value))
+    choice.under.all(value => one.is_under(value, names))
+      and not choice.not_under.any(value => one.is_under(value, names))
   })
 }
 
-fn Occurrence.is_under(self, value: Str) -> Bool {
-  if not value.ends_with("*") { return @callers.has(value) }
+pub fn names_in(trees: [Tree]) -> List<Text> {
+  trees.flat_map(tree => names_in(tree.calls) + [tree.name])
+}
+
+fn Occurrence.is_under(self, value: Str, names: Set<Text>) -> Bool {
+  if names.has(value) or not value.ends_with("*") { return @callers.has(value) }
   @callers.any(name => name.bytes.first_items(value.size - 1) == value.bytes[..value.size - 1])
 }
 

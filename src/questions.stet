@@ -147,8 +147,13 @@ fn Index.names(self) -> [Text] {
 
 // Returns the services that a name or a pattern in a filter stands for.
 pub fn Index.services_matching(self, term: Str) -> List<u32> {
+  // A service's name matches that service alone, however it ends.
+  claim if @service_named(term) is some(service) {
+    result == [service] and @names().get(service) is some(name) and name == term
+  }
+
   // A pattern matches just the services that begin with what comes before its last `*`.
-  claim if term.ends_with("*") {
+  claim if @service_named(term) is none and term.ends_with("*") {
     every service: u32 {
       result.has(service)
         == (@names().get(service) is some(name)
