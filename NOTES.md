@@ -2,7 +2,6 @@
 
 ## Open questions about the spec
 - **Is a last line of just `cron` a tree that "was there", if the log then grows by its line feed?** It's taken not to be, as the ticket says to leave out a line that could go on if the file grows at all. So rule 12 doesn't cover it, and the next build has it.
-- **How should the options name a service whose own name ends in `*`?** Any value that ends in `*` is a pattern, whatever the index holds. So with services `ads*` and `ads-v1`, `--under 'ads*'` means both, and isn't the `--under` that rule 9 compares with the row for `ads*`. That's `--under 'ads**'`, unless another name begins with `ads*` too, and then no value picks out the one service. Letting an exact name win would mend that, but one stray name in the trees would then change what a pattern means.
 - **Does a pattern's one second apply to the first format?** It's taken not to, as that format was allowed to be slow with `--under` and `--not-under`. A pattern takes as long there as a name does.
 
 ## Rules that must always hold
@@ -14,7 +13,7 @@
 6. A bad line or a damaged index gets me an error, never a wrong number.
 7. A build that fails leaves my old index as it was, and no command overwrites my trees.
 8. A build that's given no trees leaves my files as they were.
-9. An occurrence counts exactly once for each service above it, however often that service is there, and for no other. So a service's row in `upstream` agrees with `--under` it, and `--under` and `--not-under` it add up to the whole.
+9. An occurrence counts exactly once for each service above it, however often that service is there, and for no other. So whatever a service is named, its row in `upstream` agrees with `--under` that name, and `--under` and `--not-under` it add up to the whole.
 10. A service with fewer than `--min-samples` different trees is never the best lead.
 11. An occurrence that's under several of a pattern's services is counted once.
 12. A log that keeps growing gives only whole trees that were written, and loses none that was there when the build began.
@@ -26,7 +25,7 @@
 - A caller is the service that directly called the chain's first one, unless `--back` asks for one further up.
 - A tree is one sample for each caller that has the chain under it at that distance, however often and by whatever paths, failed or not. Two lines with the same text are two trees.
 - The number in `too few samples (1000 trees)` has no commas, like the rest of `blame`'s numbers. `(N more)` and `(no caller)` are never marked.
-- A name is any UTF-8 without spaces, commas, parentheses, `!`, control characters or marks that change the direction of text. Names are compared byte for byte. One that begins with `-` needs `--` before it on a command line.
+- A name is any UTF-8 without spaces, commas, parentheses, `!`, control characters or marks that change the direction of text. Names are compared byte for byte. One that begins with `-` needs `--` before it on a command line, or `=` as an option's value, as in `--under=-x`.
 - Commas count as spaces, `a()` is `a`, and a byte-order mark at the start of a tree's line is skipped. Trees are rebuilt with single spaces.
 - Blank lines are skipped and get no number, so in a file with none, a tree's number is its line's.
 - The first bad line stops a build, with its line and its column in bytes. The first bad chain on standard input stops `count`.
@@ -48,12 +47,12 @@
 - Occurrences that begin too near a root to have the caller that's asked for are listed as `(no caller)`, which is never named.
 - Examples are the first that the index's order gives, and not a random sample or the earliest trees.
 - An occurrence is *under* each service between its chain's first call and the root. The chain's own calls don't count, but the same service further up does.
-- A value of `--under` or `--not-under` that ends in `*` is a *pattern*. It matches every service whose name begins with what comes before that `*`, byte for byte. Any other `*`, and any in a chain, is part of a name.
+- A value of `--under` or `--not-under` that ends in `*` is a *pattern*, unless it's exactly the name of a service in the index. A pattern matches every service whose name begins with what comes before that `*`, byte for byte. Any other `*`, and any in a chain, is part of a name.
 - An occurrence is under a pattern if it's under at least one service that the pattern matches. So it's under `*` unless its chain begins at a root.
 - It's *kept* if it's under every `--under` and no `--not-under`, and one service can satisfy several of them. Every figure, sample, title and example goes by the kept ones alone, as do rules 1 and 4.
 - `count`'s line shows each `--under` and then each `--not-under`, as written and in the order given, and twice if it was given twice.
 - Their value is exactly one name or pattern, so even a space or a comma beside it is a wrong command line.
-- Each name or pattern in those options that matches no service gets one warning, after the chain's. With chains on standard input, it comes once, before any answer. An unknown `zip*` in both the chain and an option gets two, one as a name and one as a pattern.
+- Each name or pattern in those options that matches no service gets one warning, after the chain's. So does a name that as a pattern would have matched another service too. With chains on standard input, it comes once, before any answer. An unknown `zip*` in both the chain and an option gets two, one as a name and one as a pattern.
 - `blame` and `upstream` have rows for services, and none for a pattern.
 - `upstream`'s rows go by most excess and then by name. The best lead is the first, listed or not, with enough trees, an excess of at least 1, and at least twice the failure rate of the other occurrences. Both go by exact values, so an excess that's printed as `1.0` may be too little.
 - An excess is printed with halves rounded away from zero, and never as `-0.0`.

@@ -104,6 +104,8 @@ A value of `--under` or `--not-under` that ends in `*` is a pattern. It matches 
 
 An occurrence is under a pattern if it's under at least one of those services, and counts once even if it's under several. `blame` and `upstream` still have a row for each service. A pattern that matches no service gets a warning, and nothing is under it. There are no other wildcards: `'*-v1'` is a name, and so is `'ads*'` in a chain.
 
+A service whose own name ends in `*` hides that pattern. If the index has a service named `GET/*`, then `--under 'GET/*'` means that one alone, and the same goes for `*`. You get a warning if the pattern would have matched another service too.
+
 ## How it works
 All the calls are sorted by the chain of callers above them, so every occurrence of a chain lies in one stretch. For each call the index keeps a label and at most two bits of shape. The label only says which of its caller's callees it is, so it takes three or four bits in a typical fleet. Beside those are a list of the failures, and directories of counts: one for each 2,048 calls, and one for each distinct path of callers. Going from one service of a chain to the next takes two binary searches in a directory, and never visits the chain's occurrences.
 
@@ -190,7 +192,7 @@ The numbers are those of the rules in NOTES.md. The proofs are about the answers
 - Only tested: that each occurrence is put under the right caller, counting a caller's different trees, the callers' order, and laying out and marking the table.
 
 **Being under a service or a pattern (rules 9 and 11)** is only tested as a whole, against a walk.
-- Proved, given the index's names: a pattern matches just the services that begin with what comes before its last `*`. Any other value matches no service but the one with that name, though it's only tested that it finds that one.
+- Proved, given the index's names: a value that's found among them matches the service with that name alone, however it ends. It's only tested that a name that's there is found. Any other value that ends in `*` matches just the services that begin with what comes before that, and the rest match no service of another name.
 - Proved, given the index's paths of callers and the services that each option matches: a path passes just if it has a service of every `--under`, at any distance, and none of any `--not-under`.
 - Proved, given where a chain ends and how long it is: a place where it ends is kept, once, just if the path above the chain's first call passes.
 - Proved of one step in `upstream`: merging the groups of occurrences that are under a service loses none, adds none and leaves none twice.

@@ -14,8 +14,37 @@ pub Filter is cli.Cli {
 // A service's name, or a pattern, which is spelled as a name that ends in `*`.
 pub type Term = Text where syntax.as_name(it) is not none, "has to be one service's name"
 
-// Returns what a pattern's services begin with, or none if the term is a name.
+// Returns what a pattern's services begin with, or none if the term isn't spelled as one.
 pub fn prefix_of(term: Str) -> Str? { term.strip_suffix("*") }
+
+// What a term stands for in one index.
+pub type Services = named(Text) | starting_with(Text)
+
+// A service that has the term as its very name hides the pattern.
+pub fn meaning_of(term: Str, is_a_name: Bool) -> Services {
+  if not is_a_name and prefix_of(term) is some(prefix) {
+    :starting_with(prefix)
+  } else {
+    :named(term)
+  }
+}
+
+pub inline fn Services.has(self, name: [u8]) -> Bool {
+  match self {
+    :named(only) => name == only.bytes
+    :starting_with(prefix) => name.starts_with(prefix)
+  }
+}
+
+// What a filter stands for in one index.
+pub data Conditions { under: List<Services> = [], not_under: List<Services> = [] }
+
+pub fn Filter.conditions(self, is_a_name: pure fn(Str) -> Bool) -> Conditions {
+  Conditions {
+    under: @under.map(term => meaning_of(term, is_a_name(term))),
+    not_under: @not_under.map(term => meaning_of(term, is_a_name(term))),
+  }
+}
 
 pub fn Filter.is_empty(self) -> Bool { @under.is_empty() and @not_under.is_empty() }
 

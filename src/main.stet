@@ -298,7 +298,7 @@ fn count_each_line(index: Index, filter: Filter) {
     var printed = 0
     for (at, name) in answers.unknown {
       print(answers.text[printed..at])
-      warn_of_unknown("named {name}")
+      warn(no_service("named {name}"))
       printed = at
     }
 
@@ -319,21 +319,26 @@ fn print_trees(index: Index, numbers: [Int]) {
   }
 }
 
-// Warns of a chain's unknown name, and then once of each other term that matches no service.
+// Warns of a chain's unknown name, and then once of each other term that matches no service, or
+// hides a pattern.
 fn warn_of_slips(index: Index, in_chain: Str?, filter: Filter) {
-  var unknown = Set<Text>()
-  if in_chain is some(name) { unknown.add("named {name}") }
+  var warnings = Set<Text>()
+  if in_chain is some(name) { warnings.add(no_service("named {name}")) }
   for term in filter.terms() {
-    if not index.services_matching(term).is_empty() { continue }
-    unknown.add(if filters.prefix_of(term) is none { "named {term}" } else { "matching {term}" })
+    if index.hides_pattern(term) {
+      warnings.add("{term} is a service's name, so it isn't taken as a pattern")
+    } else if index.services_matching(term).is_empty() {
+      relation = if filters.prefix_of(term) is none { "named" } else { "matching" }
+      warnings.add(no_service("{relation} {term}"))
+    }
   }
 
-  for description in unknown { warn_of_unknown(description) }
+  for warning in warnings { warn(warning) }
 }
 
-fn warn_of_unknown(description: Str) {
-  io.print_error("callpath: no tree has a service {description}")
-}
+fn no_service(description: Str) -> Text { "no tree has a service {description}" }
+
+fn warn(warning: Str) { io.print_error("callpath: {warning}") }
 
 fn print(text: [u8]) {
   claim if succeeds { io.printed() == text }

@@ -720,21 +720,21 @@ test "not even * matches anything in an index of no trees" with scenarios {
 }
 
 test "only a value's last * is a wildcard, and a chain has none" with scenarios {
-  (question, found) = each(
-    ("db --under 'a*'", 4),
-    ("db --under 'a**'", 2),
-    ("db --under 'a*b'", 1),
-    ("db --under '**'", 1),
-    ("db --under '*'", 7),
-    ("db --not-under '*'", 1),
-    ("db --under 'é*'", 1),
-    ("'a*' db", 1),
-    ("'*'", 1),
+  (question, found, warning) = each(
+    ("db --under 'a*'", 1, hidden("a*")),
+    ("db --under 'a**'", 2, ""),
+    ("db --under 'a*b'", 1, ""),
+    ("db --under '**'", 1, ""),
+    ("db --under '*'", 1, hidden("*")),
+    ("db --not-under '*'", 7, hidden("*")),
+    ("db --under 'é*'", 1, ""),
+    ("'a*' db", 1, ""),
+    ("'*'", 1, ""),
   )
   in_both_formats("a(db)\na*(db)\na*b(db)\nab(db)\n*(db)\néa(db)\nèa(db)\ndb\n", () => {
     expect found_and_failed(question) == (found, 0)
     examples = run_command("examples index {question} -n 9")
-    expect examples.stdout.lines().size == found and examples.stderr == ""
+    expect examples.stdout.lines().size == found and examples.stderr == warning
   })
 }
 

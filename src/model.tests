@@ -42,7 +42,9 @@ pub fn random_trees(seed: Int, call_count: Size) -> List<Tree> {
 }
 
 // Names that could be taken for patterns, options or each other.
-pub const odd_names: List<Text> = ["*", "**", "a", "a*", "a**", "a*b", "é*", "-*", "--", "--help", "a=*"]
+pub const odd_names: List<Text> = [
+  "*", "**", "a", "a*", "a**", "a*b", "é*", "-*", "--", "--help", "a=*",
+]
 
 // Gives each of the three services the name that's at its position.
 pub fn renamed(trees: [Tree], names: [Text]) -> List<Tree> {

@@ -5,7 +5,7 @@ import parallel
 import ./blame { is_settled }
 import ./census { Census }
 import ./chains { Chain }
-import ./filters { Filter }
+import ./filters { Conditions, Filter }
 import ./format { Unreadable, magic }
 import ./index/callers
 import ./index/catalog { Catalog }
@@ -167,13 +167,27 @@ pub fn Index.services_matching(self, term: Str) -> List<u32> {
     every service in result { @names().get(service) is some(name) and name == term }
   }
 
-  prefix = filters.prefix_of(term) else return [@service_named(term) else return []]
+  named = @service_named(term)
+  :starting_with(prefix) =
+    filters.meaning_of(term, named is not none) else return [named else return []]
   var services = List<u32>()
   for at, name in @names() {
     if not name.is_empty() and name.starts_with(prefix) { services.push(u32(at)) }
   }
 
   services
+}
+
+// Whether the term is a service's name, and as a pattern would have matched another service too.
+pub fn Index.hides_pattern(self, term: Str) -> Bool {
+  filters.prefix_of(term) is some(prefix)
+    and @service_named(term) is not none
+    and @names().any(name => name != term and not name.is_empty() and name.starts_with(prefix))
+}
+
+fn Index.conditions_of(self, sieve: Sieve?) -> Conditions {
+  sifter = sieve else return Conditions {}
+  sifter.filter.conditions(term => @service_named(term) is not none)
 }
 
 fn Index.paths(self) -> Paths {
@@ -370,13 +384,13 @@ fn Index.routes(self, chain: Chain, min_samples: Size, paths: Paths, sieve: Siev
 // Each tree is read back from its line, which shares no code with finding it.
 pub fn Index.examples(self, chain: Chain, limit: Size, sieve: Sieve? = none) -> List<Example> {
   claim if succeeds {
-    every example in result { chain.is_in(example.line, sieve?.filter else Filter {}) }
+    every example in result { chain.is_in(example.line, @conditions_of(sieve)) }
   }
 
-  trees = @trees_with(chain, limit, sieve)
+  (trees, conditions) = (@trees_with(chain, limit, sieve), @conditions_of(sieve))
   var found = List<Example>()
   for at, line in take @lines(trees) {
-    if not chain.is_in(line, sieve?.filter else Filter {}) { fail Unreadable.inconsistent }
+    if not chain.is_in(line, conditions) { fail Unreadable.inconsistent }
     found.push(Example { tree: trees[at], line })
   }
 
