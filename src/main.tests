@@ -72,6 +72,23 @@ test "count reads chains from standard input, up to the first bad one" with scen
   })
 }
 
+test "count skips a spreadsheet's empty row, but counts its line" with scenarios {
+  in_both_formats(endpoints, () => {
+    expect run_command("count index", input: ",\napp,db\n , ,\t,\r\nGET/*,db,\ncron\n,,")
+      == printed("""
+        app db: 1 found, 0 failed (0.00%)
+        GET/* db: 2 found, 2 failed (100.00%)
+        cron: 1 found, 0 failed (0.00%)
+
+        """)
+    expect run_command("count index", input: ",\n,,\ndb!\n")
+      == refused("line 3: a chain is just services' names, with spaces between them")
+
+    alone = run_command("count index ,")
+    expect alone.exit_code == 2 and alone.stderr.contains("a chain needs at least one service")
+  })
+}
+
 test "count answers chains as they arrive, and numbers their lines from the first" with scenarios {
   with_shop(() => {
     process = start_command("count index")
