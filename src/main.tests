@@ -89,6 +89,20 @@ test "count skips a spreadsheet's empty row, but counts its line" with scenarios
   })
 }
 
+test "to count, a line that build skips is the same as an empty one" (gaps: List<List<u8>>)
+    with scenarios {
+  command = "count index{each("", " --under web")}"
+  blanks = gaps.map(picks => picks.map(pick => [",", " ", "\t", "\r"][pick % 4]).join(""))
+  in_both_formats(shop, () => {
+    expect run_command("build - -o new", input: blanks.join("\n"))
+      == refused("-: there are no trees to index")
+    for ending in ["", "\ndb!"] {
+      expect run_command(command, input: blanks.join("\ncart,db\n") + ending)
+        == run_command(command, input: blanks.map(_ => "").join("\ncart,db\n") + ending)
+    }
+  })
+}
+
 test "count answers chains as they arrive, and numbers their lines from the first" with scenarios {
   with_shop(() => {
     process = start_command("count index")
