@@ -40,7 +40,7 @@
 - A command stops with an error if its index's size or time changes while it's being read, as under `cp`. A build replaces the file whole, and disturbs no reader.
 - `trees` with no numbers stops with an error if the index has 2^29 or more different pairs of caller and callee, where each service that's ever a root counts as a pair. It also stops at a batch of neighboring trees (at most 16,384, and fewer if the average tree is large) with more than 2^32 - 2 calls. What it has printed by then is whole trees, in order. Trees that are asked for by number have neither limit.
 - `blame` and `upstream` call the index damaged, and print nothing, if the occurrences that they found don't add up to the chain's count. So does `examples` if a tree that it found has no occurrence that's kept.
-- On standard input, `count` skips a byte-order mark only at the start of the first line.
+- On standard input, `count` skips a line of only commas and spaces, which still counts in an error's line number. It skips a byte-order mark only at the start of the first line.
 - A chain with a service that no tree has is found 0 times. That gets a warning on standard error, and isn't a failure.
 - Callers are listed by most failures and then by name, and a tie for either title goes to the first of them. Both are chosen from all the callers, listed or not.
 - The caller with the most failures is given however few samples it has, as that's a count and not a judgment.

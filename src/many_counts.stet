@@ -43,7 +43,7 @@ fn Answers.add_line<E>(
   answer: fn(Chain) -> (Tally, Text?) fails E,
 ) -> Bool {
   @line_count += 1
-  if line.trim().is_empty() { return true }
+  if line.trim().is_empty() or line.trim_chars(separators).is_empty() { return true }
   chain = chains.parse(line) catch e {
     @bad_line = e
     return false
