@@ -171,6 +171,8 @@ Counting trees uses one core, and takes up to 2 µs for each call that's climbed
 
 Each further `--under` is one more pass over the paths, at about 3 ms for each million. A pattern is one such pass, however many services it matches, so it takes about as long as a name in either format.
 
+Chains that arrive together on standard input share the work if they end on the same paths, as they do behind a proxy. With 2 million trees of 3,000 services and `proxy` between each caller and callee, counting every service with either option takes 0.5 s and 270 MB. A program that waits for each answer before it sends the next chain gets none of that sharing.
+
 ## What's proved, and what's tested
 The numbers are those of the rules in NOTES.md. The proofs are about the answers that are given. These are only tested, for every rule:
 - that a good index gets an answer, and not an error
@@ -218,4 +220,4 @@ The numbers are those of the rules in NOTES.md. The proofs are about the answers
 - Only tested: no file of trees starts with those seven bytes, blank lines count as no trees, and a build that's killed, loses power or meets a failing disk leaves the old index or the new one. It may be the new one even after an error, if the disk fails at the very end of the save.
 - Not covered: trees that another program puts at the output after the last check, while the new index is being synced and renamed.
 
-On generated trees, the tests compare what each command prints with a plain walk or with the originals, and the parser and the search with the first format's. test/shapes.sh compares each command with a walk on fleets of six shapes. test/large.sh tries each on two million trees, and on one that's a million calls deep. test/deep.sh looks upstream through a million different services, and matches them all with one pattern. test/growing.sh builds from a log that a real writer is adding to.
+On generated trees, the tests compare what each command prints with a plain walk or with the originals, and the parser and the search with the first format's. test/shapes.sh compares each command with a walk on fleets of six shapes. test/large.sh tries each on two million trees, and on one that's a million calls deep. test/deep.sh looks upstream through a million different services, and matches them all with one pattern. test/mesh.sh times counts behind a proxy, and compares them with a walk. test/growing.sh builds from a log that a real writer is adding to.

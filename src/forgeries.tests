@@ -22,13 +22,17 @@ pub fn forged(take file: List<u8>, at: Size, byte: u8) -> List<u8> {
   file
 }
 
-fn look_upstream(edit searcher: Searcher<InMemory>, chain: [u32]) {
+fn not_under_c(edit searcher: Searcher<InMemory>) -> Sieve {
   catalog = searcher.catalog
   paths = runs.paths_of(edit searcher)
-  sieve = Sieve(Filter { not_under: ["c"] }, paths, name => {
+  Sieve(Filter { not_under: ["c"] }, paths, name => {
     catalog.graph.services_named([Text(name)]) else []
   })
+}
 
+fn look_upstream(edit searcher: Searcher<InMemory>, chain: [u32]) {
+  catalog = searcher.catalog
+  sieve = not_under_c(edit searcher)
   found = runs.find_kept(edit searcher, chain, sieve)
   var routes = Routes(searcher.routes_of(found), chain.size, sieve.paths, 30)
   var census = Census(copy searcher, catalog.tree_count(), catalog.call_count())
@@ -82,6 +86,23 @@ test "and so it is with each byte a little off" {
   set_time_limit(120s)
   (file, change) = (file_of(sample), each(u8(1), 255))
   for at, byte in file { ask_everything(forged(file, at, byte +% change)) }
+}
+
+test "and where many chains are sifted together" {
+  file = file_of("a(p(x y!))\nc(p(x z))\nd(p(z! y))\n")
+  change = each(u8(1), 16, 255)
+  for at, byte in file {
+    bytes = forged(file, at, byte +% change)
+    catalog = catalog_of(bytes) catch Unreadable(_) { continue }
+    var searcher = Searcher { catalog, source: InMemory { bytes } }
+    sieve = not_under_c(edit searcher) catch Unreadable(_) { continue }
+    chains = List.filled_by(catalog.graph.names.size - 1, service => [u32(service + 1)])
+    _ = runs.tally_each_kept(
+      edit searcher,
+      chains.map(chain => chain[..]),
+      sieve,
+    ) catch Unreadable(_) {}
+  }
 }
 
 test "a catalog that doesn't agree with itself is refused" {

@@ -73,30 +73,25 @@ pub fn Directory.answer(
   edit searcher: Searcher<InMemory>,
   sieve: Sieve? = none,
 ) -> Answers {
-  // Sifting takes far longer than finding a chain, so those are answered one at a time.
-  if sieve is some(sifter) {
-    return answer_plainly(text, sifter.filter, chain => {
-      services = searcher.catalog.graph.services_named(chain.names)
-        else return (Tally {}, @unknown_name(chain))
-      found = runs.find_kept(edit searcher, services, sifter)
-      (searcher.tally(found), none)
-    })
-  }
-
+  filter = sieve?.filter else Filter {}
+  (all_lines, options) = (text.lines(), filter.written())
   var answers = Answers {}
   answers.text.reserve(2 * text.size)
-  for lines in text.lines().chunks(lines_per_search) {
+
+  // The more chains are sifted together, the more work they share.
+  for lines in all_lines.chunks(if sieve is none { lines_per_search } else { all_lines.size + 1 }) {
     var services = List<u32>()
     spans = lines.map(line => @read_chain(line, edit services))
     known = spans.map(span => services[span.start..span.end])
-    for at, tally in searcher.tally_each(known) {
+    tallies = match sieve {
+      none => searcher.tally_each(known)
+      some(sifter) => runs.tally_each_kept(edit searcher, known, sifter)
+    }
+
+    for at, tally in tallies {
       if not known[at].is_empty() {
-        answers.add_known(known[at], tally, searcher.catalog.graph.names)
-      } else if not answers.add_line(
-        lines[at],
-        Filter {},
-        named => (Tally {}, @unknown_name(named)),
-      ) {
+        answers.add_known(known[at], options, tally, searcher.catalog.graph.names)
+      } else if not answers.add_line(lines[at], filter, named => (Tally {}, @unknown_name(named))) {
         return answers
       }
     }
@@ -105,7 +100,7 @@ pub fn Directory.answer(
   answers
 }
 
-fn Answers.add_known(edit self, chain: [u32], tally: Tally, names: [Text]) {
+fn Answers.add_known(edit self, chain: [u32], options: Str, tally: Tally, names: [Text]) {
   @line_count += 1
   for service in chain {
     @text.extend(names[service])
@@ -113,6 +108,7 @@ fn Answers.add_known(edit self, chain: [u32], tally: Tally, names: [Text]) {
   }
 
   @text.pop()
+  @text.extend(options)
   add_summary(tally, edit @text)
 }
 
