@@ -1,17 +1,28 @@
 #!/bin/sh
-# Has the built program, $PROGRAM, print most of two million trees as examples. It runs in an empty
-# folder.
+# Has the built program, $PROGRAM, print most of two million trees as examples, and compares them
+# with a walk. It runs in an empty folder.
 set -eu
 export LC_ALL=C
 
-# Writes 20,000 trees of about 70 calls each. The index has a hundred copies of them.
+# Writes 20,000 trees of about 70 calls each. For each question, it notes the occurrence in each
+# tree that the index has first: 0 if it failed or else 1, and then its callers, nearest first.
 awk '
-  function call(name, depth,    count, i) {
-    printf "%s%s", name, rand() < 0.01 ? "!" : ""
-    count = depth < 6 ? int(rand() * 4.5) : 0
+  function note(question, key) {
+    if (!(question in first) || key < first[question]) first[question] = key
+  }
+
+  function call(name, above,    failed, key, count, i) {
+    failed = rand() < 0.01
+    printf "%s%s", name, failed ? "!" : ""
+    key = !failed " " above
+    if (name == "a") note("plain", key)
+    if (name == "a" && above ~ /^bc/) note("longer", key)
+    if (name == "a" && above ~ /d/ && above !~ /e/) note("sifted", key)
+
+    count = length(above) < 6 ? int(rand() * 4.5) : 0
     for (i = 0; i < count; i++) {
       printf i ? " " : "("
-      call(substr("abcdefgh", 1 + int(rand() * 8), 1), depth + 1)
+      call(substr("abcdefgh", 1 + int(rand() * 8), 1), name above)
     }
 
     if (count) printf ")"
@@ -19,8 +30,29 @@ awk '
 
   BEGIN {
     srand(1)
-    for (tree = 0; tree < 20000; tree++) { call("w", 0); print "" }
+    for (tree = 1; tree <= 20000; tree++) {
+      split("", first)
+      call("w", "")
+      print ""
+      for (question in first) print first[question], tree > question
+    }
   }' > trees
 
+# The index has a hundred copies of them.
 for _ in $(seq 100); do cat trees; done | "$PROGRAM" build - -o index > out
-[ "$(timeout 30 "$PROGRAM" examples index a -n 2000000 | wc -l)" = "$(grep -c a trees)00" ]
+
+# Takes a question's name, how many trees to ask for, and the question.
+check() {
+  echo "checking $*"
+  awk '{ for (copy = 0; copy < 100; copy++) print $1, $2, $3 + 20000 * copy }' "$1" |
+    sort -k 1,2 -k 3n | sed -n "1,$2p" | sort -k 1,1 -k 3n |
+    awk 'NR == FNR { line[NR % 20000] = $0; next } { print $3 ": " line[$3 % 20000] }' trees - |
+    cksum > expected
+  shift
+  { timeout 30 "$PROGRAM" examples index -n "$@" || echo "exit $?"; } | cksum | cmp - expected
+}
+
+check plain 2000000 a
+check plain 700001 a
+check longer 2000000 c b a
+check sifted 2000000 a --under d --not-under 'e*'
