@@ -1,5 +1,5 @@
-// Prints every tree. In each round, every stage works on its own batches, the batches that have
-// left the last stage are spelled out, and the text of the round before is printed.
+// Visits every tree. In each round, every stage works on its own batches, the batches that have
+// left the last stage are made into *products*, such as text, and the last round's are delivered.
 import io
 import parallel
 import ../format { Unreadable }
@@ -14,14 +14,14 @@ import ./stages { Batch, Stage, Tables }
 import ./tokens
 import ./unpacked
 
-const texts_per_round = 12
-const batches_per_text = 2
-const batches_per_round = texts_per_round * batches_per_text
+const products_per_round = 12
+const batches_per_product = 2
+const batches_per_round = products_per_round * batches_per_product
 
 // A text's buffer is kept from round to round, and `size` is how much of it is in use.
 type Spelled { buffer: List<u8> = [], size: Size = 0 }
 
-type Job = advance(Stage, List<Batch>) | spell(List<Batch>, Spelled)
+type Job<P> = advance(Stage, List<Batch>) | finish(List<Batch>, P)
 
 pub type Listing { stages: List<Stage>, tables: Tables }
 
@@ -44,59 +44,77 @@ pub fn Listing.print(
   calls_per_batch: Size,
   print: nonblocking fn([u8]) fails io.Error,
 ) {
-  if catalog.tree_count() == 0 { return }
   Listing { stages, tables } = take self
   speller = Speller(catalog.graph.names, tables.callees)
+  run_stages(
+    stages,
+    tables,
+    catalog,
+    calls_per_batch,
+    Spelled {},
+    (batches, edit text) => {
+      text.size = 0
+      for batch in batches {
+        text.size = speller.write(batch, edit text.buffer, text.size)
+      }
+    },
+    (edit text) => print(text.buffer[..text.size]),
+  )
+}
 
+// Products are delivered in the order of their trees, and are then used again.
+fn run_stages<P: Copy + Owned>(
+  take stages: List<Stage>,
+  tables: Tables,
+  catalog: Catalog,
+  calls_per_batch: Size,
+  empty: P,
+  make: pure fn([Batch], edit P) fails Unreadable,
+  deliver: nonblocking fn(edit P) fails io.Error,
+) {
+  if catalog.tree_count() == 0 { return }
   trees_per_batch = max(calls_per_batch / (catalog.call_count() / catalog.tree_count()), 1)
   batches = Span { start: 0, end: catalog.tree_count() }.pieces(trees_per_batch)
   round_count = batches.size.ceil_div(batches_per_round) + stages.size + 1
-  var jobs = List<Job>(), texts = List.filled(texts_per_round, Spelled {}), waiting = batches[..]
+  var jobs = List<Job<P>>()
+  var products = List.filled(products_per_round, empty)
+  var waiting = batches[..]
   for stage in take stages { jobs.push(:advance(stage, [])) }
-  jobs.grow_by(texts_per_round, :spell([], Spelled {}))
+  jobs.grow_by(products_per_round, :finish([], empty))
   for _ in 0..round_count {
     starting = waiting.first_items(batches_per_round)
     waiting = waiting[starting.size..]
-    pass_along(starting, edit jobs, edit texts)
+    pass_along(starting, edit jobs, edit products)
     _ = parallel.both_complete(
-      () => for text in texts { print(text.buffer[..text.size]) },
-      () => jobs.parallel_each((_, edit job) => job.run(tables, speller)),
+      () => for edit product in products { deliver(edit product) },
+      () => jobs.parallel_each((_, edit job) => match edit job {
+        :advance(stage, held) => stage.advance(edit held, tables)
+        :finish(held, product) => make(held, edit product)
+      }),
     )
   }
 }
 
 // Gives each job what the one before it has finished, and the first stage these trees.
-fn pass_along(starting: [Span], edit jobs: [Job], edit texts: [Spelled]) {
+fn pass_along<P: Owned>(starting: [Span], edit jobs: [Job<P>], edit products: [P]) {
   var batches = List<Batch>()
   for edit job in jobs {
-    if edit job is :spell(finished, _) { batches.append(finished.take()) }
+    if edit job is :finish(finished, _) { batches.append(finished.take()) }
   }
 
   batches.grow_to(starting.size, Batch {})
   batches.truncate(starting.size)
   for at, trees in starting { batches[at].restart(trees.size()) }
 
-  var spelled = 0
+  var made = 0
   for edit job in jobs {
     match edit job {
       :advance(_, held) => swap(edit held, edit batches)
-      :spell(held, text) => {
-        rest = batches.split_off(min(batches_per_text, batches.size))
+      :finish(held, product) => {
+        rest = batches.split_off(min(batches_per_product, batches.size))
         held = replace(edit batches, rest)
-        swap(edit text, edit texts[spelled])
-        spelled += 1
-      }
-    }
-  }
-}
-
-fn Job.run(edit self, tables: Tables, speller: Speller) {
-  match edit self {
-    :advance(stage, batches) => stage.advance(edit batches, tables)
-    :spell(batches, text) => {
-      text.size = 0
-      for batch in batches {
-        text.size = speller.write(batch, edit text.buffer, text.size)
+        swap(edit product, edit products[made])
+        made += 1
       }
     }
   }
