@@ -97,11 +97,15 @@ test "and where many chains are sifted together" {
     var searcher = Searcher { catalog, source: InMemory { bytes } }
     sieve = not_under_c(edit searcher) catch Unreadable(_) { continue }
     chains = List.filled_by(catalog.graph.names.size - 1, service => [u32(service + 1)])
-    _ = runs.tally_each_kept(
+    tallies = runs.tally_each_kept(
       edit searcher,
       chains.map(chain => chain[..]),
       sieve,
-    ) catch Unreadable(_) {}
+    ) catch Unreadable(_) {
+      continue
+    }
+
+    expect tallies.size == chains.size
   }
 }
 
