@@ -59,6 +59,10 @@ fn ask_everything(file: [u8]) {
     ) catch Unreadable(_) {}
 
     look_upstream(edit searcher, chain) catch Unreadable(_) {}
+    if chain.size == 1 {
+      _ = listing.picked_from(file, found, 3, 100) catch Unreadable(_) {}
+    }
+
     trees = examples.trees_with(edit searcher, found, 3) catch Unreadable(_) { continue }
     expect trees.all(tree => tree < catalog.tree_count())
   }

@@ -4,10 +4,11 @@ import io
 import parallel
 import ../format { Unreadable }
 import ../index/catalog { Catalog }
-import ../index/search { Searcher }
+import ../index/search { Calls, Searcher }
 import ../index/source { Source }
 import ../span { Span }
 import ./limits { Limits }
+import ./picks { Pick, Picks, Ranker }
 import ./plan { Plan }
 import ./speller { Speller }
 import ./stages { Batch, Stage, Tables }
@@ -23,7 +24,7 @@ type Spelled { buffer: List<u8> = [], size: Size = 0 }
 
 type Job<P> = advance(Stage, List<Batch>) | finish(List<Batch>, P)
 
-pub type Listing { stages: List<Stage>, tables: Tables }
+pub type Listing { stages: List<Stage>, tables: Tables, numbers: List<u32> }
 
 // Reads all that it takes to print the trees. `fill(at, buffer)` reads part of the file.
 pub fn read<S: Source>(
@@ -34,8 +35,9 @@ pub fn read<S: Source>(
   callees = tokens.callees_in(searcher.catalog.graph, limits)
   var all_rows = unpacked.read(searcher.catalog, fill)
   all_rows.mark_failures(edit searcher)
-  Plan { stages, places } = plan.of(edit searcher, all_rows.starts)
-  Listing { stages, tables: Tables { rows: take all_rows.bytes, callees, places, limits } }
+  Plan { stages, places, numbers } = plan.of(edit searcher, all_rows.starts)
+  tables = Tables { rows: take all_rows.bytes, callees, places, limits }
+  Listing { stages, tables, numbers }
 }
 
 pub fn Listing.print(
@@ -44,7 +46,7 @@ pub fn Listing.print(
   calls_per_batch: Size,
   print: nonblocking fn([u8]) fails io.Error,
 ) {
-  Listing { stages, tables } = take self
+  Listing { stages, tables, .. } = take self
   speller = Speller(catalog.graph.names, tables.callees)
   run_stages(
     stages,
@@ -60,6 +62,37 @@ pub fn Listing.print(
     },
     (edit text) => print(text.buffer[..text.size]),
   )
+}
+
+// Returns the trees that `examples.trees_with` would find.
+pub fn Listing.pick(
+  take self,
+  catalog: Catalog,
+  calls_per_batch: Size,
+  found: [Calls],
+  limit: Size,
+) -> Picks {
+  @tables.notes_runs = true
+  Listing { stages, tables, numbers } = take self
+  ranker = Ranker(found, catalog.graph, numbers)
+  var best = List<Pick>()
+  run_stages(
+    stages,
+    tables,
+    catalog,
+    calls_per_batch,
+    List<Pick>(),
+    (batches, edit more) => for batch in batches {
+      ranker.add_picks(batch, tables.callees, edit more)
+    },
+    (edit more) => {
+      best.append(more.take())
+      if best.size > 2 * limit { picks.keep_first(edit best, limit) }
+    },
+  )
+
+  picks.keep_first(edit best, limit)
+  Picks(best, take tables.callees)
 }
 
 // Products are delivered in the order of their trees, and are then used again.
@@ -104,7 +137,7 @@ fn pass_along<P: Owned>(starting: [Span], edit jobs: [Job<P>], edit products: [P
 
   batches.grow_to(starting.size, Batch {})
   batches.truncate(starting.size)
-  for at, trees in starting { batches[at].restart(trees.size()) }
+  for at, trees in starting { batches[at].restart(trees) }
 
   var made = 0
   for edit job in jobs {

@@ -1,17 +1,30 @@
+import ../index/examples
 import ../index/source { InMemory }
 import ../model
-import ../samples { catalog_of, each_large_forest, file_of }
+import ../samples { catalog_of, chains_in, each_large_forest, file_of }
 import ./limits { TooLarge }
+
+fn listing_of(file: [u8], catalog: Catalog, limits: Limits = Limits {}) -> Listing {
+  var searcher = Searcher { catalog, source: InMemory { bytes: file } }
+  read(edit searcher, (at, edit buffer) => buffer.copy_from(file[at..at + buffer.size]), limits)
+}
 
 fn print_to(edit out: List<u8>, file: [u8], calls_per_batch: Size, limits: Limits) {
   catalog = catalog_of(file)
-  var searcher = Searcher { catalog, source: InMemory { bytes: file } }
-  all = read(
-    edit searcher,
-    (at, edit buffer) => buffer.copy_from(file[at..at + buffer.size]),
-    limits,
-  )
-  all.print(catalog, calls_per_batch, text => out.extend(text))
+  listing_of(file, catalog, limits).print(catalog, calls_per_batch, text => out.extend(text))
+}
+
+pub fn picked_from(
+  file: [u8],
+  found: [Calls],
+  limit: Size,
+  batch_size: Size,
+) -> List<(Size, Text)> {
+  catalog = catalog_of(file)
+  picked = listing_of(file, catalog).pick(catalog, batch_size, found, limit)
+  picked.batches(batch_size).flat_map(batch => {
+    batch.map(pick => (pick.tree, picked.line(pick, catalog.graph.names)))
+  })
 }
 
 pub fn trees_in(file: [u8], calls_per_batch: Size, limits: Limits = Limits {}) -> List<u8> {
@@ -90,4 +103,34 @@ test "names that are too long for the speller's table of sizes" {
 
 test "a service with as many callees as its rows can tell apart" {
   check_round_trip(samples.each_limit_of_callees().1)
+}
+
+// A `stride` over 1 leaves out some runs, as a sieve would.
+fn check_against_climbing(text: Str, limit: Size, batch_size: Size, stride: Int) {
+  (file, lines) = (file_of(text), text.lines())
+  catalog = catalog_of(file)
+  var searcher = Searcher { catalog, source: InMemory { bytes: file } }
+  for chain in chains_in(catalog, 2) {
+    found = searcher.find(chain).flat_map(calls => {
+      calls.runs.pieces(2)
+        .filter(runs => runs.start % stride == 0)
+        .map(runs => Calls { ..calls, runs })
+    })
+
+    expect picked_from(file, found, limit, batch_size)
+      == examples.trees_with(edit searcher, found, limit).map(tree => (tree, "{lines[tree]}\n"))
+  }
+}
+
+test "the trees that are picked are those that climbing finds, as they went in" (
+  seed: u8,
+  limit: u8,
+  batch_size: u8,
+) {
+  trees = model.written(model.random_trees(seed, 2 * Int(seed)))
+  check_against_climbing(trees, limit % 64, batch_size % 32, each(1, 3))
+}
+
+test "and so they are in large forests" {
+  check_against_climbing(each_large_forest(), each(1, 150, 5000), 100, 1)
 }

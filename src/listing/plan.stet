@@ -6,8 +6,9 @@ import ../index/source { Source }
 import ../span { Span, sizes_to_starts }
 import ./stages { Cursor, Stage }
 
-// `places` has each run's place, if any run is wide.
-pub data Plan { stages: List<Stage>, places: List<u32> }
+// `places` has each run's place, if any run is wide. `numbers` has the stages' number for each of
+// the index's runs.
+pub data Plan { stages: List<Stage>, places: List<u32>, numbers: List<u32> }
 
 // A stage takes more depths until it has one in this many of the rows.
 const shares = 8
@@ -62,7 +63,7 @@ pub fn of<S: Source>(edit searcher: Searcher<S>, shelf_starts: [Size]) -> Plan {
       Cursor(shelf_starts[service] + rows.start * width, width, first_below[run], below[run])
   })
 
-  Plan { stages, places: places_by_number(numbers, catalog) }
+  Plan { stages, places: places_by_number(numbers, catalog), numbers }
 }
 
 // By run: the run above it, and its cursor's `places`.

@@ -7,6 +7,7 @@
 import masks
 import ../format { Unreadable }
 import ../rows
+import ../span { Span }
 import ./limits { Limits }
 import ./tokens { Callee }
 import ./unpacked { padding }
@@ -32,24 +33,40 @@ pub data Stage { first: u32, depth_count: Size, cursors: List<Cursor> }
 
 // `tokens` has one depth after another, and `depth_starts` says where. `groups` are those to take
 // at the next depth.
-pub data Batch { tokens: List<u32> = [], depth_starts: List<u32> = [], groups: List<Group> = [] }
+pub data Batch {
+  trees: Span = Span { start: 0, end: 0 },
+  tokens: List<u32> = [],
+  depth_starts: List<u32> = [],
+  groups: List<Group> = [],
+  runs: List<List<u32>> = [],  // by depth, and then by group, if the tables ask for them
+}
+
 pub data Group { run: u32 = 0, base: u32 = 0 }
 
 // Keeps the batch's memory for the next trees.
-pub fn Batch.restart(edit self, tree_count: Size) {
+pub fn Batch.restart(edit self, trees: Span) {
+  @trees = trees
   @depth_starts = [0]
   @groups.clear()
-  @groups.grow_by(tree_count, Group {})
+  @groups.grow_by(trees.size(), Group {})
+  @runs.clear()
 }
 
 // What all the stages read. `places` has each run's place, if any run is wide.
-pub data Tables { rows: List<u8>, callees: List<Callee>, places: List<u32>, limits: Limits }
+pub data Tables {
+  rows: List<u8>,
+  callees: List<Callee>,
+  places: List<u32>,
+  limits: Limits,
+  notes_runs: Bool = false,
+}
 
 pub fn Stage.advance(edit self, edit batches: [Batch], tables: Tables) {
   var taken = List<Cursor>(), below = List<Group>()
   for edit batch in batches {
     for _ in 0..@depth_count {
       if batch.groups.is_empty() { break }
+      if tables.notes_runs { batch.runs.push(batch.groups.map(group => group.run)) }
       start = batch.depth_starts[batch.depth_starts.size - 1]
       taken.grow_to(batch.groups.size + lookahead, Cursor {})
       @look_up(batch.groups, edit taken)
