@@ -113,6 +113,8 @@ The index doesn't say which tree a call is in, so `blame` counts a caller's tree
 
 Which services are above a call depends only on its path of callers. So `upstream`, `--under` and `--not-under` read every distinct path into memory, and work on those and not on the occurrences. `upstream` counts trees by climbing too, for the services that are listed or could be the best lead.
 
+`examples` climbs to a few trees, and rebuilds each alone. If that's on course to take longer than visiting every tree, it does that instead, and picks the same ones.
+
 | To read about | Start at |
 |-|-|
 | The transform, and the file | src/index/catalog.stet and src/index/frame.stet |
@@ -123,6 +125,7 @@ Which services are above a call depends only on its path of callers. So `upstrea
 | `upstream` | src/routes.stet and src/leads.stet |
 | Building | src/build/input.stet and src/build/transform.stet |
 | Printing every tree | src/listing/stages.stet |
+| Picking many examples | src/listing/picks.stet |
 | The first format, which still opens and is the tests' plain version | src/v1/xbw.stet |
 
 These times are from bench/load.sh on four cores, for 3 million trees with 222 million calls to 500 services (3.2 GB of text):
@@ -135,6 +138,7 @@ These times are from bench/load.sh on four cores, for 3 million trees with 222 m
 | One `blame --min-samples 100000`, on average | 0.4 s | 27 MB | 0.8 s, 435 MB |
 | The slowest of those, on a chain that's found a million times | 4 s | 27 MB | 8 s, 435 MB |
 | One `examples` | 11 ms | 10 MB | 0.12 s, 430 MB |
+| `examples` of all 1.7 million trees that have the commonest chain (3.1 GB) | 8 s | 600 MB | |
 | `count` of a million chains | 0.28 s | 165 MB | 8.8 s, 430 MB |
 | `trees`, all of them, to /dev/null | 0.8 s | 280 MB | 26 s, 520 MB |
 
@@ -207,8 +211,8 @@ The numbers are those of the rules in NOTES.md. The proofs are about the answers
 
 **Examples (rule 5).**
 - Checked on every call: each tree has an occurrence of the chain that's kept, going by the line that's about to be printed. If not, it's an error.
-- Proved: the search picks no tree twice, and no more than were asked for.
-- Only tested: that check itself, that each is the tree that went in under its number, and that none is missed.
+- Proved: the search picks no more trees than were asked for. When it climbs to them, it picks none twice.
+- Only tested: that check itself, that each is the tree that went in under its number, and that none is missed. So is that visiting every tree, for many examples, prints the same ones as climbing, each once.
 
 **Bad input (rule 6).**
 - Proved: an index only opens if its size and the checksum that's worked out for it are those at its end, and its table of contents has its names and pairs in order, with none twice.
@@ -220,4 +224,4 @@ The numbers are those of the rules in NOTES.md. The proofs are about the answers
 - Only tested: no file of trees starts with those seven bytes, blank lines count as no trees, and a build that's killed, loses power or meets a failing disk leaves the old index or the new one. It may be the new one even after an error, if the disk fails at the very end of the save.
 - Not covered: trees that another program puts at the output after the last check, while the new index is being synced and renamed.
 
-On generated trees, the tests compare what each command prints with a plain walk or with the originals, and the parser and the search with the first format's. test/shapes.sh compares each command with a walk on fleets of six shapes. test/large.sh tries each on two million trees, and on one that's a million calls deep. test/deep.sh looks upstream through a million different services, and matches them all with one pattern. test/mesh.sh times counts behind a proxy, and compares them with a walk. test/growing.sh builds from a log that a real writer is adding to.
+On generated trees, the tests compare what each command prints with a plain walk or with the originals, and the parser and the search with the first format's. test/shapes.sh compares each command with a walk on fleets of six shapes. test/large.sh tries each on two million trees, and on one that's a million calls deep. test/deep.sh looks upstream through a million different services, and matches them all with one pattern. test/mesh.sh times counts behind a proxy, test/incident.sh times a million examples, and both compare them with a walk. test/growing.sh builds from a log that a real writer is adding to.

@@ -30,3 +30,4 @@ each_question examples
 each_question upstream
 timed "a million chains" '"$program" count "$out/index" < "$data/chains" > "$out/counts"'
 timed trees '"$program" trees "$out/index" > /dev/null'
+timed "a busy chain's trees" '"$program" examples "$out/index" billing-api440 -n 3000000 > /dev/null'

@@ -64,7 +64,7 @@ fn ask_everything(file: [u8]) {
     }
 
     trees = examples.trees_with(edit searcher, found, 3) catch Unreadable(_) { continue }
-    expect trees.all(tree => tree < catalog.tree_count())
+    expect trees?.all(tree => tree < catalog.tree_count()) == true
   }
 
   for tree in 0..catalog.tree_count() {

@@ -217,19 +217,25 @@ fn count(file: cli.File, services: [Text], filter: Filter) {
 }
 
 fn examples(file: cli.File, services: [Text], options: Examples, filter: Filter) {
-  claim if succeeds { print.calls.size == 1 }
+  claim if succeeds {
+    any Index.choose_examples returned chosen { print.calls.size == chosen.batch_count() }
+  }
+
   claim before print(text) {
-    any reports.examples returned report { text == report.bytes }
+    last reports.examples returned report and text == report.bytes
   }
 
   claim before reports.examples(shown) {
-    any Index.examples(_, _, _, sieve) returned found {
+    any Index.examples(_, _, _, _, sieve) returned found {
       shown == found and Index.sieve_for(_, filter) returned sieve
     }
   }
 
-  answer(file, services, filter, (index, chain, sieve) => {
-    reports.examples(index.examples(chain, options.limit, sieve))
+  ask(file, services, filter, (index, chain, sieve) => {
+    chosen = index.choose_examples(chain, options.limit, sieve)
+    for batch in 0..chosen.batch_count() {
+      print(reports.examples(index.examples(chosen, batch, chain, sieve)))
+    }
   })
 }
 
@@ -283,13 +289,22 @@ fn answer<E>(
   filter: Filter,
   report: fn(Index, Chain, Sieve?) -> Text fails E,
 ) {
+  ask(file, services, filter, (index, chain, sieve) => print(report(index, chain, sieve)))
+}
+
+fn ask<E>(
+  file: cli.File,
+  services: [Text],
+  filter: Filter,
+  question: fn(Index, Chain, Sieve?) fails E,
+) {
   chain = chains.parse(services.join(" ")) catch e {
     fail cli.invalid("callpath", "{system.unquoted_line(e.message)}")
   }
 
   index = load(file)
   warn_of_slips(index, index.unknown_name(chain), filter)
-  print(report(index, chain, index.sieve_for(filter)))
+  question(index, chain, index.sieve_for(filter))
 }
 
 fn count_each_line(index: Index, filter: Filter) {

@@ -157,6 +157,21 @@ test "a tree that lacks the chain isn't shown, whatever the index says" with sce
   })
 }
 
+test "nor is any other, even if they're too many to print at once" with scenarios {
+  line = "c(b {"e ".repeat(49)}e)\n"
+  file = samples.file_of(line.repeat(12_000) + "a(aa c(b))")
+  with_shop(() => {
+    write_file("index", file)
+    expect Index(io.open("index")).choose_examples(chains.parse("c b"), 20_000).batch_count() > 1
+    expect run_command("examples index c b -n 20000") == printed(
+      List.filled_by(12_000, tree => "{tree + 1}: {line}").join("") + "12001: a(aa c(b))\n"
+    )
+
+    write_file("forged", forgeries.forged(file, samples.catalog_of(file).shelves[1].at, 0))
+    expect run_command("examples forged c b -n 20000") == refused(Unreadable.inconsistent.message)
+  })
+}
+
 fn check_examples(trees: [model.Tree], chain: [Text], choice: model.Choice) {
   var failing = "", others = ""
   kept = model.kept(trees, chain, choice)
@@ -1286,7 +1301,7 @@ test "nor does any other question, even if the bytes that it reads are the same"
     _ = tasks.sleep(1s)
     io.open_to_write("index").write_at(0, [0])
     expect index.breakdown(chain, 1, 30, 10) fails io.Error { reason: :changed, .. }
-    expect index.examples(chain, 1) fails io.Error { reason: :changed, .. }
+    expect index.choose_examples(chain, 1) fails io.Error { reason: :changed, .. }
     expect index.leads(chain, 30, 10) fails io.Error { reason: :changed, .. }
     expect index.sieve_for(Filter { under: ["web"] }) fails io.Error { reason: :changed, .. }
     expect index.lines([0]) fails io.Error { reason: :changed, .. }

@@ -16,7 +16,9 @@ import ./index/runs
 import ./index/search { Calls, Searcher }
 import ./index/source { InMemory, OnDisk }
 import ./leads { Leads }
-import ./listing/listing
+import ./listing/limits { TooLarge }
+import ./listing/listing { Listing }
+import ./listing/picks { Picks }
 import ./lines
 import ./many_counts { Answers, Directory }
 import ./paths { Paths }
@@ -42,6 +44,12 @@ pub data Opened { file: io.File, size: Size, checked: io.Stat, catalog: Catalog 
 const runs_per_job = 1 << 14
 const rebuild_jobs = 4
 const calls_per_batch = 1 << 14
+
+// Climbing past one call, or reading a block again, takes as long as listing about this many calls.
+const work_per_step = 64
+
+// However small an index is, a few examples are no reason to list it.
+const least_listing_work = 1 << 20
 
 // The first format's trees are rebuilt in runs, one to a core, and printed after each batch of
 // runs.
@@ -381,30 +389,88 @@ fn Index.routes(self, chain: Chain, min_samples: Size, paths: Paths, sieve: Siev
   Routes(routes, chain.names.size, paths, min_samples)
 }
 
+// The trees to show as examples. A few are climbed to, and are rebuilt one at a time. Many are
+// picked from a listing of them all.
+pub type Chosen = numbers(List<Size>) | picked(Picks)
+
+pub fn Chosen.batch_count(self) -> Size {
+  match self {
+    :numbers(_) => 1
+    :picked(picks) => picks.batch_count()
+  }
+}
+
+// The later batches are tried here too, so that none is printed if any would be refused.
+pub fn Index.choose_examples(self, chain: Chain, limit: Size, sieve: Sieve? = none) -> Chosen {
+  chosen = @trees_with(chain, limit, sieve)
+  for batch in 1..chosen.batch_count() { _ = @examples(chosen, batch, chain, sieve) }
+  chosen
+}
+
 // Each tree is read back from its line, which shares no code with finding it.
-pub fn Index.examples(self, chain: Chain, limit: Size, sieve: Sieve? = none) -> List<Example> {
+pub fn Index.examples(
+  self,
+  chosen: Chosen,
+  batch: Size,
+  chain: Chain,
+  sieve: Sieve?,
+) -> List<Example> {
   claim if succeeds {
     every example in result { chain.is_in(example.line, @conditions_of(sieve)) }
   }
 
-  (trees, conditions) = (@trees_with(chain, limit, sieve), @conditions_of(sieve))
   var found = List<Example>()
-  for at, line in take @lines(trees) {
-    if not chain.is_in(line, conditions) { fail Unreadable.inconsistent }
-    found.push(Example { tree: trees[at], line })
+  match chosen {
+    :numbers(trees) => for at, line in take @lines(trees) {
+      found.push(Example { tree: trees[at], line })
+    }
+    :picked(picks) => found = picks.batch(batch, @names())
+  }
+
+  conditions = @conditions_of(sieve)
+  if parallel.map(found, example => chain.is_in(example.line, conditions)).has(false) {
+    fail Unreadable.inconsistent
   }
 
   found
 }
 
-fn Index.trees_with(self, chain: Chain, limit: Size, sieve: Sieve?) -> List<Size> {
+fn Index.trees_with(self, chain: Chain, limit: Size, sieve: Sieve?) -> Chosen {
   match self {
-    :current(opened) => opened.search(limit, (edit searcher) => {
-      found = find(edit searcher, chain, sieve)
-      examples.trees_with(edit searcher, found, limit)
-    })
-    :v1(index) => v1_examples.trees_with(index, v1_runs.find_kept(index, chain, sieve), limit)
+    :current(opened) => {
+      found = opened.search((edit searcher) => find(edit searcher, chain, sieve))
+      work = max(listing.work(opened.catalog), least_listing_work)
+      climbed = opened.climb_from(found, limit, work / work_per_step)
+      if climbed is some(trees) and opened.work_to_rebuild(trees) <= work { return :numbers(trees) }
+
+      :picked(
+        opened.listing().pick(opened.catalog, calls_per_batch, found, limit) catch TooLarge(_) {
+          return :numbers(opened.climb_from(found, limit, none) else panic("it has no limit"))
+        }
+      )
+    }
+    :v1(index) =>
+      :numbers(v1_examples.trees_with(index, v1_runs.find_kept(index, chain, sieve), limit))
   }
+}
+
+fn Opened.climb_from(self, found: [Calls], limit: Size, most_calls: Size?) -> List<Size>? {
+  @search(limit, (edit searcher) => examples.trees_with(edit searcher, found, limit, most_calls))
+}
+
+const trees_per_sample = 400
+const places_to_sample = 8
+
+// Estimates it as `listing.work` does, where a byte of text is like a call. That takes a sample, as
+// these trees may be nothing like the average, and neighbors that are alike are far quicker.
+fn Opened.work_to_rebuild(self, trees: [Size]) -> Size {
+  @search(trees.size / trees_per_sample, (edit searcher) => {
+    bytes = trees.chunks(trees.size / places_to_sample + 1).map(part => {
+      part[..part.size / trees_per_sample].sum(tree => examples.line(edit searcher, tree).size)
+    })
+
+    trees_per_sample * (bytes.sum() + work_per_step * searcher.source.evictions)
+  })
 }
 
 // Returns each of these trees as a line.
@@ -422,15 +488,15 @@ pub fn Index.lines(self, trees: [Size]) -> List<Text> {
   }
 }
 
+fn Opened.listing(self) -> Listing {
+  @search((edit searcher) => {
+    listing.read(edit searcher, (at, edit buffer) => source.fill(@file, at, edit buffer))
+  })
+}
+
 pub fn Index.print_all_trees(self, print: nonblocking fn([u8]) fails io.Error) {
   match self {
-    :current(opened) => {
-      all = opened.search((edit searcher) => {
-        listing.read(edit searcher, (at, edit buffer) => source.fill(opened.file, at, edit buffer))
-      })
-
-      all.print(opened.catalog, calls_per_batch, print)
-    }
+    :current(opened) => opened.listing().print(opened.catalog, calls_per_batch, print)
     :v1(index) => {
       for batch in Span { start: 0, end: index.tree_count }.pieces(trees_per_run)
           .chunks(runs_per_batch) {

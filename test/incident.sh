@@ -44,10 +44,25 @@ for _ in $(seq 100); do cat trees; done | "$PROGRAM" build - -o index > out
 # Takes a question's name, how many trees to ask for, and the question.
 check() {
   echo "checking $*"
-  awk '{ for (copy = 0; copy < 100; copy++) print $1, $2, $3 + 20000 * copy }' "$1" |
-    sort -k 1,2 -k 3n | sed -n "1,$2p" | sort -k 1,1 -k 3n |
-    awk 'NR == FNR { line[NR % 20000] = $0; next } { print $3 ": " line[$3 % 20000] }' trees - |
-    cksum > expected
+  sort -k 1,2 -k 3n "$1" | awk -v left="$2" '
+    # Trees that tie are taken in order, so each has its first copy before any has its second.
+    function take_tied(    copy, i) {
+      for (copy = 0; copy < 100; copy++) for (i = 0; i < ties; i++) copies[tied[i]] += left-- > 0
+      ties = 0
+    }
+
+    NR == FNR { line[NR] = $0; next }
+    $1 $2 != key { take_tied(); key = $1 $2 }
+    { tied[ties++] = +$3; kinds[+$3] = +$1 }
+
+    END {
+      take_tied()
+      for (kind = 0; kind <= 1; kind++) for (copy = 0; copy < 100; copy++) {
+        for (tree = 1; tree <= 20000; tree++) {
+          if (copy < copies[tree] && kinds[tree] == kind) print 20000 * copy + tree ": " line[tree]
+        }
+      }
+    }' trees - | cksum > expected
   shift
   { timeout 30 "$PROGRAM" examples index -n "$@" || echo "exit $?"; } | cksum | cmp - expected
 }

@@ -24,3 +24,13 @@ test "examples are the plain index's, and each tree comes back" (
 }
 
 test "and so it is in large forests" { check_against_plain(each_large_forest(), 150) }
+
+test "a search gives up just if finishing would take far too many calls" {
+  file = file_of("a(b(c))\n".repeat(1000))
+  catalog = catalog_of(file)
+  var searcher = Searcher { catalog, source: InMemory { bytes: file } }
+  found = searcher.find([3])
+  (limit, count) = each((100, 100), (1000, 1000), (1 << 56, 1000))
+  expect trees_with(edit searcher, found, limit, 3 * count)?.size == count
+  expect trees_with(edit searcher, found, limit, 2 * count) is none
+}

@@ -63,6 +63,7 @@ pub type OnDisk {
   file: read io.File,
   size: Size,
   blocks: List<Block>,
+  pub readonly evictions: Size = 0,  // how often a block has had to make room for another
   reads: ProofOnly<List<Block>> = proof_only([]),
 }
   claim every block in @blocks { block.start == -1 or @reads.has(block) }
@@ -90,6 +91,7 @@ pub OnDisk is Source {
     offset = at % block_bytes
     edit block = @blocks[@slot_for(at)]
     if block.start != at - offset or block.bytes.size < offset + size {
+      @evictions += Int(block.start != -1)
       block.load(
         @file,
         at - offset,

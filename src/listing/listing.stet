@@ -18,6 +18,7 @@ import ./unpacked
 const products_per_round = 12
 const batches_per_product = 2
 const batches_per_round = products_per_round * batches_per_product
+const batches_per_print = 8
 
 // A text's buffer is kept from round to round, and `size` is how much of it is in use.
 type Spelled { buffer: List<u8> = [], size: Size = 0 }
@@ -25,6 +26,13 @@ type Spelled { buffer: List<u8> = [], size: Size = 0 }
 type Job<P> = advance(Stage, List<Batch>) | finish(List<Batch>, P)
 
 pub type Listing { stages: List<Stage>, tables: Tables, numbers: List<u32> }
+
+// Returns about how long it takes to visit every tree, as a number of calls.
+pub fn work(catalog: Catalog) -> Size {
+  catalog.call_count()
+    + 8 * (catalog.run_count() + catalog.tree_count())
+    + 64 * catalog.graph.edges.size
+}
 
 // Reads all that it takes to print the trees. `fill(at, buffer)` reads part of the file.
 pub fn read<S: Source>(
@@ -72,6 +80,8 @@ pub fn Listing.pick(
   found: [Calls],
   limit: Size,
 ) -> Picks {
+  claim if succeeds { result.in_order.size <= limit }
+
   @tables.notes_runs = true
   Listing { stages, tables, numbers } = take self
   ranker = Ranker(found, catalog.graph, numbers)
@@ -92,7 +102,7 @@ pub fn Listing.pick(
   )
 
   picks.keep_first(edit best, limit)
-  Picks(best, take tables.callees)
+  Picks(best, take tables.callees, batches_per_print * calls_per_batch)
 }
 
 // Products are delivered in the order of their trees, and are then used again.

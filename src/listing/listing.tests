@@ -22,9 +22,10 @@ pub fn picked_from(
 ) -> List<(Size, Text)> {
   catalog = catalog_of(file)
   picked = listing_of(file, catalog).pick(catalog, batch_size, found, limit)
-  picked.batches(batch_size).flat_map(batch => {
-    batch.map(pick => (pick.tree, picked.line(pick, catalog.graph.names)))
-  })
+  List
+    .filled_by(picked.batch_count(), number => picked.batch(number, catalog.graph.names))
+    .flatten()
+    .map(example => (example.tree, copy example.line))
 }
 
 pub fn trees_in(file: [u8], calls_per_batch: Size, limits: Limits = Limits {}) -> List<u8> {
@@ -118,7 +119,7 @@ fn check_against_climbing(text: Str, limit: Size, batch_size: Size, stride: Int)
     })
 
     expect picked_from(file, found, limit, batch_size)
-      == examples.trees_with(edit searcher, found, limit).map(tree => (tree, "{lines[tree]}\n"))
+      == examples.trees_with(edit searcher, found, limit)?.map(tree => (tree, "{lines[tree]}\n"))
   }
 }
 

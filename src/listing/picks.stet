@@ -2,11 +2,14 @@
 //
 // The index has a chain's occurrences in the order of their runs, and within a run, of their trees.
 // So sorting the trees by the first run where each has one gives those that climbing would find.
+import parallel
 import ../build/tape
-import ../format { Unreadable }
+import ../format { Unreadable, most_items }
 import ../graph { Graph }
 import ../index/search { Calls }
 import ../rows
+import ../span { Span }
+import ../tallies { Example }
 import ./stages { Batch }
 import ./tokens { Callee }
 
@@ -74,29 +77,37 @@ pub fn keep_first(edit picks: List<Pick>, limit: Size) {
   picks.truncate(limit)
 }
 
-// Trees where an occurrence failed come first, and each kind is in ascending order.
-pub type Picks { in_order: List<Pick>, callees: List<Callee> }
+// Trees where an occurrence failed come first, and each kind is in ascending order. Their lines may
+// be too many to hold, so they're written out a batch at a time.
+pub type Picks { pub readonly in_order: List<Pick>, batches: List<Span>, callees: List<Callee> }
 
-pub fn Picks.new(take picks: List<Pick>, take callees: List<Callee>) -> Picks {
-  picks.sort_by(pick => (pick.rank >= not_failed, pick.tree))
-  Picks { in_order: picks, callees }
-}
-
-// Cuts the picks after each tree that brings a batch to this many bytes of tape.
-pub fn Picks.batches(self, bytes_per_batch: Size) -> List<[Pick]> {
-  var batches = List<[Pick]>(), start = 0, size = 0
-  for at, pick in @in_order {
+// A batch ends with the tree that brings it to `bytes_per_batch` of tape.
+pub fn Picks.new(
+  take picks: List<Pick>,
+  take callees: List<Callee>,
+  bytes_per_batch: Size,
+) -> Picks {
+  picks.sort_by_int(pick => if pick.rank < not_failed { pick.tree - most_items } else { pick.tree })
+  var batches = List<Span>(), start = 0, size = 0
+  for at, pick in picks {
     size += pick.calls.size
-    if size < bytes_per_batch and at + 1 < @in_order.size { continue }
-    batches.push(@in_order[start..at + 1])
+    if size < bytes_per_batch and at + 1 < picks.size { continue }
+    batches.push(Span { start, end: at + 1 })
     (start, size) = (at + 1, 0)
   }
 
-  batches
+  Picks { in_order: picks, batches, callees }
+}
+
+pub fn Picks.batch_count(self) -> Size { @batches.size }
+
+pub fn Picks.batch(self, number: Size, names: [Text]) -> List<Example> {
+  Span { start, end } = @batches[number]
+  parallel.map(@in_order[start..end], pick => Example { tree: pick.tree, line: @line(pick, names) })
 }
 
 // Returns the tree as a line, in the form that syntax.stet describes.
-pub fn Picks.line(self, pick: Pick, names: [Text]) -> Text {
+fn Picks.line(self, pick: Pick, names: [Text]) -> Text {
   // For each call that's still open, `open` has its caller's base, and whether it's a last call.
   var out = "", at: Size = 0, base = u32(0), open = List<(u32, Bool)>()
   loop {
