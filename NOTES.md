@@ -2,7 +2,6 @@
 
 ## Open questions about the spec
 - **Is a last line of just `cron` a tree that "was there", if the log then grows by its line feed?** It's taken not to be, as the ticket says to leave out a line that could go on if the file grows at all. So rule 12 doesn't cover it, and the next build has it.
-- **Does a pattern's one second apply to the first format?** It's taken not to, as that format was allowed to be slow with `--under` and `--not-under`. A pattern takes as long there as a name does.
 
 ## Rules that must always hold
 1. A chain's count and failures are what I'd get by walking every tree that I put in, wherever in a tree the chain begins.
@@ -35,7 +34,7 @@
 - A build reads a file as far as it went at the start, so a log may grow meanwhile. If bytes that it has read are cut off or changed before it has read the rest, it stops with an error.
 - A last line *could still go on* if it has no line feed, and more bytes could make it a tree that it isn't yet. That takes in `cron!`, `cron ` and a character that's cut short. A build doesn't wait for a tree whose last `)` is there, a line that's bad whatever follows, a blank line or an empty file.
 - A build that has saved its index succeeds. If it can't print its summary, it only warns.
-- A build writes the second format, and the same trees always give the same bytes. An index in the first format still opens, and gives the same answers.
+- A build writes the second format, and the same trees always give the same bytes. An index in the first format still opens, and gives the same answers, but no time limit applies to it.
 - Every run checks the whole index, however little of it the question needs.
 - A command stops with an error if its index's size or time changes while it's being read, as under `cp`. A build replaces the file whole, and disturbs no reader.
 - `trees` with no numbers stops with an error if the index has 2^29 or more different pairs of caller and callee, where each service that's ever a root counts as a pair. It also stops at a batch of neighboring trees (at most 16,384, and fewer if the average tree is large) with more than 2^32 - 2 calls. What it has printed by then is whole trees, in order. Trees that are asked for by number have neither limit.

@@ -155,6 +155,8 @@ Counting trees uses one core, and takes up to 2 µs for each call that's climbed
 | 100,000 callers, with `-n` set to list them all | 19 s |
 | 50,000 trees that are 200 calls deep, with a floor of 100,000 | 41 s |
 
+So are very large batch trees, even with the default floor. Under 24 jobs of 40,000 requests each, `upstream` took 4 to 10 s and `blame` 26 s. `examples` takes 3 to 6 s for each such tree that it prints.
+
 `upstream` and the two options take time and memory by the index's distinct paths, even for a rare chain: up to about 0.2 s and 100 MB for each million. The benchmark's trees have 1.3 million. Without the options, the other commands pay none of that.
 
 | On the benchmark's trees | Time | Memory |
