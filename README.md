@@ -188,7 +188,7 @@ The numbers are those of the rules in NOTES.md. The proofs are about the answers
 **Counts (rules 1 and 2).** An index is *sound* if its directories agree with its calls' labels and are in order, as src/index/meaning.stet defines. Opening an index doesn't check that. The proof also takes the directories' word for who called whom.
 - Proved, without `--under` or `--not-under`: in a sound index that doesn't change while it's read, a chain's count and failures are what a visit to every stored call would give, matching only direct calls in the given order, wherever the chain begins. For one chain, that goes from its names to the numbers that `count` prints. For chains on standard input, it covers the search, and reading their lines and writing the answers are only tested.
 - Proved of parts of a build: the parser's fast path finds the start of every name, counts every line, and never takes one remembered spelling for another. In the compact form that a build keeps in memory, a call reads back as it was written, and the end of a subtree is found. Packing labels and numbers loses no bit of them.
-- Only tested: that a build as a whole writes a sound index of the trees that it was given. That takes in noticing a file that's written over during the build, leaving out a line that's still being written (rule 12), the rest of the parser, gathering and sorting the calls, and filling the directories.
+- Only tested: that a build as a whole writes a sound index of the trees that it was given. That takes in noticing a file that's written over during the build, leaving out a line that's still being written (rule 10), the rest of the parser, gathering and sorting the calls, and filling the directories.
 
 **Getting trees back (rule 3)** is only tested as a whole.
 - Proved of its parts: unpacking gives the labels and shape bits that were packed. In printing every tree, the table that turns labels into services is right. Given where a call's children start, they're all taken, in their stored order, if its service has at most 32 callees. A count past either of the two limits is refused, and never wraps around.
@@ -199,7 +199,7 @@ The numbers are those of the rules in NOTES.md. The proofs are about the answers
 - Checked on every call: that first line has the numbers that `count` gives. If not, it's an error.
 - Only tested: that each occurrence is put under the right caller, counting a caller's different trees, the callers' order, and laying out and marking the table.
 
-**Being under a service or a pattern (rules 9 and 11)** is only tested as a whole, against a walk.
+**Being under a service or a pattern (rule 8)** is only tested as a whole, against a walk.
 - Proved, given the index's names: a value that's found among them matches the service with that name alone, however it ends. It's only tested that a name that's there is found. Any other value that ends in `*` matches just the services that begin with what comes before that, and the rest match no service of another name.
 - Proved, given the index's paths of callers and the services that each option matches: a path passes just if it has a service of every `--under`, at any distance, and none of any `--not-under`.
 - Proved, given where a chain ends and how long it is: a place where it ends is kept, once, just if the path above the chain's first call passes.
@@ -207,7 +207,7 @@ The numbers are those of the rules in NOTES.md. The proofs are about the answers
 - Checked on every call: `upstream`'s first line has the numbers that `count` gives. If not, it's an error.
 - Only tested: that each of those steps is given the right things, and counting the occurrences from what they return. So no number that's printed with `--under` or `--not-under`, or in a row of `upstream`, is proved. Nor is it proved that a row agrees with `--under`, that `--under` and `--not-under` add up to the whole, or that a pattern counts an occurrence once.
 
-**The best lead (rule 10).**
+**The best lead (rule 9).**
 - Proved, going by the counts in the ranking: it's in order of exact excess and then of name. The service that's printed as the best lead has at least `--min-samples` trees, an excess of at least 1, and at least twice the rate elsewhere. So it has a failure, and isn't above every occurrence. No earlier service in the ranking qualifies, and `none` is only printed if none there does. An excess is rounded to the nearest tenth, with halves away from zero.
 - Only tested: that the ranking has every service that's above the chain, and so that no lead is missed. So are counting a service's different trees, and writing and marking the table.
 
@@ -221,7 +221,7 @@ The numbers are those of the rules in NOTES.md. The proofs are about the answers
 - Checked on every run: those, and in the second format, that the file's size and time don't change while it's read. The checksum catches accidents, but not a forgery, or a later write that keeps the size and time.
 - Only tested: that a bad line is noticed, and working out the checksum. A small index is refused with any one bit flipped, or cut to any length. With a byte changed and its checksum made to agree, it's refused or answered, and doesn't crash the program.
 
-**Files (rules 7 and 8).**
+**Files (rule 7).**
 - Proved: only `build` changes a file, and only after reading the trees has ended without an error, and only if the new index has at least one tree. It checks the output before it saves, and again once the new index is written and about to take its place. A plain file passes that check only if it's empty, or starts with the seven bytes that an index does. Once the new index has been saved, the build reports no failure.
 - Only tested: no file of trees starts with those seven bytes, blank lines count as no trees, and a build that's killed, loses power or meets a failing disk leaves the old index or the new one. It may be the new one even after an error, if the disk fails at the very end of the save.
 - Not covered: trees that another program puts at the output after the last check, while the new index is being synced and renamed.
