@@ -1374,3 +1374,67 @@ test "but not a build, whose index has been saved by then" with scenarios {
     expect run_command("trees index") == printed("cart(db!)\n")
   })
 }
+
+// It has a byte-order mark, CR LF, blank lines, odd spacing and odd names.
+const untidy =
+  "\u{feff}web( auth, cart(db!,db) )\r\n\n , \na(a(a!))\n-x(cart(db) pay())\ncafé!(db)\n"
+
+test "trees come back tidy, in the order and as often as they're asked for" with scenarios {
+  web = "web(auth cart(db! db))\n"
+  in_both_formats(untidy, () => {
+    expect run_command("trees index 4 1 3 1") == printed("café!(db)\n{web}-x(cart(db) pay)\n{web}")
+    expect run_command("trees index 1 5") == refused("there's no tree 5, as the index has 4")
+  })
+}
+
+test "count finds overlapping chains and odd names, and only direct calls in order" with scenarios {
+  in_both_formats(untidy, () => {
+    input = "a a\nweb db\ndb cart\n\ncafé db\ncart,db\npay(db)\ndb\n"
+    expect run_command("count index", input: input) == CommandResult {
+      ..refused("line 7: a chain is just services' names, with spaces between them"),
+      stdout: """
+        a a: 2 found, 1 failed (50.00%)
+        web db: 0 found
+        db cart: 0 found
+        café db: 1 found, 0 failed (0.00%)
+        cart db: 3 found, 1 failed (33.33%)
+
+        """,
+    }
+  })
+}
+
+test "count skips a form feed among white space, but not beside a comma or a name" with scenarios {
+  refusal = refused("line 2: a chain is just services' names, with spaces between them")
+  in_both_formats(shop, () => {
+    expect run_command("count index", input: " \u{c}\t\n,\u{c}\n") == refusal
+    expect run_command("count index", input: "\u{c}\ndb\u{c}\n") == refusal
+  })
+}
+
+test "an option's value can begin with a dash, after =" with scenarios {
+  in_both_formats(untidy, () => {
+    expect run_command("count index cart db --under=-x")
+      == printed("cart db (under -x): 1 found, 0 failed (0.00%)\n")
+  })
+}
+
+test "a failure above the chain doesn't put an example first" with scenarios {
+  in_both_formats(untidy, () => {
+    expect run_command("examples index db --not-under web -n 9")
+      == printed("3: -x(cart(db) pay)\n4: café!(db)\n")
+  })
+}
+
+test "refused builds leave the index and the file of trees as they were" with scenarios {
+  with_shop(() => {
+    write_file("day", untidy)
+    write_file("bad", "a(b)\n\né(b))\n")
+    expect run_command("build day -o index") == printed("4 trees, 14 calls, 8 services\n")
+    before = read_file_bytes("index")
+    expect run_command("build bad -o index") == refused("bad:3:6: this ) has no (")
+    expect run_command("build - -o day", input: "web(db)\n")
+      == refused("day: this isn't an index, so it won't be replaced")
+    expect read_file_bytes("index") == before and read_file_bytes("day") == untidy.bytes.list()
+  })
+}
