@@ -5,4 +5,4 @@ limits src/main.stet
   may read args
   may edit $--out
   only src/main may use files except files.read
-  only src/main, src/questions, src/index/source, src/build/tree_file, src/lines may use files.read
+  only src/main, src/indexes, src/index/open_file, src/index/source, src/build/tree_file, src/lines may use files.read

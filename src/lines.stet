@@ -1,5 +1,6 @@
 // Cuts a stream into batches of lines.
 import io
+import ./syntax
 
 // Returns more than `size` bytes of whole lines, or all that's left.
 pub fn next_lines(edit reader: io.Reader, size: Size) -> List<u8>? {
@@ -17,4 +18,16 @@ pub fn next_lines(edit reader: io.Reader, size: Size) -> List<u8>? {
   }
 
   if lines.is_empty() { none } else { lines }
+}
+
+// Returns the whole lines that have arrived, and only waits if there are none.
+pub fn arrived_lines(edit reader: io.Reader) -> List<u8>? {
+  is_first = reader.position() == 0
+  _ = reader.fill(1)
+  batch = try next_lines(edit reader, reader.buffered().find_last('\n') else 0)
+  if is_first and batch.strip_prefix(syntax.byte_order_mark) is some(rest) {
+    rest.list()
+  } else {
+    batch
+  }
 }

@@ -6,10 +6,14 @@ import ./build/input { Trees }
 import ./build/transform
 import ./build/tree_file
 import ./chains { Chain }
+import ./count_stream
+import ./examples
 import ./filters { Filter }
 import ./format { Unreadable }
+import ./indexes { Index }
 import ./listing/limits { TooLarge }
-import ./questions { Index }
+import ./questions
+import ./rebuilding
 import ./reports
 import ./sieves { Sieve }
 import ./syntax
@@ -104,10 +108,11 @@ fn run(command: Command) {
     :build(trees, options) => build(trees, options.out)
     :count(file, services, filter) if services.is_empty() => count_each_line(load(file), filter)
     :count(file, services, filter) => count(file, services, filter)
-    :examples(file, services, options, filter) => examples(file, services, options, filter)
+    :examples(file, services, options, filter) => print_examples(file, services, options, filter)
     :blame(file, services, options, filter) => blame(file, services, options, filter)
     :upstream(file, services, options, filter) => upstream(file, services, options, filter)
-    :trees(file, numbers) if numbers.is_empty() => load(file).print_all_trees(text => print(text))
+    :trees(file, numbers) if numbers.is_empty() =>
+      rebuilding.print_all(load(file), text => print(text))
     :trees(file, numbers) => print_trees(load(file), numbers)
   }
 }
@@ -205,20 +210,20 @@ fn load(named: cli.File) -> Index {
 fn count(file: cli.File, services: [Text], filter: Filter) {
   claim if succeeds { print.calls.size == 1 }
   claim before print(text) {
-    any Index.tally(_, chain, sieve) returned tally {
+    any questions.tally(_, chain, sieve) returned tally {
       Index.sieve_for(_, filter) returned sieve
         and text == "{chain.written()}{filter.written()}: {reports.summary(tally)}\n".bytes
     }
   }
 
   answer(file, services, filter, (index, chain, sieve) => {
-    reports.count(chain, filter, index.tally(chain, sieve))
+    reports.count(chain, filter, questions.tally(index, chain, sieve))
   })
 }
 
-fn examples(file: cli.File, services: [Text], options: Examples, filter: Filter) {
+fn print_examples(file: cli.File, services: [Text], options: Examples, filter: Filter) {
   claim if succeeds {
-    any Index.choose_examples returned chosen { print.calls.size == chosen.batch_count() }
+    any examples.choose returned chosen { print.calls.size == chosen.batch_count() }
   }
 
   claim before print(text) {
@@ -226,15 +231,15 @@ fn examples(file: cli.File, services: [Text], options: Examples, filter: Filter)
   }
 
   claim before reports.examples(shown) {
-    any Index.examples(_, _, _, _, sieve) returned found {
+    any examples.batch_of(_, _, _, _, sieve) returned found {
       shown == found and Index.sieve_for(_, filter) returned sieve
     }
   }
 
   ask(file, services, filter, (index, chain, sieve) => {
-    chosen = index.choose_examples(chain, options.limit, sieve)
+    chosen = examples.choose(index, chain, options.limit, sieve)
     for batch in 0..chosen.batch_count() {
-      print(reports.examples(index.examples(chosen, batch, chain, sieve)))
+      print(reports.examples(examples.batch_of(index, chosen, batch, chain, sieve)))
     }
   })
 }
@@ -249,7 +254,7 @@ fn blame(file: cli.File, services: [Text], options: Blame, filter: Filter) {
   claim before reports.blame(chain, shown, split, min_samples, limit) {
     (any Index.sieve_for(_, asked) returned sieve {
       asked == filter
-        and Index.breakdown(_, chain, options.back, min_samples, limit, sieve) returned split
+        and questions.breakdown(_, chain, options.back, min_samples, limit, sieve) returned split
     })
       and shown == filter
       and min_samples == options.min_samples
@@ -257,7 +262,8 @@ fn blame(file: cli.File, services: [Text], options: Blame, filter: Filter) {
   }
 
   answer(file, services, filter, (index, chain, sieve) => {
-    split = index.breakdown(chain, options.back, options.min_samples, options.limit, sieve)
+    split =
+      questions.breakdown(index, chain, options.back, options.min_samples, options.limit, sieve)
     reports.blame(chain, filter, split, options.min_samples, options.limit)
   })
 }
@@ -273,12 +279,18 @@ fn upstream(file: cli.File, services: [Text], options: Upstream, filter: Filter)
     shown == filter
       and any Index.sieve_for(_, asked) returned sieve {
         asked == filter
-          and Index.leads(_, chain, options.min_samples, options.limit, sieve) returned leads
+          and questions.leads_for(
+            _, chain, options.min_samples, options.limit, sieve,
+          ) returned leads
       }
   }
 
   answer(file, services, filter, (index, chain, sieve) => {
-    reports.upstream(chain, filter, index.leads(chain, options.min_samples, options.limit, sieve))
+    reports.upstream(
+      chain,
+      filter,
+      questions.leads_for(index, chain, options.min_samples, options.limit, sieve),
+    )
   })
 }
 
@@ -309,7 +321,7 @@ fn ask<E>(
 
 fn count_each_line(index: Index, filter: Filter) {
   warn_of_slips(index, none, filter)
-  index.count_each_line(io.stdin(), filter, (lines_before, answers) => {
+  count_stream.answer_each_line(index, io.stdin(), filter, (lines_before, answers) => {
     var printed = 0
     for (at, name) in answers.unknown {
       print(answers.text[printed..at])
@@ -330,7 +342,7 @@ fn print_trees(index: Index, numbers: [Int]) {
   }
 
   for batch in numbers.chunks(trees_per_batch) {
-    for line in index.lines(batch.map(number => Size(number - 1))) { print(line) }
+    for line in rebuilding.lines(index, batch.map(number => Size(number - 1))) { print(line) }
   }
 }
 

@@ -162,7 +162,7 @@ test "nor is any other, even if they're too many to print at once" with scenario
   file = samples.file_of(line.repeat(12_000) + "a(aa c(b))")
   with_shop(() => {
     write_file("index", file)
-    expect Index(io.open("index")).choose_examples(chains.parse("c b"), 20_000).batch_count() > 1
+    expect examples.choose(Index(io.open("index")), chains.parse("c b"), 20_000).batch_count() > 1
     expect run_command("examples index c b -n 20000") == printed(
       List.filled_by(12_000, tree => "{tree + 1}: {line}").join("") + "12001: a(aa c(b))\n"
     )
@@ -1286,11 +1286,11 @@ test "a file that isn't a whole index is refused" with scenarios {
 test "an index that's written over after its check gives no answer" with scenarios {
   with_shop(() => {
     (index, chain) = (Index(io.open("index")), chains.parse("db"))
-    expect index.tally(chain).count == 6
+    expect questions.tally(index, chain).count == 6
 
     _ = tasks.sleep(1s)
     io.open_to_write("index").write_at(8, [0])
-    expect index.tally(chain) fails io.Error { reason: :changed, .. }
+    expect questions.tally(index, chain) fails io.Error { reason: :changed, .. }
   })
 }
 
@@ -1300,16 +1300,18 @@ test "nor does any other question, even if the bytes that it reads are the same"
     write_file("chains", "db\n")
     _ = tasks.sleep(1s)
     io.open_to_write("index").write_at(0, [0])
-    expect index.breakdown(chain, 1, 30, 10) fails io.Error { reason: :changed, .. }
-    expect index.choose_examples(chain, 1) fails io.Error { reason: :changed, .. }
-    expect index.leads(chain, 30, 10) fails io.Error { reason: :changed, .. }
+    expect questions.breakdown(index, chain, 1, 30, 10) fails io.Error { reason: :changed, .. }
+    expect examples.choose(index, chain, 1) fails io.Error { reason: :changed, .. }
+    expect questions.leads_for(index, chain, 30, 10) fails io.Error { reason: :changed, .. }
     expect index.sieve_for(Filter { under: ["web"] }) fails io.Error { reason: :changed, .. }
-    expect index.lines([0]) fails io.Error { reason: :changed, .. }
-    expect index.print_all_trees(_ => {}) fails io.Error { reason: :changed, .. }
-    expect index.count_each_line(io.reader("chains"), Filter {}, (_, _) => {}) fails io.Error {
-      reason: :changed,
-      ..,
-    }
+    expect rebuilding.lines(index, [0]) fails io.Error { reason: :changed, .. }
+    expect rebuilding.print_all(index, _ => {}) fails io.Error { reason: :changed, .. }
+    expect count_stream.answer_each_line(
+      index,
+      io.reader("chains"),
+      Filter {},
+      (_, _) => {},
+    ) fails io.Error { reason: :changed, .. }
   })
 }
 

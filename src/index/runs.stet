@@ -1,4 +1,5 @@
 // Reads the transform's runs, for the questions that look any distance up.
+import ../chains { Chain }
 import ../paths { Paths }
 import ../rows { top }
 import ../sieves { Sieve }
@@ -13,6 +14,16 @@ pub fn paths_of<S: Source>(edit searcher: Searcher<S>) -> Paths {
   runs_of[top] = Span { start: 0, end: 0 }  // It's no service, so nothing is under it.
   all_runs = Span { start: 0, end: catalog.run_count() }
   Paths(catalog.columns.run_above.get_all(all_runs, edit searcher.source), runs_of)
+}
+
+// Returns the calls at which the chain ends and is kept.
+pub fn find_named<S: Source>(
+  edit searcher: Searcher<S>,
+  chain: Chain,
+  sieve: Sieve?,
+) -> List<Calls> {
+  services = searcher.catalog.graph.services_named(chain.names) else return []
+  find_kept(edit searcher, services, sieve else return searcher.find(services))
 }
 
 // Like `Searcher.find`, but only the calls that are kept.

@@ -15,6 +15,8 @@ import ./stages { Batch, Stage, Tables }
 import ./tokens
 import ./unpacked
 
+pub const usual_batch_calls = 1 << 14
+
 const products_per_round = 12
 const batches_per_product = 2
 const batches_per_round = products_per_round * batches_per_product

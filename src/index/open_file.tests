@@ -1,6 +1,7 @@
 import tasks
 import server/scenarios
-import ./samples
+import ../indexes { Index }
+import ../samples
 
 test "an index that's written over in the middle of a search gives no answer" with scenarios {
   scenarios.run(() => 0, autostart: false, () => {
