@@ -8,6 +8,9 @@ import ./span { Span }
 pub trait Climbable {
   type Call: Key + Plain
 
+  tree_count(self) -> Size
+  call_count(self) -> Size
+
   call_at(edit self, node: Size) -> Self.Call fails Unreadable | io.Error
 
   // Returns none unless the call is a root.
@@ -25,16 +28,9 @@ pub trait Climbable {
 // later climb covers little old ground, however deep the tree is, and shallow trees take no memory.
 const landmark_spacing = 8
 
-pub type Census<I: Climbable> {
-  index: I,
-  tree_count: Size,
-  call_count: Size,
-  landmarks: Map<I.Call, Size>,
-}
+pub type Census<I: Climbable> { index: I, landmarks: Map<I.Call, Size> }
 
-pub fn Census.new<I: Climbable>(take index: I, tree_count: Size, call_count: Size) -> Census<I> {
-  Census { index, tree_count, call_count, landmarks: Map() }
-}
+pub fn Census.new<I: Climbable>(take index: I) -> Census<I> { Census { index, landmarks: Map() } }
 
 // Returns how many trees have one of these nodes, or `enough` if that's less.
 pub fn Census.count_trees<I: Climbable>(edit self, stretches: [Span], enough: Size) -> Size {
@@ -44,7 +40,7 @@ pub fn Census.count_trees<I: Climbable>(edit self, stretches: [Span], enough: Si
 }
 
 pub fn Census.most_trees<I: Climbable>(self, node_count: Size, enough: Size) -> Size {
-  min(enough, min(@tree_count, node_count))
+  min(enough, min(@index.tree_count(), node_count))
 }
 
 // Returns up to `most` of the trees that have one of these nodes.
@@ -69,7 +65,7 @@ pub fn Census.trees_with<I: Climbable>(edit self, stretches: [Span], most: Size)
 fn Census.climb<I: Climbable>(edit self, node: Size, edit path: List<I.Call>) -> Size {
   path.clear()
   var call = @index.call_at(node)
-  while path.size < @call_count {
+  while path.size < @index.call_count() {
     path.push(call)
     if (@index.tree_at(call) else @landmarks.get(call)) is some(tree) {
       for at in landmark_spacing..path.size by landmark_spacing {

@@ -5,7 +5,7 @@ import ./index/source { InMemory }
 import ./model
 import ./samples { catalog_of, chains_in, each_large_forest, file_of, plain_index_of }
 import ./v1/bits { Bits }
-import ./v1/climbing { Climber }
+import ./v1/climbing { Climber, census_of }
 import ./v1/examples as plain_examples
 import ./v1/wavelet { Placed }
 import ./v1/xbw { Index }
@@ -15,8 +15,8 @@ fn check_counts(text: Str, trees_with: fn([Text]) -> Size) {
   (file, plain) = (file_of(text), plain_index_of(text))
   catalog = catalog_of(file)
   var searcher = Searcher { catalog, source: InMemory { bytes: file } }
-  var current = Census(searcher, catalog.tree_count(), catalog.call_count())
-  var first = Census(Climber { index: plain }, plain.tree_count, plain.call_count())
+  var current = Census(searcher)
+  var first = census_of(plain)
   for chain in chains_in(catalog, 2) {
     names = chain.map(service => copy catalog.graph.names[service])
     stretches = searcher.stretches_of(searcher.find(chain)).map(stretch => stretch.nodes)
@@ -58,13 +58,17 @@ test "a forged index in which a call is its own caller is refused" {
   var index = plain_index_of("a(a)\nb"), shape = bits.blank(5)
   for at in [0, 1, 3, 4] { bits.put(edit shape, at, true) }
   index.shape = Bits(shape, 5)
-  var census = Census(Climber { index }, 2, 3)
+  var census = census_of(index)
   expect census.count_trees([Span { start: 0, end: 2 }], 30) fails Unreadable.inconsistent
 }
 
 pub type Counting { climber: Climber, steps: Int = 0 }
 
 pub Counting is Climbable {
+  fn tree_count(self) -> Size { @climber.tree_count() }
+
+  fn call_count(self) -> Size { @climber.call_count() }
+
   fn call_at(edit self, node: Size) -> Placed {
     @steps += 1
     @climber.call_at(node)
@@ -84,7 +88,7 @@ pub Counting is Climbable {
 }
 
 pub fn counting(index: Index) -> Census<Counting> {
-  Census(Counting { climber: Climber { index } }, index.tree_count, index.call_count())
+  Census(Counting { climber: Climber { index } })
 }
 
 pub fn steps_of(census: Census<Counting>) -> Int { census.index.steps }

@@ -3,7 +3,7 @@ import parallel
 import ./chains { Chain }
 import ./format { Unreadable }
 import ./index/examples as climbs
-import ./index/open_file { Opened }
+import ./index/open_file { Opened, cache_for_visiting }
 import ./index/search { Calls }
 import ./indexes { Index }
 import ./listing/limits { TooLarge }
@@ -91,7 +91,7 @@ fn trees_with(index: Index, chain: Chain, limit: Size, sieve: Sieve?) -> Chosen 
 
 fn climb_from(opened: Opened, found: [Calls], limit: Size, most_calls: Size?) -> List<Size>? {
   opened.search(
-    limit,
+    cache_for_visiting(limit),
     (edit searcher) => climbs.trees_with(edit searcher, found, limit, most_calls),
   )
 }
@@ -102,7 +102,7 @@ const places_to_sample = 8
 // Estimates it as `listing.work` does, where a byte of text is like a call. That takes a sample, as
 // these trees may be nothing like the average, and neighbors that are alike are far quicker.
 fn work_to_rebuild(opened: Opened, trees: [Size]) -> Size {
-  opened.search(trees.size / trees_per_sample, (edit searcher) => {
+  opened.search(cache_for_visiting(trees.size / trees_per_sample), (edit searcher) => {
     bytes = trees.chunks(trees.size / places_to_sample + 1).map(part => {
       part[..part.size / trees_per_sample].sum(tree => climbs.line(edit searcher, tree).size)
     })

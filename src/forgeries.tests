@@ -35,8 +35,7 @@ fn look_upstream(edit searcher: Searcher<InMemory>, chain: [u32]) {
   sieve = not_under_c(edit searcher)
   found = runs.find_kept(edit searcher, chain, sieve)
   var routes = Routes(searcher.routes_of(found), chain.size, sieve.paths, 30)
-  var census = Census(copy searcher, catalog.tree_count(), catalog.call_count())
-  _ = routes.leads(catalog.graph.names, edit census, 10)
+  _ = routes.leads(catalog.graph.names, Census(searcher), 10)
 }
 
 // Each question is asked even if another has refused the file.
@@ -52,7 +51,7 @@ fn ask_everything(file: [u8]) {
       _ = callers.split(edit searcher, job, ancestry) catch Unreadable(_) {}
     }
 
-    var census = Census(searcher, catalog.tree_count(), catalog.call_count())
+    var census = Census(searcher)
     _ = census.count_trees(
       searcher.stretches_of(found).map(stretch => stretch.nodes),
       30,

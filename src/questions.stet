@@ -1,7 +1,6 @@
 // Works out the numbers for `count`, `blame` and `upstream`, from an index of either format.
 import cores
 import ./blame { is_settled }
-import ./census { Census }
 import ./chains { Chain }
 import ./format { Unreadable }
 import ./index/callers
@@ -17,7 +16,7 @@ import ./shares { Split }
 import ./sieves { Sieve }
 import ./tallies { Breakdown, Distance, Tally }
 import ./v1/callers as v1_callers
-import ./v1/climbing { Climber }
+import ./v1/climbing
 import ./v1/runs as v1_runs
 
 const runs_per_job = 1 << 14
@@ -78,14 +77,10 @@ pub fn breakdown(
 
   var split = split_by_caller(index, chain, distance, sieve)
   match index {
-    :current(opened) => opened.search(min_samples, (edit searcher) => {
-      var census = Census(copy searcher, index.tree_count(), opened.catalog.call_count())
-      split.count_samples(edit census, min_samples, listed)
+    :current(opened) => opened.with_census(min_samples, (take census) => {
+      split.count_samples(census, min_samples, listed)
     })
-    :v1(first) => {
-      var census = Census(Climber { index: first }, index.tree_count(), first.call_count())
-      split.count_samples(edit census, min_samples, listed)
-    }
+    :v1(first) => split.count_samples(climbing.census_of(first), min_samples, listed)
   }
 
   if split.breakdown.total() != tally(index, chain, sieve) { fail Unreadable.inconsistent }
@@ -127,14 +122,9 @@ pub fn leads_for(
   }
 
   leads = match index {
-    :current(opened) => opened.search(min_samples, (edit searcher) => {
-      var census = Census(copy searcher, index.tree_count(), opened.catalog.call_count())
-      routes.leads(opened.catalog.graph.names, edit census, listed)
-    })
-    :v1(first) => {
-      var census = Census(Climber { index: first }, index.tree_count(), first.call_count())
-      routes.leads(first.names, edit census, listed)
-    }
+    :current(opened) =>
+      opened.with_census(min_samples, (take census) => routes.leads(index.names(), census, listed))
+    :v1(first) => routes.leads(index.names(), climbing.census_of(first), listed)
   }
 
   if leads.total != tally(index, chain, sieve) { fail Unreadable.inconsistent }

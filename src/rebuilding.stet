@@ -3,6 +3,7 @@ import cores
 import io
 import parallel
 import ./index/examples
+import ./index/open_file { cache_for_visiting }
 import ./indexes { Index }
 import ./listing/listing
 import ./span { Span }
@@ -21,7 +22,7 @@ pub fn lines(index: Index, trees: [Size]) -> List<Text> {
     :current(opened) => cores
       .map(trees.chunks(trees.size / rebuild_jobs + 1).list(), job => {
         opened.search(
-          job.size,
+          cache_for_visiting(job.size),
           (edit searcher) => job.map(tree => examples.line(edit searcher, tree)),
         )
       })

@@ -46,7 +46,7 @@ pub fn Routes.new(found: [Route], length: Size, paths: Paths, min_samples: Size)
 pub fn Routes.leads<I: Climbable>(
   edit self,
   names: [Text],
-  edit census: Census<I>,
+  take census: Census<I>,
   listed: Size,
 ) -> Leads {
   claim if succeeds {

@@ -4,7 +4,7 @@ import ./index/search { Searcher }
 import ./index/source { InMemory }
 import ./model
 import ./samples { catalog_of, chains_in, each_large_forest, file_of, plain_index_of }
-import ./v1/climbing { Climber }
+import ./v1/climbing { census_of }
 import ./v1/runs as plain_runs
 
 fn Routes.rows<I: Climbable>(
@@ -28,7 +28,6 @@ fn Routes.rows<I: Climbable>(
 fn each_chain(text: Str, min_samples: Size, check: fn([Text], [model.Caller])) {
   (file, plain) = (file_of(text), plain_index_of(text))
   catalog = catalog_of(file)
-  (tree_count, call_count) = (catalog.tree_count(), catalog.call_count())
   var searcher = Searcher { catalog, source: InMemory { bytes: file } }
   (paths, plain_paths) = (runs.paths_of(edit searcher), plain_runs.paths_of(plain))
   for chain in chains_in(catalog, 2) {
@@ -37,10 +36,9 @@ fn each_chain(text: Str, min_samples: Size, check: fn([Text], [model.Caller])) {
     found = searcher.routes_of(calls)
     expect plain_runs.routes_of(plain, named, plain_paths) == found
 
-    rows = Routes(found, chain.size, paths, min_samples)
-      .rows(catalog.graph.names, Census(searcher, tree_count, call_count))
-    expect rows == Routes(found, chain.size, plain_paths, min_samples)
-      .rows(plain.names, Census(Climber { index: plain }, tree_count, call_count))
+    rows = Routes(found, chain.size, paths, min_samples).rows(catalog.graph.names, Census(searcher))
+    expect rows
+      == Routes(found, chain.size, plain_paths, min_samples).rows(plain.names, census_of(plain))
     check(named.names, rows)
   }
 }

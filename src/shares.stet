@@ -29,7 +29,7 @@ pub fn Split.new(take shares: Map<u32, Share>, names: [Text], without_caller: Ta
 
 pub fn Split.count_samples<I: Climbable>(
   edit self,
-  edit census: Census<I>,
+  take census: Census<I>,
   min_samples: Size,
   listed: Size,
 ) {

@@ -4,6 +4,10 @@ part of search
 import ../census { Climbable }
 
 pub Searcher<S: Source> is Climbable {
+  fn tree_count(self) -> Size { @catalog.tree_count() }
+
+  fn call_count(self) -> Size { @catalog.call_count() }
+
   fn call_at(edit self, node: Size) -> Call { @call_at_node(@edge_of(node), node) }
 
   fn tree_at(self, call: Call) -> Size? {

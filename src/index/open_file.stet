@@ -1,5 +1,6 @@
 // A file in the present format stays open, and is read as it's needed.
 import io
+import ../census { Census }
 import ../chains { Chain }
 import ../format { Unreadable }
 import ../listing/listing { Listing }
@@ -11,17 +12,31 @@ import ./source { OnDisk }
 
 pub data Opened { file: io.File, size: Size, checked: io.Stat, catalog: Catalog }
 
-// Fails if the file has been written over since it was checked, as `cp` would. A searcher that's to
-// visit many trees keeps more of the file.
+// How many of the file's blocks a search keeps in memory. It only affects speed.
+pub data Cache { blocks: Size }
+
+// Finding a chain goes through a few columns in order, and seldom comes back to a block.
+const lookup_blocks = 32
+
+// One tree's calls are scattered over many shelves, and the next tree's are often in the same
+// blocks. A block costs memory as soon as it's used, so the cache stops growing at a few megabytes.
+const blocks_per_tree = 256
+const most_cached_trees = 7
+
+// For a search that may climb or rebuild up to this many trees.
+pub fn cache_for_visiting(most_trees: Size) -> Cache {
+  Cache { blocks: lookup_blocks + blocks_per_tree * min(most_trees, most_cached_trees) }
+}
+
+// Fails if the file has been written over since it was checked, as `cp` would.
 pub fn Opened.search<T: Owned, E>(
   self,
-  tree_count: Size = 0,
+  cache: Cache = Cache { blocks: lookup_blocks },
   ask: fn(edit Searcher<OnDisk>) -> T fails E,
 ) -> T {
   claim if succeeds { Opened.require_unchanged returned _ }
 
-  on_disk = OnDisk(@file, @size, 32 + 256 * min(tree_count, 7))
-  var searcher = Searcher { catalog: @catalog, source: on_disk }
+  var searcher = Searcher { catalog: @catalog, source: OnDisk(@file, @size, cache.blocks) }
   answer = ask(edit searcher)
   @require_unchanged()
   answer
@@ -40,6 +55,15 @@ fn Opened.require_unchanged(self) {
 
 pub fn Opened.find(self, chain: Chain, sieve: Sieve?) -> List<Calls> {
   @search((edit searcher) => runs.find_named(edit searcher, chain, sieve))
+}
+
+// `count` is to look for no more than `most_trees` at a time.
+pub fn Opened.with_census<T: Owned, E>(
+  self,
+  most_trees: Size,
+  count: fn(take Census<Searcher<OnDisk>>) -> T fails E,
+) -> T {
+  @search(cache_for_visiting(most_trees), (edit searcher) => count(Census(copy searcher)))
 }
 
 pub fn Opened.read_whole(self) -> List<u8> {

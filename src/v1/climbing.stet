@@ -1,13 +1,19 @@
 // The steps that a census takes in the first format.
-import ../census { Climbable }
+import ../census { Census, Climbable }
 import ../span { Span }
 import ./wavelet { Placed }
 import ./xbw { Index }
 
 pub data Climber { index: read Index }
 
+pub fn census_of(index: Index) -> Census<Climber> { Census(Climber { index }) }
+
 // A call is its label and its row.
 pub Climber is Climbable {
+  fn tree_count(self) -> Size { @index.tree_count }
+
+  fn call_count(self) -> Size { @index.call_count() }
+
   fn call_at(edit self, node: Size) -> Placed { @index.labels.from_sorted(node) }
 
   fn tree_at(self, call: Placed) -> Size? {
