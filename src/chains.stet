@@ -1,5 +1,5 @@
 // A chain of calls as the user writes it: services' names, with each caller before what it calls.
-import ./filters { Conditions, Services }
+import ./filters { Filter, Term }
 import ./syntax
 
 pub type Chain { pub readonly names: List<Text> } where not names.is_empty()
@@ -22,9 +22,10 @@ pub fn parse(text: [u8]) -> Chain {
 pub fn Chain.written(self) -> Text { @names.join(" ") }
 
 // Whether a tree has an occurrence that's kept, going only by its line as the commands print it.
-pub fn Chain.is_in(self, line: [u8], conditions: Conditions) -> Bool {
+// It's a check on the search, so it matches names itself, and doesn't use a term's `services`.
+pub fn Chain.is_in(self, line: [u8], filter: Filter) -> Bool {
   wanted = @names.map(name => name.bytes)
-  (terms, needed) = (conditions.under + conditions.not_under, conditions.under.size)
+  (terms, needed) = (filter.terms(), filter.under.size)
 
   // `above` counts each term's services on the path, before the calls that may be the chain.
   var path = List<[u8]>(), above = List.filled(terms.size, 0), at = 0
@@ -46,10 +47,15 @@ pub fn Chain.is_in(self, line: [u8], conditions: Conditions) -> Bool {
   false
 }
 
-inline fn recount(edit counts: [Int], terms: [Services], caller: [u8]?, change: Int) {
+inline fn recount(edit counts: [Int], terms: [read Term], caller: [u8]?, change: Int) {
   name = caller else return
-  for at, services in terms {
-    if services.has(name) { counts[at] += change }
+  for at, term in terms {
+    matches = match term.meaning {
+      :name | :name_hiding_pattern => name == term.value.bytes
+      :pattern(prefix) => name.starts_with(prefix)
+    }
+
+    if matches { counts[at] += change }
   }
 }
 

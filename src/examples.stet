@@ -1,6 +1,7 @@
 // Finds the trees that `examples` shows.
 import parallel
 import ./chains { Chain }
+import ./filters { Filter }
 import ./format { Unreadable }
 import ./index/examples as climbs
 import ./index/open_file { Opened, cache_for_visiting }
@@ -48,7 +49,7 @@ pub fn batch_of(
   sieve: Sieve?,
 ) -> List<Example> {
   claim if succeeds {
-    every example in result { chain.is_in(example.line, index.conditions_of(sieve)) }
+    every example in result { chain.is_in(example.line, sieve?.filter else Filter {}) }
   }
 
   var found = List<Example>()
@@ -59,8 +60,8 @@ pub fn batch_of(
     :picked(picks) => found = picks.batch(batch, index.names())
   }
 
-  conditions = index.conditions_of(sieve)
-  if parallel.map(found, example => chain.is_in(example.line, conditions)).has(false) {
+  filter = sieve?.filter else Filter {}
+  if parallel.map(found, example => chain.is_in(example.line, filter)).has(false) {
     fail Unreadable.inconsistent
   }
 

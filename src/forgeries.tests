@@ -2,7 +2,6 @@
 // crash the program or keep it busy forever.
 import crc
 import ./census { Census }
-import ./filters { Filter }
 import ./format { Unreadable }
 import ./index/callers
 import ./index/examples
@@ -10,6 +9,7 @@ import ./index/runs
 import ./index/search { Searcher }
 import ./index/source { InMemory }
 import ./listing/listing
+import ./model { Choice }
 import ./routes { Routes }
 import ./samples { catalog_of, chains_in, file_of }
 import ./sieves { Sieve }
@@ -23,11 +23,8 @@ pub fn forged(take file: List<u8>, at: Size, byte: u8) -> List<u8> {
 }
 
 fn not_under_c(edit searcher: Searcher<InMemory>) -> Sieve {
-  catalog = searcher.catalog
-  paths = runs.paths_of(edit searcher)
-  Sieve(Filter { not_under: ["c"] }, paths, name => {
-    catalog.graph.services_named([Text(name)]) else []
-  })
+  filter = samples.filter_of(Choice { not_under: ["c"] }, searcher.catalog.graph.names)
+  Sieve(filter, runs.paths_of(edit searcher))
 }
 
 fn look_upstream(edit searcher: Searcher<InMemory>, chain: [u32]) {

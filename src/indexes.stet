@@ -1,7 +1,7 @@
 // An index of either format, and what both formats can say of their services.
 import io
 import ./chains { Chain }
-import ./filters { Conditions, Filter }
+import ./filters { Filter, FilterOptions, Term }
 import ./format { magic }
 import ./index/frame
 import ./index/open_file { Opened }
@@ -62,50 +62,17 @@ pub fn Index.names(self) -> [Text] {
   }
 }
 
-// Returns the services that a name or a pattern in a filter stands for.
-pub fn Index.services_matching(self, term: Str) -> List<u32> {
-  // A service's name matches that service alone, however it ends.
-  claim if @service_named(term) is some(service) {
-    result == [service] and @names().get(service) is some(name) and name == term
-  }
+pub fn Index.filter_for(self, options: FilterOptions) -> Filter {
+  claim result.under == options.under.map(value => @term_for(value))
+  claim result.not_under == options.not_under.map(value => @term_for(value))
 
-  // A pattern matches just the services that begin with what comes before its last `*`.
-  claim if @service_named(term) is none and term.ends_with("*") {
-    every service: u32 {
-      result.has(service)
-        == (@names().get(service) is some(name)
-          and not name.is_empty()
-          and name.starts_with(term.bytes[..term.size - 1]))
-    }
+  Filter {
+    under: options.under.map(value => @term_for(value)),
+    not_under: options.not_under.map(value => @term_for(value)),
   }
-
-  // Anything else matches no service but the one that has that very name.
-  claim if not term.ends_with("*") {
-    every service in result { @names().get(service) is some(name) and name == term }
-  }
-
-  named = @service_named(term)
-  :starting_with(prefix) =
-    filters.meaning_of(term, named is not none) else return [named else return []]
-  var services = List<u32>()
-  for at, name in @names() {
-    if not name.is_empty() and name.starts_with(prefix) { services.push(u32(at)) }
-  }
-
-  services
 }
 
-// Whether the term is a service's name, and as a pattern would have matched another service too.
-pub fn Index.hides_pattern(self, term: Str) -> Bool {
-  filters.prefix_of(term) is some(prefix)
-    and @service_named(term) is not none
-    and @names().any(name => name != term and not name.is_empty() and name.starts_with(prefix))
-}
-
-pub fn Index.conditions_of(self, sieve: Sieve?) -> Conditions {
-  sifter = sieve else return Conditions {}
-  sifter.filter.conditions(term => @service_named(term) is not none)
-}
+fn Index.term_for(self, value: Str) -> Term { Term(value, @service_named(value), @names()) }
 
 pub fn Index.paths(self) -> Paths {
   match self {
@@ -121,5 +88,5 @@ pub fn Index.sieve_for(self, filter: Filter) -> Sieve? {
     result?.filter == if filter.is_empty() { none } else { filter }
   }
 
-  if filter.is_empty() { none } else { Sieve(filter, @paths(), term => @services_matching(term)) }
+  if filter.is_empty() { none } else { Sieve(filter, @paths()) }
 }

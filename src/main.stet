@@ -8,7 +8,7 @@ import ./build/tree_file
 import ./chains { Chain }
 import ./count_stream
 import ./examples
-import ./filters { Filter }
+import ./filters { Filter, FilterOptions }
 import ./format { Unreadable }
 import ./indexes { Index }
 import ./listing/limits { TooLarge }
@@ -33,13 +33,13 @@ type Command =
   // index a file with a tree on each line, such as: gateway(auth cart(db!) pay)
   | build(trees: cli.FileOrDash, Build)
   // count a chain and its failures, or with no services, each chain on standard input
-  | count(index: cli.File, services: List<Text>, Filter)
+  | count(index: cli.File, services: List<Text>, FilterOptions)
   // print trees that have a chain in them, starting with those where it failed
-  | examples(index: cli.File, services: List<Text>, Examples, Filter)
+  | examples(index: cli.File, services: List<Text>, Examples, FilterOptions)
   // split a chain's failures by an earlier caller, and name the likeliest trouble
-  | blame(index: cli.File, services: List<Text>, Blame, Filter)
+  | blame(index: cli.File, services: List<Text>, Blame, FilterOptions)
   // rank the services that are any distance above a chain, and name the best lead
-  | upstream(index: cli.File, services: List<Text>, Upstream, Filter)
+  | upstream(index: cli.File, services: List<Text>, Upstream, FilterOptions)
   // print the trees with these numbers, or all of them. The first is 1
   | trees(index: cli.File, numbers: List<Int>)
 
@@ -106,11 +106,11 @@ fn run(command: Command) {
 
   match command {
     :build(trees, options) => build(trees, options.out)
-    :count(file, services, filter) if services.is_empty() => count_each_line(load(file), filter)
-    :count(file, services, filter) => count(file, services, filter)
-    :examples(file, services, options, filter) => print_examples(file, services, options, filter)
-    :blame(file, services, options, filter) => blame(file, services, options, filter)
-    :upstream(file, services, options, filter) => upstream(file, services, options, filter)
+    :count(file, services, keep) if services.is_empty() => count_each_line(load(file), keep)
+    :count(file, services, keep) => count(file, services, keep)
+    :examples(file, services, options, keep) => print_examples(file, services, options, keep)
+    :blame(file, services, options, keep) => blame(file, services, options, keep)
+    :upstream(file, services, options, keep) => upstream(file, services, options, keep)
     :trees(file, numbers) if numbers.is_empty() =>
       rebuilding.print_all(load(file), text => print(text))
     :trees(file, numbers) => print_trees(load(file), numbers)
@@ -207,21 +207,28 @@ fn load(named: cli.File) -> Index {
   }
 }
 
-fn count(file: cli.File, services: [Text], filter: Filter) {
+// The filter was made from these options, and the sieve from the filter.
+spec fn is_asked_for(keep: FilterOptions, filter: Filter, sieve: Sieve?) -> Bool {
+  Index.filter_for(_, keep) returned filter and Index.sieve_for(_, filter) returned sieve
+}
+
+fn count(file: cli.File, services: [Text], keep: FilterOptions) {
   claim if succeeds { print.calls.size == 1 }
   claim before print(text) {
     any questions.tally(_, chain, sieve) returned tally {
-      Index.sieve_for(_, filter) returned sieve
-        and text == "{chain.written()}{filter.written()}: {reports.summary(tally)}\n".bytes
+      any Index.filter_for returned filter {
+        is_asked_for(keep, filter, sieve)
+          and text == "{chain.written()}{filter.written()}: {reports.summary(tally)}\n".bytes
+      }
     }
   }
 
-  answer(file, services, filter, (index, chain, sieve) => {
+  answer(file, services, keep, (index, chain, filter, sieve) => {
     reports.count(chain, filter, questions.tally(index, chain, sieve))
   })
 }
 
-fn print_examples(file: cli.File, services: [Text], options: Examples, filter: Filter) {
+fn print_examples(file: cli.File, services: [Text], options: Examples, keep: FilterOptions) {
   claim if succeeds {
     any examples.choose returned chosen { print.calls.size == chosen.batch_count() }
   }
@@ -232,11 +239,11 @@ fn print_examples(file: cli.File, services: [Text], options: Examples, filter: F
 
   claim before reports.examples(shown) {
     any examples.batch_of(_, _, _, _, sieve) returned found {
-      shown == found and Index.sieve_for(_, filter) returned sieve
+      shown == found and any Index.filter_for returned filter { is_asked_for(keep, filter, sieve) }
     }
   }
 
-  ask(file, services, filter, (index, chain, sieve) => {
+  ask(file, services, keep, (index, chain, _, sieve) => {
     chosen = examples.choose(index, chain, options.limit, sieve)
     for batch in 0..chosen.batch_count() {
       print(reports.examples(examples.batch_of(index, chosen, batch, chain, sieve)))
@@ -244,48 +251,44 @@ fn print_examples(file: cli.File, services: [Text], options: Examples, filter: F
   })
 }
 
-fn blame(file: cli.File, services: [Text], options: Blame, filter: Filter) {
+fn blame(file: cli.File, services: [Text], options: Blame, keep: FilterOptions) {
   // It prints its report and nothing else, and makes it with the options that were given.
   claim if succeeds { print.calls.size == 1 }
   claim before print(text) {
     any reports.blame returned report { text == report.bytes }
   }
 
-  claim before reports.blame(chain, shown, split, min_samples, limit) {
-    (any Index.sieve_for(_, asked) returned sieve {
-      asked == filter
+  claim before reports.blame(chain, filter, split, min_samples, limit) {
+    (any Index.sieve_for returned sieve {
+      is_asked_for(keep, filter, sieve)
         and questions.breakdown(_, chain, options.back, min_samples, limit, sieve) returned split
     })
-      and shown == filter
       and min_samples == options.min_samples
       and limit == options.limit
   }
 
-  answer(file, services, filter, (index, chain, sieve) => {
+  answer(file, services, keep, (index, chain, filter, sieve) => {
     split =
       questions.breakdown(index, chain, options.back, options.min_samples, options.limit, sieve)
     reports.blame(chain, filter, split, options.min_samples, options.limit)
   })
 }
 
-fn upstream(file: cli.File, services: [Text], options: Upstream, filter: Filter) {
+fn upstream(file: cli.File, services: [Text], options: Upstream, keep: FilterOptions) {
   // It prints its report and nothing else, and makes it with the options that were given.
   claim if succeeds { print.calls.size == 1 }
   claim before print(text) {
     any reports.upstream returned report { text == report.bytes }
   }
 
-  claim before reports.upstream(chain, shown, leads) {
-    shown == filter
-      and any Index.sieve_for(_, asked) returned sieve {
-        asked == filter
-          and questions.leads_for(
-            _, chain, options.min_samples, options.limit, sieve,
-          ) returned leads
-      }
+  claim before reports.upstream(chain, filter, leads) {
+    any Index.sieve_for returned sieve {
+      is_asked_for(keep, filter, sieve)
+        and questions.leads_for(_, chain, options.min_samples, options.limit, sieve) returned leads
+    }
   }
 
-  answer(file, services, filter, (index, chain, sieve) => {
+  answer(file, services, keep, (index, chain, filter, sieve) => {
     reports.upstream(
       chain,
       filter,
@@ -298,29 +301,36 @@ fn upstream(file: cli.File, services: [Text], options: Upstream, filter: Filter)
 fn answer<E>(
   file: cli.File,
   services: [Text],
-  filter: Filter,
-  report: fn(Index, Chain, Sieve?) -> Text fails E,
+  keep: FilterOptions,
+  report: fn(Index, Chain, Filter, Sieve?) -> Text fails E,
 ) {
-  ask(file, services, filter, (index, chain, sieve) => print(report(index, chain, sieve)))
+  ask(
+    file,
+    services,
+    keep,
+    (index, chain, filter, sieve) => print(report(index, chain, filter, sieve)),
+  )
 }
 
 fn ask<E>(
   file: cli.File,
   services: [Text],
-  filter: Filter,
-  question: fn(Index, Chain, Sieve?) fails E,
+  keep: FilterOptions,
+  question: fn(Index, Chain, Filter, Sieve?) fails E,
 ) {
   chain = chains.parse(services.join(" ")) catch e {
     fail cli.invalid("callpath", "{system.unquoted_line(e.message)}")
   }
 
   index = load(file)
-  warn_of_slips(index, index.unknown_name(chain), filter)
-  question(index, chain, index.sieve_for(filter))
+  filter = index.filter_for(keep)
+  warn_of_slips(index.unknown_name(chain), filter)
+  question(index, chain, filter, index.sieve_for(filter))
 }
 
-fn count_each_line(index: Index, filter: Filter) {
-  warn_of_slips(index, none, filter)
+fn count_each_line(index: Index, keep: FilterOptions) {
+  filter = index.filter_for(keep)
+  warn_of_slips(none, filter)
   count_stream.answer_each_line(index, io.stdin(), filter, (lines_before, answers) => {
     var printed = 0
     for (at, name) in answers.unknown {
@@ -348,15 +358,16 @@ fn print_trees(index: Index, numbers: [Int]) {
 
 // Warns of a chain's unknown name, and then once of each other term that matches no service, or
 // hides a pattern.
-fn warn_of_slips(index: Index, in_chain: Str?, filter: Filter) {
+fn warn_of_slips(in_chain: Str?, filter: Filter) {
   var warnings = Set<Text>()
   if in_chain is some(name) { warnings.add(no_service("named {name}")) }
   for term in filter.terms() {
-    if index.hides_pattern(term) {
-      warnings.add("{term} is a service's name, so it isn't taken as a pattern")
-    } else if index.services_matching(term).is_empty() {
-      relation = if filters.prefix_of(term) is none { "named" } else { "matching" }
-      warnings.add(no_service("{relation} {term}"))
+    match term.meaning {
+      :name_hiding_pattern =>
+        warnings.add("{term.value} is a service's name, so it isn't taken as a pattern")
+      _ if not term.services.is_empty() => {}
+      :name => warnings.add(no_service("named {term.value}"))
+      :pattern(_) => warnings.add(no_service("matching {term.value}"))
     }
   }
 

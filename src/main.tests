@@ -1303,7 +1303,11 @@ test "nor does any other question, even if the bytes that it reads are the same"
     expect questions.breakdown(index, chain, 1, 30, 10) fails io.Error { reason: :changed, .. }
     expect examples.choose(index, chain, 1) fails io.Error { reason: :changed, .. }
     expect questions.leads_for(index, chain, 30, 10) fails io.Error { reason: :changed, .. }
-    expect index.sieve_for(Filter { under: ["web"] }) fails io.Error { reason: :changed, .. }
+    expect index.sieve_for(index.filter_for(FilterOptions { under: ["web"] })) fails io.Error {
+      reason: :changed,
+      ..,
+    }
+
     expect rebuilding.lines(index, [0]) fails io.Error { reason: :changed, .. }
     expect rebuilding.print_all(index, _ => {}) fails io.Error { reason: :changed, .. }
     expect count_stream.answer_each_line(

@@ -29,11 +29,13 @@ pub fn catalog_of(file: [u8]) -> Catalog {
 // The first format's index, which is the plain version of the present one.
 pub fn plain_index_of(text: [u8]) -> Index { plain_transform.index_of(forest.parse(text)) }
 
-pub fn filter_of(choice: model.Choice) -> Filter {
-  Filter {
-    under: choice.under.map(value => Term(value)),
-    not_under: choice.not_under.map(value => Term(value)),
-  }
+// `names` are an index's.
+pub fn filter_of(choice: model.Choice, names: [Text]) -> Filter {
+  Filter { under: terms_of(choice.under, names), not_under: terms_of(choice.not_under, names) }
+}
+
+fn terms_of(values: [Text], names: [Text]) -> List<Term> {
+  values.map(value => Term(value, names.find(value).map(at => u32(at)), names))
 }
 
 // Every chain of the first few services, up to some length.

@@ -6,36 +6,28 @@ import ./span { Span }
 // `keeps` says, by run, whether an occurrence whose first call is there is kept.
 pub type Sieve { pub readonly filter: Filter, pub readonly paths: Paths, keeps: List<Bool> }
 
-// `services_matching` gives the positions, in the index's names, of a term's services.
-pub fn Sieve.new(
-  take filter: Filter,
-  take paths: Paths,
-  services_matching: pure fn(Str) -> List<u32>,
-) -> Sieve {
+pub fn Sieve.new(take filter: Filter, take paths: Paths) -> Sieve {
   claim result.filter == old filter and identical(result.paths, old paths)
   claim result.keeps.size == result.paths.above.size and every run, is_kept in result.keeps {
     is_kept
-      == (result.filter.under.all(term => is_under(result.paths, run, services_matching(term)))
-        and not result.filter.not_under.any(
-          term => is_under(result.paths, run, services_matching(term))
-        ))
+      == (result.filter.under.all(term => is_under(result.paths, run, term.services))
+        and not result.filter.not_under.any(term => is_under(result.paths, run, term.services)))
   }
 
-  var keeps = paths.are_under(filter.not_under.flat_map(term => services_matching(term)))
+  var keeps = paths.are_under(filter.not_under.flat_map(term => copy term.services))
   for edit is_kept in keeps { is_kept = not is_kept }
   for done, term in filter.under {
     invariant keeps.size == paths.above.size and every run, is_kept in keeps {
       is_kept
-        == (filter.under[..done].all(one => is_under(paths, run, services_matching(one)))
-          and not filter.not_under.any(one => is_under(paths, run, services_matching(one))))
+        == (filter.under[..done].all(one => is_under(paths, run, one.services))
+          and not filter.not_under.any(one => is_under(paths, run, one.services)))
     }
 
     if not keeps.has(true) { break }
-    services = services_matching(term)
-    if services.is_empty() {
+    if term.services.is_empty() {
       keeps.fill(false)
     } else {
-      for run, is_below in paths.are_under(services) { keeps[run] &= is_below }
+      for run, is_below in paths.are_under(term.services) { keeps[run] &= is_below }
     }
   }
 
