@@ -59,8 +59,8 @@ fn ask_everything(file: [u8]) {
       _ = listing.picked_from(file, found, 3, 100) catch Unreadable(_) {}
     }
 
-    trees = examples.trees_with(edit searcher, found, 3) catch Unreadable(_) { continue }
-    expect trees?.all(tree => tree < catalog.tree_count()) == true
+    trees = examples.trees_with(edit searcher, found, 3, _ => {}) catch Unreadable(_) { continue }
+    expect trees.all(tree => tree < catalog.tree_count())
   }
 
   for tree in 0..catalog.tree_count() {

@@ -238,16 +238,13 @@ fn print_examples(file: cli.File, services: [Text], options: Examples, keep: Fil
   }
 
   claim before reports.examples(shown) {
-    any examples.batch_of(_, _, _, _, sieve) returned found {
+    any examples.Chosen.checked_batch(_, _, _, _, sieve) returned found {
       shown == found and any Index.filter_for returned filter { is_asked_for(keep, filter, sieve) }
     }
   }
 
   ask(file, services, keep, (index, chain, _, sieve) => {
-    chosen = examples.choose(index, chain, options.limit, sieve)
-    for batch in 0..chosen.batch_count() {
-      print(reports.examples(examples.batch_of(index, chosen, batch, chain, sieve)))
-    }
+    examples.each_batch(index, chain, options.limit, sieve, found => print(reports.examples(found)))
   })
 }
 

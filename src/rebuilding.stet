@@ -5,7 +5,6 @@ import parallel
 import ./index/examples
 import ./index/open_file { cache_for_visiting }
 import ./indexes { Index }
-import ./listing/listing
 import ./span { Span }
 import ./v1/rebuild
 
@@ -33,7 +32,7 @@ pub fn lines(index: Index, trees: [Size]) -> List<Text> {
 
 pub fn print_all(index: Index, print: nonblocking fn([u8]) fails io.Error) {
   match index {
-    :current(opened) => opened.listing().print(opened.catalog, listing.usual_batch_calls, print)
+    :current(opened) => opened.print_all(print)
     :v1(first) => {
       for batch in Span { start: 0, end: first.tree_count }.pieces(trees_per_run)
           .chunks(runs_per_batch) {

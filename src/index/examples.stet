@@ -5,40 +5,41 @@ import ../rows { top }
 import ./search { Call, Calls, Searcher, Stretch }
 import ./source { Source }
 
+// How many trees a search has found, how many climbs it has made, and how many calls they passed.
+pub data Progress { trees: Size, climbs: Size, calls: Size }
+
 // Returns up to `limit` different trees that have one of these calls. Trees where such a call
 // failed are chosen first and listed first, and each kind is in ascending order.
 //
-// It gives up, and returns none, once it's on course to climb more than `most_calls`.
-pub fn trees_with<S: Source>(
+// `watch` is called before each climb, and can end the search by failing.
+pub fn trees_with<S: Source, E>(
   edit searcher: Searcher<S>,
   found: [Calls],
   limit: Size,
-  most_calls: Size? = none,
-) -> List<Size>? {
+  watch: fn(Progress) fails E,
+) -> List<Size> {
   claim if succeeds {
-    match result {
-      some(trees) => trees.size <= limit and every tree in trees { trees.count_of(tree) == 1 }
-      none => most_calls is not none
-    }
+    result.size <= limit and every tree in result { result.count_of(tree) == 1 }
   }
 
-  var trees = List<Size>(), seen = Set<Call>(), pace = Pace {}
+  var trees = List<Size>(), seen = Set<Call>(), stretches = List<Stretch>(), climbs: Size = 0
   for wants_failures in [true, false] {
     invariant trees.size <= limit and are_seen_once(trees, seen)
 
     first = trees.size
     for number, calls in found {
       if trees.size == limit { break }
-      stretch = pace.stretches.get(number) else searcher.stretches_of([calls])[0]
-      span = if wants_failures { stretch.failures } else { stretch.nodes }
+
+      // Stretches are quicker to look up together, but few may be needed, so their number doubles.
+      if number == stretches.size {
+        stretches.append(searcher.stretches_of(found[number..].first_items(number + 1)))
+      }
+
+      span = if wants_failures { stretches[number].failures } else { stretches[number].nodes }
       for at in span.start..span.end {
         if trees.size == limit { break }
-        if most_calls is some(most) {
-          (spent, filled) = (F64(seen.size) / F64(most), F64(trees.size) / F64(limit))
-          if pace.is_too_slow(spent, filled, found, edit searcher) { return none }
-        }
-
-        pace.climbs += 1
+        watch(Progress { trees: trees.size, climbs, calls: seen.size })
+        climbs += 1
         call = if wants_failures {
           searcher.call_at_failure(calls.edge, at)
         } else {
@@ -55,29 +56,10 @@ pub fn trees_with<S: Source>(
   trees
 }
 
-// How far a search has got. The stretches of all that was found are only looked up if it seems
-// slow.
-type Pace { stretches: List<Stretch> = [], climbs: Size = 0, most_climbs: Size = 0 }
-
-// A search isn't judged on this share of its effort.
-const head_start = 1.0 / 16.0
-
-// Takes the shares of the calls that may be climbed, and of the trees that are wanted, so far. A
-// search ends when it has enough trees or has no more climbs to make, so either may keep pace.
-fn Pace.is_too_slow<S: Source>(
-  edit self,
-  spent: F64,
-  filled: F64,
-  found: [Calls],
-  edit searcher: Searcher<S>,
-) -> Bool {
-  if spent <= head_start + filled { return false }
-  if @stretches.is_empty() {
-    @stretches = searcher.stretches_of(found)
-    @most_climbs = @stretches.sum(stretch => stretch.failures.size() + stretch.nodes.size())
-  }
-
-  spent > head_start + F64(@climbs) / F64(@most_climbs)
+// A search that never has enough trees climbs from each call that failed, and then from every one.
+pub fn most_climbs<S: Source>(edit searcher: Searcher<S>, found: [Calls]) -> Size {
+  tally = searcher.tally(found)
+  tally.failures + tally.count
 }
 
 spec fn are_seen_once(trees: [Size], seen: Set<Call>) -> Bool {

@@ -9,7 +9,7 @@ fn check_against_plain(text: Str, limit: Size) {
   var searcher = Searcher { catalog, source: InMemory { bytes: file } }
   for chain in chains_in(catalog, 2) {
     (found, nodes) = (searcher.find(chain), plain.find(chain.map(service => service - 1)))
-    expect trees_with(edit searcher, found, limit)
+    expect trees_with(edit searcher, found, limit, _ => {})
       == plain_examples.trees_with(plain, [nodes], limit)
   }
 
@@ -24,13 +24,3 @@ test "examples are the plain index's, and each tree comes back" (
 }
 
 test "and so it is in large forests" { check_against_plain(each_large_forest(), 150) }
-
-test "a search gives up just if finishing would take far too many calls" {
-  file = file_of("a(b(c))\n".repeat(1000))
-  catalog = catalog_of(file)
-  var searcher = Searcher { catalog, source: InMemory { bytes: file } }
-  found = searcher.find([3])
-  (limit, count) = each((100, 100), (1000, 1000), (1 << 56, 1000))
-  expect trees_with(edit searcher, found, limit, 3 * count)?.size == count
-  expect trees_with(edit searcher, found, limit, 2 * count) is none
-}

@@ -4,6 +4,7 @@ import ../census { Census }
 import ../chains { Chain }
 import ../format { Unreadable }
 import ../listing/listing { Listing }
+import ../listing/picks { Picks }
 import ../sieves { Sieve }
 import ./catalog { Catalog }
 import ./runs
@@ -72,7 +73,17 @@ pub fn Opened.read_whole(self) -> List<u8> {
   bytes
 }
 
-pub fn Opened.listing(self) -> Listing {
+const calls_per_batch = 1 << 14
+
+pub fn Opened.print_all(self, print: nonblocking fn([u8]) fails io.Error) {
+  @listing().print(@catalog, calls_per_batch, print)
+}
+
+pub fn Opened.pick(self, found: [Calls], limit: Size) -> Picks {
+  @listing().pick(@catalog, calls_per_batch, found, limit)
+}
+
+fn Opened.listing(self) -> Listing {
   @search((edit searcher) => {
     listing.read(edit searcher, (at, edit buffer) => source.fill(@file, at, edit buffer))
   })

@@ -15,8 +15,6 @@ import ./stages { Batch, Stage, Tables }
 import ./tokens
 import ./unpacked
 
-pub const usual_batch_calls = 1 << 14
-
 const products_per_round = 12
 const batches_per_product = 2
 const batches_per_round = products_per_round * batches_per_product
@@ -28,13 +26,6 @@ type Spelled { buffer: List<u8> = [], size: Size = 0 }
 type Job<P> = advance(Stage, List<Batch>) | finish(List<Batch>, P)
 
 pub type Listing { stages: List<Stage>, tables: Tables, numbers: List<u32> }
-
-// Returns about how long it takes to visit every tree, as a number of calls.
-pub fn work(catalog: Catalog) -> Size {
-  catalog.call_count()
-    + 8 * (catalog.run_count() + catalog.tree_count())
-    + 64 * catalog.graph.edges.size
-}
 
 // Reads all that it takes to print the trees. `fill(at, buffer)` reads part of the file.
 pub fn read<S: Source>(

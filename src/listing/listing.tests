@@ -119,7 +119,9 @@ fn check_against_climbing(text: Str, limit: Size, batch_size: Size, stride: Int)
     })
 
     expect picked_from(file, found, limit, batch_size)
-      == examples.trees_with(edit searcher, found, limit)?.map(tree => (tree, "{lines[tree]}\n"))
+      == examples
+        .trees_with(edit searcher, found, limit, _ => {})
+        .map(tree => (tree, "{lines[tree]}\n"))
   }
 }
 
