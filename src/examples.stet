@@ -15,27 +15,71 @@ import ./indexes { Index }
 import ./listing/limits { TooLarge }
 import ./listing/picks { Picks }
 import ./rebuilding
+import ./reports
 import ./sieves { Sieve }
 import ./tallies { Example }
 import ./v1/examples as v1_examples
 import ./v1/runs as v1_runs
 
-// The examples may be too many to hold, so they're shown a batch at a time.
-pub fn each_batch<E>(
-  index: Index,
-  chain: Chain,
-  limit: Size,
-  sieve: Sieve?,
-  show: fn([Example]) fails E,
-) {
+// The examples may be too many to hold, so they're printed a batch at a time.
+pub fn show<E>(index: Index, chain: Chain, limit: Size, sieve: Sieve?, print: fn(Str) fails E) {
+  // Whichever way they're found, no tree is shown twice, in one batch or in two.
+  claim before reports.examples(shown) {
+    index is :v1(_) or every at, example in shown {
+      not was_shown(example.tree) and every earlier in 0..at { shown[earlier].tree != example.tree }
+    }
+  }
+
   chosen = choose(index, chain, limit, sieve)
 
   // The later batches are tried first, so that none is shown if any would be refused.
   for batch in 1..chosen.batch_count() { _ = chosen.checked_batch(batch, index, chain, sieve) }
-  for batch in 0..chosen.batch_count() { show(chosen.checked_batch(batch, index, chain, sieve)) }
+  for batch in 0..chosen.batch_count() {
+    invariant every tree: Size {
+      if was_shown(tree) { chosen.trees()[..chosen.start_of(batch)].has(tree) }
+    }
+
+    print(reports.examples(chosen.checked_batch(batch, index, chain, sieve)))
+  }
+}
+
+spec fn was_shown(tree: Int) -> Bool {
+  any reports.examples(shown) returned _ {
+    any example in shown { example.tree == tree }
+  }
+}
+
+spec fn are_different(trees: [Size]) -> Bool {
+  every at, tree in trees {
+    every earlier in 0..at { trees[earlier] != tree }
+  }
+}
+
+proof fn once_each_is_different(trees: [Size]) {
+  require every tree in trees { trees.count_of(tree) == 1 }
+  claim are_different(trees)
+
+  prove every at, tree in trees { not trees[..at].has(tree) } by {
+    prove trees.count_of(tree) == trees[..at].count_of(tree) + trees[at..].count_of(tree)
+  }
 }
 
 pub type Chosen = climbed(List<Size>) | listed(Picks)
+
+spec fn Chosen.trees(self) -> [Size] {
+  match self {
+    :climbed(trees) => trees
+    :listed(picks) => picks.trees()
+  }
+}
+
+// How many of the trees come before a batch.
+spec fn Chosen.start_of(self, batch: Int) -> Int {
+  match self {
+    :climbed(trees) => if batch == 0 { 0 } else { trees.size }
+    :listed(picks) => picks.starts.get(batch) else 0
+  }
+}
 
 pub fn Chosen.batch_count(self) -> Size {
   match self {
@@ -56,6 +100,13 @@ fn Chosen.checked_batch(
     every example in result { chain.is_in(example.line, sieve?.filter else Filter {}) }
   }
 
+  claim if succeeds and batch < @batch_count() {
+    every at, example in result {
+      @start_of(batch) + at < @start_of(batch + 1)
+        and @trees().get(@start_of(batch) + at) == example.tree
+    }
+  }
+
   var found = List<Example>()
   match self {
     :climbed(trees) => for at, line in take rebuilding.lines(index, trees) {
@@ -73,6 +124,12 @@ fn Chosen.checked_batch(
 }
 
 fn choose(index: Index, chain: Chain, limit: Size, sieve: Sieve?) -> Chosen {
+  claim if succeeds and index is :current(_) {
+    result.trees().size <= limit and are_different(result.trees())
+  } by {
+    once_each_is_different(result.trees())
+  }
+
   match index {
     :current(opened) => choose_quicker(opened, opened.find(chain, sieve), limit)
     :v1(first) =>

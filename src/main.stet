@@ -244,7 +244,7 @@ fn print_examples(file: cli.File, services: [Text], options: Examples, keep: Fil
   }
 
   ask(file, services, keep, (index, chain, _, sieve) => {
-    examples.each_batch(index, chain, options.limit, sieve, found => print(reports.examples(found)))
+    examples.show(index, chain, options.limit, sieve, text => print(text))
   })
 }
 

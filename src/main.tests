@@ -163,9 +163,7 @@ test "nor is any other, even if they're too many to print at once" with scenario
   with_shop(() => {
     write_file("index", file)
     var batches = 0
-    examples.each_batch(Index(io.open("index")), chains.parse("c b"), 20_000, none, _ => {
-      batches += 1
-    })
+    examples.show(Index(io.open("index")), chains.parse("c b"), 20_000, none, _ => { batches += 1 })
 
     expect batches > 1
     expect run_command("examples index c b -n 20000") == printed(
@@ -1306,10 +1304,7 @@ test "nor does any other question, even if the bytes that it reads are the same"
     _ = tasks.sleep(1s)
     io.open_to_write("index").write_at(0, [0])
     expect questions.breakdown(index, chain, 1, 30, 10) fails io.Error { reason: :changed, .. }
-    expect examples.each_batch(index, chain, 1, none, _ => {}) fails io.Error {
-      reason: :changed,
-      ..,
-    }
+    expect examples.show(index, chain, 1, none, _ => {}) fails io.Error { reason: :changed, .. }
 
     expect questions.leads_for(index, chain, 30, 10) fails io.Error { reason: :changed, .. }
     expect index.sieve_for(index.filter_for(FilterOptions { under: ["web"] })) fails io.Error {

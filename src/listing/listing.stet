@@ -8,7 +8,7 @@ import ../index/search { Calls, Searcher }
 import ../index/source { Source }
 import ../span { Span }
 import ./limits { Limits }
-import ./picks { Pick, Picks, Ranker }
+import ./picks { Picks, Ranker, Shortlist }
 import ./plan { Plan }
 import ./speller { Speller }
 import ./stages { Batch, Stage, Tables }
@@ -73,28 +73,28 @@ pub fn Listing.pick(
   found: [Calls],
   limit: Size,
 ) -> Picks {
-  claim if succeeds { result.in_order.size <= limit }
+  claim if succeeds { result.trees().size <= limit }
 
   @tables.notes_runs = true
   Listing { stages, tables, numbers } = take self
   ranker = Ranker(found, catalog.graph, numbers)
-  var best = List<Pick>()
+  var best = Shortlist()
   run_stages(
     stages,
     tables,
     catalog,
     calls_per_batch,
-    List<Pick>(),
+    Shortlist(),
     (batches, edit more) => for batch in batches {
-      ranker.add_picks(batch, tables.callees, edit more)
+      ranker.add_trees(batch, tables.callees, edit more)
     },
     (edit more) => {
-      best.append(more.take())
-      if best.size > 2 * limit { picks.keep_first(edit best, limit) }
+      best.append(replace(edit more, Shortlist()))
+      if best.size() > 2 * limit { best.keep_first(limit) }
     },
   )
 
-  picks.keep_first(edit best, limit)
+  best.keep_first(limit)
   Picks(best, take tables.callees, batches_per_print * calls_per_batch)
 }
 
