@@ -19,21 +19,49 @@ const shop = """
 
   """
 
-// Runs a test's commands on a machine that has the trees in `shop`, and their index in `index`.
+const ads = """
+  web(ads(cart(db!)) cart(db))
+  app(ads(rank(cart(db!))) pay(db))
+  app(ads(ads(db!)) cart(db))
+  web(ads(cache) cart(db db))
+  web(ads(db) pay(db!))
+  cron(db! db! db! db!)
+  app(cart(db) pay(db))
+  web(cart(db(db)))
+  db
+
+  """
+
+// It has a byte-order mark, CR LF, blank lines, odd spacing and odd names.
+const untidy =
+  "\u{feff}web( auth, cart(db!,db) )\r\n\n , \na(a(a!))\n-x(cart(db) pay())\ncafé!(db)\n"
+
+type FewCalls = Int where 1 <= it <= 3
+type FewSamples = Int where 0 <= it <= 4
+
+// Runs a test's commands on a machine that has the trees in `shop`, their index in `index`, and the
+// same in the first format in `old`.
 fn with_shop(scene: fn()) {
   scenarios.run(main, autostart: false, files: [("shop", shop), ("other", "cart(db!)\n")], () => {
     expect run_command("build shop -o index") == printed("4 trees, 16 calls, 7 services\n")
+    write_file("old", in_first_format(shop))
     scene()
   })
 }
 
-// `build` won't make an index of no trees, but one that an earlier version made has to open.
-fn replace_index(trees: Str) {
-  if trees.is_empty() {
-    write_file("index", samples.file_of(trees))
-  } else {
-    expect run_command("build - -o index", input: trees).exit_code == 0
-  }
+// Like `with_shop`, but both indexes are of these trees.
+fn with_trees(trees: Str, scene: fn()) {
+  with_shop(() => {
+    // `build` won't make an index of no trees, but one that an earlier version made has to open.
+    if trees.is_empty() {
+      write_file("index", samples.file_of(trees))
+    } else {
+      expect run_command("build - -o index", input: trees).exit_code == 0
+    }
+
+    write_file("old", in_first_format(trees))
+    scene()
+  })
 }
 
 fn in_first_format(trees: [u8]) -> List<u8> {
@@ -42,30 +70,83 @@ fn in_first_format(trees: [u8]) -> List<u8> {
   file
 }
 
+// Runs a command on `index`, and checks that it does just the same on `old`.
+fn query(command: Str, input: Str = "") -> CommandResult {
+  (verb, some(rest)) = command.cut_text(" index") else panic("a question is put to `index`")
+  outcome = run_command(command, input: input)
+  expect run_command("{verb} old{rest}", input: input) == outcome
+  outcome
+}
+
 fn printed(stdout: Str) -> CommandResult { CommandResult { stdout } }
 
 fn refused(message: Str) -> CommandResult {
   CommandResult { exit_code: 1, stderr: "callpath: {message}\n" }
 }
 
+fn warnings_of(names: [Str]) -> Text {
+  names.map(name => "callpath: no tree has a service named {name}\n").join("")
+}
+
+fn found_and_failed(question: Str) -> (Int, Int) {
+  numbers = query("count index {question}").stdout.words().filter_map(word => word.to_int())
+  (numbers[0], numbers.get(1) else 0)
+}
+
+fn check_examples(trees: [model.Tree], chain: [Text], choice: model.Choice) {
+  var failing = "", others = ""
+  kept = model.kept(trees, chain, choice)
+  for number, tree in trees {
+    found = kept.filter(one => one.tree == number)
+    edit lines = if found.any(one => one.failed) { failing } else { others }
+    if not found.is_empty() { lines.add("{number + 1}: {tree.written()}\n") }
+  }
+
+  outcome = query("examples index {chain.join(" ")} -n {trees.size}{choice.written()}")
+  expect outcome.exit_code == 0 and outcome.stdout == failing + others
+}
+
+// A row of `blame`'s or `upstream`'s table. `mark` is what follows "too few samples".
+data Row { name: Text, found: Int, failed: Int, mark: Text? = none }
+
+fn rows_of(report: Str) -> List<Row> {
+  report.lines().filter(line => line.contains("%") and not line.ends_with("%)")).map(line => {
+    (name, some(rest)) = line.cut_text("  ") else panic("two spaces end a cell")
+    numbers = rest.words().filter_map(word => word.to_int())
+    mark = rest.cut_text("  too few samples ").1.map(trees => Text(trees))
+    Row { name, found: numbers[0], failed: numbers[1], mark }
+  })
+}
+
+fn expected_row(caller: model.Caller, min_samples: Int) -> Row {
+  trees = if caller.trees == 1 { "(1 tree)" } else { "({caller.trees} trees)" }
+  mark: Text? = if caller.trees < min_samples { trees } else { none }
+  Row { name: caller.name, found: caller.found, failed: caller.failed, mark }
+}
+
+// Returns the service that a report gives a title, such as "best lead", or else "none".
+fn holder_of(title: Str, report: Str) -> Text {
+  (report.cut_text("{title}: ").1 else "none").trim().cut(',').0
+}
+
 test "count" with scenarios {
   with_shop(() => {
-    expect run_command("count index cart db") == printed("cart db: 5 found, 2 failed (40.00%)\n")
-    expect run_command("count index 'web cart' db")
+    expect query("count index cart db") == printed("cart db: 5 found, 2 failed (40.00%)\n")
+    expect query("count index 'web cart' db")
       == printed("web cart db: 2 found, 1 failed (50.00%)\n")
-    expect run_command("count index web db") == printed("web db: 0 found\n")
-    expect run_command("count index cart dv") == CommandResult {
+    expect query("count index web db") == printed("web db: 0 found\n")
+    expect query("count index cart dv") == CommandResult {
       stdout: "cart dv: 0 found\n",
       stderr: "callpath: no tree has a service named dv\n",
     }
 
-    expect run_command("count index cart db!").exit_code == 2
+    expect query("count index cart db!").exit_code == 2
   })
 }
 
 test "count reads chains from standard input, up to the first bad one" with scenarios {
   with_shop(() => {
-    expect run_command("count index", input: "pay db\n\ndb cart\npay(db)\ndb\n") == CommandResult {
+    expect query("count index", input: "pay db\n\ndb cart\npay(db)\ndb\n") == CommandResult {
       ..refused("line 4: a chain is just services' names, with spaces between them"),
       stdout: "pay db: 1 found, 0 failed (0.00%)\ndb cart: 0 found\n",
     }
@@ -73,18 +154,17 @@ test "count reads chains from standard input, up to the first bad one" with scen
 }
 
 test "count skips a spreadsheet's empty row, but counts its line" with scenarios {
-  in_both_formats(endpoints, () => {
-    expect run_command("count index", input: ",\napp,db\n , ,\t,\r\nGET/*,db,\ncron\n,,")
-      == printed("""
-        app db: 1 found, 0 failed (0.00%)
-        GET/* db: 2 found, 2 failed (100.00%)
-        cron: 1 found, 0 failed (0.00%)
+  with_trees(endpoints, () => {
+    expect query("count index", input: ",\napp,db\n , ,\t,\r\nGET/*,db,\ncron\n,,") == printed("""
+      app db: 1 found, 0 failed (0.00%)
+      GET/* db: 2 found, 2 failed (100.00%)
+      cron: 1 found, 0 failed (0.00%)
 
-        """)
-    expect run_command("count index", input: ",\n,,\ndb!\n")
+      """)
+    expect query("count index", input: ",\n,,\ndb!\n")
       == refused("line 3: a chain is just services' names, with spaces between them")
 
-    alone = run_command("count index ,")
+    alone = query("count index ,")
     expect alone.exit_code == 2 and alone.stderr.contains("a chain needs at least one service")
   })
 }
@@ -93,12 +173,12 @@ test "to count, a line that build skips is the same as an empty one" (gaps: List
     with scenarios {
   command = "count index{each("", " --under web")}"
   blanks = gaps.map(picks => picks.map(pick => [",", " ", "\t", "\r"][pick % 4]).join(""))
-  in_both_formats(shop, () => {
+  with_trees(shop, () => {
     expect run_command("build - -o new", input: blanks.join("\n"))
       == refused("-: there are no trees to index")
     for ending in ["", "\ndb!"] {
-      expect run_command(command, input: blanks.join("\ncart,db\n") + ending)
-        == run_command(command, input: blanks.map(_ => "").join("\ncart,db\n") + ending)
+      expect query(command, input: blanks.join("\ncart,db\n") + ending)
+        == query(command, input: blanks.map(_ => "").join("\ncart,db\n") + ending)
     }
   })
 }
@@ -123,10 +203,9 @@ test "count answers chains as they arrive, and numbers their lines from the firs
 test "the printed counts equal a walk over the trees" (steps: List<model.Step>) with scenarios {
   trees = model.grow(steps)
   all_chains = model.all_chains(3)
-  with_shop(() => {
-    replace_index(model.written(trees))
+  with_trees(model.written(trees), () => {
     input = all_chains.map(chain => chain.join(" ")).join("\n")
-    output = run_command("count index", input: input).stdout
+    output = query("count index", input: input).stdout
     for at, chain in all_chains {
       found = model.occurrences(trees, chain)
       failures = if found.is_empty() { "" } else { ", {found.count(one => one.failed)} failed" }
@@ -139,12 +218,12 @@ test "the printed counts equal a walk over the trees" (steps: List<model.Step>) 
 test "examples" with scenarios {
   with_shop(() => {
     failing = "1: web(auth cart(db!) pay(db))\n2: app(cart(db! db))\n"
-    expect run_command("examples index cart db -n 2") == printed(failing)
-    expect run_command("examples index cart db -n 9")
+    expect query("examples index cart db -n 2") == printed(failing)
+    expect query("examples index cart db -n 9")
       == printed(failing + "3: web(cart(cache db))\n4: cart(db)\n")
-    expect run_command("examples index db").stdout.lines().size == 3
-    expect run_command("examples index web db") == printed("")
-    expect run_command("examples index").exit_code == 2
+    expect query("examples index db").stdout.lines().size == 3
+    expect query("examples index web db") == printed("")
+    expect query("examples index").exit_code == 2
   })
 }
 
@@ -175,24 +254,10 @@ test "nor is any other, even if they're too many to print at once" with scenario
   })
 }
 
-fn check_examples(trees: [model.Tree], chain: [Text], choice: model.Choice) {
-  var failing = "", others = ""
-  kept = model.kept(trees, chain, choice)
-  for number, tree in trees {
-    found = kept.filter(one => one.tree == number)
-    edit lines = if found.any(one => one.failed) { failing } else { others }
-    if not found.is_empty() { lines.add("{number + 1}: {tree.written()}\n") }
-  }
-
-  outcome = run_command("examples index {chain.join(" ")} -n {trees.size}{choice.written()}")
-  expect outcome.exit_code == 0 and outcome.stdout == failing + others
-}
-
 test "the printed examples are the trees in which a walk finds the chain" (steps: List<model.Step>)
     with scenarios {
   trees = model.grow(steps)
-  with_shop(() => {
-    replace_index(model.written(trees))
+  with_trees(model.written(trees), () => {
     for chain in model.all_chains(2) { check_examples(trees, chain, model.Choice {}) }
   })
 }
@@ -203,9 +268,8 @@ test "blame" with scenarios {
     + "app(cart(db db!))\n".repeat(15)
     + "cron(cart(db!))\n".repeat(2)
     + "cart(db!)\n"
-  with_shop(() => {
-    replace_index(trees)
-    expect run_command("blame index cart db") == printed("""
+  with_trees(trees, () => {
+    expect query("blame index cart db") == printed("""
       cart db: 133 found, 38 failed (28.57%)
 
       caller       found  failed     rate
@@ -218,9 +282,9 @@ test "blame" with scenarios {
       likeliest trouble: web, with 100 found, 20 failed (20.00%)
 
       """)
-    expect run_command("blame index cart db --min-samples 15").stdout
+    expect query("blame index cart db --min-samples 15").stdout
       .ends_with("likeliest trouble: app, with 30 found, 15 failed (50.00%)\n")
-    expect run_command("blame index db --back 2 --min-samples 2 -n 1") == printed("""
+    expect query("blame index db --back 2 --min-samples 2 -n 1") == printed("""
       db: 133 found, 38 failed (28.57%)
 
       caller       found  failed     rate
@@ -236,9 +300,9 @@ test "blame" with scenarios {
 }
 
 test "one request's retries don't make its caller the likeliest trouble" with scenarios {
-  with_shop(() => {
-    replace_index("cron({"db! ".repeat(30)})\n" + "web(db!)\nweb(db)\n".repeat(500))
-    expect run_command("blame index db").stdout.lines().last()
+  trees = "cron({"db! ".repeat(30)})\n" + "web(db!)\nweb(db)\n".repeat(500)
+  with_trees(trees, () => {
+    expect query("blame index db").stdout.lines().last()
       == "likeliest trouble: web, with 1000 found, 500 failed (50.00%)"
   })
 }
@@ -255,11 +319,10 @@ test "a tree is one sample for each caller that has the chain in it" with scenar
     db!
 
     """
-  with_shop(() => {
+  with_trees(trees, () => {
     write_file("day", trees)
     expect run_command("build day -o index") == printed("8 trees, 27 calls, 7 services\n")
-    if each(false, true) { write_file("index", in_first_format(trees)) }
-    expect run_command("blame index db --min-samples 3") == printed("""
+    expect query("blame index db --min-samples 3") == printed("""
       db: 14 found, 10 failed (71.43%)
 
       caller       found  failed     rate
@@ -273,7 +336,7 @@ test "a tree is one sample for each caller that has the chain in it" with scenar
       likeliest trouble: web, with 3 found, 2 failed (66.67%)
 
       """)
-    expect run_command("blame index db --back 2 --min-samples 3") == printed("""
+    expect query("blame index db --back 2 --min-samples 3") == printed("""
       db: 14 found, 10 failed (71.43%)
 
       caller       found  failed    rate
@@ -285,7 +348,7 @@ test "a tree is one sample for each caller that has the chain in it" with scenar
       likeliest trouble: none, as no caller with 3 or more samples has a failure
 
       """)
-    expect run_command("blame index cart db --min-samples 2") == printed("""
+    expect query("blame index cart db --min-samples 2") == printed("""
       cart db: 5 found, 2 failed (40.00%)
 
       caller  found  failed    rate
@@ -296,7 +359,7 @@ test "a tree is one sample for each caller that has the chain in it" with scenar
       likeliest trouble: app, with 4 found, 2 failed (50.00%)
 
       """)
-    expect run_command("blame index db --min-samples 2 -n 1") == printed("""
+    expect query("blame index db --min-samples 2 -n 1") == printed("""
       db: 14 found, 10 failed (71.43%)
 
       caller       found  failed     rate
@@ -312,72 +375,58 @@ test "a tree is one sample for each caller that has the chain in it" with scenar
 }
 
 test "the floor is 30 trees unless another is given, and a mark has plain digits" with scenarios {
-  with_shop(() => {
-    replace_index("a(db!)\n".repeat(29) + "b(db! db)\n".repeat(30) + "c(db)\n".repeat(1000))
-    expect run_command("blame index db").stdout.contains("likeliest trouble: b,")
-    expect run_command("blame index db --min-samples 1001").stdout.contains("(1000 trees)\n")
+  trees = "a(db!)\n".repeat(29) + "b(db! db)\n".repeat(30) + "c(db)\n".repeat(1000)
+  with_trees(trees, () => {
+    expect query("blame index db").stdout.contains("likeliest trouble: b,")
+    expect query("blame index db --min-samples 1001").stdout.contains("(1000 trees)\n")
   })
 }
 
 test "blame, with nobody to name" with scenarios {
   with_shop(() => {
-    expect run_command("blame index cart db").stdout
+    expect query("blame index cart db").stdout
       .ends_with("likeliest trouble: none, as no caller with 30 or more samples has a failure\n")
-    expect run_command("blame index web").stdout
-      .contains("most failures: none, as no caller has any\n")
-    expect run_command("blame index web db") == printed("web db: 0 found\n")
-    expect run_command("blame index db --back 0").exit_code == 2
+    expect query("blame index web").stdout.contains("most failures: none, as no caller has any\n")
+    expect query("blame index web db") == printed("web db: 0 found\n")
+    expect query("blame index db --back 0").exit_code == 2
   })
 }
-
-type FewCalls = Int where 1 <= it <= 3
 
 test "blame's first line is count's, and its rows are those of a walk over the trees" (
   steps: List<model.Step>,
   back: FewCalls,
 ) with scenarios {
   trees = model.grow(steps)
-  with_shop(() => {
-    replace_index(model.written(trees))
+  with_trees(model.written(trees), () => {
     for chain in model.all_chains(2) {
-      lines = run_command("blame index {chain.join(" ")} --back {back}").stdout
-      expect lines.starts_with(run_command("count index {chain.join(" ")}").stdout)
+      lines = query("blame index {chain.join(" ")} --back {back}").stdout
+      expect lines.starts_with(query("count index {chain.join(" ")}").stdout)
 
-      var expected = List<Text>()
       by_caller = model.occurrences(trees, chain)
         .group_by(one => copy one.callers.get(one.callers.size - back) else "(no caller)")
-      for caller, found in by_caller {
-        expected.push("{caller} {found.size} {found.count(one => one.failed)}")
-      }
-
-      rows =
-        lines.lines().filter(line => line.ends_with("%") or line.contains("%  too few samples ("))
-      counts = rows.map(row => Text(row.cut('%').0.words().list().join(" ").cut_last(' ').0))
-      expect counts.sorted() == expected.sorted()
+      expect rows_of(lines).map(row => Row { ..row, mark: none }).sorted_by(row => row.name[..])
+        == by_caller
+          .map((caller, found) => unmarked_row(caller, found))
+          .sorted_by(row => row.name[..])
     }
   })
 }
 
-type FewSamples = Int where 0 <= it <= 4
+fn unmarked_row(name: Str, found: [model.Occurrence]) -> Row {
+  Row { name, found: found.size, failed: found.count(one => one.failed) }
+}
 
 fn check_samples(trees: [model.Tree], back: Int, min_samples: Int, limit: Size) {
-  replace_index(model.written(trees))
-  write_file("old", in_first_format(model.written(trees)))
   for chain in ["db", "web", "web db"] {
-    question = "{chain} --back {back} --min-samples {min_samples} -n {limit}"
-    outcome = run_command("blame index {question}")
-    expect outcome.exit_code == 0 and run_command("blame old {question}") == outcome
-
+    outcome = query("blame index {chain} --back {back} --min-samples {min_samples} -n {limit}")
     callers = model.callers(trees, chain.words().map(name => Text(name)), back)
-    (_, title) = outcome.stdout.cut_text("likeliest trouble: ")
-    expect (title else "none").cut(',').0
+    expect outcome.exit_code == 0
+    expect holder_of("likeliest trouble", outcome.stdout)
       == (model.likeliest_trouble(callers, min_samples) else "none")
 
-    marked = outcome.stdout.lines().filter(line => line.contains("too few samples"))
-    expect marked.map(line => "{line.cut(' ').0}{line.cut('%').1 else ""}")
-      == callers.first_items(limit).filter(caller => caller.trees < min_samples).map(caller => {
-        "{caller.name}  too few samples ({caller.trees} {if caller.trees == 1 { "tree" } else { "trees" }})"
-      })
+    listed = callers.first_items(limit).map(caller => expected_row(caller, min_samples))
+    expect rows_of(outcome.stdout).filter(row => row.mark is not none)
+      == listed.filter(row => row.mark is not none)
   }
 }
 
@@ -387,7 +436,8 @@ test "the printed trouble and marks go by the different trees that a walk finds"
   min_samples: FewSamples,
   limit: FewSamples,
 ) with scenarios {
-  with_shop(() => check_samples(model.grow(steps), back, min_samples, limit))
+  trees = model.grow(steps)
+  with_trees(model.written(trees), () => check_samples(trees, back, min_samples, limit))
 }
 
 test "and so they do in larger forests, with a floor at or just above a caller's trees" (
@@ -397,66 +447,38 @@ test "and so they do in larger forests, with a floor at or just above a caller's
   limit: FewSamples,
 ) with scenarios {
   trees = model.random_trees(seed, 150)
-  with_shop(() => {
+  with_trees(model.written(trees), () => {
     for caller in model.callers(trees, ["db"], back) {
       check_samples(trees, back, caller.trees + Int(is_above), limit)
     }
   })
 }
 
-const ads = """
-  web(ads(cart(db!)) cart(db))
-  app(ads(rank(cart(db!))) pay(db))
-  app(ads(ads(db!)) cart(db))
-  web(ads(cache) cart(db db))
-  web(ads(db) pay(db!))
-  cron(db! db! db! db!)
-  app(cart(db) pay(db))
-  web(cart(db(db)))
-  db
-
-  """
-
-// Runs a test's commands twice, with an index of these trees in each format as `index`.
-fn in_both_formats(trees: Str, scene: fn()) {
-  with_shop(() => {
-    replace_index(trees)
-    scene()
-    write_file("index", in_first_format(trees))
-    scene()
-  })
-}
-
 test "count, under some services and not under others" with scenarios {
-  in_both_formats(ads, () => {
-    expect run_command("count index db --not-under rank --under ads --under app")
+  with_trees(ads, () => {
+    expect query("count index db --not-under rank --under ads --under app")
       == printed("db (under ads, under app, not under rank): 1 found, 1 failed (100.00%)\n")
-    expect run_command("count index db --under web --under ads --under web")
+    expect query("count index db --under web --under ads --under web")
       == printed("db (under web, under ads, under web): 2 found, 1 failed (50.00%)\n")
-    expect run_command("count index db --under ads --not-under ads")
+    expect query("count index db --under ads --not-under ads")
       == printed("db (under ads, not under ads): 0 found\n")
-    expect run_command("count index --under ads", input: "db\ncart db\nads db\npay db\n")
-      == printed("""
-        db (under ads): 4 found, 3 failed (75.00%)
-        cart db (under ads): 2 found, 2 failed (100.00%)
-        ads db (under ads): 1 found, 1 failed (100.00%)
-        pay db (under ads): 0 found
+    expect query("count index --under ads", input: "db\ncart db\nads db\npay db\n") == printed("""
+      db (under ads): 4 found, 3 failed (75.00%)
+      cart db (under ads): 2 found, 2 failed (100.00%)
+      ads db (under ads): 1 found, 1 failed (100.00%)
+      pay db (under ads): 0 found
 
-        """)
+      """)
   })
-}
-
-fn warnings_of(names: [Str]) -> Text {
-  names.map(name => "callpath: no tree has a service named {name}\n").join("")
 }
 
 test "nothing is under a service that no tree has, and each gets one warning" with scenarios {
-  in_both_formats(ads, () => {
-    expect run_command("count index db --under adz")
+  with_trees(ads, () => {
+    expect query("count index db --under adz")
       == CommandResult { stdout: "db (under adz): 0 found\n", stderr: warnings_of(["adz"]) }
-    expect run_command("count index dv --not-under y --under x --under dv --not-under x").stderr
+    expect query("count index dv --not-under y --under x --under dv --not-under x").stderr
       == warnings_of(["dv", "x", "y"])
-    expect run_command("count index --not-under adz", input: "db\ndv\n") == CommandResult {
+    expect query("count index --not-under adz", input: "db\ndv\n") == CommandResult {
       stdout: "db (not under adz): 19 found, 8 failed (42.11%)\ndv (not under adz): 0 found\n",
       stderr: warnings_of(["adz", "dv"]),
     }
@@ -484,23 +506,23 @@ test "a value that isn't one name is a wrong command line, whatever the index" w
 test "the printed counts are of the occurrences that a walk keeps" (seed: u8) with scenarios {
   (trees, choice) = (model.random_trees(seed, seed), model.each_choice())
   all_chains = model.all_chains(3)
-  in_both_formats(model.written(trees), () => {
+  with_trees(model.written(trees), () => {
     input = all_chains.map(chain => chain.join(" ")).join("\n")
-    output = run_command("count index{choice.written()}", input: input).stdout
+    output = query("count index{choice.written()}", input: input).stdout
     for at, chain in all_chains {
       (found, line) = (model.kept(trees, chain, choice), output.lines()[at])
       failures = if found.is_empty() { "" } else { ", {found.count(one => one.failed)} failed" }
       expect line.contains(": {found.size} found{failures}")
       if at % 8 == 0 {
-        expect run_command("count index {chain.join(" ")}{choice.written()}").stdout == "{line}\n"
+        expect query("count index {chain.join(" ")}{choice.written()}").stdout == "{line}\n"
       }
     }
   })
 }
 
 test "blame and examples, under some services" with scenarios {
-  in_both_formats(ads, () => {
-    expect run_command("blame index db --under ads --min-samples 3") == printed("""
+  with_trees(ads, () => {
+    expect query("blame index db --under ads --min-samples 3") == printed("""
       db (under ads): 4 found, 3 failed (75.00%)
 
       caller  found  failed     rate
@@ -511,22 +533,9 @@ test "blame and examples, under some services" with scenarios {
       likeliest trouble: none, as no caller with 3 or more samples has a failure
 
       """)
-    expect run_command("examples index db --under web --under ads -n 9")
+    expect query("examples index db --under web --under ads -n 9")
       == printed("1: web(ads(cart(db!)) cart(db))\n5: web(ads(db) pay(db!))\n")
   })
-}
-
-// Returns the name, found and failed in each row of a table, and any mark.
-fn counts_and_marks(report: Str) -> List<Text> {
-  report.lines().filter(line => line.contains("%") and not line.ends_with("%)")).map(row => {
-    words = row.replace("(no caller)", "nobody").words().map(word => Text(word))
-    "{words[..3].join(" ")} {(row.cut_text("too few samples (").1 else "").cut(' ').0}"
-  })
-}
-
-fn expected_row(caller: model.Caller, min_samples: Int) -> Text {
-  mark = if caller.trees < min_samples { "{caller.trees}" } else { "" }
-  "{caller.name} {caller.found} {caller.failed} {mark}"
 }
 
 test "blame's rows, marks and trouble go by the occurrences that a walk keeps" (
@@ -535,20 +544,18 @@ test "blame's rows, marks and trouble go by the occurrences that a walk keeps" (
   min_samples: FewSamples,
 ) with scenarios {
   (trees, choice) = (model.random_trees(seed, seed), model.each_choice())
-  in_both_formats(model.written(trees), () => {
+  with_trees(model.written(trees), () => {
     for chain in ["db", "web db"] {
       names = chain.words().map(name => Text(name))
       callers = model.callers(trees, names, back, choice)
       var expected = callers.map(caller => expected_row(caller, min_samples))
       rest = model.kept(trees, names, choice).filter(one => one.callers.size < back)
-      if rest.size > 0 {
-        expected.push("nobody {rest.size} {rest.count(one => one.failed)} ")
-      }
+      if rest.size > 0 { expected.push(unmarked_row("(no caller)", rest)) }
 
       options = "--back {back} --min-samples {min_samples}{choice.written()}"
-      outcome = run_command("blame index {chain} {options}")
-      expect outcome.exit_code == 0 and counts_and_marks(outcome.stdout) == expected
-      expect (outcome.stdout.cut_text("likeliest trouble: ").1 else "none").cut(',').0
+      outcome = query("blame index {chain} {options}")
+      expect outcome.exit_code == 0 and rows_of(outcome.stdout) == expected
+      expect holder_of("likeliest trouble", outcome.stdout)
         == (model.likeliest_trouble(callers, min_samples) else "none")
     }
   })
@@ -556,7 +563,7 @@ test "blame's rows, marks and trouble go by the occurrences that a walk keeps" (
 
 test "only a kept occurrence makes a tree an example, or puts it first" (seed: u8) with scenarios {
   (trees, choice) = (model.random_trees(seed, seed), model.each_choice())
-  in_both_formats(model.written(trees), () => {
+  with_trees(model.written(trees), () => {
     for chain in ["db", "web db"] {
       check_examples(trees, chain.words().map(name => Text(name)), choice)
     }
@@ -564,9 +571,9 @@ test "only a kept occurrence makes a tree an example, or puts it first" (seed: u
 }
 
 test "upstream" with scenarios {
-  in_both_formats(ads, () => {
+  with_trees(ads, () => {
     expect run_command("build - -o new", input: ads) == printed("9 trees, 45 calls, 9 services\n")
-    expect run_command("upstream index db --min-samples 3") == printed("""
+    expect query("upstream index db --min-samples 3") == printed("""
       db: 19 found, 8 failed (42.11%)
 
       service  found  failed     rate  elsewhere  excess
@@ -582,7 +589,7 @@ test "upstream" with scenarios {
       best lead: ads, with 4 found, 3 failed (75.00%)
 
       """)
-    expect run_command("upstream index db --not-under cron --min-samples 3 -n 2") == printed("""
+    expect query("upstream index db --not-under cron --min-samples 3 -n 2") == printed("""
       db (not under cron): 15 found, 4 failed (26.67%)
 
       service  found  failed     rate  elsewhere  excess
@@ -593,7 +600,7 @@ test "upstream" with scenarios {
       best lead: ads, with 4 found, 3 failed (75.00%)
 
       """)
-    expect run_command("upstream index db --not-under ads --not-under cron --min-samples 3 -n 3")
+    expect query("upstream index db --not-under ads --not-under cron --min-samples 3 -n 3")
       == printed("""
         db (not under ads, not under cron): 11 found, 1 failed (9.09%)
 
@@ -611,16 +618,16 @@ test "upstream" with scenarios {
 
 test "upstream, with no occurrences, no rows or nothing elsewhere" with scenarios {
   heading = "service  found  failed  rate  elsewhere  excess"
-  in_both_formats(ads, () => {
-    expect run_command("upstream index").exit_code == 2
-    expect run_command("upstream index web db") == printed("web db: 0 found\n")
-    expect run_command("upstream index dv")
+  with_trees(ads, () => {
+    expect query("upstream index").exit_code == 2
+    expect query("upstream index web db") == printed("web db: 0 found\n")
+    expect query("upstream index dv")
       == CommandResult { stdout: "dv: 0 found\n", stderr: warnings_of(["dv"]) }
-    expect run_command("upstream index cron db")
+    expect query("upstream index cron db")
       == printed("cron db: 4 found, 4 failed (100.00%)\n\n{heading}\n\nbest lead: none\n")
-    expect run_command("upstream index db -n 0 --min-samples 4").stdout
+    expect query("upstream index db -n 0 --min-samples 4").stdout
       .ends_with("\n{heading}\n(8 more)\n\nbest lead: ads, with 4 found, 3 failed (75.00%)\n")
-    expect run_command("upstream index db --under cron --min-samples 0").stdout
+    expect query("upstream index db --under cron --min-samples 0").stdout
       .ends_with("\ncron         4       4  100.00%          -     0.0\n\nbest lead: none\n")
   })
 }
@@ -628,8 +635,8 @@ test "upstream, with no occurrences, no rows or nothing elsewhere" with scenario
 test "a lead needs 30 trees and ten services are listed, unless told otherwise" with scenarios {
   others = List.filled_by(11, at => "s{at}(db)\n").join("")
   trees = "a(a(db!) db!)\n".repeat(29) + "b(db!)\n".repeat(30) + others.repeat(30)
-  in_both_formats(trees, () => {
-    expect run_command("upstream index db").stdout
+  with_trees(trees, () => {
+    expect query("upstream index db").stdout
       .ends_with("\n(3 more)\n\nbest lead: b, with 30 found, 30 failed (100.00%)\n")
   })
 }
@@ -640,37 +647,32 @@ test "upstream's rows, marks and lead go by the occurrences that a walk keeps" (
   limit: FewSamples,
 ) with scenarios {
   (trees, choice) = (model.random_trees(seed, seed), model.each_choice())
-  in_both_formats(model.written(trees), () => {
+  with_trees(model.written(trees), () => {
     for chain in ["db", "web", "web db", "db db db"] {
       found = model.kept(trees, chain.words().map(name => Text(name)), choice)
       question = "index {chain}{choice.written()}"
-      outcome = run_command("upstream {question} --min-samples {min_samples} -n {limit}")
+      outcome = query("upstream {question} --min-samples {min_samples} -n {limit}")
       expect outcome.exit_code == 0
-      expect outcome.stdout.starts_with(run_command("count {question}").stdout)
-      expect counts_and_marks(outcome.stdout)
+      expect outcome.stdout.starts_with(query("count {question}").stdout)
+      expect rows_of(outcome.stdout)
         == model.by_excess(found).first_items(limit).map(row => expected_row(row, min_samples))
-      expect (outcome.stdout.cut_text("best lead: ").1 else "none").trim().cut(',').0
+      expect holder_of("best lead", outcome.stdout)
         == (model.best_lead(found, min_samples) else "none")
     }
   })
 }
 
-fn found_and_failed(question: Str) -> (Int, Int) {
-  numbers = run_command("count index {question}").stdout.words().filter_map(word => word.to_int())
-  (numbers[0], numbers.get(1) else 0)
-}
-
 test "a service's row agrees with --under it, and --not-under it has the rest" (seed: u8)
     with scenarios {
   chain = each("db", "web db")
-  in_both_formats(model.written(model.random_trees(seed, seed)), () => {
-    rows = counts_and_marks(run_command("upstream index {chain} --min-samples 0").stdout)
+  with_trees(model.written(model.random_trees(seed, seed)), () => {
+    rows = rows_of(query("upstream index {chain} --min-samples 0").stdout)
     for name in ["web", "db", "db2"] {
       (found, failed) = found_and_failed("{chain} --under {name}")
       rest = found_and_failed("{chain} --not-under {name}")
       expect (found + rest.0, failed + rest.1) == found_and_failed(chain)
-      expect rows.filter(row => row.starts_with("{name} ")).join("")
-        == if found == 0 { "" } else { "{name} {found} {failed} " }
+      expect rows.filter(row => row.name == name)
+        == List.filled(Int(found > 0), Row { name, found, failed })
     }
   })
 }
@@ -688,10 +690,10 @@ const families = """
   """
 
 test "count, under a family of services" with scenarios {
-  in_both_formats(families, () => {
+  with_trees(families, () => {
     expect run_command("build - -o new", input: families)
       == printed("8 trees, 36 calls, 12 services\n")
-    expect run_command("count index --under 'ads*'", input: "db\ncart db\nads-v1 db\npay db\n")
+    expect query("count index --under 'ads*'", input: "db\ncart db\nads-v1 db\npay db\n")
       == printed("""
         db (under ads*): 6 found, 4 failed (66.67%)
         cart db (under ads*): 1 found, 1 failed (100.00%)
@@ -699,9 +701,9 @@ test "count, under a family of services" with scenarios {
         pay db (under ads*): 0 found
 
         """)
-    expect run_command("count index db --not-under ads-v2 --under 'a*' --under 'ads-*'")
+    expect query("count index db --not-under ads-v2 --under 'a*' --under 'ads-*'")
       == printed("db (under a*, under ads-*, not under ads-v2): 1 found, 0 failed (0.00%)\n")
-    expect run_command("count index --under '*' --not-under '*-v1'", input: "db\nads-v1\n")
+    expect query("count index --under '*' --not-under '*-v1'", input: "db\nads-v1\n")
       == CommandResult {
         stdout: """
           db (under *, not under *-v1): 13 found, 5 failed (38.46%)
@@ -714,8 +716,8 @@ test "count, under a family of services" with scenarios {
 }
 
 test "blame, upstream and examples take a pattern, and still go by services" with scenarios {
-  in_both_formats(families, () => {
-    expect run_command("blame index db --not-under 'ads*' --min-samples 2") == printed("""
+  with_trees(families, () => {
+    expect query("blame index db --not-under 'ads*' --min-samples 2") == printed("""
       db (not under ads*): 7 found, 1 failed (14.29%)
 
       caller    found  failed    rate
@@ -729,7 +731,7 @@ test "blame, upstream and examples take a pattern, and still go by services" wit
       likeliest trouble: pay, with 2 found, 1 failed (50.00%)
 
       """)
-    expect run_command("upstream index db --under 'ads-*' --min-samples 2") == printed("""
+    expect query("upstream index db --under 'ads-*' --min-samples 2") == printed("""
       db (under ads-*): 5 found, 3 failed (60.00%)
 
       service  found  failed     rate  elsewhere  excess
@@ -742,7 +744,7 @@ test "blame, upstream and examples take a pattern, and still go by services" wit
       best lead: none
 
       """)
-    expect run_command("examples index db --under 'ads*' --not-under ads-v2 -n 9")
+    expect query("examples index db --under 'ads*' --not-under ads-v2 -n 9")
       == printed("4: app(ads(db!) leads-v1(db))\n1: web(ads-v1(db) cart(db))\n")
   })
 }
@@ -750,12 +752,12 @@ test "blame, upstream and examples take a pattern, and still go by services" wit
 fn no_match(pattern: Str) -> Text { "callpath: no tree has a service matching {pattern}\n" }
 
 test "nothing is under a pattern that matches no service, and it gets one warning" with scenarios {
-  in_both_formats(families, () => {
-    expect run_command("count index db --under 'zip*'")
+  with_trees(families, () => {
+    expect query("count index db --under 'zip*'")
       == CommandResult { stdout: "db (under zip*): 0 found\n", stderr: no_match("zip*") }
-    expect run_command("blame index 'z*' --not-under 'z*' --under z --under 'z*'").stderr
+    expect query("blame index 'z*' --not-under 'z*' --under z --under 'z*'").stderr
       == warnings_of(["z*", "z"]) + no_match("z*")
-    expect run_command("count index --not-under 'z*'", input: "db\ndv\n") == CommandResult {
+    expect query("count index --not-under 'z*'", input: "db\ndv\n") == CommandResult {
       stdout: "db (not under z*): 13 found, 5 failed (38.46%)\ndv (not under z*): 0 found\n",
       stderr: no_match("z*") + warnings_of(["dv"]),
     }
@@ -763,8 +765,8 @@ test "nothing is under a pattern that matches no service, and it gets one warnin
 }
 
 test "not even * matches anything in an index of no trees" with scenarios {
-  in_both_formats("", () => {
-    expect run_command("count index --under '*'") == CommandResult { stderr: no_match("*") }
+  with_trees("", () => {
+    expect query("count index --under '*'") == CommandResult { stderr: no_match("*") }
   })
 }
 
@@ -780,9 +782,9 @@ test "only a value's last * is a wildcard, and a chain has none" with scenarios 
     ("'a*' db", 1, ""),
     ("'*'", 1, ""),
   )
-  in_both_formats("a(db)\na*(db)\na*b(db)\nab(db)\n*(db)\néa(db)\nèa(db)\ndb\n", () => {
+  with_trees("a(db)\na*(db)\na*b(db)\nab(db)\n*(db)\néa(db)\nèa(db)\ndb\n", () => {
     expect found_and_failed(question) == (found, 0)
-    examples = run_command("examples index {question} -n 9")
+    examples = query("examples index {question} -n 9")
     expect examples.stdout.lines().size == found and examples.stderr == warning
   })
 }
@@ -800,14 +802,14 @@ fn hidden(pattern: Str) -> Text {
 }
 
 test "a service whose name ends in * is counted alone" with scenarios {
-  in_both_formats("GET/*(db!)\nGET/a(db)\nGET/b(db)\n", () => {
+  with_trees("GET/*(db!)\nGET/a(db)\nGET/b(db)\n", () => {
     expect found_and_failed("db --under 'GET/*'") == (1, 1)
     expect found_and_failed("db --not-under 'GET/*'") == (2, 0)
   })
 }
 
 test "and every question takes it so, with a warning" with scenarios {
-  in_both_formats(endpoints, () => {
+  with_trees(endpoints, () => {
     for (command, stdout) in [
       (
         "count index --under 'GET/*'",
@@ -854,7 +856,7 @@ test "and every question takes it so, with a warning" with scenarios {
         "3: app(GET/*x(db!) GET/b(cart(db)))\n",
       ),
     ] {
-      expect run_command(command, input: "db\ncart db\nGET/b db\n")
+      expect query(command, input: "db\ncart db\nGET/b db\n")
         == CommandResult { stdout, stderr: hidden("GET/*") }
     }
   })
@@ -862,13 +864,12 @@ test "and every question takes it so, with a warning" with scenarios {
 
 test "that warning comes as an unknown name's does, and only if another service is hidden"
     with scenarios {
-  in_both_formats("*(db)\na*(db)\nab(db)\nc*(db)\n", () => {
-    expect run_command(
-      "count index dv --not-under '*' --not-under 'a*' --under 'a*' --under x"
-    ).stderr == warnings_of(["dv"]) + hidden("a*") + warnings_of(["x"]) + hidden("*")
-    expect run_command("count index --under 'a*'", input: "dv\ndb\n").stderr
+  with_trees("*(db)\na*(db)\nab(db)\nc*(db)\n", () => {
+    expect query("count index dv --not-under '*' --not-under 'a*' --under 'a*' --under x").stderr
+      == warnings_of(["dv"]) + hidden("a*") + warnings_of(["x"]) + hidden("*")
+    expect query("count index --under 'a*'", input: "dv\ndb\n").stderr
       == hidden("a*") + warnings_of(["dv"])
-    expect run_command("count index db --under 'c*'")
+    expect query("count index db --under 'c*'")
       == printed("db (under c*): 1 found, 0 failed (0.00%)\n")
   })
 }
@@ -880,11 +881,11 @@ test "whatever a service is named, its row agrees with --under that name, and wi
   values =
     [picks.0, picks.1, picks.2].map(pick => copy model.odd_names[Int(pick) % model.odd_names.size])
   trees = model.renamed(model.random_trees(seed, 40), [values[0], "db", values[1]])
-  in_both_formats(model.written(trees), () => {
-    rows = counts_and_marks(run_command("upstream index db --min-samples 0").stdout)
+  with_trees(model.written(trees), () => {
+    rows = rows_of(query("upstream index db --min-samples 0").stdout)
     for row in rows {
-      (found, failed) = found_and_failed("db --under='{row.cut(' ').0}'")
-      expect row.cut(' ').1 == "{found} {failed} "
+      expect row.mark is none
+      expect found_and_failed("db --under='{row.name}'") == (row.found, row.failed)
     }
 
     for value in values {
@@ -901,7 +902,7 @@ test "whatever a service is named, its row agrees with --under that name, and wi
 test "under a pattern is all but what's under none of its services, each named" (seed: u8)
     with scenarios {
   chain = each("db", "web db")
-  in_both_formats(model.written(model.random_trees(seed, seed)), () => {
+  with_trees(model.written(model.random_trees(seed, seed)), () => {
     (found, failed) = found_and_failed("{chain} --under 'db*'")
     rest = found_and_failed("{chain} --not-under db --not-under db2")
     expect (found + rest.0, failed + rest.1) == found_and_failed(chain)
@@ -911,37 +912,30 @@ test "under a pattern is all but what's under none of its services, each named" 
 
 test "trees" with scenarios {
   with_shop(() => {
-    expect run_command("trees index") == printed(shop)
-    expect run_command("trees index 4 2") == printed("cart(db)\napp(cart(db! db))\n")
-    expect run_command("trees index 1 5") == refused("there's no tree 5, as the index has 4")
-    expect run_command("trees index 0") == refused("there's no tree 0, as the index has 4")
+    expect query("trees index") == printed(shop)
+    expect query("trees index 4 2") == printed("cart(db)\napp(cart(db! db))\n")
+    expect query("trees index 1 5") == refused("there's no tree 5, as the index has 4")
+    expect query("trees index 0") == refused("there's no tree 0, as the index has 4")
   })
 }
 
 test "all the trees come back in order, however many there are" with scenarios {
   count = each(0, 1, 1024, 2049)
   text = List.filled_by(count, number => "web(s{number})\n").join("")
-  with_shop(() => {
-    replace_index(text)
-    expect run_command("trees index") == printed(text)
-  })
+  with_trees(text, () => { expect query("trees index") == printed(text) })
 }
 
 test "and so do more than a batch of them by number, or from the first format" with scenarios {
   lines = List.filled_by(trees_per_batch + 1, number => "s{number % 7}\n")
   numbers = List.filled_by(lines.size, at => "{lines.size - at}").join(" ")
-  with_shop(() => {
-    write_file("index", samples.file_of(lines.join("")))
-    expect run_command("trees index {numbers}") == printed(lines.reversed().join(""))
-
-    write_file("old", in_first_format(lines.join("")))
-    expect run_command("trees old") == printed(lines.join(""))
+  with_trees(lines.join(""), () => {
+    expect query("trees index {numbers}") == printed(lines.reversed().join(""))
+    expect query("trees index") == printed(lines.join(""))
   })
 }
 
 test "an index in the first format gives the same answers, and can be built again" with scenarios {
   with_shop(() => {
-    write_file("old", in_first_format(shop))
     for (command, rest) in [
       ("count", "cart db"),
       ("count", "dv"),
@@ -951,9 +945,7 @@ test "an index in the first format gives the same answers, and can be built agai
       ("trees", "3 1"),
       ("trees", ""),
     ] {
-      answer = run_command("{command} old {rest}", input: "pay db\ndv\n")
-      expect answer.exit_code == 0
-      expect answer == run_command("{command} index {rest}", input: "pay db\ndv\n")
+      expect query("{command} index {rest}", input: "pay db\ndv\n").exit_code == 0
     }
 
     expect run_command("build shop -o old").exit_code == 0
@@ -1007,10 +999,9 @@ test "blank lines change no file, unless there's a tree among them" (
 }
 
 test "an index of no trees still opens, in either format" with scenarios {
-  with_shop(() => {
-    write_file("empty", each(samples.file_of(""), in_first_format("")))
-    expect run_command("trees empty") == printed("")
-    expect run_command("blame empty db") == CommandResult {
+  with_trees("", () => {
+    expect run_command("trees index") == printed("")
+    expect run_command("blame index db") == CommandResult {
       stdout: "db: 0 found\n",
       stderr: "callpath: no tree has a service named db\n",
     }
@@ -1385,22 +1376,18 @@ test "but not a build, whose index has been saved by then" with scenarios {
   })
 }
 
-// It has a byte-order mark, CR LF, blank lines, odd spacing and odd names.
-const untidy =
-  "\u{feff}web( auth, cart(db!,db) )\r\n\n , \na(a(a!))\n-x(cart(db) pay())\ncafé!(db)\n"
-
 test "trees come back tidy, in the order and as often as they're asked for" with scenarios {
   web = "web(auth cart(db! db))\n"
-  in_both_formats(untidy, () => {
-    expect run_command("trees index 4 1 3 1") == printed("café!(db)\n{web}-x(cart(db) pay)\n{web}")
-    expect run_command("trees index 1 5") == refused("there's no tree 5, as the index has 4")
+  with_trees(untidy, () => {
+    expect query("trees index 4 1 3 1") == printed("café!(db)\n{web}-x(cart(db) pay)\n{web}")
+    expect query("trees index 1 5") == refused("there's no tree 5, as the index has 4")
   })
 }
 
 test "count finds overlapping chains and odd names, and only direct calls in order" with scenarios {
-  in_both_formats(untidy, () => {
+  with_trees(untidy, () => {
     input = "a a\nweb db\ndb cart\n\ncafé db\ncart,db\npay(db)\ndb\n"
-    expect run_command("count index", input: input) == CommandResult {
+    expect query("count index", input: input) == CommandResult {
       ..refused("line 7: a chain is just services' names, with spaces between them"),
       stdout: """
         a a: 2 found, 1 failed (50.00%)
@@ -1416,22 +1403,22 @@ test "count finds overlapping chains and odd names, and only direct calls in ord
 
 test "count skips a form feed among white space, but not beside a comma or a name" with scenarios {
   refusal = refused("line 2: a chain is just services' names, with spaces between them")
-  in_both_formats(shop, () => {
-    expect run_command("count index", input: " \u{c}\t\n,\u{c}\n") == refusal
-    expect run_command("count index", input: "\u{c}\ndb\u{c}\n") == refusal
+  with_trees(shop, () => {
+    expect query("count index", input: " \u{c}\t\n,\u{c}\n") == refusal
+    expect query("count index", input: "\u{c}\ndb\u{c}\n") == refusal
   })
 }
 
 test "an option's value can begin with a dash, after =" with scenarios {
-  in_both_formats(untidy, () => {
-    expect run_command("count index cart db --under=-x")
+  with_trees(untidy, () => {
+    expect query("count index cart db --under=-x")
       == printed("cart db (under -x): 1 found, 0 failed (0.00%)\n")
   })
 }
 
 test "a failure above the chain doesn't put an example first" with scenarios {
-  in_both_formats(untidy, () => {
-    expect run_command("examples index db --not-under web -n 9")
+  with_trees(untidy, () => {
+    expect query("examples index db --not-under web -n 9")
       == printed("3: -x(cart(db) pay)\n4: café!(db)\n")
   })
 }
