@@ -23,7 +23,7 @@ import ./tallies { Distance }
 const file_stretch_bytes = 16 << 20
 const stream_stretch_bytes = 512 << 10
 
-const trees_per_batch = 4096
+pub const trees_per_batch = 4096
 
 // Indexes request trees, and counts any chain of service calls in them.
 // A question can keep to a family of services, as in: count INDEX db --under 'ads-*'
