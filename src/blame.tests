@@ -32,7 +32,7 @@ test "a tie goes to the first" {
   expect likeliest_trouble(callers_with([(1, 90), (20, 80), (10, 40)]), 30) == 1
 }
 
-test "rates that a float couldn't tell apart" {
+test "rates are told apart where a float couldn't" {
   huge = 1 << 55
   expect likeliest_trouble(callers_with([(huge - 2, huge - 1), (huge - 1, huge)]), 30) == 1
 }

@@ -32,11 +32,11 @@ fn check_against_walk(trees: [model.Tree]) {
   check_counts(model.written(trees), chain => model.tree_count(model.occurrences(trees, chain)))
 }
 
-test "it counts the trees in which a walk finds the chain" (steps: List<model.Step>) {
+test "a census counts the trees in which a walk finds the chain" (steps: List<model.Step>) {
   check_against_walk(model.grow(steps))
 }
 
-test "and so it does in trees that are deep enough for landmarks" (seed: u8) {
+test "a census agrees with a walk in trees that are deep enough for landmarks" (seed: u8) {
   var rng = random.new(seed)
   check_against_walk(List.filled(4, 0).flat_map(_ => model.grow(List.filled_by(40, _ => model.Step {
     service: model.Service.all[rng.below(2)],
@@ -45,7 +45,7 @@ test "and so it does in trees that are deep enough for landmarks" (seed: u8) {
   }))))
 }
 
-test "and in large forests, it counts the trees that are found as examples" {
+test "in large forests, a census counts the trees that are found as examples" {
   text = each_large_forest()
   plain = plain_index_of(text)
   check_counts(text, chain => {

@@ -82,13 +82,13 @@ test "with any byte changed, each question is answered or refused" (at: u16, byt
   ask_everything(forged(file, Int(at) % file.size, byte))
 }
 
-test "and so it is with each byte a little off" {
+test "with each byte a little off, each question is answered or refused" {
   set_time_limit(120s)
   (file, change) = (file_of(sample), each(u8(1), 255))
   for at, byte in file { ask_everything(forged(file, at, byte +% change)) }
 }
 
-test "and where many chains are sifted together" {
+test "with any byte changed, chains that are sifted together are answered or refused" {
   file = file_of("a(p(x y!))\nc(p(x z))\nd(p(z! y))\n")
   change = each(u8(1), 16, 255)
   for at, byte in file {

@@ -11,7 +11,7 @@ test "a summary is the plain one" (failures: u32, successes: u32) {
   check_summary(Tally { count: Int(failures) + successes, failures })
 }
 
-test "even where a rate is halfway between two hundredths" {
+test "a summary is the plain one where a rate is halfway between two hundredths" {
   count = each(0, 7, 32, 4000)
   for failures in 0..=count { check_summary(Tally { count, failures }) }
 }
@@ -50,7 +50,7 @@ test "any lines are answered as the plain index would" (
   check_against_plain(model.written(model.grow(steps)), lines.join(""))
 }
 
-test "and so are many chains in large forests" {
+test "many chains in large forests are answered as the plain index would" {
   trees = samples.each_large_forest()
   catalog = catalog_of(file_of(trees))
   lines = samples.chains_in(catalog, 5)

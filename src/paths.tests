@@ -59,7 +59,7 @@ test "runs that don't lead to the roots are refused" {
   for above in forged { expect Paths(above, []) fails Unreadable.inconsistent }
 }
 
-test "and so is a call that's its own caller, in the first format" {
+test "the first format's paths are refused if a call is its own caller" {
   var index = plain_index_of("a(a)\nb"), shape = bits.blank(5)
   for at in [0, 1, 3, 4] { bits.put(edit shape, at, true) }
   index.shape = Bits(shape, 5)

@@ -58,7 +58,7 @@ test "each service has the occurrences and trees that a walk finds under it" (
   check_against_walk(model.grow(steps))
 }
 
-test "and so it does in deeper trees" (seed: u8) {
+test "each service has a walk's occurrences and trees in deeper trees" (seed: u8) {
   check_against_walk(model.random_trees(seed, 200))
 }
 

@@ -35,12 +35,12 @@ test "where a file is cut changes nothing" (steps: List<model.Step>, size: u8, h
   expect contents(trees_of(text, 1 + size % 32)) == contents(trees_of(text, text.size))
 }
 
-test "nor does a line that's longer than a piece" {
+test "where a file is cut changes nothing, even in a line that's longer than a piece" {
   text = fleet(40, 100) + "a({"b".repeat(2 * piece_bytes)})\n" + fleet(40, 100)
   expect contents(trees_of(text, piece_bytes - 9)) == contents(trees_of(text, text.size))
 }
 
-test "nor does the order in which cores reach the registry" {
+test "the order in which cores reach the registry changes nothing" {
   text = fleet(20, 60)
   expected = contents(trees_of(text, text.size))
   simulate(() => { expect contents(trees_of(text, 80)) == expected })

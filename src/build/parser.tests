@@ -78,7 +78,7 @@ test "trees with scraps put into them are read or refused as the plain parser do
   }
 }
 
-test "and so is every short gap, at each depth" {
+test "every short gap, at each depth, is read or refused as the plain parser does" {
   (before, after) = each(("", "b"), ("a", "b"), ("a", "b)"), ("a(a", "b)"), ("a(a(a", "b"))
   marks = ["", "(", ")", "!", " ", "\n"]
   for n in 0..6 * 6 * 6 * 6 {
@@ -87,13 +87,13 @@ test "and so is every short gap, at each depth" {
   }
 }
 
-test "and every byte" {
+test "every byte is read or refused as the plain parser does" {
   for byte in 0..256 {
     check_against_plain(concat(["a(b b", [u8(byte)], "c b", [u8(byte)], ")"]))
   }
 }
 
-test "and many windows of trees" {
+test "many windows of trees are read or refused as the plain parser does" {
   text = model.written(model.random_trees(1, 9000))
   check_against_plain(text + each("", "\u{feff}a\n \u{feff}a\n\u{feff}a", "a(b))"))
 }

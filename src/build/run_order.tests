@@ -11,7 +11,7 @@ fn check_against_sort(steps: [(Int, Int)]) {
 }
 
 // Most new paths hang from one of the latest three, so that they get deep and read alike.
-test "agrees with sorting the paths written out" (choices: List<(u8, Bool)>) {
+test "the runs' order is that of their paths written out" (choices: List<(u8, Bool)>) {
   var steps = List<(Int, Int)>()
   for (back, is_second) in choices {
     above = if back > 240 { 0 } else { max(steps.size - Int(back) % 3, 0) }
@@ -21,7 +21,7 @@ test "agrees with sorting the paths written out" (choices: List<(u8, Bool)>) {
   check_against_sort(steps)
 }
 
-test "two long paths that differ only at their roots" {
+test "two long paths that differ only at their roots are put in order" {
   var steps: List<(Int, Int)> = [(0, 3), (0, 1)]
   for above in 1..500 { steps.push((above, 2)) }
   check_against_sort(steps)

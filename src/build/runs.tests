@@ -45,12 +45,12 @@ test "each run has its path's calls in order, whatever the trunk" (
   expect calls_by_path(text, shares % 16) == plain_calls_by_path(text)
 }
 
-test "and so it does where places take prefixes, and rows are wide" {
+test "each run has its path's calls where places take prefixes, and rows are wide" {
   text = fleet(each(20, 200), 2000)
   expect calls_by_path(text, each(0, 24, 500)) == plain_calls_by_path(text)
 }
 
-test "and in a tree that's deeper than the trunk can be" {
+test "each run has its path's calls in a tree that's deeper than the trunk can be" {
   text = "a(".repeat(200) + "a!" + " b)".repeat(200)
   expect calls_by_path(text, 24) == plain_calls_by_path(text)
 }

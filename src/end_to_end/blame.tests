@@ -24,7 +24,8 @@ fn check_samples(trees: [model.Tree], back: Int, min_samples: Int, limit: Size) 
   }
 }
 
-test "blame" with scenarios {
+test "blame lists the callers, and names the most failures and the likeliest trouble"
+    with scenarios {
   trees = "web(cart(db))\n".repeat(80)
     + "web(cart(db!))\n".repeat(20)
     + "app(cart(db db!))\n".repeat(15)
@@ -144,7 +145,7 @@ test "the floor is 30 trees unless another is given, and a mark has plain digits
   })
 }
 
-test "blame, with nobody to name" with scenarios {
+test "blame says so when no caller can be named" with scenarios {
   with_shop(() => {
     expect query("blame index cart db").stdout
       .ends_with("likeliest trouble: none, as no caller with 30 or more samples has a failure\n")
@@ -184,7 +185,7 @@ test "the printed trouble and marks go by the different trees that a walk finds"
   with_trees(model.written(trees), () => check_samples(trees, back, min_samples, limit))
 }
 
-test "and so they do in larger forests, with a floor at or just above a caller's trees" (
+test "the trouble and marks are a walk's with a floor at or just above a caller's trees" (
   seed: u8,
   back: FewCalls,
   is_above: Bool,

@@ -84,7 +84,7 @@ test "a build never overwrites trees" with scenarios {
   })
 }
 
-test "nor trees that are put there while it runs" with scenarios {
+test "a build doesn't overwrite trees that are put at its output while it runs" with scenarios {
   out = each("new", "index")
   with_shop(() => {
     process = start_command("build - -o {out}")
@@ -129,7 +129,7 @@ test "two commands at once act as if one ran after the other" with scenarios {
   with_shop(() => check_concurrent(first, second))
 }
 
-test "but not a build, whose index has been saved by then" with scenarios {
+test "a build succeeds even if its reader goes away, as its index is saved by then" with scenarios {
   with_shop(() => {
     process = start_command("build other -o index")
     process.close_output()

@@ -89,7 +89,7 @@ test "a line that's still being written is left out of a build" with scenarios {
   })
 }
 
-test "but one that stays as it is is a tree, or a bad line" with scenarios {
+test "an unfinished last line that doesn't grow is a tree, or a bad line" with scenarios {
   with_shop(() => {
     write_file("log", "web(db)\ncron")
     expect run_command("build log -o index") == printed("2 trees, 3 calls, 3 services\n")
@@ -110,7 +110,7 @@ test "wherever a growing log is cut, a build has only its whole trees, and all t
   with_shop(() => check_growing_log(lines, sizes[0], sizes[1], 1 + operation % 16))
 }
 
-test "even if it's empty at first" with scenarios {
+test "a growing log gives only whole trees even if it's empty at first" with scenarios {
   with_shop(() => check_growing_log(["web(db)\n", "app(db)\n"], 0, each(2, 10, 13), each(1..=16)))
 }
 

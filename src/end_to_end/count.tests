@@ -4,7 +4,7 @@ import server/scenarios { CommandResult, run_command, start_command }
 import ../main { endpoints, printed, query, refused, shop, untidy, with_shop, with_trees }
 import ../model
 
-test "count" with scenarios {
+test "count gives a chain's occurrences and failures, and warns of an unknown name" with scenarios {
   with_shop(() => {
     expect query("count index cart db") == printed("cart db: 5 found, 2 failed (40.00%)\n")
     expect query("count index 'web cart' db")

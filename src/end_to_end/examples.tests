@@ -10,7 +10,7 @@ import ../main { check_examples, printed, query, refused, untidy, with_shop, wit
 import ../model
 import ../samples
 
-test "examples" with scenarios {
+test "examples prints up to -n trees, starting with those where the chain failed" with scenarios {
   with_shop(() => {
     failing = "1: web(auth cart(db!) pay(db))\n2: app(cart(db! db))\n"
     expect query("examples index cart db -n 2") == printed(failing)
@@ -31,7 +31,7 @@ test "a tree that lacks the chain isn't shown, whatever the index says" with sce
   })
 }
 
-test "nor is any other, even if they're too many to print at once" with scenarios {
+test "if a tree in a later batch lacks the chain, no example is shown" with scenarios {
   line = "c(b {"e ".repeat(49)}e)\n"
   file = samples.file_of(line.repeat(12_000) + "a(aa c(b))")
   with_shop(() => {

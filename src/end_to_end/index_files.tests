@@ -41,7 +41,7 @@ test "an index of no trees still opens, in either format" with scenarios {
   })
 }
 
-test "and a question gets the answer of one version of its index, or none" with scenarios {
+test "a question gets the answer of one version of a changing index, or none" with scenarios {
   command = each(
     "count index db",
     "blame index db",
@@ -88,7 +88,8 @@ test "an index that's written over after its check gives no answer" with scenari
   })
 }
 
-test "nor does any other question, even if the bytes that it reads are the same" with scenarios {
+test "no question is answered once the index is written over, even with the same bytes"
+    with scenarios {
   with_shop(() => {
     (index, chain) = (Index(io.open("index")), chains.parse("db"))
     write_file("chains", "db\n")

@@ -24,7 +24,7 @@ fn hidden(pattern: Str) -> Text {
   "callpath: {pattern} is a service's name, so it isn't taken as a pattern\n"
 }
 
-test "count, under a family of services" with scenarios {
+test "count takes a pattern as a family of services" with scenarios {
   with_trees(families, () => {
     expect run_command("build - -o new", input: families)
       == printed("8 trees, 36 calls, 12 services\n")
@@ -129,7 +129,8 @@ test "a service whose name ends in * is counted alone" with scenarios {
   })
 }
 
-test "and every question takes it so, with a warning" with scenarios {
+test "every question takes a service's name that ends in * as that service, with a warning"
+    with scenarios {
   with_trees(endpoints, () => {
     for (command, stdout) in [
       (
@@ -183,7 +184,7 @@ test "and every question takes it so, with a warning" with scenarios {
   })
 }
 
-test "that warning comes as an unknown name's does, and only if another service is hidden"
+test "a name that hides a pattern gets one warning, in order, and only if it hides a service"
     with scenarios {
   with_trees("*(db)\na*(db)\nab(db)\nc*(db)\n", () => {
     expect query("count index dv --not-under '*' --not-under 'a*' --under 'a*' --under x").stderr

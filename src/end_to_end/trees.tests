@@ -2,7 +2,7 @@
 import server/scenarios
 import ../main { printed, query, refused, shop, trees_per_batch, untidy, with_shop, with_trees }
 
-test "trees" with scenarios {
+test "trees prints them all or by number, and refuses a number that it lacks" with scenarios {
   with_shop(() => {
     expect query("trees index") == printed(shop)
     expect query("trees index 4 2") == printed("cart(db)\napp(cart(db! db))\n")
@@ -17,7 +17,7 @@ test "all the trees come back in order, however many there are" with scenarios {
   with_trees(text, () => { expect query("trees index") == printed(text) })
 }
 
-test "and so do more than a batch of them by number, or from the first format" with scenarios {
+test "more than a batch of trees come back in order, by number or all at once" with scenarios {
   lines = List.filled_by(trees_per_batch + 1, number => "s{number % 7}\n")
   numbers = List.filled_by(lines.size, at => "{lines.size - at}").join(" ")
   with_trees(lines.join(""), () => {

@@ -5,7 +5,7 @@ import ../main {
 }
 import ../model
 
-test "count, under some services and not under others" with scenarios {
+test "count keeps what's under every --under and no --not-under" with scenarios {
   with_trees(ads, () => {
     expect query("count index db --not-under rank --under ads --under app")
       == printed("db (under ads, under app, not under rank): 1 found, 1 failed (100.00%)\n")
@@ -71,7 +71,7 @@ test "the printed counts are of the occurrences that a walk keeps" (seed: u8) wi
   })
 }
 
-test "blame and examples, under some services" with scenarios {
+test "blame and examples keep to what's under the given services" with scenarios {
   with_trees(ads, () => {
     expect query("blame index db --under ads --min-samples 3") == printed("""
       db (under ads): 4 found, 3 failed (75.00%)

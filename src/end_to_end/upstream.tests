@@ -5,7 +5,7 @@ import ../main {
 }
 import ../model
 
-test "upstream" with scenarios {
+test "upstream ranks the services above a chain, and names the best lead" with scenarios {
   with_trees(ads, () => {
     expect run_command("build - -o new", input: ads) == printed("9 trees, 45 calls, 9 services\n")
     expect query("upstream index db --min-samples 3") == printed("""
@@ -51,7 +51,7 @@ test "upstream" with scenarios {
   })
 }
 
-test "upstream, with no occurrences, no rows or nothing elsewhere" with scenarios {
+test "upstream still answers with no occurrences, no rows or nothing elsewhere" with scenarios {
   heading = "service  found  failed  rate  elsewhere  excess"
   with_trees(ads, () => {
     expect query("upstream index").exit_code == 2

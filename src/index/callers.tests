@@ -44,9 +44,11 @@ test "each caller's tally and nodes are the plain index's" (
   check_against_plain(model.written(model.grow(steps)), 1 + runs_per_job % 8)
 }
 
-test "and so it is in large forests" { check_against_plain(each_large_forest(), 100) }
+test "each caller's tally and nodes are the plain index's in large forests" {
+  check_against_plain(each_large_forest(), 100)
+}
 
-test "and where only a few of a service's many runs have the call" {
+test "the callers are the plain index's where only a few of a service's many runs have the call" {
   lines = List.filled_by(200, n => "r{n}(a({if n % 70 == 3 { "b! b" } else { "c" }}))\n")
   check_against_plain(lines.join(""), 200)
 }

@@ -14,7 +14,7 @@ fn check_round_trip(numbers: [Size]) {
 
 test "numbers come back" (numbers: List<u32>) { check_round_trip(numbers.map(n => Size(n))) }
 
-test "at every width, and across blocks and parts" {
+test "numbers come back at every width, and across blocks and parts" {
   var rng = random.new(1)
   for bits in 0..=48 {
     check_round_trip(List.filled_by(129, _ => rng.below(1 << bits)))

@@ -23,4 +23,6 @@ test "examples are the plain index's, and each tree comes back" (
   check_against_plain(model.written(model.grow(steps)), limit % 8)
 }
 
-test "and so it is in large forests" { check_against_plain(each_large_forest(), 150) }
+test "examples and rebuilt trees are right in large forests" {
+  check_against_plain(each_large_forest(), 150)
+}

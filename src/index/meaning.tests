@@ -26,7 +26,7 @@ test "a build writes a sound index, which has a walk's counts" (steps: List<mode
   }
 }
 
-test "it's sound where a shelf ends at a page's end, and an edge misses a page" {
+test "an index is sound where a shelf ends at a page's end, and an edge misses a page" {
   file = file_of(each("a({"b ".repeat(2047)}c!)", "a(c! {"b ".repeat(4100)}c b! c!)"))
   check_sound(catalog_of(file), file)
 }

@@ -27,7 +27,7 @@ test "chains that are sifted together have the tallies that each has alone" (
   check_against_one_by_one(samples.fleet(1 + services % 100, calls % 4000), each_choice())
 }
 
-test "and so they do behind a proxy, however many callees it has" {
+test "sifting chains together changes no tally behind a proxy, however many callees it has" {
   count = each(32, 33, 8193)
   trees = List.filled_by(2 * count, at => {
     "s{at % 2}(t{at % 7}(proxy(u{at % count}{if at % 3 == 0 { "!" } else { "" }})))\n"

@@ -19,7 +19,9 @@ test "a chain has the same stretch and tally as in the plain index" (steps: List
   check_against_plain(model.written(model.grow(steps)))
 }
 
-test "and so it does in large forests" { check_against_plain(each_large_forest()) }
+test "a chain has the plain index's stretch and tally in large forests" {
+  check_against_plain(each_large_forest())
+}
 
 test "a call is the parent of its first child" {
   file = file_of(each_large_forest())

@@ -42,15 +42,17 @@ test "every tree comes back as it went in" (steps: List<model.Step>, calls_per_b
   check_round_trip(model.written(model.grow(steps)), calls_per_batch % 16)
 }
 
-test "and so it does in large forests" { check_round_trip(each_large_forest()) }
+test "every tree of a large forest comes back as it went in" {
+  check_round_trip(each_large_forest())
+}
 
-test "a deep tree and a wide one" {
+test "a deep tree and a wide one come back" {
   check_round_trip(
     "a(".repeat(3000) + "a!" + ")".repeat(3000) + "\na(" + "b ".repeat(3000) + "a)\n"
   )
 }
 
-test "names, groups and closing parentheses of each length" {
+test "names, groups and closing parentheses of each length come back" {
   check_round_trip(
     List
       .filled_by(40, n => {
@@ -91,18 +93,18 @@ test "the limit is on all of a batch's trees together" {
   }) fails TooLarge.batch
 }
 
-test "and of each length before a sibling, with or without a failure" {
+test "closing parentheses of each length come back before a sibling, with or without a failure" {
   mark = each("", "!")
   lines = List.filled_by(40, n => "r({"a{mark}(".repeat(n)}b{mark}{")".repeat(n)} c)\n")
   check_round_trip(lines.join(""))
 }
 
-test "names that are too long for the speller's table of sizes" {
+test "names that are too long for the speller's table of sizes come back" {
   name = "n".repeat(each(255, 256, 288, 5000))
   check_round_trip("{name}!({name} é{name}!)\n")
 }
 
-test "a service with as many callees as its rows can tell apart" {
+test "a service with as many callees as its rows can tell apart comes back" {
   check_round_trip(samples.each_limit_of_callees().1)
 }
 
@@ -134,6 +136,6 @@ test "the trees that are picked are those that climbing finds, as they went in" 
   check_against_climbing(trees, limit % 64, batch_size % 32, each(1, 3))
 }
 
-test "and so they are in large forests" {
+test "in large forests, the trees that are picked are those that climbing finds" {
   check_against_climbing(each_large_forest(), each(1, 150, 5000), 100, 1)
 }

@@ -26,13 +26,13 @@ fn check_against_scan(flags: [Bool]) {
 
 test "rank and select agree with a scan" (flags: List<Bool>) { check_against_scan(flags) }
 
-test "at the edges of words, blocks and hints, from all zeros to all ones" {
+test "rank and select are right at the edges of words, blocks and hints, with any share of ones" {
   size = each(0, 1, 63, 64, 65, 511, 512, 513, 1024, 1025, 5000)
   ones_in_1000 = each(0, 2, 500, 998, 1000)
   var rng = random.new(size)
   check_against_scan(List.filled_by(size, _ => rng.below(1000) < ones_in_1000))
 }
 
-test "long runs put many blocks between two hints" {
+test "rank and select are right where long runs put many blocks between two hints" {
   check_against_scan(List.filled_by(20_000, at => at / 4500 % 2 == 1))
 }

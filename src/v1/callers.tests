@@ -34,7 +34,7 @@ test "each caller's tally equals a walk over the trees" (steps: List<model.Step>
   check_against_walk(model.grow(steps))
 }
 
-test "and so it does in a forest of several blocks" {
+test "each caller's tally equals a walk in a forest of several blocks" {
   check_against_walk(model.random_trees(4, 1500))
 }
 

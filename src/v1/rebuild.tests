@@ -13,7 +13,7 @@ test "every tree comes back as it went in" (steps: List<model.Step>) {
   expect round_trip(text) == text
 }
 
-test "and so it does in a forest of several blocks" {
+test "every tree comes back from a forest of several blocks" {
   text = model.written(model.random_trees(each(1, 2), 3000))
   expect round_trip(text) == text
 }
@@ -28,7 +28,7 @@ test "one tree can be rebuilt alone" {
   expect line(index, 1) == "a(c! b)\n"
 }
 
-test "a deep tree and a wide one" {
+test "a deep tree and a wide one come back" {
   text = "a(".repeat(3000) + "a!" + ")".repeat(3000) + "\na(" + "b ".repeat(3000) + "a)\n"
   expect round_trip(text) == text
 }

@@ -128,6 +128,6 @@ test "every short chain's tally equals a walk over the trees" (steps: List<model
   check_against_walk(model.grow(steps), 3)
 }
 
-test "and so it does in a forest of several blocks" {
+test "every short chain's tally equals a walk in a forest of several blocks" {
   check_against_walk(model.random_trees(each(1, 2), 1500), 4)
 }

@@ -44,7 +44,7 @@ test "positions follow a stable sort" (numbers: List<u8>, label_count: FewLabels
   check_against_sort(numbers.map(n => u32(Int(n) % label_count)), label_count)
 }
 
-test "long lists, with label counts around a power of two" {
+test "positions follow a stable sort in long lists, with label counts around a power of two" {
   label_count = each(1, 2, 255, 256, 257, 70_000)
   var rng = random.new(label_count)
   check_against_sort(List.filled_by(1500, _ => u32(rng.below(label_count))), label_count)
