@@ -1,10 +1,7 @@
 import random
 import ./chains
-import ./index/search { Searcher }
-import ./index/source { InMemory }
 import ./model
-import ./samples { catalog_of, chains_in, each_large_forest, file_of, plain_index_of }
-import ./v1/bits { Bits }
+import ./fixtures { each_large_forest, indexed, plain_index_of }
 import ./v1/climbing { Climber, census_of }
 import ./v1/examples as plain_examples
 import ./v1/wavelet { Placed }
@@ -12,15 +9,14 @@ import ./v1/xbw { Index }
 
 // Checks both formats. `trees_with` says how many trees have a chain.
 fn check_counts(text: Str, trees_with: fn([Text]) -> Size) {
-  (file, plain) = (file_of(text), plain_index_of(text))
-  catalog = catalog_of(file)
-  var searcher = Searcher { catalog, source: InMemory { bytes: file } }
+  (index, plain) = (indexed(text), plain_index_of(text))
+  var searcher = index.searcher()
   var current = Census(searcher)
   var first = census_of(plain)
-  for chain in chains_in(catalog, 2) {
-    names = chain.map(service => copy catalog.graph.names[service])
+  for chain in index.chains(2) {
+    named = index.named(chain)
     stretches = searcher.stretches_of(searcher.find(chain)).map(stretch => stretch.nodes)
-    (plain_stretch, expected) = (plain.find_named(chains.parse(names.join(" "))), trees_with(names))
+    (plain_stretch, expected) = (plain.find_named(named), trees_with(named.names))
     for enough in [0, 1, 2, 30, 1 << 56] {
       expect current.count_trees(stretches, enough) == min(expected, enough)
       expect first.count_trees([plain_stretch], enough) == min(expected, enough)
@@ -55,9 +51,7 @@ test "in large forests, a census counts the trees that are found as examples" {
 }
 
 test "a forged index in which a call is its own caller is refused" {
-  var index = plain_index_of("a(a)\nb"), shape = bits.blank(5)
-  for at in [0, 1, 3, 4] { bits.put(edit shape, at, true) }
-  index.shape = Bits(shape, 5)
+  index = fixtures.index_with_a_loop()
   var census = census_of(index)
   expect census.count_trees([Span { start: 0, end: 2 }], 30) fails Unreadable.inconsistent
 }

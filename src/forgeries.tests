@@ -11,7 +11,7 @@ import ./index/source { InMemory }
 import ./listing/listing
 import ./model { Choice }
 import ./routes { Routes }
-import ./samples { catalog_of, chains_in, file_of }
+import ./fixtures { catalog_of, file_of, loaded }
 import ./sieves { Sieve }
 
 const sample = "b(c(a!) a)\na(c! b a(a(b)))\n"
@@ -23,23 +23,22 @@ pub fn forged(take file: List<u8>, at: Size, byte: u8) -> List<u8> {
 }
 
 fn not_under_c(edit searcher: Searcher<InMemory>) -> Sieve {
-  filter = samples.filter_of(Choice { not_under: ["c"] }, searcher.catalog.graph.names)
+  filter = fixtures.filter_of(Choice { not_under: ["c"] }, searcher.catalog.graph.names)
   Sieve(filter, runs.paths_of(edit searcher))
 }
 
 fn look_upstream(edit searcher: Searcher<InMemory>, chain: [u32]) {
-  catalog = searcher.catalog
   sieve = not_under_c(edit searcher)
   found = runs.find_kept(edit searcher, chain, sieve)
   var routes = Routes(searcher.routes_of(found), chain.size, sieve.paths, 30)
-  _ = routes.leads(catalog.graph.names, Census(searcher), 10)
+  _ = routes.leads(searcher.catalog.graph.names, Census(searcher), 10)
 }
 
 // Each question is asked even if another has refused the file.
 fn ask_everything(file: [u8]) {
-  catalog = catalog_of(file) catch Unreadable(_) { return }
-  var searcher = Searcher { catalog, source: InMemory { bytes: file } }
-  for chain in chains_in(catalog, 2) + chains_in(catalog, 3).last_items(27).first_items(3) {
+  index = loaded(file) catch Unreadable(_) { return }
+  var searcher = index.searcher()
+  for chain in index.chains(2) + index.chains(3).last_items(27).first_items(3) {
     found = searcher.find(chain) catch Unreadable(_) { continue }
     _ = searcher.tally(found) catch Unreadable(_) {}
     job = callers.jobs_for(found, 2).flatten()
@@ -56,25 +55,19 @@ fn ask_everything(file: [u8]) {
 
     look_upstream(edit searcher, chain) catch Unreadable(_) {}
     if chain.size == 1 {
-      _ = listing.picked_from(file, found, 3, 100) catch Unreadable(_) {}
+      _ = listing.picked_from(index, found, 3, 100) catch Unreadable(_) {}
     }
 
     trees = examples.trees_with(edit searcher, found, 3, _ => {}) catch Unreadable(_) { continue }
-    expect trees.all(tree => tree < catalog.tree_count())
+    expect trees.all(tree => tree < index.catalog.tree_count())
   }
 
-  for tree in 0..catalog.tree_count() {
+  for tree in 0..index.catalog.tree_count() {
     _ = examples.line(edit searcher, tree) catch Unreadable(_) {}
   }
 
-  all = listing.read(
-    edit searcher,
-    (at, edit buffer) => buffer.copy_from(file[at..at + buffer.size]),
-  ) catch Unreadable(_) {
-    return
-  }
-
-  all.print(catalog, 100, _ => {}) catch Unreadable(_) {}
+  all = index.listing() catch Unreadable(_) { return }
+  all.print(index.catalog, 100, _ => {}) catch Unreadable(_) {}
 }
 
 test "with any byte changed, each question is answered or refused" (at: u16, byte: u8) {
@@ -92,11 +85,10 @@ test "with any byte changed, chains that are sifted together are answered or ref
   file = file_of("a(p(x y!))\nc(p(x z))\nd(p(z! y))\n")
   change = each(u8(1), 16, 255)
   for at, byte in file {
-    bytes = forged(file, at, byte +% change)
-    catalog = catalog_of(bytes) catch Unreadable(_) { continue }
-    var searcher = Searcher { catalog, source: InMemory { bytes } }
+    index = loaded(forged(file, at, byte +% change)) catch Unreadable(_) { continue }
+    var searcher = index.searcher()
     sieve = not_under_c(edit searcher) catch Unreadable(_) { continue }
-    chains = List.filled_by(catalog.graph.names.size - 1, service => [u32(service + 1)])
+    chains = List.filled_by(index.names().size - 1, service => [u32(service + 1)])
     tallies = runs.tally_each_kept(
       edit searcher,
       chains.map(chain => chain[..]),
@@ -126,5 +118,5 @@ test "a catalog that doesn't agree with itself is refused" {
 test "a deepest call that's marked as having made calls is refused" {
   // The second shelf has the rows of `a`, and its second word says which of them are inner.
   file = forged(file_of("a(a(a))"), 32, 0b11)
-  expect listing.trees_in(file, 100) fails Unreadable.inconsistent
+  expect listing.trees_in(loaded(file), 100) fails Unreadable.inconsistent
 }

@@ -3,7 +3,7 @@ import sim
 import tasks
 import server/scenarios { CommandResult, run_command, write_file }
 import ./model
-import ./samples
+import ./fixtures
 import ./v1/index_file
 
 pub const shop = """
@@ -50,7 +50,7 @@ pub fn with_trees(trees: Str, scene: fn()) {
   with_shop(() => {
     // `build` won't make an index of no trees, but one that an earlier version made has to open.
     if trees.is_empty() {
-      write_file("index", samples.file_of(trees))
+      write_file("index", fixtures.file_of(trees))
     } else {
       expect run_command("build - -o index", input: trees).exit_code == 0
     }
@@ -62,7 +62,7 @@ pub fn with_trees(trees: Str, scene: fn()) {
 
 pub fn in_first_format(trees: [u8]) -> List<u8> {
   var file = List<u8>()
-  index_file.write(samples.plain_index_of(trees), piece => file.extend(piece))
+  index_file.write(fixtures.plain_index_of(trees), piece => file.extend(piece))
   file
 }
 

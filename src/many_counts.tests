@@ -1,5 +1,5 @@
 import ./model
-import ./samples { catalog_of, file_of, plain_index_of }
+import ./fixtures { indexed, plain_index_of }
 
 fn check_summary(tally: Tally) {
   var out = List<u8>()
@@ -17,10 +17,9 @@ test "a summary is the plain one where a rate is halfway between two hundredths"
 }
 
 fn check_against_plain(trees: Str, lines: Str) {
-  (file, plain) = (file_of(trees), plain_index_of(trees))
-  catalog = catalog_of(file)
-  var searcher = Searcher { catalog, source: InMemory { bytes: file } }
-  expect Directory(catalog.graph).answer(lines, edit searcher)
+  (index, plain) = (indexed(trees), plain_index_of(trees))
+  var searcher = index.searcher()
+  expect Directory(index.catalog.graph).answer(lines, edit searcher)
     == answer_plainly(lines, Filter {}, chain => {
       unknown = chain.names.first_where(name => plain.label_of(name) is none).map(name => copy name)
       (plain.tally(plain.find_named(chain)), unknown)
@@ -51,9 +50,8 @@ test "any lines are answered as the plain index would" (
 }
 
 test "many chains in large forests are answered as the plain index would" {
-  trees = samples.each_large_forest()
-  catalog = catalog_of(file_of(trees))
-  lines = samples.chains_in(catalog, 5)
-    .map(chain => chain.map(service => catalog.graph.names[service][..]).join(" "))
+  trees = fixtures.each_large_forest()
+  index = indexed(trees)
+  lines = index.chains(5).map(chain => index.named(chain).written())
   check_against_plain(trees, lines.join("\n"))
 }

@@ -1,9 +1,6 @@
 import ./index/runs
-import ./index/search { Searcher }
-import ./index/source { InMemory }
 import ./model
-import ./samples { catalog_of, each_large_forest, file_of, plain_index_of }
-import ./v1/bits { Bits }
+import ./fixtures { each_large_forest, indexed, plain_index_of }
 import ./v1/runs as plain_runs
 
 // Returns each run's path, from the root down.
@@ -18,10 +15,9 @@ fn Paths.spelled(self, names: [Text]) -> List<List<Text>> {
 }
 
 fn spelled_in_both_formats(text: Str) -> List<List<Text>> {
-  (file, plain) = (file_of(text), plain_index_of(text))
-  catalog = catalog_of(file)
-  var searcher = Searcher { catalog, source: InMemory { bytes: file } }
-  spelled = runs.paths_of(edit searcher).spelled(catalog.graph.names)
+  (index, plain) = (indexed(text), plain_index_of(text))
+  var searcher = index.searcher()
+  spelled = runs.paths_of(edit searcher).spelled(index.names())
   expect plain_runs.paths_of(plain).spelled(plain.names) == spelled
   spelled
 }
@@ -60,8 +56,6 @@ test "runs that don't lead to the roots are refused" {
 }
 
 test "the first format's paths are refused if a call is its own caller" {
-  var index = plain_index_of("a(a)\nb"), shape = bits.blank(5)
-  for at in [0, 1, 3, 4] { bits.put(edit shape, at, true) }
-  index.shape = Bits(shape, 5)
+  index = fixtures.index_with_a_loop()
   expect plain_runs.paths_of(index) fails Unreadable.inconsistent
 }

@@ -1,9 +1,7 @@
 import ./chains
 import ./index/runs
-import ./index/search { Searcher }
-import ./index/source { InMemory }
 import ./model
-import ./samples { catalog_of, chains_in, each_large_forest, file_of, plain_index_of }
+import ./fixtures { each_large_forest, indexed, plain_index_of }
 import ./v1/climbing { census_of }
 import ./v1/runs as plain_runs
 
@@ -26,17 +24,16 @@ fn Routes.rows<I: Climbable>(
 
 // Checks that the formats agree, and passes on each chain with its rows.
 fn each_chain(text: Str, min_samples: Size, check: fn([Text], [model.Caller])) {
-  (file, plain) = (file_of(text), plain_index_of(text))
-  catalog = catalog_of(file)
-  var searcher = Searcher { catalog, source: InMemory { bytes: file } }
+  (index, plain) = (indexed(text), plain_index_of(text))
+  var searcher = index.searcher()
   (paths, plain_paths) = (runs.paths_of(edit searcher), plain_runs.paths_of(plain))
-  for chain in chains_in(catalog, 2) {
-    named = chains.parse(chain.map(service => catalog.graph.names[service][..]).join(" "))
+  for chain in index.chains(2) {
+    named = index.named(chain)
     calls = searcher.find(chain)
     found = searcher.routes_of(calls)
     expect plain_runs.routes_of(plain, named, plain_paths) == found
 
-    rows = Routes(found, chain.size, paths, min_samples).rows(catalog.graph.names, Census(searcher))
+    rows = Routes(found, chain.size, paths, min_samples).rows(index.names(), Census(searcher))
     expect rows
       == Routes(found, chain.size, plain_paths, min_samples).rows(plain.names, census_of(plain))
     check(named.names, rows)

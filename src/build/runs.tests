@@ -1,5 +1,5 @@
 import ../model
-import ../samples { fleet, trees_of }
+import ../fixtures { fleet, trees_of }
 import ../v1/forest
 import ./input
 

@@ -9,7 +9,7 @@ import ../build/input
 import ../build/transform
 import ../format
 import ../main { printed, refused, shop, untidy, with_shop }
-import ../samples
+import ../fixtures
 import ../syntax
 
 table BlankLine | text: Str {
@@ -116,7 +116,7 @@ test "only an empty file or one that starts as an index does is replaced" with s
 }
 
 test "no file of trees starts as an index does" {
-  expect samples.trees_of(format.magic + each("", "(a)\n")) fails syntax.BadLine { line: 1, .. }
+  expect fixtures.trees_of(format.magic + each("", "(a)\n")) fails syntax.BadLine { line: 1, .. }
 }
 
 test "whatever fails in a build, the index is the old one or the new one" with scenarios {

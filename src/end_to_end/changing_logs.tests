@@ -3,7 +3,7 @@ import sim
 import tasks
 import server/scenarios { read_file_bytes, run_command, start_command, write_file }
 import ../main { in_first_format, printed, refused, run_while_writing, with_shop }
-import ../samples
+import ../fixtures
 
 // Cuts can fall in a name, a character, a byte-order mark, a gap or a line's ending.
 const log_lines: List<Text> = [
@@ -33,8 +33,8 @@ fn check_growing_log(lines: [Str], first_size: Size, next_size: Size, operation:
 
   had = log[..first_size].count(byte => byte == '\n')
   possible = List.filled_by(lines.size - had + 1, more => lines[..had + more].join(""))
-  saved = read_file_bytes("new") else samples.file_of("")
-  expect possible.any(trees => saved == samples.file_of(trees))
+  saved = read_file_bytes("new") else fixtures.file_of("")
+  expect possible.any(trees => saved == fixtures.file_of(trees))
   expect outcome.stderr is "" | "callpath: log: there are no trees to index\n"
 }
 
@@ -68,7 +68,7 @@ test "however the file changes, a build indexes one version of it, or changes no
     write_file("day", earlier)
     outcome = run_while_writing("build day -o index", "day", later)
     if outcome.exit_code == 0 {
-      expect versions.any(trees => read_file_bytes("index") == samples.file_of(trees, 1 << 20))
+      expect versions.any(trees => read_file_bytes("index") == fixtures.file_of(trees, 1 << 20))
     } else {
       expect outcome.exit_code == 1 and read_file_bytes("index") == before
 
@@ -130,8 +130,8 @@ test "a log that's written over while a build waits is never cut within a line" 
       _ => write_file("log", later),
     )
 
-    saved = read_file_bytes("new") else samples.file_of("")
-    expect versions.any(trees => saved == samples.file_of(trees))
+    saved = read_file_bytes("new") else fixtures.file_of("")
+    expect versions.any(trees => saved == fixtures.file_of(trees))
   })
 }
 
@@ -154,7 +154,7 @@ test "a build waits just if more could turn the last line into another tree" wit
       expect (Clock.monotonic() - began).seconds() == Int(could_go_on)
       expect outcome.exit_code == Int(plain_file_of(line) is none)
       if outcome.exit_code == 0 {
-        expect read_file_bytes("index") == samples.file_of(concat(["web(db)\n", line]))
+        expect read_file_bytes("index") == fixtures.file_of(concat(["web(db)\n", line]))
       }
     }
   })

@@ -8,7 +8,7 @@ import ../format { Unreadable }
 import ../indexes { Index }
 import ../main { check_examples, printed, query, refused, untidy, with_shop, with_trees }
 import ../model
-import ../samples
+import ../fixtures
 
 test "examples prints up to -n trees, starting with those where the chain failed" with scenarios {
   with_shop(() => {
@@ -25,7 +25,7 @@ test "examples prints up to -n trees, starting with those where the chain failed
 test "a tree that lacks the chain isn't shown, whatever the index says" with scenarios {
   with_shop(() => {
     // This relabels the call that failed, so that the tree reads a(c! c).
-    write_file("forged", forgeries.forged(samples.file_of("a(b! c)"), 24, 0b11))
+    write_file("forged", forgeries.forged(fixtures.file_of("a(b! c)"), 24, 0b11))
     expect run_command("trees forged") == printed("a(c! c)\n")
     expect run_command("examples forged a b") == refused(Unreadable.inconsistent.message)
   })
@@ -33,7 +33,7 @@ test "a tree that lacks the chain isn't shown, whatever the index says" with sce
 
 test "if a tree in a later batch lacks the chain, no example is shown" with scenarios {
   line = "c(b {"e ".repeat(49)}e)\n"
-  file = samples.file_of(line.repeat(12_000) + "a(aa c(b))")
+  file = fixtures.file_of(line.repeat(12_000) + "a(aa c(b))")
   with_shop(() => {
     write_file("index", file)
     var batches = 0
@@ -44,7 +44,7 @@ test "if a tree in a later batch lacks the chain, no example is shown" with scen
       List.filled_by(12_000, tree => "{tree + 1}: {line}").join("") + "12001: a(aa c(b))\n"
     )
 
-    write_file("forged", forgeries.forged(file, samples.catalog_of(file).shelves[1].at, 0))
+    write_file("forged", forgeries.forged(file, fixtures.catalog_of(file).shelves[1].at, 0))
     expect run_command("examples forged c b -n 20000") == refused(Unreadable.inconsistent.message)
   })
 }

@@ -10,7 +10,7 @@ import ../indexes { Index }
 import ../main { printed, query, refused, run_while_writing, shop, with_shop, with_trees }
 import ../questions
 import ../rebuilding
-import ../samples
+import ../fixtures
 
 test "an index in the first format gives the same answers, and can be built again" with scenarios {
   with_shop(() => {
@@ -53,7 +53,7 @@ test "a question gets the answer of one version of a changing index, or none" wi
   )
 
   // The two have the same size and layout, so a blend of them would look sound.
-  (earlier, later) = (samples.file_of("a(db! db)\nb(db)"), samples.file_of("c(db db!)\nd(db)"))
+  (earlier, later) = (fixtures.file_of("a(db! db)\nb(db)"), fixtures.file_of("c(db db!)\nd(db)"))
   with_shop(() => {
     write_file("index", later)
     later_answer = run_command(command)
@@ -126,7 +126,7 @@ test "no command prints anything from a damaged index" with scenarios {
     "upstream bad db",
   )
   with_shop(() => {
-    file = samples.file_of(shop)
+    file = fixtures.file_of(shop)
     var damaged: List<List<u8>> = [[], file[..8].list(), file[..file.size - 1].list(), file + file]
 
     // The second of these makes it claim to be in the first format.

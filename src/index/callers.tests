@@ -1,21 +1,19 @@
 import random
-import ../chains
 import ../model
-import ../samples { catalog_of, chains_in, each_large_forest, file_of, plain_index_of }
+import ../fixtures { each_large_forest, indexed, plain_index_of }
 import ../v1/callers as plain_callers
 import ./source { InMemory }
 
 fn check_against_plain(text: Str, runs_per_job: Size) {
-  (file, plain) = (file_of(text), plain_index_of(text))
-  catalog = catalog_of(file)
-  var searcher = Searcher { catalog, source: InMemory { bytes: file } }
-  for chain in chains_in(catalog, 2) {
-    named = chains.parse(chain.map(service => catalog.graph.names[service][..]).join(" "))
+  (index, plain) = (indexed(text), plain_index_of(text))
+  var searcher = index.searcher()
+  for chain in index.chains(2) {
+    named = index.named(chain)
     jobs = jobs_for(searcher.find(chain), runs_per_job)
     for distance in [1, 2, 4, 6, 1 << 56] {
       (steps, expected) = (chain.size - 2 + distance, plain_callers.split(plain, named, distance))
       for ancestry in [Ancestry.climb(steps), :listed(every_ancestor(edit searcher, steps))] {
-        merged = merge(jobs.map(job => split(edit searcher, job, ancestry)), catalog)
+        merged = merge(jobs.map(job => split(edit searcher, job, ancestry)), index.catalog)
         expect merged.breakdown == expected.breakdown
         expect merged.nodes.map(joined) == expected.nodes.map(joined)
       }
@@ -86,15 +84,18 @@ test "the loads are in proportion to the calls, however deep the trees and far t
     text.add("{")".repeat(depth)}\n")
   }
 
-  file = file_of(text)
-  catalog = catalog_of(file)
-  for chain in chains_in(catalog, 1) {
+  index = indexed(text)
+  for chain in index.chains(1) {
     for steps in [0, 1, 2, 7, 40, 2500, 1 << 56] {
-      var searcher = Searcher { catalog, source: Counting { memory: InMemory { bytes: file } } }
+      var searcher = Searcher {
+        catalog: index.catalog,
+        source: Counting { memory: index.searcher().source },
+      }
+
       found = searcher.find(chain)
       ancestry = ancestry_for(edit searcher, found, steps)
       for job in jobs_for(found, 500) { _ = split(edit searcher, job, ancestry) }
-      expect searcher.source.loads <= 20 * catalog.call_count()
+      expect searcher.source.loads <= 20 * index.catalog.call_count()
     }
   }
 }

@@ -1,19 +1,18 @@
 import ../model
-import ../samples { catalog_of, chains_in, each_large_forest, file_of, plain_index_of }
+import ../fixtures { each_large_forest, indexed, plain_index_of }
 import ../v1/examples as plain_examples
-import ./source { InMemory }
 
 fn check_against_plain(text: Str, limit: Size) {
-  (file, plain) = (file_of(text), plain_index_of(text))
-  catalog = catalog_of(file)
-  var searcher = Searcher { catalog, source: InMemory { bytes: file } }
-  for chain in chains_in(catalog, 2) {
+  (index, plain) = (indexed(text), plain_index_of(text))
+  var searcher = index.searcher()
+  for chain in index.chains(2) {
     (found, nodes) = (searcher.find(chain), plain.find(chain.map(service => service - 1)))
     expect trees_with(edit searcher, found, limit, _ => {})
       == plain_examples.trees_with(plain, [nodes], limit)
   }
 
-  expect List.filled_by(catalog.tree_count(), tree => line(edit searcher, tree)).join("") == text
+  expect List.filled_by(index.catalog.tree_count(), tree => line(edit searcher, tree)).join("")
+    == text
 }
 
 test "examples are the plain index's, and each tree comes back" (

@@ -1,5 +1,5 @@
 import random
-import ../samples { catalog_of, file_of }
+import ../fixtures { catalog_of, file_of }
 import ./columns { Column }
 import ./source { InMemory }
 

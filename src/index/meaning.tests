@@ -1,7 +1,7 @@
 // The search is proved to give what a sound index means. These tests check the other half: that a
 // build writes a sound index, and that it means what the trees did.
 import ../model
-import ../samples { catalog_of, file_of }
+import ../fixtures { catalog_of, file_of }
 
 fn check_sound(_catalog: Catalog, _file: List<u8>) {
   tested claim Stored { catalog: _catalog, file: _file }.is_sound()

@@ -1,12 +1,10 @@
 import ../model
-import ../samples { catalog_of, chains_in, each_large_forest, file_of, plain_index_of }
-import ./source { InMemory }
+import ../fixtures { each_large_forest, indexed, plain_index_of }
 
 fn check_against_plain(text: Str) {
-  (file, plain) = (file_of(text), plain_index_of(text))
-  catalog = catalog_of(file)
-  var searcher = Searcher { catalog, source: InMemory { bytes: file } }
-  for chain in chains_in(catalog, 4) {
+  (index, plain) = (indexed(text), plain_index_of(text))
+  var searcher = index.searcher()
+  for chain in index.chains(4) {
     (found, nodes) = (searcher.find(chain), plain.find(chain.map(service => service - 1)))
     expect searcher.tally(found) == plain.tally(nodes)
     if nodes.size() > 0 {
@@ -24,10 +22,9 @@ test "a chain has the plain index's stretch and tally in large forests" {
 }
 
 test "a call is the parent of its first child" {
-  file = file_of(each_large_forest())
-  catalog = catalog_of(file)
-  var searcher = Searcher { catalog, source: InMemory { bytes: file } }
-  for caller, shelf in catalog.shelves {
+  index = indexed(each_large_forest())
+  var searcher = index.searcher()
+  for caller, shelf in index.catalog.shelves {
     for row in 0..shelf.rows.size() {
       call = Call { caller: u32(caller), row }
       if searcher.details(call).first_child is some(child) { expect searcher.parent(child) == call }
@@ -36,10 +33,9 @@ test "a call is the parent of its first child" {
 }
 
 test "each of a service's callees is counted, however many it has" {
-  (count, text) = samples.each_limit_of_callees()
-  file = file_of(text)
-  catalog = catalog_of(file)
-  var searcher = Searcher { catalog, source: InMemory { bytes: file } }
+  (count, text) = fixtures.each_limit_of_callees()
+  index = indexed(text)
+  var searcher = index.searcher()
   chains = List.filled_by(count, callee => [u32(1), u32(2 + callee)])
   in_every_tree = Tally { count: text.count("\n"), failures: text.count("\n") }
   expect searcher.tally_each(chains.map(chain => chain[..])) == List.filled(count, in_every_tree)

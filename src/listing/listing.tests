@@ -1,41 +1,33 @@
 import ../index/examples
-import ../index/source { InMemory }
 import ../model
-import ../samples { catalog_of, chains_in, each_large_forest, file_of }
+import ../fixtures { Loaded, each_large_forest, indexed }
 import ./limits { TooLarge }
 
-fn listing_of(file: [u8], catalog: Catalog, limits: Limits = Limits {}) -> Listing {
-  var searcher = Searcher { catalog, source: InMemory { bytes: file } }
-  read(edit searcher, (at, edit buffer) => buffer.copy_from(file[at..at + buffer.size]), limits)
-}
-
-fn print_to(edit out: List<u8>, file: [u8], calls_per_batch: Size, limits: Limits) {
-  catalog = catalog_of(file)
-  listing_of(file, catalog, limits).print(catalog, calls_per_batch, text => out.extend(text))
+fn print_to(edit out: List<u8>, index: Loaded, calls_per_batch: Size, limits: Limits) {
+  index.listing(limits).print(index.catalog, calls_per_batch, text => out.extend(text))
 }
 
 pub fn picked_from(
-  file: [u8],
+  index: Loaded,
   found: [Calls],
   limit: Size,
   batch_size: Size,
 ) -> List<(Size, Text)> {
-  catalog = catalog_of(file)
-  picked = listing_of(file, catalog).pick(catalog, batch_size, found, limit)
+  picked = index.listing().pick(index.catalog, batch_size, found, limit)
   List
-    .filled_by(picked.batch_count(), number => picked.batch(number, catalog.graph.names))
+    .filled_by(picked.batch_count(), number => picked.batch(number, index.names()))
     .flatten()
     .map(example => (example.tree, copy example.line))
 }
 
-pub fn trees_in(file: [u8], calls_per_batch: Size, limits: Limits = Limits {}) -> List<u8> {
+pub fn trees_in(index: Loaded, calls_per_batch: Size, limits: Limits = Limits {}) -> List<u8> {
   var out = List<u8>()
-  print_to(edit out, file, calls_per_batch, limits)
+  print_to(edit out, index, calls_per_batch, limits)
   out
 }
 
 fn check_round_trip(text: Str, calls_per_batch: Size = 100) {
-  expect trees_in(file_of(text), calls_per_batch).utf8() == text
+  expect trees_in(indexed(text), calls_per_batch).utf8() == text
 }
 
 test "every tree comes back as it went in" (steps: List<model.Step>, calls_per_batch: u8) {
@@ -64,8 +56,8 @@ test "names, groups and closing parentheses of each length come back" {
 
 test "an index is listed with the most pairs allowed, and refused with one more" {
   text = "a(b(c!) c)\nc(a)\n"  // The roots make two of its six pairs.
-  expect trees_in(file_of(text), 100, Limits { pairs: 6 }).utf8() == text
-  expect trees_in(file_of(text), 100, Limits { pairs: each(0..6) }) fails TooLarge.pairs
+  expect trees_in(indexed(text), 100, Limits { pairs: 6 }).utf8() == text
+  expect trees_in(indexed(text), 100, Limits { pairs: each(0..6) }) fails TooLarge.pairs
 }
 
 test "a batch with too many calls is refused, after only whole trees in their order" (
@@ -77,18 +69,18 @@ test "a batch with too many calls is refused, after only whole trees in their or
   limits = Limits { batch_calls: 1 + limit % 12 }
   var out = List<u8>()
   if trees.all(tree => tree.call_count() <= limits.batch_calls) {
-    print_to(edit out, file_of(text), 1, limits)
+    print_to(edit out, indexed(text), 1, limits)
     expect out == text.bytes
   } else {
-    expect print_to(edit out, file_of(text), 1, limits) fails TooLarge.batch
+    expect print_to(edit out, indexed(text), 1, limits) fails TooLarge.batch
     expect text.bytes.starts_with(out) and (out.is_empty() or out.ends_with("\n"))
   }
 }
 
 test "the limit is on all of a batch's trees together" {
   text = "a({"b ".repeat(1498)}c!)\n".repeat(2)
-  expect trees_in(file_of(text), 3000, Limits { batch_calls: 3000 }).utf8() == text
-  expect trees_in(file_of(text), 3000, Limits {
+  expect trees_in(indexed(text), 3000, Limits { batch_calls: 3000 }).utf8() == text
+  expect trees_in(indexed(text), 3000, Limits {
     batch_calls: each(1500, 2999),
   }) fails TooLarge.batch
 }
@@ -105,22 +97,21 @@ test "names that are too long for the speller's table of sizes come back" {
 }
 
 test "a service with as many callees as its rows can tell apart comes back" {
-  check_round_trip(samples.each_limit_of_callees().1)
+  check_round_trip(fixtures.each_limit_of_callees().1)
 }
 
 // A `stride` over 1 leaves out some runs, as a sieve would.
 fn check_against_climbing(text: Str, limit: Size, batch_size: Size, stride: Int) {
-  (file, lines) = (file_of(text), text.lines())
-  catalog = catalog_of(file)
-  var searcher = Searcher { catalog, source: InMemory { bytes: file } }
-  for chain in chains_in(catalog, 2) {
+  (index, lines) = (indexed(text), text.lines())
+  var searcher = index.searcher()
+  for chain in index.chains(2) {
     found = searcher.find(chain).flat_map(calls => {
       calls.runs.pieces(2)
         .filter(runs => runs.start % stride == 0)
         .map(runs => Calls { ..calls, runs })
     })
 
-    expect picked_from(file, found, limit, batch_size)
+    expect picked_from(index, found, limit, batch_size)
       == examples
         .trees_with(edit searcher, found, limit, _ => {})
         .map(tree => (tree, "{lines[tree]}\n"))

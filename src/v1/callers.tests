@@ -1,5 +1,5 @@
-import ./bits { Bits }
 import ./forest
+import ../fixtures
 import ../model
 import ./transform
 import ../tallies { Breakdown, Caller, Tally }
@@ -45,8 +45,6 @@ test "a distance beyond every root finds no caller" {
 }
 
 test "a forged index in which a call is its own caller is refused" {
-  var index = transform.index_of(forest.parse("a(a)")), shape = bits.blank(4)
-  for at in [0, 1, 3] { bits.put(edit shape, at, true) }
-  index.shape = Bits(shape, 4)
+  index = fixtures.index_with_a_loop()
   expect split(index, chains.parse("a"), 1 << 56) fails Unreadable.inconsistent
 }

@@ -2,10 +2,16 @@
 import random
 import ./build/input { Trees }
 import ./build/transform
+import ./chains { Chain }
 import ./filters { Filter, Term }
 import ./index/catalog { Catalog }
 import ./index/frame
+import ./index/search { Searcher }
+import ./index/source { InMemory }
+import ./listing/limits { Limits }
+import ./listing/listing { Listing }
 import ./model
+import ./v1/bits { Bits }
 import ./v1/forest
 import ./v1/transform as plain_transform
 import ./v1/xbw { Index }
@@ -26,8 +32,53 @@ pub fn catalog_of(file: [u8]) -> Catalog {
   frame.read(file.size, (at, edit buffer) => buffer.copy_from(file[at..at + buffer.size]))
 }
 
+// An index in the present format, in memory.
+pub data Loaded { file: List<u8>, catalog: Catalog }
+
+pub fn loaded(take file: List<u8>) -> Loaded { Loaded { catalog: catalog_of(file), file } }
+
+pub fn indexed(text: [u8]) -> Loaded { loaded(file_of(text)) }
+
+pub fn Loaded.searcher(self) -> Searcher<InMemory> {
+  Searcher { catalog: @catalog, source: InMemory { bytes: @file } }
+}
+
+pub fn Loaded.listing(self, limits: Limits = Limits {}) -> Listing {
+  var searcher = @searcher()
+  listing.read(
+    edit searcher,
+    (at, edit buffer) => buffer.copy_from(@file[at..at + buffer.size]),
+    limits,
+  )
+}
+
+pub fn Loaded.names(self) -> [Text] { @catalog.graph.names }
+
+pub fn Loaded.named(self, chain: [u32]) -> Chain {
+  chains.parse(chain.map(service => @names()[service][..]).join(" "))
+}
+
+// Every chain of the first few services, up to some length.
+pub fn Loaded.chains(self, longest: Size) -> List<List<u32>> {
+  if longest == 0 { return [] }
+  var all = List<List<u32>>()
+  for shorter in [List<u32>()].list() + @chains(longest - 1) {
+    for service in 1..u32(min(@names().size, 4)) { all.push(shorter + [service]) }
+  }
+
+  all
+}
+
 // The first format's index, which is the plain version of the present one.
 pub fn plain_index_of(text: [u8]) -> Index { plain_transform.index_of(forest.parse(text)) }
+
+// A forgery in the first format, in which the second `a` is its own caller.
+pub fn index_with_a_loop() -> Index {
+  var index = plain_index_of("a(a)\nb"), shape = bits.blank(5)
+  for at in [0, 1, 3, 4] { bits.put(edit shape, at, true) }
+  index.shape = Bits(shape, 5)
+  index
+}
 
 // `names` are an index's.
 pub fn filter_of(choice: model.Choice, names: [Text]) -> Filter {
@@ -36,17 +87,6 @@ pub fn filter_of(choice: model.Choice, names: [Text]) -> Filter {
 
 fn terms_of(values: [Text], names: [Text]) -> List<Term> {
   values.map(value => Term(value, names.find(value).map(at => u32(at)), names))
-}
-
-// Every chain of the first few services, up to some length.
-pub fn chains_in(catalog: Catalog, longest: Size) -> List<List<u32>> {
-  if longest == 0 { return [] }
-  var chains = List<List<u32>>()
-  for shorter in [List<u32>()].list() + chains_in(catalog, longest - 1) {
-    for service in 1..u32(min(catalog.graph.names.size, 4)) { chains.push(shorter + [service]) }
-  }
-
-  chains
 }
 
 // Forests whose shelves have several pages, have edges that miss pages, or have wide rows. In one,
