@@ -11,7 +11,7 @@ import ./index/source { InMemory }
 import ./listing/limits { Limits }
 import ./listing/listing { Listing }
 import ./model
-import ./v1/bits { Bits }
+import ./v1/bits { bits_of }
 import ./v1/forest
 import ./v1/transform as plain_transform
 import ./v1/xbw { Index }
@@ -74,10 +74,7 @@ pub fn plain_index_of(text: [u8]) -> Index { plain_transform.index_of(forest.par
 
 // A forgery in the first format, in which the second `a` is its own caller.
 pub fn index_with_a_loop() -> Index {
-  var index = plain_index_of("a(a)\nb"), shape = bits.blank(5)
-  for at in [0, 1, 3, 4] { bits.put(edit shape, at, true) }
-  index.shape = Bits(shape, 5)
-  index
+  Index { ..plain_index_of("a(a)\nb"), shape: bits_of([true, true, false, true, true]) }
 }
 
 // `names` are an index's.

@@ -30,12 +30,7 @@ fn outcome(text: [u8]) -> Outcome {
 }
 
 fn plain_outcome(text: [u8]) -> Outcome {
-  trees = forest.parse(text) catch e { return :refused(e) }
-  var paths: List<Text> = [""]
-  for path, _ in trees.paths { paths.push("{paths[path.above]}/{trees.names[path.label]}") }
-  :calls(List.filled_by(trees.calls.size, at => {
-    paths[trees.calls[at]] + if trees.failed[at] { "!" } else { "" }
-  }))
+  :calls(forest.call_paths(text) catch e { return :refused(e) })
 }
 
 fn check_against_plain(text: [u8]) { expect outcome(text) == plain_outcome(text) }

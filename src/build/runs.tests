@@ -26,12 +26,9 @@ fn calls_by_path(text: Str, shares: Size) -> Map<Text, List<Text>> {
 
 fn plain_calls_by_path(text: Str) -> Map<Text, List<Text>> {
   trees = forest.parse(text)
-  var names: List<Text> = [""], found = Map<Text, List<Text>>.of_pairs([("", [])])
-  for path, _ in trees.paths { names.push("{names[path.above]}/{trees.names[path.label]}") }
-  for at, number in trees.calls {
-    path = trees.path(number)
-    call = trees.names[path.label] + if trees.failed[at] { "!" } else { "" }
-    found.get_or_insert(names[path.above], []).push(call)
+  var found = Map<Text, List<Text>>.of_pairs([("", [])])
+  for at, path in trees.paths_above() {
+    found.get_or_insert(path, []).push(trees.calls[at].written())
   }
 
   found

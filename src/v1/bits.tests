@@ -1,17 +1,14 @@
 import random
 
-// Returns the bytes for `size` zeros, to be filled in by `put` and passed to `Bits.new`.
-pub fn blank(size: Size) -> List<u8> { List.filled(byte_size(size), u8(0)) }
-
-// Sets a bit that's still zero.
-pub inline fn put(edit bytes: [u8], at: Size, bit: Bool) { bytes[at / 8] |= u8(bit) << (at % 8) }
+pub fn bits_of(flags: [Bool]) -> Bits {
+  var bytes = List.filled(byte_size(flags.size), u8(0))
+  for at, flag in flags { bytes[at / 8] |= u8(flag) << (at % 8) }
+  Bits(bytes, flags.size)
+}
 
 // Compares every get, rank and select with a scan.
 fn check_against_scan(flags: [Bool]) {
-  var bytes = blank(flags.size)
-  for at, flag in flags { put(edit bytes, at, flag) }
-  bits = Bits(bytes, flags.size)
-
+  bits = bits_of(flags)
   var ones = 0
   for at, flag in flags {
     expect bits.get(at) == flag

@@ -1,7 +1,5 @@
-import ./forest
-import ../fixtures
+import ../fixtures { plain_index_of }
 import ../model
-import ./transform
 import ../tallies { Breakdown, Caller, Tally }
 import ../format { Unreadable }
 
@@ -10,7 +8,7 @@ fn tally_of(found: [model.Occurrence]) -> Tally {
 }
 
 fn check_against_walk(trees: [model.Tree]) {
-  index = transform.index_of(forest.parse(model.written(trees)))
+  index = plain_index_of(model.written(trees))
   for chain in model.all_chains(2) {
     found = model.occurrences(trees, chain)
     for distance in 1..=3 {
@@ -39,7 +37,7 @@ test "each caller's tally equals a walk in a forest of several blocks" {
 }
 
 test "a distance beyond every root finds no caller" {
-  index = transform.index_of(forest.parse("a(a(a!))"))
+  index = plain_index_of("a(a(a!))")
   expect split(index, chains.parse("a"), 1 << 56).breakdown
     == Breakdown { callers: [], without_caller: Tally { count: 3, failures: 1 } }
 }

@@ -1,12 +1,11 @@
 import ../chains
-import ./forest
+import ../fixtures { plain_index_of }
 import ../model
-import ./transform
 
 type Limit = Int where 0 <= it <= 6
 
 fn check_against_walk(trees: [model.Tree], limit: Size) {
-  index = transform.index_of(forest.parse(model.written(trees)))
+  index = plain_index_of(model.written(trees))
   for chain in model.all_chains(2) {
     found = model.occurrences(trees, chain)
     having = Set.of(found.map(one => one.tree))
@@ -32,6 +31,6 @@ test "with a high enough limit, every tree that has the chain is found" {
 }
 
 test "one deep tree that has the chain throughout is climbed only once" {
-  index = transform.index_of(forest.parse("a(".repeat(5000) + "a" + ")".repeat(5000)))
+  index = plain_index_of("a(".repeat(5000) + "a" + ")".repeat(5000))
   expect trees_with(index, [index.find([0])], 3) == [0]
 }

@@ -1,8 +1,7 @@
+import ../fixtures { plain_index_of }
 import ../model
 import ./rebuild
-import ./transform
 import ../span { Span }
-import ./forest
 
 // Passes the file to `add`, a piece at a time.
 pub fn write<E>(index: Index, add: fn([u8]) fails E) {
@@ -33,7 +32,7 @@ const sample = "b(c(a!) a)\na(c! b)\n"
 
 fn file_of(trees: Str) -> List<u8> {
   var file = List<u8>()
-  write(transform.index_of(forest.parse(trees)), piece => file.extend(piece))
+  write(plain_index_of(trees), piece => file.extend(piece))
   file
 }
 

@@ -1,10 +1,9 @@
-import ./forest
+import ../fixtures { plain_index_of }
 import ../model
-import ./transform
 import ../span { Span }
 
 fn round_trip(text: Str) -> Text {
-  index = transform.index_of(forest.parse(text))
+  index = plain_index_of(text)
   lines(index, Span { start: 0, end: index.tree_count })
 }
 
@@ -24,7 +23,7 @@ test "children keep their order, even where they have the same name" {
 }
 
 test "one tree can be rebuilt alone" {
-  index = transform.index_of(forest.parse("a(b)\n a ( c!, b() )\nb"))
+  index = plain_index_of("a(b)\n a ( c!, b() )\nb")
   expect line(index, 1) == "a(c! b)\n"
 }
 

@@ -4,7 +4,6 @@
 // It's the record of a radix sort, one bit at a time, lowest bit first. Level k holds bit k of each
 // label, in the order that sorting by the lower bits leaves them. So a position is followed into
 // sorted order by one rank for each level, and back out by one select.
-import parallel
 import ./bits { Bits }
 import ../span { Span }
 

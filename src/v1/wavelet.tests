@@ -3,28 +3,13 @@ import ../span { Span }
 
 // Every label has to be below `label_count`.
 pub fn wavelet_of(labels: [u32], label_count: Size) -> Wavelet {
-  var counts = List.filled(label_count, 0)
-  for label in labels { counts[label] += 1 }
-  Wavelet(parallel.filled_by(level_count(label_count), level => make_level(labels, counts, level)))
-}
-
-// The counts say where each group of equal low bits begins, so no level waits for the one before.
-fn make_level(labels: [u32], counts: [Int], level: Int) -> Bits {
-  require 0 <= level < 32
-
-  low_bits = (1 << level) - 1
-  var next = List.filled(low_bits + 1, 0), total = 0
-  for label, count in counts { next[label & low_bits] += count }
-  for edit start in next { total += replace(edit start, total) }
-
-  var bytes = bits.blank(labels.size)
-  for label in labels {
-    edit at = next[Int(label) & low_bits]
-    bits.put(edit bytes, at, (label >> level) & 1 == 1)
-    at += 1
+  var order = labels.list(), levels = List<Bits>()
+  for level in 0..level_count(label_count) {
+    levels.push(bits.bits_of(order.map(label => (label >> level) & 1 == 1)))
+    order.sort_by(label => (label >> level) & 1)
   }
 
-  Bits(bytes, labels.size)
+  Wavelet(levels)
 }
 
 type FewLabels = Int where 1 <= it <= 9
