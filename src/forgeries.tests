@@ -14,7 +14,7 @@ import ./routes { Routes }
 import ./fixtures { catalog_of, file_of, loaded }
 import ./sieves { Sieve }
 
-const sample = "b(c(a!) a)\na(c! b a(a(b)))\n"
+const two_trees = "b(c(a!) a)\na(c! b a(a(b)))\n"
 
 pub fn forged(take file: List<u8>, at: Size, byte: u8) -> List<u8> {
   file[at] = byte
@@ -71,13 +71,13 @@ fn ask_everything(file: [u8]) {
 }
 
 test "with any byte changed, each question is answered or refused" (at: u16, byte: u8) {
-  file = file_of(sample)
+  file = file_of(two_trees)
   ask_everything(forged(file, Int(at) % file.size, byte))
 }
 
 test "with each byte a little off, each question is answered or refused" {
   set_time_limit(120s)
-  (file, change) = (file_of(sample), each(u8(1), 255))
+  (file, change) = (file_of(two_trees), each(u8(1), 255))
   for at, byte in file { ask_everything(forged(file, at, byte +% change)) }
 }
 
@@ -102,7 +102,7 @@ test "with any byte changed, chains that are sifted together are answered or ref
 }
 
 test "a catalog that doesn't agree with itself is refused" {
-  file = file_of(sample)
+  file = file_of(two_trees)
   start = Int(file.load_le64(file.size - 20))
   for (offset, byte) in [
     (0, u8(5)),  // more names than it lists

@@ -5,13 +5,13 @@ import ../index/planes { Layout, block_rows }
 import ../rows
 
 // How many of a page's rows have one place, and how many of those made calls or failed.
-pub data Sample { page: u32, nodes: u16, inner: u16, failures: u16 }
+pub data Subtotal { page: u32, nodes: u16, inner: u16, failures: u16 }
 
-// `failed_rows` has each sample's in turn.
+// `failed_rows` has each subtotal's in turn.
 pub data Piece {
   bytes: List<u8>,
-  groups: List<Size> = [],            // by page
-  samples: List<(u32, Sample)> = [],  // with their places
+  groups: List<Size> = [],                // by page
+  subtotals: List<(u32, Subtotal)> = [],  // with their places
   failed_rows: List<u16> = [],
 }
 
@@ -38,9 +38,9 @@ pub simd fn pack(
     (page, end) = (u32(first_page + start / page_rows), min(start + page_rows, row_count))
     piece.groups.push(layout.count(piece.bytes, :last, start, end))
     if width == 1 and end - start == page_rows {
-      piece.sample_narrow(page, unpacked[start..end], places.size)
+      piece.count_narrow_page(page, unpacked[start..end], places.size)
     } else {
-      piece.sample(page, unpacked[start * width..end * width], width)
+      piece.count_page(page, unpacked[start * width..end * width], width)
     }
   }
 
@@ -64,7 +64,7 @@ simd fn renumber_narrow(edit unpacked: [u8], places: [u32]) {
 }
 
 // Works for any page, by sorting its rows by place.
-fn Piece.sample(edit self, page: u32, unpacked: [u8], width: Size) {
+fn Piece.count_page(edit self, page: u32, unpacked: [u8], width: Size) {
   var found = List.filled_by(unpacked.size / width, at => {
     row = unpacked.chunk(at, width).load_le64_padded()
     (u32(row >> rows.flag_bits), u16(at), u8(row & rows.flags))
@@ -73,19 +73,19 @@ fn Piece.sample(edit self, page: u32, unpacked: [u8], width: Size) {
   found.sort_by_int(((place, _, _)) => Int(place))
   for at, (place, row, flags) in found {
     if at == 0 or found[at - 1].0 != place {
-      @samples.push((place, Sample { page, nodes: 0, inner: 0, failures: 0 }))
+      @subtotals.push((place, Subtotal { page, nodes: 0, inner: 0, failures: 0 }))
     }
 
-    edit sample = @samples[@samples.size - 1].1
-    sample.nodes += 1
-    sample.inner += u16(flags & rows.inner != 0)
-    sample.failures += u16(flags & rows.failed != 0)
+    edit subtotal = @subtotals[@subtotals.size - 1].1
+    subtotal.nodes += 1
+    subtotal.inner += u16(flags & rows.inner != 0)
+    subtotal.failures += u16(flags & rows.failed != 0)
     if flags & rows.failed != 0 { @failed_rows.push(row) }
   }
 }
 
 // Does the same for a full page with few places, by comparing all of it with each place.
-simd fn Piece.sample_narrow(edit self, page: u32, unpacked: [u8], place_count: Size) {
+simd fn Piece.count_narrow_page(edit self, page: u32, unpacked: [u8], place_count: Size) {
   require unpacked.size == page_rows, place_count <= 32
 
   var inner_bits = [u64(0); page_rows / block_rows], failed = List<u16>(), failures = [u16(0); 32]
@@ -113,8 +113,8 @@ simd fn Piece.sample_narrow(edit self, page: u32, unpacked: [u8], place_count: S
     }
 
     if nodes == 0 { continue }
-    @samples.push(
-      (place, Sample { page, nodes: u16(nodes), inner: u16(inner), failures: failures[place] })
+    @subtotals.push(
+      (place, Subtotal { page, nodes: u16(nodes), inner: u16(inner), failures: failures[place] })
     )
     next_failure[place] = failure_count
     failure_count += failures[place]

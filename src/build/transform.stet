@@ -10,7 +10,7 @@ import ./input { Trees }
 import ./registry { Legend }
 import ./run_order
 import ./runs { Runs, gather }
-import ./shelves { Piece, Sample }
+import ./shelves { Piece, Subtotal }
 
 const rows_per_piece = 32 * page_rows
 const pieces_per_batch = 128
@@ -63,7 +63,7 @@ pub fn Transform.write<E>(self, add: fn([u8]) fails E) {
   counted = @write_shelves(plans, edit writer, add)
   counts = Counts {
     runs: @run_counts,
-    samples: counted.by_edge.map(edge => edge.samples.size),
+    subtotals: counted.by_edge.map(edge => edge.subtotals.size),
     rows: plans.map(plan => plan.rows.size()),
   }
 
@@ -82,7 +82,7 @@ fn Transform.write_shelves<E>(
     for rows in plan.rows.pieces(rows_per_piece) { jobs.push((u32(service), rows)) }
   }
 
-  var counted = Counted { by_edge: List.filled(@legend.graph.edges.size, EdgeSamples {}) }
+  var counted = Counted { by_edge: List.filled(@legend.graph.edges.size, EdgeSubtotals {}) }
   for batch in jobs.chunks(pieces_per_batch) {
     pieces = parallel.map(batch, ((service, rows)) => @pack(plans[service], rows))
     for at, piece in pieces {
@@ -100,11 +100,11 @@ fn Transform.write_columns<E>(
   edit writer: Writer,
   add: fn([u8]) fails E,
 ) -> Columns {
-  var samples = List<Sample>(), failed_rows = List<u16>()
-  samples.reserve_exact(counted.by_edge.sum(edge => edge.samples.size))
+  var subtotals = List<Subtotal>(), failed_rows = List<u16>()
+  subtotals.reserve_exact(counted.by_edge.sum(edge => edge.subtotals.size))
   failed_rows.reserve_exact(counted.by_edge.sum(edge => edge.failed_rows.size))
   for edge in take counted.by_edge.take() {
-    samples.extend(edge.samples)
+    subtotals.extend(edge.subtotals)
     failed_rows.extend(edge.failed_rows)
   }
 
@@ -114,10 +114,10 @@ fn Transform.write_columns<E>(
     run_above,
     run_start: write_column(@run_starts.size, at => @run_starts[at], edit writer, add),
     groups_before: write_totals(counted.groups, groups => groups, edit writer, add),
-    sample_page: write_column(samples.size, at => Size(samples[at].page), edit writer, add),
-    nodes_before: write_totals(samples, sample => Size(sample.nodes), edit writer, add),
-    inner_before: write_totals(samples, sample => Size(sample.inner), edit writer, add),
-    failures_before: write_totals(samples, sample => Size(sample.failures), edit writer, add),
+    subtotal_page: write_column(subtotals.size, at => Size(subtotals[at].page), edit writer, add),
+    nodes_before: write_totals(subtotals, subtotal => Size(subtotal.nodes), edit writer, add),
+    inner_before: write_totals(subtotals, subtotal => Size(subtotal.inner), edit writer, add),
+    failures_before: write_totals(subtotals, subtotal => Size(subtotal.failures), edit writer, add),
     failed_row: write_column(failed_rows.size, at => Size(failed_rows[at]), edit writer, add),
   }
 }
@@ -186,16 +186,16 @@ fn Transform.pack(self, plan: ShelfPlan, rows: Span) -> Piece {
 }
 
 // The pieces' counts, which come in order of page, and are wanted in order of edge.
-type Counted { by_edge: List<EdgeSamples>, groups: List<Size> = [] }
-type EdgeSamples { samples: List<Sample> = [], failed_rows: List<u16> = [] }
+type Counted { by_edge: List<EdgeSubtotals>, groups: List<Size> = [] }
+type EdgeSubtotals { subtotals: List<Subtotal> = [], failed_rows: List<u16> = [] }
 
 fn Counted.add(edit self, piece: Piece, edges: [u32]) {
   @groups.extend(piece.groups)
   var failed_rows = piece.failed_rows[..]
-  for (place, sample) in piece.samples {
+  for (place, subtotal) in piece.subtotals {
     edit edge = @by_edge[edges[place]]
-    edge.samples.push(sample)
-    edge.failed_rows.extend(failed_rows[..sample.failures])
-    failed_rows = failed_rows[sample.failures..]
+    edge.subtotals.push(subtotal)
+    edge.failed_rows.extend(failed_rows[..subtotal.failures])
+    failed_rows = failed_rows[subtotal.failures..]
   }
 }

@@ -2,7 +2,7 @@
 // any core and within its cache.
 //
 // The *trunk* is the few paths that have a large share of all the calls under them. A subtree that
-// branches off it goes, whole, to a bucket that's chosen by where it does so. A sample picks the
+// branches off it goes, whole, to a bucket that's chosen by where it does so. A survey picks the
 // trunk, and a poor one only costs time.
 import parallel
 import ../rows
@@ -26,15 +26,15 @@ pub data Dealt {
 // fork has a bucket, and may let one place carry on along the trunk instead.
 const forks_per_path = 64
 const most_trunk_depth = 16
-const sampled_tapes = 128
-const sample_bytes = 256
+const surveyed_tapes = 128
+const surveyed_bytes = 256
 const most_hands = 12
 
 type Trunk { steps: List<Step>, forks: List<u32> }
 
 // A path is in the trunk if it seems to have one in `shares` of the calls.
 pub fn deal(take tapes: List<List<u8>>, shares: Size) -> Dealt {
-  trunk = choose_trunk(sample(tapes), shares)
+  trunk = choose_trunk(survey(tapes), shares)
   hand_count = min(tapes.size, most_hands)
   bounds = List.filled_by(hand_count + 1, hand => hand * tapes.size / max(hand_count, 1))
   hands = parallel.map_parts(edit tapes, bounds, (_, edit some_tapes) => {
@@ -61,12 +61,12 @@ pub fn deal(take tapes: List<List<u8>>, shares: Size) -> Dealt {
 }
 
 // Counts the first calls of some tapes by path. A path's number is one more than its position.
-fn sample(tapes: [List<u8>]) -> Map<Step, Size> {
+fn survey(tapes: [List<u8>]) -> Map<Step, Size> {
   var counts = Map<Step, Size>()
-  for some_tapes in tapes.chunks(tapes.size / sampled_tapes + 1) {
+  for some_tapes in tapes.chunks(tapes.size / surveyed_tapes + 1) {
     calls = some_tapes[0]
     var open = List<u32>(), at: Size = 0
-    while at < min(calls.size, sample_bytes) {
+    while at < min(calls.size, surveyed_bytes) {
       above = open.pop() else 0
       (place, byte) = tape.next(calls, edit at)
       position = counts.position_or_insert(Step { above, place: u32(place) }, 0)

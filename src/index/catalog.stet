@@ -18,17 +18,18 @@ import ../syntax
 import ./columns { Column }
 import ./planes { Layout }
 
-// A shelf is counted in *pages*. An edge has a *sample* for each page that it's in.
+// A shelf is counted in *pages*. For each page that an edge is in, it has a *subtotal* of its calls
+// there. The columns keep the sums of the subtotals before each one.
 pub const page_rows = 2048
 
-// Samples are in order of edge and then of page. "And the end" is one more number, which is the
+// Subtotals are in order of edge and then of page. "And the end" is one more number, which is the
 // total.
 pub data Columns {
   run_above: Column,  // by run: the run whose path is one call shorter
   run_start: Column,  // by run, and the end: its first row
   groups_before: Column,  // by page, and the end: the groups that end before it. A root is a group
-  sample_page: Column,  // by sample: its page, within the shelf
-  nodes_before: Column,  // by sample, and the end
+  subtotal_page: Column,  // by subtotal: its page, within the shelf
+  nodes_before: Column,  // by subtotal, and the end
   inner_before: Column,  // likewise, for nodes that made calls
   failures_before: Column,  // likewise, for nodes that failed
   failed_row: Column,  // by node that failed: its row, within the page
@@ -48,13 +49,13 @@ pub type Catalog {
   pub readonly graph: Graph,
   pub readonly shelves: List<Shelf>,  // by service
   pub readonly columns: Columns,
-  pub readonly first_run: List<Size>,     // by edge, and the end
-  pub readonly first_sample: List<Size>,  // likewise
+  pub readonly first_run: List<Size>,       // by edge, and the end
+  pub readonly first_subtotal: List<Size>,  // likewise
 }
   claim @graph.is_sorted() and @shelves.size == @graph.names.size
   claim every shelf in @shelves { shelf.pages.size() == shelf.rows.size().ceil_div(page_rows) }
   claim are_starts(@first_run, @graph.edges.size, 1, @columns.run_above.size)
-  claim are_starts(@first_sample, @graph.edges.size, 0, @columns.sample_page.size)
+  claim are_starts(@first_subtotal, @graph.edges.size, 0, @columns.subtotal_page.size)
 
 // They cut `start..end` into this many stretches.
 spec fn are_starts(starts: [Size], count: Int, start: Int, end: Int) -> Bool {
@@ -66,8 +67,9 @@ spec fn are_starts(starts: [Size], count: Int, start: Int, end: Int) -> Bool {
     }
 }
 
-// How many runs end with each edge, how many samples each edge has, and how many rows each service.
-pub data Counts { runs: List<Size>, samples: List<Size>, rows: List<Size> }
+// How many runs end with each edge, how many subtotals each edge has, and how many rows each
+// service.
+pub data Counts { runs: List<Size>, subtotals: List<Size>, rows: List<Size> }
 
 pub fn Catalog.tree_count(self) -> Size { @shelves[top].rows.size() }
 
@@ -77,13 +79,13 @@ pub fn Catalog.run_count(self) -> Size { @columns.run_above.size }
 
 pub fn Catalog.shelf_of(self, edge: u32) -> read Shelf { @shelves[@graph.edges[edge].caller] }
 
-pub fn Catalog.samples_of(self, edge: u32) -> Span {
-  Span { start: @first_sample[edge], end: @first_sample[Int(edge) + 1] }
+pub fn Catalog.subtotals_of(self, edge: u32) -> Span {
+  Span { start: @first_subtotal[edge], end: @first_subtotal[Int(edge) + 1] }
 }
 
-pub fn Catalog.samples_into(self, service: u32) -> Span {
+pub fn Catalog.subtotals_into(self, service: u32) -> Span {
   edges = @graph.edges_into(service)
-  Span { start: @first_sample[edges.start], end: @first_sample[edges.end] }
+  Span { start: @first_subtotal[edges.start], end: @first_subtotal[edges.end] }
 }
 
 // Returns the runs whose paths end with this edge.
@@ -137,7 +139,7 @@ pub fn encode(graph: Graph, counts: Counts, columns: Columns) -> List<u8> {
   }
 
   for at, edge in graph.edges {
-    put(edit bytes, [Size(edge.callee), Size(edge.caller), counts.runs[at], counts.samples[at]])
+    put(edit bytes, [Size(edge.callee), Size(edge.caller), counts.runs[at], counts.subtotals[at]])
   }
 
   for column in columns.in_order() { put(edit bytes, [column.at, column.size]) }
@@ -153,7 +155,7 @@ fn Columns.in_order(self) -> [Column; 8] {
     @run_above,
     @run_start,
     @groups_before,
-    @sample_page,
+    @subtotal_page,
     @nodes_before,
     @inner_before,
     @failures_before,
@@ -166,7 +168,7 @@ fn Columns.in_order(self) -> [Column; 8] {
 pub fn decode(bytes: [u8], parts: Span) -> Catalog? {
   var reader = Reader { bytes }
   (service_count, edge_count) = (try reader.number(), try reader.number())
-  var names = List<Text>(), counts = Counts { runs: [], samples: [], rows: [] }
+  var names = List<Text>(), counts = Counts { runs: [], subtotals: [], rows: [] }
   for service in 0..service_count {
     invariant names_ascend(names) and names.size == service == counts.rows.size
 
@@ -179,21 +181,21 @@ pub fn decode(bytes: [u8], parts: Span) -> Catalog? {
 
   var edges = List<Edge>()
   for _ in 0..edge_count {
-    invariant edges_ascend(edges) and edges.size == counts.runs.size == counts.samples.size
+    invariant edges_ascend(edges) and edges.size == counts.runs.size == counts.subtotals.size
 
     (callee, caller) = (try u32.of(try reader.number()), try u32.of(try reader.number()))
     if callee == top or max(callee, caller) >= service_count { return none }
     if edges.last() is some(last) and (last.callee, last.caller) >= (callee, caller) { return none }
     edges.push(Edge { caller, callee })
     counts.runs.push(try reader.number())
-    counts.samples.push(try reader.number())
+    counts.subtotals.push(try reader.number())
   }
 
   columns = Columns {
     run_above: try reader.column(),
     run_start: try reader.column(),
     groups_before: try reader.column(),
-    sample_page: try reader.column(),
+    subtotal_page: try reader.column(),
     nodes_before: try reader.column(),
     inner_before: try reader.column(),
     failures_before: try reader.column(),
@@ -207,7 +209,7 @@ pub fn decode(bytes: [u8], parts: Span) -> Catalog? {
 
 fn assemble(take graph: Graph, counts: Counts, columns: Columns, parts: Span) -> Catalog? {
   proved require graph.is_sorted() and counts.rows.size == graph.names.size
-  proved require graph.edges.size == counts.runs.size == counts.samples.size
+  proved require graph.edges.size == counts.runs.size == counts.subtotals.size
 
   var shelves = List<Shelf>(), row: Size = 0, page: Size = 0, at = parts.start
   shelves.reserve_exact(counts.rows.size)
@@ -225,12 +227,12 @@ fn assemble(take graph: Graph, counts: Counts, columns: Columns, parts: Span) ->
   }
 
   for number, edge in graph.edges {
-    if counts.samples[number] > shelves[edge.caller].pages.size() { return none }
+    if counts.subtotals[number] > shelves[edge.caller].pages.size() { return none }
   }
 
   first_run = try starts_between(1, columns.run_above.size, counts.runs)
-  first_sample = try starts_between(0, columns.sample_page.size, counts.samples)
-  Catalog { graph, shelves, columns, first_run, first_sample }
+  first_subtotal = try starts_between(0, columns.subtotal_page.size, counts.subtotals)
+  Catalog { graph, shelves, columns, first_run, first_subtotal }
 }
 
 // Returns none unless the sizes exactly fill the space.

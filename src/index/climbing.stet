@@ -45,5 +45,5 @@ simd fn Searcher.rank_along<S: Source>(
   totals: Column,
   row: Size,
 ) -> Size {
-  @rank(@catalog.shelf_of(edge), kind, row, totals, @sample_for(edge, row))
+  @rank(@catalog.shelf_of(edge), kind, row, totals, @subtotal_for(edge, row))
 }

@@ -75,21 +75,22 @@ pub spec fn Stored.calls_between(self, edge: Int, start: Int, end: Int) -> Int {
 
 // This looks at every failure that's listed for the edge.
 pub spec fn Stored.failures_before(self, edge: Int, row: Int) -> Int {
-  range_list(@first_sample(edge), @first_sample(edge + 1)).sum(sample => @failures_in(sample, row))
+  range_list(@first_subtotal(edge), @first_subtotal(edge + 1))
+    .sum(subtotal => @failures_in(subtotal, row))
 }
 
-pub spec fn Stored.failures_in(self, sample: Int, before_row: Int) -> Int {
-  range_list(@first_failure(sample), @first_failure(sample + 1))
-    .count(failure => @row_of(sample, failure) < before_row)
+pub spec fn Stored.failures_in(self, subtotal: Int, before_row: Int) -> Int {
+  range_list(@first_failure(subtotal), @first_failure(subtotal + 1))
+    .count(failure => @row_of(subtotal, failure) < before_row)
 }
 
-pub spec fn Stored.row_of(self, sample: Int, failure: Int) -> Int {
-  2048 * @page_of(sample) + @catalog.columns.failed_row.number(@file, failure)
+pub spec fn Stored.row_of(self, subtotal: Int, failure: Int) -> Int {
+  2048 * @page_of(subtotal) + @catalog.columns.failed_row.number(@file, failure)
 }
 
 // In a *sound* index, the directories agree with the shelves.
 pub spec fn Stored.is_sound(self) -> Bool {
-  @has_sorted_runs() and @has_true_samples() and @has_every_row_in_a_run()
+  @has_sorted_runs() and @has_true_subtotals() and @has_every_row_in_a_run()
 }
 
 pub spec fn Stored.has_every_row_in_a_run(self) -> Bool {
@@ -113,7 +114,7 @@ pub spec fn Stored.has_sorted_runs(self) -> Bool {
   }
 }
 
-pub spec fn Stored.has_true_samples(self) -> Bool {
+pub spec fn Stored.has_true_subtotals(self) -> Bool {
   opaque
 
   every edge in 0..@catalog.graph.edges.size {
@@ -122,31 +123,32 @@ pub spec fn Stored.has_true_samples(self) -> Bool {
 }
 
 pub spec fn Stored.has_pages_in_order(self, edge: Int) -> Bool {
-  every later in @first_sample(edge)..@first_sample(edge + 1) {
-    0 <= 2048 * @page_of(later) < @row_count(edge) and every earlier in @first_sample(edge)..later {
-      @page_of(later) - @page_of(earlier) >= later - earlier
-    }
+  every later in @first_subtotal(edge)..@first_subtotal(edge + 1) {
+    0 <= 2048 * @page_of(later) < @row_count(edge)
+      and every earlier in @first_subtotal(edge)..later {
+        @page_of(later) - @page_of(earlier) >= later - earlier
+      }
   }
 }
 
-// The totals are right at both ends of each sample's page, and at the end of the shelf.
+// The totals are right at both ends of each subtotal's page, and at the end of the shelf.
 pub spec fn Stored.has_true_totals(self, edge: Int) -> Bool {
-  (first, end, rows) = (@first_sample(edge), @first_sample(edge + 1), @row_count(edge))
+  (first, end, rows) = (@first_subtotal(edge), @first_subtotal(edge + 1), @row_count(edge))
   earlier = @nodes_before(first)
-  @nodes_before(end) == earlier + @calls_before(edge, rows) and every sample in first..end {
-    start = 2048 * @page_of(sample)
-    @nodes_before(sample) == earlier + @calls_before(edge, start)
-      and @nodes_before(sample + 1) == earlier + @calls_before(edge, min(start + 2048, rows))
+  @nodes_before(end) == earlier + @calls_before(edge, rows) and every subtotal in first..end {
+    start = 2048 * @page_of(subtotal)
+    @nodes_before(subtotal) == earlier + @calls_before(edge, start)
+      and @nodes_before(subtotal + 1) == earlier + @calls_before(edge, min(start + 2048, rows))
   }
 }
 
 pub spec fn Stored.has_failures_in_order(self, edge: Int) -> Bool {
-  (first, end) = (@first_sample(edge), @first_sample(edge + 1))
-  @catalog.columns.failures_before.ascends(@file, first, end + 1) and every sample in first..end {
+  (first, end) = (@first_subtotal(edge), @first_subtotal(edge + 1))
+  @catalog.columns.failures_before.ascends(@file, first, end + 1) and every subtotal in first..end {
     (from, to, start) =
-      (@first_failure(sample), @first_failure(sample + 1), 2048 * @page_of(sample))
+      (@first_failure(subtotal), @first_failure(subtotal + 1), 2048 * @page_of(subtotal))
     @catalog.columns.failed_row.ascends(@file, from, to) and every failure in from..to {
-      start <= @row_of(sample, failure) < min(start + 2048, @row_count(edge))
+      start <= @row_of(subtotal, failure) < min(start + 2048, @row_count(edge))
     }
   }
 }
@@ -161,18 +163,20 @@ pub spec fn Stored.row_count(self, edge: Int) -> Int { @shelf_of(edge)?.rows.siz
 
 pub spec fn Stored.bytes_from(self, at: Size) -> [u8] { @file[min(at, @file.size)..] }
 
-pub spec fn Stored.first_sample(self, edge: Int) -> Int { @catalog.first_sample.get(edge) else 0 }
-
-pub spec fn Stored.page_of(self, sample: Int) -> Int {
-  @catalog.columns.sample_page.number(@file, sample)
+pub spec fn Stored.first_subtotal(self, edge: Int) -> Int {
+  @catalog.first_subtotal.get(edge) else 0
 }
 
-pub spec fn Stored.nodes_before(self, sample: Int) -> Int {
-  @catalog.columns.nodes_before.number(@file, sample)
+pub spec fn Stored.page_of(self, subtotal: Int) -> Int {
+  @catalog.columns.subtotal_page.number(@file, subtotal)
 }
 
-pub spec fn Stored.first_failure(self, sample: Int) -> Int {
-  @catalog.columns.failures_before.number(@file, sample)
+pub spec fn Stored.nodes_before(self, subtotal: Int) -> Int {
+  @catalog.columns.nodes_before.number(@file, subtotal)
+}
+
+pub spec fn Stored.first_failure(self, subtotal: Int) -> Int {
+  @catalog.columns.failures_before.number(@file, subtotal)
 }
 
 pub spec fn Stored.run_above(self, run: Int) -> Int {

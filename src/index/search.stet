@@ -24,31 +24,36 @@ pub spec fn Searcher.reads<S: Source>(self, stored: Stored) -> Bool {
     and @source.holds(stored.file)
 }
 
-// If the edge isn't in a page, the next sample stands for every row there.
-type SampleFor { at: Size, is_for_page: Bool }
+// If the edge isn't in a page, the next subtotal stands for every row there.
+type SubtotalFor { at: Size, is_for_page: Bool }
 
-inline fn Searcher.sample_for<S: Source>(edit self, edge: u32, row: Size) -> SampleFor {
+inline fn Searcher.subtotal_for<S: Source>(edit self, edge: u32, row: Size) -> SubtotalFor {
   page = row / page_rows
-  at = @catalog.columns.sample_page.first_at_least(
+  at = @catalog.columns.subtotal_page.first_at_least(
     page,
-    @possible_samples(edge, page),
+    @possible_subtotals(edge, page),
     edit @source,
   )
-  @sample_at(at, edge, page)
+  @subtotal_at(at, edge, page)
 }
 
-// A page's sample is only out of step with it by the pages that the edge isn't in.
-inline fn Searcher.possible_samples<S: Source>(self, edge: u32, page: Size) -> Span {
-  all = @catalog.samples_of(edge)
+// A page's subtotal is only out of step with it by the pages that the edge isn't in.
+inline fn Searcher.possible_subtotals<S: Source>(self, edge: u32, page: Size) -> Span {
+  all = @catalog.subtotals_of(edge)
   missing = @catalog.shelf_of(edge).pages.size() - all.size()
   Span { start: all.start + max(page - missing, 0), end: min(all.start + page, all.end) }
 }
 
-inline fn Searcher.sample_at<S: Source>(edit self, at: Size, edge: u32, page: Size) -> SampleFor {
-  is_inside = at < @catalog.samples_of(edge).end
-  SampleFor {
+inline fn Searcher.subtotal_at<S: Source>(
+  edit self,
+  at: Size,
+  edge: u32,
+  page: Size,
+) -> SubtotalFor {
+  is_inside = at < @catalog.subtotals_of(edge).end
+  SubtotalFor {
     at,
-    is_for_page: is_inside and @catalog.columns.sample_page.get(at, edit @source) == page,
+    is_for_page: is_inside and @catalog.columns.subtotal_page.get(at, edit @source) == page,
   }
 }
 
@@ -59,10 +64,10 @@ inline fn Searcher.rank<S: Source>(
   kind: Kind,
   row: Size,
   totals: Column,
-  sample: SampleFor,
+  subtotal: SubtotalFor,
 ) -> Size {
-  before = totals.get(sample.at, edit @source)
-  if not sample.is_for_page { return before }
+  before = totals.get(subtotal.at, edit @source)
+  if not subtotal.is_for_page { return before }
   before
     + @in_page(shelf, row / page_rows, page => shelf.layout.count(page, kind, 0, row % page_rows))
 }
@@ -113,8 +118,8 @@ fn Searcher.select_along<S: Source>(
   number: Size,
 ) -> Call {
   catalog = @catalog
-  (sample, earlier) = @locate(totals, catalog.samples_of(edge), number)
-  page = catalog.columns.sample_page.get(sample, edit @source)
+  (subtotal, earlier) = @locate(totals, catalog.subtotals_of(edge), number)
+  page = catalog.columns.subtotal_page.get(subtotal, edit @source)
   Call {
     caller: catalog.graph.edges[edge].caller,
     row: @select(catalog.shelf_of(edge), kind, page, earlier),
@@ -127,8 +132,8 @@ pub fn Searcher.call_at_node<S: Source>(edit self, edge: u32, node: Size) -> Cal
 
 pub fn Searcher.call_at_failure<S: Source>(edit self, edge: u32, failure: Size) -> Call {
   catalog = @catalog
-  (sample, _) = @locate(catalog.columns.failures_before, catalog.samples_of(edge), failure)
-  page = catalog.columns.sample_page.get(sample, edit @source)
+  (subtotal, _) = @locate(catalog.columns.failures_before, catalog.subtotals_of(edge), failure)
+  page = catalog.columns.subtotal_page.get(subtotal, edit @source)
   row = page * page_rows + catalog.columns.failed_row.get(failure, edit @source)
   if row >= catalog.shelf_of(edge).rows.size() { fail Unreadable.inconsistent }
   Call { caller: catalog.graph.edges[edge].caller, row }
@@ -146,7 +151,7 @@ pub simd fn Searcher.parent<S: Source>(edit self, call: Call) -> Call {
 
   catalog = @catalog
   (shelf, columns) = (catalog.shelves[call.caller], catalog.columns)
-  page = SampleFor { at: shelf.pages.start + call.row / page_rows, is_for_page: true }
+  page = SubtotalFor { at: shelf.pages.start + call.row / page_rows, is_for_page: true }
   group = @rank(shelf, :last, call.row, columns.groups_before, page)
   inner = Size.of(group - catalog.tree_count()) else fail Unreadable.inconsistent
 
@@ -165,7 +170,7 @@ inline fn Searcher.edge_with<S: Source>(
   if edges.size() == 0 { fail Unreadable.inconsistent }
   while edges.size() > 1 {
     middle = (edges.start + edges.end) / 2
-    first = totals.get(@catalog.samples_of(u32(middle)).start, edit @source)
+    first = totals.get(@catalog.subtotals_of(u32(middle)).start, edit @source)
     if first <= number { edges.start = middle } else { edges.end = middle }
   }
 
@@ -182,21 +187,21 @@ pub simd fn Searcher.details<S: Source>(edit self, call: Call) -> Details {
   row = @in_page(shelf, call.row / page_rows, page => shelf.layout.row(page, in_page))
   place = u32(row >> rows.flag_bits)
   edge = catalog.graph.edges_from(call.caller).get(place) else fail Unreadable.inconsistent
-  (callee, sample) = (catalog.graph.edges[edge].callee, @sample_for(edge, call.row))
+  (callee, subtotal) = (catalog.graph.edges[edge].callee, @subtotal_for(edge, call.row))
 
-  failures = @totals(columns.failures_before, Span { start: sample.at, end: sample.at + 1 })
+  failures = @totals(columns.failures_before, Span { start: subtotal.at, end: subtotal.at + 1 })
   failure = columns.failed_row.first_at_least(in_page, failures, edit @source)
   has_failed = failure < failures.end and columns.failed_row.get(failure, edit @source) == in_page
   details = Details { callee, has_failed, is_last: row & rows.last != 0, first_child: none }
   if row & rows.inner == 0 { return details }
 
-  inner = @rank(shelf, :inner_call(place), call.row, columns.inner_before, sample)
+  inner = @rank(shelf, :inner_call(place), call.row, columns.inner_before, subtotal)
   Details { ..details, first_child: @first_of_group(callee, catalog.tree_count() + inner) }
 }
 
-// Returns the totals before and after some samples.
-inline fn Searcher.totals<S: Source>(edit self, column: Column, samples: Span) -> Span {
-  checked_span(column.get(samples.start, edit @source), column.get(samples.end, edit @source))
+// Returns the totals before and after some subtotals.
+inline fn Searcher.totals<S: Source>(edit self, column: Column, subtotals: Span) -> Span {
+  checked_span(column.get(subtotals.start, edit @source), column.get(subtotals.end, edit @source))
 }
 
 // A group starts just after the end of the one before.

@@ -272,16 +272,18 @@ fn Searcher.tally_of_service<S: Source>(edit self, service: u32) -> Tally {
     service_adds_up(stored, service, @catalog.graph.edges_into(service), @catalog.graph.edges.size)
   }
 
-  (samples, columns) = (@catalog.samples_into(service), @catalog.columns)
-  checked_stretch(@totals(columns.nodes_before, samples), @totals(columns.failures_before, samples))
-    .tally()
+  (subtotals, columns) = (@catalog.subtotals_into(service), @catalog.columns)
+  checked_stretch(
+    @totals(columns.nodes_before, subtotals),
+    @totals(columns.failures_before, subtotals),
+  ).tally()
 }
 
 // Where a stretch starts or ends, with the nodes and the failures that come before it.
 type Bound {
   edge: u32,
   row: Size,
-  sample: SampleFor = SampleFor { at: 0, is_for_page: false },
+  subtotal: SubtotalFor = SubtotalFor { at: 0, is_for_page: false },
   nodes: Size = 0,
   failures: Size = 0,
 }
@@ -295,7 +297,7 @@ pub fn Searcher.stretches_of<S: Source>(edit self, found: [Calls]) -> List<Stret
   }
 
   var bounds = @bounds_of(found)
-  @find_samples(edit bounds)
+  @find_subtotals(edit bounds)
   @count_nodes(edit bounds)
   @count_failures(edit bounds)
   List.filled_by(found.size, at => {
@@ -347,41 +349,43 @@ inline fn Searcher.bound_at<S: Source>(edit self, edge: u32, run: Size) -> Bound
   Bound { edge, row: row - shelf.start }
 }
 
-simd fn Searcher.find_samples<S: Source>(edit self, edit bounds: [Bound]) {
+simd fn Searcher.find_subtotals<S: Source>(edit self, edit bounds: [Bound]) {
   claim every stored: Stored {
     if succeeds and @reads(stored) {
       (old self).reads(stored)
-        and every at, bound in bounds { bound.adds_sample(stored, (old bounds)[at]) }
+        and every at, bound in bounds { bound.adds_subtotal(stored, (old bounds)[at]) }
     }
   }
 
   var searches = bounds.map(bound => {
-    possible = @possible_samples(bound.edge, bound.row / page_rows)
+    possible = @possible_subtotals(bound.edge, bound.row / page_rows)
     Search { least: bound.row / page_rows, start: possible.start, size: possible.size() }
   })
 
   spec asked = searches
   prove every stored: Stored {
-    every at, bound in bounds { not @reads(stored) or bound.seeks_sample(stored, asked[at]) }
+    every at, bound in bounds {
+      not @reads(stored) or bound.seeks_subtotal(stored, asked[at])
+    }
   }
 
-  @catalog.columns.sample_page.search_each(edit searches, edit @source)
+  @catalog.columns.subtotal_page.search_each(edit searches, edit @source)
   spec searched = self
   for at in 0..bounds.size {
     invariant bounds[at..] == (old bounds)[at..]
     invariant every stored: Stored {
       if @reads(stored) {
         searched.reads(stored)
-          and every done in 0..at { bounds[done].adds_sample(stored, (old bounds)[done]) }
+          and every done in 0..at { bounds[done].adds_subtotal(stored, (old bounds)[done]) }
       }
     }
 
     edit bound = bounds[at]
-    bound.sample = @sample_at(searches[at].start, bound.edge, bound.row / page_rows)
+    bound.subtotal = @subtotal_at(searches[at].start, bound.edge, bound.row / page_rows)
     prove every stored: Stored {
-      if @reads(stored) and bound.is_placed(stored) { bound.is_sampled(stored) }
+      if @reads(stored) and bound.is_placed(stored) { bound.has_subtotal(stored) }
     } by {
-      sample_is_found(stored, bound, asked[at])
+      subtotal_is_found(stored, bound, asked[at])
     }
   }
 }
@@ -400,8 +404,8 @@ simd fn Searcher.count_nodes<S: Source>(edit self, edit bounds: [Bound]) {
 
   catalog = @catalog
   for bound in bounds {
-    catalog.columns.nodes_before.prefetch(bound.sample.at, @source)
-    catalog.columns.failures_before.prefetch(bound.sample.at, @source)
+    catalog.columns.nodes_before.prefetch(bound.subtotal.at, @source)
+    catalog.columns.failures_before.prefetch(bound.subtotal.at, @source)
   }
 
   for at in 0..bounds.size {
@@ -414,7 +418,7 @@ simd fn Searcher.count_nodes<S: Source>(edit self, edit bounds: [Bound]) {
 
     edit bound = bounds[at]
     bound.nodes =
-      catalog.columns.nodes_before.get(bound.sample.at + Int(bound.is_late()), edit @source)
+      catalog.columns.nodes_before.get(bound.subtotal.at + Int(bound.is_late()), edit @source)
   }
 
   for at in 0..bounds.size {
@@ -443,7 +447,7 @@ simd fn Searcher.count_nodes<S: Source>(edit self, edit bounds: [Bound]) {
     bound.nodes = Size.of(bound.nodes + if bound.is_late() { -count } else { count })
       else fail Unreadable.inconsistent
     prove every stored: Stored {
-      if @reads(stored) and bound.is_sampled(stored) { bound.has_nodes(stored) }
+      if @reads(stored) and bound.has_subtotal(stored) { bound.has_nodes(stored) }
     } by {
       nodes_are_counted(stored, bound)
     }
@@ -466,12 +470,12 @@ inline fn Searcher.scan<S: Source>(edit self, edge: u32, rows: Span) -> Size {
   })
 }
 
-inline fn Bound.is_late(self) -> Bool { @sample.is_for_page & (@row % page_rows > page_rows / 2) }
+inline fn Bound.is_late(self) -> Bool { @subtotal.is_for_page & (@row % page_rows > page_rows / 2) }
 
 inline fn Bound.rows_to_scan(self, shelf: Shelf) -> Span {
   page_start = @row - @row % page_rows
   page_end = min(page_start + page_rows, shelf.rows.size())
-  other = if @is_late() { page_end } else if @sample.is_for_page { page_start } else { @row }
+  other = if @is_late() { page_end } else if @subtotal.is_for_page { page_start } else { @row }
   Span { start: min(@row, other), end: max(@row, other) }
 }
 
@@ -494,8 +498,12 @@ simd fn Searcher.count_failures<S: Source>(edit self, edit bounds: [Bound]) {
       }
     }
 
-    samples = Span { start: bound.sample.at, end: bound.sample.at + Int(bound.sample.is_for_page) }
-    failures = @totals(@catalog.columns.failures_before, samples)
+    subtotals = Span {
+      start: bound.subtotal.at,
+      end: bound.subtotal.at + Int(bound.subtotal.is_for_page),
+    }
+
+    failures = @totals(@catalog.columns.failures_before, subtotals)
     searches.push(Search {
       least: bound.row % page_rows,
       start: failures.start,
@@ -509,7 +517,7 @@ simd fn Searcher.count_failures<S: Source>(edit self, edit bounds: [Bound]) {
 
   prove every stored: Stored {
     every at, bound in bounds {
-      if @reads(stored) and bound.is_sampled(stored) { bound.has_failures(stored) }
+      if @reads(stored) and bound.has_subtotal(stored) { bound.has_failures(stored) }
     }
   } by {
     failures_are_counted(stored, bound, asked[at])

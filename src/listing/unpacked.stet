@@ -62,19 +62,21 @@ pub fn read(catalog: Catalog, fill: fn(Size, edit [u8]) fails Unreadable | io.Er
 pub fn Unpacked.mark_failures<S: Source>(edit self, edit searcher: Searcher<S>) {
   catalog = searcher.catalog
   for number, edge in catalog.graph.edges {
-    (shelf, samples) = (catalog.shelves[edge.caller], catalog.samples_of(u32(number)))
+    (shelf, subtotals) = (catalog.shelves[edge.caller], catalog.subtotals_of(u32(number)))
     totals = catalog.columns.failures_before.get_all(
-      Span { ..samples, end: samples.end + 1 },
+      Span { ..subtotals, end: subtotals.end + 1 },
       edit searcher.source,
     )
     if not totals.is_sorted() { fail Unreadable.inconsistent }
 
-    pages = catalog.columns.sample_page.get_all(samples, edit searcher.source)
-    failures = Span { start: totals[0], end: totals[samples.size()] }
+    pages = catalog.columns.subtotal_page.get_all(subtotals, edit searcher.source)
+    failures = Span { start: totals[0], end: totals[subtotals.size()] }
     var failed = catalog.columns.failed_row.get_all(failures, edit searcher.source)
-    for sample, page in pages {
+    for subtotal, page in pages {
       if page >= shelf.pages.size() { fail Unreadable.inconsistent }
-      for edit row in failed[totals[sample] - failures.start..totals[sample + 1] - failures.start] {
+      for edit row in failed[
+        totals[subtotal] - failures.start..totals[subtotal + 1] - failures.start
+      ] {
         row += page * page_rows
       }
     }

@@ -28,7 +28,7 @@ pub fn write<E>(index: Index, add: fn([u8]) fails E) {
   add(checksum.le_bytes())
 }
 
-const sample = "b(c(a!) a)\na(c! b)\n"
+const two_trees = "b(c(a!) a)\na(c! b)\n"
 
 fn file_of(trees: Str) -> List<u8> {
   var file = List<u8>()
@@ -47,7 +47,7 @@ fn trees_in(file: [u8]) -> Text {
 
 // Changes a byte, and makes the checksum agree.
 fn forged(at: Size, byte: u8) -> List<u8> {
-  var file = file_of(sample)
+  var file = file_of(two_trees)
   file[at] = byte
   end = file.size - checksum_size
   file.store_le32(end, crc.crc32c(0, file[..end]))
@@ -67,7 +67,7 @@ test "the format, worked by hand" {
   }
 
   expected.put_le32(crc.crc32c(0, expected))
-  expect file_of(sample) == expected
+  expect file_of(two_trees) == expected
 }
 
 test "the trees survive being written and read" (steps: List<model.Step>) {
@@ -76,14 +76,14 @@ test "the trees survive being written and read" (steps: List<model.Step>) {
 }
 
 test "a file that's cut short or added to is refused" {
-  file = file_of(sample)
+  file = file_of(two_trees)
   for size in 0..header_size { expect index_in(file[..size]) fails :not_an_index }
   for size in header_size..file.size { expect index_in(file[..size]) fails :wrong_size }
   expect index_in(file + [0]) fails :wrong_size
 }
 
 test "every flipped bit is noticed" {
-  var file = file_of(sample)
+  var file = file_of(two_trees)
   for bit in 0..8 * file.size {
     file[bit / 8] ^= u8(1) << (bit % 8)
     expect index_in(file) fails _

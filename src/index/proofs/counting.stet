@@ -1,28 +1,28 @@
 // Why a directory's total, and a scan of part of one page, count all the rows before a bound.
 part of search
 
-spec fn is_sample(stored: Stored, edge: Int, page: Int, sample: SampleFor) -> Bool {
-  (first, end) = (stored.first_sample(edge), stored.first_sample(edge + 1))
-  first <= sample.at <= end
-    and (every at in first..end { (at < sample.at) == (stored.page_of(at) < page) })
-    and sample.is_for_page == (sample.at < end and stored.page_of(sample.at) == page)
+spec fn is_subtotal(stored: Stored, edge: Int, page: Int, subtotal: SubtotalFor) -> Bool {
+  (first, end) = (stored.first_subtotal(edge), stored.first_subtotal(edge + 1))
+  first <= subtotal.at <= end
+    and (every at in first..end { (at < subtotal.at) == (stored.page_of(at) < page) })
+    and subtotal.is_for_page == (subtotal.at < end and stored.page_of(subtotal.at) == page)
 }
 
 spec fn Bound.is_placed(self, stored: Stored) -> Bool {
   @edge < stored.catalog.graph.edges.size and @row <= stored.row_count(@edge)
 }
 
-spec fn Bound.is_sampled(self, stored: Stored) -> Bool {
-  @is_placed(stored) and is_sample(stored, @edge, @row / 2048, @sample)
+spec fn Bound.has_subtotal(self, stored: Stored) -> Bool {
+  @is_placed(stored) and is_subtotal(stored, @edge, @row / 2048, @subtotal)
 }
 
 spec fn Bound.has_nodes(self, stored: Stored) -> Bool {
-  @nodes == stored.nodes_before(stored.first_sample(@edge)) + stored.calls_before(@edge, @row)
+  @nodes == stored.nodes_before(stored.first_subtotal(@edge)) + stored.calls_before(@edge, @row)
 }
 
 spec fn Bound.has_failures(self, stored: Stored) -> Bool {
   @failures
-    == stored.first_failure(stored.first_sample(@edge)) + stored.failures_before(@edge, @row)
+    == stored.first_failure(stored.first_subtotal(@edge)) + stored.failures_before(@edge, @row)
 }
 
 spec fn Bound.is_at(self, stored: Stored, edge: Int, run: Int) -> Bool {
@@ -37,44 +37,45 @@ spec fn are_bounds(stored: Stored, bounds: [Bound], found: [Calls]) -> Bool {
 }
 
 // Each pass fills in one field of a bound, and leaves the others as they were.
-spec fn Bound.adds_sample(self, stored: Stored, was: Bound) -> Bool {
-  self == Bound { ..was, sample: @sample } and (not was.is_placed(stored) or @is_sampled(stored))
+spec fn Bound.adds_subtotal(self, stored: Stored, was: Bound) -> Bool {
+  self == Bound { ..was, subtotal: @subtotal }
+    and (not was.is_placed(stored) or @has_subtotal(stored))
 }
 
 spec fn Bound.adds_total(self, stored: Stored, was: Bound) -> Bool {
   self == Bound { ..was, nodes: @nodes }
-    and @nodes == stored.nodes_before(@sample.at + Int(@is_late()))
+    and @nodes == stored.nodes_before(@subtotal.at + Int(@is_late()))
 }
 
 spec fn Bound.adds_nodes(self, stored: Stored, was: Bound) -> Bool {
-  self == Bound { ..was, nodes: @nodes } and (not was.is_sampled(stored) or @has_nodes(stored))
+  self == Bound { ..was, nodes: @nodes } and (not was.has_subtotal(stored) or @has_nodes(stored))
 }
 
 spec fn Bound.adds_failures(self, stored: Stored, was: Bound) -> Bool {
   self == Bound { ..was, failures: @failures }
-    and (not was.is_sampled(stored) or @has_failures(stored))
+    and (not was.has_subtotal(stored) or @has_failures(stored))
 }
 
-// The search is among all the samples that could be the page's.
-spec fn Bound.seeks_sample(self, stored: Stored, search: Search) -> Bool {
-  (first, end, page) = (stored.first_sample(@edge), stored.first_sample(@edge + 1), @row / 2048)
+// The search is among all the subtotals that could be the page's.
+spec fn Bound.seeks_subtotal(self, stored: Stored, search: Search) -> Bool {
+  (first, end, page) = (stored.first_subtotal(@edge), stored.first_subtotal(@edge + 1), @row / 2048)
   missing = (stored.row_count(@edge) + 2047) / 2048 - (end - first)
   search.least == page
     and search.start == first + max(page - missing, 0)
     and search.start + search.size == min(first + page, end)
 }
 
-proof fn sample_is_found(stored: Stored, bound: Bound, asked: Search) {
-  spec (pages, at) = (stored.catalog.columns.sample_page, bound.sample.at)
+proof fn subtotal_is_found(stored: Stored, bound: Bound, asked: Search) {
+  spec (pages, at) = (stored.catalog.columns.subtotal_page, bound.subtotal.at)
 
-  require stored.has_true_samples(), bound.is_placed(stored), bound.seeks_sample(stored, asked)
+  require stored.has_true_subtotals(), bound.is_placed(stored), bound.seeks_subtotal(stored, asked)
   require pages.splits_at(stored.file, asked.least, asked.start, asked.start + asked.size, at, 0)
-  require bound.sample.is_for_page
-    == (at < stored.first_sample(bound.edge + 1) and stored.page_of(at) == asked.least)
+  require bound.subtotal.is_for_page
+    == (at < stored.first_subtotal(bound.edge + 1) and stored.page_of(at) == asked.least)
 
-  claim bound.is_sampled(stored)
+  claim bound.has_subtotal(stored)
 
-  unfold stored.has_true_samples()
+  unfold stored.has_true_subtotals()
 }
 
 proof fn calls_grow(stored: Stored, edge: Int, row: Int, later: Int) {
@@ -106,45 +107,53 @@ proof fn view_counts_alone(shelf: Shelf, view: [u8], kind: Kind, rows: Span) {
   }
 }
 
-// A page with no sample has none of the edge's calls, since the totals on both sides are equal.
+// A page with no subtotal has none of the edge's calls, since the totals on both sides are equal.
 proof fn nodes_are_counted(stored: Stored, bound: Bound) {
-  spec (edge, row, sample) = (bound.edge, bound.row, bound.sample.at)
-  spec (first, end) = (stored.first_sample(edge), stored.first_sample(edge + 1))
+  spec (edge, row, subtotal) = (bound.edge, bound.row, bound.subtotal.at)
+  spec (first, end) = (stored.first_subtotal(edge), stored.first_subtotal(edge + 1))
   spec (page_start, rows) = (row - row % 2048, stored.row_count(edge))
   spec nodes = stored.nodes_before(first) + stored.calls_before(edge, row)
 
-  require stored.has_true_samples(), bound.is_sampled(stored)
+  require stored.has_true_subtotals(), bound.has_subtotal(stored)
 
-  claim if bound.sample.is_for_page {
-    nodes == stored.nodes_before(sample) + stored.calls_between(edge, page_start, row)
+  claim if bound.subtotal.is_for_page {
+    nodes == stored.nodes_before(subtotal) + stored.calls_between(edge, page_start, row)
       and nodes
-        == stored.nodes_before(sample + 1)
+        == stored.nodes_before(subtotal + 1)
           - stored.calls_between(edge, row, min(page_start + 2048, rows))
   } else {
-    nodes == stored.nodes_before(sample)
+    nodes == stored.nodes_before(subtotal)
   }
 
-  unfold stored.has_true_samples()
+  unfold stored.has_true_subtotals()
   prove stored.has_pages_in_order(edge) and stored.has_true_totals(edge)
-  if not bound.sample.is_for_page {
+  if not bound.subtotal.is_for_page {
     calls_grow(
       stored,
       edge,
-      if sample == first { 0 } else { 2048 * stored.page_of(sample - 1) + 2048 },
+      if subtotal == first { 0 } else { 2048 * stored.page_of(subtotal - 1) + 2048 },
       row,
     )
-    calls_grow(stored, edge, row, if sample == end { rows } else { 2048 * stored.page_of(sample) })
+    calls_grow(
+      stored,
+      edge,
+      row,
+      if subtotal == end { rows } else { 2048 * stored.page_of(subtotal) },
+    )
   }
 }
 
 spec fn Bound.seeks_failure(self, stored: Stored, search: Search) -> Bool {
   search.least == @row % 2048
-    and search.start == stored.first_failure(@sample.at)
-    and search.start + search.size == stored.first_failure(@sample.at + Int(@sample.is_for_page))
+    and search.start == stored.first_failure(@subtotal.at)
+    and search.start + search.size
+      == stored.first_failure(@subtotal.at + Int(@subtotal.is_for_page))
 }
 
 proof fn failures_are_counted(stored: Stored, bound: Bound, asked: Search) {
-  require stored.has_true_samples(), bound.is_sampled(stored), bound.seeks_failure(stored, asked)
+  require stored.has_true_subtotals(),
+    bound.has_subtotal(stored),
+    bound.seeks_failure(stored, asked)
   require stored.catalog.columns.failed_row.splits_at(
     stored.file,
     asked.least,
@@ -155,27 +164,27 @@ proof fn failures_are_counted(stored: Stored, bound: Bound, asked: Search) {
   )
   claim bound.has_failures(stored)
 
-  (first, end) = (stored.first_sample(bound.edge), stored.first_sample(bound.edge + 1))
+  (first, end) = (stored.first_subtotal(bound.edge), stored.first_subtotal(bound.edge + 1))
 
   failures_up_to(stored, bound.edge, end, bound.row, bound.failures)
 }
 
-// A sample's failures are before the row just if their positions are before `split`.
-spec fn is_split(stored: Stored, sample: Int, row: Int, split: Int) -> Bool {
-  every failure in stored.first_failure(sample)..stored.first_failure(sample + 1) {
-    (stored.row_of(sample, failure) < row) == (failure < split)
+// A subtotal's failures are before the row just if their positions are before `split`.
+spec fn is_split(stored: Stored, subtotal: Int, row: Int, split: Int) -> Bool {
+  every failure in stored.first_failure(subtotal)..stored.first_failure(subtotal + 1) {
+    (stored.row_of(subtotal, failure) < row) == (failure < split)
   }
 }
 
 proof fn failures_up_to(stored: Stored, edge: Int, end: Int, row: Int, split: Int) {
-  spec first = stored.first_sample(edge)
+  spec first = stored.first_subtotal(edge)
 
-  require stored.has_failures_in_order(edge), first <= end <= stored.first_sample(edge + 1)
+  require stored.has_failures_in_order(edge), first <= end <= stored.first_subtotal(edge + 1)
   require stored.first_failure(first) <= split,
-    every sample in first..end { is_split(stored, sample, row, split) }
+    every subtotal in first..end { is_split(stored, subtotal, row, split) }
   decreases end - first
 
-  claim range_list(first, end).sum(sample => stored.failures_in(sample, row))
+  claim range_list(first, end).sum(subtotal => stored.failures_in(subtotal, row))
     == min(split, stored.first_failure(end)) - stored.first_failure(first)
 
   if first < end {

@@ -53,7 +53,7 @@ proof fn found_add_up(stored: Stored, chain: [u32], found: [Calls]) {
 proof fn service_adds_up(stored: Stored, service: u32, edges: Span, end: Int) {
   spec run_count = stored.catalog.run_count()
   spec (from, to) =
-    (stored.first_sample(edges.start), stored.first_sample(end.clamp(edges.start, edges.end)))
+    (stored.first_subtotal(edges.start), stored.first_subtotal(end.clamp(edges.start, edges.end)))
 
   require stored.is_sound(), 0 <= end <= stored.catalog.graph.edges.size
   require every number, edge in stored.catalog.graph.edges {
@@ -82,15 +82,15 @@ proof fn service_adds_up(stored: Stored, service: u32, edges: Span, end: Int) {
 
 proof fn whole_edge(stored: Stored, edge: Int) {
   spec (first, end, rows) =
-    (stored.first_sample(edge), stored.first_sample(edge + 1), stored.row_count(edge))
+    (stored.first_subtotal(edge), stored.first_subtotal(edge + 1), stored.row_count(edge))
 
-  require stored.has_true_samples(), 0 <= edge < stored.catalog.graph.edges.size
+  require stored.has_true_subtotals(), 0 <= edge < stored.catalog.graph.edges.size
 
   claim stored.calls_before(edge, rows) == stored.nodes_before(end) - stored.nodes_before(first)
   claim stored.failures_before(edge, rows)
     == stored.first_failure(end) - stored.first_failure(first)
 
-  unfold stored.has_true_samples()
+  unfold stored.has_true_subtotals()
 
   failures_up_to(stored, edge, end, rows, stored.first_failure(end))
 }
