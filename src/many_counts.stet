@@ -43,7 +43,7 @@ fn Answers.add_line<E>(
   answer: fn(Chain) -> (Tally, Text?) fails E,
 ) -> Bool {
   @line_count += 1
-  if line.trim().is_empty() or line.trim_chars(separators).is_empty() { return true }
+  if is_blank(line) { return true }
   chain = chains.parse(line) catch e {
     @bad_line = e
     return false
@@ -53,6 +53,12 @@ fn Answers.add_line<E>(
   if unknown is some(name) { @unknown.push((@text.size, name)) }
   @text.extend(reports.count(chain, filter, tally))
   true
+}
+
+// Neither test covers the other. A form feed, as at a page break, is white space but can't separate
+// names. A comma, as in a spreadsheet's empty row, separates them but isn't white space.
+fn is_blank(line: [u8]) -> Bool {
+  line.trim().is_empty() or line.trim_chars(separators).is_empty()
 }
 
 pub type Directory { services: Map<List<u8>, u32> }

@@ -127,7 +127,7 @@ pub fn Paths.are_under(self, services: [u32]) -> List<Bool> {
   is_under
 }
 
-// `order` has positions in a list of runs. For each run of the index, `below` has the stretch of
+// `order` has positions in a list of runs. For each run of the index, `below` has the span of
 // `order` with those that are that run, or below it.
 pub data Lineup { order: List<Size>, below: List<Span> }
 
@@ -138,7 +138,7 @@ pub fn Paths.line_up(self, runs: [Size]) -> Lineup {
     if below[run].end > 0 { below[@above[run]].end += below[run].end }
   }
 
-  // Each stretch now has its size. It takes that much of the one above, and starts again empty.
+  // Each span now has its size. It takes that much of the one above, and starts again empty.
   below[0].end = 0
   for run in @downward {
     if below[run].end == 0 { continue }

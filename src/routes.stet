@@ -1,7 +1,7 @@
 // Gathers a chain's occurrences under every service that's above them, for either format.
 //
 // The routes are lined up so that those below any one path are side by side. What's under a service
-// is then the union of its paths' stretches, which has each route once, however often the service
+// is then the union of its paths' spans, which has each route once, however often the service
 // is above it. So the tallies take a few passes over the paths, however deep those are.
 import parallel
 import ./census { Census, Climbable }
@@ -16,7 +16,7 @@ pub data Route { run: Size, nodes: Span, failures: Size } where failures <= node
 pub type Routes {
   nodes: List<Span>,             // by position in the line
   totals: List<Tally>,           // likewise, and the end: that of all the routes before it
-  under: List<List<Span>>,       // by service: stretches of the line
+  under: List<List<Span>>,       // by service: spans of the line
   trees: Map<Span, List<Size>>,  // what `trees_in` has found so far
   min_samples: Size,
 }
@@ -67,8 +67,8 @@ pub fn Routes.leads<I: Climbable>(
 
 fn Routes.tally_under(self, service: u32) -> Tally {
   var tally = Tally {}
-  for stretch in @under[service] {
-    tally = tally.plus(@totals[stretch.end].minus(@totals[stretch.start]))
+  for part in @under[service] {
+    tally = tally.plus(@totals[part.end].minus(@totals[part.start]))
   }
 
   tally
@@ -80,10 +80,10 @@ fn Routes.samples_under<I: Climbable>(edit self, service: u32, edit census: Cens
   if most <= 1 { return most }
 
   var trees = Set<Size>()
-  for stretch in copy @under[service] {
-    var start = stretch.start
-    while start < stretch.end {
-      block = first_block(Span { start, end: stretch.end })
+  for part in copy @under[service] {
+    var start = part.start
+    while start < part.end {
+      block = first_block(Span { start, end: part.end })
       trees.extend(@trees_in(block, edit census))
       if trees.size >= most { return most }
       start = block.end
@@ -93,11 +93,11 @@ fn Routes.samples_under<I: Climbable>(edit self, service: u32, edit census: Cens
   trees.size
 }
 
-// A *block* is a stretch whose size is a power of two that divides its start. Any stretch is a few
+// A *block* is a span whose size is a power of two that divides its start. Any span is a few
 // blocks, whose trees are remembered, so a million services above the same routes share the work.
-fn first_block(stretch: Span) -> Span {
-  bits = min(u64(stretch.start).trailing_zeros(), u64(stretch.size()).bit_width() - 1)
-  Span { start: stretch.start, end: stretch.start + (1 << bits) }
+fn first_block(part: Span) -> Span {
+  bits = min(u64(part.start).trailing_zeros(), u64(part.size()).bit_width() - 1)
+  Span { start: part.start, end: part.start + (1 << bits) }
 }
 
 // Returns all of a block's different trees, or else at least `min_samples` of them.

@@ -38,20 +38,20 @@ spec fn is_under(paths: Paths, run: Int, services: [u32]) -> Bool {
   services.any(service => paths.is_under(run, service))
 }
 
-// A chain of `length` services ends in these runs. Returns the stretches of them where it's kept.
+// A chain of `length` services ends in these runs. Returns the spans of them where it's kept.
 pub fn Sieve.sift(self, runs: Span, length: Size) -> List<Span> {
   claim span.are_apart(result)
   claim every run: Size {
-    result.any(stretch => stretch.has(run))
+    result.any(part => part.has(run))
       == (runs.has(run) and @keeps.get(paths.ancestor(@paths.above, run, length - 1)) == true)
   }
 
   var starts: List<Size> = List.filled_by(runs.size(), at => runs.start + at), kept = List<Span>()
   @paths.climb(edit starts, length - 1)
   for at, start in starts {
-    invariant span.are_apart(kept) and every stretch in kept { stretch.end <= runs.start + at }
+    invariant span.are_apart(kept) and every part in kept { part.end <= runs.start + at }
     invariant every done: Size {
-      kept.any(stretch => stretch.has(done))
+      kept.any(part => part.has(done))
         == (runs.start <= done < runs.start + at and @keeps.get(starts[done - runs.start]) == true)
     }
 

@@ -40,26 +40,26 @@ simd fn Searcher.add_routes<S: Source>(
 // Finding one stretch costs at least as much as reading this many rows.
 const rows_per_stretch = 16
 
-// Tallies the calls along each of one caller's edges, within some ascending stretches of its runs.
-pub fn Searcher.tally_along<S: Source>(edit self, edges: [u32], stretches: [Span]) -> List<Tally> {
-  if edges.size > 1 and stretches.size > 1 {
-    runs = Span { start: stretches[0].start, end: stretches[stretches.size - 1].end }
+// Tallies the calls along each of one caller's edges, within some ascending spans of its runs.
+pub fn Searcher.tally_along<S: Source>(edit self, edges: [u32], kept_runs: [Span]) -> List<Tally> {
+  if edges.size > 1 and kept_runs.size > 1 {
+    runs = Span { start: kept_runs[0].start, end: kept_runs[kept_runs.size - 1].end }
     row_count = @totals(@catalog.columns.run_start, runs).size()
     callee_count = @catalog.graph.edges_from(@catalog.graph.edges[edges[0]].caller).size
-    if edges.size * (stretches.size - 1) * rows_per_stretch > row_count + callee_count {
-      return @tally_by_reading(edges, runs, stretches)
+    if edges.size * (kept_runs.size - 1) * rows_per_stretch > row_count + callee_count {
+      return @tally_by_reading(edges, runs, kept_runs)
     }
   }
 
-  edges.map(edge => @tally(stretches.map(runs => Calls { edge, runs })))
+  edges.map(edge => @tally(kept_runs.map(runs => Calls { edge, runs })))
 }
 
-// The stretches are all within `runs`.
+// `kept_runs` are all within `runs`.
 fn Searcher.tally_by_reading<S: Source>(
   edit self,
   edges: [u32],
   runs: Span,
-  stretches: [Span],
+  kept_runs: [Span],
 ) -> List<Tally> {
   catalog = @catalog
   shelf = catalog.shelf_of(edges[0]).rows
@@ -68,10 +68,10 @@ fn Searcher.tally_by_reading<S: Source>(
   if not starts.is_sorted() or first < 0 or end > shelf.size() { fail Unreadable.inconsistent }
 
   var wanted = BitSet()
-  for stretch in stretches {
+  for kept in kept_runs {
     _ = wanted.add_range(
-      starts[stretch.start - runs.start] - starts[0],
-      starts[stretch.end - runs.start] - starts[0],
+      starts[kept.start - runs.start] - starts[0],
+      starts[kept.end - runs.start] - starts[0],
     )
   }
 

@@ -4,7 +4,7 @@ part of search
 
 import ../tallies { Tally }
 
-// The calls along one edge that were made within a stretch of its caller's runs.
+// The calls along one edge that were made within a span of its caller's runs.
 pub data Calls { edge: u32, runs: Span }
 
 // The chain ends at all of these calls, and at no others. Their edges are in a row.

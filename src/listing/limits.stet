@@ -1,5 +1,5 @@
-// Printing every tree keeps its numbers in 32 bits, so it refuses an index that needs more.
-// Rebuilding trees by their numbers has neither limit.
+// A listing keeps its numbers in 32 bits, so it refuses an index that needs more. `trees` then
+// reports that, and `examples` climbs instead. Rebuilding trees by their numbers has neither limit.
 import ../rows
 
 // A batch's positions go as far as one past its end, as the speller reads ahead.

@@ -27,7 +27,8 @@ type Job<P> = advance(Stage, List<Batch>) | finish(List<Batch>, P)
 
 pub type Listing { stages: List<Stage>, tables: Tables, numbers: List<u32> }
 
-// Reads all that it takes to print the trees. `fill(at, buffer)` reads part of the file.
+// Reads all that it takes to visit every tree, whether to print them all or to pick examples.
+// `fill(at, buffer)` reads part of the file.
 pub fn read<S: Source>(
   edit searcher: Searcher<S>,
   fill: fn(Size, edit [u8]) fails Unreadable | io.Error,

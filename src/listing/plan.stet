@@ -37,7 +37,7 @@ pub fn of<S: Source>(edit searcher: Searcher<S>, shelf_starts: [Size]) -> Plan {
     (start, stage_rows) = (depth + 1, 0)
   }
 
-  // Each run takes a stretch of the next depth's numbers for the runs below it. It hands those out
+  // Each run takes a span of the next depth's numbers for the runs below it. It hands those out
   // from the end, to the runs in reverse, and so is left with the first.
   var first_below = List.filled(above.size, u32(0))
   for service, shelf in catalog.shelves {

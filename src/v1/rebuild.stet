@@ -1,4 +1,4 @@
-// Writes trees back out of an index, in the form that forest.stet reads.
+// Writes trees back out of an index, in the form that syntax.stet describes.
 import ./xbw { Index }
 import ../span { Span }
 

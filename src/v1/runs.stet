@@ -49,14 +49,14 @@ pub fn find_kept(index: Index, chain: Chain, sieve: Sieve?) -> List<Span> {
 pub fn routes_of(index: Index, chain: Chain, paths: Paths, sieve: Sieve? = none) -> List<Route> {
   (label, runs) = runs_with(index, index.find_named(chain), paths) else return []
   kept = sieve?.sift(runs, chain.names.size) else [runs]
-  kept.flat_map(stretch => stretch.pieces(1)).filter_map(run => {
+  kept.flat_map(part => part.pieces(1)).filter_map(run => {
     nodes = nodes_in(index, label, run, paths)
     if nodes.size() == 0 { return none }
     Route { run: run.start, nodes, failures: index.tally(nodes).failures }
   })
 }
 
-// Returns the label of a chain's nodes, and the stretch of runs that they're in.
+// Returns the label of a chain's nodes, and the span of runs that they're in.
 fn runs_with(index: Index, nodes: Span, paths: Paths) -> (u32, Span)? {
   if nodes.size() == 0 { return none }
   (first, last) = (index.labels.from_sorted(nodes.start), index.labels.from_sorted(nodes.end - 1))
