@@ -111,20 +111,3 @@ fn Searcher.count_by_place<S: Source>(
 
   counts
 }
-
-// Returns the rows of some of an edge's failures.
-fn Searcher.failed_rows<S: Source>(edit self, edge: u32, failures: Span) -> List<Size> {
-  (columns, subtotals) = (@catalog.columns, @catalog.subtotals_of(edge))
-  var failed = columns.failed_row.get_all(failures, edit @source), done = 0
-  while done < failed.size {
-    (subtotal, _) = @locate(columns.failures_before, subtotals, failures.start + done)
-    end = min(columns.failures_before.get(subtotal + 1, edit @source) - failures.start, failed.size)
-    if end <= done { fail Unreadable.inconsistent }
-    page = columns.subtotal_page.get(subtotal, edit @source)
-    if page >= @catalog.shelf_of(edge).pages.size() { fail Unreadable.inconsistent }
-    for edit row in failed[done..end] { row += page * page_rows }
-    done = end
-  }
-
-  failed
-}

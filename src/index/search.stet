@@ -2,7 +2,7 @@
 //
 // Only the catalog was checked against itself, so a number from a column may be forged. One that's
 // out of range is a failure.
-part stretches, climbing, scanning, proofs/finding, proofs/counting, proofs/totals
+part stretches, climbing, scanning, failures, proofs/finding, proofs/counting, proofs/totals
 
 import ../format { Unreadable }
 import ../rows { top }

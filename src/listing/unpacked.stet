@@ -2,7 +2,7 @@
 import io
 import parallel
 import ../format { Unreadable }
-import ../index/catalog { Catalog, page_rows }
+import ../index/catalog { Catalog }
 import ../index/planes { Layout, block_rows }
 import ../index/search { Searcher }
 import ../index/source { Source }
@@ -62,26 +62,8 @@ pub fn read(catalog: Catalog, fill: fn(Size, edit [u8]) fails Unreadable | io.Er
 pub fn Unpacked.mark_failures<S: Source>(edit self, edit searcher: Searcher<S>) {
   catalog = searcher.catalog
   for number, edge in catalog.graph.edges {
-    (shelf, subtotals) = (catalog.shelves[edge.caller], catalog.subtotals_of(u32(number)))
-    totals = catalog.columns.failures_before.get_all(
-      Span { ..subtotals, end: subtotals.end + 1 },
-      edit searcher.source,
-    )
-    if not totals.is_sorted() { fail Unreadable.inconsistent }
-
-    pages = catalog.columns.subtotal_page.get_all(subtotals, edit searcher.source)
-    failures = Span { start: totals[0], end: totals[subtotals.size()] }
-    var failed = catalog.columns.failed_row.get_all(failures, edit searcher.source)
-    for subtotal, page in pages {
-      if page >= shelf.pages.size() { fail Unreadable.inconsistent }
-      for edit row in failed[
-        totals[subtotal] - failures.start..totals[subtotal + 1] - failures.start
-      ] {
-        row += page * page_rows
-      }
-    }
-
-    for row in failed {
+    shelf = catalog.shelves[edge.caller]
+    for row in searcher.all_failed_rows(u32(number)) {
       if row >= shelf.rows.size() { fail Unreadable.inconsistent }
       @bytes[@starts[edge.caller] + row * shelf.layout.row_width()] |= rows.failed
     }
