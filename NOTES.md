@@ -25,6 +25,7 @@ These are the ones that neither SPEC.md nor README.md gives.
 ### Building
 - The same trees always give the same bytes. An index can't be added to, so build it again.
 - A build looks at its output before it reads any trees, so if both are wrong, it reports the output.
+- A build that has saved its index, and can't print its summary, only warns.
 - If bytes that a build has read are cut off or changed before it has read the rest, it stops with an error.
 - A last line *could still go on* if it has no line feed, and more bytes could make it a tree that it isn't yet. That takes in `cron`, `cron!`, `cron ` and a character that's cut short. For rule 10, such a line isn't yet a tree: it's left out if the log grows at all, even by its line feed, and the next build has it.
 - A build doesn't wait for a tree whose last `)` is there, a line that's bad whatever follows, a blank line or an empty file.
