@@ -63,8 +63,9 @@ pub fn Index.names(self) -> [Text] {
 }
 
 pub fn Index.filter_for(self, options: FilterOptions) -> Filter {
-  claim result.under == options.under.map(value => @term_for(value))
-  claim result.not_under == options.not_under.map(value => @term_for(value))
+  claim result.under == options.under.map(value => Term(value, @service_named(value), @names()))
+  claim result.not_under
+    == options.not_under.map(value => Term(value, @service_named(value), @names()))
 
   Filter {
     under: options.under.map(value => @term_for(value)),
