@@ -29,6 +29,7 @@ pub fn count_samples<E>(
 
   var worst: Size? = none
   for at in 0..callers.size {
+    // Each listed caller so far has had its trees counted.
     invariant every done in 0..min(at, listed) { callers[done].samples is not none }
     invariant match worst {
       some(so_far) => is_likeliest_trouble(callers[..at], so_far, min_samples)

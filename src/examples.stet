@@ -59,9 +59,7 @@ proof fn once_each_is_different(trees: [Size]) {
   require every tree in trees { trees.count_of(tree) == 1 }
   claim are_different(trees)
 
-  prove every at, tree in trees { not trees[..at].has(tree) } by {
-    prove trees.count_of(tree) == trees[..at].count_of(tree) + trees[at..].count_of(tree)
-  }
+  prove every at, tree in trees { not trees[..at].has(tree) }
 }
 
 pub type Chosen = climbed(List<Size>) | listed(Picks)

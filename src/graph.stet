@@ -60,6 +60,7 @@ pub fn Graph.new(take names: List<Text>, take edges: List<Edge>) -> Graph {
   span.sizes_to_starts(edit first_into)
   var by_caller = List.filled(edges.size, u32(0))
   for number, edge in edges {
+    // Each edge so far is in its caller's slot.
     invariant is_dealt(by_caller, callers, number)
 
     proof slot_is_new(callers, number)

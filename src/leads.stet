@@ -42,6 +42,8 @@ pub fn Leads.new<E>(
   var best: Size? = none
   for at in 0..services.size {
     invariant if best is some(lead) { lead < at and is_lead(services[lead], total, min_samples) }
+
+    // No service before the best one qualifies.
     invariant every done in 0..(best else at) { not may_lead(services[done], total, min_samples) }
 
     tally = services[at].tally

@@ -299,8 +299,6 @@ pub simd fn Column.search_each(self, edit searches: [Search], edit source: any S
 
   var unfinished = List.filled(searches.size, 0), count = 0
   for at, search in searches {
-    invariant every other in 0..at { searches[other].size == 0 or unfinished[..count].has(other) }
-
     unfinished[count] = at
     count += Int(search.size > 0)
   }

@@ -243,11 +243,7 @@ pub fn Searcher.tally_each<S: Source>(edit self, chains: [[u32]]) -> List<Tally>
   found = @find_each(chains)
   stretches = @stretches_of(found.map(one => one.calls))
   var tallies = List.filled(chains.size, Tally {})
-  for at, stretch in stretches {
-    invariant are_filled(tallies, found[..at], stretches)
-
-    tallies[found[at].chain] = stretch.tally()
-  }
+  for at, stretch in stretches { tallies[found[at].chain] = stretch.tally() }
 
   prove every stored: Stored {
     every at, chain in chains {

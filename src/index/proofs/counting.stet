@@ -125,7 +125,6 @@ proof fn nodes_are_counted(stored: Stored, bound: Bound) {
     nodes == stored.nodes_before(subtotal)
   }
 
-  unfold stored.has_true_subtotals()
   prove stored.has_pages_in_order(edge) and stored.has_true_totals(edge)
   if not bound.subtotal.is_for_page {
     calls_grow(

@@ -75,13 +75,6 @@ proof fn below_an_edge(stored: Stored, run: Int, chain: [u32], step: Int) {
       and any edge in 0..stored.catalog.graph.edges.size {
         is_edge(stored.catalog, edge, chain, step) and stored.catalog.is_below(run, edge)
       })
-
-  prove every number, edge in stored.catalog.graph.edges {
-    if stored.catalog.is_below(run, number)
-        and stored.is_under(stored.run_above(run), chain, step) {
-      edge.caller == chain[step - 1]
-    }
-  }
 }
 
 proof fn nothing_further(stored: Stored, chain: [u32], step: Int) {
